@@ -1,0 +1,33 @@
+// A rectangle of cells. Columns count from the west and rows from the north, both from 0.
+
+pub data Cell { column: i32, row: i32 }
+
+pub type Extent = i32 where it >= 1
+
+pub type Grid<T> { pub readonly columns: Extent, pub readonly rows: Extent, lines: List<List<T>> }
+  claim @lines.size == @rows and every line in @lines { line.size == @columns }
+
+pub fn Grid.filled<T: Copy + Owned>(columns: Extent, rows: Extent, value: T) -> Grid<T> {
+  Grid { columns, rows, lines: List.filled(rows, List.filled(columns, value)) }
+}
+
+pub fn Grid.has(self, cell: Cell) -> Bool { 0 <= cell.column < @columns and 0 <= cell.row < @rows }
+
+pub fn Grid.at<T: Copy>(self, cell: Cell) -> T {
+  require @has(cell)
+
+  @lines[cell.row][cell.column]
+}
+
+pub fn Grid.set(edit self, cell: Cell, take value: T) {
+  require @has(cell)
+
+  @lines[cell.row][cell.column] = value
+}
+
+test "setting a cell leaves the others alone" {
+  var grid = Grid.filled(3, 2, 0)
+  grid.set(Cell { column: 2, row: 0 }, 7)
+  expect grid.lines == [[0, 0, 7], [0, 0, 0]] and grid.at(Cell { column: 2, row: 0 }) == 7
+  expect grid.has(Cell { column: 2, row: 1 }) and not grid.has(Cell { column: 1, row: 2 })
+}
