@@ -1,0 +1,46 @@
+// Small maps for the other tests.
+import ./grid { Cell, Extent, Grid }
+import ./heights { Level }
+
+pub fn cell(column: i32, row: i32) -> Cell { Cell { column, row } }
+
+// Makes a grid from a picture. A digit is a height in meters, and `~` is the seabed at -1.
+pub fn ground_of(picture: [Str]) -> Grid<Level> {
+  var ground = Grid<Level>.filled(Extent(picture[0].size), Extent(picture.size), -1)
+  for row, line in picture {
+    for column, byte in line.bytes {
+      if byte.to_digit(10) is some(digit) { ground.set(cell(i32(column), i32(row)), meters(digit)) }
+    }
+  }
+
+  ground
+}
+
+pub fn meters(whole: Int) -> heights.Height { heights.Meters.units(whole * 1000) }
+
+// Generated maps are 6 by 5 and have few heights, so that features meet and levels tie.
+pub type Column = i32 where 0 <= it < 6
+pub type Row = i32 where 0 <= it < 5
+pub type Step = Int where -1 <= it <= 5
+
+pub data Place { column: Column, row: Row }
+
+pub fn Place.cell(self) -> Cell { cell(@column, @row) }
+
+pub fn generated_ground(steps: [Step; 30]) -> Grid<Level> {
+  var ground = Grid<Level>.filled(6, 5, 0)
+  for index, place in cells_of(ground) {
+    ground.set(place, if steps[index] < 0 { heights.bottomless } else { meters(steps[index] - 1) })
+  }
+
+  ground
+}
+
+pub fn cells_of(ground: Grid<Level>) -> List<Cell> {
+  var cells = List<Cell>()
+  for row in 0..ground.rows {
+    for column in 0..ground.columns { cells.push(cell(column, row)) }
+  }
+
+  cells
+}
