@@ -2,14 +2,51 @@
 //
 // Water moves between cells that share a side, and through culverts. It never moves across a
 // corner. The search is a priority flood: it spreads from the sea, lowest water first.
+part proofs/flood
+
 import ./grid { Cell, Grid }
-import ./heights { Height, Level }
+import ./heights { Height, Level, bottomless }
 
 // A pipe between two cells, which carries water either way. `invert` is the height of its floor.
 pub data Culvert { from: Cell, to: Cell, invert: Height }
 
 // `surface` is the ground with the barriers on it. `sea` has the cells where the water starts.
 pub data Terrain { surface: Grid<Level>, sea: List<Cell>, culverts: List<Culvert> }
+
+pub spec fn shares_side(a: Cell, b: Cell) -> Bool {
+  (a.row == b.row and (a.column == b.column + 1 or b.column == a.column + 1))
+    or (a.column == b.column and (a.row == b.row + 1 or b.row == a.row + 1))
+}
+
+pub spec fn Culvert.joins(self, a: Cell, b: Cell) -> Bool {
+  (@from == a and @to == b) or (@from == b and @to == a)
+}
+
+pub spec fn Terrain.is_under(self, cell: Cell, level: Level) -> Bool {
+  @surface.has(cell) and @surface.at(cell) <= level
+}
+
+// Whether water that stands at `level` in `a` runs on into `b`.
+pub spec fn Terrain.passes(self, a: Cell, b: Cell, level: Level) -> Bool {
+  @is_under(b, level)
+    and (shares_side(a, b) or any pipe in @culverts { pipe.joins(a, b) and pipe.invert <= level })
+}
+
+// Whether a sea at `level` can run along these cells.
+pub spec fn Terrain.is_open_way(self, way: [Cell], level: Level) -> Bool {
+  way.size > 0
+    and @sea.has(way[0])
+    and @is_under(way[0], level)
+    and every i in 1..way.size { @passes(way[i - 1], way[i], level) }
+}
+
+// Whether the cell's surface, or a culvert that opens there, is exactly as high as `level`.
+pub spec fn Terrain.stands_at(self, cell: Cell, level: Level) -> Bool {
+  @surface.has(cell)
+    and (@surface.at(cell) == level or any pipe in @culverts {
+      (pipe.from == cell or pipe.to == cell) and pipe.invert == level
+    })
+}
 
 // How the water first gets to a cell.
 pub data Arrival {
@@ -22,24 +59,93 @@ pub data Arrival {
   low_spot: Cell,
 }
 
-pub type Flood { arrivals: Grid<Arrival?> }
+pub type Flood { pub readonly terrain: Terrain, arrivals: Grid<Arrival?> }
+  claim is_sound(@terrain, @arrivals)
+  claim has_started(@terrain, @arrivals)
+  claim every cell: Cell { has_spread(@terrain, @arrivals, cell) }
 
 // Returns none if the sea never gets to the cell.
 pub fn Flood.at(self, cell: Cell) -> Arrival? {
   if @arrivals.has(cell) { @arrivals.at(cell) } else { none }
 }
 
+pub fn Flood.is_wet(self, cell: Cell, sea_level: Level) -> Bool {
+  @at(cell) is some(arrival) and arrival.level <= sea_level
+}
+
+// No flooding is missed: wherever there's a way for the sea to get to, is wet.
+pub proof fn every_open_way_floods(flood: Flood, way: [Cell], sea_level: Level) {
+  require flood.terrain.is_open_way(way, sea_level)
+
+  claim flood.is_wet(way[way.size - 1], sea_level)
+
+  if way.size > 1 {
+    every_open_way_floods(flood, way[..way.size - 1], sea_level)
+    prove has_spread(flood.terrain, flood.arrivals, way[way.size - 2])
+  }
+}
+
+// Whether `high` is the same coast as `low`, with a surface that's nowhere lower.
+pub spec fn is_raised(low: Terrain, high: Terrain) -> Bool {
+  high.sea == low.sea
+    and high.culverts == low.culverts
+    and high.surface.columns == low.surface.columns
+    and high.surface.rows == low.surface.rows
+    and every cell: Cell {
+      if low.surface.has(cell) { low.surface.at(cell) <= high.surface.at(cell) }
+    }
+}
+
+// Whatever floods on the higher surface also flooded on the lower one.
+pub proof fn raising_floods_nothing_new(low: Flood, high: Flood, cell: Cell, sea_level: Level) {
+  require is_raised(low.terrain, high.terrain), high.is_wet(cell, sea_level)
+  decreases high.order_of(cell)
+
+  claim low.is_wet(cell, sea_level)
+
+  arrival = high.at(cell) else return
+  prove is_fed(high.terrain, high.arrivals, cell, arrival)
+  if arrival.from != cell {
+    raising_floods_nothing_new(low, high, arrival.from, sea_level)
+    prove has_spread(low.terrain, low.arrivals, arrival.from)
+  }
+}
+
 // Returns the cells that the water passes, from the sea to this one, or none of them if it never
 // gets there.
 pub fn Flood.way_in(self, cell: Cell) -> List<Cell> {
-  var way = List<Cell>(), here = cell
-  while @at(here) is some(arrival) {
-    way.push(here)
-    if arrival.from == here { break }
-    here = arrival.from
+  // Ground floods only when it's connected to the sea.
+  claim if @at(cell) is some(arrival) {
+    @terrain.is_open_way(result, arrival.level) and result[result.size - 1] == cell
+  } else {
+    result.is_empty()
   }
 
-  way.reversed()
+  claim if @at(cell) is some(arrival) {
+    result.has(arrival.low_spot) and @terrain.stands_at(arrival.low_spot, arrival.level)
+  }
+
+  claim terminates
+
+  last = @at(cell) else return []
+  var back: List<Cell> = [cell], here = cell, arrival = last
+  while arrival.from != here {
+    decreases @order_of(here)
+    invariant back.size > 0 and back[0] == cell and back[back.size - 1] == here
+    invariant @at(here) == arrival and arrival.level <= last.level
+    invariant every i in 1..back.size { @terrain.passes(back[i], back[i - 1], last.level) }
+    invariant back.has(last.low_spot)
+      or (arrival.low_spot == last.low_spot and arrival.level == last.level)
+
+    prove is_fed(@terrain, @arrivals, here, arrival)
+    prove has_spread(@terrain, @arrivals, arrival.from)
+    here = arrival.from
+    arrival = @at(here) else panic("water comes from a cell that it has reached")
+    back.push(here)
+  }
+
+  prove is_fed(@terrain, @arrivals, here, arrival)
+  back.reversed()
 }
 
 // A cell whose water has yet to spread.
@@ -56,47 +162,123 @@ fn goes_before(a: Waiting, b: Waiting) -> Bool {
 
 type Search { arrivals: Grid<Arrival?>, queue: Heap<Waiting> }
 
-pub fn Flood.of(terrain: Terrain) -> Flood {
+pub fn Flood.of(take terrain: Terrain) -> Flood {
+  claim identical(result.terrain, terrain)
+
+  var search = Search.from_sea(terrain)
+  mouths = mouths_of(terrain.culverts)
+  loop {
+    invariant is_sound(terrain, search.arrivals) and has_started(terrain, search.arrivals)
+    invariant every cell: Cell {
+      has_spread(terrain, search.arrivals, cell) or search.is_waiting(cell)
+    }
+
+    cell = search.next() else break
+    spec before = search
+    search.spread(terrain, mouths, cell)
+    proof progress_keeps_spread(terrain, before, search)
+  }
+
+  Flood { terrain, arrivals: take search.arrivals }
+}
+
+fn mouths_of(culverts: [Culvert]) -> Set<Cell> {
+  claim every pipe in culverts { result.has(pipe.from) and result.has(pipe.to) }
+
+  var mouths = Set<Cell>()
+  for pipe in culverts { mouths.extend([pipe.from, pipe.to]) }
+  mouths
+}
+
+fn Search.from_sea(terrain: Terrain) -> Search {
+  claim is_sound(terrain, result.arrivals) and has_started(terrain, result.arrivals)
+  claim every cell: Cell {
+    if found(result.arrivals, cell) is not none { result.is_waiting(cell) }
+  }
+
   surface = terrain.surface
   var search = Search {
     arrivals: Grid<Arrival?>.filled(surface.columns, surface.rows, none),
     queue: Heap(),
   }
 
-  for cell in terrain.sea {
+  for done, cell in terrain.sea {
+    invariant is_sound(terrain, search.arrivals)
+    invariant every other: Cell {
+      if found(search.arrivals, other) is not none { search.is_waiting(other) }
+    }
+
+    invariant every i in 0..done {
+      is_offered(terrain, search.arrivals, terrain.sea[i], bottomless)
+    }
+
     if not surface.has(cell) { continue }
-    search.offer(cell, Arrival { level: surface.at(cell), from: cell, steps: 0, low_spot: cell })
+    search.offer(terrain, cell, Arrival {
+      level: surface.at(cell),
+      from: cell,
+      steps: 0,
+      low_spot: cell,
+    })
   }
 
-  mouths = Set.of(terrain.culverts.flat_map(culvert => [culvert.from, culvert.to]))
-  while search.queue.pop(goes_before) is some(waiting) {
-    search.spread_over_land(surface, waiting.cell)
-    if mouths.has(waiting.cell) { search.spread_through_culverts(terrain, waiting.cell) }
+  search
+}
+
+fn Search.next(edit self) -> Cell? {
+  claim identical(@arrivals, old @arrivals)
+  claim every cell: Cell {
+    if (old self).is_waiting(cell) { @is_waiting(cell) or result == cell }
   }
 
-  Flood { arrivals: take search.arrivals }
+  claim if result is none { @queue.is_empty() }
+
+  (try @queue.pop(goes_before)).cell
 }
 
-fn Search.spread_over_land(edit self, surface: Grid<Level>, cell: Cell) {
-  @step(surface, cell, Cell { ..cell, column: cell.column - 1 }, heights.bottomless)
-  @step(surface, cell, Cell { ..cell, column: cell.column + 1 }, heights.bottomless)
-  @step(surface, cell, Cell { ..cell, row: cell.row - 1 }, heights.bottomless)
-  @step(surface, cell, Cell { ..cell, row: cell.row + 1 }, heights.bottomless)
-}
+fn Search.spread(edit self, terrain: Terrain, mouths: Set<Cell>, cell: Cell) {
+  proved require is_sound(terrain, @arrivals)
+  proved require every pipe in terrain.culverts { mouths.has(pipe.from) and mouths.has(pipe.to) }
 
-fn Search.spread_through_culverts(edit self, terrain: Terrain, cell: Cell) {
-  for culvert in terrain.culverts {
-    if culvert.from == cell { @step(terrain.surface, cell, culvert.to, culvert.invert) }
-    if culvert.to == cell { @step(terrain.surface, cell, culvert.from, culvert.invert) }
+  claim is_sound(terrain, @arrivals) and is_progress(old self, self)
+  claim has_spread(terrain, @arrivals, cell) or @is_waiting(cell)
+
+  spec source = found(@arrivals, cell)
+  @step(terrain, cell, Cell { ..cell, column: cell.column - 1 }, none)
+  @step(terrain, cell, Cell { ..cell, column: cell.column + 1 }, none)
+  @step(terrain, cell, Cell { ..cell, row: cell.row - 1 }, none)
+  @step(terrain, cell, Cell { ..cell, row: cell.row + 1 }, none)
+  if not mouths.has(cell) { return }
+
+  for done, pipe in terrain.culverts {
+    invariant is_sound(terrain, @arrivals) and is_progress(old self, self)
+    invariant source is some(first) and has_spread_over_land(terrain, @arrivals, cell, first.level)
+    invariant source is some(first) and every i in 0..done {
+      has_spread_through(terrain, @arrivals, terrain.culverts[i], cell, first.level)
+    }
+
+    if pipe.from == cell { @step(terrain, cell, pipe.to, pipe) }
+    if pipe.to == cell { @step(terrain, cell, pipe.from, pipe) }
   }
 }
 
-// Offers `to` the water of `from`, which has to get over `sill` on the way.
-fn Search.step(edit self, surface: Grid<Level>, from: Cell, to: Cell, sill: Level) {
-  if not surface.has(to) { return }
+// Offers `to` the water of `from`, over land or else through a culvert.
+fn Search.step(edit self, terrain: Terrain, from: Cell, to: Cell, culvert: Culvert?) {
+  proved require is_sound(terrain, @arrivals)
+  proved require if culvert is some(pipe) {
+    terrain.culverts.has(pipe) and pipe.joins(from, to)
+  } else {
+    shares_side(from, to)
+  }
+
+  claim is_sound(terrain, @arrivals) and is_progress(old self, self)
+  claim found(old @arrivals, from) is some(source)
+    and is_offered(terrain, @arrivals, to, max(source.level, culvert?.invert else bottomless))
+
   source = @arrivals.at(from) else panic("water only spreads from a cell that it has reached")
-  obstacle = max(sill, surface.at(to))
-  @offer(to, Arrival {
+  if not terrain.surface.has(to) { return }
+  obstacle = max(terrain.surface.at(to), culvert?.invert else bottomless)
+  prove is_fed(terrain, @arrivals, from, source)
+  @offer(terrain, to, Arrival {
     level: max(source.level, obstacle),
     from,
     steps: source.steps + 1,
@@ -105,7 +287,14 @@ fn Search.step(edit self, surface: Grid<Level>, from: Cell, to: Cell, sill: Leve
 }
 
 // Keeps the arrival if it's lower than any that's known for the cell.
-fn Search.offer(edit self, cell: Cell, arrival: Arrival) {
+fn Search.offer(edit self, terrain: Terrain, cell: Cell, arrival: Arrival) {
+  proved require is_sound(terrain, @arrivals)
+  proved require reaches(@arrivals, cell, arrival.level)
+    or is_fed(terrain, @arrivals, cell, arrival)
+
+  claim is_sound(terrain, @arrivals) and is_progress(old self, self)
+  claim reaches(@arrivals, cell, arrival.level)
+
   if @arrivals.at(cell) is some(known) and known.level <= arrival.level { return }
   @arrivals.set(cell, arrival)
   is_low_spot = arrival.low_spot == cell

@@ -8,6 +8,11 @@ pub type Grid<T> { pub readonly columns: Extent, pub readonly rows: Extent, line
   claim @lines.size == @rows and every line in @lines { line.size == @columns }
 
 pub fn Grid.filled<T: Copy + Owned>(columns: Extent, rows: Extent, value: T) -> Grid<T> {
+  claim result.columns == columns and result.rows == rows
+  claim every cell: Cell {
+    if result.has(cell) { identical(result.at(cell), value) }
+  }
+
   Grid { columns, rows, lines: List.filled(rows, List.filled(columns, value)) }
 }
 
@@ -19,8 +24,15 @@ pub fn Grid.at<T: Copy>(self, cell: Cell) -> T {
   @lines[cell.row][cell.column]
 }
 
-pub fn Grid.set(edit self, cell: Cell, take value: T) {
+pub fn Grid.set<T: Copy>(edit self, cell: Cell, take value: T) {
   require @has(cell)
+
+  claim @columns == old @columns and @rows == old @rows
+  claim every other: Cell {
+    if @has(other) {
+      identical(@at(other), if other == cell { value } else { (old self).at(other) })
+    }
+  }
 
   @lines[cell.row][cell.column] = value
 }
