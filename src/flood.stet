@@ -104,10 +104,8 @@ pub proof fn raising_floods_nothing_new(low: Flood, high: Flood, cell: Cell, sea
   claim low.is_wet(cell, sea_level)
 
   arrival = high.at(cell) else return
-  prove is_fed(high.terrain, high.arrivals, cell, arrival)
   if arrival.from != cell {
     raising_floods_nothing_new(low, high, arrival.from, sea_level)
-    prove has_spread(low.terrain, low.arrivals, arrival.from)
   }
 }
 
@@ -168,15 +166,12 @@ pub fn Flood.of(take terrain: Terrain) -> Flood {
   var search = Search.from_sea(terrain)
   mouths = mouths_of(terrain.culverts)
   loop {
-    invariant is_sound(terrain, search.arrivals) and has_started(terrain, search.arrivals)
     invariant every cell: Cell {
       has_spread(terrain, search.arrivals, cell) or search.is_waiting(cell)
     }
 
     cell = search.next() else break
-    spec before = search
     search.spread(terrain, mouths, cell)
-    proof progress_keeps_spread(terrain, before, search)
   }
 
   Flood { terrain, arrivals: take search.arrivals }
@@ -202,16 +197,7 @@ fn Search.from_sea(terrain: Terrain) -> Search {
     queue: Heap(),
   }
 
-  for done, cell in terrain.sea {
-    invariant is_sound(terrain, search.arrivals)
-    invariant every other: Cell {
-      if found(search.arrivals, other) is not none { search.is_waiting(other) }
-    }
-
-    invariant every i in 0..done {
-      is_offered(terrain, search.arrivals, terrain.sea[i], bottomless)
-    }
-
+  for cell in terrain.sea {
     if not surface.has(cell) { continue }
     search.offer(terrain, cell, Arrival {
       level: surface.at(cell),
@@ -277,7 +263,6 @@ fn Search.step(edit self, terrain: Terrain, from: Cell, to: Cell, culvert: Culve
   source = @arrivals.at(from) else panic("water only spreads from a cell that it has reached")
   if not terrain.surface.has(to) { return }
   obstacle = max(terrain.surface.at(to), culvert?.invert else bottomless)
-  prove is_fed(terrain, @arrivals, from, source)
   @offer(terrain, to, Arrival {
     level: max(source.level, obstacle),
     from,

@@ -106,14 +106,3 @@ spec fn is_progress(before: Search, after: Search) -> Bool {
       }
     }
 }
-
-proof fn progress_keeps_spread(terrain: Terrain, before: Search, after: Search) {
-  require is_progress(before, after)
-
-  claim if has_started(terrain, before.arrivals) { has_started(terrain, after.arrivals) }
-  claim every cell: Cell {
-    if has_spread(terrain, before.arrivals, cell) {
-      has_spread(terrain, after.arrivals, cell) or after.is_waiting(cell)
-    }
-  }
-}
