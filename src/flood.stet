@@ -4,7 +4,7 @@
 // corner. The search is a priority flood: it spreads from the sea, lowest water first.
 part proofs/flood
 
-import ./grid { Cell, Grid }
+import ./grid { Cell, Grid, shares_side }
 import ./heights { Height, Level, bottomless }
 
 // A pipe between two cells, which carries water either way. `invert` is the height of its floor.
@@ -12,11 +12,6 @@ pub data Culvert { from: Cell, to: Cell, invert: Height }
 
 // `surface` is the ground with the barriers on it. `sea` has the cells where the water starts.
 pub data Terrain { surface: Grid<Level>, sea: List<Cell>, culverts: List<Culvert> }
-
-pub spec fn shares_side(a: Cell, b: Cell) -> Bool {
-  (a.row == b.row and (a.column == b.column + 1 or b.column == a.column + 1))
-    or (a.column == b.column and (a.row == b.row + 1 or b.row == a.row + 1))
-}
 
 pub spec fn Culvert.joins(self, a: Cell, b: Cell) -> Bool {
   (@from == a and @to == b) or (@from == b and @to == a)

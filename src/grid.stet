@@ -2,6 +2,11 @@
 
 pub data Cell { column: i32, row: i32 }
 
+pub spec fn shares_side(a: Cell, b: Cell) -> Bool {
+  (a.row == b.row and (a.column == b.column + 1 or b.column == a.column + 1))
+    or (a.column == b.column and (a.row == b.row + 1 or b.row == a.row + 1))
+}
+
 pub type Extent = i32 where it >= 1
 
 pub type Grid<T> { pub readonly columns: Extent, pub readonly rows: Extent, lines: List<List<T>> }

@@ -1,0 +1,95 @@
+// Levees and road embankments. Water treats the two alike.
+import ./grid { Cell }
+import ./heights { Height, Meters }
+import ./line { Station }
+
+pub type Kind = levee | road
+
+// Each point has a crest height, and the crest slopes evenly from one point to the next.
+pub type Barrier {
+  pub readonly kind: Kind,
+  pub readonly points: List<Cell>,
+  pub readonly crests: List<Height>,
+  pub readonly stations: List<Station>,
+}
+  claim @crests.size == @points.size
+  claim line.joins(@stations, @points)
+
+pub fn Barrier.new(kind: Kind, take points: List<Cell>, take crests: List<Height>) -> Barrier {
+  require points.size > 0, crests.size == points.size
+
+  claim result.points == points and result.crests == crests
+
+  Barrier { kind, stations: line.through(points), points, crests }
+}
+
+pub fn Barrier.with_crests(self, take crests: List<Height>) -> Barrier {
+  require crests.size == @crests.size
+
+  claim result.stations == @stations and result.crests == crests
+
+  Barrier { ..self, crests }
+}
+
+// Returns the height of the crest at a position in `stations`.
+pub fn Barrier.crest_at(self, index: Size) -> Height {
+  require index < @stations.size
+
+  // The crest doesn't sag or bulge between two points.
+  claim min(@crests[@stations[index].from], @crests[@stations[index].to]) <= result
+  claim result <= max(@crests[@stations[index].from], @crests[@stations[index].to])
+
+  station = @stations[index]
+  between(@crests[station.from], @crests[station.to], station)
+}
+
+// This rounds down, so that it never adds to a barrier's height.
+fn between(start: Height, end: Height, station: Station) -> Height {
+  weighted = start.units * (station.length - station.done) + end.units * station.done
+  Meters.units(weighted.floor_div(station.length))
+}
+
+// Whether `high` follows the same line as `low`, with no crest height that's lower.
+pub spec fn is_raised(low: Barrier, high: Barrier) -> Bool {
+  high.stations == low.stations
+    and high.crests.size == low.crests.size
+    and every i in 0..low.crests.size { low.crests[i] <= high.crests[i] }
+}
+
+// Raising some of the points doesn't lower the crest anywhere between them.
+pub proof fn raising_lowers_no_crest(low: Barrier, high: Barrier, index: Size) {
+  require is_raised(low, high), index < low.stations.size
+
+  claim low.crest_at(index) <= high.crest_at(index)
+
+  station = low.stations[index]
+  between_rises(
+    low.crests[station.from],
+    low.crests[station.to],
+    high.crests[station.from],
+    high.crests[station.to],
+    station,
+  )
+}
+
+proof fn between_rises(
+  start: Height,
+  end: Height,
+  new_start: Height,
+  new_end: Height,
+  station: Station,
+) {
+  require start <= new_start, end <= new_end
+
+  claim between(start, end, station) <= between(new_start, new_end, station)
+
+  left = station.length - station.done
+  prove start.units * left <= new_start.units * left
+  prove end.units * station.done <= new_end.units * station.done
+}
+
+test "the crest slopes from each point to the next" {
+  points = [Cell { column: 0, row: 0 }, Cell { column: 3, row: 0 }, Cell { column: 3, row: 2 }]
+  barrier = Barrier.new(:levee, points, [-1, 0, 3])
+  expect List.filled_by(6, index => barrier.crest_at(index)) == [-1, -0.667, -0.334, 0, 1.5, 3]
+}
