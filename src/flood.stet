@@ -10,7 +10,8 @@ import ./heights { Height, Level, bottomless }
 // A pipe between two cells, which carries water either way. `invert` is the height of its floor.
 pub data Culvert { from: Cell, to: Cell, invert: Height }
 
-// `surface` is the ground with the barriers on it. `sea` has the cells where the water starts.
+// `surface` is the ground with the barriers on it. `sea` has the cells where the water starts,
+// which have to be on the map.
 pub data Terrain { surface: Grid<Level>, sea: List<Cell>, culverts: List<Culvert> }
 
 pub spec fn Culvert.joins(self, a: Cell, b: Cell) -> Bool {
@@ -193,7 +194,6 @@ fn Search.from_sea(terrain: Terrain) -> Search {
   }
 
   for cell in terrain.sea {
-    if not surface.has(cell) { continue }
     search.offer(terrain, cell, Arrival {
       level: surface.at(cell),
       from: cell,

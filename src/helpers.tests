@@ -1,6 +1,8 @@
 // Small maps for the other tests.
+import ./ascii_grid { HeightMap, Placement }
+import ./barrier { Barrier }
 import ./grid { Cell, Extent, Grid }
-import ./heights { Level }
+import ./heights { Height, Level }
 
 pub fn cell(column: i32, row: i32) -> Cell { Cell { column, row } }
 
@@ -16,7 +18,7 @@ pub fn ground_of(picture: [Str]) -> Grid<Level> {
   ground
 }
 
-pub fn meters(whole: Int) -> heights.Height { heights.Meters.units(whole * 1000) }
+pub fn meters(whole: Int) -> Height { heights.Meters.units(whole * 1000) }
 
 // Generated maps are 6 by 5 and have few heights, so that features meet and levels tie.
 pub type Column = i32 where 0 <= it < 6
@@ -43,4 +45,13 @@ pub fn cells_of(ground: Grid<Level>) -> List<Cell> {
   }
 
   cells
+}
+
+pub fn map_of(take ground: Grid<Level>) -> Frozen<HeightMap> {
+  placement = Placement { west: 1000.0, south: 2000.0, cell_size: 10.0 }
+  Frozen.of(HeightMap { placement, ground })
+}
+
+pub fn levee(points: [Cell], crest: Height) -> Barrier {
+  Barrier.new(:levee, points, points.map(_ => crest))
 }

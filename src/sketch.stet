@@ -1,0 +1,102 @@
+// What the forecaster has drawn, and the terrain that it makes of the ground.
+import ./barrier { Barrier }
+import ./flood { Culvert, Terrain }
+import ./grid { Cell, Grid }
+import ./heights { Level }
+
+pub data Sketch { sea: List<Cell> = [], barriers: List<Barrier> = [], culverts: List<Culvert> = [] }
+
+// Whether no cell of the barrier is lower than its crest.
+pub spec fn stands_in(wall: Barrier, surface: Grid<Level>) -> Bool {
+  every i, station in wall.stations {
+    surface.has(station.cell) and wall.crest_at(i) <= surface.at(station.cell)
+  }
+}
+
+spec fn has_crest(wall: Barrier, cell: Cell, level: Level) -> Bool {
+  any i in 0..wall.stations.size { wall.stations[i].cell == cell and wall.crest_at(i) == level }
+}
+
+// Whether each cell of `surface` is the highest of the ground and the crests that are there.
+pub spec fn is_surface(ground: Grid<Level>, barriers: [Barrier], surface: Grid<Level>) -> Bool {
+  surface.columns == ground.columns
+    and surface.rows == ground.rows
+    and (every wall in barriers { stands_in(wall, surface) })
+    and every cell: Cell {
+      if ground.has(cell) {
+        surface.at(cell) == ground.at(cell)
+          or (surface.at(cell) > ground.at(cell)
+            and any wall in barriers { has_crest(wall, cell, surface.at(cell)) })
+      }
+    }
+}
+
+pub spec fn Sketch.makes(self, ground: Grid<Level>, terrain: Terrain) -> Bool {
+  terrain.sea == @sea
+    and terrain.culverts == @culverts
+    and is_surface(ground, @barriers, terrain.surface)
+}
+
+// All of the sketch has to be on the map.
+pub fn Sketch.terrain(self, ground: Grid<Level>) -> Terrain {
+  claim @makes(ground, result)
+
+  var surface = copy ground
+  for done, wall in @barriers {
+    invariant is_surface(ground, @barriers[..done], surface)
+
+    build(edit surface, wall)
+  }
+
+  Terrain { surface, sea: @sea, culverts: @culverts }
+}
+
+// A barrier only adds height. It never cuts through higher ground or another barrier.
+fn build(edit surface: Grid<Level>, wall: Barrier) {
+  claim is_surface(old surface, [wall], surface)
+
+  for done, station in wall.stations {
+    invariant surface.columns == (old surface).columns and surface.rows == (old surface).rows
+    invariant every i in 0..done {
+      surface.has(wall.stations[i].cell) and wall.crest_at(i) <= surface.at(wall.stations[i].cell)
+    }
+
+    invariant every cell: Cell {
+      if surface.has(cell) {
+        surface.at(cell) == (old surface).at(cell)
+          or (surface.at(cell) > (old surface).at(cell) and has_crest(wall, cell, surface.at(cell)))
+      }
+    }
+
+    surface.set(station.cell, max(surface.at(station.cell), wall.crest_at(done)))
+  }
+}
+
+// Whether `high` is `low` with some crests raised, or with more barriers, or both.
+pub spec fn is_raised(low: Sketch, high: Sketch) -> Bool {
+  high.sea == low.sea
+    and high.culverts == low.culverts
+    and high.barriers.size >= low.barriers.size
+    and every i in 0..low.barriers.size { barrier.is_raised(low.barriers[i], high.barriers[i]) }
+}
+
+pub proof fn raising_lowers_no_surface(
+  ground: Grid<Level>,
+  low: Sketch,
+  high: Sketch,
+  before: Terrain,
+  after: Terrain,
+) {
+  require is_raised(low, high), low.makes(ground, before), high.makes(ground, after)
+
+  claim flood.is_raised(before, after)
+
+  prove every i in 0..low.barriers.size { stands_in(low.barriers[i], after.surface) } by {
+    prove stands_in(high.barriers[i], after.surface)
+    prove every j in 0..low.barriers[i].stations.size {
+      low.barriers[i].crest_at(j) <= high.barriers[i].crest_at(j)
+    } by {
+      barrier.raising_lowers_no_crest(low.barriers[i], high.barriers[i], j)
+    }
+  }
+}

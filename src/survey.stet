@@ -1,0 +1,36 @@
+// A map, a sketch on it, and the flooding that follows from the two.
+import ./ascii_grid { HeightMap }
+import ./flood { Flood }
+import ./grid { Cell }
+import ./heights { Level }
+import ./sketch { Sketch }
+
+pub type Survey {
+  pub readonly map: Frozen<HeightMap>,
+  pub readonly sketch: Frozen<Sketch>,
+  pub readonly flood: Flood,
+}
+  // The flooding is never left over from an earlier sketch.
+  claim @sketch.value.makes(@map.ground, @flood.terrain)
+
+pub fn Survey.new(take map: Frozen<HeightMap>, take drawn: Frozen<Sketch>) -> Survey {
+  claim identical(result.map, map) and identical(result.sketch, drawn)
+
+  Survey { flood: Flood.of(drawn.value.terrain(map.ground)), map, sketch: drawn }
+}
+
+// Raising a barrier, or adding one, never lowers the flooding level of any cell.
+pub proof fn raising_lowers_no_level(before: Survey, after: Survey, cell: Cell, sea_level: Level) {
+  require identical(before.map, after.map),
+    sketch.is_raised(before.sketch.value, after.sketch.value)
+
+  claim if after.flood.is_wet(cell, sea_level) { before.flood.is_wet(cell, sea_level) }
+
+  sketch.raising_lowers_no_surface(
+    before.map.ground, before.sketch.value, after.sketch.value, before.flood.terrain,
+    after.flood.terrain,
+  )
+  if after.flood.is_wet(cell, sea_level) {
+    flood.raising_floods_nothing_new(before.flood, after.flood, cell, sea_level)
+  }
+}

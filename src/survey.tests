@@ -1,0 +1,66 @@
+import ./barrier { Barrier }
+import ./flood { Culvert }
+import ./helpers { Place, Step, cell, cells_of, generated_ground, ground_of, levee, map_of, meters }
+
+const flat: [Str] = ["~0000", "00000", "00000", "00000", "00000"]
+
+fn survey_of(
+  picture: [Str],
+  take barriers: List<Barrier>,
+  take culverts: List<Culvert> = [],
+) -> Survey {
+  Survey.new(
+    map_of(ground_of(picture)),
+    Frozen.of(Sketch { sea: [cell(0, 0)], barriers, culverts }),
+  )
+}
+
+fn Survey.level_at(self, place: Cell) -> Level { @flood.at(place)?.level else panic("it floods") }
+
+test "a diagonal levee holds until it's overtopped" {
+  survey = survey_of(flat, [levee([cell(4, 0), cell(0, 4)], 2.5)])
+  expect survey.level_at(cell(1, 1)) == 0 and survey.level_at(cell(4, 4)) == 2.5
+}
+
+test "two levees that only touch at a corner hold too" {
+  walls = [levee([cell(0, 2), cell(1, 2)], 2), levee([cell(2, 1), cell(2, 0)], 3)]
+  expect survey_of(flat, walls).level_at(cell(2, 2)) == 2
+}
+
+test "water goes around a levee that stops short" {
+  expect survey_of(flat, [levee([cell(2, 0), cell(2, 3)], 2)]).level_at(cell(4, 0)) == 0
+}
+
+test "a low road doesn't cut through a levee or a hill" {
+  road = Barrier.new(:road, [cell(1, 0), cell(4, 0)], [1, 1])
+  survey = survey_of(["~0005"], [levee([cell(2, 0)], 3), road])
+  expect cells_of(survey.map.ground).map(place => survey.flood.terrain.surface.at(place))
+    == [-1, 1, 3, 1, 5]
+}
+
+test "a culvert passes beneath a levee, unless its mouth is buried" {
+  wall = levee([cell(2, 0), cell(2, 4)], 3)
+  (mouth, level) = each((cell(3, 2), Level(0.5)), (cell(2, 2), Level(3)))
+  pipe = Culvert { from: cell(1, 2), to: mouth, invert: 0.5 }
+  expect survey_of(flat, [wall], [pipe]).level_at(cell(4, 4)) == level
+}
+
+test "raising crests lowers no level" (
+  steps: [Step; 30],
+  walls: [[(Place, Step, Step); 3]; 2],
+  pipe: (Place, Place),
+) {
+  map = map_of(generated_ground(steps))
+  culverts: List<Culvert> = [Culvert { from: pipe.0.cell(), to: pipe.1.cell(), invert: 1 }]
+  var low = Sketch { sea: [cell(0, 0)], culverts }, high = copy low
+  for points in walls {
+    wall =
+      Barrier.new(:levee, points.map(point => point.0.cell()), points.map(point => meters(point.1)))
+    low.barriers.push(wall)
+    high.barriers.push(wall.with_crests(points.map(point => meters(max(point.1, point.2)))))
+  }
+
+  before = Survey.new(map, Frozen.of(low))
+  after = Survey.new(map, Frozen.of(high))
+  expect cells_of(map.ground).all(place => before.level_at(place) <= after.level_at(place))
+}
