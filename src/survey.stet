@@ -1,7 +1,9 @@
 // A map, a sketch on it, and the flooding that follows from the two.
+part proofs/ring
+
 import ./ascii_grid { HeightMap }
-import ./flood { Flood }
-import ./grid { Cell }
+import ./flood { Flood, Terrain }
+import ./grid { Cell, shares_side }
 import ./heights { Level }
 import ./sketch { Sketch }
 
