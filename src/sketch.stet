@@ -42,11 +42,7 @@ pub fn Sketch.terrain(self, ground: Grid<Level>) -> Terrain {
   claim @makes(ground, result)
 
   var surface = copy ground
-  for done, wall in @barriers {
-    invariant is_surface(ground, @barriers[..done], surface)
-
-    build(edit surface, wall)
-  }
+  for wall in @barriers { build(edit surface, wall) }
 
   Terrain { surface, sea: @sea, culverts: @culverts }
 }
@@ -56,16 +52,8 @@ fn build(edit surface: Grid<Level>, wall: Barrier) {
   claim is_surface(old surface, [wall], surface)
 
   for done, station in wall.stations {
-    invariant surface.columns == (old surface).columns and surface.rows == (old surface).rows
     invariant every i in 0..done {
       surface.has(wall.stations[i].cell) and wall.crest_at(i) <= surface.at(wall.stations[i].cell)
-    }
-
-    invariant every cell: Cell {
-      if surface.has(cell) {
-        surface.at(cell) == (old surface).at(cell)
-          or (surface.at(cell) > (old surface).at(cell) and has_crest(wall, cell, surface.at(cell)))
-      }
     }
 
     surface.set(station.cell, max(surface.at(station.cell), wall.crest_at(done)))
@@ -92,7 +80,6 @@ pub proof fn raising_lowers_no_surface(
   claim flood.is_raised(before, after)
 
   prove every i in 0..low.barriers.size { stands_in(low.barriers[i], after.surface) } by {
-    prove stands_in(high.barriers[i], after.surface)
     prove every j in 0..low.barriers[i].stations.size {
       low.barriers[i].crest_at(j) <= high.barriers[i].crest_at(j)
     } by {

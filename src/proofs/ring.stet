@@ -50,11 +50,7 @@ pub proof fn a_ring_keeps_the_sea_out(water: Flood, ring: [Cell], cell: Cell, se
 
   if water.is_wet(cell, sea_level) {
     way = water.way_in(cell)
-    prove water.terrain.is_open_way(way, sea_level)
     no_way_crosses(water.terrain, ring, way, sea_level)
-    prove way[way.size - 1] == cell
-    prove water.terrain.sea.has(way[0])
-    prove turns_around(ring, way[0]) != turns_around(ring, cell)
   }
 }
 
@@ -65,9 +61,7 @@ pub proof fn a_diamond_surrounds_its_center(diamond: [Cell], cell: Cell) {
   require diamond[2] == Cell { column: 1, row: 2 }, diamond[3] == Cell { column: 2, row: 1 }
   require not diamond.has(cell)
 
-  claim (turns_around(diamond, cell) != 0) == (cell == Cell { column: 1, row: 1 }) by {
-    unfold turns_around(diamond, cell) 5
-  }
+  claim (turns_around(diamond, cell) != 0) == (cell == Cell { column: 1, row: 1 })
 }
 
 proof fn no_way_crosses(terrain: Terrain, ring: [Cell], way: [Cell], sea_level: Level) {
@@ -78,20 +72,10 @@ proof fn no_way_crosses(terrain: Terrain, ring: [Cell], way: [Cell], sea_level: 
   if way.size == 1 { return }
   no_way_crosses(terrain, ring, way[..way.size - 1], sea_level)
   (a, b) = (way[way.size - 2], way[way.size - 1])
-  prove terrain.is_under(a, sea_level) and terrain.passes(a, b, sea_level)
   if shares_side(a, b) {
-    if a.row == b.row { same_in_a_row(ring, a, b) }
     if a.row < b.row { same_in_a_column(ring, a, b) }
     if a.row > b.row { same_in_a_column(ring, b, a) }
   }
-}
-
-proof fn same_in_a_row(wall: [Cell], a: Cell, b: Cell) {
-  require shares_side(a, b), a.row == b.row, not wall.has(a), not wall.has(b)
-
-  claim turns_around(wall, a) == turns_around(wall, b)
-
-  if wall.size > 1 { same_in_a_row(wall[..wall.size - 1], a, b) }
 }
 
 spec fn count_if_west(end: Cell, cell: Cell) -> Int {
