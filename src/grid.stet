@@ -7,6 +7,23 @@ pub spec fn shares_side(a: Cell, b: Cell) -> Bool {
     or (a.column == b.column and (a.row == b.row + 1 or b.row == a.row + 1))
 }
 
+// A box of cells, which includes both of these corners.
+pub data Area { northwest: Cell, southeast: Cell }
+
+pub fn Area.between(a: Cell, b: Cell) -> Area {
+  Area {
+    northwest: Cell { column: min(a.column, b.column), row: min(a.row, b.row) },
+    southeast: Cell { column: max(a.column, b.column), row: max(a.row, b.row) },
+  }
+}
+
+pub fn Area.of(cell: Cell) -> Area { Area.between(cell, cell) }
+
+pub fn Area.has(self, cell: Cell) -> Bool {
+  @northwest.column <= cell.column <= @southeast.column
+    and @northwest.row <= cell.row <= @southeast.row
+}
+
 pub type Extent = i32 where it >= 1
 
 pub type Grid<T> { pub readonly columns: Extent, pub readonly rows: Extent, lines: List<List<T>> }

@@ -1,8 +1,10 @@
 // What the forecaster has drawn, and the terrain that it makes of the ground.
+part features
+
 import ./barrier { Barrier }
 import ./flood { Culvert, Terrain }
-import ./grid { Cell, Grid }
-import ./heights { Level }
+import ./grid { Area, Cell, Grid }
+import ./heights { Height, Level }
 
 pub data Sketch { sea: List<Cell> = [], barriers: List<Barrier> = [], culverts: List<Culvert> = [] }
 

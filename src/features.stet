@@ -1,0 +1,74 @@
+// Naming, finding and changing one thing in a sketch.
+part of sketch
+
+// A position in one of the sketch's lists.
+pub type Feature = sea(Size) | barrier(Size) | culvert(Size)
+
+// Each kind is numbered from 1, in the order it was drawn.
+pub fn Sketch.name(self, feature: Feature) -> Text {
+  match feature {
+    :sea(index) => "sea mark {index + 1}"
+    :culvert(index) => "culvert {index + 1}"
+    :barrier(index) => {
+      kind = @barriers[index].kind
+      "{kind.name} {@barriers[..=index].count(wall => wall.kind == kind)}"
+    }
+  }
+}
+
+// Returns what's on top in this area. A culvert is found by its mouths.
+pub fn Sketch.feature_in(self, area: Area) -> Feature? {
+  if @sea.find_last_where(cell => area.has(cell)) is some(index) { return :sea(index) }
+  if @culverts.find_last_where(pipe => area.has(pipe.from) or area.has(pipe.to)) is some(index) {
+    return :culvert(index)
+  }
+
+  :barrier(try @highest_barrier_in(area))
+}
+
+// Of two that tie, this returns the later one.
+pub fn Sketch.highest_barrier_in(self, area: Area) -> Size? {
+  var highest: Size? = none, top = heights.bottomless
+  for index, wall in @barriers {
+    for i, station in wall.stations {
+      if area.has(station.cell) and wall.crest_at(i) >= top {
+        (highest, top) = (index, wall.crest_at(i))
+      }
+    }
+  }
+
+  highest
+}
+
+// Returns a barrier's crest heights, or a culvert's invert. A sea mark has none.
+pub fn Sketch.heights_of(self, feature: Feature) -> List<Height> {
+  match feature {
+    :sea(_) => []
+    :barrier(index) => @barriers[index].crests
+    :culvert(index) => [@culverts[index].invert]
+  }
+}
+
+pub fn Sketch.set_heights(edit self, feature: Feature, take values: List<Height>) {
+  require values.size == @heights_of(feature).size
+
+  claim @heights_of(feature) == values
+  claim if feature is :barrier(_)
+      and every i, crest in (old self).heights_of(feature) { crest <= values[i] } {
+    is_raised(old self, self)
+  }
+
+  match feature {
+    :sea(_) => {}
+    :barrier(index) => @barriers[index] = @barriers[index].with_crests(values)
+    :culvert(index) => @culverts[index].invert = values[0]
+  }
+}
+
+pub fn Sketch.remove(edit self, feature: Feature) {
+  match feature {
+    :sea(index) => _ = @sea.remove(index)
+    :barrier(index) => _ = @barriers.remove(index)
+    :culvert(index) => _ = @culverts.remove(index)
+  }
+}
