@@ -1,8 +1,11 @@
 // Small maps for the other tests.
 import ./ascii_grid { HeightMap, Placement }
 import ./barrier { Barrier }
+import ./flood { Culvert }
 import ./grid { Cell, Extent, Grid }
 import ./heights { Height, Level }
+import ./sketch { Sketch }
+import ./survey { Survey }
 
 pub fn cell(column: i32, row: i32) -> Cell { Cell { column, row } }
 
@@ -54,4 +57,16 @@ pub fn map_of(take ground: Grid<Level>) -> Frozen<HeightMap> {
 
 pub fn levee(points: [Cell], crest: Height) -> Barrier {
   Barrier.new(:levee, points, points.map(_ => crest))
+}
+
+// The sea is marked in the northwest corner.
+pub fn survey_of(
+  picture: [Str],
+  take barriers: List<Barrier>,
+  take culverts: List<Culvert> = [],
+) -> Survey {
+  Survey.new(
+    map_of(ground_of(picture)),
+    Frozen.of(Sketch { sea: [cell(0, 0)], barriers, culverts }),
+  )
 }

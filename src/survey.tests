@@ -1,19 +1,8 @@
 import ./barrier { Barrier }
 import ./flood { Culvert }
-import ./helpers { Place, Step, cell, cells_of, generated_ground, ground_of, levee, map_of, meters }
+import ./helpers { Place, Step, cell, cells_of, generated_ground, levee, map_of, meters, survey_of }
 
 const flat: [Str] = ["~0000", "00000", "00000", "00000", "00000"]
-
-fn survey_of(
-  picture: [Str],
-  take barriers: List<Barrier>,
-  take culverts: List<Culvert> = [],
-) -> Survey {
-  Survey.new(
-    map_of(ground_of(picture)),
-    Frozen.of(Sketch { sea: [cell(0, 0)], barriers, culverts }),
-  )
-}
 
 fn Survey.level_at(self, place: Cell) -> Level { @flood.at(place)?.level else panic("it floods") }
 

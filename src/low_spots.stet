@@ -1,0 +1,135 @@
+// The low spots that control the flooding, and the water's way into a neighborhood.
+import ./flood { Arrival, Flood }
+import ./grid { Area, Cell }
+import ./heights { Level }
+import ./survey { Survey }
+
+// A low spot, and the ground behind it that's lower. All of that floods when the sea gets to
+// `level`.
+pub data LowSpot { cell: Cell, level: Level, cells_behind: Size, deepest: Cell }
+
+// Lists every low spot that holds water back, those with the most cells behind them first.
+pub fn list(survey: Survey) -> List<LowSpot> {
+  surface = survey.flood.terrain.surface
+  var spots = Map<Cell, LowSpot>()
+  for row in 0..surface.rows {
+    for column in 0..surface.columns {
+      cell = Cell { column, row }
+      arrival = survey.flood.at(cell) else continue
+      if surface.at(cell) == arrival.level { continue }
+
+      edit spot = spots.get_or_insert(arrival.low_spot, LowSpot {
+        cell: arrival.low_spot,
+        level: arrival.level,
+        cells_behind: 0,
+        deepest: cell,
+      })
+
+      spot.cells_behind += 1
+      if surface.at(cell) < surface.at(spot.deepest) { spot.deepest = cell }
+    }
+  }
+
+  var sorted = spots.values()
+  sorted.sort_by(spot => (-spot.cells_behind, spot.level))
+  sorted
+}
+
+// Says what the water gets over or through at a low spot, such as "levee 2" or "ground".
+pub fn describe(survey: Survey, cell: Cell, level: Level) -> Text {
+  drawn = survey.sketch.value
+  surface = survey.flood.terrain.surface.at(cell)
+  if surface == level and surface > survey.map.ground.at(cell) {
+    wall = drawn.highest_barrier_in(Area.of(cell)) else panic("only a barrier raises the ground")
+    return drawn.name(:barrier(wall))
+  }
+
+  open = drawn.culverts.find_where(
+    pipe => (pipe.from == cell or pipe.to == cell) and pipe.invert <= level
+  )
+  if open is some(index) { drawn.name(:culvert(index)) } else { "ground" }
+}
+
+// How the water gets into a neighborhood.
+pub data Trace {
+  // The first of its cells to flood.
+  entry: Cell,
+  arrival: Arrival,
+  // The cells from the sea to `entry`.
+  way: List<Cell>,
+}
+
+// Returns none if the sea doesn't reach the neighborhood at any level.
+pub fn trace_into(water: Flood, neighborhood: Area) -> Trace? {
+  claim (result is none)
+    == every cell: Cell { not neighborhood.has(cell) or water.at(cell) is none }
+  claim if result is some(found) {
+    neighborhood.has(found.entry)
+      and water.at(found.entry) == found.arrival
+      and found.way == water.way_in(found.entry)
+      and floods_no_earlier(water, neighborhood, found.arrival.level)
+  }
+
+  (entry, arrival) = try first_to_flood(water, neighborhood)
+  Trace { entry, arrival, way: water.way_in(entry) }
+}
+
+pub spec fn floods_no_earlier(water: Flood, area: Area, level: Level) -> Bool {
+  every cell: Cell {
+    if area.has(cell) and water.at(cell) is some(arrival) { level <= arrival.level }
+  }
+}
+
+// Of cells that flood together, this returns the one that's nearest the sea by the water's way.
+fn first_to_flood(water: Flood, area: Area) -> (Cell, Arrival)? {
+  claim if result is some((cell, arrival)) { area.has(cell) and water.at(cell) == arrival }
+  claim every cell: Cell {
+    if area.has(cell) { is_no_later(result, water.at(cell)) }
+  }
+
+  var first: (Cell, Arrival)? = none
+  for row in area.northwest.row..area.southeast.row + 1 {
+    invariant if first is some((cell, arrival)) { area.has(cell) and water.at(cell) == arrival }
+    invariant every cell: Cell {
+      if area.has(cell) and cell.row < row { is_no_later(first, water.at(cell)) }
+    }
+
+    for column in area.northwest.column..area.southeast.column + 1 {
+      invariant if first is some((cell, arrival)) { area.has(cell) and water.at(cell) == arrival }
+      invariant every cell: Cell {
+        if area.has(cell) and (cell.row < row or (cell.row == row and cell.column < column)) {
+          is_no_later(first, water.at(cell))
+        }
+      }
+
+      arrival = water.at(Cell { column, row }) else continue
+      if first is some((_, best)) and (best.level, best.steps) <= (arrival.level, arrival.steps) {
+        continue
+      }
+
+      first = (Cell { column, row }, arrival)
+    }
+  }
+
+  first
+}
+
+spec fn is_no_later(first: (Cell, Arrival)?, other: Arrival?) -> Bool {
+  arrival = other else return true
+  first is some((_, best)) and best.level <= arrival.level
+}
+
+// Names the culverts that the way goes through, in order.
+pub fn culverts_on(survey: Survey, found: Trace) -> List<Text> {
+  var names = List<Text>()
+  for i in 1..found.way.size {
+    (a, b) = (found.way[i - 1], found.way[i])
+    used = survey.sketch.culverts.find_where(pipe => {
+      [(a, b), (b, a)].has((pipe.from, pipe.to)) and pipe.invert <= found.arrival.level
+    })
+
+    if used is some(index) { names.push(survey.sketch.value.name(:culvert(index))) }
+  }
+
+  names
+}
