@@ -7,6 +7,14 @@ pub data Placement { west: F64, south: F64, cell_size: F64 }
 
 pub data HeightMap { placement: Placement, ground: Grid<Level> }
 
+// Returns the map coordinates of a cell's center.
+pub fn HeightMap.center_of(self, cell: Cell) -> (F64, F64) {
+  (
+    @placement.west + (F64(cell.column) + 0.5) * @placement.cell_size,
+    @placement.south + (F64(@ground.rows - cell.row) - 0.5) * @placement.cell_size,
+  )
+}
+
 pub type Problem =
   | missing_header(Text)
   | bad_header(Text)

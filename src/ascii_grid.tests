@@ -21,6 +21,10 @@ test "a header may be in capitals and any order, and give the first cell's cente
   expect map.placement == Placement { west: 0.0, south: 20.0, cell_size: 10.0 }
 }
 
+test "the first row is the northernmost" {
+  expect parse("{header}1 2 3 4 5 6").center_of(Cell { column: 2, row: 0 }) == (125.0, 215.0)
+}
+
 test "a cell with no data is bottomless, however the marker is spelled" {
   expect levels_in("{header}-9999 -9999.0 0 0 0 0")[..3] == [bottomless, bottomless, 0]
   expect levels_in("{header}NODATA_value nan\nnan -9999 0 0 0 0")[..2] == [bottomless, -9999]

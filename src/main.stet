@@ -6,7 +6,9 @@ import io
 import screen_io { ScreenIo }
 import terminal
 import extra/term_ui as ui
+import ./app { App }
 import ./ascii_grid { HeightMap }
+import ./sketch { Sketch }
 import ./view
 
 // Draw barriers on a coastal height map, and see the sea level at which each place floods.
@@ -32,11 +34,13 @@ fn load_map(path: Path) -> HeightMap {
   }
 }
 
-fn run_on_screen(edit map: Frozen<HeightMap>) -> ui.Ending {
+fn run_on_screen(edit state: App) -> ui.Ending {
   (ending, received) = terminal.full_screen(time_to_stop, screen => with ScreenIo = screen.io() {
-    ui.run(edit map, (edit draft, edit provider) => with ui.View = edit provider {
-      view.show(draft.value)
-    })
+    ui.run(
+      edit state,
+      ui.Options { uses_mouse: false },
+      (edit draft, edit provider) => with ui.View = edit provider { view.show(edit draft) },
+    )
   }) catch e {
     fail Failure { message: "can't use the terminal: {e}" }
   }
@@ -47,8 +51,8 @@ fn run_on_screen(edit map: Frozen<HeightMap>) -> ui.Ending {
 }
 
 fn run(options: Options) -> ui.Ending {
-  var map = Frozen.of(load_map(options.map.path()))
-  run_on_screen(edit map)
+  var state = App.new(load_map(options.map.path()), Sketch {})
+  run_on_screen(edit state)
 }
 
 fn main() -> u8 {

@@ -34,7 +34,7 @@ test "it shows the map until it's told to quit" with scenarios {
   (key, exit_code) = each(("q", 0), ("\x03", 130))
   on_machine(() => {
     program = start_command("coast.asc", has_terminal: true)
-    press(program, "", "5 by 3 cells")
+    press(program, "", "press s")
     program.type_text(key)
     expect program.wait_for_exit(5s) == exit_code
   })

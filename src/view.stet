@@ -1,9 +1,72 @@
-// What the screen shows, and what each key does.
+// The screen's layout, and what each key does.
 import extra/term_ui as ui
-import ./ascii_grid { HeightMap }
+import extra/tui { Key, Style }
+import ./app { App }
+import ./map_view
+import ./side_panel
+import ./viewport { Viewport }
 
-pub fn show(map: HeightMap) {
-  ui.label("{map.ground.columns} by {map.ground.rows} cells")
-  if ui.is_pressed(:char('q'), help: "quit") { ui.quit() }
-  ui.key_help()
+// The rows below the map.
+const footer_rows = 2
+
+// How many tiles a move with Shift covers.
+const stride = 8
+
+const arrows: [(Key, Int, Int); 4] = [(:left, -1, 0), (:right, 1, 0), (:up, 0, -1), (:down, 0, 1)]
+
+// This runs several times for each key, so it changes the state only inside a handler.
+pub fn show(edit state: App) {
+  ui.with_size((columns, rows) => {
+    ground = state.survey.map.ground
+    room = (max(columns - side_panel.width, 0), max(rows - footer_rows, 0))
+    view = Viewport.new((ground.columns, ground.rows), room, state.zoom, state.cursor)
+    ui.row(height: :fill, () => {
+      ui.canvas((edit frame) => map_view.paint(edit frame, state, view))
+      side_panel.show(state, view)
+    })
+
+    status_line(state)
+    looking_keys(edit state, view)
+    editing_keys(edit state)
+    ui.key_help()
+  })
+}
+
+fn status_line(state: App) {
+  advice = if state.survey.sketch.sea.is_empty() {
+    "Move to open water and press s to mark it as the sea."
+  } else {
+    ""
+  }
+
+  ui.label(advice, style: Style { color: :yellow, bold: true })
+}
+
+fn is_typed(key: Char, help: Str = "") -> Bool { ui.is_pressed(:char(key), help: help) }
+
+// The keys that change only what's shown.
+fn looking_keys(edit state: App, view: Viewport) {
+  for (key, east, south) in arrows {
+    if ui.is_pressed(key) {
+      state.cursor = view.moved(state.cursor, east * view.scale, south * view.scale)
+    }
+
+    if ui.is_pressed(key, mods: :shift) {
+      state.cursor =
+        view.moved(state.cursor, east * view.scale * stride, south * view.scale * stride)
+    }
+  }
+
+  if is_typed('z') { state.zoom = view.closer() }
+  if is_typed('Z') { state.zoom = view.farther() }
+  if is_typed('v') { state.layer = state.layer.next }
+  if is_typed(']') { state.raise_sea(0.1) }
+  if is_typed('[') { state.raise_sea(-0.1) }
+  if is_typed('}') { state.raise_sea(1) }
+  if is_typed('{') { state.raise_sea(-1) }
+}
+
+fn editing_keys(edit state: App) {
+  if is_typed('s', "sea") { state.mark_sea() }
+  if is_typed('q', "quit") { ui.quit() }
 }

@@ -1,0 +1,83 @@
+// Paints the map.
+import extra/tui { Frame }
+import ./app { App }
+import ./grid { Area, Cell }
+import ./heights { Level, bottomless }
+import ./palette { Look }
+import ./viewport { Viewport }
+
+// Marks are painted by their own cells, over the land, so a thin one shows at every zoom.
+pub fn paint(edit frame: Frame, state: App, view: Viewport) {
+  paint_land(edit frame, state, view)
+  for cell in state.survey.sketch.sea { paint_mark(edit frame, view, cell, palette.sea_mark) }
+  paint_mark(edit frame, view, state.cursor, palette.cursor)
+}
+
+fn paint_land(edit frame: Frame, state: App, view: Viewport) {
+  blank = " ".repeat(view.tile_width)
+  for y in 0..view.down {
+    for x in 0..view.across {
+      cell = middle_of(view.tile(x, y))
+      land = land_look(state, cell)
+      (column, row) = (x * view.tile_width, y * view.tile_height)
+      if view.zoom is :numbers {
+        frame.put(
+          column,
+          row,
+          number_in(state, cell).pad_start(view.tile_width),
+          palette.readable(land),
+        )
+        frame.put(column, row + 1, blank, land.style)
+      } else {
+        frame.put(column, row, land.glyph, land.style)
+      }
+    }
+  }
+}
+
+fn middle_of(tile: Area) -> Cell {
+  Cell {
+    column: tile.northwest.column + (tile.southeast.column - tile.northwest.column) / 2,
+    row: tile.northwest.row + (tile.southeast.row - tile.northwest.row) / 2,
+  }
+}
+
+fn land_look(state: App, cell: Cell) -> Look {
+  water = state.survey.flood
+  surface = water.terrain.surface.at(cell)
+  match state.layer {
+    :water if water.is_wet(cell, state.sea_level) => palette.water(state.sea_level - surface)
+    :levels if water.at(cell) is some(arrival) => palette.flood_level(arrival.level)
+    _ if surface == bottomless => palette.no_data
+    :water if surface <= state.sea_level => palette.sheltered
+    :ground => palette.ground(surface)
+    :water | :levels => palette.dry(surface - state.sea_level)
+  }
+}
+
+// Returns the cell's flooding level, or its height on the ground layer, in five characters at most.
+fn number_in(state: App, cell: Cell) -> Text {
+  water = state.survey.flood
+  shown: Level? = if state.layer is :ground {
+    water.terrain.surface.at(cell)
+  } else {
+    water.at(cell)?.level
+  }
+
+  level = shown else return "-"
+  if level == bottomless { return "-" }
+
+  places = if -9.995 < level < 99.995 { 2 } else { 0 }
+  (F64(level.units) / 1000.0).to_fixed(places)
+}
+
+// On a large tile, the mark goes below the number.
+fn paint_mark(edit frame: Frame, view: Viewport, cell: Cell, mark: Look) {
+  (x, y) = view.position_of(cell) else return
+  frame.put(
+    x * view.tile_width,
+    (y + 1) * view.tile_height - 1,
+    mark.glyph.repeat(view.tile_width / 2),
+    mark.style,
+  )
+}

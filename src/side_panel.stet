@@ -1,0 +1,68 @@
+// The panel beside the map: the legend, and the facts about the cursor's cell.
+import extra/term_ui as ui
+import extra/tui { Run, Style }
+import ./app { App }
+import ./heights { Meters, bottomless }
+import ./palette { Look }
+import ./viewport { Viewport }
+
+pub const width = 30
+
+pub fn show(state: App, view: Viewport) {
+  ui.column(width: :fixed(width), padding: (1, 0), () => {
+    ui.label("Sea level {heights.text(state.sea_level)}", style: Style { bold: true })
+    ui.label("{state.layer.title}, 1 tile = {view.scale}x{view.scale}", style: Style { dim: true })
+    legend(state)
+    ui.separator()
+    cell_facts(state)
+  })
+}
+
+fn legend(state: App) {
+  if state.layer is :water {
+    legend_line([(palette.water(1), "flooded"), (palette.dry(1), "dry")])
+    legend_line([(palette.sheltered, "below the sea, cut off")])
+    return
+  }
+
+  var bands = List<Run>()
+  for whole in 0..=palette.last_band {
+    height = Meters.units(whole * 1000)
+    look = if state.layer is :levels { palette.flood_level(height) } else { palette.ground(height) }
+    bands.push(Run { text: look.glyph, style: look.style })
+  }
+
+  ui.styled_text(bands + [Run { text: "+" }], wraps: false)
+  ui.label("meters, rounded up")
+}
+
+fn legend_line(entries: [(Look, Str)]) {
+  var runs = List<Run>()
+  for (look, meaning) in entries {
+    runs.extend([Run { text: look.glyph, style: look.style }, Run { text: " {meaning}  " }])
+  }
+
+  ui.styled_text(runs, wraps: false)
+}
+
+fn cell_facts(state: App) {
+  cell = state.cursor
+  (x, y) = state.survey.map.value.center_of(cell)
+  ui.label("Cell {cell.column} {cell.row}", style: Style { bold: true })
+  ui.label("x {coordinate(x)} y {coordinate(y)}", style: Style { dim: true })
+
+  ground = state.survey.map.ground.at(cell)
+  fact("Ground", if ground == bottomless { "no data" } else { heights.text(ground) })
+  fact(
+    "Floods at",
+    if state.survey.flood.at(cell) is some(arrival) {
+      heights.text(arrival.level)
+    } else {
+      "no sea yet"
+    },
+  )
+}
+
+fn coordinate(value: F64) -> Text { value.to_fixed(5).without_trailing_zeros() }
+
+fn fact(name: Str, value: Str) { ui.label("{name.pad_end(10)} {value}") }

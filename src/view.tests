@@ -1,0 +1,78 @@
+// A Session runs the view with no terminal.
+import ./helpers { cell, ground_of, map_of }
+import ./sketch { Sketch }
+
+const up = "\x1b[A"
+const down = "\x1b[B"
+const right = "\x1b[C"
+const left = "\x1b[D"
+
+// The sea is in the west. A dune with a dip of 2 m shelters the low ground behind it.
+const coast: [Str] = ["~1400005", "~1200005", "~1400005", "~1400005"]
+
+type Run { state: App, session: ui.Session, screen: Text = "" }
+
+fn Run.new(size: (Int, Int) = (80, 24)) -> Run {
+  Run {
+    state: App.new(map_of(ground_of(coast)).into_owned(), Sketch {}),
+    session: ui.Session.new(size),
+  }
+}
+
+fn Run.press(edit self, keys: Str) {
+  @session.send_keys(keys, uses_alt: false)
+  frame = @session.render((edit provider) => with ui.View = edit provider { show(edit @state) })
+  @screen = frame.text()
+}
+
+fn after(keys: Str) -> Run {
+  var run = Run.new()
+  run.press(keys)
+  run
+}
+
+// Returns the map's part of the screen, with a bar after each row.
+fn Run.map(self) -> List<Text> {
+  @screen.lines()[..coast.size].map(line => "{line.pad_end(16)[..16]}|")
+}
+
+test "nothing floods until the sea is marked" {
+  expect after("").screen.contains("press s") and after("").screen.contains("no sea yet")
+  expect not after("s").screen.contains("press s")
+}
+
+test "low ground is shown as cut off until the sea tops the dune" {
+  expect after("s{down}}").map() == [
+    "SS ~   . . . .  |",
+    "[] ~   . . . .  |",
+    " ~ ~   . . . .  |",
+    " ~ ~   . . . .  |",
+  ]
+  expect after("s}}[").map()[1] == " ~ ~   . . . .  |"
+  expect after("s}}[]").map()[1] == " ~ ~ ~ ~ ~ ~ ~  |"
+  expect after("s}}\{[").screen.contains("Sea level 0.90 m")
+}
+
+test "the other layers show the flooding levels and the ground" {
+  expect after("sv").map()[2] == " 0 1 4 2 2 2 2 5|"
+  expect after("svv").map()[2] == " 0 1 4 0 0 0 0 5|"
+  expect after("sz").screen.contains(" -1.00  1.00  4.00  2.00  2.00")
+  expect after("szvv").screen.contains(" -1.00  1.00  4.00  0.00  0.00")
+}
+
+test "the panel describes the cursor's cell" {
+  screen = after("s{right.repeat(4)}{down}{down}{up}{left}").screen
+  expect screen.contains("Cell 3 1") and screen.contains("x 1035 y 2025")
+  expect screen.contains("Ground     0.00 m") and screen.contains("Floods at  2.00 m")
+}
+
+test "the cursor stops at the map's edge" {
+  expect after("{up}{left}").state.cursor == cell(0, 0)
+  expect after("\x1b[1;2C\x1b[1;2B").state.cursor == cell(7, 3)
+}
+
+test "a screen of any size can be drawn" (columns: u8, rows: u8) {
+  var run = Run.new((Int(columns), Int(rows)))
+  run.press("s{right}")
+  run.press("zzz{down}")
+}
