@@ -1,7 +1,9 @@
 // The state of the interface, and what the user can do to it. There are no ports here.
+import ./answers
 import ./ascii_grid { HeightMap }
 import ./grid { Cell, Grid }
 import ./heights { Height, Level, Meters }
+import ./history { History }
 import ./sketch { Sketch }
 import ./survey { Survey }
 import ./viewport { Zoom }
@@ -12,18 +14,24 @@ pub table Layer | title: Str     | next: Layer {
   ground        | "Ground"       | :water
 }
 
+pub type Question = sea_level | cell
+
 // The event loop copies this for every key, so whatever is large is Frozen.
 pub data App {
-  survey: Frozen<Survey>,
+  history: History,
   cursor: Cell,
   zoom: Zoom = :whole_map,
   layer: Layer = :water,
   sea_level: Height = 0,
+  question: Question? = none,
+  answer: Text = "",
+  // This is shown until the next key.
+  message: Text = "",
 }
 
 pub fn App.new(take map: HeightMap, take drawn: Sketch) -> App {
   cursor = lowest_edge_cell(map.ground)
-  App { survey: Frozen.of(Survey.new(Frozen.of(map), Frozen.of(drawn))), cursor }
+  App { history: History.new(Survey.new(Frozen.of(map), Frozen.of(drawn))), cursor }
 }
 
 // This is usually in the sea, so the cursor starts there.
@@ -40,10 +48,41 @@ fn lowest_edge_cell(ground: Grid<Level>) -> Cell {
   edge.min_by(cell => ground.at(cell)) else panic("a grid has at least one cell")
 }
 
+pub fn App.survey(self) -> read Survey { @history.survey.value }
+
 pub fn App.mark_sea(edit self) {
-  var drawn = copy @survey.sketch.value
-  drawn.sea.push_unique(@cursor)
-  @survey = Frozen.of(Survey.new(@survey.map, Frozen.of(drawn)))
+  cell = @cursor
+  @history.change((edit drawn) => _ = drawn.sea.push_unique(cell))
+}
+
+pub fn App.undo(edit self) {
+  if not @history.undo() { @message = "There's nothing to undo" }
+}
+
+pub fn App.redo(edit self) {
+  if not @history.redo() { @message = "There's nothing to redo" }
+}
+
+pub fn App.ask(edit self, take question: Question, take suggestion: Text = "") {
+  (@question, @answer) = (question, suggestion)
+}
+
+// If the answer is refused, the question stays open.
+pub fn App.submit_answer(edit self) {
+  question = @question else return
+  @act_on(question) catch refusal {
+    @message = refusal.reason
+    return
+  }
+
+  @question = none
+}
+
+fn App.act_on(edit self, question: Question) {
+  match question {
+    :sea_level => @sea_level = answers.read_heights(@answer, 1)[0]
+    :cell => @cursor = answers.read_cell(@answer, @survey().map.ground)
+  }
 }
 
 pub fn App.raise_sea(edit self, amount: Meters) {

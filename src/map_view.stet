@@ -9,7 +9,7 @@ import ./viewport { Viewport }
 // Marks are painted by their own cells, over the land, so a thin one shows at every zoom.
 pub fn paint(edit frame: Frame, state: App, view: Viewport) {
   paint_land(edit frame, state, view)
-  for cell in state.survey.sketch.sea { paint_mark(edit frame, view, cell, palette.sea_mark) }
+  for cell in state.survey().sketch.sea { paint_mark(edit frame, view, cell, palette.sea_mark) }
   paint_mark(edit frame, view, state.cursor, palette.cursor)
 }
 
@@ -43,7 +43,7 @@ fn middle_of(tile: Area) -> Cell {
 }
 
 fn land_look(state: App, cell: Cell) -> Look {
-  water = state.survey.flood
+  water = state.survey().flood
   surface = water.terrain.surface.at(cell)
   match state.layer {
     :water if water.is_wet(cell, state.sea_level) => palette.water(state.sea_level - surface)
@@ -57,7 +57,7 @@ fn land_look(state: App, cell: Cell) -> Look {
 
 // Returns the cell's flooding level, or its height on the ground layer, in five characters at most.
 fn number_in(state: App, cell: Cell) -> Text {
-  water = state.survey.flood
+  water = state.survey().flood
   shown: Level? = if state.layer is :ground {
     water.terrain.surface.at(cell)
   } else {

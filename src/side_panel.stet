@@ -47,15 +47,15 @@ fn legend_line(entries: [(Look, Str)]) {
 
 fn cell_facts(state: App) {
   cell = state.cursor
-  (x, y) = state.survey.map.value.center_of(cell)
+  (x, y) = state.survey().map.value.center_of(cell)
   ui.label("Cell {cell.column} {cell.row}", style: Style { bold: true })
   ui.label("x {coordinate(x)} y {coordinate(y)}", style: Style { dim: true })
 
-  ground = state.survey.map.ground.at(cell)
+  ground = state.survey().map.ground.at(cell)
   fact("Ground", if ground == bottomless { "no data" } else { heights.text(ground) })
   fact(
     "Floods at",
-    if state.survey.flood.at(cell) is some(arrival) {
+    if state.survey().flood.at(cell) is some(arrival) {
       heights.text(arrival.level)
     } else {
       "no sea yet"

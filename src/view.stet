@@ -1,7 +1,7 @@
 // The screen's layout, and what each key does.
 import extra/term_ui as ui
 import extra/tui { Key, Style }
-import ./app { App }
+import ./app { App, Question }
 import ./map_view
 import ./side_panel
 import ./viewport { Viewport }
@@ -16,8 +16,13 @@ const arrows: [(Key, Int, Int); 4] = [(:left, -1, 0), (:right, 1, 0), (:up, 0, -
 
 // This runs several times for each key, so it changes the state only inside a handler.
 pub fn show(edit state: App) {
+  ui.intercept_keys(_ => {
+    state.message.clear()
+    false
+  })
+
   ui.with_size((columns, rows) => {
-    ground = state.survey.map.ground
+    ground = state.survey().map.ground
     room = (max(columns - side_panel.width, 0), max(rows - footer_rows, 0))
     view = Viewport.new((ground.columns, ground.rows), room, state.zoom, state.cursor)
     ui.row(height: :fill, () => {
@@ -26,20 +31,42 @@ pub fn show(edit state: App) {
     })
 
     status_line(state)
-    looking_keys(edit state, view)
+    if state.question is some(question) { return prompt(edit state, question) }
+
     editing_keys(edit state)
+    looking_keys(edit state, view)
     ui.key_help()
   })
 }
 
 fn status_line(state: App) {
-  advice = if state.survey.sketch.sea.is_empty() {
-    "Move to open water and press s to mark it as the sea."
-  } else {
-    ""
+  ui.label(status(state), style: Style { color: :yellow, bold: true })
+}
+
+fn status(state: App) -> Text {
+  if not state.message.is_empty() { return state.message }
+  if state.question is not none { return "Enter accepts, and Esc cancels" }
+  if state.survey().sketch.sea.is_empty() {
+    return "Move to open water and press s to mark it as the sea"
   }
 
-  ui.label(advice, style: Style { color: :yellow, bold: true })
+  ""
+}
+
+fn prompt(edit state: App, question: Question) {
+  ui.row(gap: 1, () => {
+    ui.label(wording(question), style: Style { bold: true })
+    if ui.text_input("answer", edit state.answer) { state.submit_answer() }
+  })
+
+  if ui.is_pressed(:escape) { state.question = none }
+}
+
+fn wording(question: Question) -> Text {
+  match question {
+    :sea_level => "Sea level in meters:"
+    :cell => "Go to column and row:"
+  }
 }
 
 fn is_typed(key: Char, help: Str = "") -> Bool { ui.is_pressed(:char(key), help: help) }
@@ -60,6 +87,8 @@ fn looking_keys(edit state: App, view: Viewport) {
   if is_typed('z') { state.zoom = view.closer() }
   if is_typed('Z') { state.zoom = view.farther() }
   if is_typed('v') { state.layer = state.layer.next }
+  if is_typed('g') { state.ask(:cell) }
+  if is_typed('w') { state.ask(:sea_level) }
   if is_typed(']') { state.raise_sea(0.1) }
   if is_typed('[') { state.raise_sea(-0.1) }
   if is_typed('}') { state.raise_sea(1) }
@@ -68,5 +97,7 @@ fn looking_keys(edit state: App, view: Viewport) {
 
 fn editing_keys(edit state: App) {
   if is_typed('s', "sea") { state.mark_sea() }
+  if is_typed('u', "undo") { state.undo() }
+  if is_typed('U') { state.redo() }
   if is_typed('q', "quit") { ui.quit() }
 }

@@ -1,4 +1,5 @@
 // A Session runs the view with no terminal.
+import ./grid { Cell }
 import ./helpers { cell, ground_of, map_of }
 import ./sketch { Sketch }
 
@@ -75,4 +76,29 @@ test "a screen of any size can be drawn" (columns: u8, rows: u8) {
   var run = Run.new((Int(columns), Int(rows)))
   run.press("s{right}")
   run.press("zzz{down}")
+}
+
+test "a sea level or a cell can be typed" {
+  run = after("w1.25\rg6 2\r")
+  expect run.state.sea_level == 1.25 and run.state.cursor == cell(6, 2)
+  expect after("w3\x1b").state.sea_level == 0 and after("w3\x1b").state.question is none
+}
+
+test "an answer that's refused can be corrected" {
+  var run = after("g8 2\r")
+  expect run.screen.contains("Type a column from 0 to 7 and a row from 0 to 3")
+  run.press("\x157 2")
+  expect not run.screen.contains("Type a column")
+  run.press("\r")
+  expect run.state.cursor == cell(7, 2)
+}
+
+fn sea_after(keys: Str) -> List<Cell> { after(keys).state.survey().sketch.sea }
+
+test "edits can be undone and redone, until there's a new one" {
+  expect sea_after("s{down}su") == [cell(0, 0)] and sea_after("ssu").is_empty()
+  expect sea_after("s{down}suuUU") == [cell(0, 0), cell(0, 1)]
+  expect sea_after("su{down}sU") == [cell(0, 1)]
+  expect after("u").screen.contains("nothing to undo")
+    and after("sU").screen.contains("nothing to redo")
 }
