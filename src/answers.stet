@@ -19,6 +19,14 @@ pub fn read_heights(answer: Str, count: Size) -> List<Height> {
   fail Refusal { reason: "Type one height in meters, or one for each of the {count} points" }
 }
 
+// Writes heights as they would be typed.
+pub fn write_heights(values: [Height]) -> Text {
+  is_level = values.all(height => height == values[0])
+  values.first_items(if is_level { 1 } else { values.size })
+    .map(height => "{height}".without_trailing_zeros())
+    .join(" ")
+}
+
 pub fn read_cell(answer: Str, ground: Grid<Level>) -> Cell {
   if answer.words().map(word => i32.of(try word.to_int())) is [some(column), some(row)]
       and ground.has(Cell { column, row }) {
@@ -32,6 +40,7 @@ pub fn read_cell(answer: Str, ground: Grid<Level>) -> Cell {
 
 expect read_heights(" 2.5 ", 3) == [2.5, 2.5, 2.5] and read_heights("1 -2", 2) == [1, -2]
 expect read_heights(each("", "1 2 3", "2,5", "1 x", "1e9"), 2) fails Refusal { .. }
+expect write_heights([2, 2]) == "2" and write_heights([2, -0.25, 2]) == "2 -0.25 2"
 expect read_cell("3 1", Grid<Level>.filled(4, 2, 0)) == Cell { column: 3, row: 1 }
 
 expect read_cell(

@@ -1,10 +1,14 @@
 // The state of the interface, and what the user can do to it. There are no ports here.
+part drawing
+
 import ./answers
 import ./ascii_grid { HeightMap }
-import ./grid { Cell, Grid }
+import ./barrier { Barrier }
+import ./flood { Culvert }
+import ./grid { Area, Cell, Grid }
 import ./heights { Height, Level, Meters }
 import ./history { History }
-import ./sketch { Sketch }
+import ./sketch { Feature, Sketch }
 import ./survey { Survey }
 import ./viewport { Zoom }
 
@@ -14,7 +18,12 @@ pub table Layer | title: Str     | next: Layer {
   ground        | "Ground"       | :water
 }
 
-pub type Question = sea_level | cell
+pub type Question =
+  | sea_level
+  | cell
+  | new_barrier(barrier.Kind, List<Cell>)
+  | new_culvert(Cell, Cell)
+  | heights(Feature)
 
 // The event loop copies this for every key, so whatever is large is Frozen.
 pub data App {
@@ -23,6 +32,7 @@ pub data App {
   zoom: Zoom = :whole_map,
   layer: Layer = :water,
   sea_level: Height = 0,
+  draft: Draft? = none,
   question: Question? = none,
   answer: Text = "",
   // This is shown until the next key.
@@ -82,6 +92,9 @@ fn App.act_on(edit self, question: Question) {
   match question {
     :sea_level => @sea_level = answers.read_heights(@answer, 1)[0]
     :cell => @cursor = answers.read_cell(@answer, @survey().map.ground)
+    :new_barrier(kind, points) => @add_barrier(kind, points)
+    :new_culvert(from, to) => @add_culvert(from, to)
+    :heights(feature) => @change_heights(feature)
   }
 }
 

@@ -1,6 +1,6 @@
 // Levees and road embankments. Water treats the two alike.
-import ./grid { Cell }
-import ./heights { Height, Meters }
+import ./grid { Cell, Grid }
+import ./heights { Height, Level, Meters }
 import ./line { Station }
 
 pub type Kind = levee | road
@@ -41,6 +41,15 @@ pub fn Barrier.crest_at(self, index: Size) -> Height {
 
   station = @stations[index]
   between(@crests[station.from], @crests[station.to], station)
+}
+
+// Whether any of the crest is higher than the ground under it.
+pub fn Barrier.rises_above(self, ground: Grid<Level>) -> Bool {
+  for i, station in @stations {
+    if @crest_at(i) > ground.at(station.cell) { return true }
+  }
+
+  false
 }
 
 // This rounds down, so that it never adds to a barrier's height.

@@ -3,13 +3,18 @@ import extra/tui { Frame }
 import ./app { App }
 import ./grid { Area, Cell }
 import ./heights { Level, bottomless }
+import ./line
 import ./palette { Look }
 import ./viewport { Viewport }
 
 // Marks are painted by their own cells, over the land, so a thin one shows at every zoom.
 pub fn paint(edit frame: Frame, state: App, view: Viewport) {
   paint_land(edit frame, state, view)
-  for cell in state.survey().sketch.sea { paint_mark(edit frame, view, cell, palette.sea_mark) }
+  paint_sketch(edit frame, state, view)
+  if state.draft is some(draft) {
+    paint_line(edit frame, view, draft.points_to(state.cursor), palette.draft)
+  }
+
   paint_mark(edit frame, view, state.cursor, palette.cursor)
 }
 
@@ -33,6 +38,31 @@ fn paint_land(edit frame: Frame, state: App, view: Viewport) {
       }
     }
   }
+}
+
+fn paint_sketch(edit frame: Frame, state: App, view: Viewport) {
+  drawn = state.survey().sketch.value
+  for pipe in drawn.culverts {
+    paint_line(edit frame, view, [pipe.from, pipe.to], palette.culvert_pipe)
+  }
+
+  for wall in drawn.barriers {
+    for station in wall.stations {
+      is_overtopped =
+        state.layer is :water and state.survey().flood.is_wet(station.cell, state.sea_level)
+      paint_mark(edit frame, view, station.cell, palette.wall(wall.kind, is_overtopped))
+    }
+  }
+
+  for pipe in drawn.culverts {
+    for mouth in [pipe.from, pipe.to] { paint_mark(edit frame, view, mouth, palette.culvert_mouth) }
+  }
+
+  for cell in drawn.sea { paint_mark(edit frame, view, cell, palette.sea_mark) }
+}
+
+fn paint_line(edit frame: Frame, view: Viewport, points: [Cell], mark: Look) {
+  for station in line.through(points) { paint_mark(edit frame, view, station.cell, mark) }
 }
 
 fn middle_of(tile: Area) -> Cell {

@@ -1,5 +1,6 @@
 // How the map looks. Each mark has characters of its own, so the map can be read without color.
 import extra/tui { Color, Style }
+import ./barrier { Kind }
 import ./heights { Level, Meters }
 
 // Two characters, and their style.
@@ -16,10 +17,20 @@ pub fn mark(glyph: Str, color: u8, background: u8) -> Look {
 
 pub const cursor = mark("[]", 16, 231)
 pub const sea_mark = mark("SS", 16, 51)
+pub const culvert_mouth = mark("()", 231, 127)
+pub const culvert_pipe = mark("::", 219, 90)
+pub const draft = mark("++", 16, 226)
 pub const no_data = look("//", 240, 236)
 
 // Ground that's below the sea, but that the sea can't get to.
 pub const sheltered = look(" .", 130, 221)
+
+pub table wall(kind: Kind, is_overtopped: Bool) -> Look {
+  :levee | false => mark("##", 231, 88)
+  :levee | true  => mark("#~", 231, 63)
+  :road  | false => mark("==", 231, 238)
+  :road  | true  => mark("=~", 231, 63)
+}
 
 pub fn water(depth: Meters) -> Look {
   if depth < 0.5 {

@@ -15,6 +15,7 @@ pub fn show(state: App, view: Viewport) {
     legend(state)
     ui.separator()
     cell_facts(state)
+    feature_facts(state, view)
   })
 }
 
@@ -61,6 +62,21 @@ fn cell_facts(state: App) {
       "no sea yet"
     },
   )
+}
+
+// This is the feature that the editing keys would change.
+fn feature_facts(state: App, view: Viewport) {
+  drawn = state.survey().sketch.value
+  feature = drawn.feature_in(view.tile_around(state.cursor)) else return ui.label("")
+  values = drawn.heights_of(feature)
+  (some(low), some(high)) = (values.min(), values.max()) else return ui.label(drawn.name(feature))
+  range = if low == high {
+    heights.text(low)
+  } else {
+    "{heights.text(low).trim_suffix(" m")} to {heights.text(high)}"
+  }
+
+  fact(drawn.name(feature), range)
 }
 
 fn coordinate(value: F64) -> Text { value.to_fixed(5).without_trailing_zeros() }

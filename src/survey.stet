@@ -21,6 +21,16 @@ pub fn Survey.new(take map: Frozen<HeightMap>, take drawn: Frozen<Sketch>) -> Su
   Survey { flood: Flood.of(drawn.value.terrain(map.ground)), map, sketch: drawn }
 }
 
+// Names a culvert that a barrier stands on, which is probably a slip in the drawing. Water has to
+// get over the crest to use it.
+pub fn Survey.blocked_culvert(self) -> Text? {
+  index = try @sketch.culverts.find_where(pipe => [pipe.from, pipe.to].any(mouth => {
+    @flood.terrain.surface.at(mouth) > max(@map.ground.at(mouth), pipe.invert)
+  }))
+
+  @sketch.value.name(:culvert(index))
+}
+
 // Raising a barrier, or adding one, never lowers the flooding level of any cell.
 pub proof fn raising_lowers_no_level(before: Survey, after: Survey, cell: Cell, sea_level: Level) {
   require identical(before.map, after.map),

@@ -1,7 +1,8 @@
 // The screen's layout, and what each key does.
 import extra/term_ui as ui
 import extra/tui { Key, Style }
-import ./app { App, Question }
+import ./app { App, Question, Tool }
+import ./grid { Area }
 import ./map_view
 import ./side_panel
 import ./viewport { Viewport }
@@ -33,7 +34,12 @@ pub fn show(edit state: App) {
     status_line(state)
     if state.question is some(question) { return prompt(edit state, question) }
 
-    editing_keys(edit state)
+    if state.draft?.tool is some(tool) {
+      drawing_keys(edit state, tool)
+    } else {
+      editing_keys(edit state, view.tile_around(state.cursor))
+    }
+
     looking_keys(edit state, view)
     ui.key_help()
   })
@@ -46,26 +52,39 @@ fn status_line(state: App) {
 fn status(state: App) -> Text {
   if not state.message.is_empty() { return state.message }
   if state.question is not none { return "Enter accepts, and Esc cancels" }
+  if state.draft is some(draft) { return instructions(draft.tool) }
   if state.survey().sketch.sea.is_empty() {
     return "Move to open water and press s to mark it as the sea"
   }
 
+  if state.survey().blocked_culvert() is some(name) { return "A barrier covers a mouth of {name}" }
   ""
+}
+
+fn instructions(tool: Tool) -> Text {
+  match tool {
+    :barrier(kind) => "Move along the {kind.name}"
+    :culvert => "Move to the culvert's other end"
+  }
 }
 
 fn prompt(edit state: App, question: Question) {
   ui.row(gap: 1, () => {
-    ui.label(wording(question), style: Style { bold: true })
+    ui.label(wording(state, question), style: Style { bold: true })
     if ui.text_input("answer", edit state.answer) { state.submit_answer() }
   })
 
   if ui.is_pressed(:escape) { state.question = none }
 }
 
-fn wording(question: Question) -> Text {
+fn wording(state: App, question: Question) -> Text {
   match question {
     :sea_level => "Sea level in meters:"
     :cell => "Go to column and row:"
+    :new_barrier(_, [_]) => "Crest height in meters:"
+    :new_barrier(_, points) => "Crest height in meters (one, or {points.size} in order):"
+    :new_culvert(_, _) => "Height of the pipe's floor in meters:"
+    :heights(feature) => "Height of {state.survey().sketch.value.name(feature)} in meters:"
   }
 }
 
@@ -95,7 +114,21 @@ fn looking_keys(edit state: App, view: Viewport) {
   if is_typed('{') { state.raise_sea(-1) }
 }
 
-fn editing_keys(edit state: App) {
+fn drawing_keys(edit state: App, tool: Tool) {
+  if tool is :barrier(_) and is_typed(' ', "bend here") { state.add_bend() }
+  if ui.is_pressed(:enter, help: "end here") { state.finish_drawing() }
+  if ui.is_pressed(:backspace, help: "take back") { state.take_back_point() }
+  if ui.is_pressed(:escape, help: "cancel") { state.draft = none }
+}
+
+fn editing_keys(edit state: App, tile: Area) {
+  if is_typed('l', "levee") { state.start_drawing(:barrier(:levee)) }
+  if is_typed('r', "road") { state.start_drawing(:barrier(:road)) }
+  if is_typed('c', "culvert") { state.start_drawing(:culvert) }
+  if is_typed('+') or is_typed('=') { state.raise(tile, 0.1) }
+  if is_typed('-') { state.raise(tile, -0.1) }
+  if is_typed('h') { state.ask_for_heights(tile) }
+  if is_typed('x') { state.erase(tile) }
   if is_typed('s', "sea") { state.mark_sea() }
   if is_typed('u', "undo") { state.undo() }
   if is_typed('U') { state.redo() }

@@ -1,5 +1,6 @@
 // A Session runs the view with no terminal.
 import ./grid { Cell }
+import ./heights { Level }
 import ./helpers { cell, ground_of, map_of }
 import ./sketch { Sketch }
 
@@ -101,4 +102,59 @@ test "edits can be undone and redone, until there's a new one" {
   expect sea_after("su{down}sU") == [cell(0, 1)]
   expect after("u").screen.contains("nothing to undo")
     and after("sU").screen.contains("nothing to redo")
+}
+
+// Marks the sea, and draws a levee of 3 m from the north edge to the south, on a slant.
+const with_levee = "sg3 0\rlg5 3\r\r3\r"
+
+fn level_after(keys: Str, place: Cell = cell(6, 1)) -> Level? {
+  after(keys).state.survey().flood.at(place)?.level
+}
+
+test "a levee that's drawn holds the water back" {
+  expect after("{with_levee}w2.5\r").map() == [
+    "SS ~  ## . . .  |",
+    " ~ ~ ~#### . .  |",
+    " ~ ~   .#### .  |",
+    " ~ ~   . .[] .  |",
+  ]
+  expect level_after(with_levee) == 3 and after(with_levee).screen.contains("levee 1    3.00 m")
+  expect after("{with_levee}w3\r").map()[1] == " ~ ~ ~#~#~ ~ ~  |"
+}
+
+test "a road may bend, with a height for each point" {
+  run = after("sg4 0\rr{down} {right} {down}\x7f{down}\r3 2.5 4\r")
+  road = run.state.survey().sketch.barriers[0]
+  expect road.points == [cell(4, 0), cell(4, 1), cell(5, 3)] and road.crests == [3, 2.5, 4]
+  expect run.screen.contains("road 1     2.50 to 4.00 m") and run.map()[0].contains("==")
+}
+
+test "Esc goes back from the question to the drawing, and then cancels it" {
+  expect after("l{right}{right}\r\x1b").map()[0].starts_with("++++[]")
+  run = after(each("l{right}\r\x1b\x1b", "l{right}\x7f"))
+  expect run.state.draft is none and run.state.survey().sketch.barriers.is_empty()
+}
+
+test "a culvert lets the water under, and its floor starts at its higher mouth" {
+  keys = "{with_levee}g1 2\rcg6 2\r\r"
+  expect after(keys).state.answer == "1" and level_after("{keys}\r") == 1
+  expect after("{keys}\r{up}").map()[2] == " ~()::::####()  |"
+  expect level_after("{keys}\r++") == 1.2 and level_after("{keys}\rx") == 3
+}
+
+test "a crest can be raised, lowered, retyped and erased" {
+  expect level_after("{with_levee}++-") == 3.1 and level_after("{with_levee}h\x154.5\r") == 4.5
+  expect level_after("{with_levee}x") == 2 and level_after("{with_levee}xu") == 3
+}
+
+test "likely slips are pointed out" {
+  (keys, warning) = each(
+    ("sg7 0\rl{down}\r2\r", "nowhere above the ground"),
+    ("{with_levee}cg1 1\r\r\r", "A barrier covers a mouth of culvert 1"),
+    ("c\r", "other end first"),
+    ("+", "Nothing is drawn"),
+    ("sh", "has no height"),
+    ("l\r19999.95\r+", "out of range"),
+  )
+  expect after(keys).screen.contains(warning)
 }

@@ -1,0 +1,107 @@
+// Drawing new features, and changing the one under the cursor.
+part of app
+
+pub type Tool = barrier(barrier.Kind) | culvert
+
+// What's being drawn. `points` has those that are fixed, and the cursor is the next.
+pub data Draft { tool: Tool, points: List<Cell> } where points.size > 0
+
+pub fn Draft.points_to(self, cursor: Cell) -> List<Cell> {
+  if @points.last() == cursor { @points } else { @points + [cursor] }
+}
+
+pub fn App.start_drawing(edit self, tool: Tool) { @draft = Draft { tool, points: [@cursor] } }
+
+pub fn App.add_bend(edit self) {
+  draft = @draft else return
+  @draft = Draft { ..draft, points: draft.points_to(@cursor) }
+}
+
+// Taking back the first point ends the drawing.
+pub fn App.take_back_point(edit self) {
+  edit draft = @draft else return
+  if draft.points.size > 1 { draft.points.pop() } else { @draft = none }
+}
+
+// The draft stays until the question is answered, so canceling goes back to drawing.
+pub fn App.finish_drawing(edit self) {
+  draft = @draft else return
+  points = draft.points_to(@cursor)
+  match draft.tool {
+    :barrier(kind) => @ask(:new_barrier(kind, points))
+    :culvert => {
+      [from, to] = points else {
+        @message = "Move to the culvert's other end first"
+        return
+      }
+
+      // A pipe that lies on the ground fills when the water gets to its higher mouth.
+      ground = @survey().map.ground
+      invert = Height.of(max(ground.at(from), ground.at(to)))
+      @ask(
+        :new_culvert(from, to),
+        if invert is some(height) { answers.write_heights([height]) } else { "" },
+      )
+    }
+  }
+}
+
+fn App.add_barrier(edit self, kind: barrier.Kind, points: [Cell]) {
+  wall = Barrier.new(kind, points, answers.read_heights(@answer, points.size))
+  @history.change((edit drawn) => drawn.barriers.push(wall))
+  @draft = none
+
+  // A forecaster who gave the height above the ground would often see this.
+  if not wall.rises_above(@survey().map.ground) {
+    @message = "That crest is nowhere above the ground. Heights are from the map's datum"
+  }
+}
+
+fn App.add_culvert(edit self, from: Cell, to: Cell) {
+  pipe = Culvert { from, to, invert: answers.read_heights(@answer, 1)[0] }
+  @history.change((edit drawn) => drawn.culverts.push(pipe))
+  @draft = none
+}
+
+// Returns the feature in the cursor's tile, or else tells the user that there's none.
+fn App.pick(edit self, tile: Area) -> Feature? {
+  feature = @survey().sketch.value.feature_in(tile)
+  if feature is none { @message = "Nothing is drawn under the cursor" }
+  feature
+}
+
+fn App.pick_with_heights(edit self, tile: Area) -> Feature? {
+  feature = try @pick(tile)
+  if feature is not :sea(_) { return feature }
+  @message = "A sea mark has no height"
+  none
+}
+
+pub fn App.erase(edit self, tile: Area) {
+  feature = @pick(tile) else return
+  @message = "Erased {@survey().sketch.value.name(feature)}"
+  @history.change((edit drawn) => drawn.remove(feature))
+}
+
+// Raises all of a crest, or a culvert's invert. A negative amount lowers it.
+pub fn App.raise(edit self, tile: Area, amount: Meters) {
+  feature = @pick_with_heights(tile) else return
+  before = @survey().sketch.value.heights_of(feature)
+  after = before.filter_map(height => Height.of(height + amount))
+  if after.size < before.size {
+    @message = "That height would be out of range"
+    return
+  }
+
+  @history.change((edit drawn) => drawn.set_heights(feature, after))
+}
+
+pub fn App.ask_for_heights(edit self, tile: Area) {
+  feature = @pick_with_heights(tile) else return
+  @ask(:heights(feature), answers.write_heights(@survey().sketch.value.heights_of(feature)))
+}
+
+fn App.change_heights(edit self, feature: Feature) {
+  values = answers.read_heights(@answer, @survey().sketch.value.heights_of(feature).size)
+  @history.change((edit drawn) => drawn.set_heights(feature, values))
+}
