@@ -8,6 +8,7 @@ import ./flood { Culvert }
 import ./grid { Area, Cell, Grid }
 import ./heights { Height, Level, Meters }
 import ./history { History }
+import ./low_spots { LowSpot, Trace }
 import ./sketch { Feature, Sketch }
 import ./survey { Survey }
 import ./viewport { Zoom }
@@ -25,6 +26,9 @@ pub type Question =
   | new_culvert(Cell, Cell)
   | heights(Feature)
 
+// The list of low spots, while it's open. Nothing can be edited meanwhile.
+pub data Listing { spots: Frozen<List<LowSpot>>, selected: Size = 0 }
+
 // The event loop copies this for every key, so whatever is large is Frozen.
 pub data App {
   history: History,
@@ -32,9 +36,12 @@ pub data App {
   zoom: Zoom = :whole_map,
   layer: Layer = :water,
   sea_level: Height = 0,
+  neighborhood: Area? = none,
   draft: Draft? = none,
   question: Question? = none,
   answer: Text = "",
+  listing: Listing? = none,
+  is_helping: Bool = false,
   // This is shown until the next key.
   message: Text = "",
 }
@@ -59,6 +66,23 @@ fn lowest_edge_cell(ground: Grid<Level>) -> Cell {
 }
 
 pub fn App.survey(self) -> read Survey { @history.survey.value }
+
+// This is worked out whenever it's shown, so it follows each edit.
+pub fn App.trace(self) -> Trace? { low_spots.trace_into(@survey().flood, try @neighborhood) }
+
+pub fn App.list_low_spots(edit self) {
+  spots = low_spots.list(@survey())
+  if spots.is_empty() {
+    @message = "No low spot holds any water back"
+  } else {
+    @listing = Listing { spots: Frozen.of(spots) }
+  }
+}
+
+// Moves to the low spot, and traces the way to the deepest cell behind it.
+pub fn App.visit(edit self, spot: LowSpot) {
+  (@cursor, @neighborhood, @listing) = (spot.cell, Area.of(spot.deepest), none)
+}
 
 pub fn App.mark_sea(edit self) {
   cell = @cursor

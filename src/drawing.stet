@@ -1,7 +1,7 @@
 // Drawing new features, and changing the one under the cursor.
 part of app
 
-pub type Tool = barrier(barrier.Kind) | culvert
+pub type Tool = barrier(barrier.Kind) | culvert | neighborhood
 
 // What's being drawn. `points` has those that are fixed, and the cursor is the next.
 pub data Draft { tool: Tool, points: List<Cell> } where points.size > 0
@@ -28,6 +28,7 @@ pub fn App.finish_drawing(edit self) {
   draft = @draft else return
   points = draft.points_to(@cursor)
   match draft.tool {
+    :neighborhood => (@neighborhood, @draft) = (Area.between(points[0], @cursor), none)
     :barrier(kind) => @ask(:new_barrier(kind, points))
     :culvert => {
       [from, to] = points else {

@@ -4,15 +4,26 @@ import ./app { App }
 import ./grid { Area, Cell }
 import ./heights { Level, bottomless }
 import ./line
+import ./low_spots { Trace }
 import ./palette { Look }
 import ./viewport { Viewport }
 
 // Marks are painted by their own cells, over the land, so a thin one shows at every zoom.
-pub fn paint(edit frame: Frame, state: App, view: Viewport) {
+pub fn paint(edit frame: Frame, state: App, view: Viewport, traced: Trace?) {
   paint_land(edit frame, state, view)
+  if state.neighborhood is some(area) { paint_box(edit frame, view, area, palette.neighborhood) }
+  if traced is some(found) { paint_way(edit frame, view, found.way) }
   paint_sketch(edit frame, state, view)
+  if traced is some(found) {
+    paint_mark(edit frame, view, found.arrival.low_spot, palette.low_spot)
+  }
+
   if state.draft is some(draft) {
-    paint_line(edit frame, view, draft.points_to(state.cursor), palette.draft)
+    if draft.tool is :neighborhood {
+      paint_box(edit frame, view, Area.between(draft.points[0], state.cursor), palette.draft)
+    } else {
+      paint_line(edit frame, view, draft.points_to(state.cursor), palette.draft)
+    }
   }
 
   paint_mark(edit frame, view, state.cursor, palette.cursor)
@@ -59,6 +70,23 @@ fn paint_sketch(edit frame: Frame, state: App, view: Viewport) {
   }
 
   for cell in drawn.sea { paint_mark(edit frame, view, cell, palette.sea_mark) }
+}
+
+fn paint_way(edit frame: Frame, view: Viewport, way: [Cell]) {
+  for i in 1..way.size {
+    paint_mark(edit frame, view, way[i - 1], palette.way(way[i - 1], way[i]))
+  }
+}
+
+fn paint_box(edit frame: Frame, view: Viewport, area: Area, mark: Look) {
+  northeast = Cell { ..area.northwest, column: area.southeast.column }
+  southwest = Cell { ..area.southeast, column: area.northwest.column }
+  paint_line(
+    edit frame,
+    view,
+    [area.northwest, northeast, area.southeast, southwest, area.northwest],
+    mark,
+  )
 }
 
 fn paint_line(edit frame: Frame, view: Viewport, points: [Cell], mark: Look) {

@@ -1,6 +1,7 @@
 // How the map looks. Each mark has characters of its own, so the map can be read without color.
 import extra/tui { Color, Style }
 import ./barrier { Kind }
+import ./grid { Cell }
 import ./heights { Level, Meters }
 
 // Two characters, and their style.
@@ -20,6 +21,8 @@ pub const sea_mark = mark("SS", 16, 51)
 pub const culvert_mouth = mark("()", 231, 127)
 pub const culvert_pipe = mark("::", 219, 90)
 pub const draft = mark("++", 16, 226)
+pub const low_spot = mark("!!", 231, 196)
+pub const neighborhood = mark("oo", 16, 213)
 pub const no_data = look("//", 240, 236)
 
 // Ground that's below the sea, but that the sea can't get to.
@@ -30,6 +33,20 @@ pub table wall(kind: Kind, is_overtopped: Bool) -> Look {
   :levee | true  => mark("#~", 231, 63)
   :road  | false => mark("==", 231, 238)
   :road  | true  => mark("=~", 231, 63)
+}
+
+// An arrow from one cell of the water's way to the next.
+pub fn way(from: Cell, to: Cell) -> Look {
+  (east, south) = (to.column - from.column, to.row - from.row)
+  arrow = if east.abs() >= south.abs() {
+    if east > 0 { " >" } else { " <" }
+  } else if south > 0 {
+    " v"
+  } else {
+    " ^"
+  }
+
+  mark(arrow, 16, 87)
 }
 
 pub fn water(depth: Meters) -> Look {

@@ -3,12 +3,13 @@ import extra/term_ui as ui
 import extra/tui { Run, Style }
 import ./app { App }
 import ./heights { Meters, bottomless }
+import ./low_spots { Trace }
 import ./palette { Look }
 import ./viewport { Viewport }
 
 pub const width = 30
 
-pub fn show(state: App, view: Viewport) {
+pub fn show(state: App, view: Viewport, traced: Trace?) {
   ui.column(width: :fixed(width), padding: (1, 0), () => {
     ui.label("Sea level {heights.text(state.sea_level)}", style: Style { bold: true })
     ui.label("{state.layer.title}, 1 tile = {view.scale}x{view.scale}", style: Style { dim: true })
@@ -16,6 +17,8 @@ pub fn show(state: App, view: Viewport) {
     ui.separator()
     cell_facts(state)
     feature_facts(state, view)
+    ui.separator()
+    trace_facts(state, traced)
   })
 }
 
@@ -77,6 +80,24 @@ fn feature_facts(state: App, view: Viewport) {
   }
 
   fact(drawn.name(feature), range)
+}
+
+fn trace_facts(state: App, traced: Trace?) {
+  found = traced
+    else return ui.text(
+      "Press Enter on a cell, or n to box a neighborhood, to trace the water's way in.",
+      style: Style { dim: true },
+    )
+
+  (level, spot) = (found.arrival.level, found.arrival.low_spot)
+  legend_line([(palette.neighborhood, "Neighborhood")])
+  fact("Floods at", heights.text(level))
+  fact("First at", "{found.entry.column} {found.entry.row}")
+  culverts = low_spots.culverts_on(state.survey(), found)
+  if not culverts.is_empty() { ui.text("Through {culverts.join(", ")}") }
+
+  legend_line([(palette.low_spot, "Low spot")])
+  fact(low_spots.describe(state.survey(), spot, level), "at {spot.column} {spot.row}")
 }
 
 fn coordinate(value: F64) -> Text { value.to_fixed(5).without_trailing_zeros() }

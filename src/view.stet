@@ -2,6 +2,7 @@
 import extra/term_ui as ui
 import extra/tui { Key, Style }
 import ./app { App, Question, Tool }
+import ./dialogs
 import ./grid { Area }
 import ./map_view
 import ./side_panel
@@ -26,9 +27,10 @@ pub fn show(edit state: App) {
     ground = state.survey().map.ground
     room = (max(columns - side_panel.width, 0), max(rows - footer_rows, 0))
     view = Viewport.new((ground.columns, ground.rows), room, state.zoom, state.cursor)
+    traced = state.trace()
     ui.row(height: :fill, () => {
-      ui.canvas((edit frame) => map_view.paint(edit frame, state, view))
-      side_panel.show(state, view)
+      ui.canvas((edit frame) => map_view.paint(edit frame, state, view, traced))
+      side_panel.show(state, view, traced)
     })
 
     status_line(state)
@@ -43,6 +45,8 @@ pub fn show(edit state: App) {
     looking_keys(edit state, view)
     ui.key_help()
   })
+
+  dialogs.show(edit state)
 }
 
 fn status_line(state: App) {
@@ -65,6 +69,7 @@ fn instructions(tool: Tool) -> Text {
   match tool {
     :barrier(kind) => "Move along the {kind.name}"
     :culvert => "Move to the culvert's other end"
+    :neighborhood => "Move to the neighborhood's opposite corner"
   }
 }
 
@@ -129,8 +134,13 @@ fn editing_keys(edit state: App, tile: Area) {
   if is_typed('-') { state.raise(tile, -0.1) }
   if is_typed('h') { state.ask_for_heights(tile) }
   if is_typed('x') { state.erase(tile) }
-  if is_typed('s', "sea") { state.mark_sea() }
-  if is_typed('u', "undo") { state.undo() }
+  if is_typed('s') { state.mark_sea() }
+  if is_typed('n') { state.start_drawing(:neighborhood) }
+  if ui.is_pressed(:enter, help: "trace") { state.neighborhood = Area.of(state.cursor) }
+  if ui.is_pressed(:escape) { state.neighborhood = none }
+  if is_typed('o', "low spots") { state.list_low_spots() }
+  if is_typed('u') { state.undo() }
   if is_typed('U') { state.redo() }
+  if is_typed('?', "help") { state.is_helping = true }
   if is_typed('q', "quit") { ui.quit() }
 }

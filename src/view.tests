@@ -158,3 +158,44 @@ test "likely slips are pointed out" {
   )
   expect after(keys).screen.contains(warning)
 }
+
+test "a cell is traced from the sea, over its low spot" {
+  run = after("sg5 1\r\r{down}{down}")
+  expect run.map()[..2] == ["SS     . . . .  |", " > >!! > >oo .  |"]
+  expect run.screen.contains("ground     at 2 1")
+  expect not after("sg5 1\r\r\x1b").screen.contains("!!")
+}
+
+test "a neighborhood's trace follows each edit" {
+  var run = after("{with_levee}g7 3\rng6 1\r\r")
+  expect run.screen.contains("levee 1    at") and run.state.trace()?.arrival.level == 3
+  run.press("g1 2\rcg6 2\r\r\r")
+  expect run.screen.contains("Through culvert 1") and run.screen.contains("First at   6 2")
+  expect run.state.trace()?.arrival.level == 1
+  run.press("u")
+  expect not run.screen.contains("Through") and run.state.trace()?.arrival.level == 3
+}
+
+test "choosing a low spot from the list goes there and traces it" {
+  var run = after("{with_levee}o")
+  expect run.screen.lines().any(line => line.contains("3.00 m") and line.contains("levee 1"))
+  run.press("{down}\r")
+  expect run.state.listing is none and run.state.trace()?.arrival.low_spot == run.state.cursor
+  expect after("o").screen.contains("No low spot")
+}
+
+test "the help fits on a small screen, and any key closes it" {
+  expect after("?").screen.contains("quit") and not after("?").screen.contains("…")
+  expect not after("?s").state.is_helping and sea_after("?s").is_empty()
+}
+
+const any_keys: List<Text> = "slrcnohx+-uUgwzZv}? 2\r\r\x1b\x7f".char_list().map(key => "{key}")
+  + ["2\r", up, down, left, right, right, with_levee]
+
+test "no keys crash the view or move the cursor off the map" (choices: [u8; 40], is_small: Bool) {
+  var run = Run.new(if is_small { (36, 5) } else { (50, 12) })
+  for choice in choices {
+    run.press(any_keys[choice % any_keys.size])
+    expect run.state.survey().map.ground.has(run.state.cursor)
+  }
+}

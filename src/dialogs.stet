@@ -1,0 +1,82 @@
+// The list of low spots, and the help.
+import extra/term_ui as ui
+import extra/tui { Run, Style }
+import ./app { App, Listing }
+import ./heights
+import ./low_spots
+
+pub fn show(edit state: App) {
+  if state.listing is some(listing) { low_spot_list(edit state, listing) }
+  if state.is_helping { help(edit state) }
+}
+
+const spot_columns = [
+  ui.TableColumn { title: "Cells behind", width: :fixed(12), align: :right },
+  ui.TableColumn { title: "Opens at", width: :fixed(11), align: :right },
+  ui.TableColumn { title: "Low spot" },
+  ui.TableColumn { title: "Cell", width: :fixed(11) },
+]
+
+fn low_spot_list(edit state: App, take listing: Listing) {
+  spots = listing.spots.value
+  ui.dialog("low spots", "Controlling low spots", width: :fixed(60), () => {
+    selected = ui.table_list(
+      "spots",
+      spot_columns,
+      spots.size,
+      listing.selected,
+      height: :fixed(min(spots.size, 12) + 1),
+      (row, column) => {
+        spot = spots[row]
+        text = match column {
+          0 => spot.cells_behind.with_commas()
+          1 => heights.text(spot.level)
+          2 => low_spots.describe(state.survey(), spot.cell, spot.level)
+          else => "{spot.cell.column} {spot.cell.row}"
+        }
+
+        ui.label(text, align: spot_columns[column].align)
+      },
+    )
+
+    if selected != listing.selected { state.listing = Listing { ..listing, selected } }
+    if ui.is_pressed(:enter, help: "go there") { state.visit(spots[selected]) }
+    if ui.is_pressed(:escape, help: "close") { state.listing = none }
+    ui.key_help()
+  })
+}
+
+const key_list: List<(Text, Text)> = [
+  ("arrows", "move, or with Shift move 8 times as far"),
+  ("g", "go to a column and row"),
+  ("z Z", "zoom in, as far as each cell's number, and out"),
+  ("v", "view the water, the flood levels or the ground"),
+  ("[ ] \{ } w", "move the sea by 0.1 m or by 1 m, or type its level"),
+  ("s", "mark the sea (SS), once in each body of open water"),
+  ("l r", "draw a levee (##) or a road embankment (==)"),
+  ("c", "draw a culvert, from mouth () to mouth ()"),
+  ("+ - h", "raise, lower or retype what's under the cursor"),
+  ("x", "erase what's under the cursor"),
+  ("u U", "undo and redo"),
+  ("Enter n", "trace the way into a cell, or into a neighborhood"),
+  ("Esc", "clear the trace"),
+  ("o", "list the controlling low spots"),
+  ("q", "quit"),
+]
+
+fn help(edit state: App) {
+  ui.dialog("help", "Keys", width: :fixed(68), () => {
+    for (keys, meaning) in key_list {
+      ui.styled_text([
+        Run { text: keys.pad_end(11), style: Style { bold: true } },
+        Run { text: meaning },
+      ])
+    }
+
+    ui.on_event(event => {
+      if event is not :key(_, :plain) { return false }
+      state.is_helping = false
+      true
+    })
+  })
+}
