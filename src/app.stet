@@ -44,6 +44,7 @@ pub data App {
   is_helping: Bool = false,
   // This is shown until the next key.
   message: Text = "",
+  save_warning: Text = "",
 }
 
 pub fn App.new(take map: HeightMap, take drawn: Sketch) -> App {

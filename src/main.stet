@@ -1,45 +1,61 @@
-// levee MAP
+// levee MAP FOLDER
 //
-// Loads the ground heights, and runs the sketchpad on the terminal.
+// Loads the ground heights and any earlier sketch, runs the sketchpad on the terminal, and saves
+// the sketch as it changes.
 import cli
 import io
 import screen_io { ScreenIo }
 import terminal
 import extra/term_ui as ui
 import ./app { App }
-import ./ascii_grid { HeightMap }
+import ./folder { Failure }
 import ./sketch { Sketch }
+import ./sketch_file
 import ./view
 
 // Draw barriers on a coastal height map, and see the sea level at which each place floods.
 data Options {
-  map: cli.File,  // ground heights in meters, as an Esri ASCII grid
+  map: cli.File,   // ground heights in meters, as an Esri ASCII grid
+  work: cli.File,  // where the sketch is kept, and the exports go
 }
 
-Options is cli.Cli { map as "MAP" }
+Options is cli.Cli { map as "MAP", work as "FOLDER" }
 
 // How long the program has to finish after a signal such as SIGTERM.
 const time_to_stop = 5s
 
-type Failure { message: LogLine }
+const save_delay = 250ms
 
-fn load_map(path: Path) -> HeightMap {
-  ascii_grid.parse(io.read_text(path)) catch e {
-    reason: LogLine = match e {
-      io.Error(error) => "{error}"
-      ascii_grid.Problem(problem) => "{problem}"
-    }
+// `saved` is the sketch that the folder holds.
+type State { app: App, saved: Frozen<Sketch> }
 
-    fail Failure { message: "can't read the map: {reason}" }
+// After a save has failed, the folder may hold either version.
+fn State.needs_saving(self) -> Bool {
+  @app.survey().sketch != @saved or not @app.save_warning.is_empty()
+}
+
+fn State.save(edit self, work: Path) {
+  folder.save_sketch(work, @app.survey().sketch.value, @app.survey().map.value)
+  @saved = @app.survey().sketch
+  @app.save_warning.clear()
+}
+
+// A save that fails is tried again, and the warning stays until the folder is up to date.
+fn autosave(edit state: State, work: Path) {
+  if state.needs_saving() and ui.every("save", save_delay) {
+    state.save(work) catch e { state.app.save_warning = "Not saved: {e}" }
   }
 }
 
-fn run_on_screen(edit state: App) -> ui.Ending {
+fn run_on_screen(edit state: State, work: Path) -> ui.Ending {
   (ending, received) = terminal.full_screen(time_to_stop, screen => with ScreenIo = screen.io() {
     ui.run(
       edit state,
       ui.Options { uses_mouse: false },
-      (edit draft, edit provider) => with ui.View = edit provider { view.show(edit draft) },
+      (edit draft, edit provider) => with ui.View = edit provider {
+        view.show(edit draft.app)
+        autosave(edit draft, work)
+      },
     )
   }) catch e {
     fail Failure { message: "can't use the terminal: {e}" }
@@ -50,14 +66,30 @@ fn run_on_screen(edit state: App) -> ui.Ending {
   ending
 }
 
-fn run(options: Options) -> ui.Ending {
-  var state = App.new(load_map(options.map.path()), Sketch {})
-  run_on_screen(edit state)
+fn save_or_print(edit state: State, work: Path) {
+  if not state.needs_saving() { return }
+  state.save(work) catch e {
+    Console.print(sketch_file.write(state.app.survey().sketch.value, state.app.survey().map.value))
+    fail Failure { message: "can't save the sketch, so it's printed above: {e}" }
+  }
+}
+
+fn run(map_file: Path, work: Path) -> ui.Ending {
+  map = folder.load_map(map_file)
+  _lock = folder.open(work)
+  drawn = folder.load_sketch(work, map)
+  var state = State { saved: Frozen.of(drawn), app: App.new(map, drawn) }
+  ending = run_on_screen(edit state, work)
+  save_or_print(edit state, work)
+  ending
 }
 
 fn main() -> u8 {
   options = cli.read<Options>("levee") catch e { return cli.report(e) }
-  ending = run(options) catch failure { return io.report(1, "levee: {failure.message}") }
+  ending = run(options.map.path(), options.work.path()) catch failure {
+    return io.report(1, "levee: {failure.message}")
+  }
+
   match ending {
     :quit => 0
     :interrupted => 130  // as a shell reports Ctrl-C

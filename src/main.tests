@@ -1,4 +1,5 @@
 // These tests run the real main on a simulated machine.
+import tasks
 import extra/tui
 import server/scenarios { CommandResult, HostProcess, becomes_true, run_command, start_command }
 
@@ -18,6 +19,8 @@ fn on_machine(scene: fn()) {
   scenarios.run(main, autostart: false, files: [("coast.asc", coast)], scene)
 }
 
+fn start() -> HostProcess { start_command("coast.asc work", has_terminal: true) }
+
 fn screen(program: HostProcess) -> Text {
   var pane = tui.Pane.new(80, 24, 0)
   _ = pane.push(program.terminal_output().bytes)
@@ -33,7 +36,7 @@ fn press(program: HostProcess, keys: Str, expected: Str) {
 test "it shows the map until it's told to quit" with scenarios {
   (key, exit_code) = each(("q", 0), ("\x03", 130))
   on_machine(() => {
-    program = start_command("coast.asc", has_terminal: true)
+    program = start()
     press(program, "", "press s")
     program.type_text(key)
     expect program.wait_for_exit(5s) == exit_code
@@ -43,12 +46,98 @@ test "it shows the map until it's told to quit" with scenarios {
 test "it says why it can't start" with scenarios {
   on_machine(() => {
     scenarios.write_file("short.asc", coast.trim_suffix("2"))
-    expect run_command("short.asc") == CommandResult {
+    expect run_command("short.asc work") == CommandResult {
       exit_code: 1,
       stderr: "levee: can't read the map: the header calls for 15 heights, but it has 14\n",
     }
 
-    expect run_command("missing.asc").stderr.contains("no such file")
-    expect run_command("coast.asc").stderr.contains("can't use the terminal")
+    expect run_command("missing.asc work").stderr.contains("no such file")
+    expect run_command("coast.asc work").stderr.contains("can't use the terminal")
+  })
+}
+
+// Marks the sea, and closes the dip in the dune with a levee.
+const close_the_dip = "sg2 0\rlg2 2\r\r2.75\rg3 1\r"
+
+fn saved_sketch() -> Text { scenarios.read_file("work/sketch.json") else "" }
+
+test "the sketch is there next time, however the program was stopped" with scenarios {
+  ending = each("q", "\x03", "term", "hangup", "kill")
+  on_machine(() => {
+    first = start()
+    press(first, close_the_dip, "Floods at  2.75 m")
+    match ending {
+      "term" => first.signal(:term)
+      "hangup" => first.signal(:hup)
+      "kill" => {
+        _ = tasks.sleep(2 * save_delay)
+        first.signal(:kill)
+      }
+      else => first.type_text(ending)
+    }
+
+    _ = first.wait_for_exit(10s)
+    press(start(), "g3 1\r", "Floods at  2.75 m")
+  })
+}
+
+test "a second sketchpad can't open the same folder" with scenarios {
+  on_machine(() => {
+    first = start()
+    press(first, close_the_dip, "Floods at  2.75 m")
+    expect run_command("coast.asc work").stderr == "levee: another sketchpad has that folder open\n"
+    first.type_text("q")
+    expect first.wait_for_exit(5s) == 0 and saved_sketch().contains("2.750")
+  })
+}
+
+test "a sketch that can't be read is left alone" with scenarios {
+  on_machine(() => {
+    scenarios.write_file("work/sketch.json", "shopping list")
+    expect run_command("coast.asc work").stderr.contains("can't read sketch.json")
+    expect saved_sketch() == "shopping list"
+  })
+}
+
+fn set_free_bytes(count: Size) {
+  scenarios.main_host().edit_disk(disk => disk.free_bytes = count)
+}
+
+test "on a full disk it warns, and saves when there's room" with scenarios {
+  on_machine(() => {
+    program = start()
+    press(program, "", "press s")
+    set_free_bytes(0)
+    press(program, close_the_dip, "Not saved")
+    set_free_bytes(1 << 20)
+    expect becomes_true(5s, () => not screen(program).contains("Not saved"))
+    expect saved_sketch().contains("2.750")
+  })
+}
+
+test "a sketch that still can't be saved at the end is printed" with scenarios {
+  on_machine(() => {
+    program = start()
+    press(program, "", "press s")
+    set_free_bytes(0)
+    program.type_text("{close_the_dip}q")
+    expect program.wait_for_exit(5s) == 1 and program.terminal_output().contains(`"crest": 2.750`)
+  })
+}
+
+test "whatever fails during a save, the sketch is the old one or the new one" with scenarios {
+  on_machine(() => {
+    first = start()
+    first.type_text("{close_the_dip}q")
+    expect first.wait_for_exit(5s) == 0
+    before = saved_sketch()
+
+    simulate(() => {
+      second = start()
+      second.type_text("g2 1\r+q")
+      if second.wait_for_exit(10m) == 0 { expect saved_sketch() != before }
+    })
+
+    expect [before, before.replace("2.750", "2.850")].has(saved_sketch())
   })
 }

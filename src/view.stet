@@ -55,6 +55,7 @@ fn status_line(state: App) {
 
 fn status(state: App) -> Text {
   if not state.message.is_empty() { return state.message }
+  if not state.save_warning.is_empty() { return state.save_warning }
   if state.question is not none { return "Enter accepts, and Esc cancels" }
   if state.draft is some(draft) { return instructions(draft.tool) }
   if state.survey().sketch.sea.is_empty() {
