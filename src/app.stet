@@ -45,6 +45,8 @@ pub data App {
   // This is shown until the next key.
   message: Text = "",
   save_warning: Text = "",
+  // Main writes the files, and sets this back.
+  wants_export: Bool = false,
 }
 
 pub fn App.new(take map: HeightMap, take drawn: Sketch) -> App {
@@ -88,6 +90,15 @@ pub fn App.visit(edit self, spot: LowSpot) {
 pub fn App.mark_sea(edit self) {
   cell = @cursor
   @history.change((edit drawn) => _ = drawn.sea.push_unique(cell))
+}
+
+// With no sea, an empty list of low spots would look like good news.
+pub fn App.ask_for_export(edit self) {
+  if @survey().sketch.sea.is_empty() {
+    @message = "Mark the sea with s before you export"
+  } else {
+    @wants_export = true
+  }
 }
 
 pub fn App.undo(edit self) {

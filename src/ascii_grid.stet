@@ -118,3 +118,43 @@ fn parse_ground(body: Str, columns: Extent, rows: Extent, no_data: Str) -> Grid<
 
   ground
 }
+
+// Writes a grid that lies where `map` does. A bottomless cell is written as having no data.
+pub fn write(map: HeightMap, level_at: fn(Cell) -> Level) -> Text {
+  no_data = unused_marker(map, level_at)
+  var text = """
+    ncols {map.ground.columns}
+    nrows {map.ground.rows}
+    xllcorner {map.placement.west}
+    yllcorner {map.placement.south}
+    cellsize {map.placement.cell_size}
+    NODATA_value {no_data}
+
+    """
+  for row in 0..map.ground.rows {
+    for column in 0..map.ground.columns {
+      if column > 0 { text.push(' ') }
+      level = level_at(Cell { column, row })
+      if level == bottomless {
+        text.add(no_data)
+      } else {
+        text.add("{level}".without_trailing_zeros())
+      }
+    }
+
+    text.push('\n')
+  }
+
+  text
+}
+
+// Some models know only the usual marker, so that's used unless it's also a real depth on this map.
+fn unused_marker(map: HeightMap, level_at: fn(Cell) -> Level) -> Text {
+  for row in 0..map.ground.rows {
+    for column in 0..map.ground.columns {
+      if level_at(Cell { column, row }) == -9999 { return "-99999" }
+    }
+  }
+
+  usual_no_data
+}

@@ -53,3 +53,16 @@ test "no damage makes the reader panic" (position: u8, inserted: Text, is_cut: B
   at = position % whole.size
   _ = parse(whole[..at] + inserted + if is_cut { "" } else { whole[at..] }) catch _ { return }
 }
+
+test "a map reads back as it was written" (levels: [Level; 4], west: i32, size: u16) {
+  var ground = Grid<Level>.filled(2, 3, bottomless)
+  for i, level in levels {
+    ground.set(Cell { column: i32(i % 2), row: i32(i / 2) }, level)
+  }
+
+  ground.set(Cell { column: 0, row: 2 }, each(Level(-9999), 0))
+
+  placement = Placement { west: F64(west) / 7.0, south: -1e-9, cell_size: 1.0 / (F64(size) + 1.0) }
+  map = HeightMap { placement, ground }
+  expect parse(write(map, cell => ground.at(cell))) == map
+}

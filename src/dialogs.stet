@@ -42,7 +42,6 @@ fn low_spot_list(edit state: App, take listing: Listing) {
     if selected != listing.selected { state.listing = Listing { ..listing, selected } }
     if ui.is_pressed(:enter, help: "go there") { state.visit(spots[selected]) }
     if ui.is_pressed(:escape, help: "close") { state.listing = none }
-    ui.key_help()
   })
 }
 
@@ -61,11 +60,12 @@ const key_list: List<(Text, Text)> = [
   ("Enter n", "trace the way into a cell, or into a neighborhood"),
   ("Esc", "clear the trace"),
   ("o", "list the controlling low spots"),
-  ("q", "quit"),
+  ("e", "export the edited map, the levels and the low spots"),
+  ("q", "quit (the sketch is saved as you go)"),
 ]
 
 fn help(edit state: App) {
-  ui.dialog("help", "Keys", width: :fixed(68), () => {
+  ui.dialog("help", "Keys (any key closes this)", width: :fixed(68), () => {
     for (keys, meaning) in key_list {
       ui.styled_text([
         Run { text: keys.pad_end(11), style: Style { bold: true } },

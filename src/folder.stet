@@ -2,8 +2,10 @@
 import io
 import json
 import ./ascii_grid { HeightMap }
+import ./reports { Report }
 import ./sketch { Sketch }
 import ./sketch_file
+import ./survey { Survey }
 
 const sketch_name = "sketch.json"
 
@@ -35,6 +37,19 @@ pub fn open(folder: Path) -> io.Lock {
   }
 }
 
+// An export replaces the files in the folder, so the map can't be one of them.
+pub fn check_map_is_apart(map: Path, folder: Path) {
+  for report in Report.all {
+    is_same = io.is_same_file(map, "{folder}/{report.file_name}") catch e {
+      fail Failure { message: "can't use the folder: {e}" }
+    }
+
+    if is_same {
+      fail Failure { message: "an export would overwrite the map, so choose another folder" }
+    }
+  }
+}
+
 pub fn load_sketch(folder: Path, map: HeightMap) -> Sketch {
   sketch_file.read(io.read("{folder}/{sketch_name}"), map) catch e {
     reason: LogLine = match e {
@@ -50,4 +65,8 @@ pub fn load_sketch(folder: Path, map: HeightMap) -> Sketch {
 
 pub fn save_sketch(folder: Path, drawn: Sketch, map: HeightMap) {
   io.save("{folder}/{sketch_name}", sketch_file.write(drawn, map))
+}
+
+pub fn export(folder: Path, survey: Survey) {
+  for report in Report.all { io.save("{folder}/{report.file_name}", report.text(survey)) }
 }

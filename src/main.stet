@@ -9,6 +9,7 @@ import terminal
 import extra/term_ui as ui
 import ./app { App }
 import ./folder { Failure }
+import ./reports { Report }
 import ./sketch { Sketch }
 import ./sketch_file
 import ./view
@@ -47,6 +48,16 @@ fn autosave(edit state: State, work: Path) {
   }
 }
 
+fn export_if_asked(edit state: App, work: Path) {
+  if not replace(edit state.wants_export, false) { return }
+  folder.export(work, state.survey()) catch e {
+    state.message = "The export is incomplete: {e}"
+    return
+  }
+
+  state.message = "Exported {Report.all.map(report => report.file_name).join(", ")}"
+}
+
 fn run_on_screen(edit state: State, work: Path) -> ui.Ending {
   (ending, received) = terminal.full_screen(time_to_stop, screen => with ScreenIo = screen.io() {
     ui.run(
@@ -55,6 +66,7 @@ fn run_on_screen(edit state: State, work: Path) -> ui.Ending {
       (edit draft, edit provider) => with ui.View = edit provider {
         view.show(edit draft.app)
         autosave(edit draft, work)
+        export_if_asked(edit draft.app, work)
       },
     )
   }) catch e {
@@ -77,6 +89,7 @@ fn save_or_print(edit state: State, work: Path) {
 fn run(map_file: Path, work: Path) -> ui.Ending {
   map = folder.load_map(map_file)
   _lock = folder.open(work)
+  folder.check_map_is_apart(map_file, work)
   drawn = folder.load_sketch(work, map)
   var state = State { saved: Frozen.of(drawn), app: App.new(map, drawn) }
   ending = run_on_screen(edit state, work)

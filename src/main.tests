@@ -141,3 +141,35 @@ test "whatever fails during a save, the sketch is the old one or the new one" wi
     expect [before, before.replace("2.750", "2.850")].has(saved_sketch())
   })
 }
+
+test "an export is of the sketch as it was at that key" with scenarios {
+  on_machine(() => {
+    program = start()
+    press(program, "e", "Mark the sea with s")
+    expect scenarios.read_file("work/low-spots.csv") is none
+
+    press(program, "{close_the_dip}e", "Exported edited.asc")
+    program.type_text("g2 1\r+euq")
+    expect program.wait_for_exit(5s) == 0 and scenarios.read_file("coast.asc") == coast
+    expect scenarios.read_file("work/edited.asc") is some(edited)
+      and edited.contains("\n-3 0.5 2.85 -1 2\n")
+    expect scenarios.read_file("work/low-spots.csv")?.lines()
+      is some([_, "levee 1,2.850,2,1,1025,2015,6,-1.000"])
+  })
+}
+
+test "an export that fails says so" with scenarios {
+  on_machine(() => {
+    program = start()
+    press(program, "s", "Floods at  -3.00 m")
+    set_free_bytes(0)
+    press(program, "e", "The export is incomplete")
+  })
+}
+
+test "it won't open a map that its own export would overwrite" with scenarios {
+  on_machine(() => {
+    scenarios.write_file("work/edited.asc", coast)
+    expect run_command("work/edited.asc ./work").stderr.contains("would overwrite the map")
+  })
+}

@@ -140,6 +140,7 @@ fn editing_keys(edit state: App, tile: Area) {
   if ui.is_pressed(:enter, help: "trace") { state.neighborhood = Area.of(state.cursor) }
   if ui.is_pressed(:escape) { state.neighborhood = none }
   if is_typed('o', "low spots") { state.list_low_spots() }
+  if is_typed('e', "export") { state.ask_for_export() }
   if is_typed('u') { state.undo() }
   if is_typed('U') { state.redo() }
   if is_typed('?', "help") { state.is_helping = true }
