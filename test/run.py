@@ -1,0 +1,113 @@
+#!/usr/bin/env python3
+"""Types into the built program, $PROGRAM, on a pseudo-terminal, and checks what it exports."""
+import csv
+import fcntl
+import math
+import os
+import pathlib
+import pty
+import random
+import struct
+import subprocess
+import termios
+
+HARBOR = pathlib.Path(__file__).resolve().parent.parent / "samples" / "harbor.asc"
+
+
+def sketch(map_file, folder, keys):
+    keyboard, terminal = pty.openpty()
+    fcntl.ioctl(terminal, termios.TIOCSWINSZ, struct.pack("4H", 24, 80, 0, 0))
+    command = [os.environ["PROGRAM"], map_file, folder]
+    program = subprocess.Popen(command, stdin=terminal, stdout=terminal)
+    os.close(terminal)
+
+    screen = b""
+    while b"quit" not in screen:
+        screen += os.read(keyboard, 4096)
+
+    os.write(keyboard, keys.encode() + b"eq")
+    try:
+        while os.read(keyboard, 4096):
+            pass
+    except OSError:
+        pass  # On Linux, this is how a read says that the program has closed the terminal.
+
+    os.close(keyboard)
+    assert program.wait() == 0
+
+
+def read_table(path):
+    with open(path) as file:
+        return list(csv.DictReader(file))
+
+
+def read_grid(path):
+    with open(path) as file:
+        return [float(word) for line in file.readlines()[6:] for word in line.split()]
+
+
+def largest_low_spot(folder):
+    spot = read_table(f"{folder}/low-spots.csv")[0]
+    return spot["low_spot"], spot["level"]
+
+
+def check_readme_tour():
+    """Each step is a run of its own, so this also resumes a saved sketch."""
+    sketch(HARBOR, "tour", "sg26 29\r\r")
+    assert largest_low_spot("tour") == ("ground", "1.900")
+    assert read_grid("tour/flood-levels.asc")[29 * 48 + 26] == 1.2
+
+    sketch(HARBOR, "tour", "g11 22\rlg10 29\r g11 36\r\r3.5 3 3.5\r")
+    assert largest_low_spot("tour") == ("levee 1", "3.000")
+
+    sketch(HARBOR, "tour", "g8 29\rcg13 29\r\r\r")
+    assert read_grid("tour/flood-levels.asc")[29 * 48 + 26] == 1.1  # the higher mouth
+
+
+def write_rough_coast(path, size):
+    noise = random.Random(1)
+    with open(path, "w") as file:
+        file.write(f"ncols {size}\nnrows {size}\nxllcorner 0\nyllcorner 0\ncellsize 5\n")
+        for row in range(size):
+            heights = (
+                8 * column / size - 4 + math.sin(column / 37) * math.cos(row / 51) + noise.random()
+                for column in range(size)
+            )
+            file.write(" ".join(f"{height:.3f}" for height in heights) + "\n")
+
+
+def reached(surface, size, sea_level, crosses_corners):
+    """Lets a sea run from the northwest corner, and returns the cells that it gets to."""
+    steps = [(-1, 0), (1, 0), (0, -1), (0, 1)]
+    if crosses_corners:
+        steps += [(-1, -1), (-1, 1), (1, -1), (1, 1)]
+
+    wet, edge = {0}, [0]
+    while edge:
+        row, column = divmod(edge.pop(), size)
+        for south, east in steps:
+            cell = (row + south) * size + column + east
+            is_on_map = 0 <= row + south < size and 0 <= column + east < size
+            if is_on_map and cell not in wet and surface[cell] <= sea_level:
+                wet.add(cell)
+                edge.append(cell)
+
+    return wet
+
+
+def check_large_map():
+    size = 1000
+    write_rough_coast("rough.asc", size)
+    sketch("rough.asc", "rough", "g0 0\rsg100 0\rlg400 999\r\r2.5\rg500 500\r\r")
+    surface, levels = read_grid("rough/edited.asc"), read_grid("rough/flood-levels.asc")
+    for sea_level in [2.499, 2.5]:
+        wet = {cell for cell, level in enumerate(levels) if level <= sea_level}
+        assert wet == reached(surface, size, sea_level, crosses_corners=False)
+
+    # The exported levee also holds in a model whose water moves across corners.
+    assert all(cell % size < 400 for cell in reached(surface, size, 2.499, crosses_corners=True))
+    assert largest_low_spot("rough") == ("levee 1", "2.500")
+
+
+check_readme_tour()
+check_large_map()
