@@ -91,8 +91,12 @@ fn Header.number(self, name: Str) -> F64 {
 
 // A header may give the corner of the southwest cell, or its center.
 fn Header.edge(self, axis: Str, cell_size: F64) -> F64 {
-  if @values.has("{axis}center") { return @number("{axis}center") - cell_size / 2.0 }
-  @number("{axis}corner")
+  center = "{axis}center"
+  if not @values.has(center) { return @number("{axis}corner") }
+
+  corner = @number(center) - cell_size / 2.0
+  if @values.has("{axis}corner") or not corner.is_finite() { fail Problem.bad_header(center) }
+  corner
 }
 
 fn parse_ground(body: Str, columns: Extent, rows: Extent, no_data: Str) -> Grid<Level> {

@@ -43,6 +43,12 @@ test "a damaged file is refused, with the reason" {
   expect parse("{header}1 2 3 4 -32768 6") fails :bad_height(Cell { column: 1, row: 1 }, "-32768")
 }
 
+test "a header has to put the map in one place" {
+  expect parse("{header}xllcenter 5\n1 2 3 4 5 6") fails :bad_header("xllcenter")
+  far = header.replace("xllcorner 100", "xllcenter -1.7e308").replace("size 10", "size 1e308")
+  expect parse("{far}1 2 3 4 5 6") fails :bad_header("xllcenter")
+}
+
 test "a huge header on a small file allocates nothing" {
   huge = header.replace("ncols 3", "ncols 2000000000").replace("nrows 2", "nrows 2000000000")
   expect parse("{huge}1") fails :wrong_count(4_000_000_000_000_000_000, 1)
