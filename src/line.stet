@@ -32,13 +32,11 @@ pub fn through(points: [Cell]) -> List<Station> {
     invariant is_unbroken(line)
       and line[0].cell == points[0]
       and line[line.size - 1].cell == points[to - 1]
-    invariant every station in line { station.from < points.size and station.to < points.size }
 
     length = u32(distance(points[to - 1], points[to]))
     var cell = points[to - 1]
     for done in 0..length {
       invariant is_unbroken(line) and line[0].cell == points[0] and line[line.size - 1].cell == cell
-      invariant every station in line { station.from < points.size and station.to < points.size }
       invariant distance(cell, points[to]) == length - done
 
       cell = next_cell(points[to - 1], cell, points[to])

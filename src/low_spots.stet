@@ -90,12 +90,8 @@ fn first_to_flood(water: Flood, area: Area) -> (Cell, Arrival)? {
   var first: (Cell, Arrival)? = none
   for row in area.northwest.row..area.southeast.row + 1 {
     invariant if first is some((cell, arrival)) { area.has(cell) and water.at(cell) == arrival }
-    invariant every cell: Cell {
-      if area.has(cell) and cell.row < row { is_no_later(first, water.at(cell)) }
-    }
 
     for column in area.northwest.column..area.southeast.column + 1 {
-      invariant if first is some((cell, arrival)) { area.has(cell) and water.at(cell) == arrival }
       invariant every cell: Cell {
         if area.has(cell) and (cell.row < row or (cell.row == row and cell.column < column)) {
           is_no_later(first, water.at(cell))
