@@ -7,6 +7,8 @@
   hide flooding. So on a map that's clipped to a district, water can get around by the blank margin.
 - **What is a neighborhood?** It's a box of cells, or one cell. Its way in is that of the first of
   its cells to flood.
+- **Does a road differ from a levee?** Only in its name and its look. Both are one cell wide, and
+  their heights are from the map's datum, not from the ground.
 
 ## Rules that must always hold
 1. Low ground floods only when it's connected to the sea.
@@ -16,5 +18,31 @@
 4. Raising a barrier never lowers the flooding level of any cell.
 5. The traced way in is one that water can really take, and the low spot on it is exactly as high as
    the flooding level.
-6. What's shown and exported is for the sketch as it is now.
+6. What I see, or export, is for the sketch as it is at that moment.
 7. My work isn't lost, and my ground heights are never overwritten.
+
+## Other rules that a user would notice
+- A sea that's exactly as high as a crest gets over it.
+- Heights are rounded to the millimeter, in the exported map too. One that's 20 km or more from the
+  datum is refused, as a marker for missing data that the file didn't declare.
+- Water doesn't cross the corners of natural ground either, so a diagonal creek that's one cell wide
+  carries none. A culvert can stand in for it.
+- Water doesn't come in over the map's edge, except at a sea mark.
+- Where barriers cross, the higher crest counts. The editing keys change what's on top in the
+  cursor's tile: a sea mark, then a culvert's mouth, then the highest barrier.
+- A culvert carries water both ways. The floor that's suggested is the ground at its higher mouth.
+  A barrier on a mouth blocks it up to the crest, and the status line says so.
+- Where several places on a way tie for highest, the low spot is the last. A basin behind a level
+  crest is listed once, at the cell that's the fewest steps from the sea.
+- A low spot at the mouth of an open culvert is named for the culvert.
+- Every hollow is listed, even one of a single cell or on the seabed. Its cells are those that are
+  lower than its low spot, and don't include a further basin behind a higher one.
+- Features are numbered by kind in the order they were drawn, so erasing one renumbers the later ones.
+- Zoomed out, a tile has the color of its middle cell, and a gap in a levee can be too small to see.
+  The panel is always about the cursor's own cell.
+- The sketch is saved within a quarter of a second of an edit being shown, and at exit. If that last
+  save fails, the sketch is printed and the exit code is 1. Undo doesn't reach into an earlier run.
+- A saved sketch opens on any map with the same size, place and cell size, and is refused on others.
+- One run at a time can use a folder, and the map can't be one of that folder's exports.
+- An export needs a sea mark. It replaces its four files one at a time, so after a failure or a kill
+  some may be from the export before. Later edits don't change them.
