@@ -99,6 +99,7 @@ fn sea_after(keys: Str) -> List<Cell> { after(keys).state.survey().sketch.sea }
 test "edits can be undone and redone, until there's a new one" {
   expect sea_after("s{down}su") == [cell(0, 0)] and sea_after("ssu").is_empty()
   expect sea_after("s{down}suuUU") == [cell(0, 0), cell(0, 1)]
+  expect sea_after("s{down}suUu") == [cell(0, 0)]
   expect sea_after("su{down}sU") == [cell(0, 1)]
   expect after("u").screen.contains("nothing to undo")
     and after("sU").screen.contains("nothing to redo")
