@@ -18,7 +18,7 @@ pub type Barrier {
 pub fn Barrier.new(kind: Kind, take points: List<Cell>, take crests: List<Height>) -> Barrier {
   require points.size > 0, crests.size == points.size
 
-  claim result.points == points and result.crests == crests
+  claim result.kind == kind and result.points == points and result.crests == crests
 
   Barrier { kind, stations: line.through(points), points, crests }
 }
@@ -26,7 +26,8 @@ pub fn Barrier.new(kind: Kind, take points: List<Cell>, take crests: List<Height
 pub fn Barrier.with_crests(self, take crests: List<Height>) -> Barrier {
   require crests.size == @crests.size
 
-  claim result.stations == @stations and result.crests == crests
+  claim result.kind == @kind and result.points == @points and result.stations == @stations
+  claim result.crests == crests
 
   Barrier { ..self, crests }
 }

@@ -48,8 +48,11 @@ pub fn App.finish_drawing(edit self) {
 }
 
 fn App.add_barrier(edit self, kind: barrier.Kind, points: [Cell]) {
+  claim survey.no_level_is_lower((old self).survey(), @survey())
+
   wall = Barrier.new(kind, points, answers.read_heights(@answer, points.size))
   @history.change((edit drawn) => drawn.barriers.push(wall))
+  proof survey.raising_lowers_no_level((old self).survey(), @survey())
   @draft = none
 
   // A forecaster who gave the height above the ground would often see this.
@@ -86,6 +89,19 @@ pub fn App.erase(edit self, tile: Area) {
 
 // Raises all of a crest, or a culvert's invert. A negative amount lowers it.
 pub fn App.raise(edit self, tile: Area, amount: Meters) {
+  claim if amount >= 0 { survey.no_level_is_lower((old self).survey(), @survey()) }
+
+  // Each of the feature's heights moves by the amount, unless one of them would be out of range.
+  claim if (old self).survey().sketch.value.feature_in(tile) is some(feature) {
+    was = (old self).survey().sketch.value.heights_of(feature)
+    now = @survey().sketch.value.heights_of(feature)
+    if every height in was { Height.of(height + amount) is not none } {
+      now.size == was.size and every i, height in was { now[i] == height + amount }
+    } else {
+      identical(@history, old @history)
+    }
+  }
+
   feature = @pick_with_heights(tile) else return
   before = @survey().sketch.value.heights_of(feature)
   after = before.filter_map(height => Height.of(height + amount))
@@ -95,6 +111,9 @@ pub fn App.raise(edit self, tile: Area, amount: Meters) {
   }
 
   @history.change((edit drawn) => drawn.set_heights(feature, after))
+  proof if amount >= 0 {
+    survey.raising_lowers_no_level((old self).survey(), @survey())
+  }
 }
 
 pub fn App.ask_for_heights(edit self, tile: Area) {
@@ -103,6 +122,14 @@ pub fn App.ask_for_heights(edit self, tile: Area) {
 }
 
 fn App.change_heights(edit self, feature: Feature) {
+  spec was = (old self).survey().sketch.value.heights_of(feature)
+  claim if every i, height in was { height <= @survey().sketch.value.heights_of(feature)[i] } {
+    survey.no_level_is_lower((old self).survey(), @survey())
+  }
+
   values = answers.read_heights(@answer, @survey().sketch.value.heights_of(feature).size)
   @history.change((edit drawn) => drawn.set_heights(feature, values))
+  proof if every i, height in was { height <= values[i] } {
+    survey.raising_lowers_no_level((old self).survey(), @survey())
+  }
 }

@@ -53,8 +53,7 @@ pub fn Sketch.set_heights(edit self, feature: Feature, take values: List<Height>
   require values.size == @heights_of(feature).size
 
   claim @heights_of(feature) == values
-  claim if feature is :barrier(_)
-      and every i, crest in (old self).heights_of(feature) { crest <= values[i] } {
+  claim if every i, height in (old self).heights_of(feature) { height <= values[i] } {
     is_raised(old self, self)
   }
 

@@ -81,10 +81,17 @@ pub proof fn every_open_way_floods(flood: Flood, way: [Cell], sea_level: Level) 
   }
 }
 
-// Whether `high` is the same coast as `low`, with a surface that's nowhere lower.
+// Whether `high` has the same culverts as `low`, with no floor that's lower.
+pub spec fn has_raised_floors(low: [Culvert], high: [Culvert]) -> Bool {
+  high.size == low.size and every i in 0..low.size {
+    high[i].from == low[i].from and high[i].to == low[i].to and low[i].invert <= high[i].invert
+  }
+}
+
+// Whether `high` is the same coast as `low`, with a surface and culverts that are nowhere lower.
 pub spec fn is_raised(low: Terrain, high: Terrain) -> Bool {
   high.sea == low.sea
-    and high.culverts == low.culverts
+    and has_raised_floors(low.culverts, high.culverts)
     and high.surface.columns == low.surface.columns
     and high.surface.rows == low.surface.rows
     and every cell: Cell {

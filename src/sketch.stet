@@ -62,10 +62,10 @@ fn build(edit surface: Grid<Level>, wall: Barrier) {
   }
 }
 
-// Whether `high` is `low` with some crests raised, or with more barriers, or both.
+// Whether `high` is `low` with some crests or culverts raised, or with more barriers, or both.
 pub spec fn is_raised(low: Sketch, high: Sketch) -> Bool {
   high.sea == low.sea
-    and high.culverts == low.culverts
+    and flood.has_raised_floors(low.culverts, high.culverts)
     and high.barriers.size >= low.barriers.size
     and every i in 0..low.barriers.size { barrier.is_raised(low.barriers[i], high.barriers[i]) }
 }

@@ -31,18 +31,27 @@ pub fn Survey.blocked_culvert(self) -> Text? {
   @sketch.value.name(:culvert(index))
 }
 
-// Raising a barrier, or adding one, never lowers the flooding level of any cell.
-pub proof fn raising_lowers_no_level(before: Survey, after: Survey, cell: Cell, sea_level: Level) {
+// Whether whatever floods at some sea level in `after` also flooded at that level in `before`.
+pub spec fn no_level_is_lower(before: Survey, after: Survey) -> Bool {
+  every cell: Cell, sea_level: Level {
+    if after.flood.is_wet(cell, sea_level) { before.flood.is_wet(cell, sea_level) }
+  }
+}
+
+// Raising a barrier or a culvert, or adding a barrier, never lowers the flooding level of any cell.
+pub proof fn raising_lowers_no_level(before: Survey, after: Survey) {
   require identical(before.map, after.map),
     sketch.is_raised(before.sketch.value, after.sketch.value)
 
-  claim if after.flood.is_wet(cell, sea_level) { before.flood.is_wet(cell, sea_level) }
+  claim no_level_is_lower(before, after)
 
   sketch.raising_lowers_no_surface(
     before.map.ground, before.sketch.value, after.sketch.value, before.flood.terrain,
     after.flood.terrain,
   )
-  if after.flood.is_wet(cell, sea_level) {
+  prove every cell: Cell, sea_level: Level {
+    if after.flood.is_wet(cell, sea_level) { before.flood.is_wet(cell, sea_level) }
+  } by {
     flood.raising_floods_nothing_new(before.flood, after.flood, cell, sea_level)
   }
 }

@@ -1,6 +1,6 @@
 // A Session runs the view with no terminal.
 import ./grid { Cell }
-import ./heights { Level }
+import ./heights { Height, Level }
 import ./helpers { cell, ground_of, map_of }
 import ./sketch { Sketch }
 
@@ -146,6 +146,18 @@ test "a culvert lets the water under, and its floor starts at its higher mouth" 
 test "a crest can be raised, lowered, retyped and erased" {
   expect level_after("{with_levee}++-") == 3.1 and level_after("{with_levee}h\x154.5\r") == 4.5
   expect level_after("{with_levee}x") == 2 and level_after("{with_levee}xu") == 3
+}
+
+test "a key moves each point of an uneven crest from its own height" {
+  (key, crests): (Str, List<Height>) =
+    each(("+", [2.1, 3.1, 2.1]), ("=", [2.1, 3.1, 2.1]), ("-", [1.9, 2.9, 1.9]), ("h\r", [2, 3, 2]))
+  run = after("sg4 0\rl{down} {down}{down}\r2 3 2\r{key}")
+  expect run.state.survey().sketch.barriers.map(wall => wall.crests) == [crests]
+}
+
+test "a crest that can't all be raised stays as it is" {
+  run = after("l{down}\r1 19999.95\r+")
+  expect run.state.survey().sketch.barriers[0].crests == [1, 19_999.95]
 }
 
 test "likely slips are pointed out" {
