@@ -1,7 +1,8 @@
 // The low spots that control the flooding, and the water's way into a neighborhood.
-import ./flood { Arrival, Flood }
+import ./flood { Arrival, Culvert, Flood }
 import ./grid { Area, Cell }
 import ./heights { Level }
+import ./sketch { Feature }
 import ./survey { Survey }
 
 // A low spot, and the ground behind it that's lower. All of that floods when the sea gets to
@@ -37,17 +38,48 @@ pub fn list(survey: Survey) -> List<LowSpot> {
 
 // Says what the water gets over or through at a low spot, such as "levee 2" or "ground".
 pub fn describe(survey: Survey, cell: Cell, level: Level) -> Text {
+  feature = feature_at(survey, cell, level) else return "ground"
+  survey.sketch.value.name(feature)
+}
+
+// Returns none if the low spot is natural ground.
+fn feature_at(survey: Survey, cell: Cell, level: Level) -> Feature? {
+  // What's named is exactly as high as the level. A culvert is as high as its floor or its mouth.
+  claim if survey.flood.terrain.is_under(cell, level)
+      and survey.flood.terrain.stands_at(cell, level) {
+    match result {
+      none => survey.map.ground.at(cell) == level
+      some(:barrier(index)) => sketch.has_crest(survey.sketch.barriers[index], cell, level)
+      some(:culvert(index)) => {
+        pipe = survey.sketch.culverts[index]
+        (pipe.from == cell or pipe.to == cell)
+          and max(pipe.invert, survey.flood.terrain.surface.at(cell)) == level
+      }
+      some(:sea(_)) => false
+    }
+  }
+
   drawn = survey.sketch.value
   surface = survey.flood.terrain.surface.at(cell)
   if surface == level and surface > survey.map.ground.at(cell) {
     wall = drawn.highest_barrier_in(Area.of(cell)) else panic("only a barrier raises the ground")
-    return drawn.name(:barrier(wall))
+    return :barrier(wall)
   }
 
-  open = drawn.culverts.find_where(
-    pipe => (pipe.from == cell or pipe.to == cell) and pipe.invert <= level
+  // Several culverts may share the mouth, so the one that brings the water comes first.
+  source = survey.flood.at(cell)?.from else cell
+  inlet = drawn.culverts.find_where(
+    pipe => runs_between(pipe, source, cell) and max(pipe.invert, surface) == level
   )
-  if open is some(index) { drawn.name(:culvert(index)) } else { "ground" }
+  :culvert(
+    try (inlet else drawn.culverts.find_where(
+      pipe => (pipe.from == cell or pipe.to == cell) and max(pipe.invert, surface) == level
+    ))
+  )
+}
+
+fn runs_between(pipe: Culvert, a: Cell, b: Cell) -> Bool {
+  (pipe.from, pipe.to) == (a, b) or (pipe.from, pipe.to) == (b, a)
 }
 
 // How the water gets into a neighborhood.
@@ -119,13 +151,20 @@ spec fn is_no_later(first: (Cell, Arrival)?, other: Arrival?) -> Bool {
 pub fn culverts_on(survey: Survey, found: Trace) -> List<Text> {
   var names = List<Text>()
   for i in 1..found.way.size {
-    (a, b) = (found.way[i - 1], found.way[i])
-    used = survey.sketch.culverts.find_where(pipe => {
-      [(a, b), (b, a)].has((pipe.from, pipe.to)) and pipe.invert <= found.arrival.level
-    })
-
+    used = open_culvert(survey.sketch.culverts, found.way[i - 1], found.way[i], found.arrival.level)
     if used is some(index) { names.push(survey.sketch.value.name(:culvert(index))) }
   }
 
   names
+}
+
+// Finds a culvert that carries water at `level` between the two cells.
+fn open_culvert(culverts: [Culvert], a: Cell, b: Cell, level: Level) -> Size? {
+  claim if result is some(index) {
+    culverts[index].joins(a, b) and culverts[index].invert <= level
+  } else {
+    not any pipe in culverts { pipe.joins(a, b) and pipe.invert <= level }
+  }
+
+  culverts.find_where(pipe => runs_between(pipe, a, b) and pipe.invert <= level)
 }

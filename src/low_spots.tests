@@ -1,5 +1,6 @@
 import ./barrier { Barrier }
 import ./flood { Culvert }
+import ./heights { Height }
 import ./helpers { Step, cell, cells_of, generated_ground, levee, map_of, survey_of }
 import ./sketch { Sketch }
 
@@ -28,6 +29,21 @@ test "a low spot is named for what controls it" {
   expect summary(survey_of(coast, [sagging], [Culvert { ..pipe, invert: 2.5 }]))
     == ["road 1 at 2.400: 6"]
   expect summary(survey_of(["~20"], [levee([cell(1, 0)], 1)])) == ["ground at 2.000: 1"]
+}
+
+test "of the culverts that share a mouth, the one that lets the water in is named" {
+  onward = Culvert { from: cell(2, 0), to: cell(4, 0), invert: each(Height(0), 1) }
+  inlet = Culvert { from: cell(0, 0), to: cell(2, 0), invert: 1 }
+  expect summary(survey_of(["~5050"], [], [onward, inlet]))[0].starts_with("culvert 2 at 1.000")
+}
+
+test "of two pipes between the same mouths, the way goes through the one that's under water" {
+  high = Culvert { from: cell(0, 0), to: cell(2, 0), invert: 1.001 }
+  low = Culvert { from: cell(2, 0), to: cell(0, 0), invert: 1 }
+  (pipes, name) = each(([high, low], "culvert 2"), ([low, high], "culvert 1"))
+  survey = survey_of(["~50"], [], pipes)
+  found = trace_into(survey.flood, Area.of(cell(2, 0))) else panic("it floods")
+  expect culverts_on(survey, found) == [name] and summary(survey) == ["{name} at 1.000: 1"]
 }
 
 test "a neighborhood is traced to the first of its cells to flood" {

@@ -15,7 +15,7 @@ pub spec fn stands_in(wall: Barrier, surface: Grid<Level>) -> Bool {
   }
 }
 
-spec fn has_crest(wall: Barrier, cell: Cell, level: Level) -> Bool {
+pub spec fn has_crest(wall: Barrier, cell: Cell, level: Level) -> Bool {
   any i in 0..wall.stations.size { wall.stations[i].cell == cell and wall.crest_at(i) == level }
 }
 
