@@ -34,7 +34,10 @@
   A barrier on a mouth blocks it up to the crest, and the status line says so.
 - Where several places on a way tie for highest, the low spot is the last. A basin behind a level
   crest is listed once, at the cell that's the fewest steps from the sea.
-- A low spot at the mouth of an open culvert is named for the culvert.
+- A low spot at the mouth of an open culvert is named for the culvert. If several share the mouth,
+  it's the one that brings the water.
+- A culvert whose floor is exactly at a basin's level is listed too, as is each of two twin pipes.
+  The basin's cells are then shared out among its rows, and one row may have only its mouth.
 - Every hollow is listed, even one of a single cell or on the seabed. Its cells are those that are
   lower than its low spot, and don't include a further basin behind a higher one.
 - Features are numbered by kind in the order they were drawn, so erasing one renumbers the later ones.

@@ -2,6 +2,7 @@ import ./barrier { Barrier }
 import ./flood { Culvert }
 import ./heights { Height }
 import ./helpers { Step, cell, cells_of, generated_ground, levee, map_of, survey_of }
+import ./scenes { Model, Scene, are_side_by_side, crests_in, has_mouths }
 import ./sketch { Sketch }
 
 fn summary(survey: Survey) -> List<Text> {
@@ -69,5 +70,123 @@ test "the list accounts for every cell that's lower than its level" (steps: [Ste
   for spot in spots {
     expect ground.at(spot.cell) == spot.level
     expect arrivals.count(arrival => arrival.low_spot == spot.cell) == spot.cells_behind
+  }
+}
+
+test "twin culverts are both listed, and share the basin's cells" {
+  pipes = [i32(0), 1].map(row => Culvert { from: cell(0, row), to: cell(2, row), invert: 1 })
+  expect summary(survey_of(["~500", "~500"], [], pipes))
+    == ["culvert 1 at 1.000: 3", "culvert 2 at 1.000: 1"]
+}
+
+// Whether water that's just below `level` could run from one cell to the other.
+fn are_linked(survey: Survey, a: Cell, b: Cell, level: Level) -> Bool {
+  are_side_by_side(a, b)
+    or survey.sketch.culverts.any(pipe => has_mouths(pipe, a, b) and pipe.invert < level)
+}
+
+// Returns the cells that water would fill from `start`, while it stayed just below `level`.
+fn basin_of(survey: Survey, model: Model, start: Cell, level: Level) -> List<Cell> {
+  var basin: List<Cell> = [start]
+  loop {
+    next = model.cells.first_where(place => {
+      model.surface[place] < level
+        and model.levels[place] == level
+        and not basin.has(place)
+        and basin.any(inside => are_linked(survey, inside, place, level))
+    })
+
+    basin.push(next else return basin)
+  }
+}
+
+fn low_spot_of(survey: Survey, place: Cell) -> Cell? { survey.flood.at(place)?.low_spot }
+
+test "every hollow is listed once, behind a spot that spills into it" (scene: Scene) {
+  survey = scene.survey()
+  model = Model.of(survey)
+  hollows = model.cells.filter(place => model.is_hollow(place))
+  spots = list(survey)
+  expect spots.sum(spot => spot.cells_behind) == hollows.size
+  expect Set.of(spots.map(spot => spot.cell)).size == spots.size
+  expect spots.map(spot => (-spot.cells_behind, spot.level)).is_sorted()
+  for spot in spots {
+    behind = hollows.filter(place => low_spot_of(survey, place) == spot.cell)
+    basin = basin_of(survey, model, spot.cell, spot.level)
+    expect model.levels[spot.cell] == spot.level and behind.all(place => basin.has(place))
+    expect spot.cells_behind == behind.size and behind.has(spot.deepest)
+    expect behind.all(place => model.surface[spot.deepest] <= model.surface[place])
+  }
+}
+
+// Such a culvert's mouth is a low spot of its own, and may split the basin.
+test "a basin has one low spot, except across a culvert that opens at its level" (scene: Scene) {
+  survey = scene.survey()
+  model = Model.of(survey)
+  hollows = model.cells.filter(place => model.is_hollow(place))
+  for a in hollows {
+    level = model.levels[a]
+    mouths = survey.sketch.culverts
+      .filter(pipe => pipe.invert == level)
+      .flat_map(pipe => [pipe.from, pipe.to])
+    for b in hollows.filter(b => model.levels[b] == level and are_linked(survey, a, b, level)) {
+      expect low_spot_of(survey, a) == low_spot_of(survey, b) or mouths.has(a) or mouths.has(b)
+    }
+  }
+}
+
+// Returns every name that would be right for a low spot, by the rules in NOTES.md.
+fn right_names(survey: Survey, model: Model, spot: Cell, level: Level) -> List<Text> {
+  var names = List<Text>(), drawn_so_far = Map<Text, Int>()
+  for wall in survey.sketch.barriers {
+    drawn_so_far.increment(wall.kind.name)
+    if level > survey.map.ground.at(spot) and crests_in(wall, spot).has(level) {
+      names.push("{wall.kind.name} {drawn_so_far[wall.kind.name]}")
+    }
+  }
+
+  if not names.is_empty() { return names }
+
+  way = survey.flood.way_in(spot)
+  var inlets = List<Text>()
+  for index, pipe in survey.sketch.culverts {
+    if not [pipe.from, pipe.to].has(spot) or max(pipe.invert, model.surface[spot]) != level {
+      continue
+    }
+
+    names.push("culvert {index + 1}")
+    if has_mouths(pipe, way[max(way.size - 2, 0)], spot) { inlets.push("culvert {index + 1}") }
+  }
+
+  if not inlets.is_empty() { return inlets }
+  if model.surface[spot] < level { return [] }  // Only a culvert could have brought this water.
+  if names.is_empty() { ["ground"] } else { names }
+}
+
+test "each cell's low spot is named for what's there" (scene: Scene) {
+  survey = scene.survey()
+  model = Model.of(survey)
+  for place in model.cells {
+    spot = low_spot_of(survey, place) else panic("it floods")
+    level = model.levels[place]
+    expect right_names(survey, model, spot, level).has(describe(survey, spot, level))
+  }
+}
+
+test "a way names a culvert under water for each jump that it makes, in order" (scene: Scene) {
+  survey = scene.survey()
+  for place in cells_of(survey.map.ground) {
+    found = trace_into(survey.flood, Area.of(place)) else panic("it floods")
+    var expected = List<Text>()
+    for i in 1..found.way.size {
+      (a, b) = (found.way[i - 1], found.way[i])
+      used = survey.sketch.culverts.find_where(
+        pipe => has_mouths(pipe, a, b) and pipe.invert <= found.arrival.level
+      )
+      expect used is not none or are_side_by_side(a, b)
+      if used is some(index) { expected.push("culvert {index + 1}") }
+    }
+
+    expect culverts_on(survey, found) == expected
   }
 }

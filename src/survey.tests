@@ -1,6 +1,7 @@
 import ./barrier { Barrier }
 import ./flood { Culvert }
 import ./helpers { Place, Step, cell, cells_of, generated_ground, levee, map_of, meters, survey_of }
+import ./scenes { Model, Scene }
 
 const flat: [Str] = ["~0000", "00000", "00000", "00000", "00000"]
 
@@ -52,4 +53,13 @@ test "raising crests lowers no level" (
   before = Survey.new(map, Frozen.of(low))
   after = Survey.new(map, Frozen.of(high))
   expect cells_of(map.ground).all(place => before.level_at(place) <= after.level_at(place))
+}
+
+test "the surface and the levels of a whole sketch match a slow model" (scene: Scene) {
+  survey = scene.survey()
+  model = Model.of(survey)
+  for place in model.cells {
+    expect survey.flood.terrain.surface.at(place) == model.surface[place]
+    expect survey.level_at(place) == model.levels[place]
+  }
 }
