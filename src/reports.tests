@@ -1,5 +1,8 @@
 import ./flood { Culvert }
-import ./helpers { cell, levee, survey_of }
+import ./heights { Level }
+import ./helpers { cell, ground_of, levee, map_of, survey_of }
+import ./scenes { Model, Scene }
+import ./sketch { Sketch }
 
 // A levee closes the coast, and a culvert under it lets the sea into the nearer of two basins.
 fn harbor() -> Survey {
@@ -24,3 +27,62 @@ expect Report.culverts.text(harbor()) == """
   culvert 1,0.750,0,1,1005,2005,2,1,1025,2005
 
   """
+
+fn low_spot_rows(survey: Survey) -> List<Text> {
+  Report.low_spots.text(survey).lines()[1..].map(line => "{line}")
+}
+
+test "the lowest ground behind a spot counts the barriers that are on it" {
+  survey = survey_of(["~502"], [levee([cell(2, 0)], 1.5)])
+  expect low_spot_rows(survey) == ["ground,5.000,1,0,1015,2005,2,1.500"]
+}
+
+test "a cell with no data stays so, and has no lowest ground" {
+  var ground = ground_of(["~~20"])
+  for column in [i32(0), 3] { ground.set(cell(column, 0), bottomless) }
+  survey = Survey.new(map_of(ground), Frozen.of(Sketch { sea: [cell(0, 0)] }))
+  expect low_spot_rows(survey) == ["ground,2.000,2,0,1025,2005,1,"]
+  expect Report.edited_map.text(survey).ends_with("-9999\n-9999 -1 2 -9999\n")
+  expect Report.flood_levels.text(survey).ends_with("-9999\n-9999 -1 2 2\n")
+}
+
+test "the exported grids match a slow model" (scene: Scene) {
+  survey = scene.survey()
+  model = Model.of(survey)
+  edited = ascii_grid.parse(Report.edited_map.text(survey))
+  levels = ascii_grid.parse(Report.flood_levels.text(survey))
+  expect edited.placement == survey.map.placement and levels.placement == survey.map.placement
+  for place in model.cells {
+    expect edited.ground.at(place) == model.surface[place]
+    expect levels.ground.at(place) == model.levels[place]
+  }
+}
+
+// Writes a cell of a generated map, which is 5 rows of 10 m from x 1000 and y 2000.
+fn place_text(place: Cell) -> Text {
+  "{place.column},{place.row},{1005 + 10 * place.column},{2045 - 10 * place.row}"
+}
+
+test "the table of low spots has a row for each, with the model's heights" (scene: Scene) {
+  survey = scene.survey()
+  model = Model.of(survey)
+  expect low_spot_rows(survey) == low_spots.list(survey).map(spot => {
+    behind = model.cells.filter(
+      place => model.is_hollow(place) and survey.flood.at(place)?.low_spot == spot.cell
+    )
+    lowest = behind.map(place => model.surface[place]).min() else panic("it holds water back")
+    level = model.levels[spot.cell]
+    name = low_spots.describe(survey, spot.cell, level)
+    depth = if lowest == bottomless { "" } else { "{lowest}" }
+    "{name},{level},{place_text(spot.cell)},{behind.size},{depth}"
+  })
+}
+
+test "the table of culverts has a row for each" (scene: Scene) {
+  survey = scene.survey()
+  rows = Report.culverts.text(survey).lines()[1..].map(line => "{line}")
+  expect rows.size == survey.sketch.culverts.size
+  for i, pipe in survey.sketch.culverts {
+    expect rows[i] == "culvert {i + 1},{pipe.invert},{place_text(pipe.from)},{place_text(pipe.to)}"
+  }
+}
