@@ -81,6 +81,20 @@ pub proof fn every_open_way_floods(flood: Flood, way: [Cell], sea_level: Level) 
   }
 }
 
+// A cell's low spot floods at the same level as the cell does, so no spot has two levels.
+pub proof fn a_low_spot_has_its_level(flood: Flood, cell: Cell) {
+  decreases flood.order_of(cell)
+
+  claim if flood.at(cell) is some(arrival) { flood.at(arrival.low_spot)?.level == arrival.level }
+
+  arrival = flood.at(cell) else return
+  prove is_fed(flood.terrain, flood.arrivals, cell, arrival)
+  if arrival.low_spot != cell {
+    prove has_spread(flood.terrain, flood.arrivals, arrival.from)
+    a_low_spot_has_its_level(flood, arrival.from)
+  }
+}
+
 // Whether `high` has the same culverts as `low`, with no floor that's lower.
 pub spec fn has_raised_floors(low: [Culvert], high: [Culvert]) -> Bool {
   high.size == low.size and every i in 0..low.size {

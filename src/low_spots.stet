@@ -9,15 +9,75 @@ import ./survey { Survey }
 // `level`.
 pub data LowSpot { cell: Cell, level: Level, cells_behind: Size, deepest: Cell }
 
+// Whether the cell is lower than the spot, and gets its water from there.
+pub spec fn LowSpot.holds_back(self, water: Flood, cell: Cell) -> Bool {
+  water.at(cell) is some(arrival)
+    and arrival.low_spot == @cell
+    and arrival.level == @level
+    and water.terrain.surface.has(cell)
+    and water.terrain.surface.at(cell) < @level
+}
+
+// Whether the cell is lower than the level that floods it.
+pub spec fn is_hollow(water: Flood, cell: Cell) -> Bool {
+  water.terrain.surface.has(cell)
+    and water.at(cell) is some(arrival)
+    and water.terrain.surface.at(cell) < arrival.level
+}
+
+// Whether the spot holds water back from the cell, and its deepest cell is at least as low.
+pub spec fn LowSpot.covers(self, water: Flood, cell: Cell) -> Bool {
+  @holds_back(water, cell)
+    and water.terrain.surface.has(@deepest)
+    and water.terrain.surface.at(@deepest) <= water.terrain.surface.at(cell)
+}
+
+spec fn is_listed(spots: Map<Cell, LowSpot>, water: Flood, cell: Cell) -> Bool {
+  water.at(cell) is some(arrival)
+    and spots.get(arrival.low_spot) is some(spot)
+    and spot.covers(water, cell)
+}
+
 // Lists every low spot that holds water back, those with the most cells behind them first.
 pub fn list(survey: Survey) -> List<LowSpot> {
+  claim every spot in result { spot.holds_back(survey.flood, spot.deepest) }
+  claim every cell: Cell {
+    if is_hollow(survey.flood, cell) {
+      any spot in result { spot.covers(survey.flood, cell) }
+    }
+  }
+
   surface = survey.flood.terrain.surface
   var spots = Map<Cell, LowSpot>()
   for row in 0..surface.rows {
+    invariant every key, spot in spots {
+      spot.cell == key and spot.holds_back(survey.flood, spot.deepest)
+    }
+
+    invariant every cell: Cell {
+      if is_hollow(survey.flood, cell) and cell.row < row { is_listed(spots, survey.flood, cell) }
+    }
+
     for column in 0..surface.columns {
+      invariant every key, spot in spots {
+        spot.cell == key and spot.holds_back(survey.flood, spot.deepest)
+      }
+
+      invariant every cell: Cell {
+        if is_hollow(survey.flood, cell)
+            and (cell.row < row or (cell.row == row and cell.column < column)) {
+          is_listed(spots, survey.flood, cell)
+        }
+      }
+
       cell = Cell { column, row }
       arrival = survey.flood.at(cell) else continue
       if surface.at(cell) == arrival.level { continue }
+
+      proof flood.a_low_spot_has_its_level(survey.flood, cell)
+      proof if spots.get(arrival.low_spot) is some(known) {
+        flood.a_low_spot_has_its_level(survey.flood, known.deepest)
+      }
 
       edit spot = spots.get_or_insert(arrival.low_spot, LowSpot {
         cell: arrival.low_spot,
