@@ -13,7 +13,7 @@ pub type Barrier {
   pub readonly stations: List<Station>,
 }
   claim @crests.size == @points.size
-  claim line.joins(@stations, @points)
+  claim line.joins(@stations, @points) and line.is_straight(@stations, @points)
 
 pub fn Barrier.new(kind: Kind, take points: List<Cell>, take crests: List<Height>) -> Barrier {
   require points.size > 0, crests.size == points.size
@@ -39,6 +39,11 @@ pub fn Barrier.crest_at(self, index: Size) -> Height {
   // The crest doesn't sag or bulge between two points.
   claim min(@crests[@stations[index].from], @crests[@stations[index].to]) <= result
   claim result <= max(@crests[@stations[index].from], @crests[@stations[index].to])
+
+  // It's the even slope between them, rounded down to the millimeter.
+  spec here = @stations[index]
+  spec climb = @crests[here.to].units - @crests[here.from].units
+  claim result.units == @crests[here.from].units + (climb * here.done).floor_div(here.length)
 
   station = @stations[index]
   between(@crests[station.from], @crests[station.to], station)
