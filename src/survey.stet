@@ -1,10 +1,12 @@
 // A map, a sketch on it, and the flooding that follows from the two.
-part proofs/ring
+part proofs/ring, proofs/levee
 
 import ./ascii_grid { HeightMap }
+import ./barrier { Barrier }
 import ./flood { Flood, Terrain }
-import ./grid { Cell, shares_side }
+import ./grid { Cell, Grid, shares_side }
 import ./heights { Level }
+import ./line
 import ./sketch { Sketch }
 
 pub type Survey {

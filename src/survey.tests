@@ -63,3 +63,9 @@ test "the surface and the levels of a whole sketch match a slow model" (scene: S
     expect survey.level_at(place) == model.levels[place]
   }
 }
+
+test "a closed levee keeps its inside dry, up to its lowest crest" {
+  diamond = [cell(2, 0), cell(4, 2), cell(2, 4), cell(0, 2), cell(2, 0)]
+  survey = survey_of(flat, [Barrier.new(:levee, diamond, [2, 2, 2, 2, 2])])
+  expect survey.level_at(cell(2, 2)) == 2
+}

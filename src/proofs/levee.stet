@@ -1,0 +1,203 @@
+// A levee as it's drawn, closed or from edge to edge, keeps out a sea that's below its crests.
+//
+// The rule speaks only of the points and the crest heights that were given. Its proof shows that
+// the levee's cells go around each other cell as often as the straight legs between its points do.
+part of survey
+
+// Counts 1 if the leg from `a` to `b` passes west of the cell going south, or -1 going north, by
+// the time that it gets to `row`.
+spec fn leg_crossing(a: Cell, b: Cell, row: Int, cell: Cell) -> Int {
+  if a.row <= cell.row < row and line.offset(a, b, cell) > 0 { return 1 }
+  if row <= cell.row < a.row and line.offset(a, b, cell) < 0 { return -1 }
+  0
+}
+
+// The winding number of the straight legs, as far as the point at `last`.
+spec fn legs_around(points: [Cell], last: Int, cell: Cell) -> Int {
+  if last <= 0 or last >= points.size { return 0 }
+  legs_around(points, last - 1, cell)
+    + leg_crossing(points[last - 1], points[last], points[last].row, cell)
+}
+
+spec fn is_on_edge(ground: Grid<Level>, cell: Cell) -> Bool {
+  cell.column == 0
+    or cell.row == 0
+    or cell.column == ground.columns - 1
+    or cell.row == ground.rows - 1
+}
+
+// Counts the crossings of a line that leaves the map at `end`, and goes around the outside to the
+// northeast corner. From the north and east edges there are none.
+spec fn crossing_outside(ground: Grid<Level>, end: Cell, cell: Cell) -> Int {
+  if end.column == 0 {
+    return if cell.row >= end.row { 1 } else { 0 }
+  }
+
+  if end.row == ground.rows - 1 { count_if_west(end, cell) } else { 0 }
+}
+
+// Two cells are on different sides of a levee if this number differs.
+spec fn side_of(ground: Grid<Level>, points: [Cell], cell: Cell) -> Int {
+  (some(first), some(last)) = (points.first(), points.last()) else return 0
+  legs_around(points, points.size - 1, cell)
+    + crossing_outside(ground, last, cell)
+    - crossing_outside(ground, first, cell)
+}
+
+spec fn divides_the_map(ground: Grid<Level>, points: [Cell]) -> Bool {
+  (some(first), some(last)) = (points.first(), points.last()) else return false
+  first == last or (is_on_edge(ground, first) and is_on_edge(ground, last))
+}
+
+// Whether the sketch has this levee or road, each of its crest heights is above the sea, and no
+// culvert that the sea could fill passes under it.
+spec fn Survey.is_held_by(self, wall: Barrier, sea_level: Level) -> Bool {
+  @sketch.barriers.has(wall)
+    and (every crest in wall.crests { crest > sea_level })
+    and every pipe in @sketch.culverts {
+      pipe.invert > sea_level
+        or side_of(@map.ground, wall.points, pipe.from)
+          == side_of(@map.ground, wall.points, pipe.to)
+    }
+}
+
+// Whatever is on the other side of such a levee from the sea stays dry.
+pub proof fn a_drawn_levee_keeps_the_sea_out(
+  survey: Survey,
+  wall: Barrier,
+  cell: Cell,
+  sea_level: Level,
+) {
+  require survey.is_held_by(wall, sea_level), divides_the_map(survey.map.ground, wall.points)
+  require every sea in survey.sketch.sea {
+    side_of(survey.map.ground, wall.points, sea) != side_of(survey.map.ground, wall.points, cell)
+  }
+
+  // `way_in` is proved to end, so this only supposes that the way fits in a list.
+  require survey.flood.way_in(cell) returns _
+
+  claim not survey.flood.is_wet(cell, sea_level)
+
+  if survey.flood.is_wet(cell, sea_level) {
+    no_way_changes_sides(survey, wall, survey.flood.way_in(cell), sea_level)
+  }
+}
+
+proof fn no_way_changes_sides(survey: Survey, wall: Barrier, way: [Cell], sea_level: Level) {
+  require survey.is_held_by(wall, sea_level), divides_the_map(survey.map.ground, wall.points)
+  require survey.flood.terrain.is_open_way(way, sea_level)
+
+  claim side_of(survey.map.ground, wall.points, way[0])
+    == side_of(survey.map.ground, wall.points, way[way.size - 1])
+
+  if way.size == 1 { return }
+  no_way_changes_sides(survey, wall, way[..way.size - 1], sea_level)
+  (a, b) = (way[way.size - 2], way[way.size - 1])
+  if shares_side(a, b) {
+    the_crest_is_dry(survey, wall, a, sea_level)
+    the_crest_is_dry(survey, wall, b, sea_level)
+    neighbors_share_a_side(survey.map.ground, wall, a, b)
+  }
+}
+
+proof fn the_crest_is_dry(survey: Survey, wall: Barrier, cell: Cell, sea_level: Level) {
+  require survey.is_held_by(wall, sea_level), survey.flood.terrain.is_under(cell, sea_level)
+
+  claim not line.passes(wall.stations, cell)
+
+  prove sketch.stands_in(wall, survey.flood.terrain.surface)
+  prove every i in 0..wall.stations.size { wall.crest_at(i) > sea_level }
+}
+
+proof fn neighbors_share_a_side(ground: Grid<Level>, wall: Barrier, a: Cell, b: Cell) {
+  require divides_the_map(ground, wall.points), ground.has(a), ground.has(b), shares_side(a, b)
+  require not line.passes(wall.stations, a), not line.passes(wall.stations, b)
+
+  claim side_of(ground, wall.points, a) == side_of(ground, wall.points, b)
+
+  cells = wall.stations.map(station => station.cell)
+  cells_turn_as_legs_do(wall, cells, a)
+  cells_turn_as_legs_do(wall, cells, b)
+  prove is_continuous(cells) and not cells.has(a) and not cells.has(b)
+  if a.row < b.row { same_in_a_column(cells, a, b) }
+  if a.row > b.row { same_in_a_column(cells, b, a) }
+  if a.row == b.row { same_in_a_row(cells, a, b) }
+}
+
+proof fn same_in_a_row(wall: [Cell], a: Cell, b: Cell) {
+  require not wall.has(a), not wall.has(b), shares_side(a, b), a.row == b.row
+
+  claim turns_around(wall, a) == turns_around(wall, b)
+
+  if wall.size > 1 { same_in_a_row(wall[..wall.size - 1], a, b) }
+}
+
+proof fn cells_turn_as_legs_do(wall: Barrier, cells: [Cell], cell: Cell) {
+  require cells == wall.stations.map(station => station.cell), not line.passes(wall.stations, cell)
+
+  claim turns_around(cells, cell) == legs_around(wall.points, wall.points.size - 1, cell)
+
+  turns_so_far(wall, cells, cell)
+  last = wall.stations[cells.size - 1]
+  resting_adds_no_turns(wall.points, last.to, wall.points.size - 1, cell)
+}
+
+// `cells` is the first part of the wall.
+proof fn turns_so_far(wall: Barrier, cells: [Cell], cell: Cell) {
+  require 0 < cells.size <= wall.stations.size, not line.passes(wall.stations, cell)
+  require every i in 0..cells.size { cells[i] == wall.stations[i].cell }
+
+  spec here = wall.stations[cells.size - 1]
+  claim turns_around(cells, cell)
+    == legs_around(wall.points, here.from, cell)
+      + leg_crossing(wall.points[here.from], wall.points[here.to], here.cell.row, cell)
+
+  if cells.size == 1 { return }
+  turns_so_far(wall, cells[..cells.size - 1], cell)
+  before = wall.stations[cells.size - 2]
+  prove line.comes_next(before, here, wall.points)
+  prove line.covers(wall.stations, wall.points[here.from], wall.points[here.to])
+  if before.to != here.to {
+    resting_adds_no_turns(wall.points, before.to, here.from, cell)
+  }
+
+  a_step_crosses_as_its_leg_does(
+    wall.points[here.from],
+    wall.points[here.to],
+    before.cell,
+    here.cell,
+    cell,
+  )
+}
+
+proof fn resting_adds_no_turns(points: [Cell], first: Int, last: Int, cell: Cell) {
+  require 0 <= first <= last < points.size, every i in first..=last { points[i] == points[first] }
+
+  claim legs_around(points, last, cell) == legs_around(points, first, cell)
+
+  if first < last { resting_adds_no_turns(points, first, last - 1, cell) }
+}
+
+proof fn a_step_crosses_as_its_leg_does(a: Cell, b: Cell, from: Cell, to: Cell, cell: Cell) {
+  require line.meets(a, b, from), line.meets(a, b, to), shares_side(from, to)
+  require not line.cuts(a, b, cell), cell != from, cell != to
+
+  claim crossing(from, to, cell)
+    == leg_crossing(a, b, to.row, cell) - leg_crossing(a, b, from.row, cell)
+
+  if from.row == cell.row and to.row > cell.row { east_of_a_leg(a, b, from, cell) }
+  if to.row == cell.row and from.row > cell.row { east_of_a_leg(a, b, to, cell) }
+}
+
+// In a row, a cell that a leg doesn't cut is on the same side of the leg as of any cell that it
+// meets.
+proof fn east_of_a_leg(a: Cell, b: Cell, met: Cell, cell: Cell) {
+  require line.meets(a, b, met), not line.cuts(a, b, cell)
+  require cell.row == met.row, cell != met, a.row != b.row
+
+  claim (met.column < cell.column)
+    == if a.row < b.row { line.offset(a, b, cell) > 0 } else { line.offset(a, b, cell) < 0 }
+
+  prove line.offset(a, b, cell) - line.offset(a, b, met)
+    == (Int(cell.column) - met.column) * (Int(b.row) - a.row)
+}
