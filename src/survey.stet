@@ -1,5 +1,5 @@
 // A map, a sketch on it, and the flooding that follows from the two.
-part proofs/ring, proofs/levee
+part proofs/ring, proofs/levee, proofs/sides
 
 import ./ascii_grid { HeightMap }
 import ./barrier { Barrier }
