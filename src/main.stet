@@ -22,10 +22,24 @@ data Options {
 
 Options is cli.Cli { map as "MAP", work as "FOLDER" }
 
+// Nothing is written until this run has the folder to itself, has read the sketch that's there, and
+// knows that no export is the map.
+claim before folder.save_sketch(work, _, _) {
+  folder.open(work) returned _ and folder.load_sketch(work, _) returned _
+}
+
+claim before folder.export(work, _) {
+  folder.open(work) returned _
+    and any folder.load_map(map) returned _ { folder.check_map_is_apart(map, work) returned _ }
+}
+
+claim never uses files except [files.read, folder.open, folder.save_sketch, folder.export]
+
 // How long the program has to finish after a signal such as SIGTERM.
 const time_to_stop = 5s
 
-const save_delay = 250ms
+// An edit is to be saved in a quarter of a second, and the disk needs some of that.
+const save_delay = 200ms
 
 // `saved` is the sketch that the folder holds.
 type State { app: App, saved: Frozen<Sketch> }
@@ -59,6 +73,9 @@ fn export_if_asked(edit state: App, work: Path) {
 }
 
 fn run_on_screen(edit state: State, work: Path) -> ui.Ending {
+  claim before folder.save_sketch(saved_in, _, _) { saved_in == work }
+  claim before folder.export(saved_in, _) { saved_in == work }
+
   (ending, received) = terminal.full_screen(time_to_stop, screen => with ScreenIo = screen.io() {
     ui.run(
       edit state,

@@ -81,6 +81,22 @@ test "the sketch is there next time, however the program was stopped" with scena
   })
 }
 
+test "an edit is saved in a quarter of a second, even while keys keep coming" with scenarios {
+  on_machine(() => {
+    program = start()
+    press(program, close_the_dip, "Floods at  2.75 m")
+    for (keys, crest) in [("g2 1\r+", "2.850"), ("u", "2.750"), ("U", "2.850")] {
+      program.type_text(keys)
+      for _ in 0..5 {
+        _ = tasks.sleep(50ms)
+        program.type_text("v")
+      }
+
+      expect saved_sketch().contains(crest)
+    }
+  })
+}
+
 test "a second sketchpad can't open the same folder" with scenarios {
   on_machine(() => {
     first = start()
@@ -99,6 +115,41 @@ test "a sketch that can't be read is left alone" with scenarios {
   })
 }
 
+test "a sketch that doesn't fit the map is left alone" with scenarios {
+  on_machine(() => {
+    first = start()
+    first.type_text("{close_the_dip}q")
+    expect first.wait_for_exit(5s) == 0
+    before = saved_sketch()
+
+    scenarios.write_file("moved.asc", coast.replace("xllcorner 1000", "xllcorner 1010"))
+    expect run_command("moved.asc work") == CommandResult {
+      exit_code: 1,
+      stderr: "levee: can't read sketch.json: it was drawn on a map of another size or place\n",
+    }
+
+    expect saved_sketch() == before
+  })
+}
+
+test "a sketch that the disk won't give up isn't taken for an empty one" with scenarios {
+  on_machine(() => {
+    scenarios.write_file("work/sketch.json", "")
+    scenarios.main_host().edit_disk(disk => disk.denied = ["work/sketch.json"])
+    expect run_command("coast.asc work").stderr.contains("can't read sketch.json")
+  })
+}
+
+test "the ground heights can be revised under a saved sketch" with scenarios {
+  on_machine(() => {
+    first = start()
+    first.type_text("{close_the_dip}q")
+    expect first.wait_for_exit(5s) == 0
+    scenarios.write_file("coast.asc", coast.replace("1.5", "2.9"))
+    press(start(), "g3 1\r", "Floods at  2.90 m")
+  })
+}
+
 fn set_free_bytes(count: Size) {
   scenarios.main_host().edit_disk(disk => disk.free_bytes = count)
 }
@@ -112,6 +163,17 @@ test "on a full disk it warns, and saves when there's room" with scenarios {
     set_free_bytes(1 << 20)
     expect becomes_true(5s, () => not screen(program).contains("Not saved"))
     expect saved_sketch().contains("2.750")
+  })
+}
+
+test "the warning goes away if the edit that wasn't saved is undone" with scenarios {
+  on_machine(() => {
+    program = start()
+    press(program, "", "press s")
+    set_free_bytes(0)
+    press(program, "s", "Not saved")
+    set_free_bytes(1 << 20)
+    press(program, "u", "press s")
   })
 }
 
@@ -168,8 +230,17 @@ test "an export that fails says so" with scenarios {
 }
 
 test "it won't open a map that its own export would overwrite" with scenarios {
+  name = each("edited.asc", "flood-levels.asc", "low-spots.csv", "culverts.csv")
   on_machine(() => {
-    scenarios.write_file("work/edited.asc", coast)
-    expect run_command("work/edited.asc ./work").stderr.contains("would overwrite the map")
+    scenarios.write_file("work/{name}", coast)
+    expect run_command("work/{name} ./work").stderr.contains("would overwrite the map")
+  })
+}
+
+test "it won't open a map that a save would overwrite" with scenarios {
+  on_machine(() => {
+    scenarios.write_file("work/sketch.json", coast)
+    expect run_command("work/sketch.json work").stderr.contains("can't read sketch.json")
+    expect saved_sketch() == coast
   })
 }

@@ -64,6 +64,20 @@ def check_readme_tour():
     assert read_grid("tour/flood-levels.asc")[29 * 48 + 26] == 1.1  # the higher mouth
 
 
+def check_links_to_the_map():
+    """A save follows a link, so a file in the folder could be the map under another name."""
+    original = HARBOR.read_bytes()
+    for name, reason in [("edited.asc", "overwrite the map"), ("sketch.json", "can't read")]:
+        folder = pathlib.Path(f"linked-{name}")
+        folder.mkdir()
+        (folder / "map.asc").write_bytes(original)
+        (folder / name).symlink_to("map.asc")
+        command = [os.environ["PROGRAM"], folder / "map.asc", folder]
+        run = subprocess.run(command, capture_output=True, text=True, timeout=60)
+        assert run.returncode == 1 and reason in run.stderr, run.stderr
+        assert (folder / "map.asc").read_bytes() == original
+
+
 def write_rough_coast(path, size):
     noise = random.Random(1)
     with open(path, "w") as file:
@@ -110,4 +124,5 @@ def check_large_map():
 
 
 check_readme_tour()
+check_links_to_the_map()
 check_large_map()
