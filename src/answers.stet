@@ -47,3 +47,8 @@ expect read_cell(
   each("", "3", "4 1", "3 -1", "1 1 1", "1 x"),
   Grid<Level>.filled(4, 2, 0),
 ) fails Refusal { .. }
+
+test "heights that are suggested and accepted don't change" (first: Height, others: List<Height>) {
+  values = [first] + others
+  expect read_heights(write_heights(values), values.size) == values
+}

@@ -1,8 +1,11 @@
 // A Session runs the view with no terminal.
 import ./grid { Cell }
 import ./heights { Height, Level }
-import ./helpers { cell, ground_of, map_of }
+import ./helpers { Step, cell, ground_of, map_of, meters }
+import ./low_spots
+import ./scenes { Model, Scene }
 import ./sketch { Sketch }
+import ./sketch_file
 
 const up = "\x1b[A"
 const down = "\x1b[B"
@@ -197,6 +200,11 @@ test "choosing a low spot from the list goes there and traces it" {
   expect after("o").screen.contains("No low spot")
 }
 
+test "nothing can be edited under the list of low spots" {
+  run = after("{with_levee}o{each("+", "-", "x", "u", "s", "h4\r", "l{left}\r4\r")}")
+  expect run.state.survey().sketch == after(with_levee).state.survey().sketch
+}
+
 test "the help fits on a small screen, and any key closes it" {
   expect after("?").screen.contains("quit") and not after("?").screen.contains("…")
   expect not after("?s").state.is_helping and sea_after("?s").is_empty()
@@ -210,5 +218,41 @@ test "no keys crash the view or move the cursor off the map" (choices: [u8; 40],
   for choice in choices {
     run.press(any_keys[choice % any_keys.size])
     expect run.state.survey().map.ground.has(run.state.cursor)
+  }
+}
+
+test "after any keys, what's shown is for a sketch that could be saved" (choices: [u8; 20]) {
+  var run = after(with_levee)
+  for choice in choices {
+    run.press(any_keys[choice % any_keys.size])
+    (survey, map) = (run.state.survey(), run.state.survey().map.value)
+    expect sketch_file.read(sketch_file.write(survey.sketch.value, map), map) == survey.sketch.value
+    if run.state.listing is some(listing) {
+      expect listing.spots.value == low_spots.list(survey)
+    } else if not run.state.is_helping {
+      level = Model.of(survey).levels.get(run.state.cursor)
+      expect run.screen.contains(
+        "Floods at  {level.map(found => heights.text(found)) else "no sea"}"
+      )
+    }
+  }
+}
+
+test "the water on the screen is where a slow model has it" (scene: Scene, sea_level: Step) {
+  survey = scene.survey()
+  model = Model.of(survey)
+  var run = Run {
+    state: App.new(survey.map.value, survey.sketch.value),
+    session: ui.Session.new((80, 24)),
+  }
+
+  run.press("w{sea_level - 1}\r")
+  for place in model.cells {
+    tile = run.screen.lines()[place.row].pad_end(12)[2 * place.column..2 * place.column + 2]
+    if ["[]", "SS", "()", "::"].has(tile) { continue }
+
+    is_wet = model.levels[place] <= meters(sea_level - 1)
+    expect tile.ends_with("~") == is_wet
+    expect (tile == "//") == (model.surface[place] == heights.bottomless and not is_wet)
   }
 }
