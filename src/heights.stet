@@ -21,6 +21,7 @@ pub fn parse(text: Str) -> Height? {
 
 expect parse("3.5") == 3.5 and parse("-2") == -2 and parse("1e2") == 100
 expect parse("1.2000000476837158") == 1.2 and parse("-0.0006") == -0.001
+expect parse("0.0006") == 0.001 and parse("2.2999999523162842") == 2.3
 expect parse(each("", "3m", "nan", "inf", "20000", "-20000", "-3.4e38")) is none
 
 // Writes a level for a person, with millimeters only if it has some.

@@ -38,3 +38,45 @@ test "removing a feature shows what was under it" {
   expect drawn.sea.is_empty() and name_at(drawn, cell(2, 1)) == "road 1"
   expect name_at(drawn, cell(4, 3)) == "levee 1"
 }
+
+// Three of each kind, in the columns 0 to 2.
+fn three_of_each() -> Sketch {
+  columns = [i32(0), 1, 2]
+  Sketch {
+    sea: columns.map(column => cell(column, 0)),
+    barriers: columns.map(column => levee([cell(column, 1)], 2)),
+    culverts: columns.map(column => Culvert {
+      from: cell(column, 2),
+      to: cell(column, 3),
+      invert: 1,
+    }),
+  }
+}
+
+test "of two features that tie for the top, the later one is found" {
+  (row, name) = each((i32(0), "sea mark 2"), (1, "levee 2"), (2, "culvert 2"))
+  drawn = three_of_each()
+  expect drawn.feature_in(Area.between(cell(0, row), cell(1, row))).map(top => drawn.name(top))
+    == name
+}
+
+test "erasing a feature keeps the others, in their order" {
+  (gone, a, b): (Size, Size, Size) = each((0, 1, 2), (1, 0, 2), (2, 0, 1))
+  before = three_of_each()
+  var drawn = copy before
+  for feature in [Feature.sea(gone), :barrier(gone), :culvert(gone)] { drawn.remove(feature) }
+  expect drawn == Sketch {
+    sea: [before.sea[a], before.sea[b]],
+    barriers: [before.barriers[a], before.barriers[b]],
+    culverts: [before.culverts[a], before.culverts[b]],
+  }
+}
+
+test "changing one feature's height leaves the rest alone" {
+  var drawn = three_of_each(), expected = three_of_each()
+  drawn.set_heights(:barrier(1), [5])
+  drawn.set_heights(:culvert(1), [-1])
+  expected.barriers[1] = levee([cell(1, 1)], 5)
+  expected.culverts[1].invert = -1
+  expect drawn == expected
+}

@@ -1,5 +1,6 @@
 import ./barrier { Barrier }
 import ./flood { Culvert }
+import ./heights { Height }
 import ./helpers { Place, Step, cell, cells_of, generated_ground, levee, map_of, meters, survey_of }
 import ./scenes { Model, Scene }
 
@@ -68,4 +69,15 @@ test "a closed levee keeps its inside dry, up to its lowest crest" {
   diamond = [cell(2, 0), cell(4, 2), cell(2, 4), cell(0, 2), cell(2, 0)]
   survey = survey_of(flat, [Barrier.new(:levee, diamond, [2, 2, 2, 2, 2])])
   expect survey.level_at(cell(2, 2)) == 2
+}
+
+test "a culvert is blocked if a barrier at either mouth is above the ground and the floor" {
+  (mouth, crest, invert, blocked): (Cell, Height, Height, Text?) = each(
+    (cell(1, 0), 1.001, 1, "culvert 1"),
+    (cell(3, 0), 2.001, 1, "culvert 1"),
+    (cell(1, 0), 1, 1, none),
+    (cell(3, 0), 2, 1, none),
+  )
+  pipe = Culvert { from: cell(1, 0), to: cell(3, 0), invert }
+  expect survey_of(["~092"], [levee([mouth], crest)], [pipe]).blocked_culvert() == blocked
 }

@@ -133,6 +133,13 @@ test "a road may bend, with a height for each point" {
   expect run.screen.contains("road 1     2.50 to 4.00 m") and run.map()[0].contains("==")
 }
 
+test "a levee can be closed by ending it where it began" {
+  keys = "sg3 0\rlg5 0\r g5 3\r g3 3\r g3 0\r\r3\r"
+  expect level_after(keys, cell(4, 1)) == 3 and level_after(keys, cell(4, 2)) == 3
+  expect after(keys).state.survey().sketch.barriers[0].points
+    == [cell(3, 0), cell(5, 0), cell(5, 3), cell(3, 3), cell(3, 0)]
+}
+
 test "Esc goes back from the question to the drawing, and then cancels it" {
   expect after("l{right}{right}\r\x1b").map()[0].starts_with("++++[]")
   run = after(each("l{right}\r\x1b\x1b", "l{right}\x7f"))
@@ -146,14 +153,25 @@ test "a culvert lets the water under, and its floor starts at its higher mouth" 
   expect level_after("{keys}\r++") == 1.2 and level_after("{keys}\rx") == 3
 }
 
+test "a culvert's floor is what was typed, whichever mouth is the higher" {
+  keys = each("sg1 2\rcg6 2\r\r", "sg6 2\rcg1 2\r\r")
+  expect after(keys).state.answer == "1"
+  expect after("{keys}\x15-0.5\r").state.survey().sketch.culverts[0].invert == -0.5
+}
+
 test "a crest can be raised, lowered, retyped and erased" {
   expect level_after("{with_levee}++-") == 3.1 and level_after("{with_levee}h\x154.5\r") == 4.5
   expect level_after("{with_levee}x") == 2 and level_after("{with_levee}xu") == 3
 }
 
 test "a key moves each point of an uneven crest from its own height" {
-  (key, crests): (Str, List<Height>) =
-    each(("+", [2.1, 3.1, 2.1]), ("=", [2.1, 3.1, 2.1]), ("-", [1.9, 2.9, 1.9]), ("h\r", [2, 3, 2]))
+  (key, crests): (Str, List<Height>) = each(
+    ("+", [2.1, 3.1, 2.1]),
+    ("=", [2.1, 3.1, 2.1]),
+    ("-", [1.9, 2.9, 1.9]),
+    ("h\r", [2, 3, 2]),
+    ("h\x152 3 4\r", [2, 3, 4]),
+  )
   run = after("sg4 0\rl{down} {down}{down}\r2 3 2\r{key}")
   expect run.state.survey().sketch.barriers.map(wall => wall.crests) == [crests]
 }
@@ -163,9 +181,16 @@ test "a crest that can't all be raised stays as it is" {
   expect run.state.survey().sketch.barriers[0].crests == [1, 19_999.95]
 }
 
+test "zoomed out, the keys change what's anywhere in the cursor's tile" {
+  var run = Run.new((side_panel.width + 8, 24))
+  run.press("sg4 0\rl\r3\rg5 1\r+")
+  expect run.screen.contains("1 tile = 2x2") and run.screen.contains("levee 1    3.10 m")
+}
+
 test "likely slips are pointed out" {
   (keys, warning) = each(
     ("sg7 0\rl{down}\r2\r", "nowhere above the ground"),
+    ("sg7 0\rl{down}\r5\r", "nowhere above the ground"),
     ("{with_levee}cg1 1\r\r\r", "A barrier covers a mouth of culvert 1"),
     ("c\r", "other end first"),
     ("+", "Nothing is drawn"),
