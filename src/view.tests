@@ -225,6 +225,27 @@ test "choosing a low spot from the list goes there and traces it" {
   expect after("o").screen.contains("No low spot")
 }
 
+// Seven cells are east of the levee, and three are shut in between it and the dune.
+test "the list shows each spot, and goes to the one that's chosen" {
+  var run = after("{with_levee}o")
+  rows = run.screen.lines().filter(line => line.contains(".00 m") and line.contains("│"))
+  expect rows.map(line => line.split_text("│").list()[1].words().map(word => "{word}").join(" "))
+    == ["7 3.00 m levee 1 3 0", "3 3.00 m levee 1 3 1"]
+  run.press("{down}\r")
+  expect run.state.cursor == cell(3, 1) and run.state.neighborhood == Area.of(cell(3, 2))
+}
+
+test "the panel keeps the trace's level apart from the cursor's, and the ground from the crest" {
+  screen = after("{with_levee}g6 1\r\rg1 1\r").screen
+  expect screen.lines().filter_map(line => line.cut_text("Floods at").1?.trim())
+    == ["1.00 m", "3.00 m"]
+  expect after(with_levee).screen.contains("Ground     0.00 m")
+}
+
+test "zoomed in, the ground layer has the barriers on it" {
+  expect after("{with_levee}zvv").screen.contains(" -1.00  1.00  2.00  3.00  3.00  0.00")
+}
+
 test "nothing can be edited under the list of low spots" {
   run = after("{with_levee}o{each("+", "-", "x", "u", "s", "h4\r", "l{left}\r4\r")}")
   expect run.state.survey().sketch == after(with_levee).state.survey().sketch
