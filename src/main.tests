@@ -81,6 +81,24 @@ test "the sketch is there next time, however the program was stopped" with scena
   })
 }
 
+test "an edit is saved if the program is stopped before the next autosave" with scenarios {
+  ending = each("q", "\x03", "term", "hangup")
+  on_machine(() => {
+    program = start()
+    press(program, "", "press s")
+    program.type_text(close_the_dip)
+    _ = tasks.sleep(20ms)
+    expect saved_sketch() == ""
+    match ending {
+      "term" => program.signal(:term)
+      "hangup" => program.signal(:hup)
+      else => program.type_text(ending)
+    }
+
+    expect program.wait_for_exit(10s) is not none and saved_sketch().contains("2.750")
+  })
+}
+
 test "an edit is saved in a quarter of a second, even while keys keep coming" with scenarios {
   on_machine(() => {
     program = start()
@@ -166,14 +184,28 @@ test "on a full disk it warns, and saves when there's room" with scenarios {
   })
 }
 
-test "the warning goes away if the edit that wasn't saved is undone" with scenarios {
+// The failed save may have replaced the file, so undoing the edit isn't enough.
+test "after a failed save it saves again, even if the edit is undone" with scenarios {
   on_machine(() => {
     program = start()
     press(program, "", "press s")
     set_free_bytes(0)
     press(program, "s", "Not saved")
+    press(program, "u", "no sea yet")
     set_free_bytes(1 << 20)
-    press(program, "u", "press s")
+    press(program, "", "press s")
+    expect saved_sketch().contains(`"sea": []`)
+  })
+}
+
+test "a sketch that's saved isn't written again" with scenarios {
+  on_machine(() => {
+    program = start()
+    press(program, close_the_dip, "Floods at  2.75 m")
+    _ = tasks.sleep(1s)
+    set_free_bytes(0)
+    program.type_text("vq")
+    expect program.wait_for_exit(5s) == 0
   })
 }
 
@@ -217,6 +249,32 @@ test "an export is of the sketch as it was at that key" with scenarios {
       and edited.contains("\n-3 0.5 2.85 -1 2\n")
     expect scenarios.read_file("work/low-spots.csv")?.lines()
       is some([_, "levee 1,2.850,2,1,1025,2015,6,-1.000"])
+  })
+}
+
+test "whatever fails, an export that's reported has all four files, and none has a part"
+    with scenarios {
+  names = ["edited.asc", "flood-levels.asc", "low-spots.csv", "culverts.csv"]
+  on_machine(() => {
+    first = start()
+    first.type_text("{close_the_dip}cg1 1\r\r\req")
+    expect first.wait_for_exit(5s) == 0
+    whole = names.map(name => scenarios.read_file("work/{name}") else panic("{name} is missing"))
+    for name in names { scenarios.write_file("work/{name}", "old") }
+
+    simulate(() => {
+      second = start()
+      second.type_text("e")
+      is_reported = becomes_true(10s, () => screen(second).contains("Exported edited.asc"))
+      second.type_text("q")
+      _ = second.wait_for_exit(10m)
+      for i, name in names {
+        text = scenarios.read_file("work/{name}")
+        expect text == whole[i] or (text == "old" and not is_reported)
+      }
+    })
+
+    expect scenarios.read_file("coast.asc") == coast
   })
 }
 
