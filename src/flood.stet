@@ -81,6 +81,28 @@ pub proof fn every_open_way_floods(flood: Flood, way: [Cell], sea_level: Level) 
   }
 }
 
+// Once the sea is marked, every cell has a flooding level, which an export relies on.
+pub proof fn a_high_enough_sea_reaches(flood: Flood, sea: Cell, cell: Cell) {
+  require flood.terrain.sea.has(sea), flood.terrain.surface.has(sea)
+  require flood.terrain.surface.has(cell)
+  decreases (Int(cell.column) - sea.column).abs() + (Int(cell.row) - sea.row).abs()
+
+  claim flood.at(cell) is not none
+
+  if cell == sea { return }
+  nearer = if cell.row == sea.row {
+    Cell {
+      ..cell,
+      column: if cell.column < sea.column { cell.column + 1 } else { cell.column - 1 },
+    }
+  } else {
+    Cell { ..cell, row: if cell.row < sea.row { cell.row + 1 } else { cell.row - 1 } }
+  }
+
+  a_high_enough_sea_reaches(flood, sea, nearer)
+  prove has_spread(flood.terrain, flood.arrivals, nearer)
+}
+
 // A cell's low spot floods at the same level as the cell does, so no spot has two levels.
 pub proof fn a_low_spot_has_its_level(flood: Flood, cell: Cell) {
   decreases flood.order_of(cell)
@@ -179,10 +201,12 @@ type Search { arrivals: Grid<Arrival?>, queue: Heap<Waiting> }
 
 pub fn Flood.of(take terrain: Terrain) -> Flood {
   claim identical(result.terrain, terrain)
+  claim terminates
 
   var search = Search.from_sea(terrain)
   mouths = mouths_of(terrain.culverts)
   loop {
+    decreases search.work_left()
     invariant every cell: Cell {
       has_spread(terrain, search.arrivals, cell) or search.is_waiting(cell)
     }
@@ -232,7 +256,7 @@ fn Search.next(edit self) -> Cell? {
     if (old self).is_waiting(cell) { @is_waiting(cell) or result == cell }
   }
 
-  claim if result is none { @queue.is_empty() }
+  claim if result is none { @queue.is_empty() } else { @work_left() < (old self).work_left() }
 
   (try @queue.pop(goes_before)).cell
 }
@@ -298,6 +322,7 @@ fn Search.offer(edit self, terrain: Terrain, cell: Cell, arrival: Arrival) {
 
   if @arrivals.at(cell) is some(known) and known.level <= arrival.level { return }
   @arrivals.set(cell, arrival)
+  proof a_lower_level_leaves_less_room(old @arrivals, @arrivals, cell)
   is_low_spot = arrival.low_spot == cell
   @queue.push(
     Waiting { cell, level: arrival.level, is_low_spot, steps: arrival.steps },

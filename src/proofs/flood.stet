@@ -92,11 +92,68 @@ spec fn Search.is_waiting(self, cell: Cell) -> Bool {
   any waiting in @queue.items() { waiting.cell == cell }
 }
 
+// How many millimeters the cell's level could still fall. One with no level yet counts as 20 km
+// high.
+spec fn room_at(arrivals: Grid<Arrival?>, column: Int, row: Int) -> Int {
+  claim result >= 0
+
+  (some(x), some(y)) = (i32.of(column), i32.of(row)) else return 0
+  arrival = found(arrivals, Cell { column: x, row: y }) else return 40_000_000
+  arrival.level.units - bottomless.units
+}
+
+spec fn room_in_row(arrivals: Grid<Arrival?>, row: Int) -> Int {
+  claim result >= 0
+
+  range_list(0, arrivals.columns).sum(column => room_at(arrivals, column, row))
+}
+
+spec fn room(arrivals: Grid<Arrival?>) -> Int {
+  claim result >= 0
+
+  range_list(0, arrivals.rows).sum(row => room_in_row(arrivals, row))
+}
+
+// A cell joins the queue only when its level falls, so this never grows, and the search ends.
+spec fn Search.work_left(self) -> Int { room(@arrivals) + @queue.size }
+
+proof fn a_lower_level_leaves_less_room(before: Grid<Arrival?>, after: Grid<Arrival?>, cell: Cell) {
+  require after.columns == before.columns, after.rows == before.rows, before.has(cell)
+  require every other: Cell { other == cell or found(after, other) == found(before, other) }
+  require room_at(after, cell.column, cell.row) < room_at(before, cell.column, cell.row)
+
+  claim room(after) < room(before)
+
+  prove every row in 0..before.rows {
+    if row != cell.row { room_in_row(after, row) == room_in_row(before, row) }
+  } by {
+    sum_same(
+      range_list(0, before.columns),
+      column => room_at(after, column, row),
+      column => room_at(before, column, row),
+    )
+  }
+
+  sum_differs_at(
+    range_list(0, before.columns),
+    cell.column,
+    column => room_at(after, column, cell.row),
+    column => room_at(before, column, cell.row),
+  )
+  sum_differs_at(
+    range_list(0, before.rows),
+    cell.row,
+    row => room_in_row(after, row),
+    row => room_in_row(before, row),
+  )
+}
+
 // Levels only fall, a cell whose level has fallen is in the queue, and none leaves the queue.
 spec fn is_progress(before: Search, after: Search) -> Bool {
-  (every cell: Cell {
-    if before.is_waiting(cell) { after.is_waiting(cell) }
-  })
+  after.work_left() <= before.work_left()
+    and (every cell: Cell {
+      if before.is_waiting(cell) { after.is_waiting(cell) }
+    })
     and (every cell: Cell {
       found(after.arrivals, cell) == found(before.arrivals, cell) or after.is_waiting(cell)
     })
