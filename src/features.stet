@@ -39,7 +39,6 @@ pub fn Sketch.highest_barrier_in(self, area: Area) -> Size? {
 
   var highest: Size? = none, top = heights.bottomless
   for index, wall in @barriers {
-    invariant every done in 0..index { is_no_higher(@barriers[done], area, top) }
     invariant if highest is some(best) {
       best < @barriers.size and has_crest_in(@barriers[best], area, top)
     } else {
@@ -50,12 +49,6 @@ pub fn Sketch.highest_barrier_in(self, area: Area) -> Size? {
       invariant every done in 0..index { is_no_higher(@barriers[done], area, top) }
       invariant every j in 0..i {
         not area.has(wall.stations[j].cell) or wall.crest_at(j) <= top
-      }
-
-      invariant if highest is some(best) {
-        best < @barriers.size and has_crest_in(@barriers[best], area, top)
-      } else {
-        top == heights.bottomless
       }
 
       if area.has(station.cell) and wall.crest_at(i) >= top {

@@ -100,7 +100,6 @@ pub proof fn a_high_enough_sea_reaches(flood: Flood, sea: Cell, cell: Cell) {
   }
 
   a_high_enough_sea_reaches(flood, sea, nearer)
-  prove has_spread(flood.terrain, flood.arrivals, nearer)
 }
 
 // A cell's low spot floods at the same level as the cell does, so no spot has two levels.
@@ -110,11 +109,7 @@ pub proof fn a_low_spot_has_its_level(flood: Flood, cell: Cell) {
   claim if flood.at(cell) is some(arrival) { flood.at(arrival.low_spot)?.level == arrival.level }
 
   arrival = flood.at(cell) else return
-  prove is_fed(flood.terrain, flood.arrivals, cell, arrival)
-  if arrival.low_spot != cell {
-    prove has_spread(flood.terrain, flood.arrivals, arrival.from)
-    a_low_spot_has_its_level(flood, arrival.from)
-  }
+  if arrival.low_spot != cell { a_low_spot_has_its_level(flood, arrival.from) }
 }
 
 // Whether `high` has the same culverts as `low`, with no floor that's lower.

@@ -176,8 +176,5 @@ proof fn one_cell_at_each_step(a: Cell, b: Cell, met: Cell, cut: Cell) {
   gap = (Int(cut.column) - met.column).abs()
   prove (offset(a, b, cut) - offset(a, b, met)).abs() == gap * steps_between(a, b) by {
     cases a.column <= b.column
-    cases a.row <= b.row
   }
-
-  prove if gap >= 1 { gap * steps_between(a, b) >= steps_between(a, b) }
 }

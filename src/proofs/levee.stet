@@ -106,7 +106,6 @@ proof fn the_crest_is_dry(survey: Survey, wall: Barrier, cell: Cell, sea_level: 
   claim not line.passes(wall.stations, cell)
 
   prove sketch.stands_in(wall, survey.flood.terrain.surface)
-  prove every i in 0..wall.stations.size { wall.crest_at(i) > sea_level }
 }
 
 proof fn neighbors_share_a_side(ground: Grid<Level>, wall: Barrier, a: Cell, b: Cell) {
@@ -156,7 +155,6 @@ proof fn turns_so_far(wall: Barrier, cells: [Cell], cell: Cell) {
   turns_so_far(wall, cells[..cells.size - 1], cell)
   before = wall.stations[cells.size - 2]
   prove line.comes_next(before, here, wall.points)
-  prove line.covers(wall.stations, wall.points[here.from], wall.points[here.to])
   if before.to != here.to {
     resting_adds_no_turns(wall.points, before.to, here.from, cell)
   }
@@ -186,6 +184,8 @@ proof fn a_step_crosses_as_its_leg_does(a: Cell, b: Cell, from: Cell, to: Cell, 
     == leg_crossing(a, b, to.row, cell) - leg_crossing(a, b, from.row, cell)
 
   if from.row == cell.row and to.row > cell.row { east_of_a_leg(a, b, from, cell) }
+
+  // Going north, it's the step's second cell that's in the cell's row.
   if to.row == cell.row and from.row > cell.row { east_of_a_leg(a, b, to, cell) }
 }
 

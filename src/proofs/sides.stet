@@ -29,7 +29,10 @@ pub proof fn a_north_south_levee_parts_west_from_east(
   claim divides_the_map(ground, points)
     and side_of(ground, points, west) != side_of(ground, points, east)
 
+  // No leg passes west of `west`.
   turns_outside_the_points(points, points.size - 1, west)
+
+  // The legs that pass west of `east` add up to one crossing, with the way around the outside.
   turns_outside_the_points(points, points.size - 1, east)
 }
 
@@ -47,9 +50,6 @@ pub proof fn a_west_east_levee_parts_north_from_south(
 
   claim divides_the_map(ground, points)
     and side_of(ground, points, north) != side_of(ground, points, south)
-
-  turns_outside_the_points(points, points.size - 1, north)
-  turns_outside_the_points(points, points.size - 1, south)
 }
 
 // Whether every point is on one side of the cell: to its west, east, north or south.
@@ -108,18 +108,7 @@ proof fn turns_outside_the_points(points: [Cell], last: Int, cell: Cell) {
       0
     }
 
-  if last > 0 {
-    turns_outside_the_points(points, last - 1, cell)
-    (a, b) = (points[last - 1], points[last])
-    if min(a.row, b.row) <= cell.row < max(a.row, b.row) { east_of_a_box(a, b, cell) }
-  }
-}
-
-proof fn east_of_a_box(a: Cell, b: Cell, cell: Cell) {
-  require min(a.row, b.row) <= cell.row < max(a.row, b.row), not line.is_in_box(a, b, cell)
-
-  claim (a.column < cell.column)
-    == if a.row < b.row { line.offset(a, b, cell) > 0 } else { line.offset(a, b, cell) < 0 }
+  if last > 0 { turns_outside_the_points(points, last - 1, cell) }
 }
 
 // The crossings can't cancel, so the count is 0 only if no leg has crossed that way yet.
