@@ -38,25 +38,62 @@ rates. Each edit floods the whole map again, which takes about a second and 600 
 2,000 cells, and five seconds and 2.4 GB for 4,000 by 4,000.
 
 ## What's proved
-These hold for every map and sketch, whenever the computation finishes.
+These hold for every map and sketch, unless the program stops at a run-time check or runs out of
+memory.
 
+**Flooding** (src/flood.stet, src/survey.stet)
 - A cell floods at a sea level exactly when there's a way to it from a sea mark with no ground,
-  crest or culvert floor above that level (src/flood.stet).
-- The traced way is such a way, to the first cell of the neighborhood to flood. Its low spot is on
-  it, and the surface or a culvert there is exactly as high as the flooding level (src/flood.stet,
-  src/low_spots.stet).
-- Water doesn't cross a ring of cells that are above the sea, even if they only touch at their
+  crest or culvert floor above that level.
+- The search for the levels ends. Once the sea is marked, it gives every cell a level.
+- The flooding levels are always those of the current sketch.
+
+**Levees and roads** (src/line.stet, src/barrier.stet, src/sketch.stet, src/proofs/)
+- A barrier runs straight through each of its points, with no gap. Its crest slopes evenly from each
+  point to the next, by steps along the grid, and it never lowers the ground.
+- A barrier that's closed, or has both ends on the map's edge, keeps dry whatever is on its other
+  side from every sea mark. That's for a sea below each crest height that it was given, and with no
+  culvert that the sea could fill from one side to the other.
+- Its sides are told apart by how its points wind around a cell. For a barrier from the north edge
+  to the south, that's proved to part what's west of all its points from what's east of them, and
+  likewise from the west edge to the east. For a convex ring, it parts the inside from what's beyond
+  all its points.
+- Water doesn't cross any ring of cells that are above the sea, even if they only touch at their
   corners, unless a culvert lets it under. A line from one edge of the map to another counts as a
-  ring (src/proofs/ring.stet).
-- A drawn barrier has no gap from its first point to its last, is nowhere lower than the lowest crest
-  height it was given, and never lowers the ground (src/line.stet, src/barrier.stet,
-  src/sketch.stet).
-- Raising any crest heights, or adding a barrier, lowers no cell's flooding level (src/survey.stet).
-- The flooding levels are always those of the current sketch (src/survey.stet).
+  ring. For a defense that's made of several barriers, or ends in high ground, the proof stops there,
+  and doesn't say that what you drew is such a ring.
+
+**Editing** (src/drawing.stet, src/history.stet)
+- Raising a barrier or a culvert lowers no cell's flooding level. Nor does retyping its heights with
+  none lower, or drawing a new barrier. A raise moves each height by the same step, or else none of
+  them if one would be out of range. Which key runs which command, and what it picks under the
+  cursor, are only tested.
+- Undo and redo move by one version and lose none. A new edit drops only the versions that were
+  undone. None of them changes the ground heights.
+
+**Low spots** (src/flood.stet, src/low_spots.stet)
+- The traced way is one that water can take, to the first cell of the neighborhood to flood. Its low
+  spot is on it, and the surface or a culvert there is exactly as high as the flooding level.
+- Every cell that's lower than its flooding level has its low spot in the list, with that level and
+  a deepest cell that's at least as low. Every listed spot holds water back. The counts, the order,
+  and listing a basin once are only tested.
+- The ground, barrier or culvert that a low spot is named for is there, and is exactly as high as
+  its level. A culvert counts as the higher of its floor and its mouth. Choosing among several that
+  tie, the wording of the name, and the panel's list of culverts on the way are only tested.
+
+**Files** (src/main.stet)
+- The sketch is saved only after its folder was locked and any sketch there was read. An export is
+  written only after that lock, and a check that none of its files is the map. No other code writes
+  a file. That the lock and the checks do their jobs is only tested.
+
+## What's checked at run time
+Indexes, arithmetic, and that each feature is on the map are checked as the program runs, wherever
+the compiler couldn't prove them. So is that no file is touched but the map and those in the folder.
 
 ## What's only tested
-That the computation finishes, that a barrier runs straight through its points with an even slope,
-the list of low spots and their names, reading and writing files, undo, and all that's on the screen.
-Saving is tested against kills, power cuts, a full disk and a second run on the same folder.
+Besides what's named above: the contents of the files that are read and written, and all that's on
+the screen. Generated maps with two sea marks, barriers, culverts and missing data are compared with
+a slow model (src/scenes.tests), for the levels, the low spots, the exports and the water on the
+screen. Saving and exporting are tested against kills, power cuts and a full disk, and saving also
+against signals, a second run on the same folder, and its quarter of a second on a simulated disk.
 test/run.py takes the tour in the built program, and checks a million cells against a plain flood
 fill.
