@@ -81,3 +81,14 @@ test "a culvert is blocked if a barrier at either mouth is above the ground and 
   pipe = Culvert { from: cell(1, 0), to: cell(3, 0), invert }
   expect survey_of(["~092"], [levee([mouth], crest)], [pipe]).blocked_culvert() == blocked
 }
+
+test "water gets over a low point at a levee's corner" {
+  wall = Barrier.new(:levee, [cell(2, 0), cell(2, 2), cell(4, 2)], [5, 2, 5])
+  expect survey_of(flat, [wall]).level_at(cell(4, 0)) == 2
+}
+
+test "water gets through a notch in a diagonal levee" {
+  points = [cell(4, 0), cell(3, 1), cell(2, 2), cell(1, 3), cell(0, 4)]
+  wall = Barrier.new(:levee, points, [5, 5, 2, 5, 5])
+  expect survey_of(flat, [wall]).level_at(cell(4, 4)) == 2
+}
