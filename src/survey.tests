@@ -92,3 +92,53 @@ test "water gets through a notch in a diagonal levee" {
   wall = Barrier.new(:levee, points, [5, 5, 2, 5, 5])
   expect survey_of(flat, [wall]).level_at(cell(4, 4)) == 2
 }
+
+fn level_on_a_plain(take barriers: List<Barrier>, place: Cell) -> Level {
+  survey_of(List.filled(21, "000000000000000000000"), barriers).level_at(place)
+}
+
+// Draws one barrier through the points, or two that meet at the point at `joint`.
+fn defense(points: [Cell], crests: [Height], joint: Size?) -> List<Barrier> {
+  at = joint else return [Barrier.new(:levee, points, crests)]
+  [
+    Barrier.new(:levee, points[..=at], crests[..=at]),
+    Barrier.new(:road, points[at..], crests[at..]),
+  ]
+}
+
+type Crest = Int where 1 <= it <= 9
+type Joint = Size where it <= 4
+type Drift = i32 where -2 <= it <= 2
+type Reach = i32 where -4 <= it <= 4
+
+// No bend is sharper than a right angle. At one that is, the two legs lie side by side.
+test "a defense from edge to edge floods at exactly its lowest crest height" (
+  drifts: [Drift; 4],
+  steps: [Crest; 5],
+  joint: Joint?,
+  is_west_to_east: Bool,
+  is_reversed: Bool,
+) {
+  var points: List<Cell> = [cell(10, 0)]
+  for i, row in [i32(2), 9, 11, 20] { points.push(cell(points[i].column + drifts[i], row)) }
+  if is_west_to_east { points = points.map(point => cell(point.row, point.column)) }
+  if is_reversed { points.reverse() }
+
+  crests = steps.map(step => meters(step))
+  expect level_on_a_plain(defense(points, crests, joint), cell(20, 20)) == crests.min()
+}
+
+test "a square ring at any angle floods at exactly its lowest crest height" (
+  east: Reach,
+  south: Reach,
+  steps: [Crest; 4],
+  joint: Joint?,
+) {
+  if east.abs() + south.abs() < 3 { return }  // It has no inside to speak of.
+  corners = [(east, south), (-south, east), (-east, -south), (south, -east), (east, south)]
+  points = corners.map(((x, y)) => cell(10 + x, 10 + y))
+
+  // The ring ends at the height that it began with.
+  crests = List.filled_by(5, i => meters(steps[i % 4]))
+  expect level_on_a_plain(defense(points, crests, joint), cell(10, 10)) == crests.min()
+}
