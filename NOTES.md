@@ -23,6 +23,10 @@
 
 ## Other rules that a user would notice
 - A sea that's exactly as high as a crest gets over it.
+- Where a barrier's cells turn a corner or end at one of its points, the cells on either side are no
+  higher than that point, so that water can cross there. A cell that's itself a point keeps its own
+  height. At a bend that's sharper than a right angle, water has to get over both legs as far as
+  they lie side by side.
 - Heights are rounded to the millimeter, in the exported map too. One that's 20 km or more from the
   datum is refused, as a marker for missing data that the file didn't declare.
 - Water doesn't cross the corners of natural ground either, so a diagonal creek that's one cell wide

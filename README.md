@@ -49,10 +49,12 @@ memory.
 
 **Levees and roads** (src/line.stet, src/barrier.stet, src/sketch.stet, src/proofs/)
 - A barrier runs straight through each of its points, with no gap. Its crest slopes evenly from each
-  point to the next, by steps along the grid, and it never lowers the ground.
+  point to the next, by steps along the grid, except that a cell next to a point may be as low as
+  that point. It never lowers the ground.
 - A barrier that's closed, or has both ends on the map's edge, keeps dry whatever is on its other
   side from every sea mark. That's for a sea below each crest height that it was given, and with no
-  culvert that the sea could fill from one side to the other.
+  culvert that the sea could fill from one side to the other. That a sea at its lowest crest height
+  does get over it is only tested.
 - Its sides are told apart by how its points wind around a cell. For a barrier from the north edge
   to the south, that's proved to part what's west of all its points from what's east of them, and
   likewise from the west edge to the east. For a convex ring, it parts the inside from what's beyond

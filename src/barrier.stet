@@ -40,13 +40,33 @@ pub fn Barrier.crest_at(self, index: Size) -> Height {
   claim min(@crests[@stations[index].from], @crests[@stations[index].to]) <= result
   claim result <= max(@crests[@stations[index].from], @crests[@stations[index].to])
 
-  // It's the even slope between them, rounded down to the millimeter.
+  // It's the even slope between them, rounded down to the millimeter. Only a cell that's next to a
+  // point may be lower, and then it has that point's height.
   spec here = @stations[index]
   spec climb = @crests[here.to].units - @crests[here.from].units
-  claim result.units == @crests[here.from].units + (climb * here.done).floor_div(here.length)
+  spec even = @crests[here.from].units + (climb * here.done).floor_div(here.length)
+  claim result.units <= even
+  claim result.units == even
+    or (here.done == 1 and here.length > 1 and result == @crests[here.from])
+    or (here.done == here.length - 1 and result == @crests[here.to])
 
   station = @stations[index]
-  between(@crests[station.from], @crests[station.to], station)
+  (start, end) = (@crests[station.from], @crests[station.to])
+  if station.done == station.length { return end }
+
+  // Water can't cross the line by a corner's cell alone, since both its free sides face the same
+  // way. So the cells next to a corner are no higher than it is, or they'd hide a low point there.
+  // An end counts too, since it may make a corner with another barrier or the map's edge.
+  var crest = between(start, end, station)
+  if station.done == 1 and not line.runs_straight(@stations, index - 1) {
+    crest = min(crest, start)
+  }
+
+  if station.done == station.length - 1 and not line.runs_straight(@stations, index + 1) {
+    crest = min(crest, end)
+  }
+
+  crest
 }
 
 // Whether any of the crest is higher than the ground under it.
@@ -104,7 +124,13 @@ proof fn between_rises(
 }
 
 test "the crest slopes from each point to the next" {
+  points = [Cell { column: 0, row: 0 }, Cell { column: 3, row: 0 }, Cell { column: 5, row: 0 }]
+  barrier = Barrier.new(:levee, points, [0, -1, 3])
+  expect List.filled_by(6, index => barrier.crest_at(index)) == [0, -0.334, -0.667, -1, 1, 3]
+}
+
+test "the cells next to a corner or an end are no higher than it" {
   points = [Cell { column: 0, row: 0 }, Cell { column: 3, row: 0 }, Cell { column: 3, row: 2 }]
   barrier = Barrier.new(:levee, points, [-1, 0, 3])
-  expect List.filled_by(6, index => barrier.crest_at(index)) == [-1, -0.667, -0.334, 0, 1.5, 3]
+  expect List.filled_by(6, index => barrier.crest_at(index)) == [-1, -1, -0.334, 0, 0, 3]
 }

@@ -145,6 +145,12 @@ pub fn through(points: [Cell]) -> List<Station> {
   line
 }
 
+// Whether the line goes in at one side of the cell at `index`, and out at the opposite side.
+pub fn runs_straight(line: [Station], index: Int) -> Bool {
+  (some(before), some(after)) = (line.get(index - 1), line.get(index + 1)) else return false
+  (before.cell.column == after.cell.column) != (before.cell.row == after.cell.row)
+}
+
 fn distance(a: Cell, b: Cell) -> Int {
   (Int(a.column) - b.column).abs() + (Int(a.row) - b.row).abs()
 }
