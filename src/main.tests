@@ -302,3 +302,12 @@ test "it won't open a map that a save would overwrite" with scenarios {
     expect saved_sketch() == coast
   })
 }
+
+test "Esc and a key that's typed right behind it are two keys" with scenarios {
+  on_machine(() => {
+    program = start()
+    press(program, "", "press s")
+    program.type_text("sl\x1bq")
+    expect program.wait_for_exit(5s) == 0
+  })
+}
