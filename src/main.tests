@@ -311,3 +311,24 @@ test "Esc and a key that's typed right behind it are two keys" with scenarios {
     expect program.wait_for_exit(5s) == 0
   })
 }
+
+// Returns the screen after the pieces have been typed, with a pause after each.
+fn screen_after(pieces: [Text], work: Str) -> Text {
+  program = start_command("coast.asc {work}", has_terminal: true)
+  press(program, "", "press s")
+  for piece in pieces {
+    program.type_text(piece)
+    _ = tasks.sleep(1s)
+  }
+
+  screen(program)
+}
+
+const some_keys: List<Text> = "slcngwoev?+u2\r\x1b\x1b".char_list().map(key => "{key}") + ["\x1b[C"]
+
+test "keys that are typed ahead do what they'd do one at a time" (choices: [u8; 6]) with scenarios {
+  keys = choices.map(choice => some_keys[choice % some_keys.size])
+  on_machine(() => {
+    expect screen_after([keys.join("")], "ahead") == screen_after(keys, "slowly")
+  })
+}
