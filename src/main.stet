@@ -79,7 +79,8 @@ fn run_on_screen(edit state: State, work: Path) -> ui.Ending {
   (ending, received) = terminal.full_screen(time_to_stop, screen => with ScreenIo = screen.io() {
     ui.run(
       edit state,
-      ui.Options { uses_mouse: false },
+      // Keys queue up while a large map floods, and an Esc among them mustn't be taken for Alt.
+      ui.Options { uses_mouse: false, uses_alt: false },
       (edit draft, edit provider) => with ui.View = edit provider {
         view.show(edit draft.app)
         autosave(edit draft, work)
