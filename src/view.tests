@@ -222,7 +222,27 @@ test "choosing a low spot from the list goes there and traces it" {
   expect run.screen.lines().any(line => line.contains("3.00 m") and line.contains("levee 1"))
   run.press("{down}\r")
   expect run.state.listing is none and run.state.trace()?.arrival.low_spot == run.state.cursor
-  expect after("o").screen.contains("No low spot")
+}
+
+test "with no sea, the list of low spots asks for one" {
+  expect after("o").screen.contains("mark it as the sea")
+  expect not after("o").screen.contains("No low spot")
+}
+
+test "a coast that only slopes up has no low spots" {
+  var run = Run {
+    state: App.new(map_of(ground_of(["~012"])).into_owned(), Sketch {}),
+    session: ui.Session.new((80, 24)),
+  }
+
+  run.press("so")
+  expect run.screen.contains("No low spot")
+}
+
+test "a barrier on a sea mark is pointed out, and stops the list and the export" {
+  run = after("sl{right}\r4\r{each("", "o", "e")}")
+  expect run.screen.contains("A barrier covers sea mark 1")
+  expect run.state.listing is none and not run.state.wants_export
 }
 
 // Seven cells are east of the levee, and three are shut in between it and the dune.
