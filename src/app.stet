@@ -74,6 +74,8 @@ pub fn App.survey(self) -> read Survey { @history.survey.value }
 pub fn App.trace(self) -> Trace? { low_spots.trace_into(@survey().flood, try @neighborhood) }
 
 pub fn App.list_low_spots(edit self) {
+  claim if @listing != old @listing { @survey().has_open_sea() }
+
   spots = low_spots.list(@survey())
   if spots.is_empty() {
     @message = "No low spot holds any water back"
@@ -94,6 +96,8 @@ pub fn App.mark_sea(edit self) {
 
 // With no sea, an empty list of low spots would look like good news.
 pub fn App.ask_for_export(edit self) {
+  claim @wants_export == (old @wants_export or @survey().has_open_sea())
+
   if @survey().sketch.sea.is_empty() {
     @message = "Mark the sea with s before you export"
   } else {

@@ -33,6 +33,13 @@ pub fn Survey.blocked_culvert(self) -> Text? {
   @sketch.value.name(:culvert(index))
 }
 
+// Whether there's a sea, and nothing that's drawn keeps it from any of its marks.
+pub spec fn Survey.has_open_sea(self) -> Bool {
+  not @sketch.sea.is_empty() and every mark in @sketch.sea {
+    if @map.ground.has(mark) { @flood.is_wet(mark, @map.ground.at(mark)) }
+  }
+}
+
 // Whether whatever floods at some sea level in `after` also flooded at that level in `before`.
 pub spec fn no_level_is_lower(before: Survey, after: Survey) -> Bool {
   every cell: Cell, sea_level: Level {

@@ -322,3 +322,14 @@ test "the water on the screen is where a slow model has it" (scene: Scene, sea_l
     expect (tile == "//") == (model.surface[place] == heights.bottomless and not is_wet)
   }
 }
+
+test "low spots and exports are given exactly when the sea is open" (scene: Scene, has_sea: Bool) {
+  survey = scene.survey()
+  model = Model.of(survey)
+  drawn = Sketch { ..survey.sketch.value, sea: if has_sea { survey.sketch.sea } else { [] } }
+  is_open = has_sea and drawn.sea.all(mark => model.levels[mark] == survey.map.ground.at(mark))
+  var run = Run { state: App.new(survey.map.value, drawn), session: ui.Session.new((80, 24)) }
+  run.press("eo")
+  expect run.state.wants_export == is_open
+  expect (run.state.listing is not none or run.screen.contains("No low spot")) == is_open
+}
