@@ -51,5 +51,7 @@
   save fails, the sketch is printed and the exit code is 1. Undo doesn't reach into an earlier run.
 - A saved sketch opens on any map with the same size, place and cell size, and is refused on others.
 - One run at a time can use a folder, and the map can't be one of that folder's exports.
-- An export needs a sea mark. It replaces its four files one at a time, so after a failure or a kill
-  some may be from the export before. Later edits don't change them.
+- An export and the list of low spots need a sea mark, and are refused while a barrier covers any
+  mark. The status line says so too, since that sea is then shown as walled in.
+- An export replaces its four files one at a time, so after a failure or a kill some may be
+  from the export before. Later edits don't change them.

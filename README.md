@@ -81,6 +81,8 @@ memory.
 - The ground, barrier or culvert that a low spot is named for is there, and is exactly as high as
   its level. A culvert counts as the higher of its floor and its mouth. Choosing among several that
   tie, the wording of the name, and the panel's list of culverts on the way are only tested.
+- The commands to list the low spots and to export go ahead only if the sea is marked, and no
+  barrier keeps it from one of its marks.
 
 **Files** (src/main.stet)
 - The sketch is saved only after its folder was locked and any sketch there was read. An export is

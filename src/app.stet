@@ -73,9 +73,22 @@ pub fn App.survey(self) -> read Survey { @history.survey.value }
 // This is worked out whenever it's shown, so it follows each edit.
 pub fn App.trace(self) -> Trace? { low_spots.trace_into(@survey().flood, try @neighborhood) }
 
+// With no sea, or one that's walled in at its mark, the low spots would look like good news.
+fn App.check_sea(edit self, action: Str) -> Bool {
+  if @survey().sketch.sea.is_empty() {
+    @message = "Mark the sea with s before you {action}"
+    return false
+  }
+
+  name = @survey().blocked_sea_mark() else return true
+  @message = "A barrier covers {name}. Erase that mark before you {action}"
+  false
+}
+
 pub fn App.list_low_spots(edit self) {
   claim if @listing != old @listing { @survey().has_open_sea() }
 
+  if not @check_sea("list the low spots") { return }
   spots = low_spots.list(@survey())
   if spots.is_empty() {
     @message = "No low spot holds any water back"
@@ -94,15 +107,10 @@ pub fn App.mark_sea(edit self) {
   @history.change((edit drawn) => _ = drawn.sea.push_unique(cell))
 }
 
-// With no sea, an empty list of low spots would look like good news.
 pub fn App.ask_for_export(edit self) {
   claim @wants_export == (old @wants_export or @survey().has_open_sea())
 
-  if @survey().sketch.sea.is_empty() {
-    @message = "Mark the sea with s before you export"
-  } else {
-    @wants_export = true
-  }
+  if @check_sea("export") { @wants_export = true }
 }
 
 pub fn App.undo(edit self) {

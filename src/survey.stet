@@ -33,6 +33,12 @@ pub fn Survey.blocked_culvert(self) -> Text? {
   @sketch.value.name(:culvert(index))
 }
 
+// Names a sea mark that a barrier stands on. That walls in its whole sea, up to the crest.
+pub fn Survey.blocked_sea_mark(self) -> Text? {
+  index = try @sketch.sea.find_where(mark => @flood.terrain.surface.at(mark) > @map.ground.at(mark))
+  @sketch.value.name(:sea(index))
+}
+
 // Whether there's a sea, and nothing that's drawn keeps it from any of its marks.
 pub spec fn Survey.has_open_sea(self) -> Bool {
   not @sketch.sea.is_empty() and every mark in @sketch.sea {

@@ -62,6 +62,10 @@ fn status(state: App) -> Text {
     return "Move to open water and press s to mark it as the sea"
   }
 
+  if state.survey().blocked_sea_mark() is some(name) {
+    return "A barrier covers {name}, so flooding is hidden. Move the mark"
+  }
+
   if state.survey().blocked_culvert() is some(name) { return "A barrier covers a mouth of {name}" }
   ""
 }

@@ -225,7 +225,7 @@ test "choosing a low spot from the list goes there and traces it" {
 }
 
 test "with no sea, the list of low spots asks for one" {
-  expect after("o").screen.contains("mark it as the sea")
+  expect after("o").screen.contains("Mark the sea with s")
   expect not after("o").screen.contains("No low spot")
 }
 
