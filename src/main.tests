@@ -332,3 +332,13 @@ test "keys that are typed ahead do what they'd do one at a time" (choices: [u8; 
     expect screen_after([keys.join("")], "ahead") == screen_after(keys, "slowly")
   })
 }
+
+test "an export that stops partway doesn't pair the new map with the old low spots" with scenarios {
+  on_machine(() => {
+    program = start()
+    press(program, "se", "Exported edited.asc")
+    scenarios.main_host().edit_disk(disk => disk.denied = ["work/low-spots.csv"])
+    press(program, "{close_the_dip.trim_prefix("s")}e", "The export is incomplete")
+    expect scenarios.read_file("work/edited.asc") is some(edited) and not edited.contains("2.75")
+  })
+}
