@@ -252,7 +252,7 @@ test "an export is of the sketch as it was at that key" with scenarios {
   })
 }
 
-test "whatever fails, an export that's reported has all four files, and none has a part"
+test "whatever fails, an export that's reported is whole, and no two exports are mixed"
     with scenarios {
   names = ["edited.asc", "flood-levels.asc", "low-spots.csv", "culverts.csv"]
   on_machine(() => {
@@ -268,10 +268,12 @@ test "whatever fails, an export that's reported has all four files, and none has
       is_reported = becomes_true(10s, () => screen(second).contains("Exported edited.asc"))
       second.type_text("q")
       _ = second.wait_for_exit(10m)
-      for i, name in names {
-        text = scenarios.read_file("work/{name}")
+      texts = names.map(name => scenarios.read_file("work/{name}") else panic("{name} is missing"))
+      for i, text in texts {
         expect text == whole[i] or (text == "old" and not is_reported)
       }
+
+      expect not (texts.has("old") and texts.any(text => whole.has(text)))
     })
 
     expect scenarios.read_file("coast.asc") == coast
