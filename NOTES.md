@@ -53,5 +53,5 @@
 - One run at a time can use a folder, and the map can't be one of that folder's exports.
 - An export and the list of low spots need a sea mark, and are refused while a barrier covers any
   mark. The status line says so too, since that sea is then shown as walled in.
-- An export replaces its four files one at a time, so after a failure or a kill some may be
-  from the export before. Later edits don't change them.
+- An export that fails or is stopped never leaves files from two exports. Some may instead have just
+  a line that says to export again. Later edits don't change an export.

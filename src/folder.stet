@@ -9,6 +9,8 @@ import ./survey { Survey }
 
 const sketch_name = "sketch.json"
 
+pub const unfinished_export = "This export didn't finish. Export again.\n"
+
 pub data Failure { message: LogLine }
 
 pub fn load_map(path: Path) -> HeightMap {
@@ -67,6 +69,9 @@ pub fn save_sketch(folder: Path, drawn: Sketch, map: HeightMap) {
   io.save("{folder}/{sketch_name}", sketch_file.write(drawn, map))
 }
 
+// The files are replaced one at a time. Voiding them all first means that an export that stops
+// partway can't leave some of its own beside some of the last one's.
 pub fn export(folder: Path, survey: Survey) {
+  for report in Report.all { io.save("{folder}/{report.file_name}", unfinished_export) }
   for report in Report.all { io.save("{folder}/{report.file_name}", report.text(survey)) }
 }

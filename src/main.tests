@@ -270,7 +270,8 @@ test "whatever fails, an export that's reported is whole, and no two exports are
       _ = second.wait_for_exit(10m)
       texts = names.map(name => scenarios.read_file("work/{name}") else panic("{name} is missing"))
       for i, text in texts {
-        expect text == whole[i] or (text == "old" and not is_reported)
+        expect text == whole[i]
+          or (not is_reported and (text == "old" or text == folder.unfinished_export))
       }
 
       expect not (texts.has("old") and texts.any(text => whole.has(text)))
