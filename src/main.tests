@@ -345,3 +345,16 @@ test "an export that stops partway doesn't pair the new map with the old low spo
     expect scenarios.read_file("work/edited.asc") is some(edited) and not edited.contains("2.75")
   })
 }
+
+test "an edit is saved though the program is suspended right after it" with scenarios {
+  on_machine(() => {
+    program = start()
+    press(program, "", "press s")
+    program.type_text(close_the_dip)
+    _ = tasks.sleep(20ms)
+    expect screen(program).contains("Floods at  2.75 m")
+    program.type_text("\x1a")
+    _ = tasks.sleep(1s)
+    expect saved_sketch().contains("2.750")
+  })
+}
