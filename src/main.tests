@@ -358,3 +358,15 @@ test "an edit is saved though the program is suspended right after it" with scen
     expect saved_sketch().contains("2.750")
   })
 }
+
+test "an edit is saved in a quarter of a second, whatever key follows it" with scenarios {
+  opened = each("", "l", "w", "o", "?")
+  key = each("v", "\x1b", "\r", "\x03", "\x04", "\x0c", "\x13", "\x1a")
+  on_machine(() => {
+    program = start()
+    press(program, "", "press s")
+    program.type_text("{close_the_dip}{opened}{key}")
+    _ = tasks.sleep(250ms)
+    expect saved_sketch().contains("2.750")
+  })
+}
