@@ -47,8 +47,10 @@
 - Features are numbered by kind in the order they were drawn, so erasing one renumbers the later ones.
 - Zoomed out, a tile has the color of its middle cell, and a gap in a levee can be too small to see.
   The panel is always about the cursor's own cell.
-- The sketch is saved within a quarter of a second of an edit being shown, and at exit. If that last
-  save fails, the sketch is printed and the exit code is 1. Undo doesn't reach into an earlier run.
+- The sketch is saved within a quarter of a second of an edit being shown, at Ctrl-Z, and at exit.
+  If that last save fails, the sketch is printed and the exit code is 1. After a signal or a closed
+  terminal, edits that haven't been shown are lost if they take over 5 s more to flood.
+- Undo doesn't reach into an earlier run.
 - A saved sketch opens on any map with the same size, place and cell size, and is refused on others.
 - One run at a time can use a folder, and the map can't be one of that folder's exports.
 - An export and the list of low spots need a sea mark, and are refused while a barrier covers any

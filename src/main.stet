@@ -57,7 +57,14 @@ fn State.save(edit self, work: Path) {
 
 // A save that fails is tried again, and the warning stays until the folder is up to date.
 fn autosave(edit state: State, work: Path) {
-  if state.needs_saving() and ui.every("save", save_delay) {
+  // No timer runs while the program is suspended, so Ctrl-Z saves first.
+  var is_suspending = false
+  ui.intercept_keys(event => {
+    is_suspending = event is :key(:char('z'), :ctrl)
+    false
+  })
+
+  if state.needs_saving() and (ui.every("save", save_delay) or is_suspending) {
     state.save(work) catch e { state.app.save_warning = "Not saved: {e}" }
   }
 }
