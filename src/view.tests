@@ -333,3 +333,9 @@ test "low spots and exports are given exactly when the sea is open" (scene: Scen
   expect run.state.wants_export == is_open
   expect (run.state.listing is not none or run.screen.contains("No low spot")) == is_open
 }
+
+test "zoomed out, a levee's overtopped cell isn't hidden by a dry one in its tile" {
+  var run = Run.new((side_panel.width + 8, 24))
+  run.press("sg4 0\rlg4 1\r g4 3\r\r2 5 5\rw2\rg7 3\r")
+  expect run.screen.contains("1 tile = 2x2") and run.screen.lines()[0][4..6] == "#~"
+}
