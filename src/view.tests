@@ -339,3 +339,31 @@ test "zoomed out, a levee's overtopped cell isn't hidden by a dry one in its til
   run.press("sg4 0\rlg4 1\r g4 3\r\r2 5 5\rw2\rg7 3\r")
   expect run.screen.contains("1 tile = 2x2") and run.screen.lines()[0][4..6] == "#~"
 }
+
+test "at any zoom, a barrier's tile is overtopped if any of its cells is" (
+  scene: Scene,
+  sea_level: Step,
+) {
+  survey = scene.survey()
+  model = Model.of(survey)
+  (width, scale) = each((12, 1), (6, 2), (4, 3))
+  var run = Run {
+    state: App.new(survey.map.value, survey.sketch.value),
+    session: ui.Session.new((side_panel.width + width, 24)),
+  }
+
+  run.press("w{sea_level - 1}\r")
+  built = survey.sketch.barriers.flat_map(wall => wall.stations.map(station => station.cell))
+  for place in built {
+    (x, y) = (place.column / scale, place.row / scale)
+    tile = run.screen.lines()[y][2 * x..2 * x + 2]
+    if ["[]", "SS", "()"].has(tile) { continue }
+
+    is_overtopped = built.any(other => {
+      (other.column / scale, other.row / scale) == (x, y)
+        and model.levels[other] <= meters(sea_level - 1)
+    })
+
+    expect (if is_overtopped { ["#~", "=~"] } else { ["##", "=="] }).has(tile)
+  }
+}
