@@ -46,7 +46,8 @@
   lower than its low spot, and don't include a further basin behind a higher one.
 - Features are numbered by kind in the order they were drawn, so erasing one renumbers the later ones.
 - Zoomed out, a tile has the color of its middle cell, and a gap in a levee can be too small to see.
-  The panel is always about the cursor's own cell.
+  A barrier's tile is shown as overtopped if any of its cells is. The panel is always about the
+  cursor's own cell.
 - The sketch is saved within a quarter of a second of an edit being shown, at Ctrl-Z, and at exit.
   If that last save fails, the sketch is printed and the exit code is 1. After a signal or a closed
   terminal, edits that haven't been shown are lost if they take over 5 s more to flood.

@@ -57,11 +57,16 @@ fn paint_sketch(edit frame: Frame, state: App, view: Viewport) {
     paint_line(edit frame, view, [pipe.from, pipe.to], palette.culvert_pipe)
   }
 
-  for wall in drawn.barriers {
-    for station in wall.stations {
-      is_overtopped =
-        state.layer is :water and state.survey().flood.is_wet(station.cell, state.sea_level)
-      paint_mark(edit frame, view, station.cell, palette.wall(wall.kind, is_overtopped))
+  // Overtopped cells go last, so that a dry one in the same tile can't hide them.
+  for is_overtopped in [false, true] {
+    for wall in drawn.barriers {
+      for station in wall.stations {
+        is_wet =
+          state.layer is :water and state.survey().flood.is_wet(station.cell, state.sea_level)
+        if is_wet == is_overtopped {
+          paint_mark(edit frame, view, station.cell, palette.wall(wall.kind, is_overtopped))
+        }
+      }
     }
   }
 
