@@ -10,7 +10,9 @@ pub type Barrier {
   pub readonly kind: Kind,
   pub readonly points: List<Cell>,
   pub readonly crests: List<Height>,
-  pub readonly stations: List<Station>,
+  // Every version that undo keeps shares these, or each edit would copy every cell of every
+  // barrier.
+  pub readonly stations: Frozen<List<Station>>,
 }
   claim @crests.size == @points.size
   claim line.joins(@stations, @points) and line.is_straight(@stations, @points)
@@ -20,7 +22,7 @@ pub fn Barrier.new(kind: Kind, take points: List<Cell>, take crests: List<Height
 
   claim result.kind == kind and result.points == points and result.crests == crests
 
-  Barrier { kind, stations: line.through(points), points, crests }
+  Barrier { kind, stations: Frozen.of(line.through(points)), points, crests }
 }
 
 pub fn Barrier.with_crests(self, take crests: List<Height>) -> Barrier {
