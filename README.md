@@ -69,6 +69,8 @@ memory.
   none lower, or drawing a new barrier. A raise moves each height by the same step, or else none of
   them if one would be out of range. Which key runs which command, and what it picks under the
   cursor, are only tested.
+- A new barrier has the points that were drawn and the heights that were typed, and the others stay
+  as they were. A retyped feature has its new heights. Reading the typed numbers is only tested.
 - Undo and redo move by one version and lose none. A new edit drops only the versions that were
   undone. None of them changes the ground heights.
 

@@ -50,6 +50,17 @@ pub fn App.finish_drawing(edit self) {
 fn App.add_barrier(edit self, kind: barrier.Kind, points: [Cell]) {
   claim survey.no_level_is_lower((old self).survey(), @survey())
 
+  // It adds the barrier that was drawn, with the heights that were typed, and keeps the others.
+  spec was = (old self).survey().sketch.barriers
+  claim if succeeds {
+    now = @survey().sketch.barriers
+    now.size == was.size + 1
+      and now[..was.size] == was
+      and now[was.size].kind == kind
+      and now[was.size].points == points
+      and now[was.size].crests == answers.read_heights(old @answer, points.size)
+  }
+
   wall = Barrier.new(kind, points, answers.read_heights(@answer, points.size))
   @history.change((edit drawn) => drawn.barriers.push(wall))
   proof survey.raising_lowers_no_level((old self).survey(), @survey())
@@ -125,6 +136,10 @@ fn App.change_heights(edit self, feature: Feature) {
   spec was = (old self).survey().sketch.value.heights_of(feature)
   claim if every i, height in was { height <= @survey().sketch.value.heights_of(feature)[i] } {
     survey.no_level_is_lower((old self).survey(), @survey())
+  }
+
+  claim if succeeds {
+    @survey().sketch.value.heights_of(feature) == answers.read_heights(old @answer, was.size)
   }
 
   values = answers.read_heights(@answer, @survey().sketch.value.heights_of(feature).size)
