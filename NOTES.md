@@ -2,13 +2,25 @@
 
 ## Open questions about the spec
 - **Where is the sea?** The spec doesn't say. A guess could put it in a polder at the map's edge, so
-  the forecaster marks it, with one mark in each body of open water. Until then nothing floods.
+  the forecaster marks it, with one mark in each body of open water. Until then nothing floods. A
+  mark that's put on a hill by mistake isn't noticed, and nothing then floods below that hill.
 - **What is a cell with no data?** It's taken as a hole with no bottom, since a wall there would
   hide flooding. So on a map that's clipped to a district, water can get around by the blank margin.
 - **What is a neighborhood?** It's a box of cells, or one cell. Its way in is that of the first of
   its cells to flood.
 - **Does a road differ from a levee?** Only in its name and its look. Both are one cell wide, and
   their heights are from the map's datum, not from the ground.
+- **Should water cross the corners of natural ground?** The spec rules that out only for levees.
+  Here it crosses none, so a diagonal creek that's one cell wide carries no water, and flooding by
+  it is missed unless a culvert stands in for it. The other choice would leak through thin ridges.
+- **Which culverts should be listed when they tie?** One whose floor is exactly at a basin's level
+  gets a row, even if both its mouths are in that basin and it lets nothing in. So does each of two
+  twin pipes. The basin's cells are shared out among its rows, and one may have only its mouth. The
+  other choice is one row for the basin, which would hide the second pipe.
+- **Should a low point always let water across?** It doesn't at a bend that's sharper than a right
+  angle, where the two legs lie side by side, or at a corner whose next cells are both points with
+  higher crests. The level is then that of the cells that the water has to cross. The other choice
+  is to cut those cells down, below what was typed.
 
 ## Rules that must always hold
 1. Low ground floods only when it's connected to the sea.
@@ -25,12 +37,9 @@
 - A sea that's exactly as high as a crest gets over it.
 - Where a barrier's cells turn a corner or end at one of its points, the cells on either side are no
   higher than that point, so that water can cross there. A cell that's itself a point keeps its own
-  height. At a bend that's sharper than a right angle, water has to get over both legs as far as
-  they lie side by side.
+  height.
 - Heights are rounded to the millimeter, in the exported map too. One that's 20 km or more from the
   datum is refused, as a marker for missing data that the file didn't declare.
-- Water doesn't cross the corners of natural ground either, so a diagonal creek that's one cell wide
-  carries none. A culvert can stand in for it.
 - Water doesn't come in over the map's edge, except at a sea mark.
 - Where barriers cross, the higher crest counts. The editing keys change what's on top in the
   cursor's tile: a sea mark, then a culvert's mouth, then the highest barrier.
@@ -40,8 +49,6 @@
   crest is listed once, at the cell that's the fewest steps from the sea.
 - A low spot at the mouth of an open culvert is named for the culvert. If several share the mouth,
   it's the one that brings the water.
-- A culvert whose floor is exactly at a basin's level is listed too, as is each of two twin pipes.
-  The basin's cells are then shared out among its rows, and one row may have only its mouth.
 - Every hollow is listed, even one of a single cell or on the seabed. Its cells are those that are
   lower than its low spot, and don't include a further basin behind a higher one.
 - Features are numbered by kind in the order they were drawn, so erasing one renumbers the later ones.

@@ -78,8 +78,9 @@ memory.
 - The traced way is one that water can take, to the first cell of the neighborhood to flood. Its low
   spot is on it, and the surface or a culvert there is exactly as high as the flooding level.
 - Every cell that's lower than its flooding level has its low spot in the list, with that level and
-  a deepest cell that's at least as low. Every listed spot holds water back. The counts, the order,
-  and listing a basin once are only tested.
+  a deepest cell that's at least as low. Every listed spot is the low spot of such a cell. Where
+  ways tie, that doesn't mean that closing it would keep the cell dry. The counts, the order, and
+  listing a basin once are only tested.
 - The ground, barrier or culvert that a low spot is named for is there, and is exactly as high as
   its level. A culvert counts as the higher of its floor and its mouth. Choosing among several that
   tie, the wording of the name, and the panel's list of culverts on the way are only tested.
@@ -88,8 +89,8 @@ memory.
 
 **Files** (src/main.stet)
 - The sketch is saved only after its folder was locked and any sketch there was read. An export is
-  written only after that lock, and a check that none of its files is the map. No other code writes
-  a file. That the lock and the checks do their jobs is only tested.
+  written only after that lock, and a check at the start that none of its files is the map. No other
+  code writes a file. That the lock and the checks do their jobs is only tested.
 
 ## What's checked at run time
 Indexes, arithmetic, and that each feature is on the map are checked as the program runs, wherever
