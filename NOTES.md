@@ -1,26 +1,10 @@
 # Notes
 
 ## Open questions about the spec
-- **Where is the sea?** The spec doesn't say. A guess could put it in a polder at the map's edge, so
-  the forecaster marks it, with one mark in each body of open water. Until then nothing floods. A
-  mark that's put on a hill by mistake isn't noticed, and nothing then floods below that hill.
-- **What is a cell with no data?** It's taken as a hole with no bottom, since a wall there would
-  hide flooding. So on a map that's clipped to a district, water can get around by the blank margin.
-- **What is a neighborhood?** It's a box of cells, or one cell. Its way in is that of the first of
-  its cells to flood.
-- **Does a road differ from a levee?** Only in its name and its look. Both are one cell wide, and
-  their heights are from the map's datum, not from the ground.
-- **Should water cross the corners of natural ground?** The spec rules that out only for levees.
-  Here it crosses none, so a diagonal creek that's one cell wide carries no water, and flooding by
-  it is missed unless a culvert stands in for it. The other choice would leak through thin ridges.
 - **Which culverts should be listed when they tie?** One whose floor is exactly at a basin's level
   gets a row, even if both its mouths are in that basin and it lets nothing in. So does each of two
   twin pipes. The basin's cells are shared out among its rows, and one may have only its mouth. The
   other choice is one row for the basin, which would hide the second pipe.
-- **Should a low point always let water across?** It doesn't at a bend that's sharper than a right
-  angle, where the two legs lie side by side, or at a corner whose next cells are both points with
-  higher crests. The level is then that of the cells that the water has to cross. The other choice
-  is to cut those cells down, below what was typed.
 
 ## Rules that must always hold
 1. Low ground floods only when it's connected to the sea.
@@ -32,8 +16,19 @@
    the flooding level.
 6. What I see, or export, is for the sketch as it is at that moment.
 7. My work isn't lost, and my ground heights are never overwritten.
+8. A traced way that crosses missing data always says so.
 
 ## Other rules that a user would notice
+- The forecaster marks the sea, with one mark in each body of open water. Until then nothing floods.
+- While the ground at a sea mark is higher than the sea level that's shown, the status line names
+  the first such mark and gives that height. Every other message and warning comes before this one,
+  and it doesn't stop the list or the export.
+- A cell with no data is a hole with no bottom. If the traced way has such cells with no barrier on
+  them, the panel says how many, and where the last is. The way's first and last cells count too.
+- A neighborhood is a box of cells, or one cell. Its way in is that of the first of its cells to
+  flood.
+- A road acts as a levee, and differs only in its name and its look. Both are one cell wide, and
+  their heights are from the map's datum, not from the ground.
 - A sea that's exactly as high as a crest gets over it.
 - Where a barrier's cells turn a corner or end at one of its points, the cells on either side are no
   higher than that point, so that water can cross there. A cell that's itself a point keeps its own

@@ -33,9 +33,17 @@ the cursor. This tour uses `g`, which goes to a column and row, and ⏎ stands f
 | flood-levels.asc | The lowest sea level that reaches each cell. No data means any level |
 | low-spots.csv | Each spot that holds water back from lower ground: what it is, its level, where it is, and how many cells are behind it. The largest comes first |
 
-Water moves between cells that share a side, and through culverts. There are no waves, rain or flow
-rates. Each edit floods the whole map again, which takes about a second and 600 MB for 2,000 by
-2,000 cells, and five seconds and 2.4 GB for 4,000 by 4,000.
+## Limits
+- Water moves between cells that share a side, and through culverts. There are no waves, rain or
+  flow rates.
+- Water crosses no corner of natural ground. So a diagonal creek that's one cell wide carries none,
+  and flooding by it is missed unless a culvert stands in for it.
+- A barrier's low point may hold above its typed height at a bend that's sharper than a right angle,
+  where the two legs lie side by side, or between two higher points that are next to it. The level
+  is then that of the cells that the water has to cross.
+- Mark each sea yourself. A second sea with no mark isn't noticed, and flooding from it is missed.
+- Each edit floods the whole map again, which takes about a second and 600 MB for 2,000 by 2,000
+  cells, and five seconds and 2.4 GB for 4,000 by 4,000.
 
 ## What's proved
 These hold for every map and sketch, unless the program stops at a run-time check or runs out of
