@@ -21,6 +21,24 @@ pub fn ground_of(picture: [Str]) -> Grid<Level> {
   ground
 }
 
+// Makes a grid from rows of heights in meters. A dot is a cell with no data.
+pub fn ground_from(rows: [Str]) -> Grid<Level> {
+  var ground = Grid<Level>.filled(Extent(rows[0].words().count()), Extent(rows.size), 0)
+  for place in cells_of(ground) {
+    word = rows[place.row].words().list()[place.column]
+    ground.set(
+      place,
+      if word == "." { heights.bottomless } else { heights.parse(word) else panic("not a height") },
+    )
+  }
+
+  ground
+}
+
+pub fn survey_from(rows: [Str], take drawn: Sketch) -> Survey {
+  Survey.new(map_of(ground_from(rows)), Frozen.of(drawn))
+}
+
 pub fn meters(whole: Int) -> Height { heights.Meters.units(whole * 1000) }
 
 // Generated maps are 6 by 5 and have few heights, so that features meet and levels tie.

@@ -1,7 +1,7 @@
 import ./barrier { Barrier }
 import ./flood { Culvert }
 import ./heights { Height }
-import ./helpers { Step, cell, cells_of, generated_ground, levee, map_of, survey_of }
+import ./helpers { Step, cell, cells_of, generated_ground, levee, map_of, survey_from, survey_of }
 import ./scenes { Model, Scene, are_side_by_side, crests_in, has_mouths }
 import ./sketch { Sketch }
 
@@ -36,6 +36,31 @@ test "of the culverts that share a mouth, the one that lets the water in is name
   onward = Culvert { from: cell(2, 0), to: cell(4, 0), invert: each(Height(0), 1) }
   inlet = Culvert { from: cell(0, 0), to: cell(2, 0), invert: 1 }
   expect summary(survey_of(["~5050"], [], [onward, inlet]))[0].starts_with("culvert 2 at 1.000")
+}
+
+test "a culvert with both mouths behind the dune isn't blamed" {
+  (from, to) = each((cell(3, 0), cell(7, 0)), (cell(7, 0), cell(3, 0)))
+  survey = survey_from(["-1 0 2 0 0 0 0 0"], Sketch {
+    sea: [cell(0, 0)],
+    culverts: [Culvert { from, to, invert: 2 }],
+  })
+
+  found = trace_into(survey.flood, Area.of(cell(7, 0))) else panic("it floods")
+  expect found.arrival.level == 2 and found.arrival.low_spot == cell(2, 0)
+  expect culverts_on(survey, found).is_empty() and summary(survey) == ["ground at 2.000: 5"]
+}
+
+test "a culvert from one basin to another is the second one's low spot" {
+  survey = survey_from(["-1 5 0 0 5 0 0 0"], Sketch {
+    sea: [cell(0, 0)],
+    culverts: [
+      Culvert { from: cell(0, 0), to: cell(2, 0), invert: 1 },
+      Culvert { from: cell(3, 0), to: cell(5, 0), invert: 1 },
+    ],
+  })
+
+  expect summary(survey) == ["culvert 2 at 1.000: 3", "culvert 1 at 1.000: 2"]
+  expect list(survey).map(spot => spot.cell) == [cell(5, 0), cell(2, 0)]
 }
 
 test "of two pipes between the same mouths, the way goes through the one that's under water" {

@@ -1,6 +1,6 @@
 import ./flood { Culvert }
 import ./heights { Level }
-import ./helpers { cell, ground_of, levee, map_of, survey_of }
+import ./helpers { cell, ground_of, levee, map_of, survey_from, survey_of }
 import ./scenes { Model, Scene }
 import ./sketch { Sketch }
 
@@ -35,6 +35,12 @@ fn low_spot_rows(survey: Survey) -> List<Text> {
 test "the lowest ground behind a spot counts the barriers that are on it" {
   survey = survey_of(["~502"], [levee([cell(2, 0)], 1.5)])
   expect low_spot_rows(survey) == ["ground,5.000,1,0,1015,2005,2,1.500"]
+}
+
+test "a culvert inside a basin has no row" {
+  pipe = Culvert { from: cell(3, 0), to: cell(7, 0), invert: 2 }
+  survey = survey_from(["-1 0 2 0 0 0 0 0"], Sketch { sea: [cell(0, 0)], culverts: [pipe] })
+  expect low_spot_rows(survey) == ["ground,2.000,2,0,1025,2005,5,0.000"]
 }
 
 test "a cell with no data stays so, and has no lowest ground" {
