@@ -104,21 +104,15 @@ test "twin culverts are both listed, and share the basin's cells" {
     == ["culvert 1 at 1.000: 3", "culvert 2 at 1.000: 1"]
 }
 
-// Whether water that's just below `level` could run from one cell to the other.
-fn are_linked(survey: Survey, a: Cell, b: Cell, level: Level) -> Bool {
-  are_side_by_side(a, b)
-    or survey.sketch.culverts.any(pipe => has_mouths(pipe, a, b) and pipe.invert < level)
-}
-
 // Returns the cells that water would fill from `start`, while it stayed just below `level`.
-fn basin_of(survey: Survey, model: Model, start: Cell, level: Level) -> List<Cell> {
+fn filled_from(model: Model, start: Cell, level: Level) -> List<Cell> {
   var basin: List<Cell> = [start]
   loop {
     next = model.cells.first_where(place => {
       model.surface[place] < level
         and model.levels[place] == level
         and not basin.has(place)
-        and basin.any(inside => are_linked(survey, inside, place, level))
+        and basin.any(inside => model.links(inside, place, level))
     })
 
     basin.push(next else return basin)
@@ -137,7 +131,7 @@ test "every hollow is listed once, behind a spot that spills into it" (scene: Sc
   expect spots.map(spot => (-spot.cells_behind, spot.level)).is_sorted()
   for spot in spots {
     behind = hollows.filter(place => low_spot_of(survey, place) == spot.cell)
-    basin = basin_of(survey, model, spot.cell, spot.level)
+    basin = filled_from(model, spot.cell, spot.level)
     expect model.levels[spot.cell] == spot.level and behind.all(place => basin.has(place))
     expect spot.cells_behind == behind.size and behind.has(spot.deepest)
     expect behind.all(place => model.surface[spot.deepest] <= model.surface[place])
@@ -154,10 +148,41 @@ test "a basin has one low spot, except across a culvert that opens at its level"
     mouths = survey.sketch.culverts
       .filter(pipe => pipe.invert == level)
       .flat_map(pipe => [pipe.from, pipe.to])
-    for b in hollows.filter(b => model.levels[b] == level and are_linked(survey, a, b, level)) {
+    for b in hollows.filter(b => model.levels[b] == level and model.links(a, b, level)) {
       expect low_spot_of(survey, a) == low_spot_of(survey, b) or mouths.has(a) or mouths.has(b)
     }
   }
+}
+
+fn is_inside_a_basin(model: Model, pipe: Culvert) -> Bool { model.basin_of(pipe.from).has(pipe.to) }
+
+test "no trace or row blames a culvert with both mouths in one basin" (scene: Scene) {
+  survey = scene.survey()
+  model = Model.of(survey)
+  traced = model.cells.filter_map(place => trace_into(survey.flood, Area.of(place))?.arrival)
+  blamed = traced.map(arrival => describe(survey, arrival.low_spot, arrival.level))
+    + list(survey).map(spot => describe(survey, spot.cell, spot.level))
+  for index, pipe in survey.sketch.culverts {
+    expect not (is_inside_a_basin(model, pipe) and blamed.has("culvert {index + 1}"))
+  }
+}
+
+test "a culvert across a basin, at its level, changes no way in and no row" (
+  scene: Scene,
+  choices: (u8, u8),
+) {
+  before = scene.survey()
+  model = Model.of(before)
+  hollows = model.cells.filter(place => model.is_hollow(place))
+  if hollows.is_empty() { return }
+
+  from = hollows[choices.0 % hollows.size]
+  basin = model.basin_of(from)
+  pipe = Culvert { from, to: basin[choices.1 % basin.size], invert: Height(model.levels[from]) }
+  drawn = Sketch { ..before.sketch.value, culverts: before.sketch.culverts + [pipe] }
+  after = Survey.new(before.map, Frozen.of(drawn))
+  expect model.cells.all(place => after.flood.at(place) == before.flood.at(place))
+  expect list(after) == list(before)
 }
 
 // Returns every name that would be right for a low spot, by the rules in NOTES.md.

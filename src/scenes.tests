@@ -13,6 +13,9 @@ pub data Scene {
   sea: (Place, Place?),
   walls: [(Kind, (Place, Step), [(Place, Step)?; 2])?; 3],
   pipes: [(Place, Place, Step)?; 4],
+  // More culverts, each from a place to one of the hollow cells, with its floor at exactly the
+  // level that floods that cell. Chance alone seldom makes those.
+  ties: [(Place, u8)?; 3],
 }
 
 pub fn Scene.survey(self) -> Survey {
@@ -28,7 +31,20 @@ pub fn Scene.survey(self) -> Survey {
     drawn.culverts.push(Culvert { from: from.cell(), to: to.cell(), invert: meters(step - 1) })
   }
 
-  Survey.new(map_of(generated_ground(@steps)), Frozen.of(drawn))
+  map = map_of(generated_ground(@steps))
+  untied = Survey.new(map, Frozen.of(drawn)).flood
+  hollows = cells_of(map.ground).filter_map(place => {
+    level = try Height.of(try untied.at(place)?.level)
+    if untied.terrain.surface.at(place) < level { (place, level) } else { none }
+  })
+
+  for (from, choice) in @ties.filter_map(tie => tie) {
+    if hollows.is_empty() { break }
+    (to, invert) = hollows[choice % hollows.size]
+    drawn.culverts.push(Culvert { from: from.cell(), to, invert })
+  }
+
+  Survey.new(map, Frozen.of(drawn))
 }
 
 pub fn are_side_by_side(a: Cell, b: Cell) -> Bool {
@@ -50,7 +66,12 @@ pub fn crests_in(wall: Barrier, place: Cell) -> List<Height> {
 }
 
 // A slow model of a survey, which uses only its map and its sketch.
-pub data Model { cells: List<Cell>, surface: Map<Cell, Level>, levels: Map<Cell, Level> }
+pub data Model {
+  cells: List<Cell>,
+  culverts: List<Culvert>,
+  surface: Map<Cell, Level>,
+  levels: Map<Cell, Level>,
+}
 
 pub fn Model.of(survey: Survey) -> Model {
   (ground, drawn) = (survey.map.ground, survey.sketch.value)
@@ -81,8 +102,31 @@ pub fn Model.of(survey: Survey) -> Model {
     }
   }
 
-  Model { cells, surface, levels }
+  Model { cells, culverts: drawn.culverts, surface, levels }
 }
 
 // Whether the cell is lower than the level that floods it.
 pub fn Model.is_hollow(self, place: Cell) -> Bool { @surface[place] < @levels[place] }
+
+// Whether water that's just below `level` could run from one cell to the other.
+pub fn Model.links(self, a: Cell, b: Cell, level: Level) -> Bool {
+  are_side_by_side(a, b) or @culverts.any(pipe => has_mouths(pipe, a, b) and pipe.invert < level)
+}
+
+// Returns the basin that has this cell, or no cells if it isn't hollow.
+pub fn Model.basin_of(self, start: Cell) -> List<Cell> {
+  if not @is_hollow(start) { return [] }
+
+  var basin: List<Cell> = [start], done = 0
+  while done < basin.size {
+    for place in @cells {
+      if @links(basin[done], place, @levels[start]) and @is_hollow(place) {
+        basin.push_unique(place)
+      }
+    }
+
+    done += 1
+  }
+
+  basin
+}
