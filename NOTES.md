@@ -1,10 +1,7 @@
 # Notes
 
 ## Open questions about the spec
-- **Which culverts should be listed when they tie?** One whose floor is exactly at a basin's level
-  gets a row, even if both its mouths are in that basin and it lets nothing in. So does each of two
-  twin pipes. The basin's cells are shared out among its rows, and one may have only its mouth. The
-  other choice is one row for the basin, which would hide the second pipe.
+None.
 
 ## Rules that must always hold
 1. Low ground floods only when it's connected to the sea.
@@ -42,6 +39,9 @@
   A barrier on a mouth blocks it up to the crest, and the status line says so.
 - Where several places on a way tie for highest, the low spot is the last. A basin behind a level
   crest is listed once, at the cell that's the fewest steps from the sea.
+- A basin is a set of cells that are lower than the level that floods them, and are joined by their
+  sides or by culverts with floors below that level. A culvert with both mouths in one basin is
+  never a low spot, in a trace, the list or the export.
 - A low spot at the mouth of an open culvert is named for the culvert. If several share the mouth,
   it's the one that brings the water.
 - Every hollow is listed, even one of a single cell or on the seabed. Its cells are those that are

@@ -43,7 +43,8 @@ the cursor. This tour uses `g`, which goes to a column and row, and ⏎ stands f
   is then that of the cells that the water has to cross.
 - Mark each sea yourself. A second sea with no mark isn't noticed, and flooding from it is missed.
 - Each edit floods the whole map again, which takes about a second and 600 MB for 2,000 by 2,000
-  cells, and five seconds and 2.4 GB for 4,000 by 4,000.
+  cells, and five seconds and 2.4 GB for 4,000 by 4,000. It takes twice as long while a culvert
+  lies within one basin, with its floor at exactly the level that floods it.
 
 ## What's proved
 These hold for every map and sketch, unless the program stops at a run-time check or runs out of
@@ -87,8 +88,8 @@ memory.
   spot is on it, and the surface or a culvert there is exactly as high as the flooding level.
 - Every cell that's lower than its flooding level has its low spot in the list, with that level and
   a deepest cell that's at least as low. Every listed spot is the low spot of such a cell. Where
-  ways tie, that doesn't mean that closing it would keep the cell dry. The counts, the order, and
-  listing a basin once are only tested.
+  ways tie, that doesn't mean that closing it would keep the cell dry. The counts, the order,
+  listing a basin once, and never blaming a culvert that's within one basin are only tested.
 - The ground, barrier or culvert that a low spot is named for is there, and is exactly as high as
   its level. A culvert counts as the higher of its floor and its mouth. Choosing among several that
   tie, the wording of the name, and the panel's list of culverts on the way are only tested.

@@ -4,6 +4,7 @@
 // corner. The search is a priority flood: it spreads from the sea, lowest water first.
 part proofs/flood
 
+import ./basins
 import ./grid { Cell, Grid, shares_side }
 import ./heights { Height, Level, bottomless }
 
@@ -195,6 +196,22 @@ fn goes_before(a: Waiting, b: Waiting) -> Bool {
 type Search { arrivals: Grid<Arrival?>, queue: Heap<Waiting> }
 
 pub fn Flood.of(take terrain: Terrain) -> Flood {
+  claim identical(result.terrain, terrain)
+  claim terminates
+
+  first = Flood.search(terrain)
+
+  // A culvert across a basin lets nothing in. But if its floor is at the basin's level, its water
+  // outruns the water on the ground, and it's taken for the low spot. The basins aren't known until
+  // the levels are, so the ways are then found again without it.
+  culverts = basins.culverts_that_matter(first)
+  if culverts.size == first.terrain.culverts.size { return first }
+
+  second = Flood.search(Terrain { ..first.terrain, culverts })
+  Flood { terrain: take first.terrain, arrivals: take second.arrivals }
+}
+
+fn Flood.search(take terrain: Terrain) -> Flood {
   claim identical(result.terrain, terrain)
   claim terminates
 

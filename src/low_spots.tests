@@ -138,23 +138,23 @@ test "every hollow is listed once, behind a spot that spills into it" (scene: Sc
   }
 }
 
+fn is_inside_a_basin(model: Model, pipe: Culvert) -> Bool { model.basin_of(pipe.from).has(pipe.to) }
+
 // Such a culvert's mouth is a low spot of its own, and may split the basin.
-test "a basin has one low spot, except across a culvert that opens at its level" (scene: Scene) {
+test "a basin has one low spot, except across a culvert that enters at its level" (scene: Scene) {
   survey = scene.survey()
   model = Model.of(survey)
   hollows = model.cells.filter(place => model.is_hollow(place))
   for a in hollows {
     level = model.levels[a]
     mouths = survey.sketch.culverts
-      .filter(pipe => pipe.invert == level)
+      .filter(pipe => pipe.invert == level and not is_inside_a_basin(model, pipe))
       .flat_map(pipe => [pipe.from, pipe.to])
     for b in hollows.filter(b => model.levels[b] == level and model.links(a, b, level)) {
       expect low_spot_of(survey, a) == low_spot_of(survey, b) or mouths.has(a) or mouths.has(b)
     }
   }
 }
-
-fn is_inside_a_basin(model: Model, pipe: Culvert) -> Bool { model.basin_of(pipe.from).has(pipe.to) }
 
 test "no trace or row blames a culvert with both mouths in one basin" (scene: Scene) {
   survey = scene.survey()
