@@ -88,3 +88,12 @@ pub fn survey_of(
     Frozen.of(Sketch { sea: [cell(0, 0)], barriers, culverts }),
   )
 }
+
+// Two pipes lead into a polder of 25 cells.
+pub fn twin_pipes() -> Survey {
+  pipes = [i32(2), 3].map(row => Culvert { from: cell(1, row), to: cell(3, row), invert: 1 })
+  survey_from(List.filled(4, "-1 0 5 0 0 0 0 0") + ["-1 0 5 0 0 0 0 -0.5"], Sketch {
+    sea: [cell(0, 2)],
+    culverts: pipes,
+  })
+}

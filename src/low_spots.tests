@@ -98,10 +98,10 @@ test "the list accounts for every cell that's lower than its level" (steps: [Ste
   }
 }
 
-test "twin culverts are both listed, and share the basin's cells" {
+test "twin culverts are both listed, each with all of the basin's cells" {
   pipes = [i32(0), 1].map(row => Culvert { from: cell(0, row), to: cell(2, row), invert: 1 })
   expect summary(survey_of(["~500", "~500"], [], pipes))
-    == ["culvert 1 at 1.000: 3", "culvert 2 at 1.000: 1"]
+    == ["culvert 1 at 1.000: 4", "culvert 2 at 1.000: 4"]
 }
 
 // Returns the cells that water would fill from `start`, while it stayed just below `level`.

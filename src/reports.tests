@@ -1,6 +1,6 @@
 import ./flood { Culvert }
 import ./heights { Level }
-import ./helpers { cell, ground_of, levee, map_of, survey_from, survey_of }
+import ./helpers { cell, ground_of, levee, map_of, survey_from, survey_of, twin_pipes }
 import ./scenes { Model, Scene }
 import ./sketch { Sketch }
 
@@ -41,6 +41,17 @@ test "a culvert inside a basin has no row" {
   pipe = Culvert { from: cell(3, 0), to: cell(7, 0), invert: 2 }
   survey = survey_from(["-1 0 2 0 0 0 0 0"], Sketch { sea: [cell(0, 0)], culverts: [pipe] })
   expect low_spot_rows(survey) == ["ground,2.000,2,0,1025,2005,5,0.000"]
+}
+
+test "each of twin pipes has the whole basin's count and lowest ground" {
+  expect low_spot_rows(twin_pipes())
+    == ["culvert 1,1.000,3,2,1035,2025,25,-0.500", "culvert 2,1.000,3,3,1035,2015,25,-0.500"]
+}
+
+test "a dip that spills into two basins has a row for each" {
+  survey = survey_from(["9 9 1 9", "-1 0 2 9", "9 9 0 -1"], Sketch { sea: [cell(0, 1)] })
+  expect low_spot_rows(survey)
+    == ["ground,2.000,2,1,1025,2015,2,-1.000", "ground,2.000,2,1,1025,2015,1,1.000"]
 }
 
 test "a cell with no data stays so, and has no lowest ground" {

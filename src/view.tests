@@ -1,11 +1,12 @@
 // A Session runs the view with no terminal.
 import ./grid { Cell }
 import ./heights { Height, Level }
-import ./helpers { Step, cell, ground_of, map_of, meters }
+import ./helpers { Step, cell, ground_of, map_of, meters, twin_pipes }
 import ./low_spots
 import ./scenes { Model, Scene }
 import ./sketch { Sketch }
 import ./sketch_file
+import ./survey { Survey }
 
 const up = "\x1b[A"
 const down = "\x1b[B"
@@ -22,6 +23,10 @@ fn Run.new(size: (Int, Int) = (80, 24)) -> Run {
     state: App.new(map_of(ground_of(coast)).into_owned(), Sketch {}),
     session: ui.Session.new(size),
   }
+}
+
+fn Run.of(survey: Survey) -> Run {
+  Run { state: App.new(survey.map.value, survey.sketch.value), session: ui.Session.new((80, 24)) }
 }
 
 fn Run.press(edit self, keys: Str) {
@@ -245,14 +250,27 @@ test "a barrier on a sea mark is pointed out, and stops the list and the export"
   expect run.state.listing is none and not run.state.wants_export
 }
 
+// Returns the rows of the list of low spots, with one space between words.
+fn Run.listed(self) -> List<Text> {
+  @screen.lines()
+    .filter(line => line.contains(".00 m") and line.contains("│"))
+    .map(line => line.split_text("│").list()[1].words().map(word => "{word}").join(" "))
+}
+
 // Seven cells are east of the levee, and three are shut in between it and the dune.
 test "the list shows each spot, and goes to the one that's chosen" {
   var run = after("{with_levee}o")
-  rows = run.screen.lines().filter(line => line.contains(".00 m") and line.contains("│"))
-  expect rows.map(line => line.split_text("│").list()[1].words().map(word => "{word}").join(" "))
-    == ["7 3.00 m levee 1 3 0", "3 3.00 m levee 1 3 1"]
+  expect run.listed() == ["7 3.00 m levee 1 3 0", "3 3.00 m levee 1 3 1"]
   run.press("{down}\r")
   expect run.state.cursor == cell(3, 1) and run.state.neighborhood == Area.of(cell(3, 2))
+}
+
+test "the second of twin pipes shows the whole basin, and choosing it traces through it" {
+  var run = Run.of(twin_pipes())
+  run.press("o")
+  expect run.listed() == ["25 1.00 m culvert 1 3 2", "25 1.00 m culvert 2 3 3"]
+  run.press("{down}\r")
+  expect run.state.cursor == cell(3, 3) and run.screen.contains("culvert 2  at 3 3")
 }
 
 test "the panel keeps the trace's level apart from the cursor's, and the ground from the crest" {
