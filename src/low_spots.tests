@@ -82,7 +82,9 @@ test "a neighborhood is traced to the first of its cells to flood" {
   expect culverts_on(survey, found) == ["culvert 1"]
 }
 
-test "the list accounts for every cell that's lower than its level" (steps: [Step; 30]) {
+test "with no culverts, the rows add up to the cells that are lower than their levels" (
+  steps: [Step; 30],
+) {
   ground = generated_ground(steps)
   survey = Survey.new(map_of(ground), Frozen.of(Sketch { sea: [cell(0, 0)] }))
   arrivals = cells_of(ground).filter_map(place => {
@@ -94,7 +96,8 @@ test "the list accounts for every cell that's lower than its level" (steps: [Ste
   expect spots.sum(spot => spot.cells_behind) == arrivals.size
   for spot in spots {
     expect ground.at(spot.cell) == spot.level
-    expect arrivals.count(arrival => arrival.low_spot == spot.cell) == spot.cells_behind
+    expect arrivals.count(arrival => arrival.low_spot == spot.cell)
+      == spots.filter(row => row.cell == spot.cell).sum(row => row.cells_behind)
   }
 }
 
@@ -121,20 +124,29 @@ fn filled_from(model: Model, start: Cell, level: Level) -> List<Cell> {
 
 fn low_spot_of(survey: Survey, place: Cell) -> Cell? { survey.flood.at(place)?.low_spot }
 
-test "every hollow is listed once, behind a spot that spills into it" (scene: Scene) {
+test "every basin has one row for each spot that spills into it, with all its cells" (
+  scene: Scene,
+) {
   survey = scene.survey()
   model = Model.of(survey)
   hollows = model.cells.filter(place => model.is_hollow(place))
   spots = list(survey)
-  expect spots.sum(spot => spot.cells_behind) == hollows.size
-  expect Set.of(spots.map(spot => spot.cell)).size == spots.size
   expect spots.map(spot => (-spot.cells_behind, spot.level)).is_sorted()
+  for place in hollows {
+    basin = model.basin_of(place)
+    expect spots.count(spot => spot.cell == low_spot_of(survey, place) and basin.has(spot.deepest))
+      == 1
+  }
+
   for spot in spots {
-    behind = hollows.filter(place => low_spot_of(survey, place) == spot.cell)
-    basin = filled_from(model, spot.cell, spot.level)
-    expect model.levels[spot.cell] == spot.level and behind.all(place => basin.has(place))
-    expect spot.cells_behind == behind.size and behind.has(spot.deepest)
-    expect behind.all(place => model.surface[spot.deepest] <= model.surface[place])
+    basin = model.basin_of(spot.deepest)
+    filled = filled_from(model, spot.cell, spot.level)
+    expect model.levels[spot.cell] == spot.level and basin.all(place => filled.has(place))
+    expect spot.cells_behind == basin.size
+
+    fed = basin.filter(place => low_spot_of(survey, place) == spot.cell)
+    expect fed.has(spot.deepest)
+    expect fed.all(place => model.surface[spot.deepest] <= model.surface[place])
   }
 }
 
@@ -183,6 +195,21 @@ test "a culvert across a basin, at its level, changes no way in and no row" (
   after = Survey.new(before.map, Frozen.of(drawn))
   expect model.cells.all(place => after.flood.at(place) == before.flood.at(place))
   expect list(after) == list(before)
+}
+
+test "a pipe from lower water into a basin, at its level, has a row at its mouth" (scene: Scene) {
+  survey = scene.survey()
+  model = Model.of(survey)
+  spots = list(survey)
+  for pipe in survey.sketch.culverts {
+    for (outer, inner) in [(pipe.from, pipe.to), (pipe.to, pipe.from)] {
+      if model.is_hollow(inner)
+          and model.levels[outer] < pipe.invert
+          and model.levels[inner] == pipe.invert {
+        expect spots.any(spot => spot.cell == inner)
+      }
+    }
+  }
 }
 
 // Returns every name that would be right for a low spot, by the rules in NOTES.md.

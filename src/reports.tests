@@ -80,13 +80,11 @@ fn place_text(place: Cell) -> Text {
   "{place.column},{place.row},{1005 + 10 * place.column},{2045 - 10 * place.row}"
 }
 
-test "the table of low spots has a row for each, with the model's heights" (scene: Scene) {
+test "the table of low spots has each row's whole basin, as the model has it" (scene: Scene) {
   survey = scene.survey()
   model = Model.of(survey)
   expect low_spot_rows(survey) == low_spots.list(survey).map(spot => {
-    behind = model.cells.filter(
-      place => model.is_hollow(place) and survey.flood.at(place)?.low_spot == spot.cell
-    )
+    behind = model.basin_of(spot.deepest)
     lowest = behind.map(place => model.surface[place]).min() else panic("it holds water back")
     level = model.levels[spot.cell]
     name = low_spots.describe(survey, spot.cell, level)
