@@ -1,7 +1,10 @@
 # Notes
 
 ## Open questions about the spec
-None.
+- **Are pipes twins, or equal dips, if the ground at a mouth is as high as the floor?** The
+  suggested floor is like that. The ground there is then a dip at the basin's level, so they're
+  taken as equal dips, and just one of them may be listed until it's closed. The other choice is a
+  row for a pipe that no trace comes in by.
 
 ## Rules that must always hold
 1. Low ground floods only when it's connected to the sea.
@@ -13,7 +16,8 @@ None.
    the flooding level.
 6. What I see, or export, is for the sketch as it is at that moment.
 7. My work isn't lost, and my ground heights are never overwritten.
-8. A traced way that crosses missing data always says so.
+8. Every basin is listed, and each of its rows counts all of its cells.
+9. A traced way that crosses missing data always says so.
 
 ## Other rules that a user would notice
 - The forecaster marks the sea, with one mark in each body of open water. Until then nothing floods.
@@ -37,15 +41,17 @@ None.
   cursor's tile: a sea mark, then a culvert's mouth, then the highest barrier.
 - A culvert carries water both ways. The floor that's suggested is the ground at its higher mouth.
   A barrier on a mouth blocks it up to the crest, and the status line says so.
-- Where several places on a way tie for highest, the low spot is the last. A basin behind a level
-  crest is listed once, at the cell that's the fewest steps from the sea.
+- Where several places on a way tie for highest, the low spot is the last. Of equal dips in the ground
+  or a crest, one is listed, at the cell that's the fewest steps from the sea.
 - A basin is a set of cells that are lower than the level that floods them, and are joined by their
   sides or by culverts with floors below that level. A culvert with both mouths in one basin is
   never a low spot, in a trace, the list or the export.
 - A low spot at the mouth of an open culvert is named for the culvert. If several share the mouth,
   it's the one that brings the water.
-- Every hollow is listed, even one of a single cell or on the seabed. Its cells are those that are
-  lower than its low spot, and don't include a further basin behind a higher one.
+- Every basin is listed, even one of a single cell or on the seabed. Each of its rows gives the whole
+  basin's count of cells and its lowest ground, and is sorted by that count. Twin pipes have a row
+  each, unless they share their inner mouth. A spot that spills into two basins has a row for each.
+- Choosing a row traces the way to the deepest of the basin's cells whose way comes in at that spot.
 - Features are numbered by kind in the order they were drawn, so erasing one renumbers the later ones.
 - Zoomed out, a tile has the color of its middle cell, and a gap in a levee can be too small to see.
   A barrier's tile is shown as overtopped if any of its cells is. The panel is always about the

@@ -31,7 +31,11 @@ the cursor. This tour uses `g`, which goes to a column and row, and ⏎ stands f
 | edited.asc | The ground with the levees and roads on it |
 | culverts.csv | Each culvert's mouths and floor, since a grid can't hold a pipe |
 | flood-levels.asc | The lowest sea level that reaches each cell. No data means any level |
-| low-spots.csv | Each spot that holds water back from lower ground: what it is, its level, where it is, and how many cells are behind it. The largest comes first |
+| low-spots.csv | Each spot that holds water back from lower ground: what it is, its level, where it is, and the count of cells and the lowest ground in the basin behind it. The largest comes first |
+
+Twin pipes into one basin have a row each, here and on the screen, and each row counts the whole
+basin. So the counts of such rows don't add up. Of equal dips in the ground or a crest, only one is
+listed. That can also happen to twin pipes whose floors are level with the ground at a mouth.
 
 ## Limits
 - Water moves between cells that share a side, and through culverts. There are no waves, rain or
@@ -87,9 +91,10 @@ memory.
 - The traced way is one that water can take, to the first cell of the neighborhood to flood. Its low
   spot is on it, and the surface or a culvert there is exactly as high as the flooding level.
 - Every cell that's lower than its flooding level has its low spot in the list, with that level and
-  a deepest cell that's at least as low. Every listed spot is the low spot of such a cell. Where
-  ways tie, that doesn't mean that closing it would keep the cell dry. The counts, the order,
-  listing a basin once, and never blaming a culvert that's within one basin are only tested.
+  a lowest ground that's at least as low. Every listed spot is the low spot of such a cell. Where
+  ways tie, that doesn't mean that closing it would keep the cell dry. These are only tested: that a
+  row's count and lowest ground are exactly its basin's, the order, which of the spots that tie get
+  rows, and that a culvert with both mouths in one basin is never a low spot.
 - The ground, barrier or culvert that a low spot is named for is there, and is exactly as high as
   its level. A culvert counts as the higher of its floor and its mouth. Choosing among several that
   tie, the wording of the name, and the panel's list of culverts on the way are only tested.

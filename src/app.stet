@@ -97,7 +97,7 @@ pub fn App.list_low_spots(edit self) {
   }
 }
 
-// Moves to the low spot, and traces the way to the deepest cell behind it.
+// Moves to the low spot, and traces the way to the deepest cell that gets its water from there.
 pub fn App.visit(edit self, spot: LowSpot) {
   (@cursor, @neighborhood, @listing) = (spot.cell, Area.of(spot.deepest), none)
 }

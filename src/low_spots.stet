@@ -1,13 +1,21 @@
 // The low spots that control the flooding, and the water's way into a neighborhood.
+import ./basins { Basins }
 import ./flood { Arrival, Culvert, Flood }
 import ./grid { Area, Cell }
 import ./heights { Level }
 import ./sketch { Feature }
 import ./survey { Survey }
 
-// A low spot, and the ground behind it that's lower. All of that floods when the sea gets to
-// `level`.
-pub data LowSpot { cell: Cell, level: Level, cells_behind: Size, deepest: Cell }
+// A low spot, and a basin that it spills into. All of that floods when the sea gets to `level`.
+pub data LowSpot {
+  cell: Cell,
+  level: Level,
+  // These two are of the whole basin, even if other spots spill into it too.
+  cells_behind: Size,
+  lowest_ground: Level,
+  // The deepest of the basin's cells whose traced way comes in at this spot.
+  deepest: Cell,
+}
 
 // Whether the cell is lower than the spot, and gets its water from there.
 pub spec fn LowSpot.holds_back(self, water: Flood, cell: Cell) -> Bool {
@@ -25,20 +33,21 @@ pub spec fn is_hollow(water: Flood, cell: Cell) -> Bool {
     and water.terrain.surface.at(cell) < arrival.level
 }
 
-// Whether the spot holds water back from the cell, and its deepest cell is at least as low.
+// Whether the spot holds water back from the cell, and its deepest cell and its lowest ground are
+// at least as low.
 pub spec fn LowSpot.covers(self, water: Flood, cell: Cell) -> Bool {
   @holds_back(water, cell)
     and water.terrain.surface.has(@deepest)
     and water.terrain.surface.at(@deepest) <= water.terrain.surface.at(cell)
+    and @lowest_ground <= water.terrain.surface.at(cell)
 }
 
-spec fn is_listed(spots: Map<Cell, LowSpot>, water: Flood, cell: Cell) -> Bool {
-  water.at(cell) is some(arrival)
-    and spots.get(arrival.low_spot) is some(spot)
-    and spot.covers(water, cell)
+spec fn is_listed(shares: Map<Spill, LowSpot>, water: Flood, cell: Cell) -> Bool {
+  any _, share in shares { share.covers(water, cell) }
 }
 
-// Lists every low spot that holds water back, those with the most cells behind them first.
+// Lists every low spot that holds water back, once for each basin that it spills into. Those with
+// the most cells behind them come first.
 pub fn list(survey: Survey) -> List<LowSpot> {
   claim every spot in result { spot.holds_back(survey.flood, spot.deepest) }
   claim every cell: Cell {
@@ -47,53 +56,97 @@ pub fn list(survey: Survey) -> List<LowSpot> {
     }
   }
 
-  surface = survey.flood.terrain.surface
-  var spots = Map<Cell, LowSpot>()
+  shares = shares_of(survey.flood)
+  var wholes = Map<Size, (Size, Level)>()
+  for spill, share in shares {
+    invariant every done, other in shares {
+      _rest.has(done)
+        or (wholes.get(done.basin) is some((_, lowest)) and lowest <= other.lowest_ground)
+    }
+
+    (count, lowest) = wholes.get(spill.basin) else (0, share.lowest_ground)
+    wholes[spill.basin] = (count + share.cells_behind, min(lowest, share.lowest_ground))
+  }
+
+  var spots = List<LowSpot>()
+  for spill, share in shares {
+    invariant every spot in spots { spot.holds_back(survey.flood, spot.deepest) }
+    invariant every done, other in shares {
+      _rest.has(done) or any spot in spots {
+        spot.cell == other.cell
+          and spot.level == other.level
+          and spot.deepest == other.deepest
+          and spot.lowest_ground <= other.lowest_ground
+      }
+    }
+
+    (cells_behind, lowest_ground) = wholes[spill.basin]
+    spots.push(LowSpot { ..share, cells_behind, lowest_ground })
+  }
+
+  spots.sort_by(spot => (-spot.cells_behind, spot.level))
+  spots
+}
+
+data Spill { low_spot: Cell, basin: Size }
+
+// Divides each basin among its low spots. A share has just the cells whose way comes in there.
+fn shares_of(water: Flood) -> Map<Spill, LowSpot> {
+  claim every _, share in result { share.holds_back(water, share.deepest) }
+  claim every cell: Cell {
+    if is_hollow(water, cell) { is_listed(result, water, cell) }
+  }
+
+  surface = water.terrain.surface
+  basins = Basins.of(water)
+  var shares = Map<Spill, LowSpot>()
   for row in 0..surface.rows {
-    invariant every key, spot in spots {
-      spot.cell == key and spot.holds_back(survey.flood, spot.deepest)
+    invariant every spill, share in shares {
+      share.cell == spill.low_spot and share.covers(water, share.deepest)
     }
 
     invariant every cell: Cell {
-      if is_hollow(survey.flood, cell) and cell.row < row { is_listed(spots, survey.flood, cell) }
+      if is_hollow(water, cell) and cell.row < row { is_listed(shares, water, cell) }
     }
 
     for column in 0..surface.columns {
-      invariant every key, spot in spots {
-        spot.cell == key and spot.holds_back(survey.flood, spot.deepest)
+      invariant every spill, share in shares {
+        share.cell == spill.low_spot and share.covers(water, share.deepest)
       }
 
       invariant every cell: Cell {
-        if is_hollow(survey.flood, cell)
+        if is_hollow(water, cell)
             and (cell.row < row or (cell.row == row and cell.column < column)) {
-          is_listed(spots, survey.flood, cell)
+          is_listed(shares, water, cell)
         }
       }
 
       cell = Cell { column, row }
-      arrival = survey.flood.at(cell) else continue
-      if surface.at(cell) == arrival.level { continue }
+      arrival = water.at(cell) else continue
+      ground = surface.at(cell)
+      if ground == arrival.level { continue }
 
-      proof flood.a_low_spot_has_its_level(survey.flood, cell)
-      proof if spots.get(arrival.low_spot) is some(known) {
-        flood.a_low_spot_has_its_level(survey.flood, known.deepest)
+      spill = Spill { low_spot: arrival.low_spot, basin: basins.number(cell) }
+      proof flood.a_low_spot_has_its_level(water, cell)
+      proof if shares.get(spill) is some(known) {
+        flood.a_low_spot_has_its_level(water, known.deepest)
       }
 
-      edit spot = spots.get_or_insert(arrival.low_spot, LowSpot {
+      edit share = shares.get_or_insert(spill, LowSpot {
         cell: arrival.low_spot,
         level: arrival.level,
         cells_behind: 0,
+        lowest_ground: ground,
         deepest: cell,
       })
 
-      spot.cells_behind += 1
-      if surface.at(cell) < surface.at(spot.deepest) { spot.deepest = cell }
+      share.cells_behind += 1
+      share.lowest_ground = min(share.lowest_ground, ground)
+      if ground < surface.at(share.deepest) { share.deepest = cell }
     }
   }
 
-  var sorted = spots.values()
-  sorted.sort_by(spot => (-spot.cells_behind, spot.level))
-  sorted
+  shares
 }
 
 // Says what the water gets over or through at a low spot, such as "levee 2" or "ground".

@@ -13,8 +13,8 @@ fn summary(survey: Survey) -> List<Text> {
 test "each basin is listed with its low spot, the largest first" {
   survey = survey_of(["~514100", "~204100", "~513100"], [])
   expect list(survey) == [
-    LowSpot { cell: cell(3, 2), level: 3, cells_behind: 9, deepest: cell(5, 0) },
-    LowSpot { cell: cell(1, 1), level: 2, cells_behind: 3, deepest: cell(2, 1) },
+    LowSpot { cell: cell(3, 2), level: 3, cells_behind: 9, lowest_ground: 0, deepest: cell(5, 0) },
+    LowSpot { cell: cell(1, 1), level: 2, cells_behind: 3, lowest_ground: 0, deepest: cell(2, 1) },
   ]
 }
 

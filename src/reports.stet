@@ -36,8 +36,7 @@ fn low_spot_table(survey: Survey) -> Text {
     rows.write_cell("{spot.level}")
     write_place(edit rows, survey, spot.cell)
     rows.write_cell("{spot.cells_behind}")
-    lowest = survey.flood.terrain.surface.at(spot.deepest)
-    rows.write_cell(if lowest == bottomless { "" } else { "{lowest}" })
+    rows.write_cell(if spot.lowest_ground == bottomless { "" } else { "{spot.lowest_ground}" })
     rows.end_row()
   }
 
