@@ -25,6 +25,21 @@ the cursor. This tour uses `g`, which goes to a column and row, and ⏎ stands f
 | `o` | List the low spots. Enter goes to one |
 | `e` `q` | Export, and quit |
 
+## A map with missing data
+A cell with no data is a hole, so water can go around a dune by the blank margin of a clipped map.
+When the traced way crosses such cells, the panel says how many, and where the last one is. To close
+the margin, draw a levee from the high ground out to the map's edge. Here a dot has no data, and the
+sea is marked at column 0, row 1:
+
+     .  .  .  .  .  .
+    -2  0  3  0 -1  4
+     9  9  9  9  9  9
+
+| Type | To |
+|-|-|
+| `g4 1`⏎ ⏎ | Trace the polder. It floods at -1.00 m, by 5 cells with no data, the last at 4 0 |
+| `g2 1`⏎ `l` `g2 0`⏎ ⏎ `3`⏎ | Carry the dune out to the edge with a levee. The polder now floods at 3.00 m |
+
 ## What an export writes
 | File | What it has |
 |-|-|
@@ -90,6 +105,8 @@ memory.
 **Low spots** (src/flood.stet, src/low_spots.stet)
 - The traced way is one that water can take, to the first cell of the neighborhood to flood. Its low
   spot is on it, and the surface or a culvert there is exactly as high as the flooding level.
+- The cells that are found to be missing data are exactly those on the way with no data and no
+  barrier. That the panel shows their count and the last of them is only tested.
 - Every cell that's lower than its flooding level has its low spot in the list, with that level and
   a lowest ground that's at least as low. Every listed spot is the low spot of such a cell. Where
   ways tie, that doesn't mean that closing it would keep the cell dry. These are only tested: that a

@@ -2,7 +2,8 @@
 import ./basins { Basins }
 import ./flood { Arrival, Culvert, Flood }
 import ./grid { Area, Cell }
-import ./heights { Level }
+import ./heights { Level, bottomless }
+import ./line
 import ./sketch { Feature }
 import ./survey { Survey }
 
@@ -258,6 +259,21 @@ fn first_to_flood(water: Flood, area: Area) -> (Cell, Arrival)? {
 spec fn is_no_later(first: (Cell, Arrival)?, other: Arrival?) -> Bool {
   arrival = other else return true
   first is some((_, best)) and best.level <= arrival.level
+}
+
+// Returns the cells of the way that have no data and no barrier on them, in order.
+pub fn missing_data_on(survey: Survey, found: Trace) -> List<Cell> {
+  claim every cell: Cell {
+    result.has(cell) == (found.way.has(cell) and is_hole(survey, cell))
+  }
+
+  found.way.filter(cell => survey.flood.terrain.surface.at(cell) == bottomless)
+}
+
+spec fn is_hole(survey: Survey, cell: Cell) -> Bool {
+  survey.map.ground.has(cell)
+    and survey.map.ground.at(cell) == bottomless
+    and every wall in survey.sketch.barriers { not line.passes(wall.stations, cell) }
 }
 
 // Names the culverts that the way goes through, in order.

@@ -2,6 +2,7 @@
 import extra/term_ui as ui
 import extra/tui { Run, Style }
 import ./app { App }
+import ./grid { Cell }
 import ./heights { Meters, bottomless }
 import ./low_spots { Trace }
 import ./palette { Look }
@@ -93,11 +94,22 @@ fn trace_facts(state: App, traced: Trace?) {
   legend_line([(palette.neighborhood, "Neighborhood")])
   fact("Floods at", heights.text(level))
   fact("First at", "{found.entry.column} {found.entry.row}")
+  missing_data(low_spots.missing_data_on(state.survey(), found))
   culverts = low_spots.culverts_on(state.survey(), found)
   if not culverts.is_empty() { ui.text("Through {culverts.join(", ")}") }
 
   legend_line([(palette.low_spot, "Low spot")])
   fact(low_spots.describe(state.survey(), spot, level), "at {spot.column} {spot.row}")
+}
+
+// The water may have gone around a defense, by the blank margin of a clipped map.
+fn missing_data(cells: [Cell]) {
+  last = cells.last() else return
+
+  // A paragraph could be cut short to make room for a long list of culverts, but a label can't.
+  style = Style { color: :yellow, bold: true }
+  ui.label("Crosses {cells.size.with_noun("cell")} with", style: style)
+  ui.label("no data, last at {last.column} {last.row}", style: style)
 }
 
 fn coordinate(value: F64) -> Text { value.to_fixed(5).without_trailing_zeros() }

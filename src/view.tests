@@ -1,7 +1,8 @@
 // A Session runs the view with no terminal.
+import ./flood { Culvert }
 import ./grid { Cell }
 import ./heights { Height, Level }
-import ./helpers { Step, cell, ground_of, map_of, meters, twin_pipes }
+import ./helpers { Place, Step, cell, ground_of, map_of, meters, survey_from, twin_pipes }
 import ./low_spots
 import ./scenes { Model, Scene }
 import ./sketch { Sketch }
@@ -220,6 +221,63 @@ test "a neighborhood's trace follows each edit" {
   expect run.state.trace()?.arrival.level == 1
   run.press("u")
   expect not run.screen.contains("Through") and run.state.trace()?.arrival.level == 3
+}
+
+// Returns the words of the side panel on an 80 by 24 screen, as one line.
+fn Run.panel(self) -> Text {
+  @screen.lines()[..24 - footer_rows]
+    .flat_map(line => line.pad_end(80)[80 - side_panel.width..].words().map(word => "{word}"))
+    .join(" ")
+}
+
+test "a way around by a blank margin is pointed out, until a levee closes it" {
+  rows: [Str] = [". . . . . .", "-2 0 3 0 -1 4", "9 9 9 9 9 9"]
+  var run = Run.of(survey_from(rows, Sketch { sea: [cell(0, 1)] }))
+  run.press("g4 1\r\r")
+  expect run.panel().contains("-1.00 m First at 4 1 Crosses 5 cells with no data, last at 4 0")
+  run.press("{each("g2 0\rl\r5\r", "g2 1\rlg2 0\r\r3\r")}g4 1\r")
+  expect run.state.trace()?.arrival.level == 3 and not run.screen.contains("no data")
+}
+
+test "the sea mark's cell and the way's last cell count as missing data" {
+  (column, level, warning): (Int, Str, Str) = each(
+    (4, "3.00 m", "2 cells with no data, last at 1 0"),
+    (1, "any level", "2 cells with no data, last at 1 0"),
+    (0, "any level", "1 cell with no data, last at 0 0"),
+  )
+  var run = Run.of(survey_from([". . 0 3 -1"], Sketch { sea: [cell(0, 0)] }))
+  run.press("g{column} 0\r\r")
+  expect run.panel().contains("Floods at {level} First at {column} 0 Crosses {warning}")
+}
+
+test "the panel has the missing data and the low spot, however many culverts the way takes" {
+  count = each(i32(0), 1, 8, 9, 12, 13, 40)
+  culverts = List.filled_by(count, i => {
+    Culvert { from: cell(2 * i32(i), 0), to: cell(2 * i32(i) + 2, 0), invert: 1 }
+  })
+
+  var run =
+    Run.of(survey_from([".{" 9 0".repeat(count)} 2"], Sketch { sea: [cell(0, 0)], culverts }))
+  run.press("g{2 * count + 1} 0\r\r")
+  expect run.panel().contains("Crosses 1 cell with no data, last at 0 0")
+  expect run.panel().contains("Low spot ground at {2 * count + 1} 0")
+  expect run.panel().contains("Through culvert 1") == (count > 0)
+}
+
+test "a traced way says so exactly when it crosses missing data" (scene: Scene, place: Place) {
+  survey = scene.survey()
+  var run = Run.of(survey)
+  run.press("g{place.column} {place.row}\r\r")
+  built = survey.sketch.barriers.flat_map(wall => wall.stations.map(station => station.cell))
+  holes = survey.flood.way_in(place.cell())
+    .filter(passed => survey.map.ground.at(passed) == heights.bottomless and not built.has(passed))
+  if holes.last() is some(last) {
+    expect run.panel().contains(
+      "Crosses {holes.size.with_noun("cell")} with no data, last at {last.column} {last.row} "
+    )
+  } else {
+    expect not run.screen.contains("Crosses")
+  }
 }
 
 test "choosing a low spot from the list goes there and traces it" {
