@@ -61,6 +61,7 @@ listed. That can also happen to twin pipes whose floors are level with the groun
   where the two legs lie side by side, or between two higher points that are next to it. The level
   is then that of the cells that the water has to cross.
 - Mark each sea yourself. A second sea with no mark isn't noticed, and flooding from it is missed.
+  While a mark's ground is above the sea level that's shown, the status line says so.
 - Each edit floods the whole map again, which takes about a second and 600 MB for 2,000 by 2,000
   cells, and five seconds and 2.4 GB for 4,000 by 4,000. It takes twice as long while a culvert
   lies within one basin, with its floor at exactly the level that floods it.

@@ -39,6 +39,13 @@ pub fn Survey.blocked_sea_mark(self) -> Text? {
   @sketch.value.name(:sea(index))
 }
 
+// Names the first sea mark whose ground is above this sea level, and gives that ground's height. No
+// water starts from there until the sea is as high.
+pub fn Survey.dry_sea_mark(self, sea_level: Level) -> (Text, Level)? {
+  index = try @sketch.sea.find_where(mark => @map.ground.at(mark) > sea_level)
+  (@sketch.value.name(:sea(index)), @map.ground.at(@sketch.sea[index]))
+}
+
 // Whether there's a sea, and nothing that's drawn keeps it from any of its marks.
 pub spec fn Survey.has_open_sea(self) -> Bool {
   not @sketch.sea.is_empty() and every mark in @sketch.sea {

@@ -4,6 +4,7 @@ import extra/tui { Key, Style }
 import ./app { App, Question, Tool }
 import ./dialogs
 import ./grid { Area }
+import ./heights
 import ./map_view
 import ./side_panel
 import ./viewport { Viewport }
@@ -67,6 +68,10 @@ fn status(state: App) -> Text {
   }
 
   if state.survey().blocked_culvert() is some(name) { return "A barrier covers a mouth of {name}" }
+  if state.survey().dry_sea_mark(state.sea_level) is some((name, ground)) {
+    return "Flooding may be hidden: {name} is at {heights.text(ground)}, above the sea"
+  }
+
   ""
 }
 

@@ -308,6 +308,54 @@ test "a barrier on a sea mark is pointed out, and stops the list and the export"
   expect run.state.listing is none and not run.state.wants_export
 }
 
+fn Run.status_line(self) -> Text { @screen.lines()[24 - footer_rows].trim() }
+
+// The sea is marked on the hill.
+fn on_a_hill() -> Run {
+  Run.of(survey_from(["-1 0 2 0 0 4"], Sketch { sea: [cell(5, 0)] }))
+}
+
+test "a sea mark above the sea is pointed out, and stops neither the list nor the export" {
+  var run = on_a_hill()
+  run.press(each("", "w3.999\r"))
+  expect run.status_line() == "Flooding may be hidden: sea mark 1 is at 4.00 m, above the sea"
+  run.press("eo")
+  expect run.state.wants_export and run.state.listing is not none
+  run.press("\x1b")
+  run.press("w4\r")
+  expect run.status_line() == ""
+}
+
+test "the first mark that's above the sea is named, and one with no data never is" {
+  (sea_level, warning) = each(
+    ("-19999", "sea mark 2 is at 1.00 m"),
+    ("0.999", "sea mark 2 is at 1.00 m"),
+    ("1", "sea mark 3 is at 2.125 m"),
+  )
+  sea = [cell(0, 0), cell(1, 0), cell(2, 0), cell(3, 0)]
+  var run = Run.of(survey_from([". 1 2.125 2"], Sketch { sea }))
+  run.press("w{sea_level}\r")
+  expect run.status_line().ends_with("{warning}, above the sea")
+}
+
+test "every other message and warning comes before that of a mark above the sea" {
+  (keys, shown) = each(
+    ("u", "There's nothing to undo"),
+    ("w", "Enter accepts"),
+    ("l", "Move along the levee"),
+    ("g5 0\rl\r5\r", "A barrier covers sea mark 1"),
+    ("l\r5\rc{right}\r\r", "A barrier covers a mouth of culvert 1"),
+  )
+  var run = on_a_hill()
+  run.press(keys)
+  expect run.status_line().starts_with(shown)
+
+  run = on_a_hill()
+  run.state.save_warning = "Not saved"
+  run.press("")
+  expect run.status_line() == "Not saved"
+}
+
 // Returns the rows of the list of low spots, with one space between words.
 fn Run.listed(self) -> List<Text> {
   @screen.lines()
@@ -383,11 +431,7 @@ test "after any keys, what's shown is for a sketch that could be saved" (choices
 test "the water on the screen is where a slow model has it" (scene: Scene, sea_level: Step) {
   survey = scene.survey()
   model = Model.of(survey)
-  var run = Run {
-    state: App.new(survey.map.value, survey.sketch.value),
-    session: ui.Session.new((80, 24)),
-  }
-
+  var run = Run.of(survey)
   run.press("w{sea_level - 1}\r")
   for place in model.cells {
     tile = run.screen.lines()[place.row].pad_end(12)[2 * place.column..2 * place.column + 2]
