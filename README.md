@@ -78,8 +78,9 @@ memory.
 
 **Levees and roads** (src/line.stet, src/barrier.stet, src/sketch.stet, src/proofs/)
 - A barrier runs straight through each of its points, with no gap. Its crest slopes evenly from each
-  point to the next, by steps along the grid, except that a cell next to a point may be as low as
-  that point. It never lowers the ground.
+  point to the next, by steps along the grid, rounded down to the millimeter. The one exception is a
+  cell between two points that's next to a corner or an end: if that point is lower than the slope,
+  the cell has exactly its height. A barrier never lowers the ground.
 - A barrier that's closed, or has both ends on the map's edge, keeps dry whatever is on its other
   side from every sea mark. That's for a sea below each crest height that it was given, and with no
   culvert that the sea could fill from one side to the other. That a sea at its lowest crest height

@@ -42,15 +42,23 @@ pub fn Barrier.crest_at(self, index: Size) -> Height {
   claim min(@crests[@stations[index].from], @crests[@stations[index].to]) <= result
   claim result <= max(@crests[@stations[index].from], @crests[@stations[index].to])
 
-  // It's the even slope between them, rounded down to the millimeter. Only a cell that's next to a
-  // point may be lower, and then it has that point's height.
+  // It's the even slope between them, rounded down to the millimeter. But a cell that's next to a
+  // corner or an end, and isn't itself a point, is no higher than that corner or end.
   spec here = @stations[index]
-  spec climb = @crests[here.to].units - @crests[here.from].units
-  spec even = @crests[here.from].units + (climb * here.done).floor_div(here.length)
-  claim result.units <= even
-  claim result.units == even
-    or (here.done == 1 and here.length > 1 and result == @crests[here.from])
-    or (here.done == here.length - 1 and result == @crests[here.to])
+  spec first = @crests[here.from].units
+  spec last = @crests[here.to].units
+  spec even = first + ((last - first) * here.done).floor_div(here.length)
+  spec is_after_corner =
+    here.done == 1 and here.length > 1 and line.turns_or_ends(@stations, index - 1)
+  spec is_before_corner = here.done == here.length - 1 and line.turns_or_ends(@stations, index + 1)
+  claim result.units
+    == if is_after_corner and first < last {
+      first
+    } else if is_before_corner and last < first {
+      last
+    } else {
+      even
+    }
 
   station = @stations[index]
   (start, end) = (@crests[station.from], @crests[station.to])
@@ -60,6 +68,8 @@ pub fn Barrier.crest_at(self, index: Size) -> Height {
   // way. So the cells next to a corner are no higher than it is, or they'd hide a low point there.
   // An end counts too, since it may make a corner with another barrier or the map's edge.
   var crest = between(start, end, station)
+  prove crest.units == even
+  prove min(start, end) <= crest <= max(start, end)
   if station.done == 1 and not line.runs_straight(@stations, index - 1) {
     crest = min(crest, start)
   }

@@ -145,6 +145,14 @@ pub fn through(points: [Cell]) -> List<Station> {
   line
 }
 
+// Whether the cell at `index` is an end, or isn't halfway between the cells before and after it.
+pub spec fn turns_or_ends(line: [Station], index: Int) -> Bool {
+  if index <= 0 or index >= line.size - 1 { return true }
+
+  (before, here, after) = (line[index - 1].cell, line[index].cell, line[index + 1].cell)
+  before.column + after.column != 2 * here.column or before.row + after.row != 2 * here.row
+}
+
 // Whether the line goes in at one side of the cell at `index`, and out at the opposite side.
 pub fn runs_straight(line: [Station], index: Int) -> Bool {
   (some(before), some(after)) = (line.get(index - 1), line.get(index + 1)) else return false

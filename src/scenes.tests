@@ -2,7 +2,7 @@
 import ./barrier { Barrier, Kind }
 import ./flood { Culvert }
 import ./grid { Cell }
-import ./heights { Height, Level }
+import ./heights { Height, Level, Meters }
 import ./helpers { Place, Step, cells_of, generated_ground, map_of, meters }
 import ./sketch { Sketch }
 import ./survey { Survey }
@@ -55,11 +55,43 @@ pub fn has_mouths(pipe: Culvert, a: Cell, b: Cell) -> Bool {
   [(a, b), (b, a)].has((pipe.from, pipe.to))
 }
 
+// Whether a line of cells ends at `index`, or leaves it by another step than the one that it came
+// by.
+fn bends_at(cells: [Cell], index: Int) -> Bool {
+  if index == 0 or index == cells.size - 1 { return true }
+
+  (before, here, after) = (cells[index - 1], cells[index], cells[index + 1])
+  (here.column - before.column, here.row - before.row)
+    != (after.column - here.column, after.row - here.row)
+}
+
+// Works out the crest height at each of a barrier's cells, from the heights that were typed.
+pub fn crests_of(wall: Barrier) -> List<Height> {
+  cells = wall.stations.map(station => station.cell)
+  var crests: List<Height> = [wall.crests[0]]
+  for leg in 1..wall.points.size {
+    (a, b) = (wall.points[leg - 1], wall.points[leg])
+    (start, end) = (wall.crests[leg - 1], wall.crests[leg])
+    length = Int((a.column - b.column).abs() + (a.row - b.row).abs())
+    first = crests.size - 1
+    for step in 1..=length {
+      crests.push(Meters.units(start.units + ((end.units - start.units) * step).floor_div(length)))
+    }
+
+    if length < 2 { continue }  // It has no cell between its points.
+    last = first + length
+    if bends_at(cells, first) { crests[first + 1] = min(crests[first + 1], start) }
+    if bends_at(cells, last) { crests[last - 1] = min(crests[last - 1], end) }
+  }
+
+  crests
+}
+
 // Returns the crest heights that a barrier has in one cell.
 pub fn crests_in(wall: Barrier, place: Cell) -> List<Height> {
   var crests = List<Height>()
-  for i, station in wall.stations {
-    if station.cell == place { crests.push(wall.crest_at(i)) }
+  for i, crest in crests_of(wall) {
+    if wall.stations[i].cell == place { crests.push(crest) }
   }
 
   crests

@@ -2,7 +2,7 @@ import ./barrier { Barrier }
 import ./flood { Culvert }
 import ./heights { Height }
 import ./helpers { Place, Step, cell, cells_of, generated_ground, levee, map_of, meters, survey_of }
-import ./scenes { Model, Scene }
+import ./scenes { Model, Scene, crests_of }
 
 const flat: [Str] = ["~0000", "00000", "00000", "00000", "00000"]
 
@@ -80,6 +80,33 @@ test "a culvert is blocked if a barrier at either mouth is above the ground and 
   )
   pipe = Culvert { from: cell(1, 0), to: cell(3, 0), invert }
   expect survey_of(["~092"], [levee([mouth], crest)], [pipe]).blocked_culvert() == blocked
+}
+
+test "a levee slopes evenly through a point that it runs straight through" {
+  (picture, points): (List<Str>, [Cell; 3]) = each(
+    (List.filled(7, "000"), [cell(1, 0), cell(1, 3), cell(1, 6)]),
+    (List.filled(3, "0000000"), [cell(0, 1), cell(3, 1), cell(6, 1)]),
+  )
+  wall = Barrier.new(:levee, each(copy points, points.reversed()), [5, 2, 5])
+  surface = survey_of(picture, [wall]).flood.terrain.surface
+  expect wall.stations.map(station => surface.at(station.cell)) == [5, 4, 3, 2, 3, 4, 5]
+}
+
+type Stride = i32 where -3 <= it <= 3
+
+// Most legs run along a row or a column, so that a line often goes straight on, or doubles back.
+test "every cell's crest matches the slow model" (
+  first: Height,
+  legs: [(Stride, Stride?, Bool, Height); 5],
+) {
+  var points: List<Cell> = [cell(0, 0)]
+  for i, (along, aside, is_north_to_south, _) in legs {
+    (east, south) = if is_north_to_south { (aside else 0, along) } else { (along, aside else 0) }
+    points.push(cell(points[i].column + east, points[i].row + south))
+  }
+
+  wall = Barrier.new(:levee, points, [first] + legs.map(leg => leg.3))
+  expect List.filled_by(wall.stations.size, index => wall.crest_at(index)) == crests_of(wall)
 }
 
 test "water gets over a low point at a levee's corner" {
