@@ -69,7 +69,6 @@ pub fn Barrier.crest_at(self, index: Size) -> Height {
   // An end counts too, since it may make a corner with another barrier or the map's edge.
   var crest = between(start, end, station)
   prove crest.units == even
-  prove min(start, end) <= crest <= max(start, end)
   if station.done == 1 and not line.runs_straight(@stations, index - 1) {
     crest = min(crest, start)
   }

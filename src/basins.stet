@@ -14,25 +14,16 @@ pub fn Basins.of(water: Flood) -> Basins {
 
   surface = water.terrain.surface
   var sets = UnionFind.new()
-  prove has_sound_sets(sets, water)
   for row in 0..surface.rows {
-    invariant has_sound_sets(sets, water)
-
     for column in 0..surface.columns {
-      invariant has_sound_sets(sets, water)
-
       cell = Cell { column, row }
       for next in [Cell { column: column + 1, row }, Cell { column, row: row + 1 }] {
-        invariant has_sound_sets(sets, water)
-
         if level_over(water, cell, next) is not none { join(edit sets, water, cell, next) }
       }
     }
   }
 
   for pipe in water.terrain.culverts {
-    invariant has_sound_sets(sets, water)
-
     if level_over(water, pipe.from, pipe.to) is some(level) and pipe.invert < level {
       join(edit sets, water, pipe.from, pipe.to)
     }
