@@ -41,16 +41,17 @@
   cursor's tile: a sea mark, then a culvert's mouth, then the highest barrier.
 - A culvert carries water both ways. The floor that's suggested is the ground at its higher mouth.
   A barrier on a mouth blocks it up to the crest, and the status line says so.
-- Where several places on a way tie for highest, the low spot is the last. Of equal dips in the ground
-  or a crest, one is listed, at the cell that's the fewest steps from the sea.
+- Where several places on a way tie for highest, the low spot is the last. Of equal dips in the
+  ground or a crest, one is listed, at the cell that's the fewest steps from the sea.
 - A basin is a set of cells that are lower than the level that floods them, and are joined by their
   sides or by culverts with floors below that level. A culvert with both mouths in one basin is
   never a low spot, in a trace, the list or the export.
 - A low spot at the mouth of an open culvert is named for the culvert. If several share the mouth,
   it's the one that brings the water.
-- Every basin is listed, even one of a single cell or on the seabed. Each of its rows gives the whole
-  basin's count of cells and its lowest ground, and is sorted by that count. Twin pipes have a row
-  each, unless they share their inner mouth. A spot that spills into two basins has a row for each.
+- Every basin is listed, even one of a single cell or on the seabed. Each of its rows gives the
+  whole basin's count of cells and its lowest ground, and is sorted by that count. Twin pipes have a
+  row each, unless they share their inner mouth or count as equal dips (see the open question). A
+  spot that spills into two basins has a row for each.
 - Choosing a row traces the way to the deepest of the basin's cells whose way comes in at that spot.
 - Features are numbered by kind in the order they were drawn, so erasing one renumbers the later ones.
 - Zoomed out, a tile has the color of its middle cell, and a gap in a levee can be too small to see.

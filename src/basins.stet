@@ -15,6 +15,9 @@ pub fn Basins.of(water: Flood) -> Basins {
   surface = water.terrain.surface
   var sets = UnionFind.new()
   for row in 0..surface.rows {
+    // Cells share a set only if they flood together.
+    invariant has_sound_sets(sets, water)
+
     for column in 0..surface.columns {
       cell = Cell { column, row }
       for next in [Cell { column: column + 1, row }, Cell { column, row: row + 1 }] {
