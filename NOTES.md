@@ -1,10 +1,7 @@
 # Notes
 
 ## Open questions about the spec
-- **Are pipes twins, or equal dips, if the ground at a mouth is as high as the floor?** The
-  suggested floor is like that. The ground there is then a dip at the basin's level, so they're
-  taken as equal dips, and just one of them may be listed until it's closed. The other choice is a
-  row for a pipe that no trace comes in by.
+None.
 
 ## Rules that must always hold
 1. Low ground floods only when it's connected to the sea.
@@ -18,6 +15,9 @@
 7. My work isn't lost, and my ground heights are never overwritten.
 8. Every basin is listed, and each of its rows counts all of its cells.
 9. A traced way that crosses missing data always says so.
+10. If I close every listed leak, the neighborhood stays dry at that sea level.
+11. If I leave just one of those cells or culverts open, it floods.
+12. Looking for leaks changes no sketch, flooding level, trace or low spot.
 
 ## Other rules that a user would notice
 - The forecaster marks the sea, with one mark in each body of open water. Until then nothing floods.
@@ -50,9 +50,26 @@
   it's the one that brings the water.
 - Every basin is listed, even one of a single cell or on the seabed. Each of its rows gives the
   whole basin's count of cells and its lowest ground, and is sorted by that count. Twin pipes have a
-  row each, unless they share their inner mouth or count as equal dips (see the open question). A
-  spot that spills into two basins has a row for each.
+  row each, unless they share their inner mouth, or count as equal dips because the ground at a
+  mouth is as high as the floor. A spot that spills into two basins has a row for each.
 - Choosing a row traces the way to the deepest of the basin's cells whose way comes in at that spot.
+- Leaks are for the selected neighborhood and the shown sea level. To close a cell is to raise it
+  above that sea, and to close a culvert is to remove it.
+- The leaking cells lie along the highest line between the neighborhood and the sea: with all
+  culverts and the other leaking cells closed, each one floods it once the sea reaches that cell's
+  height. Any cell can leak. Culverts leak when they let water past that line, and twin pipes are a
+  leak each.
+- A leak is one culvert, or a stretch of leaking cells that touch by sides or corners and have one
+  name: the highest barrier that raises the cell, or else "ground". A stretch opens at its lowest
+  cell's height, and is at that cell, with ties going north, then west. A culvert opens at the
+  highest of its floor and its mouths, is at its mouth on the neighborhood's side, and is one cell.
+- Leaks are numbered lowest first. Ties go north, then west, then to the earlier culvert. Choosing
+  one moves the cursor, and keeps the neighborhood.
+- From `k` until Esc clears the trace, the leaks are marked on the map and counted in the panel, and
+  follow every change. Zoomed out, a tile is marked if any of its cells is.
+- The leaks are unknown, and `k` is refused, whenever `o` is, and when there's no neighborhood, or
+  it holds a sea mark, or it floods at any level. leaks.csv then has just a line that says why.
+- leaks.csv is for the neighborhood and sea level at the export, whether or not leaks are shown.
 - Features are numbered by kind in the order they were drawn, so erasing one renumbers the later ones.
 - Zoomed out, a tile has the color of its middle cell, and a gap in a levee can be too small to see.
   A barrier's tile is shown as overtopped if any of its cells is. The panel is always about the
