@@ -1,7 +1,7 @@
 // Generated maps with sketches on them, and a slow model of how they flood.
 import ./barrier { Barrier, Kind }
 import ./flood { Culvert }
-import ./grid { Cell }
+import ./grid { Area, Cell }
 import ./heights { Height, Level, Meters }
 import ./helpers { Place, Step, cells_of, generated_ground, map_of, meters }
 import ./sketch { Sketch }
@@ -100,6 +100,7 @@ pub fn crests_in(wall: Barrier, place: Cell) -> List<Height> {
 // A slow model of a survey, which uses only its map and its sketch.
 pub data Model {
   cells: List<Cell>,
+  sea: List<Cell>,
   culverts: List<Culvert>,
   surface: Map<Cell, Level>,
   levels: Map<Cell, Level>,
@@ -134,7 +135,7 @@ pub fn Model.of(survey: Survey) -> Model {
     }
   }
 
-  Model { cells, culverts: drawn.culverts, surface, levels }
+  Model { cells, sea: drawn.sea, culverts: drawn.culverts, surface, levels }
 }
 
 // Whether the cell is lower than the level that floods it.
@@ -161,4 +162,27 @@ pub fn Model.basin_of(self, start: Cell) -> List<Cell> {
   }
 
   basin
+}
+
+// Returns the cells that the sea gets to, if those that are `closed` are raised above it.
+pub fn Model.reached(self, sea_level: Level, closed: [Cell]) -> List<Cell> {
+  open = @cells.filter(place => @surface[place] <= sea_level and not closed.has(place))
+  pipes = @culverts.filter(pipe => pipe.invert <= sea_level)
+  var wet = open.filter(place => @sea.has(place)), done = 0
+  while done < wet.size {
+    from = wet[done]
+    for to in open {
+      if are_side_by_side(from, to) or pipes.any(pipe => has_mouths(pipe, from, to)) {
+        wet.push_unique(to)
+      }
+    }
+
+    done += 1
+  }
+
+  wet
+}
+
+pub fn Model.floods(self, neighborhood: Area, sea_level: Level, closed: [Cell]) -> Bool {
+  @reached(sea_level, closed).any(place => neighborhood.has(place))
 }
