@@ -2,14 +2,18 @@
 // neighborhood.
 //
 // All cells start closed, and are opened from the lowest up. One that would join the sea to the
-// neighborhood stays closed, and those are the divide.
+// neighborhood stays closed, and those are the divide. Then the culverts are opened likewise.
 import graph { UnionFind }
-import ./flood { Terrain }
+import ./flood { Culvert, Terrain }
 import ./grid { Area, Cell, Grid }
 import ./heights { Level }
 
+// A culvert that leaks, by its position in the terrain's list, and its mouth on the neighborhood's
+// side.
+pub data Inlet { culvert: Size, mouth: Cell }
+
 // What has to be closed to keep the neighborhood dry.
-pub data Openings { cells: List<Cell> }
+pub data Openings { cells: List<Cell>, inlets: List<Inlet> }
 
 pub fn openings(terrain: Terrain, neighborhood: Area, sea_level: Level) -> Openings {
   marks = Set.of(terrain.sea)
@@ -20,7 +24,41 @@ pub fn openings(terrain: Terrain, neighborhood: Area, sea_level: Level) -> Openi
     if not pools.try_to_open(cell, marks, neighborhood) { cells.push(cell) }
   }
 
-  Openings { cells }
+  if terrain.culverts.is_empty() { return Openings { cells, inlets: [] } }
+
+  // A culvert may pass under a part of the divide that's above the sea.
+  var sides = copy pools
+  for cell in order[under..] { _ = sides.try_to_open(cell, marks, neighborhood) }
+
+  Openings { cells, inlets: inlets(pools, sides, terrain.culverts, sea_level) }
+}
+
+// Of culverts in a row, the last to be opened is the one that leaks. That's to be the first that
+// takes the water off the sea's side of the divide, which is the sea's pool in `sides`.
+fn inlets(
+  take pools: Pools,
+  take sides: Pools,
+  culverts: [Culvert],
+  sea_level: Level,
+) -> List<Inlet> {
+  for pipe in culverts {
+    if sides.pool_of(pipe.from) == sea_pool and sides.pool_of(pipe.to) == sea_pool {
+      _ = pools.try_to_connect(pipe, sea_level)
+    }
+  }
+
+  for pipe in culverts {
+    if pools.pool_of(pipe.from) != sea_pool and pools.pool_of(pipe.to) != sea_pool {
+      _ = pools.try_to_connect(pipe, sea_level)
+    }
+  }
+
+  var found = List<Inlet>()
+  for culvert, pipe in culverts {
+    if pools.try_to_connect(pipe, sea_level) is some(mouth) { found.push(Inlet { culvert, mouth }) }
+  }
+
+  found
 }
 
 fn lowest_first(surface: Grid<Level>) -> List<Cell> {
@@ -70,4 +108,16 @@ fn Pools.try_to_open(edit self, cell: Cell, marks: Set<Cell>, neighborhood: Area
   }
 
   true
+}
+
+// Joins the pools at a culvert's mouths, if the sea could fill it. But if that would let the sea
+// into the neighborhood, it leaves them apart, and returns the mouth on the neighborhood's side.
+fn Pools.try_to_connect(edit self, pipe: Culvert, sea_level: Level) -> Cell? {
+  if pipe.invert > sea_level { return none }
+  (from, to) = (try @pool_of(pipe.from), try @pool_of(pipe.to))
+  if (from, to) == (sea_pool, neighborhood_pool) { return pipe.to }
+  if (to, from) == (sea_pool, neighborhood_pool) { return pipe.from }
+
+  _ = @sets.union(from, to)
+  none
 }

@@ -1,4 +1,5 @@
-import ./helpers { Place, Step, cell, meters, survey_from }
+import ./heights { Height }
+import ./helpers { Place, cell, meters, survey_from }
 import ./scenes { Model, Scene }
 import ./sketch { Sketch }
 
@@ -23,18 +24,80 @@ test "a sea mark leaks if the ground falls all the way from it" {
   expect leaking_cells(["2 1 0"], Area.of(cell(2, 0)), 3) == [cell(0, 0)]
 }
 
-test "with no culverts, closing the cells keeps it dry, and each floods it at its own height" (
+// The sea is marked at the west end of the row, and the neighborhood is the cell at its east end.
+// Each culvert is given as the columns of its mouths, and its floor.
+fn inlets_along(row: Str, pipes: [(i32, i32, Height)]) -> List<Inlet> {
+  culverts =
+    pipes.map(((from, to, invert)) => Culvert { from: cell(from, 0), to: cell(to, 0), invert })
+  terrain = survey_from([row], Sketch { sea: [cell(0, 0)], culverts }).flood.terrain
+  openings(terrain, Area.of(cell(terrain.surface.columns - 1, 0)), 3).inlets
+}
+
+test "of culverts in a row, the one under the highest line leaks, whichever has the higher floor" {
+  (outer, inner): (Height, Height) = each((1, 2), (2, 1), (1, 1))
+  pipes: [(i32, i32, Height)] = [(0, 2, outer), (4, 2, inner)]
+  expect inlets_along("0 5 0 4 0", pipes) == [Inlet { culvert: 0, mouth: cell(2, 0) }]
+  expect inlets_along("0 4 0 5 0", pipes) == [Inlet { culvert: 1, mouth: cell(4, 0) }]
+}
+
+test "where culverts cross the line back and forth, the first to cross it leaks" {
+  expect inlets_along("0 4 0 9 0 4 0", [(2, 6, 1), (4, 2, 2), (0, 4, 0)])
+    == [Inlet { culvert: 2, mouth: cell(4, 0) }]
+}
+
+test "a culvert doesn't leak if it's too high, leads nowhere, or opens on a leaking cell" {
+  expect inlets_along("0 5 0", [(0, 2, 3.001)]).is_empty()
+  expect inlets_along("0 5 0 4 0", [(0, 2, 0)]).is_empty()
+  expect inlets_along("0 0 2 0", [(0, 2, 0)]).is_empty()
+}
+
+fn box(corners: (Place, Place)) -> Area { Area.between(corners.0.cell(), corners.1.cell()) }
+
+fn without(model: Model, inlets: [Inlet]) -> Model {
+  var culverts = List<Culvert>()
+  for index, pipe in model.culverts {
+    if not inlets.any(inlet => inlet.culvert == index) { culverts.push(pipe) }
+  }
+
+  Model { ..model, culverts }
+}
+
+test "closing every opening keeps it dry, and leaving any one of them floods it" (
   scene: Scene,
   corners: (Place, Place),
-  step: Step,
 ) {
   survey = scene.survey()
-  (town, sea_level) = (Area.between(corners.0.cell(), corners.1.cell()), meters(step))
-  model = Model { ..Model.of(survey), culverts: [] }
-  cells = openings(survey.flood.terrain, town, sea_level).cells
-  expect not model.floods(town, sea_level, cells)
-  for place in cells {
-    expect model.surface[place] <= sea_level
-    expect model.floods(town, model.surface[place], cells.filter(other => other != place))
+  (model, town) = (Model.of(survey), box(corners))
+  for sea_level in [0, 1, 2, 3, 5].map(whole => meters(whole)) {
+    Openings { cells, inlets } = openings(survey.flood.terrain, town, sea_level)
+    expect not without(model, inlets).floods(town, sea_level, cells)
+    for inlet in inlets {
+      expect without(model, inlets.filter(other => other != inlet)).floods(town, sea_level, cells)
+    }
+
+    // A cell needs no culvert to flood it, and no sea that's higher than itself.
+    overland = Model { ..model, culverts: [] }
+    for place in cells {
+      expect model.surface[place] <= sea_level
+      expect overland.floods(town, model.surface[place], cells.filter(other => other != place))
+    }
+  }
+}
+
+test "a leaking culvert runs from the sea's side of the divide, which no sea level moves" (
+  scene: Scene,
+  corners: (Place, Place),
+) {
+  survey = scene.survey()
+  (model, town) = (Model.of(survey), box(corners))
+  line = openings(survey.flood.terrain, town, 99).cells
+  sea_side = Model { ..model, culverts: [] }.reached(99, line)
+  for sea_level in [0, 1, 2, 3, 5].map(whole => meters(whole)) {
+    Openings { cells, inlets } = openings(survey.flood.terrain, town, sea_level)
+    expect cells == line.filter(place => model.surface[place] <= sea_level)
+    for inlet in inlets {
+      pipe = model.culverts[inlet.culvert]
+      expect [pipe.from, pipe.to].filter(mouth => not sea_side.has(mouth)) == [inlet.mouth]
+    }
   }
 }
