@@ -97,3 +97,21 @@ pub fn twin_pipes() -> Survey {
     culverts: pipes,
   })
 }
+
+// A dike with dips of 2.5, 2 and 3 m stands between the sea and a town at 4 2.
+pub fn dipped_dike() -> Survey {
+  rows: [Str] = ["-1 0 2.5 0 0", "-1 0 2 0 0", "-1 0 4 0 0", "-1 0 3 0 0", "-1 0 4 0 0"]
+  survey_from(rows, Sketch { sea: [cell(0, 2)] })
+}
+
+// Two pipes pass under a dike, and a third carries their water on toward a town at 7 2.
+pub fn piped_dike() -> Survey {
+  survey_from(List.filled(5, "-1 0 5 0.5 0 0 1 1"), Sketch {
+    sea: [cell(0, 2)],
+    culverts: [
+      Culvert { from: cell(1, 1), to: cell(3, 1), invert: 0.5 },
+      Culvert { from: cell(3, 3), to: cell(1, 3), invert: 0.5 },
+      Culvert { from: cell(4, 2), to: cell(6, 2), invert: 0 },
+    ],
+  })
+}
