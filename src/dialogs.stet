@@ -60,7 +60,7 @@ const key_list: List<(Text, Text)> = [
   ("Enter n", "trace the way into a cell, or into a neighborhood"),
   ("Esc", "clear the trace"),
   ("o", "list the controlling low spots"),
-  ("e", "export the edited map, the levels and the low spots"),
+  ("e", "export the edited map, levels, low spots and leaks"),
   ("q", "quit (the sketch is saved as you go)"),
 ]
 

@@ -2,6 +2,8 @@
 import io
 import json
 import ./ascii_grid { HeightMap }
+import ./grid { Area }
+import ./heights { Level }
 import ./reports { Report }
 import ./sketch { Sketch }
 import ./sketch_file
@@ -71,7 +73,9 @@ pub fn save_sketch(folder: Path, drawn: Sketch, map: HeightMap) {
 
 // The files are replaced one at a time. Voiding them all first means that an export that stops
 // partway can't leave some of its own beside some of the last one's.
-pub fn export(folder: Path, survey: Survey) {
+pub fn export(folder: Path, survey: Survey, neighborhood: Area?, sea_level: Level) {
   for report in Report.all { io.save("{folder}/{report.file_name}", unfinished_export) }
-  for report in Report.all { io.save("{folder}/{report.file_name}", report.text(survey)) }
+  for report in Report.all {
+    io.save("{folder}/{report.file_name}", report.text(survey, neighborhood, sea_level))
+  }
 }

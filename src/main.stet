@@ -28,7 +28,7 @@ claim before folder.save_sketch(work, _, _) {
   folder.open(work) returned _ and folder.load_sketch(work, _) returned _
 }
 
-claim before folder.export(work, _) {
+claim before folder.export(work, _, _, _) {
   folder.open(work) returned _
     and any folder.load_map(map) returned _ { folder.check_map_is_apart(map, work) returned _ }
 }
@@ -71,7 +71,7 @@ fn autosave(edit state: State, work: Path) {
 
 fn export_if_asked(edit state: App, work: Path) {
   if not replace(edit state.wants_export, false) { return }
-  folder.export(work, state.survey()) catch e {
+  folder.export(work, state.survey(), state.neighborhood, state.sea_level) catch e {
     state.message = "The export is incomplete: {e}"
     return
   }
@@ -81,7 +81,7 @@ fn export_if_asked(edit state: App, work: Path) {
 
 fn run_on_screen(edit state: State, work: Path) -> ui.Ending {
   claim before folder.save_sketch(saved_in, _, _) { saved_in == work }
-  claim before folder.export(saved_in, _) { saved_in == work }
+  claim before folder.export(saved_in, _, _, _) { saved_in == work }
 
   (ending, received) = terminal.full_screen(time_to_stop, screen => with ScreenIo = screen.io() {
     ui.run(

@@ -252,9 +252,28 @@ test "an export is of the sketch as it was at that key" with scenarios {
   })
 }
 
+test "the exported leaks are for the neighborhood and the sea level at that key" with scenarios {
+  others = ["edited.asc", "flood-levels.asc", "low-spots.csv", "culverts.csv"]
+  on_machine(() => {
+    program = start()
+    press(program, "{close_the_dip}\rw2.8\re", "culverts.csv, leaks.csv")
+    program.type_text("w2.9\re}g4 1\r\r")
+    _ = tasks.sleep(1s)
+    expect scenarios.read_file("work/leaks.csv")?.lines()
+      is some([_, "1,levee 1,2.750,2,1,1025,2015,2.900"])
+
+    before = others.map(name => scenarios.read_file("work/{name}"))
+    program.type_text("\x1beq")
+    expect program.wait_for_exit(5s) == 0
+    expect scenarios.read_file("work/leaks.csv")
+      == "The leaks are unknown: no neighborhood is selected.\n"
+    expect others.map(name => scenarios.read_file("work/{name}")) == before
+  })
+}
+
 test "whatever fails, an export that's reported is whole, and no two exports are mixed"
     with scenarios {
-  names = ["edited.asc", "flood-levels.asc", "low-spots.csv", "culverts.csv"]
+  names = ["edited.asc", "flood-levels.asc", "low-spots.csv", "culverts.csv", "leaks.csv"]
   on_machine(() => {
     first = start()
     first.type_text("{close_the_dip}cg1 1\r\r\req")
@@ -291,7 +310,7 @@ test "an export that fails says so" with scenarios {
 }
 
 test "it won't open a map that its own export would overwrite" with scenarios {
-  name = each("edited.asc", "flood-levels.asc", "low-spots.csv", "culverts.csv")
+  name = each("edited.asc", "flood-levels.asc", "low-spots.csv", "culverts.csv", "leaks.csv")
   on_machine(() => {
     scenarios.write_file("work/{name}", coast)
     expect run_command("work/{name} ./work").stderr.contains("would overwrite the map")

@@ -1,8 +1,9 @@
 // The files that an export writes.
 import csv
 import ./ascii_grid
-import ./grid { Cell }
-import ./heights { bottomless }
+import ./grid { Area, Cell }
+import ./heights { Level, bottomless }
+import ./leaks
 import ./low_spots
 import ./survey { Survey }
 
@@ -12,10 +13,12 @@ pub table Report | file_name: Str {
   flood_levels   | "flood-levels.asc"
   low_spots      | "low-spots.csv"
   culverts       | "culverts.csv"
+  leaks          | "leaks.csv"
 }
 
-// The sea has to be marked, or some cells would have no flooding level.
-pub fn Report.text(self, survey: Survey) -> Text {
+// The sea has to be marked, or some cells would have no flooding level. Only the leaks depend on
+// the neighborhood and the sea level.
+pub fn Report.text(self, survey: Survey, neighborhood: Area? = none, sea_level: Level = 0) -> Text {
   require not survey.sketch.sea.is_empty()
 
   match self {
@@ -25,6 +28,7 @@ pub fn Report.text(self, survey: Survey) -> Text {
     })
     :low_spots => low_spot_table(survey)
     :culverts => culvert_table(survey)
+    :leaks => leak_table(survey, neighborhood, sea_level)
   }
 }
 
@@ -54,6 +58,26 @@ fn culvert_table(survey: Survey) -> Text {
     write_place(edit rows, survey, pipe.from)
     write_place(edit rows, survey, pipe.to)
     rows.end_row()
+  }
+
+  rows.take_text()
+}
+
+fn leak_table(survey: Survey, neighborhood: Area?, sea_level: Level) -> Text {
+  found = match leaks.find(survey, neighborhood, sea_level) {
+    :known(list) => list
+    :unknown(doubt) => return "The leaks are unknown: {doubt.reason}.\n"
+  }
+
+  var rows = csv.Writer.for_programs(',', line_ending: :lf)
+  rows.write_row(["leak", "what", "height", "column", "row", "x", "y", "sea_level"])
+  for index, leak in found {
+    for spot in leak.spots {
+      for text in ["{index + 1}", leak.name, "{spot.height}"] { rows.write_cell(text) }
+      write_place(edit rows, survey, spot.cell)
+      rows.write_cell("{sea_level}")
+      rows.end_row()
+    }
   }
 
   rows.take_text()

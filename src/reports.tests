@@ -1,6 +1,8 @@
 import ./flood { Culvert }
 import ./heights { Level }
-import ./helpers { cell, ground_of, levee, map_of, survey_from, survey_of, twin_pipes }
+import ./helpers {
+  cell, dipped_dike, ground_of, levee, map_of, piped_dike, survey_from, survey_of, twin_pipes,
+}
 import ./scenes { Model, Scene }
 import ./sketch { Sketch }
 
@@ -100,4 +102,32 @@ test "the table of culverts has a row for each" (scene: Scene) {
   for i, pipe in survey.sketch.culverts {
     expect rows[i] == "culvert {i + 1},{pipe.invert},{place_text(pipe.from)},{place_text(pipe.to)}"
   }
+}
+
+const leak_header = "leak,what,height,column,row,x,y,sea_level\n"
+
+test "the table of leaks has a row for each cell, with its own height" {
+  expect Report.leaks.text(dipped_dike(), Area.of(cell(4, 2)), 1.999) == leak_header
+  expect Report.leaks.text(dipped_dike(), Area.of(cell(4, 2)), 3) == """
+    leak,what,height,column,row,x,y,sea_level
+    1,ground,2.500,2,0,1025,2045,3.000
+    1,ground,2.000,2,1,1025,2035,3.000
+    2,ground,3.000,2,3,1025,2015,3.000
+
+    """
+}
+
+test "a leaking culvert has one row, at its mouth on the neighborhood's side" {
+  expect Report.leaks.text(piped_dike(), Area.of(cell(7, 2)), 2)
+    == "{leak_header}1,culvert 1,0.500,3,1,1035,2035,2.000\n2,culvert 2,0.500,3,3,1035,2015,2.000\n"
+}
+
+test "if the leaks are unknown, their table is one line that says why" {
+  survey = survey_from([". . 1"], Sketch { sea: [cell(0, 0)] })
+  (neighborhood, reason): (Area?, Str) = each(
+    (none, "no neighborhood is selected"),
+    (Area.of(cell(0, 0)), "the neighborhood holds a sea mark"),
+    (Area.of(cell(1, 0)), "the neighborhood floods at any level"),
+  )
+  expect Report.leaks.text(survey, neighborhood, 3) == "The leaks are unknown: {reason}.\n"
 }
