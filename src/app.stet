@@ -1,5 +1,5 @@
 // The state of the interface, and what the user can do to it. There are no ports here.
-part drawing
+part drawing, patching
 
 import ./answers
 import ./ascii_grid { HeightMap }
@@ -8,6 +8,7 @@ import ./flood { Culvert }
 import ./grid { Area, Cell, Grid }
 import ./heights { Height, Level, Meters }
 import ./history { History }
+import ./leaks { Finding, Leak }
 import ./low_spots { LowSpot, Trace }
 import ./sketch { Feature, Sketch }
 import ./survey { Survey }
@@ -41,6 +42,10 @@ pub data App {
   question: Question? = none,
   answer: Text = "",
   listing: Listing? = none,
+  // The leaks are shown from when they're first listed until the trace is cleared.
+  shown_leaks: LeakSearch? = none,
+  // The chosen row of the list of leaks, while that's open. Nothing can be edited meanwhile.
+  selected_leak: Size? = none,
   is_helping: Bool = false,
   // This is shown until the next key.
   message: Text = "",

@@ -1,4 +1,4 @@
-// The list of low spots, and the help.
+// The lists of low spots and of leaks, and the help.
 import extra/term_ui as ui
 import extra/tui { Run, Style }
 import ./app { App, Listing }
@@ -7,6 +7,7 @@ import ./low_spots
 
 pub fn show(edit state: App) {
   if state.listing is some(listing) { low_spot_list(edit state, listing) }
+  if state.selected_leak is some(row) { leak_list(edit state, row) }
   if state.is_helping { help(edit state) }
 }
 
@@ -45,6 +46,43 @@ fn low_spot_list(edit state: App, take listing: Listing) {
   })
 }
 
+const leak_columns = [
+  ui.TableColumn { title: "Leak", width: :fixed(7), align: :right },
+  ui.TableColumn { title: "What" },
+  ui.TableColumn { title: "Opens at", width: :fixed(12), align: :right },
+  ui.TableColumn { title: "Cells", width: :fixed(9), align: :right },
+  ui.TableColumn { title: "Place", width: :fixed(11) },
+]
+
+fn leak_list(edit state: App, chosen: Size) {
+  count = state.leaks().size
+  ui.dialog("leaks", "Leaks at {heights.text(state.sea_level)}", width: :fixed(64), () => {
+    selected = ui.table_list(
+      "leak rows",
+      leak_columns,
+      count,
+      chosen,
+      height: :fixed(min(count, 12) + 1),
+      (row, column) => {
+        leak = state.leaks()[row]
+        text = match column {
+          0 => "{row + 1}"
+          1 => leak.name
+          2 => heights.text(leak.lowest.height)
+          3 => leak.spots.size.with_commas()
+          else => "{leak.lowest.cell.column} {leak.lowest.cell.row}"
+        }
+
+        ui.label(text, align: leak_columns[column].align)
+      },
+    )
+
+    if selected != chosen { state.selected_leak = selected }
+    if ui.is_pressed(:enter, help: "go there") { state.visit_leak(selected) }
+    if ui.is_pressed(:escape, help: "close") { state.selected_leak = none }
+  })
+}
+
 const key_list: List<(Text, Text)> = [
   ("arrows", "move, or with Shift move 8 times as far"),
   ("g", "go to a column and row"),
@@ -58,8 +96,9 @@ const key_list: List<(Text, Text)> = [
   ("x", "erase what's under the cursor"),
   ("u U", "undo and redo"),
   ("Enter n", "trace the way into a cell, or into a neighborhood"),
-  ("Esc", "clear the trace"),
+  ("Esc", "clear the trace and the leaks"),
   ("o", "list the controlling low spots"),
+  ("k", "list the leaks into the neighborhood, and mark them"),
   ("e", "export the edited map, levels, low spots and leaks"),
   ("q", "quit (the sketch is saved as you go)"),
 ]

@@ -346,7 +346,8 @@ fn screen_after(pieces: [Text], work: Str) -> Text {
   screen(program)
 }
 
-const some_keys: List<Text> = "slcngwoev?+u2\r\x1b\x1b".char_list().map(key => "{key}") + ["\x1b[C"]
+const some_keys: List<Text> =
+  "slcngwokev?+u2\r\x1b\x1b".char_list().map(key => "{key}") + ["\x1b[C"]
 
 test "keys that are typed ahead do what they'd do one at a time" (choices: [u8; 6]) with scenarios {
   keys = choices.map(choice => some_keys[choice % some_keys.size])

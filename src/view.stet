@@ -17,8 +17,10 @@ const stride = 8
 
 const arrows: [(Key, Int, Int); 4] = [(:left, -1, 0), (:right, 1, 0), (:up, 0, -1), (:down, 0, 1)]
 
-// This runs several times for each key, so it changes the state only inside a handler.
+// This runs several times for each key, so it changes the state only inside a handler. The leaks
+// are the exception, since they follow from the rest of it.
 pub fn show(edit state: App) {
+  state.follow_leaks()
   ui.intercept_keys(_ => {
     state.message.clear()
     false
@@ -147,8 +149,9 @@ fn editing_keys(edit state: App, tile: Area) {
   if is_typed('s') { state.mark_sea() }
   if is_typed('n') { state.start_drawing(:neighborhood) }
   if ui.is_pressed(:enter, help: "trace") { state.neighborhood = Area.of(state.cursor) }
-  if ui.is_pressed(:escape) { state.neighborhood = none }
+  if ui.is_pressed(:escape) { state.clear_trace() }
   if is_typed('o', "low spots") { state.list_low_spots() }
+  if is_typed('k') { state.list_leaks() }
   if is_typed('e', "export") { state.ask_for_export() }
   if is_typed('u') { state.undo() }
   if is_typed('U') { state.redo() }

@@ -2,7 +2,9 @@
 import ./flood { Culvert }
 import ./grid { Cell }
 import ./heights { Height, Level }
-import ./helpers { Place, Step, cell, ground_of, map_of, meters, survey_from, twin_pipes }
+import ./helpers {
+  Place, Step, cell, dipped_dike, ground_of, map_of, meters, piped_dike, survey_from, twin_pipes,
+}
 import ./low_spots
 import ./scenes { Model, Scene }
 import ./sketch { Sketch }
@@ -356,10 +358,10 @@ test "every other message and warning comes before that of a mark above the sea"
   expect run.status_line() == "Not saved"
 }
 
-// Returns the rows of the list of low spots, with one space between words.
+// Returns the rows of the list that's open, with one space between words.
 fn Run.listed(self) -> List<Text> {
   @screen.lines()
-    .filter(line => line.contains(".00 m") and line.contains("│"))
+    .filter(line => line.contains("│") and line.split_text("│").list()[1].contains("0 m"))
     .map(line => line.split_text("│").list()[1].words().map(word => "{word}").join(" "))
 }
 
@@ -400,7 +402,7 @@ test "the help fits on a small screen, and any key closes it" {
   expect not after("?s").state.is_helping and sea_after("?s").is_empty()
 }
 
-const any_keys: List<Text> = "slrcnohx+-uUgwzZv}? 2\r\r\x1b\x7f".char_list().map(key => "{key}")
+const any_keys: List<Text> = "slrcnokhx+-uUgwzZv}? 2\r\r\x1b\x7f".char_list().map(key => "{key}")
   + ["2\r", up, down, left, right, right, with_levee]
 
 test "no keys crash the view or move the cursor off the map" (choices: [u8; 40], is_small: Bool) {
@@ -419,6 +421,8 @@ test "after any keys, what's shown is for a sketch that could be saved" (choices
     expect sketch_file.read(sketch_file.write(survey.sketch.value, map), map) == survey.sketch.value
     if run.state.listing is some(listing) {
       expect listing.spots.value == low_spots.list(survey)
+    } else if run.state.selected_leak is not none {
+      expect run.screen.contains("Leaks at {heights.text(run.state.sea_level)}")
     } else if not run.state.is_helping {
       level = Model.of(survey).levels.get(run.state.cursor)
       expect run.screen.contains(
@@ -486,4 +490,74 @@ test "at any zoom, a barrier's tile is overtopped if any of its cells is" (
 
     expect (if is_overtopped { ["#~", "=~"] } else { ["##", "=="] }).has(tile)
   }
+}
+
+// Selects the town behind the dike, and sets the sea level.
+fn behind_the_dike(sea_level: Str = "3") -> Run {
+  var run = Run.of(dipped_dike())
+  run.press("g4 2\r\rw{sea_level}\r")
+  run
+}
+
+test "with no leaks, the status line says that the neighborhood stays dry" {
+  var run = behind_the_dike("1.999")
+  run.press("k")
+  expect run.status_line() == "The neighborhood stays dry at 1.999 m" and run.listed().is_empty()
+}
+
+test "the leaks are listed, and choosing one moves the cursor and keeps the neighborhood" {
+  var run = behind_the_dike()
+  run.press("k")
+  expect run.listed() == ["1 ground 2.00 m 2 2 1", "2 ground 3.00 m 1 2 3"]
+  run.press("{down}\r")
+  expect run.state.cursor == cell(2, 3) and run.state.neighborhood == Area.of(cell(4, 2))
+  expect run.listed().is_empty()
+
+  run.press("g2 0\rlg2 1\r\r3\rk")
+  expect run.listed() == ["1 levee 1 3.00 m 2 2 0", "2 ground 3.00 m 1 2 3"]
+  run.press("{down}\x1b")
+  expect run.state.cursor == cell(2, 1) and run.state.neighborhood == Area.of(cell(4, 2))
+  expect run.listed().is_empty()
+}
+
+test "leaking culverts are listed, and the trace stays as it was" {
+  var run = Run.of(piped_dike())
+  run.press("g7 2\r\rw2\rk")
+  expect run.listed() == ["1 culvert 1 0.50 m 1 3 1", "2 culvert 2 0.50 m 1 3 3"]
+  run.press("\r")
+  expect run.state.cursor == cell(3, 1) and run.panel().contains("Neighborhood Floods at 1.00 m")
+}
+
+test "a long list of leaks scrolls to its last row" {
+  rows = List.filled_by(39, row => if row % 2 == 0 { "-1 2 0" } else { "-1 9 0" })
+  var run = Run.of(survey_from(rows, Sketch { sea: [cell(0, 0)] }))
+  run.press("g2 0\r\rw3\rk{down.repeat(19)}")
+  expect run.listed().last() == "20 ground 2.00 m 1 1 38 ┃"
+  run.press("\r")
+  expect run.state.cursor == cell(1, 38)
+}
+
+test "the list of leaks is refused with the reason" {
+  (keys, reason) = each(
+    ("g3 0\r\r", "Mark the sea with s before you list the leaks"),
+    ("sl\r5\rg3 0\r\r", "A barrier covers sea mark 1. Erase that mark before you list the leaks"),
+    ("s", "Can't list the leaks: no neighborhood is selected"),
+    ("sng3 0\r\r", "Can't list the leaks: the neighborhood holds a sea mark"),
+    ("sg1 0\r\r", "Can't list the leaks: the neighborhood floods at any level"),
+  )
+  var run = Run.of(survey_from([". . 0 -1"], Sketch {}))
+  run.press("{keys}k")
+  expect run.status_line() == reason
+  expect run.state.selected_leak is none and run.state.shown_leaks is none
+}
+
+test "nothing can be changed under the list of leaks" {
+  var run = behind_the_dike()
+  run.press("k{each("s", "l\r4\r", "[", "w1\r", "o")}")
+  expect run.state.survey().sketch == dipped_dike().sketch and run.state.sea_level == 3
+  expect run.state.listing is none
+}
+
+test "the help names k" {
+  expect after("?").screen.contains("k          list the leaks")
 }

@@ -1,0 +1,60 @@
+// Listing the leaks, and keeping them up to date while the forecaster patches them.
+part of app
+
+// Finding the leaks is too slow to do for every key, so they're kept with what they were found for.
+pub data LeakSearch {
+  drawn: Frozen<Sketch>,
+  neighborhood: Area?,
+  sea_level: Height,
+  finding: Frozen<Finding>,
+}
+
+fn App.is_current(self, search: LeakSearch) -> Bool {
+  search.drawn == @survey().sketch
+    and search.neighborhood == @neighborhood
+    and search.sea_level == @sea_level
+}
+
+fn App.search_for_leaks(self) -> LeakSearch {
+  if @shown_leaks is some(search) and @is_current(search) { return search }
+
+  finding = Frozen.of(leaks.find(@survey(), @neighborhood, @sea_level))
+  LeakSearch {
+    drawn: @survey().sketch,
+    neighborhood: @neighborhood,
+    sea_level: @sea_level,
+    finding,
+  }
+}
+
+// Does nothing unless the leaks are shown, and are out of date.
+pub fn App.follow_leaks(edit self) {
+  if @shown_leaks is not none { @shown_leaks = @search_for_leaks() }
+}
+
+// There are none while they're unknown, or aren't shown.
+pub fn App.leaks(self) -> [Leak] {
+  if @shown_leaks is some(search) and search.finding.value is :known(found) { found } else { [] }
+}
+
+pub fn App.list_leaks(edit self) {
+  if not @check_sea("list the leaks") { return }
+  search = @search_for_leaks()
+  if search.finding.value is :unknown(doubt) {
+    @message = "Can't list the leaks: {doubt.reason}"
+    return
+  }
+
+  @shown_leaks = search
+  if @leaks().is_empty() {
+    @message = "The neighborhood stays dry at {heights.text(@sea_level)}"
+  } else {
+    @selected_leak = 0
+  }
+}
+
+pub fn App.visit_leak(edit self, index: Size) {
+  (@cursor, @selected_leak) = (@leaks()[index].lowest.cell, none)
+}
+
+pub fn App.clear_trace(edit self) { (@neighborhood, @shown_leaks) = (none, none) }
