@@ -14,8 +14,12 @@ pub fn paint(edit frame: Frame, state: App, view: Viewport, traced: Trace?) {
   if state.neighborhood is some(area) { paint_box(edit frame, view, area, palette.neighborhood) }
   if traced is some(found) { paint_way(edit frame, view, found.way) }
   paint_sketch(edit frame, state, view)
+  for leak in state.leaks() {
+    for spot in leak.spots { paint_mark(edit frame, view, spot.cell, palette.leak) }
+  }
+
   if traced is some(found) {
-    paint_mark(edit frame, view, found.arrival.low_spot, palette.low_spot)
+    paint_mark(edit frame, view, found.arrival.low_spot, low_spot_look(state, view, found))
   }
 
   if state.draft is some(draft) {
@@ -27,6 +31,13 @@ pub fn paint(edit frame: Frame, state: App, view: Viewport, traced: Trace?) {
   }
 
   paint_mark(edit frame, view, state.cursor, palette.cursor)
+}
+
+// The low spot is often a leak too, and neither mark is to hide the other.
+pub fn low_spot_look(state: App, view: Viewport, traced: Trace) -> Look {
+  tile = view.tile_around(traced.arrival.low_spot)
+  is_leaking = state.leaks().any(leak => leak.spots.any(spot => tile.has(spot.cell)))
+  if is_leaking { palette.leaking_low_spot } else { palette.low_spot }
 }
 
 fn paint_land(edit frame: Frame, state: App, view: Viewport) {

@@ -22,6 +22,8 @@ pub const culvert_mouth = mark("()", 231, 127)
 pub const culvert_pipe = mark("::", 219, 90)
 pub const draft = mark("++", 16, 226)
 pub const low_spot = mark("!!", 231, 196)
+pub const leak = mark("XX", 16, 208)
+pub const leaking_low_spot = mark("X!", 231, 196)
 pub const neighborhood = mark("oo", 16, 213)
 pub const no_data = look("//", 240, 236)
 

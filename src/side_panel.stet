@@ -5,10 +5,13 @@ import ./app { App }
 import ./grid { Cell }
 import ./heights { Meters, bottomless }
 import ./low_spots { Trace }
+import ./map_view
 import ./palette { Look }
 import ./viewport { Viewport }
 
 pub const width = 30
+
+const warning = Style { color: :yellow, bold: true }
 
 pub fn show(state: App, view: Viewport, traced: Trace?) {
   ui.column(width: :fixed(width), padding: (1, 0), () => {
@@ -19,7 +22,8 @@ pub fn show(state: App, view: Viewport, traced: Trace?) {
     cell_facts(state)
     feature_facts(state, view)
     ui.separator()
-    trace_facts(state, traced)
+    leak_facts(state)
+    trace_facts(state, view, traced)
   })
 }
 
@@ -83,7 +87,15 @@ fn feature_facts(state: App, view: Viewport) {
   fact(drawn.name(feature), range)
 }
 
-fn trace_facts(state: App, traced: Trace?) {
+fn leak_facts(state: App) {
+  search = state.shown_leaks else return
+  match search.finding.value {
+    :known(leaks) => legend_line([(palette.leak, "marks {leaks.size.with_noun("leak")}")])
+    :unknown(_) => ui.label("The leaks are unknown", style: warning)
+  }
+}
+
+fn trace_facts(state: App, view: Viewport, traced: Trace?) {
   found = traced
     else return ui.text(
       "Press Enter on a cell, or n to box a neighborhood, to trace the water's way in.",
@@ -98,7 +110,7 @@ fn trace_facts(state: App, traced: Trace?) {
   culverts = low_spots.culverts_on(state.survey(), found)
   if not culverts.is_empty() { ui.text("Through {culverts.join(", ")}") }
 
-  legend_line([(palette.low_spot, "Low spot")])
+  legend_line([(map_view.low_spot_look(state, view, found), "Low spot")])
   fact(low_spots.describe(state.survey(), spot, level), "at {spot.column} {spot.row}")
 }
 
@@ -107,9 +119,8 @@ fn missing_data(cells: [Cell]) {
   last = cells.last() else return
 
   // A paragraph could be cut short to make room for a long list of culverts, but a label can't.
-  style = Style { color: :yellow, bold: true }
-  ui.label("Crosses {cells.size.with_noun("cell")} with", style: style)
-  ui.label("no data, last at {last.column} {last.row}", style: style)
+  ui.label("Crosses {cells.size.with_noun("cell")} with", style: warning)
+  ui.label("no data, last at {last.column} {last.row}", style: warning)
 }
 
 fn coordinate(value: F64) -> Text { value.to_fixed(5).without_trailing_zeros() }

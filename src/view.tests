@@ -5,6 +5,7 @@ import ./heights { Height, Level }
 import ./helpers {
   Place, Step, cell, dipped_dike, ground_of, map_of, meters, piped_dike, survey_from, twin_pipes,
 }
+import ./leaks
 import ./low_spots
 import ./scenes { Model, Scene }
 import ./sketch { Sketch }
@@ -261,6 +262,11 @@ test "the panel has the missing data and the low spot, however many culverts the
   var run =
     Run.of(survey_from([".{" 9 0".repeat(count)} 2"], Sketch { sea: [cell(0, 0)], culverts }))
   run.press("g{2 * count + 1} 0\r\r")
+  if each(false, true) {
+    run.press("w2\rk\x1b")
+    expect run.panel().contains("XX marks 1 leak ")
+  }
+
   expect run.panel().contains("Crosses 1 cell with no data, last at 0 0")
   expect run.panel().contains("Low spot ground at {2 * count + 1} 0")
   expect run.panel().contains("Through culvert 1") == (count > 0)
@@ -419,6 +425,10 @@ test "after any keys, what's shown is for a sketch that could be saved" (choices
     run.press(any_keys[choice % any_keys.size])
     (survey, map) = (run.state.survey(), run.state.survey().map.value)
     expect sketch_file.read(sketch_file.write(survey.sketch.value, map), map) == survey.sketch.value
+    if run.state.shown_leaks is some(search) {
+      expect search.finding.value == leaks.find(survey, run.state.neighborhood, run.state.sea_level)
+    }
+
     if run.state.listing is some(listing) {
       expect listing.spots.value == low_spots.list(survey)
     } else if run.state.selected_leak is not none {
@@ -560,4 +570,116 @@ test "nothing can be changed under the list of leaks" {
 
 test "the help names k" {
   expect after("?").screen.contains("k          list the leaks")
+}
+
+// Returns the column and row of each small tile that's marked as leaking.
+fn Run.marked(self) -> List<Cell> {
+  var tiles = List<Cell>()
+  for y, line in @screen.lines()[..5] {
+    for x in 0..min(line.size / 2, 6) {
+      if line[2 * x] == 'X' { tiles.push(cell(i32(x), i32(y))) }
+    }
+  }
+
+  tiles
+}
+
+test "the leaks are marked in every view, from k until the trace is cleared" {
+  var run = behind_the_dike()
+  run.press(each("", "v", "vv"))
+  expect run.marked().is_empty() and not run.panel().contains("leak")
+  run.press("k\x1b")
+  expect run.marked() == [cell(2, 0), cell(2, 1), cell(2, 3)]
+  expect run.panel().contains("XX marks 2 leaks")
+  run.press("\x1b")
+  expect run.marked().is_empty() and not run.panel().contains("leak")
+  run.press("\r")
+  expect run.marked().is_empty() and not run.panel().contains("leak")
+}
+
+test "a low spot that leaks has both marks, on the map and in the panel" {
+  var run = behind_the_dike()
+  run.press("k\x1b")
+  expect run.screen.lines()[..2].map(line => line[4..6]) == ["XX", "X!"]
+  expect run.panel().contains("X! Low spot ground at 2 1")
+  run.press("z")
+  expect run.screen.lines()[1][12..18] == "XXXXXX" and run.screen.lines()[3][12..18] == "X!X!X!"
+  run.press("Zw1\r")
+  expect run.screen.lines()[1][4..6] == "!!" and run.panel().contains("!! Low spot ground at 2 1")
+}
+
+test "the marks and the count follow each edit, undo and change of sea level" {
+  var run = behind_the_dike()
+  run.press("k{down}\rg2 0\rlg2 1\r\r3\r")
+  expect run.panel().contains("marks 2 leaks")
+  run.press("+")
+  expect run.panel().contains("marks 1 leak ") and run.marked() == [cell(2, 3)]
+  run.press("u{right}")
+  expect run.panel().contains("marks 2 leaks")
+  expect run.marked() == [cell(2, 0), cell(2, 1), cell(2, 3)]
+  run.press("[")
+  expect run.panel().contains("marks 0 leaks") and run.marked().is_empty()
+}
+
+test "the marks follow a new neighborhood, and the sea after k has found it dry" {
+  var run = Run.of(survey_from(["-1 2 0 3 0 0"], Sketch { sea: [cell(0, 0)] }))
+  run.press("g5 0\r\rkw3\r")
+  expect run.marked() == [cell(3, 0)]
+  run.press("g2 0\r\r")
+  expect run.marked() == [cell(1, 0)]
+  run.press("ng0 0\r\r")
+  expect run.marked().is_empty() and run.panel().contains("The leaks are unknown")
+}
+
+test "the marks go while the leaks are unknown, and come back after an undo" {
+  (keys, refusal) = each(("l\r5\r", "A barrier covers sea mark 1"), ("x", "Mark the sea with s"))
+  var run = behind_the_dike()
+  run.press("k\x1bg0 2\r{keys}")
+  expect run.marked().is_empty() and run.panel().contains("The leaks are unknown")
+  run.press("k")
+  expect run.status_line().starts_with(refusal) and run.status_line().ends_with("list the leaks")
+  run.press("u")
+  expect run.marked() == [cell(2, 0), cell(2, 1), cell(2, 3)]
+  expect run.panel().contains("marks 2 leaks")
+
+  run.press(each("\x1bk", "g0 0\rng4 4\r\rk"))
+  expect run.status_line().starts_with("Can't list the leaks") and run.marked().is_empty()
+}
+
+test "the panel has room for the leaks, the missing data and the low spot" {
+  rows: [Str] = [". . . . . .", "-2 0 3 0 -1 4", "9 9 9 9 9 9"]
+  var run = Run.of(survey_from(rows, Sketch { sea: [cell(0, 1)] }))
+  run.press("g4 1\r\rk\r")
+  expect run.panel().contains("XX marks 1 leak ") and run.panel().contains("Low spot ground at 4 1")
+  expect run.panel().contains("Crosses 5 cells with no data, last at 4 0")
+}
+
+test "at any zoom, a tile is marked if any of its cells leaks, and looking changes nothing" (
+  scene: Scene,
+  place: Place,
+  sea_level: Step,
+) {
+  survey = scene.survey()
+  (width, scale) = each((12, 1), (6, 2), (4, 3))
+  var run = Run {
+    state: App.new(survey.map.value, survey.sketch.value),
+    session: ui.Session.new((side_panel.width + width, 24)),
+  }
+
+  run.press("g{place.column} {place.row}\r\rg0 0\rw{sea_level}\r")
+  traced = run.state.trace()
+  run.press("k")
+  if run.state.selected_leak is not none { run.press("\x1b") }
+  expect run.state.survey().sketch == survey.sketch and run.state.trace() == traced
+  expect low_spots.list(run.state.survey()) == low_spots.list(survey)
+
+  :known(found) = leaks.find(survey, Area.of(place.cell()), meters(sea_level)) else return
+  tiles = found
+    .flat_map(leak => leak.spots)
+    .map(spot => cell(i32(spot.cell.column / scale), i32(spot.cell.row / scale)))
+  under_cursor = cell(0, 0)
+  for tile in Model.of(survey).cells
+      .filter(tile => 2 * tile.column < width and tile != under_cursor) {
+    expect (run.screen.lines()[tile.row].get(2 * tile.column) == 'X') == tiles.has(tile)
+  }
 }
