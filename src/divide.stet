@@ -17,7 +17,7 @@ pub data Openings { cells: List<Cell>, inlets: List<Inlet> }
 
 pub fn openings(terrain: Terrain, neighborhood: Area, sea_level: Level) -> Openings {
   marks = Set.of(terrain.sea)
-  order = lowest_first(terrain.surface)
+  order = lowest_first(terrain.surface, marks, neighborhood)
   under = order.partition_point(cell => terrain.surface.at(cell) <= sea_level)
   var pools = Pools.new(terrain.surface), cells = List<Cell>()
   for cell in order[..under] {
@@ -61,14 +61,53 @@ fn inlets(
   found
 }
 
-fn lowest_first(surface: Grid<Level>) -> List<Cell> {
+// Of equal heights, the cells that come last are the ones that leak. So the sea marks and the
+// neighborhood's own cells come first, and then the most open ground. That puts the divide across
+// a gap in a dike, even if the gap is level with the land on both sides.
+fn lowest_first(surface: Grid<Level>, marks: Set<Cell>, neighborhood: Area) -> List<Cell> {
   var cells = List<Cell>()
   for row in 0..surface.rows {
     for column in 0..surface.columns { cells.push(Cell { column, row }) }
   }
 
+  (clearance, count) = (clearances(surface, cells), cells.size)
+  cells.sort_by_int(cell => {
+    if marks.has(cell) or neighborhood.has(cell) { -count } else { -Int(clearance.at(cell)) }
+  })
+
   cells.sort_by_int(cell => surface.at(cell).units)
   cells
+}
+
+// Counts the steps over level ground from each cell to a higher one. It's 0 if there's no such way.
+fn clearances(surface: Grid<Level>, cells: [Cell]) -> Grid<u32> {
+  var steps = Grid<u32>.filled(surface.columns, surface.rows, 0), queue = Deque<Cell>()
+  for cell in cells {
+    if beside(cell).any(next => surface.has(next) and surface.at(next) > surface.at(cell)) {
+      steps.set(cell, 1)
+      queue.push_back(cell)
+    }
+  }
+
+  while queue.pop_front() is some(cell) {
+    for next in beside(cell) {
+      if surface.has(next) and surface.at(next) == surface.at(cell) and steps.at(next) == 0 {
+        steps.set(next, steps.at(cell) + 1)
+        queue.push_back(next)
+      }
+    }
+  }
+
+  steps
+}
+
+fn beside(cell: Cell) -> [Cell; 4] {
+  [
+    Cell { ..cell, column: cell.column - 1 },
+    Cell { ..cell, column: cell.column + 1 },
+    Cell { ..cell, row: cell.row - 1 },
+    Cell { ..cell, row: cell.row + 1 },
+  ]
 }
 
 // A pool is a set of open cells that water can move between.

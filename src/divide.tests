@@ -24,6 +24,17 @@ test "a sea mark leaks if the ground falls all the way from it" {
   expect leaking_cells(["2 1 0"], Area.of(cell(2, 0)), 3) == [cell(0, 0)]
 }
 
+test "on level ground, it's the gaps in a dike that leak" {
+  (wall, gap) = ("-1 0 0 0 0 9 0 0 0 0 0", "-1 0 0 0 0 0 0 0 0 0 0")
+  rows: [Str] = [wall, gap, wall, wall, gap, gap, gap, wall, gap]
+  expect leaking_cells(rows, Area.of(cell(10, 3)), 3)
+    == [i32(1), 4, 5, 6, 8].map(row => cell(5, row))
+}
+
+test "on level ground, neither a sea mark nor the neighborhood's own cell leaks" {
+  expect leaking_cells(["0 0 0", "9 9 9"], Area.of(cell(2, 0)), 3) == [cell(1, 0)]
+}
+
 // The sea is marked at the west end of the row, and the neighborhood is the cell at its east end.
 // Each culvert is given as the columns of its mouths, and its floor.
 fn inlets_along(row: Str, pipes: [(i32, i32, Height)]) -> List<Inlet> {
@@ -99,5 +110,22 @@ test "a leaking culvert runs from the sea's side of the divide, which no sea lev
       pipe = model.culverts[inlet.culvert]
       expect [pipe.from, pipe.to].filter(mouth => not sea_side.has(mouth)) == [inlet.mouth]
     }
+  }
+}
+
+test "the neighborhood's own cell leaks only where the sea gets to it over lower ground" (
+  scene: Scene,
+  corners: (Place, Place),
+) {
+  survey = scene.survey()
+  (model, town) = (Model { ..Model.of(survey), culverts: [] }, box(corners))
+  if model.sea.any(mark => town.has(mark)) { return }
+
+  for place in openings(survey.flood.terrain, town, 99).cells.filter(place => town.has(place)) {
+    higher = model.cells.filter(other => {
+      other != place and not model.sea.has(other) and model.surface[other] >= model.surface[place]
+    })
+
+    expect model.floods(Area.of(place), model.surface[place], higher)
   }
 }
