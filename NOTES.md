@@ -59,6 +59,11 @@ None.
   culverts and the other leaking cells closed, each one floods it once the sea reaches that cell's
   height. Any cell can leak. Culverts leak when they let water past that line, and twin pipes are a
   leak each.
+- Of culverts in a row, the first to cross that line is the leak. A culvert with a mouth on a leaking
+  cell isn't one, since closing that cell blocks it.
+- Where level ground leaves a choice of line, it avoids sea marks and the neighborhood's own cells,
+  and runs where the higher ground on either side is nearest, as in a gap in a dike. The sea level
+  never moves it. Of two barriers that tie on a cell, the later one names it.
 - A leak is one culvert, or a stretch of leaking cells that touch by sides or corners and have one
   name: the highest barrier that raises the cell, or else "ground". A stretch opens at its lowest
   cell's height, and is at that cell, with ties going north, then west. A culvert opens at the
@@ -66,17 +71,20 @@ None.
 - Leaks are numbered lowest first. Ties go north, then west, then to the earlier culvert. Choosing
   one moves the cursor, and keeps the neighborhood.
 - From `k` until Esc clears the trace, the leaks are marked on the map and counted in the panel, and
-  follow every change. Zoomed out, a tile is marked if any of its cells is.
+  follow every change. Zoomed out, a tile is marked if any of its cells is. Only the cursor and a line
+  that's being drawn cover a mark. A `k` that's refused doesn't start or stop the marking.
 - The leaks are unknown, and `k` is refused, whenever `o` is, and when there's no neighborhood, or
   it holds a sea mark, or it floods at any level. leaks.csv then has just a line that says why.
 - leaks.csv is for the neighborhood and sea level at the export, whether or not leaks are shown.
+  A culvert's height there is the one that it opens at.
 - Features are numbered by kind in the order they were drawn, so erasing one renumbers the later ones.
 - Zoomed out, a tile has the color of its middle cell, and a gap in a levee can be too small to see.
   A barrier's tile is shown as overtopped if any of its cells is. The panel is always about the
   cursor's own cell.
 - The sketch is saved within a quarter of a second of an edit being shown, at Ctrl-Z, and at exit.
   If that last save fails, the sketch is printed and the exit code is 1. After a signal or a closed
-  terminal, edits that haven't been shown are lost if they take over 5 s more to flood.
+  terminal, edits that haven't been shown are lost if they take over 5 s more to flood, counting the
+  search for any leaks that are shown.
 - Undo doesn't reach into an earlier run.
 - A saved sketch opens on any map with the same size, place and cell size, and is refused on others.
 - One run at a time can use a folder, and the map can't be one of that folder's exports.

@@ -1,8 +1,8 @@
 # Levee Line Sketchpad
 
 Draw levees, road embankments and culverts on a coastal height map, in the terminal. See the lowest
-still sea level that reaches each cell, trace the water's way into a neighborhood, and export the
-edited map with its controlling low spots.
+still sea level that reaches each cell, trace the water's way into a neighborhood, find every leak
+into it, and export the edited map with its controlling low spots.
 
     stet build
     tmp/main samples/harbor.asc tmp/harbor
@@ -22,8 +22,27 @@ the cursor. This tour uses `g`, which goes to a column and row, and ⏎ stands f
 | `g11 22`⏎ `l` `g10 29`⏎ Space `g11 36`⏎ ⏎ `3.5 3 3.5`⏎ | Draw a levee with one bend, and a crest height for each point. The town now floods at 3.00 m |
 | `g8 29`⏎ `c` `g13 29`⏎ ⏎ ⏎ | Put a culvert under the levee. It lets the water in at 1.10 m |
 | `}` `}` `v` | Raise the sea to 2 m, and then see every cell's flooding level |
+| `k` ⏎ | List the leaks into the town at 2 m, and go to the only one, which is the culvert |
+| `}` | Raise the sea to 3 m. The levee now leaks at its bend too, marked `XX`, and the panel counts 2 leaks |
 | `o` | List the low spots. Enter goes to one |
 | `e` `q` | Export, and quit |
+
+## Leaks
+A trace shows one way in. `k` lists all that has to be closed to keep the neighborhood dry at the sea
+level that's shown. Close a cell by raising it above that sea, and a culvert by erasing it. Until
+Esc clears the trace, the leaks are marked `XX`, or `X!` in the low spot's tile, and they follow
+each change.
+
+The leaking cells are on the highest line between the neighborhood and the sea, whether that's a
+levee, a dune or a slight rise in a field. A culvert leaks if it takes water past that line. Patches
+can move the line, since it follows whatever is then highest.
+
+- **The neighborhood's own cells leak** only where the sea can get to them over lower ground.
+  Expect that if the ground rises all the way to it, if you've selected a cell on a bump or a
+  dike, or if a blank margin leads around its defenses. To see the line that shelters a polder,
+  select some of its low ground.
+- **A sea mark leaks** if the way from it to the neighborhood is all lower than it is. Move the mark
+  to deeper water.
 
 ## A map with missing data
 A cell with no data is a hole, so water can go around a dune by the blank margin of a clipped map.
@@ -47,6 +66,7 @@ sea is marked at column 0, row 1:
 | culverts.csv | Each culvert's mouths and floor, since a grid can't hold a pipe |
 | flood-levels.asc | The lowest sea level that reaches each cell. No data means any level |
 | low-spots.csv | Each spot that holds water back from lower ground: what it is, its level, where it is, and the count of cells and the lowest ground in the basin behind it. The largest comes first |
+| leaks.csv | Each leaking cell or culvert, for the neighborhood and sea level of that moment: the number and name of its leak, its own height, and where it is. If the leaks are unknown, it has one line that says why |
 
 Twin pipes into one basin have a row each, here and on the screen, and each row counts the whole
 basin. So the counts of such rows don't add up. Of equal dips in the ground or a crest, only one is
@@ -65,6 +85,8 @@ listed. That can also happen to twin pipes whose floors are level with the groun
 - Each edit floods the whole map again, which takes about a second and 600 MB for 2,000 by 2,000
   cells, and five seconds and 2.4 GB for 4,000 by 4,000. It takes twice as long while a culvert
   lies within one basin, with its floor at exactly the level that floods it.
+- Finding the leaks takes about as long as one or two edits. While they're shown, it's done again for
+  each edit, new neighborhood and change of sea level.
 
 ## What's proved
 These hold for every map and sketch, unless the program stops at a run-time check or runs out of

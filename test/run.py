@@ -51,6 +51,11 @@ def largest_low_spot(folder):
     return spot["low_spot"], spot["level"]
 
 
+def leaks_in(folder):
+    rows = read_table(f"{folder}/leaks.csv")
+    return [(row["what"], row["height"], int(row["column"]), int(row["row"])) for row in rows]
+
+
 def check_readme_tour():
     """Each step is a run of its own, so this also resumes a saved sketch."""
     sketch(HARBOR, "tour", "sg26 29\r\r")
@@ -62,6 +67,12 @@ def check_readme_tour():
 
     sketch(HARBOR, "tour", "g8 29\rcg13 29\r\r\r")
     assert read_grid("tour/flood-levels.asc")[29 * 48 + 26] == 1.1  # the higher mouth
+
+    sketch(HARBOR, "tour", "g26 29\r\r}}k\r")
+    assert leaks_in("tour") == [("culvert 1", "1.100", 13, 29)]
+
+    sketch(HARBOR, "tour", "g26 29\r\r}}k\r}")
+    assert leaks_in("tour") == [("culvert 1", "1.100", 13, 29), ("levee 1", "3.000", 10, 29)]
 
 
 def check_links_to_the_map():
@@ -123,6 +134,24 @@ def check_large_map():
     assert largest_low_spot("rough") == ("levee 1", "2.500")
 
 
+def check_large_map_leaks():
+    """This goes on from the last check, with a sea that's over the levee."""
+    size, sea_level, town = 1000, 3.5, 500 * 1000 + 500
+    sketch("rough.asc", "rough", f"g500 500\r\rw{sea_level}\rk\r")
+    surface = read_grid("rough/edited.asc")
+    cells = [row * size + column for _, _, column, row in leaks_in("rough")]
+    closed = surface.copy()
+    for cell in cells:
+        closed[cell] = sea_level + 1
+
+    assert len(cells) >= size and town not in reached(closed, size, sea_level, crosses_corners=False)
+    for cell in [cells[0], cells[len(cells) // 2], cells[-1]]:
+        one_open = closed.copy()
+        one_open[cell] = surface[cell]
+        assert town in reached(one_open, size, surface[cell], crosses_corners=False)
+
+
 check_readme_tour()
 check_links_to_the_map()
 check_large_map()
+check_large_map_leaks()
