@@ -35,7 +35,7 @@ spec fn is_fed(terrain: Terrain, arrivals: Grid<Arrival?>, cell: Cell, arrival: 
 }
 
 // A number that falls with each step back toward the sea.
-spec fn Flood.order_of(self, cell: Cell) -> Int {
+pub spec fn Flood.order_of(self, cell: Cell) -> Int {
   arrival = found(@arrivals, cell) else return 0
   (arrival.level.units - bottomless.units) * (1 << 32) + arrival.steps
 }
