@@ -142,6 +142,18 @@ memory.
 - The commands to list the low spots and to export go ahead only if the sea is marked, and no
   barrier keeps it from one of its marks.
 
+**Leaks** (src/divide.stet, src/leaks.stet, src/patching.stet)
+- Closing all the cells and culverts that are found keeps the neighborhood dry at that sea level.
+- Leaving any one of them open floods it. For a cell, a sea of its own height is enough, even with
+  every culvert closed.
+- The leaks have exactly those cells, and a place for each of those culverts. These are only tested:
+  how they're grouped, named and ordered, their heights, which culvert of a row leaks and at which
+  mouth, and the choice of line on level ground.
+- The leaks are known only if the sea is marked, and no barrier keeps it from one of its marks. The
+  other refusals, and that there are no more, are only tested.
+- Listing the leaks, going to one and updating them change no sketch, flooding level, neighborhood
+  or sea level. That the leaks on the screen follow each change is only tested.
+
 **Files** (src/main.stet)
 - The sketch is saved only after its folder was locked and any sketch there was read. An export is
   written only after that lock, and a check at the start that none of its files is the map. No other
@@ -154,8 +166,8 @@ the compiler couldn't prove them. So is that no file is touched but the map and 
 ## What's only tested
 Besides what's named above: the contents of the files that are read and written, and all that's on
 the screen. Generated maps with two sea marks, barriers, culverts and missing data are compared with
-a slow model (src/scenes.tests), for the levels, the low spots, the exports and the water on the
-screen. Saving and exporting are tested against kills, power cuts and a full disk, and saving also
+a slow model (src/scenes.tests), for the levels, the low spots, the leaks, the exports and the water
+on the screen. Saving and exporting are tested against kills, power cuts and a full disk, and saving also
 against signals, a second run on the same folder, and its quarter of a second on a simulated disk.
-test/run.py takes the tour in the built program, and checks a million cells against a plain flood
-fill.
+test/run.py takes the tour in the built program, and checks the levels and the leaks of a million
+cells against a plain flood fill.

@@ -23,8 +23,26 @@ pub table Doubt   | reason: Str {
 
 pub type Finding = known(List<Leak>) | unknown(Doubt)
 
+pub spec fn has_spot(leaks: [Leak], cell: Cell) -> Bool {
+  any leak in leaks {
+    any spot in leak.spots { spot.cell == cell }
+  }
+}
+
 // The lowest leak comes first. Ties go north, then west, then to the earlier culvert.
 pub fn find(survey: Survey, neighborhood: Area?, sea_level: Level) -> Finding {
+  // Its spots are exactly the cells that have to be closed, and the mouths of the culverts that do.
+  claim if result is :known(found) {
+    neighborhood is some(area) and every cell: Cell {
+      all = divide.openings(survey.flood.terrain, area, sea_level)
+      has_spot(found, cell)
+        == (all.cells.has(cell) or any inlet in all.inlets { inlet.mouth == cell })
+    }
+  }
+
+  // A sea that's walled in at its mark never looks like good news.
+  claim if result is :known(_) { survey.has_open_sea() }
+
   if survey.blocked_sea_mark() is not none { return :unknown(:no_open_sea) }
   if survey.sketch.sea.is_empty() { return :unknown(:no_open_sea) }
   area = neighborhood else return :unknown(:no_neighborhood)
@@ -35,7 +53,15 @@ pub fn find(survey: Survey, neighborhood: Area?, sea_level: Level) -> Finding {
 
   openings = divide.openings(survey.flood.terrain, area, sea_level)
   var leaks = stretches(survey, openings.cells)
-  for inlet in openings.inlets { leaks.push(culvert_leak(survey, inlet)) }
+  for done, inlet in openings.inlets {
+    invariant every cell: Cell {
+      has_spot(leaks, cell)
+        == (openings.cells.has(cell) or any i in 0..done { openings.inlets[i].mouth == cell })
+    }
+
+    leaks.push(culvert_leak(survey, inlet))
+  }
+
   leaks.sort_by(leak => (leak.lowest.height, leak.lowest.cell.row, leak.lowest.cell.column))
   :known(leaks)
 }
@@ -49,9 +75,14 @@ fn culvert_leak(survey: Survey, inlet: Inlet) -> Leak {
 
 // Groups the cells that touch by sides or corners, and have one name.
 fn stretches(survey: Survey, cells: [Cell]) -> List<Leak> {
+  claim every cell: Cell { has_spot(result, cell) == cells.has(cell) }
+
   walls = raising_barriers(survey)
   var leaks = List<Leak>(), left = Set.of(cells)
-  for first in cells {
+  for done, first in cells {
+    invariant every cell: Cell { cells.has(cell) == (left.has(cell) or has_spot(leaks, cell)) }
+    invariant every i in 0..done { not left.has(cells[i]) }
+
     if not left.has(first) { continue }
 
     wall = walls.get(first)
@@ -59,10 +90,23 @@ fn stretches(survey: Survey, cells: [Cell]) -> List<Leak> {
       around(cell).filter(next => left.has(next) and walls.get(next) == wall)
     })
 
-    for cell in stretch { _ = left.swap_remove(cell) }
+    prove every cell in stretch { left.has(cell) }
+    spec before = left
+    for taken in stretch {
+      invariant every cell: Cell {
+        left.has(cell) == (before.has(cell) and (_rest.has(cell) or not stretch.has(cell)))
+      }
+
+      _ = left.swap_remove(taken)
+    }
+
     spots = stretch.keys()
       .sorted_by(cell => (cell.row, cell.column))
       .map(cell => Spot { cell, height: survey.flood.terrain.surface.at(cell) })
+    prove every cell: Cell {
+      stretch.has(cell) == any spot in spots { spot.cell == cell }
+    }
+
     leaks.push(Leak {
       name: if wall is some(index) { survey.sketch.value.name(:barrier(index)) } else { "ground" },
       lowest: spots.min_by(spot => spot.height) else panic("a stretch has its first cell"),

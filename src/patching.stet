@@ -15,6 +15,14 @@ fn App.is_current(self, search: LeakSearch) -> Bool {
     and search.sea_level == @sea_level
 }
 
+// The flooding levels and the low spots follow from the history, and the trace from that and the
+// neighborhood.
+pub spec fn App.has_only_looked(self, before: App) -> Bool {
+  identical(@history, before.history)
+    and @neighborhood == before.neighborhood
+    and @sea_level == before.sea_level
+}
+
 fn App.search_for_leaks(self) -> LeakSearch {
   if @shown_leaks is some(search) and @is_current(search) { return search }
 
@@ -29,6 +37,10 @@ fn App.search_for_leaks(self) -> LeakSearch {
 
 // Does nothing unless the leaks are shown, and are out of date.
 pub fn App.follow_leaks(edit self) {
+  claim @has_only_looked(old self)
+  claim (@shown_leaks is none) == (old @shown_leaks is none)
+  claim if @shown_leaks is some(search) { @is_current(search) }
+
   if @shown_leaks is not none { @shown_leaks = @search_for_leaks() }
 }
 
@@ -38,6 +50,8 @@ pub fn App.leaks(self) -> [Leak] {
 }
 
 pub fn App.list_leaks(edit self) {
+  claim @has_only_looked(old self)
+
   if not @check_sea("list the leaks") { return }
   search = @search_for_leaks()
   if search.finding.value is :unknown(doubt) {
@@ -54,6 +68,8 @@ pub fn App.list_leaks(edit self) {
 }
 
 pub fn App.visit_leak(edit self, index: Size) {
+  claim @has_only_looked(old self)
+
   (@cursor, @selected_leak) = (@leaks()[index].lowest.cell, none)
 }
 
