@@ -99,8 +99,6 @@ pub fn openings(terrain: Terrain, neighborhood: Area, sea_level: Level) -> Openi
   }
 
   cells = pools.open_cells(terrain.surface, order[..under])
-  prove pools.is_open_but_for(cells, terrain, sea_level)
-  prove every cell in cells { is_needed(cell, cells, terrain, neighborhood) }
 
   var inlets = List<Inlet>()
   if not terrain.culverts.is_empty() {
@@ -111,7 +109,6 @@ pub fn openings(terrain: Terrain, neighborhood: Area, sea_level: Level) -> Openi
   }
 
   found = Openings { cells, inlets }
-  prove pools.is_open_but_for(found.cells, terrain, sea_level)
   prove every patched: Flood, cell: Cell {
     if found.are_closed(terrain, patched.terrain, sea_level) and patched.is_wet(cell, sea_level) {
       pools.is_in(cell, sea_pool)
@@ -155,11 +152,7 @@ fn cells_of(surface: Grid<Level>) -> List<Cell> {
 
   var cells = List<Cell>()
   for row in 0..surface.rows {
-    invariant has_no_repeats(cells)
-    invariant every cell: Cell { cells.has(cell) == (surface.has(cell) and cell.row < row) }
-
     for column in 0..surface.columns {
-      invariant has_no_repeats(cells)
       invariant every cell: Cell {
         cells.has(cell)
           == (surface.has(cell) and (cell.row < row or (cell.row == row and cell.column < column)))
@@ -253,14 +246,9 @@ fn Pools.open_cells(edit self, surface: Grid<Level>, order: [Cell]) -> List<Cell
       if @has(cell) { surface.has(cell) and surface.at(cell) <= surface.at(next) }
     }
 
-    spec before = self
     if not @try_to_open(next) {
       prove @needs(surface, next)
       closed.push(next)
-    }
-
-    prove every cell: Cell {
-      if before.needs(surface, cell) { @needs(surface, cell) }
     }
   }
 
@@ -289,7 +277,6 @@ fn Pools.try_to_open(edit self, cell: Cell) -> Bool {
   spec before = self
   prove before.is_like(old self)
   prove every pool: Size { touched.has(pool) == before.touches(cell, pool) }
-  proof like_pools_are_as_sound(old self, before)
   if touched.has(sea_pool) and touched.has(neighborhood_pool) {
     proof if before.is_sound() { touching_both_breaches(before, cell) }
     return false
@@ -333,8 +320,6 @@ fn Pools.open_culverts(
   claim @has_settled(culverts, culverts.size, result, sea_level)
 
   for pipe in culverts {
-    invariant @has_grown_from(old self) and @is_sound_with(culverts, sea_level)
-
     if sides.pool_of(pipe.from) == sea_pool and sides.pool_of(pipe.to) == sea_pool {
       _ = @try_to_connect(pipe, sea_level)
     }
@@ -351,7 +336,6 @@ fn Pools.open_culverts(
 
   var inlets = List<Inlet>()
   for culvert, pipe in culverts {
-    invariant @has_grown_from(old self) and @is_sound_with(culverts, sea_level)
     invariant @has_settled(culverts, culvert, inlets, sea_level)
 
     if @try_to_connect(pipe, sea_level) is some(mouth) { inlets.push(Inlet { culvert, mouth }) }

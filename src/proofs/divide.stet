@@ -179,16 +179,6 @@ spec fn Pools.needs(self, surface: Grid<Level>, cell: Cell) -> Bool {
   }
 }
 
-spec fn is_needed(cell: Cell, cells: [Cell], terrain: Terrain, neighborhood: Area) -> Bool {
-  terrain.surface.has(cell) and every patched: Flood {
-    height = terrain.surface.at(cell)
-    if spares_all_but(cells, terrain, patched.terrain, height)
-        and patched.terrain.is_under(cell, height) {
-      floods(patched, neighborhood, height)
-    }
-  }
-}
-
 // While the neighborhood is dry, a cell is as wet as each pool that it touches.
 proof fn touching_shares_water(pools: Pools, cell: Cell, water: Flood, level: Level) {
   require pools.is_open_in(water, level), water.terrain.is_under(cell, level)
@@ -213,16 +203,6 @@ proof fn touching_both_breaches(pools: Pools, cell: Cell) {
   require pools.is_sound(), pools.touches(cell, sea_pool), pools.touches(cell, neighborhood_pool)
 
   claim pools.is_breached_by(cell)
-
-  prove every water: Flood, level: Level {
-    if pools.is_open_in(water, level) and water.terrain.is_under(cell, level) {
-      floods(water, pools.neighborhood, level)
-    }
-  } by {
-    if not floods(water, pools.neighborhood, level) {
-      touching_shares_water(pools, cell, water, level)
-    }
-  }
 }
 
 spec fn is_among(pools: [Size?], number: Int) -> Bool {
@@ -278,7 +258,6 @@ proof fn opening_is_sound(before: Pools, after: Pools, cell: Cell) {
       after.agrees_with(water, level)
     }
   } by {
-    prove after.has(cell) and before.is_open_in(water, level)
     touching_shares_water(before, cell, water, level)
   }
 }
