@@ -14,10 +14,7 @@ pub fn paint(edit frame: Frame, state: App, view: Viewport, traced: Trace?) {
   if state.neighborhood is some(area) { paint_box(edit frame, view, area, palette.neighborhood) }
   if traced is some(found) { paint_way(edit frame, view, found.way) }
   paint_sketch(edit frame, state, view)
-  for leak in state.leaks() {
-    for spot in leak.spots { paint_mark(edit frame, view, spot.cell, palette.leak) }
-  }
-
+  paint_leaks(edit frame, state, view)
   if traced is some(found) {
     paint_mark(edit frame, view, found.arrival.low_spot, low_spot_look(state, view, found))
   }
@@ -86,6 +83,18 @@ fn paint_sketch(edit frame: Frame, state: App, view: Viewport) {
   }
 
   for cell in drawn.sea { paint_mark(edit frame, view, cell, palette.sea_mark) }
+}
+
+// Zoomed out, many leaking cells in a row share a tile, and painting each would slow the cursor.
+fn paint_leaks(edit frame: Frame, state: App, view: Viewport) {
+  var painted: Area? = none
+  for leak in state.leaks() {
+    for spot in leak.spots {
+      if painted is some(tile) and tile.has(spot.cell) { continue }
+      paint_mark(edit frame, view, spot.cell, palette.leak)
+      painted = view.tile_around(spot.cell)
+    }
+  }
 }
 
 fn paint_way(edit frame: Frame, view: Viewport, way: [Cell]) {
