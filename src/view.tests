@@ -420,7 +420,7 @@ test "no keys crash the view or move the cursor off the map" (choices: [u8; 40],
 }
 
 test "after any keys, what's shown is for a sketch that could be saved" (choices: [u8; 20]) {
-  var run = after(with_levee)
+  var run = after("{with_levee}{each("", "g6 1\r\rw3\rk")}")
   for choice in choices {
     run.press(any_keys[choice % any_keys.size])
     (survey, map) = (run.state.survey(), run.state.survey().map.value)

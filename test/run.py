@@ -144,7 +144,8 @@ def check_large_map_leaks():
     for cell in cells:
         closed[cell] = sea_level + 1
 
-    assert len(cells) >= size and town not in reached(closed, size, sea_level, crosses_corners=False)
+    assert len(cells) >= size
+    assert town not in reached(closed, size, sea_level, crosses_corners=False)
     for cell in [cells[0], cells[len(cells) // 2], cells[-1]]:
         one_open = closed.copy()
         one_open[cell] = surface[cell]
