@@ -59,8 +59,8 @@ None.
   culverts and the other leaking cells closed, each one floods it once the sea reaches that cell's
   height. Any cell can leak. Culverts leak when they let water past that line, and twin pipes are a
   leak each.
-- Of culverts in a row, the first to cross that line is the leak. A culvert with a mouth on a leaking
-  cell isn't one, since closing that cell blocks it.
+- Of culverts in a row, the first to cross that line is the leak. A culvert with a mouth on a
+  leaking cell isn't one, since closing that cell blocks it.
 - Where level ground leaves a choice of line, it avoids sea marks and the neighborhood's own cells,
   and runs where the higher ground on either side is nearest, as in a gap in a dike. The sea level
   never moves it. Of two barriers that tie on a cell, the later one names it.
@@ -71,8 +71,8 @@ None.
 - Leaks are numbered lowest first. Ties go north, then west, then to the earlier culvert. Choosing
   one moves the cursor, and keeps the neighborhood.
 - From `k` until Esc clears the trace, the leaks are marked on the map and counted in the panel, and
-  follow every change. Zoomed out, a tile is marked if any of its cells is. Only the cursor and a line
-  that's being drawn cover a mark. A `k` that's refused doesn't start or stop the marking.
+  follow every change. Zoomed out, a tile is marked if any of its cells is. Only the cursor and a
+  line that's being drawn cover a mark. A `k` that's refused doesn't start or stop the marking.
 - The leaks are unknown, and `k` is refused, whenever `o` is, and when there's no neighborhood, or
   it holds a sea mark, or it floods at any level. leaks.csv then has just a line that says why.
 - leaks.csv is for the neighborhood and sea level at the export, whether or not leaks are shown.

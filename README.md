@@ -28,21 +28,21 @@ the cursor. This tour uses `g`, which goes to a column and row, and ⏎ stands f
 | `e` `q` | Export, and quit |
 
 ## Leaks
-A trace shows one way in. `k` lists all that has to be closed to keep the neighborhood dry at the sea
-level that's shown. Close a cell by raising it above that sea, and a culvert by erasing it. Until
-Esc clears the trace, the leaks are marked `XX`, or `X!` in the low spot's tile, and they follow
-each change.
+A trace shows one way in. `k` lists all that has to be closed to keep the neighborhood dry at the
+sea level that's shown. Close a cell by raising it above that sea, and a culvert by erasing it.
+Until Esc clears the trace, the leaks are marked `XX`, or `X!` in the low spot's tile, and they
+follow each change.
 
 The leaking cells are on the highest line between the neighborhood and the sea, whether that's a
 levee, a dune or a slight rise in a field. A culvert leaks if it takes water past that line. Patches
 can move the line, since it follows whatever is then highest.
 
 - **The neighborhood's own cells leak** only where the sea can get to them over lower ground.
-  Expect that if the ground rises all the way to it, if you've selected a cell on a bump or a
-  dike, or if a blank margin leads around its defenses. To see the line that shelters a polder,
-  select some of its low ground.
-- **A sea mark leaks** if the way from it to the neighborhood is all lower than it is. Move the mark
-  to deeper water.
+  Expect that if the ground rises all the way to the neighborhood, if you've selected a cell on a
+  bump or a dike, or if a blank margin leads around its defenses. To see the line that shelters a
+  polder, select some of its low ground.
+- **A sea mark can leak** if a way from it to the neighborhood is all lower than it is. Move the
+  mark to deeper water.
 
 ## A map with missing data
 A cell with no data is a hole, so water can go around a dune by the blank margin of a clipped map.
@@ -85,8 +85,8 @@ listed. That can also happen to twin pipes whose floors are level with the groun
 - Each edit floods the whole map again, which takes about a second and 600 MB for 2,000 by 2,000
   cells, and five seconds and 2.4 GB for 4,000 by 4,000. It takes twice as long while a culvert
   lies within one basin, with its floor at exactly the level that floods it.
-- Finding the leaks takes about as long as one or two edits. While they're shown, it's done again for
-  each edit, new neighborhood and change of sea level.
+- Finding the leaks takes about as long as one or two edits. While they're shown, it's done again
+  for each edit, new neighborhood and change of sea level.
 
 ## What's proved
 These hold for every map and sketch, unless the program stops at a run-time check or runs out of
