@@ -1,7 +1,10 @@
 # Notes
 
 ## Open questions about the spec
-None.
+- Is it right to refuse a `p` that would lower a flooding level? On a sloping crest, a small raise
+  can lower the cells beside it: the slope from a cell next to a low corner starts lower than it
+  did, and a new point at a turn holds the cell above it down to its own height. The ticket asks for
+  that slope, and rule 4 forbids what it can do. For now rule 4 wins, and that height is refused.
 
 ## Rules that must always hold
 1. Low ground floods only when it's connected to the sea.
@@ -18,6 +21,9 @@ None.
 10. If I close every listed leak, the neighborhood stays dry at that sea level.
 11. If I leave just one of those cells or culverts open, it floods.
 12. Looking for leaks changes no sketch, flooding level, trace or low spot.
+13. After `p`, the crest at that cell is exactly the height that I typed.
+14. `p` changes no other barrier, and nothing of this one beyond the points on either side.
+15. One `u` puts back everything that a `p` changed.
 
 ## Other rules that a user would notice
 - The forecaster marks the sea, with one mark in each body of open water. Until then nothing floods.
@@ -39,6 +45,13 @@ None.
 - Water doesn't come in over the map's edge, except at a sea mark.
 - Where barriers cross, the higher crest counts. The editing keys change what's on top in the
   cursor's tile: a sea mark, then a culvert's mouth, then the highest barrier.
+- `p` goes by the cursor's own cell at any zoom, and ignores sea marks and culverts. It takes the
+  barrier with the highest crest there, and the later of two that tie. It raises each of that
+  barrier's passes over the cell, and the height has to be above the highest of them.
+- A point that `p` adds never moves a barrier off its cells, even on a slant. In every other way
+  it's a point like those that were drawn.
+- If the slope from a raised spot lowers some of the crest but no flooding level, as behind a higher
+  dike or before the sea is marked, the raise is made, and the status line names the first such cell.
 - A culvert carries water both ways. The floor that's suggested is the ground at its higher mouth.
   A barrier on a mouth blocks it up to the crest, and the status line says so.
 - Where several places on a way tie for highest, the low spot is the last. Of equal dips in the
