@@ -51,7 +51,8 @@ const leak_columns = [
   ui.TableColumn { title: "What" },
   ui.TableColumn { title: "Opens at", width: :fixed(12), align: :right },
   ui.TableColumn { title: "Cells", width: :fixed(9), align: :right },
-  ui.TableColumn { title: "Place", width: :fixed(11) },
+  // A place is two numbers, so it's indented to set it apart from the count before it.
+  ui.TableColumn { title: "   Place", width: :fixed(14) },
 ]
 
 fn leak_list(edit state: App, chosen: Size) {
@@ -70,7 +71,7 @@ fn leak_list(edit state: App, chosen: Size) {
           1 => leak.name
           2 => heights.text(leak.lowest.height)
           3 => leak.spots.size.with_commas()
-          else => "{leak.lowest.cell.column} {leak.lowest.cell.row}"
+          else => "   {leak.lowest.cell.column} {leak.lowest.cell.row}"
         }
 
         ui.label(text, align: leak_columns[column].align)

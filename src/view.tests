@@ -530,6 +530,12 @@ test "the leaks are listed, and choosing one moves the cursor and keeps the neig
   expect run.listed().is_empty()
 }
 
+test "a leak's count of cells is set apart from its place" {
+  var run = behind_the_dike()
+  run.press("k")
+  expect run.screen.contains("Cells    Place") and run.screen.contains("2    2 1")
+}
+
 test "leaking culverts are listed, and the trace stays as it was" {
   var run = Run.of(piped_dike())
   run.press("g7 2\r\rw2\rk")
