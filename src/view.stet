@@ -140,7 +140,7 @@ fn drawing_keys(edit state: App, tool: Tool) {
 
 fn editing_keys(edit state: App, tile: Area) {
   if is_typed('l', "levee") { state.start_drawing(:barrier(:levee)) }
-  if is_typed('r', "road") { state.start_drawing(:barrier(:road)) }
+  if is_typed('r') { state.start_drawing(:barrier(:road)) }
   if is_typed('c', "culvert") { state.start_drawing(:culvert) }
   if is_typed('+') or is_typed('=') { state.raise(tile, 0.1) }
   if is_typed('-') { state.raise(tile, -0.1) }
@@ -151,7 +151,7 @@ fn editing_keys(edit state: App, tile: Area) {
   if ui.is_pressed(:enter, help: "trace") { state.neighborhood = Area.of(state.cursor) }
   if ui.is_pressed(:escape) { state.clear_trace() }
   if is_typed('o', "low spots") { state.list_low_spots() }
-  if is_typed('k') { state.list_leaks() }
+  if is_typed('k', "leaks") { state.list_leaks() }
   if is_typed('e', "export") { state.ask_for_export() }
   if is_typed('u') { state.undo() }
   if is_typed('U') { state.redo() }

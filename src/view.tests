@@ -578,6 +578,11 @@ test "the help names k" {
   expect after("?").screen.contains("k          list the leaks")
 }
 
+test "the line of keys names k, and fits on the last of 24 rows" {
+  expect after("s").screen.lines()[23].trim()
+    == "l levee  c culvert  enter trace  o low spots  k leaks  e export  ? help  q quit"
+}
+
 // Returns the column and row of each small tile that's marked as leaking.
 fn Run.marked(self) -> List<Cell> {
   var tiles = List<Cell>()
