@@ -8,74 +8,92 @@ pub type Kind = levee | road
 // Each point has a crest height, and the crest slopes evenly from one point to the next.
 pub type Barrier {
   pub readonly kind: Kind,
-  pub readonly points: List<Cell>,
-  pub readonly crests: List<Height>,
+  // The points that were drawn. They alone decide which cells the barrier has.
+  pub readonly route: List<Cell>,
   // Every version that undo keeps shares these, or each edit would copy every cell of every
   // barrier.
   pub readonly stations: Frozen<List<Station>>,
+  // The position in `stations` of each point that has a height.
+  pub readonly stops: List<Size>,
+  pub readonly crests: List<Height>,
 }
-  claim @crests.size == @points.size
-  claim line.joins(@stations, @points) and line.is_straight(@stations, @points)
+  claim @crests.size == @stops.size
+  claim line.joins(@stations, @route) and line.is_straight(@stations, @route)
+  claim @stops.size > 0 and @stops[0] == 0 and @stops[@stops.size - 1] == @stations.size - 1
+  claim @stops.is_sorted()
 
 pub fn Barrier.new(kind: Kind, take points: List<Cell>, take crests: List<Height>) -> Barrier {
   require points.size > 0, crests.size == points.size
 
-  claim result.kind == kind and result.points == points and result.crests == crests
+  claim result.kind == kind and result.route == points and result.crests == crests
+  claim result.points() == points
+  claim every i, stop in result.stops { stop == line.steps_to(points, i) }
 
-  Barrier { kind, stations: Frozen.of(line.through(points)), points, crests }
+  stations = Frozen.of(line.through(points))
+  Barrier { kind, stations, stops: line.positions_of(points), route: points, crests }
 }
+
+pub fn Barrier.points(self) -> List<Cell> { @stops.map(stop => @stations[stop].cell) }
 
 pub fn Barrier.with_crests(self, take crests: List<Height>) -> Barrier {
   require crests.size == @crests.size
 
-  claim result.kind == @kind and result.points == @points and result.stations == @stations
-  claim result.crests == crests
+  claim result.kind == @kind and result.route == @route and result.stations == @stations
+  claim result.stops == @stops and result.crests == crests
 
   Barrier { ..self, crests }
+}
+
+// Finds the first point that's at or after a position in `stations`.
+fn Barrier.next_point(self, index: Size) -> Size {
+  require index < @stations.size
+
+  claim result < @stops.size and index <= @stops[result]
+  claim result == 0 or @stops[result - 1] < index
+
+  @stops.partition_point(stop => stop < index)
 }
 
 // Returns the height of the crest at a position in `stations`.
 pub fn Barrier.crest_at(self, index: Size) -> Height {
   require index < @stations.size
 
+  spec next = @next_point(index)
+  spec previous = max(next - 1, 0)
+
   // The crest doesn't sag or bulge between two points.
-  claim min(@crests[@stations[index].from], @crests[@stations[index].to]) <= result
-  claim result <= max(@crests[@stations[index].from], @crests[@stations[index].to])
+  claim min(@crests[previous], @crests[next]) <= result <= max(@crests[previous], @crests[next])
 
   // It's the even slope between them, rounded down to the millimeter. But a cell that's next to a
   // corner or an end, and isn't itself a point, is no higher than that corner or end.
-  spec here = @stations[index]
-  spec first = @crests[here.from].units
-  spec last = @crests[here.to].units
-  spec even = first + ((last - first) * here.done).floor_div(here.length)
-  spec is_after_corner =
-    here.done == 1 and here.length > 1 and line.turns_or_ends(@stations, index - 1)
-  spec is_before_corner = here.done == here.length - 1 and line.turns_or_ends(@stations, index + 1)
+  spec first = @crests[previous].units
+  spec last = @crests[next].units
+  spec steps_done = index - @stops[previous]
+  spec steps_left = @stops[next] - index
   claim result.units
-    == if is_after_corner and first < last {
+    == if steps_left == 0 {
+      last
+    } else if steps_done == 1 and line.turns_or_ends(@stations, index - 1) and first < last {
       first
-    } else if is_before_corner and last < first {
+    } else if steps_left == 1 and line.turns_or_ends(@stations, index + 1) and last < first {
       last
     } else {
-      even
+      first + ((last - first) * steps_done).floor_div(steps_done + steps_left)
     }
 
-  station = @stations[index]
-  (start, end) = (@crests[station.from], @crests[station.to])
-  if station.done == station.length { return end }
+  to = @next_point(index)
+  if @stops[to] == index { return @crests[to] }
+
+  (start, end) = (@crests[to - 1], @crests[to])
+  (done, left) = (index - @stops[to - 1], @stops[to] - index)
 
   // Water can't cross the line by a corner's cell alone, since both its free sides face the same
   // way. So the cells next to a corner are no higher than it is, or they'd hide a low point there.
   // An end counts too, since it may make a corner with another barrier or the map's edge.
-  var crest = between(start, end, station)
-  prove crest.units == even
-  if station.done == 1 and not line.runs_straight(@stations, index - 1) {
-    crest = min(crest, start)
-  }
-
-  if station.done == station.length - 1 and not line.runs_straight(@stations, index + 1) {
-    crest = min(crest, end)
-  }
+  var crest = between(start, end, done, left)
+  prove crest.units == first + ((last - first) * done).floor_div(done + left)
+  if done == 1 and not line.runs_straight(@stations, index - 1) { crest = min(crest, start) }
+  if left == 1 and not line.runs_straight(@stations, index + 1) { crest = min(crest, end) }
 
   crest
 }
@@ -89,16 +107,18 @@ pub fn Barrier.rises_above(self, ground: Grid<Level>) -> Bool {
   false
 }
 
+type Steps = Size where it >= 1
+
 // This rounds down, so that it never adds to a barrier's height.
-fn between(start: Height, end: Height, station: Station) -> Height {
-  weighted = start.units * (station.length - station.done) + end.units * station.done
-  Meters.units(weighted.floor_div(station.length))
+fn between(start: Height, end: Height, done: Steps, left: Steps) -> Height {
+  weighted = i128(start.units) * left + i128(end.units) * done
+  Meters.units(Int(weighted.floor_div(done + left)))
 }
 
 // Whether `high` follows the same line as `low`, with no crest height that's lower.
 pub spec fn is_raised(low: Barrier, high: Barrier) -> Bool {
   high.stations == low.stations
-    and high.crests.size == low.crests.size
+    and high.stops == low.stops
     and every i in 0..low.crests.size { low.crests[i] <= high.crests[i] }
 }
 
@@ -108,13 +128,15 @@ pub proof fn raising_lowers_no_crest(low: Barrier, high: Barrier, index: Size) {
 
   claim low.crest_at(index) <= high.crest_at(index)
 
-  station = low.stations[index]
+  to = low.next_point(index)
+  if low.stops[to] == index { return }
   between_rises(
-    low.crests[station.from],
-    low.crests[station.to],
-    high.crests[station.from],
-    high.crests[station.to],
-    station,
+    low.crests[to - 1],
+    low.crests[to],
+    high.crests[to - 1],
+    high.crests[to],
+    index - low.stops[to - 1],
+    low.stops[to] - index,
   )
 }
 
@@ -123,15 +145,15 @@ proof fn between_rises(
   end: Height,
   new_start: Height,
   new_end: Height,
-  station: Station,
+  done: Steps,
+  left: Steps,
 ) {
   require start <= new_start, end <= new_end
 
-  claim between(start, end, station) <= between(new_start, new_end, station)
+  claim between(start, end, done, left) <= between(new_start, new_end, done, left)
 
-  left = station.length - station.done
   prove start.units * left <= new_start.units * left
-  prove end.units * station.done <= new_end.units * station.done
+  prove end.units * done <= new_end.units * done
 }
 
 test "the crest slopes from each point to the next" {

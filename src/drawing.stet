@@ -57,7 +57,8 @@ fn App.add_barrier(edit self, kind: barrier.Kind, points: [Cell]) {
     now.size == was.size + 1
       and now[..was.size] == was
       and now[was.size].kind == kind
-      and now[was.size].points == points
+      and now[was.size].route == points
+      and now[was.size].points() == points
       and now[was.size].crests == answers.read_heights(old @answer, points.size)
   }
 

@@ -96,10 +96,33 @@ pub spec fn is_straight(line: [Station], points: [Cell]) -> Bool {
     and every to in 1..points.size { covers(line, points[to - 1], points[to]) }
 }
 
+// How many steps along the grid it is from the first point to the one at `last`.
+pub spec fn steps_to(points: [Cell], last: Int) -> Int {
+  if last <= 0 or last >= points.size { return 0 }
+  steps_to(points, last - 1) + steps_between(points[last - 1], points[last])
+}
+
+// Returns where each point is in the line through them.
+pub fn positions_of(points: [Cell]) -> List<Size> {
+  require points.size > 0
+
+  claim result.size == points.size and result.is_sorted()
+  claim every i, position in result { position == steps_to(points, i) }
+
+  var positions: List<Size> = [0]
+  for to in 1..points.size {
+    positions.push(positions[to - 1] + distance(points[to - 1], points[to]))
+  }
+
+  positions
+}
+
 pub fn through(points: [Cell]) -> List<Station> {
   require points.size > 0
 
   claim joins(result, points) and is_straight(result, points)
+  claim result.size == steps_to(points, points.size - 1) + 1
+  claim every i, point in points { result.get(steps_to(points, i))?.cell == point }
 
   var line: List<Station> = [Station { cell: points[0], from: 0, to: 0, done: 1, length: 1 }]
   for to in 1..points.size {

@@ -14,7 +14,7 @@ test "a line may be one cell" {
 
 test "a line passes through each of its points" (first: Place, others: List<Place>) {
   points = [first.cell()] + others.map(place => place.cell())
-  expect points.all(point => cells_through(points).has(point))
+  expect positions_of(points).map(position => cells_through(points)[position]) == points
 }
 
 test "the straight line touches every cell that's drawn" (across: i8, down: i8) {

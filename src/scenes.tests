@@ -67,10 +67,10 @@ fn bends_at(cells: [Cell], index: Int) -> Bool {
 
 // Works out the crest height at each of a barrier's cells, from the heights that were typed.
 pub fn crests_of(wall: Barrier) -> List<Height> {
-  cells = wall.stations.map(station => station.cell)
+  (cells, points) = (wall.stations.map(station => station.cell), wall.points())
   var crests: List<Height> = [wall.crests[0]]
-  for leg in 1..wall.points.size {
-    (a, b) = (wall.points[leg - 1], wall.points[leg])
+  for leg in 1..points.size {
+    (a, b) = (points[leg - 1], points[leg])
     (start, end) = (wall.crests[leg - 1], wall.crests[leg])
     length = Int((a.column - b.column).abs() + (a.row - b.row).abs())
     first = crests.size - 1

@@ -36,8 +36,8 @@ fn layout_of(map: HeightMap) -> Layout {
 pub fn write(drawn: Sketch, map: HeightMap) -> Text {
   barriers = drawn.barriers.map(wall => SavedBarrier {
     kind: wall.kind,
-    points: List.filled_by(wall.points.size, i => Point {
-      cell: wall.points[i],
+    points: List.filled_by(wall.stops.size, i => Point {
+      cell: wall.stations[wall.stops[i]].cell,
       crest: wall.crests[i],
     }),
   })

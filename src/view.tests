@@ -138,14 +138,14 @@ test "a levee that's drawn holds the water back" {
 test "a road may bend, with a height for each point" {
   run = after("sg4 0\rr{down} {right} {down}\x7f{down}\r3 2.5 4\r")
   road = run.state.survey().sketch.barriers[0]
-  expect road.points == [cell(4, 0), cell(4, 1), cell(5, 3)] and road.crests == [3, 2.5, 4]
+  expect road.points() == [cell(4, 0), cell(4, 1), cell(5, 3)] and road.crests == [3, 2.5, 4]
   expect run.screen.contains("road 1     2.50 to 4.00 m") and run.map()[0].contains("==")
 }
 
 test "a levee can be closed by ending it where it began" {
   keys = "sg3 0\rlg5 0\r g5 3\r g3 3\r g3 0\r\r3\r"
   expect level_after(keys, cell(4, 1)) == 3 and level_after(keys, cell(4, 2)) == 3
-  expect after(keys).state.survey().sketch.barriers[0].points
+  expect after(keys).state.survey().sketch.barriers[0].points()
     == [cell(3, 0), cell(5, 0), cell(5, 3), cell(3, 3), cell(3, 0)]
 }
 
