@@ -13,7 +13,7 @@ pub type Barrier {
   // Every version that undo keeps shares these, or each edit would copy every cell of every
   // barrier.
   pub readonly stations: Frozen<List<Station>>,
-  // The position in `stations` of each point that has a height.
+  // The position in `stations` of each point, whether it was drawn or added later.
   pub readonly stops: List<Size>,
   pub readonly crests: List<Height>,
 }
@@ -42,6 +42,21 @@ pub fn Barrier.with_crests(self, take crests: List<Height>) -> Barrier {
   claim result.stops == @stops and result.crests == crests
 
   Barrier { ..self, crests }
+}
+
+// Gives the crest this height at a position in `stations`, and adds a point if there's none there.
+pub fn Barrier.set_point(edit self, index: Size, crest: Height) {
+  require index < @stations.size
+
+  at = @next_point(index)
+  if @stops[at] != index {
+    @stops.insert(at, index)
+    @crests.insert(at, crest)
+    return
+  }
+
+  // A route may repeat a point.
+  @crests = List.filled_by(@stops.size, i => if @stops[i] == index { crest } else { @crests[i] })
 }
 
 // Finds the first point that's at or after a position in `stations`.
@@ -166,4 +181,15 @@ test "the cells next to a corner or an end are no higher than it" {
   points = [Cell { column: 0, row: 0 }, Cell { column: 3, row: 0 }, Cell { column: 3, row: 2 }]
   barrier = Barrier.new(:levee, points, [-1, 0, 3])
   expect List.filled_by(6, index => barrier.crest_at(index)) == [-1, -1, -0.334, 0, 0, 3]
+}
+
+test "a point that's added to a slant doesn't move the line, as a drawn one would" {
+  (start, end) = (Cell { column: 0, row: 0 }, Cell { column: 6, row: 2 })
+  drawn = Barrier.new(:levee, [start, end], [1, 1])
+  var barrier = copy drawn
+  barrier.set_point(2, 3)
+  expect barrier.points() == [start, Cell { column: 2, row: 0 }, end]
+  expect barrier.crests == [1, 3, 1] and barrier.stations == drawn.stations
+  expect line.through(barrier.points()).map(station => station.cell)
+    != drawn.stations.map(station => station.cell)
 }

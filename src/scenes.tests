@@ -12,6 +12,8 @@ pub data Scene {
   steps: [Step; 30],
   sea: (Place, Place?),
   walls: [(Kind, (Place, Step), [(Place, Step)?; 2])?; 3],
+  // Points that are added to the walls afterward, each by its choice of a wall and of a cell.
+  added: [(u8, u8, Step)?; 2],
   pipes: [(Place, Place, Step)?; 4],
   // More culverts, each from a place to one of the hollow cells, with its floor at exactly the
   // level that floods that cell. Chance alone seldom makes those.
@@ -25,6 +27,12 @@ pub fn Scene.survey(self) -> Survey {
     points = [first] + others.filter_map(point => point)
     crests = points.map(point => meters(point.1))
     drawn.barriers.push(Barrier.new(kind, points.map(point => point.0.cell()), crests))
+  }
+
+  for (which, choice, step) in @added.filter_map(point => point) {
+    if drawn.barriers.is_empty() { break }
+    edit wall = drawn.barriers[which % drawn.barriers.size]
+    wall.set_point(choice % wall.stations.size, meters(step))
   }
 
   for (from, to, step) in @pipes.filter_map(pipe => pipe) {

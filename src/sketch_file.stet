@@ -16,15 +16,20 @@ data Layout { columns: Int, rows: Int, placement: Placement }
 
 data SavedBarrier { kind: Kind, points: List<Point> } where points.size > 0, "needs a point"
 
-data Point { cell: Cell, crest: Height }
+// A point that was added to a barrier isn't part of its route.
+data Point { cell: Cell, crest: Height, is_added: Bool = false }
 
-pub type Misfit = another_grid | off_the_map(Cell)
+Point is Json { omits_defaults = true }
+
+pub type Misfit = another_grid | off_the_map(Cell) | off_the_line(Cell)
 
 pub Misfit is Shown {
   fn text(self) -> LogLine {
     match self {
       :another_grid => "it was drawn on a map of another size or place"
       :off_the_map(cell) => "column {cell.column}, row {cell.row} is off the map"
+      :off_the_line(cell) =>
+        "column {cell.column}, row {cell.row} isn't between its barrier's points"
     }
   }
 }
@@ -36,9 +41,9 @@ fn layout_of(map: HeightMap) -> Layout {
 pub fn write(drawn: Sketch, map: HeightMap) -> Text {
   barriers = drawn.barriers.map(wall => SavedBarrier {
     kind: wall.kind,
-    points: List.filled_by(wall.stops.size, i => Point {
-      cell: wall.stations[wall.stops[i]].cell,
-      crest: wall.crests[i],
+    points: List.filled_by(wall.stops.size, i => {
+      station = wall.stations[wall.stops[i]]
+      Point { cell: station.cell, crest: wall.crests[i], is_added: station.done < station.length }
     }),
   })
 
@@ -58,13 +63,28 @@ pub fn read(bytes: [u8], map: HeightMap) -> Sketch {
     fail Misfit.off_the_map(stray)
   }
 
-  barriers = saved.barriers.map(wall => {
-    Barrier.new(
-      wall.kind,
-      wall.points.map(point => point.cell),
-      wall.points.map(point => point.crest),
-    )
-  })
-
+  barriers = saved.barriers.map(wall => restore(wall))
   Sketch { sea: saved.sea, barriers, culverts: saved.culverts }
+}
+
+fn restore(saved: SavedBarrier) -> Barrier {
+  for end in [saved.points[0], saved.points[saved.points.size - 1]] {
+    if end.is_added { fail Misfit.off_the_line(end.cell) }
+  }
+
+  drawn = saved.points.filter(point => not point.is_added)
+  var wall =
+    Barrier.new(saved.kind, drawn.map(point => point.cell), drawn.map(point => point.crest))
+  for i, point in saved.points {
+    if not point.is_added { continue }
+
+    // The wall has all the points before this one, so its point `i` is the next that was drawn.
+    first = wall.stops[i - 1] + 1
+    between = wall.stations[first..max(first, wall.stops[i])]
+    steps = between.find_where(station => station.cell == point.cell)
+      else fail Misfit.off_the_line(point.cell)
+    wall.set_point(first + steps, point.crest)
+  }
+
+  wall
 }

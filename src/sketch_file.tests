@@ -52,3 +52,43 @@ test "a file that was edited wrongly is refused" {
   (before, after) = each(("7.000", "70000"), ("levee", "dam"), (`"sea"`, `"notes": 1, "sea"`))
   expect read(text.replace(before, after), small_map()) fails json.Error { .. }
 }
+
+test "added points read back, each on its own pass" (
+  route: [(Place, Height); 4],
+  added: List<(u8, Height)>,
+) {
+  var wall = Barrier.new(:road, route.map(point => point.0.cell()), route.map(point => point.1))
+  for (choice, crest) in added { wall.set_point(choice % wall.stations.size, crest) }
+
+  drawn = Sketch { barriers: [wall] }
+  expect read(write(drawn, small_map()), small_map()) == drawn
+}
+
+test "a sketch with no added points is saved as it always was" {
+  saved = """
+    \{"grid":\{"columns":6,"rows":5,"placement":\{"west":1000,"south":2000,"cell_size":10}},
+    "sea":[],"barriers":[\{"kind":"levee","points":[
+    \{"cell":\{"column":1,"row":0},"crest":2.000},\{"cell":\{"column":3,"row":4},"crest":2.000}
+    ]}],"culverts":[]}
+    """
+  drawn = Sketch { barriers: [levee([cell(1, 0), cell(3, 4)], 2)] }
+  expect read(saved, small_map()) == drawn
+  expect write(drawn, small_map()) == "{json.pretty(saved)}\n"
+}
+
+test "an added point that isn't between two others on its barrier is refused" {
+  (first, last) = (Point { cell: cell(0, 0), crest: 1 }, Point { cell: cell(4, 0), crest: 1 })
+  added = Point { cell: cell(2, 0), crest: 2, is_added: true }
+  points: List<Point> = each(
+    [added],
+    [added, last],
+    [first, added],
+    [first, added, first],
+    [first, added, added, last],
+    [first, added, Point { ..added, cell: cell(1, 0) }, last],
+    [first, Point { ..added, cell: each(cell(0, 0), cell(4, 0), cell(2, 1)) }, last],
+  )
+  barriers: List<SavedBarrier> = [SavedBarrier { kind: :levee, points }]
+  saved = Saved { grid: layout_of(small_map()), sea: [], barriers, culverts: [] }
+  expect read(json.encode(saved), small_map()) fails :off_the_line(_)
+}
