@@ -1,7 +1,7 @@
 // The state of the interface, and what the user can do to it. There are no ports here.
 part drawing, patching
 
-import ./answers
+import ./answers { Refusal }
 import ./ascii_grid { HeightMap }
 import ./barrier { Barrier }
 import ./flood { Culvert }
@@ -26,6 +26,7 @@ pub type Question =
   | new_barrier(barrier.Kind, List<Cell>)
   | new_culvert(Cell, Cell)
   | heights(Feature)
+  | spot(wall: Size, Cell)
 
 // The list of low spots, while it's open. Nothing can be edited meanwhile.
 pub data Listing { spots: Frozen<List<LowSpot>>, selected: Size = 0 }
@@ -148,6 +149,7 @@ fn App.act_on(edit self, question: Question) {
     :new_barrier(kind, points) => @add_barrier(kind, points)
     :new_culvert(from, to) => @add_culvert(from, to)
     :heights(feature) => @change_heights(feature)
+    :spot(index, cell) => @raise_spot(index, cell)
   }
 }
 

@@ -59,6 +59,13 @@ pub fn Barrier.set_point(edit self, index: Size, crest: Height) {
   @crests = List.filled_by(@stops.size, i => if @stops[i] == index { crest } else { @crests[i] })
 }
 
+// Gives the crest this height wherever it passes the cell.
+pub fn Barrier.set_crest_in(edit self, cell: Cell, crest: Height) {
+  for index in 0..@stations.size {
+    if @stations[index].cell == cell { @set_point(index, crest) }
+  }
+}
+
 // Finds the first point that's at or after a position in `stations`.
 fn Barrier.next_point(self, index: Size) -> Size {
   require index < @stations.size
@@ -111,6 +118,16 @@ pub fn Barrier.crest_at(self, index: Size) -> Height {
   if left == 1 and not line.runs_straight(@stations, index + 1) { crest = min(crest, end) }
 
   crest
+}
+
+// Returns the crest of the highest pass over the cell, or `bottomless` if there's none.
+pub fn Barrier.crest_in(self, cell: Cell) -> Level {
+  var top = heights.bottomless
+  for i, station in @stations {
+    if station.cell == cell { top = max(top, @crest_at(i)) }
+  }
+
+  top
 }
 
 // Whether any of the crest is higher than the ground under it.

@@ -94,6 +94,7 @@ const key_list: List<(Text, Text)> = [
   ("l r", "draw a levee (##) or a road embankment (==)"),
   ("c", "draw a culvert, from mouth () to mouth ()"),
   ("+ - h", "raise, lower or retype what's under the cursor"),
+  ("p", "raise a levee or a road at the cursor's own cell"),
   ("x", "erase what's under the cursor"),
   ("u U", "undo and redo"),
   ("Enter n", "trace the way into a cell, or into a neighborhood"),

@@ -149,3 +149,34 @@ fn App.change_heights(edit self, feature: Feature) {
     survey.raising_lowers_no_level((old self).survey(), @survey())
   }
 }
+
+// Unlike the other editing keys, this goes by the cursor's own cell, and not by its tile.
+pub fn App.ask_for_spot(edit self) {
+  if @survey().sketch.value.highest_barrier_in(Area.of(@cursor)) is some(index) {
+    @ask(:spot(index, @cursor))
+  } else {
+    @message = "There's no barrier on cell {@cursor.column} {@cursor.row}"
+  }
+}
+
+fn App.raise_spot(edit self, index: Size, cell: Cell) {
+  height = answers.read_heights(@answer, 1)[0]
+  crest = @survey().sketch.barriers[index].crest_in(cell)
+  if height <= crest {
+    fail Refusal {
+      reason: "The crest here is already {heights.text(crest)}. Type a greater height",
+    }
+  }
+
+  var raised = copy @history
+  raised.change((edit drawn) => drawn.barriers[index].set_crest_in(cell, height))
+
+  // On a slope, a new point that's lower than the cell beside it can pull that cell down.
+  if survey.first_lower_level(@survey(), raised.survey.value) is some(place) {
+    fail Refusal {
+      reason: "That slope would lower the flooding level at {place.column} {place.row}. Type a greater height",
+    }
+  }
+
+  @history = raised
+}

@@ -60,6 +60,21 @@ pub spec fn no_level_is_lower(before: Survey, after: Survey) -> Bool {
   }
 }
 
+// Finds a cell that floods at a lower level in `after` than in `before`.
+pub fn first_lower_level(before: Survey, after: Survey) -> Cell? {
+  surface = after.flood.terrain.surface
+  for row in 0..surface.rows {
+    for column in 0..surface.columns {
+      cell = Cell { column, row }
+      if after.flood.at(cell) is some(arrival) and not before.flood.is_wet(cell, arrival.level) {
+        return cell
+      }
+    }
+  }
+
+  none
+}
+
 // Raising a barrier or a culvert, or adding a barrier, never lowers the flooding level of any cell.
 pub proof fn raising_lowers_no_level(before: Survey, after: Survey) {
   require identical(before.map, after.map),

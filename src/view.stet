@@ -102,6 +102,11 @@ fn wording(state: App, question: Question) -> Text {
     :new_barrier(_, points) => "Crest height in meters (one, or {points.size} in order):"
     :new_culvert(_, _) => "Height of the pipe's floor in meters:"
     :heights(feature) => "Height of {state.survey().sketch.value.name(feature)} in meters:"
+    :spot(index, cell) => {
+      drawn = state.survey().sketch.value
+      crest = heights.text(drawn.barriers[index].crest_in(cell))
+      "Raise {drawn.name(:barrier(index))} here from {crest} to:"
+    }
   }
 }
 
@@ -145,6 +150,7 @@ fn editing_keys(edit state: App, tile: Area) {
   if is_typed('+') or is_typed('=') { state.raise(tile, 0.1) }
   if is_typed('-') { state.raise(tile, -0.1) }
   if is_typed('h') { state.ask_for_heights(tile) }
+  if is_typed('p') { state.ask_for_spot() }
   if is_typed('x') { state.erase(tile) }
   if is_typed('s') { state.mark_sea() }
   if is_typed('n') { state.start_drawing(:neighborhood) }

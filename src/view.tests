@@ -408,8 +408,8 @@ test "the help fits on a small screen, and any key closes it" {
   expect not after("?s").state.is_helping and sea_after("?s").is_empty()
 }
 
-const any_keys: List<Text> = "slrcnokhx+-uUgwzZv}? 2\r\r\x1b\x7f".char_list().map(key => "{key}")
-  + ["2\r", up, down, left, right, right, with_levee]
+const any_keys: List<Text> = "slrcnokhpx+-uUgwzZv}? 2\r\r\x1b\x7f".char_list().map(key => "{key}")
+  + ["2\r", "p4\r", up, down, left, right, right, with_levee]
 
 test "no keys crash the view or move the cursor off the map" (choices: [u8; 40], is_small: Bool) {
   var run = Run.new(if is_small { (36, 5) } else { (50, 12) })
@@ -693,4 +693,126 @@ test "at any zoom, a tile is marked if any of its cells leaks, and looking chang
       .filter(tile => 2 * tile.column < width and tile != under_cursor) {
     expect (run.screen.lines()[tile.row].get(2 * tile.column) == 'X') == tiles.has(tile)
   }
+}
+
+// The sea is west of a plain, and the neighborhood is in the middle of its east edge.
+fn on_a_plain(keys: Str) -> Run {
+  var run = Run.of(survey_from(List.filled(9, "-1 0 0 0 0"), Sketch { sea: [cell(0, 4)] }))
+  run.press("g4 4\r\r{keys}")
+  run
+}
+
+const straight_levee = "g2 0\rlg2 8\r\r2\r"
+
+fn Run.column(self, column: i32) -> List<Level> {
+  List.filled_by(9, row => @state.survey().flood.terrain.surface.at(cell(column, i32(row))))
+}
+
+fn Run.prompt(self) -> Text { @screen.lines()[23].trim() }
+
+// Returns the heights that h offers.
+fn Run.offered(edit self) -> Text {
+  @press("h")
+  offer = @state.answer
+  @press("\x1b")
+  offer
+}
+
+test "p adds a point to a levee, and one u takes it back" {
+  var run = on_a_plain("{straight_levee}g2 4\rp")
+  expect run.prompt() == "Raise levee 1 here from 2.00 m to:"
+  run.press("4\r")
+  expect run.offered() == "2 4 2" and run.column(2) == [2, 2, 3, 3.5, 4, 3.5, 3, 2, 2]
+  expect run.panel().contains("Neighborhood Floods at 2.00 m")
+  run.press("u")
+  expect run.state.survey().sketch == on_a_plain(straight_levee).state.survey().sketch
+  expect run.column(2) == List.filled(9, Level(2))
+  run.press("U")
+  expect run.column(2) == [2, 2, 3, 3.5, 4, 3.5, 3, 2, 2]
+}
+
+test "p closes the leak that the list goes to" {
+  var run = on_a_plain("g2 0\rlg2 4\r g2 8\r\r3.5 2.5 3.5\rw3\rk")
+  expect run.listed() == ["1 levee 1 2.50 m 5 2 4"]
+  run.press("\rp")
+  expect run.prompt() == "Raise levee 1 here from 2.50 m to:"
+  run.press("3.5\r")
+  expect run.panel().contains("marks 0 leaks")
+  expect run.panel().contains("Neighborhood Floods at 3.50 m")
+  expect run.column(2) == List.filled(9, Level(3.5))
+}
+
+const piped_levee = "{straight_levee}g1 1\rcg3 1\r\r\r"
+
+test "p asks nothing at a culvert's mouth, a sea mark or bare ground" {
+  place = each("3 1", "0 4", "4 4")
+  run = on_a_plain("{piped_levee}g{place}\rp")
+  expect run.status_line() == "There's no barrier on cell {place}" and run.state.question is none
+}
+
+test "p refuses anything but one height that's above the crest" {
+  (answer, reason) = each(
+    ("2", "The crest here is already 2.00 m. Type a greater height"),
+    ("2.0004", "The crest here is already 2.00 m. Type a greater height"),
+    ("1.5", "The crest here is already 2.00 m. Type a greater height"),
+    ("abc", "abc isn't a height, such as 2.5"),
+    ("3 4", "Type one height in meters"),
+    ("", "Type one height in meters"),
+  )
+  var run = on_a_plain("{piped_levee}g2 4\rp{answer}\r")
+  expect run.status_line() == reason and run.prompt().starts_with("Raise levee 1")
+  run.press("\x1b")
+  expect run.state.survey().sketch == on_a_plain(piped_levee).state.survey().sketch
+  run.press("u")
+  expect run.state.survey().sketch == on_a_plain(straight_levee).state.survey().sketch
+}
+
+test "where barriers cross, p raises the highest, or the later of two that tie" {
+  var run = on_a_plain("{straight_levee}g1 4\rrg3 4\r\r2.5\rg2 4\rp2.2\r")
+  expect run.prompt().starts_with("Raise road 1 here from 2.50 m")
+  expect run.status_line().starts_with("The crest here is already 2.50 m")
+  run.press("\x153\r")
+  expect List.filled_by(5, column => run.column(i32(column))[4]) == [-1, 2.5, 3, 2.5, 0]
+  expect run.column(2) == [2, 2, 2, 2, 3, 2, 2, 2, 2]
+
+  (crest, name) = each(("2", "road 1"), ("1.999", "levee 1"))
+  expect on_a_plain("{straight_levee}g1 4\rrg3 4\r\r{crest}\rg2 4\rp").prompt()
+    == "Raise {name} here from 2.00 m to:"
+}
+
+test "p raises each pass over the cell, above the highest of them" {
+  var run = on_a_plain("g2 2\rlg4 2\r g4 6\r g2 6\r g2 2\r\r2\rp3\r")
+  expect run.offered() == "3 2 2 2 3"
+
+  run = on_a_plain("g2 0\rlg2 8\r g2 0\r\r1 1 3\rg2 4\rp")
+  expect run.prompt() == "Raise levee 1 here from 2.00 m to:"
+  run.press("4\r")
+  expect run.offered() == "1 4 1 4 3"
+}
+
+test "zoomed out, p goes by the cursor's own cell, and ignores what's on top of a barrier" {
+  var run = Run.new((side_panel.width + 8, 24))
+  run.press("sg4 0\rlg4 3\r\r3\rg5 0\rlg5 3\r\r6\rg4 1\r{each("", "s", "cg1 1\r\r\r")}g4 1\rp4\r")
+  expect run.screen.contains("1 tile = 2x2")
+  expect run.state.survey().sketch.barriers.map(wall => wall.crests) == [[3, 4, 3], [6, 6]]
+  run.press("g5 3\rxp")
+  expect run.screen.contains("There's no barrier on cell 5 3") and run.state.question is none
+}
+
+test "p is refused if its slope would lower a flooding level, and a greater height is taken" {
+  // The cell is next to a low end in the first, and is a turn of a slanted line in the second.
+  (keys, low, place, high) = each(
+    ("g2 0\rlg2 8\r\r2 10\rg2 1\r", "2.5", "2 2", "3"),
+    ("g1 0\rlg3 8\r\r2 12\rg2 2\r", "5.5", "2 3", "6"),
+  )
+  var run = on_a_plain("{keys}p{low}\r")
+  expect run.status_line()
+    == "That slope would lower the flooding level at {place}. Type a greater height"
+  expect run.state.survey().sketch == on_a_plain(keys).state.survey().sketch
+  run.press("\x15{high}\r")
+  expect run.state.question is none and run.offered().words().get(1) == high
+}
+
+test "the help names p" {
+  expect after("?").screen.contains("p          raise a levee or a road")
 }
