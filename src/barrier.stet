@@ -130,6 +130,15 @@ pub fn Barrier.crest_in(self, cell: Cell) -> Level {
   top
 }
 
+// Finds a cell where the crest is lower than it was in `before`, which has the same cells.
+pub fn Barrier.first_lowered_cell(self, before: Barrier) -> Cell? {
+  for i, station in @stations {
+    if @crest_at(i) < before.crest_at(i) { return station.cell }
+  }
+
+  none
+}
+
 // Whether any of the crest is higher than the ground under it.
 pub fn Barrier.rises_above(self, ground: Grid<Level>) -> Bool {
   for i, station in @stations {

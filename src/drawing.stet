@@ -161,7 +161,8 @@ pub fn App.ask_for_spot(edit self) {
 
 fn App.raise_spot(edit self, index: Size, cell: Cell) {
   height = answers.read_heights(@answer, 1)[0]
-  crest = @survey().sketch.barriers[index].crest_in(cell)
+  wall = @survey().sketch.barriers[index]
+  crest = wall.crest_in(cell)
   if height <= crest {
     fail Refusal {
       reason: "The crest here is already {heights.text(crest)}. Type a greater height",
@@ -176,6 +177,10 @@ fn App.raise_spot(edit self, index: Size, cell: Cell) {
     fail Refusal {
       reason: "That slope would lower the flooding level at {place.column} {place.row}. Type a greater height",
     }
+  }
+
+  if raised.survey.sketch.barriers[index].first_lowered_cell(wall) is some(place) {
+    @message = "The new slope lowers the crest at {place.column} {place.row}"
   }
 
   @history = raised

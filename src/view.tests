@@ -813,6 +813,14 @@ test "p is refused if its slope would lower a flooding level, and a greater heig
   expect run.state.question is none and run.offered().words().get(1) == high
 }
 
+test "a slope that lowers the crest and no flooding level is taken, and pointed out" {
+  shelter = each("g0 4\rx", "g1 0\rlg1 8\r\r12\r")
+  keys = "{shelter}g2 0\rlg2 8\r\r2 10\rg2 1\r"
+  var run = on_a_plain("{keys}p2.5\r")
+  expect run.status_line() == "The new slope lowers the crest at 2 2"
+  expect run.offered() == "2 2.5 10" and not on_a_plain("{keys}p3\r").screen.contains("lowers")
+}
+
 test "the help names p" {
   expect after("?").screen.contains("p          raise a levee or a road")
 }
