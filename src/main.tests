@@ -347,7 +347,7 @@ fn screen_after(pieces: [Text], work: Str) -> Text {
 }
 
 const some_keys: List<Text> =
-  "slcngwokev?+u2\r\x1b\x1b".char_list().map(key => "{key}") + ["\x1b[C"]
+  "slcngwokpev?+u2\r\x1b\x1b".char_list().map(key => "{key}") + ["\x1b[C"]
 
 test "keys that are typed ahead do what they'd do one at a time" (choices: [u8; 6]) with scenarios {
   keys = choices.map(choice => some_keys[choice % some_keys.size])
@@ -388,5 +388,28 @@ test "an edit is saved in a quarter of a second, whatever key follows it" with s
     program.type_text("{close_the_dip}{opened}{key}")
     _ = tasks.sleep(250ms)
     expect saved_sketch().contains("2.750")
+  })
+}
+
+test "a raised spot is there next time, on the same cells" with scenarios {
+  (end, column): (Str, List<Text>) = each(
+    ("2 8", ["2", "2", "3", "3.5", "4", "3.5", "3", "2", "2"]),
+    ("3 8", ["2", "2", "3", "3.5", "4", "0", "0", "0", "0"]),
+  )
+  header = "ncols 5\nnrows 9\nxllcorner 0\nyllcorner 0\ncellsize 1\n"
+  on_machine(() => {
+    scenarios.write_file("coast.asc", "{header}{"-1 0 0 0 0\n".repeat(9)}")
+    first = start()
+    first.type_text("g0 4\rsg2 0\rlg{end}\r\r2\rg2 4\rp4\req")
+    expect first.wait_for_exit(5s) == 0
+    edited = scenarios.read_file("work/edited.asc") else panic("it was exported")
+    expect edited.lines().last_items(9).map(row => "{row.words().list()[2]}") == column
+
+    scenarios.write_file("work/edited.asc", "old")
+    second = start()
+    press(second, "e", "Exported edited.asc")
+    expect scenarios.read_file("work/edited.asc") == edited
+    press(second, "g2 0\rh", "meters: 2 4 2")
+    press(second, "\r+h", "meters: 2.1 4.1 2.1")
   })
 }

@@ -1,13 +1,14 @@
 // A Session runs the view with no terminal.
+import ./barrier { Barrier }
 import ./flood { Culvert }
 import ./grid { Cell }
-import ./heights { Height, Level }
+import ./heights { Height, Level, Meters }
 import ./helpers {
   Place, Step, cell, dipped_dike, ground_of, map_of, meters, piped_dike, survey_from, twin_pipes,
 }
 import ./leaks
 import ./low_spots
-import ./scenes { Model, Scene }
+import ./scenes { Model, Scene, crests_in, crests_of }
 import ./sketch { Sketch }
 import ./sketch_file
 import ./survey { Survey }
@@ -819,6 +820,67 @@ test "a slope that lowers the crest and no flooding level is taken, and pointed 
   var run = on_a_plain("{keys}p2.5\r")
   expect run.status_line() == "The new slope lowers the crest at 2 2"
   expect run.offered() == "2 2.5 10" and not on_a_plain("{keys}p3\r").screen.contains("lowers")
+}
+
+// Lists the points that a barrier should have after p, by their positions along it.
+fn points_after_raise(wall: Barrier, place: Cell, height: Height) -> List<(Size, Height)> {
+  var points = List<(Size, Height)>()
+  for index, station in wall.stations {
+    for i, stop in wall.stops {
+      if stop == index {
+        points.push((stop, if station.cell == place { height } else { wall.crests[i] }))
+      }
+    }
+
+    if station.cell == place and not wall.stops.has(index) { points.push((index, height)) }
+  }
+
+  points
+}
+
+type Rise = Int where 1 <= it <= 2500
+
+test "p raises the spot as a slow model does, unless that lowers a level" (
+  scene: Scene,
+  choice: u8,
+  millimeters: Rise,
+) {
+  before = scene.survey()
+  walls = before.sketch.barriers
+  built = walls.flat_map(wall => wall.stations.map(station => station.cell))
+  if built.is_empty() { return }
+
+  place = built[choice % built.size]
+  top = walls.flat_map(wall => crests_in(wall, place)).max() else panic("a barrier is there")
+  index = walls.find_last_where(wall => crests_in(wall, place).has(top)) else panic("one has it")
+  height = top + Meters.units(millimeters)
+  points = points_after_raise(walls[index], place, height)
+  var expected = copy before.sketch.value
+  for (stop, _) in points.filter(point => not walls[index].stops.has(point.0)) {
+    expected.barriers[index].set_point(stop, 0)
+  }
+
+  expected.set_heights(:barrier(index), points.map(point => point.1))
+
+  (low, high) = (Model.of(before), Model.of(Survey.new(before.map, Frozen.of(expected))))
+  var run = Run.of(before)
+  run.press("g{place.column} {place.row}\rp{height}\r")
+  if low.cells.any(other => high.levels[other] < low.levels[other]) {
+    expect run.status_line().starts_with("That slope would lower the flooding level")
+    expect run.state.survey().sketch == before.sketch
+    return
+  }
+
+  raised = run.state.survey().sketch.barriers[index]
+  expect List.filled_by(raised.stops.size, i => (raised.stops[i], raised.crests[i])) == points
+  expect raised.stations == walls[index].stations and run.state.survey().sketch.value == expected
+  expect crests_in(raised, place).all(crest => crest == height)
+  expect low.cells.all(other => run.state.survey().flood.at(other)?.level == high.levels[other])
+
+  (was, now) = (crests_of(walls[index]), crests_of(raised))
+  expect run.screen.contains("lowers the crest") == any i in 0..was.size { now[i] < was[i] }
+  run.press("u")
+  expect run.state.survey().sketch == before.sketch
 }
 
 test "the help names p" {

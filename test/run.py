@@ -75,6 +75,14 @@ def check_readme_tour():
     assert leaks_in("tour") == [("culvert 1", "1.100", 13, 29), ("levee 1", "3.000", 10, 29)]
 
 
+def check_raising_a_leak():
+    """The list goes to the levee's bend, in a tile of 2 by 2 cells."""
+    levee = "g11 22\rlg10 29\r g11 36\r\r3.5 3 3.5\r"
+    sketch(HARBOR, "raised", f"sg26 29\r\r{levee}w3\rk\rp3.5\r")
+    assert read_grid("raised/flood-levels.asc")[29 * 48 + 26] == 3.5
+    assert leaks_in("raised") == []
+
+
 def check_links_to_the_map():
     """A save follows a link, so a file in the folder could be the map under another name."""
     original = HARBOR.read_bytes()
@@ -152,7 +160,20 @@ def check_large_map_leaks():
         assert town in reached(one_open, size, surface[cell], crosses_corners=False)
 
 
+def check_large_map_raise():
+    """This raises the middle of the slanted levee, which has to stay on its cells."""
+    spot = 500 * 1000 + 250
+    surface, levels = read_grid("rough/edited.asc"), read_grid("rough/flood-levels.asc")
+    sketch("rough.asc", "rough", "g250 500\rp4\r")
+    raised = read_grid("rough/edited.asc")
+    assert raised[spot] == 4
+    assert all(now == was or was == 2.5 < now for was, now in zip(surface, raised))
+    assert all(was <= now for was, now in zip(levels, read_grid("rough/flood-levels.asc")))
+
+
 check_readme_tour()
+check_raising_a_leak()
 check_links_to_the_map()
 check_large_map()
 check_large_map_leaks()
+check_large_map_raise()
