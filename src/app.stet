@@ -9,6 +9,7 @@ import ./grid { Area, Cell, Grid }
 import ./heights { Height, Level, Meters }
 import ./history { History }
 import ./leaks { Finding, Leak }
+import ./line
 import ./low_spots { LowSpot, Trace }
 import ./sketch { Feature, Sketch }
 import ./survey { Survey }

@@ -44,25 +44,83 @@ pub fn Barrier.with_crests(self, take crests: List<Height>) -> Barrier {
   Barrier { ..self, crests }
 }
 
+pub spec fn Barrier.has_same_line(self, other: Barrier) -> Bool {
+  @kind == other.kind and @route == other.route and @stations == other.stations
+}
+
+// Whether a position in `stations` is at or beyond one of the points on either side of `spot`.
+pub spec fn Barrier.is_beyond(self, index: Int, spot: Int) -> Bool {
+  any stop in @stops { index <= stop < spot or spot < stop <= index }
+}
+
 // Gives the crest this height at a position in `stations`, and adds a point if there's none there.
 pub fn Barrier.set_point(edit self, index: Size, crest: Height) {
   require index < @stations.size
 
-  at = @next_point(index)
-  if @stops[at] != index {
-    @stops.insert(at, index)
-    @crests.insert(at, crest)
-    return
+  claim @has_same_line(old self) and @crest_at(index) == crest
+  claim every stop: Size {
+    @stops.has(stop) == (stop == index or (old @stops).has(stop))
   }
 
-  // A route may repeat a point.
-  @crests = List.filled_by(@stops.size, i => if @stops[i] == index { crest } else { @crests[i] })
+  claim every other in 0..@stations.size {
+    if (old self).is_beyond(other, index) { @crest_at(other) == (old self).crest_at(other) }
+  }
+
+  at = @next_point(index)
+  if @stops[at] == index {
+    // A route may repeat a point.
+    @crests = List.filled_by(@stops.size, i => if @stops[i] == index { crest } else { @crests[i] })
+  } else {
+    @stops.insert(at, index)
+    @crests.insert(at, crest)
+  }
+
+  prove every other in 0..@stations.size {
+    if (old self).is_beyond(other, index) { @crest_at(other) == (old self).crest_at(other) }
+  } by {
+    if (old self).is_beyond(other, index) { a_point_is_local(old self, self, index, other) }
+  }
+}
+
+// Whether the barrier has a point of this height at each pass over the cell in its first `count`
+// stations, and is otherwise as it was, from the points on either side of those onward.
+pub spec fn Barrier.is_set_in(
+  self,
+  before: Barrier,
+  cell: Cell,
+  crest: Height,
+  count: Int,
+) -> Bool {
+  @has_same_line(before)
+    and (every i, station in @stations {
+      is_pass = i < count and station.cell == cell
+      @stops.has(i) == (is_pass or before.stops.has(i)) and if is_pass { @crest_at(i) == crest }
+    })
+    and every i in 0..@stations.size {
+      @crest_at(i) == before.crest_at(i)
+        or any spot, station in @stations { station.cell == cell and not before.is_beyond(i, spot) }
+    }
 }
 
 // Gives the crest this height wherever it passes the cell.
 pub fn Barrier.set_crest_in(edit self, cell: Cell, crest: Height) {
+  claim @is_set_in(old self, cell, crest, @stations.size)
+
   for index in 0..@stations.size {
-    if @stations[index].cell == cell { @set_point(index, crest) }
+    invariant @is_set_in(old self, cell, crest, index)
+
+    if @stations[index].cell != cell { continue }
+
+    spec before = self
+    prove every stop in old @stops { before.stops.has(stop) } by {
+      prove stop < @stations.size and (old @stops).has(stop)
+      prove @stations[stop].cell == cell or @stations[stop].cell != cell
+    }
+
+    @set_point(index, crest)
+    prove every i in 0..@stations.size {
+      if (old self).is_beyond(i, index) { before.is_beyond(i, index) }
+    }
   }
 }
 
@@ -70,8 +128,8 @@ pub fn Barrier.set_crest_in(edit self, cell: Cell, crest: Height) {
 fn Barrier.next_point(self, index: Size) -> Size {
   require index < @stations.size
 
-  claim result < @stops.size and index <= @stops[result]
-  claim result == 0 or @stops[result - 1] < index
+  claim result < @stops.size
+  claim every i, stop in @stops { (i < result) == (stop < index) }
 
   @stops.partition_point(stop => stop < index)
 }
@@ -122,6 +180,10 @@ pub fn Barrier.crest_at(self, index: Size) -> Height {
 
 // Returns the crest of the highest pass over the cell, or `bottomless` if there's none.
 pub fn Barrier.crest_in(self, cell: Cell) -> Level {
+  claim every i, station in @stations { station.cell != cell or @crest_at(i) <= result }
+  claim result == heights.bottomless
+    or any i, station in @stations { station.cell == cell and @crest_at(i) == result }
+
   var top = heights.bottomless
   for i, station in @stations {
     if station.cell == cell { top = max(top, @crest_at(i)) }
@@ -154,6 +216,58 @@ type Steps = Size where it >= 1
 fn between(start: Height, end: Height, done: Steps, left: Steps) -> Height {
   weighted = i128(start.units) * left + i128(end.units) * done
   Meters.units(Int(weighted.floor_div(done + left)))
+}
+
+// Adding or changing the point at `index` does nothing beyond the points on either side.
+proof fn a_point_is_local(before: Barrier, after: Barrier, index: Size, other: Size) {
+  require after.stations == before.stations, max(index, other) < before.stations.size
+  require before.is_beyond(other, index)
+
+  spec at = before.next_point(index)
+  spec added = if before.stops[at] == index { 0 } else { 1 }
+
+  require after.stops.size == before.stops.size + added, after.stops[at] == index
+  require every i, stop in before.stops {
+    now = if i < at { i } else { i + added }
+    after.stops[now] == stop and (stop == index or after.crests[now] == before.crests[i])
+  }
+
+  claim after.crest_at(other) == before.crest_at(other)
+
+  next = before.next_point(other)
+  prove every i, stop in before.stops {
+    (i < next) == (stop < other)
+      and (i < at) == (stop < index)
+      and (i < at or before.stops[at] <= stop)
+  }
+
+  if other < index {
+    prove next < at
+    prove after.stops[next] == before.stops[next]
+    prove next == 0 or after.stops[next - 1] == before.stops[next - 1]
+    prove after.next_point(other) == next
+    same_points_same_crest(before, after, other)
+  } else {
+    prove before.stops[next] == other or (next > at and before.stops[next - 1] > index)
+    prove after.stops[next + added] == before.stops[next]
+    prove after.stops[next + added - 1] < other
+    prove after.next_point(other) == next + added
+    same_points_same_crest(before, after, other)
+  }
+}
+
+// The crest at a position depends only on the point that's there, or else those on either side.
+proof fn same_points_same_crest(a: Barrier, b: Barrier, index: Size) {
+  require a.stations == b.stations, index < a.stations.size
+
+  spec i = a.next_point(index)
+  spec j = b.next_point(index)
+
+  require a.stops[i] == b.stops[j], a.crests[i] == b.crests[j]
+  require a.stops[i] == index
+    or (a.stops[i - 1] == b.stops[j - 1] and a.crests[i - 1] == b.crests[j - 1])
+
+  claim a.crest_at(index) == b.crest_at(index)
 }
 
 // Whether `high` follows the same line as `low`, with no crest height that's lower.

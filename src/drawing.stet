@@ -160,6 +160,29 @@ pub fn App.ask_for_spot(edit self) {
 }
 
 fn App.raise_spot(edit self, index: Size, cell: Cell) {
+  claim survey.no_level_is_lower((old self).survey(), @survey())
+  claim if fails { identical(@history, old @history) }
+
+  // The crest there was lower, and is now the height that was typed. Nothing else changes beyond
+  // the points on either side.
+  spec was = (old self).survey().sketch.value
+  claim if succeeds {
+    (now, typed) = (@survey().sketch.value, answers.read_heights(old @answer, 1)[0])
+    raised = now.barriers[index]
+    was.barriers[index].crest_in(cell) < typed
+      and raised.is_set_in(was.barriers[index], cell, typed, raised.stations.size)
+      and now.sea == was.sea
+      and now.culverts == was.culverts
+      and now.barriers.size == was.barriers.size
+      and every i, other in was.barriers { i == index or now.barriers[i] == other }
+  }
+
+  // It's one step to undo.
+  claim if succeeds and line.passes(was.barriers[index].stations, cell) {
+    @history.position() == (old @history).position() + 1
+      and @history.versions()[@history.position() - 1] == (old self).survey().sketch
+  }
+
   height = answers.read_heights(@answer, 1)[0]
   wall = @survey().sketch.barriers[index]
   crest = wall.crest_in(cell)

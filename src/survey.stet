@@ -62,9 +62,23 @@ pub spec fn no_level_is_lower(before: Survey, after: Survey) -> Bool {
 
 // Finds a cell that floods at a lower level in `after` than in `before`.
 pub fn first_lower_level(before: Survey, after: Survey) -> Cell? {
+  claim (result is none) == no_level_is_lower(before, after)
+
   surface = after.flood.terrain.surface
   for row in 0..surface.rows {
+    invariant every done: Cell, sea_level: Level {
+      if done.row < row and after.flood.is_wet(done, sea_level) {
+        before.flood.is_wet(done, sea_level)
+      }
+    }
+
     for column in 0..surface.columns {
+      invariant every done: Cell, sea_level: Level {
+        if (done.row, done.column) < (row, column) and after.flood.is_wet(done, sea_level) {
+          before.flood.is_wet(done, sea_level)
+        }
+      }
+
       cell = Cell { column, row }
       if after.flood.at(cell) is some(arrival) and not before.flood.is_wet(cell, arrival.level) {
         return cell
