@@ -112,10 +112,7 @@ pub fn Barrier.set_crest_in(edit self, cell: Cell, crest: Height) {
     if @stations[index].cell != cell { continue }
 
     spec before = self
-    prove every stop in old @stops { before.stops.has(stop) } by {
-      prove stop < @stations.size and (old @stops).has(stop)
-      prove @stations[stop].cell == cell or @stations[stop].cell != cell
-    }
+    prove every stop in old @stops { before.stops.has(stop) }
 
     @set_point(index, crest)
     prove every i in 0..@stations.size {
@@ -241,33 +238,9 @@ proof fn a_point_is_local(before: Barrier, after: Barrier, index: Size, other: S
       and (i < at or before.stops[at] <= stop)
   }
 
-  if other < index {
-    prove next < at
-    prove after.stops[next] == before.stops[next]
-    prove next == 0 or after.stops[next - 1] == before.stops[next - 1]
-    prove after.next_point(other) == next
-    same_points_same_crest(before, after, other)
-  } else {
+  if other > index {
     prove before.stops[next] == other or (next > at and before.stops[next - 1] > index)
-    prove after.stops[next + added] == before.stops[next]
-    prove after.stops[next + added - 1] < other
-    prove after.next_point(other) == next + added
-    same_points_same_crest(before, after, other)
   }
-}
-
-// The crest at a position depends only on the point that's there, or else those on either side.
-proof fn same_points_same_crest(a: Barrier, b: Barrier, index: Size) {
-  require a.stations == b.stations, index < a.stations.size
-
-  spec i = a.next_point(index)
-  spec j = b.next_point(index)
-
-  require a.stops[i] == b.stops[j], a.crests[i] == b.crests[j]
-  require a.stops[i] == index
-    or (a.stops[i - 1] == b.stops[j - 1] and a.crests[i - 1] == b.crests[j - 1])
-
-  claim a.crest_at(index) == b.crest_at(index)
 }
 
 // Whether `high` follows the same line as `low`, with no crest height that's lower.
@@ -307,6 +280,7 @@ proof fn between_rises(
 
   claim between(start, end, done, left) <= between(new_start, new_end, done, left)
 
+  // It's a weighted average, and neither of its terms falls.
   prove start.units * left <= new_start.units * left
   prove end.units * done <= new_end.units * done
 }

@@ -66,12 +66,6 @@ pub fn first_lower_level(before: Survey, after: Survey) -> Cell? {
 
   surface = after.flood.terrain.surface
   for row in 0..surface.rows {
-    invariant every done: Cell, sea_level: Level {
-      if done.row < row and after.flood.is_wet(done, sea_level) {
-        before.flood.is_wet(done, sea_level)
-      }
-    }
-
     for column in 0..surface.columns {
       invariant every done: Cell, sea_level: Level {
         if (done.row, done.column) < (row, column) and after.flood.is_wet(done, sea_level) {
