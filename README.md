@@ -24,8 +24,18 @@ the cursor. This tour uses `g`, which goes to a column and row, and ⏎ stands f
 | `}` `}` `v` | Raise the sea to 2 m, and then see every cell's flooding level |
 | `k` ⏎ | List the leaks into the town at 2 m, and go to the only one, which is the culvert |
 | `}` | Raise the sea to 3 m. The levee now leaks at its bend too, marked `XX`, and the panel counts 2 leaks |
+| `k` ↓ ⏎ `p` `3.5`⏎ | Go to the levee's leak, and raise its crest at that cell. Only the culvert leaks now |
 | `o` | List the low spots. Enter goes to one |
 | `e` `q` | Export, and quit |
+
+## Raising one spot
+`+` raises all of a levee or a road, and `h` retypes the heights of its points. `p` raises the crest
+at the cursor's own cell, at any zoom. That cell becomes one of the points, and the crest slopes from
+it to the points on either side. The barrier stays on the cells that it had.
+
+On a sloping crest, a height that's lower than the next cell's can pull that slope down. If a
+flooding level would fall, `p` refuses the height. Otherwise the status line says where the crest
+is lower.
 
 ## Leaks
 A trace shows one way in. `k` lists all that has to be closed to keep the neighborhood dry at the
@@ -99,18 +109,19 @@ memory.
 - The flooding levels are always those of the current sketch.
 
 **Levees and roads** (src/line.stet, src/barrier.stet, src/sketch.stet, src/proofs/)
-- A barrier runs straight through each of its points, with no gap. Its crest slopes evenly from each
-  point to the next, by steps along the grid, rounded down to the millimeter. The one exception is a
-  cell between two points that's next to a corner or an end: if that point is lower than the slope,
-  the cell has exactly its height. A barrier never lowers the ground.
+- A barrier runs straight through each point that was drawn, with no gap. Its crest slopes evenly
+  from each point to the next, including those that `p` added, by steps along the grid, rounded down
+  to the millimeter. The one exception is a cell between two points that's next to a corner or an
+  end: if that point is lower than the slope, the cell has exactly its height. A barrier never lowers
+  the ground.
 - A barrier that's closed, or has both ends on the map's edge, keeps dry whatever is on its other
   side from every sea mark. That's for a sea below each crest height that it was given, and with no
   culvert that the sea could fill from one side to the other. That a sea at its lowest crest height
   does get over it is only tested.
-- Its sides are told apart by how its points wind around a cell. For a barrier from the north edge
-  to the south, that's proved to part what's west of all its points from what's east of them, and
-  likewise from the west edge to the east. For a convex ring, it parts the inside from what's beyond
-  all its points.
+- Its sides are told apart by how its drawn points wind around a cell. For a barrier from the north
+  edge to the south, that's proved to part what's west of all its points from what's east of them,
+  and likewise from the west edge to the east. For a convex ring, it parts the inside from what's
+  beyond all its points.
 - Water doesn't cross any ring of cells that are above the sea, even if they only touch at their
   corners, unless a culvert lets it under. A line from one edge of the map to another counts as a
   ring. For a defense that's made of several barriers, or ends in high ground, the proof stops there,
@@ -121,6 +132,12 @@ memory.
   none lower, or drawing a new barrier. A raise moves each height by the same step, or else none of
   them if one would be out of range. Which key runs which command, and what it picks under the
   cursor, are only tested.
+- When `p` takes a height, that height is above the barrier's crest on the cell, and each pass over
+  the cell is then a point of exactly that height. The barrier keeps its kind, its place in the list
+  and its cells, and its crest at and beyond the points on either side. No other feature changes, and
+  it's one step to undo. A height that's refused changes nothing. That `p` lowers no flooding level
+  is checked on every call, by a comparison that's proved to miss no cell. Which barrier it picks,
+  and that it refuses no other heights, are only tested.
 - A new barrier has the points that were drawn and the heights that were typed, and the others stay
   as they were. A retyped feature has its new heights. Reading the typed numbers is only tested.
 - Undo and redo move by one version and lose none. A new edit drops only the versions that were
@@ -166,8 +183,9 @@ the compiler couldn't prove them. So is that no file is touched but the map and 
 ## What's only tested
 Besides what's named above: the contents of the files that are read and written, and all that's on
 the screen. Generated maps with two sea marks, barriers, culverts and missing data are compared with
-a slow model (src/scenes.tests), for the levels, the low spots, the leaks, the exports and the water
-on the screen. Saving and exporting are tested against kills, power cuts and a full disk, and saving also
-against signals, a second run on the same folder, and its quarter of a second on a simulated disk.
+a slow model (src/scenes.tests), for the levels, the low spots, the leaks, the exports, raised spots
+and the water on the screen. Saving and exporting are tested against kills, power cuts and a full
+disk, and saving also against signals, a second run on the same folder, and its quarter of a second
+on a simulated disk.
 test/run.py takes the tour in the built program, and checks the levels and the leaks of a million
 cells against a plain flood fill.

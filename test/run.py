@@ -74,6 +74,9 @@ def check_readme_tour():
     sketch(HARBOR, "tour", "g26 29\r\r}}k\r}")
     assert leaks_in("tour") == [("culvert 1", "1.100", 13, 29), ("levee 1", "3.000", 10, 29)]
 
+    sketch(HARBOR, "tour", "g26 29\r\r}}}k\x1b[B\rp3.5\r")
+    assert leaks_in("tour") == [("culvert 1", "1.100", 13, 29)]
+
 
 def check_raising_a_leak():
     """The list goes to the levee's bend, in a tile of 2 by 2 cells."""
