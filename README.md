@@ -100,7 +100,9 @@ listed. That can also happen to twin pipes whose floors are level with the groun
 
 ## What's proved
 These hold for every map and sketch, unless the program stops at a run-time check or runs out of
-memory.
+memory. They're about what each command does. Which command a key runs, which cells and feature it
+picks, and reading the numbers that you type are only tested. So are the screen and the contents of
+the files.
 
 **Flooding** (src/flood.stet, src/survey.stet)
 - A cell floods at a sea level exactly when there's a way to it from a sea mark with no ground,
@@ -109,83 +111,84 @@ memory.
 - The flooding levels are always those of the current sketch.
 
 **Levees and roads** (src/line.stet, src/barrier.stet, src/sketch.stet, src/proofs/)
-- A barrier runs straight through each point that was drawn, with no gap. Its crest slopes evenly
-  from each point to the next, including those that `p` added, by steps along the grid, rounded down
-  to the millimeter. The one exception is a cell between two points that's next to a corner or an
-  end: if that point is lower than the slope, the cell has exactly its height. A barrier never lowers
+- A barrier runs straight from each point that was drawn to the next, with no gap. It never lowers
   the ground.
-- A barrier that's closed, or has both ends on the map's edge, keeps dry whatever is on its other
-  side from every sea mark. That's for a sea below each crest height that it was given, and with no
-  culvert that the sea could fill from one side to the other. That a sea at its lowest crest height
-  does get over it is only tested.
-- Its sides are told apart by how its drawn points wind around a cell. For a barrier from the north
-  edge to the south, that's proved to part what's west of all its points from what's east of them,
-  and likewise from the west edge to the east. For a convex ring, it parts the inside from what's
-  beyond all its points.
+- Its crest slopes evenly from each point to the next, including those that `p` added. The slope goes
+  by steps along the grid, and is rounded down to the millimeter. But where the barrier's cells turn
+  or end at a point, the slope's first cell is held down to that point's height.
+- A barrier that's closed, or has both ends on the map's edge, keeps its far side dry while the sea
+  is below all its crest heights. That needs every sea mark on the near side, and no culvert between
+  the sides with its floor at or below the sea. That a sea at the lowest crest height does get over
+  is only tested.
+- Those sides are the ones that you'd see, in three cases. A barrier from the north edge to the south
+  parts what's west of all its points from what's east of them all. One from west to east does
+  likewise. A convex ring parts its inside from what's outside the box around it.
 - Water doesn't cross any ring of cells that are above the sea, even if they only touch at their
   corners, unless a culvert lets it under. A line from one edge of the map to another counts as a
-  ring. For a defense that's made of several barriers, or ends in high ground, the proof stops there,
-  and doesn't say that what you drew is such a ring.
+  ring. If your defense is made of several barriers, or ends in high ground, it isn't proved to be
+  such a ring.
 
 **Editing** (src/drawing.stet, src/history.stet)
-- Raising a barrier or a culvert lowers no cell's flooding level. Nor does retyping its heights with
-  none lower, or drawing a new barrier. A raise moves each height by the same step, or else none of
-  them if one would be out of range. Which key runs which command, and what it picks under the
-  cursor, are only tested.
-- When `p` takes a height, that height is above the barrier's crest on the cell, and each pass over
-  the cell is then a point of exactly that height. The barrier keeps its kind, its place in the list
-  and its cells, and its crest at and beyond the points on either side. No other feature changes, and
-  it's one step to undo. A height that's refused changes nothing. That `p` lowers no flooding level
-  is checked on every call, by a comparison that's proved to miss no cell. Which barrier it picks,
-  and that it refuses no other heights, are only tested.
-- A new barrier has the points that were drawn and the heights that were typed, and the others stay
-  as they were. A retyped feature has its new heights. Reading the typed numbers is only tested.
+- No cell's flooding level falls when you press `+`, retype heights with none lower, or draw a new
+  barrier.
+- `+` and `-` move all of a feature's heights by the same step, or none if one would be out of range.
+- A new barrier has the points and heights that it was given, and the other barriers stay as they
+  were. A retyped feature has its new heights.
+- `p` takes only a height that's above the crest on that cell. Each pass over the cell is then a
+  point of exactly that height. A height that's refused changes nothing.
+- `p` changes only that barrier's crest, between the points on either side, and is one step to undo.
+- That `p` lowers no flooding level is checked on every call, for every cell, in the sketch as it is
+  then. It can still lower the crest beside the spot. So if you mark a sea or erase a dike later,
+  some cells may flood sooner than they would have without the raise.
 - Undo and redo move by one version and lose none. A new edit drops only the versions that were
   undone. None of them changes the ground heights.
+- Only tested: marking the sea, drawing a culvert, erasing, and that `p` refuses no other heights.
 
 **Low spots** (src/flood.stet, src/low_spots.stet)
 - The traced way is one that water can take, to the first cell of the neighborhood to flood. Its low
-  spot is on it, and the surface or a culvert there is exactly as high as the flooding level.
-- The cells that are found to be missing data are exactly those on the way with no data and no
-  barrier. That the panel shows their count and the last of them is only tested.
-- Every cell that's lower than its flooding level has its low spot in the list, with that level and
-  a lowest ground that's at least as low. Every listed spot is the low spot of such a cell. Where
-  ways tie, that doesn't mean that closing it would keep the cell dry. These are only tested: that a
-  row's count and lowest ground are exactly its basin's, the order, which of the spots that tie get
-  rows, and that a culvert with both mouths in one basin is never a low spot.
+  spot is on it, and the ground, a crest or a culvert there is exactly as high as the flooding level.
+- Every cell of that way with no data and no barrier is found as missing data, and no others are.
+- Every cell that's lower than its flooding level has its low spot in the list, and there are no
+  other spots. The row has that level, and a lowest ground that's no higher than the cell. Where ways
+  tie, closing that spot may not keep the cell dry.
 - The ground, barrier or culvert that a low spot is named for is there, and is exactly as high as
-  its level. A culvert counts as the higher of its floor and its mouth. Choosing among several that
-  tie, the wording of the name, and the panel's list of culverts on the way are only tested.
-- The commands to list the low spots and to export go ahead only if the sea is marked, and no
-  barrier keeps it from one of its marks.
+  its level. A culvert counts as the higher of its floor and its mouth.
+- Only tested: that a row's count and lowest ground are exactly its basin's, the order of the rows,
+  which spot or name is chosen in a tie, the list of culverts on the way, and that a culvert with
+  both mouths in one basin is never a low spot.
 
 **Leaks** (src/divide.stet, src/leaks.stet, src/patching.stet)
 - Closing all the cells and culverts that are found keeps the neighborhood dry at that sea level.
 - Leaving any one of them open floods it. For a cell, a sea of its own height is enough, even with
   every culvert closed.
-- The leaks have exactly those cells, and a place for each of those culverts. These are only tested:
-  how they're grouped, named and ordered, their heights, which culvert of a row leaks and at which
-  mouth, and the choice of line on level ground.
-- The leaks are known only if the sea is marked, and no barrier keeps it from one of its marks. The
-  other refusals, and that there are no more, are only tested.
+- The leaks have every cell that was found, and no other places but those given for the culverts.
+  That each of those culverts has a row of its own, with the right number and mouth, is only tested.
 - Listing the leaks, going to one and updating them change no sketch, flooding level, neighborhood
-  or sea level. That the leaks on the screen follow each change is only tested.
+  or sea level.
+- Only tested: the leaks' grouping, names, order and heights, which culvert of a row leaks, and the
+  choice of line on level ground.
+
+**An open sea** (src/app.stet, src/leaks.stet)
+- The list of low spots, the leaks and an export are given only if the sea is marked, and no barrier
+  keeps it from one of its marks. The other reasons for refusing the leaks, and that there are no
+  more, are only tested.
 
 **Files** (src/main.stet)
 - The sketch is saved only after its folder was locked and any sketch there was read. An export is
   written only after that lock, and a check at the start that none of its files is the map. No other
-  code writes a file. That the lock and the checks do their jobs is only tested.
+  code writes a file.
+- That the lock and the checks do their jobs is only tested. They're made once, at the start, so they
+  don't protect a folder that's moved or replaced during a run.
 
 ## What's checked at run time
 Indexes, arithmetic, and that each feature is on the map are checked as the program runs, wherever
 the compiler couldn't prove them. So is that no file is touched but the map and those in the folder.
 
 ## What's only tested
-Besides what's named above: the contents of the files that are read and written, and all that's on
-the screen. Generated maps with two sea marks, barriers, culverts and missing data are compared with
-a slow model (src/scenes.tests), for the levels, the low spots, the leaks, the exports, raised spots
-and the water on the screen. Saving and exporting are tested against kills, power cuts and a full
-disk, and saving also against signals, a second run on the same folder, and its quarter of a second
-on a simulated disk.
+For the parts that are named above, generated maps with two sea marks, barriers, culverts and missing
+data are compared with a slow model (src/scenes.tests). That covers the levels, the low spots, the
+leaks, the exports, raised spots and the water on the screen. Saving and exporting are tested against
+kills, power cuts and a full disk, and saving also against signals, a second run on the same folder,
+and its quarter of a second on a simulated disk.
 test/run.py takes the tour in the built program, and checks the levels and the leaks of a million
 cells against a plain flood fill.
