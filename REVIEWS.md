@@ -71,3 +71,74 @@ rows of `-1 0 0 0 0`, with a levee from 2 0 to 2 8.
 - Closing the terminal during an edit or an export: an edit that had been shown was always saved.
 - 4,000 by 4,000 cells: about 6 s for an edit or an export, and 4 s for the leaks. With most of the
   map as the neighborhood, each key takes 0.2 s.
+
+## 2027-01-07, second review, at 7fe3f5b
+There are three more bugs: one in a flooding level, and two in what's named. The code is the same as
+above, so those four still stand. All of this was seen in the built program.
+
+### Bugs, worst first
+**1. A levee's low end holds above its crest height, if it meets the edge at a shallow angle.**
+- Input: three rows, each of -1 and then thirteen 0s. Mark the sea at 0 1, and draw a straight levee
+  from 1 0 to 12 2 with crests of `2 5`. Trace 13 0, set the sea to 2.4, and press `k`.
+- Right: it floods at 2.00 m, over the low end, and that's a leak. NOTES.md says that a sea as high
+  as a crest gets over it, and that water can cross at a barrier's end. README.md's Limits give two
+  exceptions, a sharp bend and a point between two higher ones, and this is neither.
+- Seen: it floods at 2.692 m. The panel counts 0 leaks, and leaks.csv has no rows, with the sea
+  0.4 m over the crest and no warning. The levels do fit edited.asc, whose first row begins
+  `-1 2 2 2.461 2.692 0`. It's the same if the levee ends against high ground instead of the edge.
+- Of 3,000 generated levees from edge to edge, with one low point and no sharp bend, 65 held too
+  high. In each, the low point was an end, on a leg at a slant of 1 in 3 or less to the edge.
+
+**2. A low spot is named for the wrong culvert, if two share their outer mouth.**
+- Input: the rows `-1 1 5 0 0`, `-1 5 5 5 5` and `-1 5 5 0 0`, with the sea at 0 0. Draw a culvert
+  from 1 0 to 3 2, and then one from 1 0 to 3 0, and give each a floor of 0. Trace 4 0, set the sea
+  to 2, and export.
+- Right: the low spot is culvert 2, the only one that leads there. NOTES.md says "If several share
+  the mouth, it's the one that brings the water".
+- Seen: the panel says "Through culvert 2", but gives the low spot as "culvert 1 at 1 0". In
+  low-spots.csv both basins are put down to culvert 1, while leaks.csv has culvert 2. With culvert 1
+  erased, the cell still floods at 1.00 m. With the suggested floors of 1, the names are right.
+
+**3. Zoomed out, the panel gives another cell's feature and height as the cursor's.**
+- Input: on the sample at 80 by 24, take the tour as far as its culvert. Draw a second one from 8 28
+  to 13 28, with a floor of 2.5. Type `}` `}` `k` ⏎, which goes to the only leak, culvert 1.
+- Right: the panel has culvert 1 and 1.10 m. NOTES.md says that, zoomed out, "The panel is always
+  about the cursor's own cell".
+- Seen: under "Cell 13 29" it has "culvert 2  2.50 m". Likewise at 11 29 it has "levee 1", while `p`
+  says that there's no barrier there. The line shows what the editing keys would change, so it may
+  be NOTES.md that's wrong.
+
+### For the owner to decide
+- **Going to a leak and pressing `x` can erase something else.** In bug 3, `x` erases the sound
+  culvert 2, says so, and leaves the leak. `+` on a levee likewise raises a higher road in the same
+  tile. That's NOTES.md's rule, but on a large map a tile is many cells wide.
+- **A typed height is added to the suggested one.** Where a culvert's floor is offered as 1, typing
+  `0.5`⏎ makes it 10.50 m, and its flooding is gone. `h` `3`⏎ on a levee of 2 m makes it 23 m. The
+  line shows this before Enter, but nothing queries it.
+- **The cursor can start on a blank cell inland,** since no data counts as the lowest. On the rows
+  `-2 0 3 0 -1 -9999` and `-2 0 3 0 -1 4`, the tour's opening `s` marks 5 0 as the sea. The real sea
+  is then exported as a basin that floods at 3 m, with no warning.
+- **Files that change during a run aren't noticed.** If sketch.json is deleted, `e` `q` exits with 0
+  and doesn't save it again. A backup that's copied over it is overwritten at the next edit. After
+  the map is revised, `e` exports the old ground.
+- **A culvert can be blamed for a dip that it has no part in.** On the rows `-1 1 0 0 0`,
+  `-1 5 5 5 5` and `-1 5 5 0 5`, with the sea at 0 0, draw one from 1 0 to 3 2. The way to 4 0 is
+  all over land, but its low spot is "culvert 1", even with the other mouth under a levee of 9 m.
+- **Missing data can go unmentioned (rule 9).** A terminal of 16 rows shows a trace's level, and has
+  only "…" for the warning. And with `NODATA_value -9999.9`, cells of -9999.900390625, which is that
+  number as a 32-bit float, are taken for real ground.
+- **Enter is dropped if it's typed while the map loads.** `g0 3`⏎ `s` then leaves the question open,
+  with `0 3s` in it.
+
+### What I tried, and found right
+- 300 runs of 90 random keys, with the lists, the help and the keys that edit an answer, on screens
+  from 20 by 4 up. Typed ahead or one at a time, they gave the same screen and files, and no panic.
+- 200 headers in degrees and meters, by corner or center: the sketch reopens on the map and on a
+  copy of its export, and the exported x and y are right.
+- Odd numbers at a question, a map from a pipe, odd folder names, and closing the terminal with
+  hangups ignored.
+- On up to 4,000 by 4,000 cells, an edit was saved within 0.1 s of being shown, even with another
+  edit or an export right behind it.
+- Flat, noisy, checkered and falling maps of 2,000 by 2,000 cells, and a sketch of 200 long roads:
+  an edit, a list or an export takes about 2 s at most. A maze with a way of 2 million cells works,
+  at about half a second for each key.
