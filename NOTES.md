@@ -1,10 +1,7 @@
 # Notes
 
 ## Open questions about the spec
-- Is it right to refuse a `p` that would lower a flooding level? On a sloping crest, a small raise
-  can lower the cells beside it: the slope from a cell next to a low corner starts lower than it
-  did, and a new point at a turn holds the cell above it down to its own height. The ticket asks for
-  that slope, and rule 4 forbids what it can do. For now rule 4 wins, and that height is refused.
+None.
 
 ## Rules that must always hold
 1. Low ground floods only when it's connected to the sea.
@@ -50,8 +47,9 @@
   barrier's passes over the cell, and the height has to be above the highest of them.
 - A point that `p` adds never moves a barrier off its cells, even on a slant. In every other way
   it's a point like those that were drawn.
-- If the slope from a raised spot lowers some of the crest but no flooding level, as behind a higher
-  dike or before the sea is marked, the raise is made, and the status line names the first such cell.
+- `p` refuses a height whose slope would lower a flooding level. If it lowers only some of the crest,
+  as behind a higher dike or before the sea is marked, the raise is made, and the status line names
+  the first such cell.
 - A culvert carries water both ways. The floor that's suggested is the ground at its higher mouth.
   A barrier on a mouth blocks it up to the crest, and the status line says so.
 - Where several places on a way tie for highest, the low spot is the last. Of equal dips in the
@@ -92,8 +90,9 @@
   A culvert's height there is the one that it opens at.
 - Features are numbered by kind in the order they were drawn, so erasing one renumbers the later ones.
 - Zoomed out, a tile has the color of its middle cell, and a gap in a levee can be too small to see.
-  A barrier's tile is shown as overtopped if any of its cells is. The panel is always about the
-  cursor's own cell.
+  A barrier's tile is shown as overtopped if any of its cells is. The panel's feature is the one in
+  the cursor's tile that the editing keys would change. Its ground and level are the cursor's own
+  cell's.
 - The sketch is saved within a quarter of a second of an edit being shown, at Ctrl-Z, and at exit.
   If that last save fails, the sketch is printed and the exit code is 1. After a signal or a closed
   terminal, edits that haven't been shown are lost if they take over 5 s more to flood, counting the
