@@ -8,6 +8,7 @@ import ./helpers {
 }
 import ./leaks
 import ./low_spots
+import ./reports { Report }
 import ./scenes { Model, Scene, crests_in, crests_of }
 import ./sketch { Sketch }
 import ./sketch_file
@@ -885,4 +886,25 @@ test "p raises the spot as a slow model does, unless that lowers a level" (
 
 test "the help names p" {
   expect after("?").screen.contains("p          raise a levee or a road")
+}
+
+test "a levee that leaves the map's edge at a shallow angle floods at its low end" {
+  var run = Run.of(survey_from(List.filled(3, "-1{" 0".repeat(13)}"), Sketch { sea: [cell(0, 1)] }))
+  run.press("{each("g1 0\rlg12 2\r\r2 5\r", "g12 2\rlg1 0\r\r5 2\r")}g13 0\r\r")
+  expect run.panel().contains("Neighborhood Floods at 2.00 m")
+
+  rows = Report.edited_map.text(run.state.survey()).lines().last_items(3).map(row => "{row}")
+  expect rows[0].starts_with("-1 2 2 2 2 0 ") and rows[1].starts_with("-1 0 0 0 2.923 3.153 ")
+
+  run.press("w1.9\rk")
+  expect run.status_line() == "The neighborhood stays dry at 1.90 m"
+  run.press("w2.4\rk")
+  expect run.listed() is [leak] and leak.starts_with("1 levee 1 2.00 m")
+}
+
+test "a levee that stays on the map's edge, or meets it squarely, keeps its slope" {
+  var run = Run.of(survey_from(List.filled(3, "-1{" 0".repeat(13)}"), Sketch { sea: [cell(0, 1)] }))
+  run.press("g1 0\rlg5 0\r\r2 6\r")
+  expect Report.edited_map.text(run.state.survey()).contains("\n-1 2 2 4 5 6 0 ")
+  expect on_a_plain("g2 0\rlg2 8\r\r2 10\r").column(2) == [2, 2, 4, 5, 6, 7, 8, 9, 10]
 }
