@@ -1,7 +1,9 @@
 import ./barrier { Barrier }
 import ./flood { Culvert }
 import ./heights { Height }
-import ./helpers { Place, Step, cell, cells_of, generated_ground, levee, map_of, meters, survey_of }
+import ./helpers {
+  Place, Step, cell, cells_of, generated_ground, ground_of, levee, map_of, meters, survey_of,
+}
 import ./scenes { Model, Scene, crests_of }
 
 const flat: [Str] = ["~0000", "00000", "00000", "00000", "00000"]
@@ -168,4 +170,31 @@ test "a square ring at any angle floods at exactly its lowest crest height" (
   // The ring ends at the height that it began with.
   crests = List.filled_by(5, i => meters(steps[i % 4]))
   expect level_on_a_plain(defense(points, crests, joint), cell(10, 10)) == crests.min()
+}
+
+type Side = Size where 2 <= it <= 14
+
+fn share_an_edge(a: Cell, b: Cell, columns: Side, rows: Side) -> Bool {
+  (a.column == b.column and (a.column == 0 or a.column == columns - 1))
+    or (a.row == b.row and (a.row == 0 or a.row == rows - 1))
+}
+
+test "a straight levee between any two edges holds back no sea that's as high as its low end" (
+  columns: Side,
+  rows: Side,
+  choices: [u8; 3],
+  steps: [Crest; 2],
+) {
+  ground = ground_of(List.filled(rows, "0".repeat(columns)).map(row => row[..]))
+  cells = cells_of(ground)
+  rim = cells.filter(place => share_an_edge(place, place, columns, rows))
+  start = rim[choices[0] % rim.size]
+  ends = rim.filter(place => not share_an_edge(start, place, columns, rows))
+  wall = Barrier.new(:levee, [start, ends[choices[1] % ends.size]], steps.map(step => meters(step)))
+  land = cells.filter(place => not wall.stations.any(station => station.cell == place))
+  drawn = Sketch { sea: [land[choices[2] % land.size]], barriers: [wall] }
+  survey = Survey.new(map_of(ground), Frozen.of(drawn))
+  for place in land {
+    expect survey.level_at(place) == 0 or survey.level_at(place) == wall.crests.min()
+  }
 }
