@@ -37,6 +37,8 @@ None.
 - Where a barrier's cells turn a corner or end at one of its points, the cells on either side are no
   higher than that point, so that water can cross there. A cell that's itself a point keeps its own
   height.
+- Where a barrier runs along the map's edge from one of its points, and the next point in that
+  direction isn't on that edge, its cells on the edge are no higher than the point that they run from.
 - Heights are rounded to the millimeter, in the exported map too. One that's 20 km or more from the
   datum is refused, as a marker for missing data that the file didn't declare.
 - Water doesn't come in over the map's edge, except at a sea mark.

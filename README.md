@@ -88,8 +88,10 @@ listed. That can also happen to twin pipes whose floors are level with the groun
 - Water crosses no corner of natural ground. So a diagonal creek that's one cell wide carries none,
   and flooding by it is missed unless a culvert stands in for it.
 - A barrier's low point may hold above its typed height at a bend that's sharper than a right angle,
-  where the two legs lie side by side, or between two higher points that are next to it. The level
-  is then that of the cells that the water has to cross.
+  where the two legs lie side by side, or between two higher points that are next to it. So may a
+  low end that lies alongside high ground, or a low point from which the barrier follows the map's
+  edge all the way to its next point. The level is then that of the cells that the water has to
+  cross.
 - Mark each sea yourself. A second sea with no mark isn't noticed, and flooding from it is missed.
   While a mark's ground is above the sea level that's shown, the status line says so.
 - Each edit floods the whole map again, which takes about a second and 600 MB for 2,000 by 2,000
@@ -115,7 +117,9 @@ the files.
   the ground.
 - Its crest slopes evenly from each point to the next, including those that `p` added. The slope goes
   by steps along the grid, and is rounded down to the millimeter. But where the barrier's cells turn
-  or end at a point, the slope's first cell is held down to that point's height.
+  or end at a point, the slope's first cell is held down to that point's height. So are its cells
+  along the map's edge from a point, if the next point is off that edge. Which cells those are is
+  only tested.
 - A barrier that's closed, or has both ends on the map's edge, keeps its far side dry while the sea
   is below all its crest heights. That needs every sea mark on the near side, and no culvert between
   the sides with its floor at or below the sea. That a sea at the lowest crest height does get over

@@ -1,5 +1,5 @@
 // Levees and road embankments. Water treats the two alike.
-import ./grid { Cell, Grid }
+import ./grid { Cell, Grid, Outline }
 import ./heights { Height, Level, Meters }
 import ./line { Station }
 
@@ -57,13 +57,16 @@ pub spec fn Barrier.is_beyond(self, index: Int, spot: Int) -> Bool {
 pub fn Barrier.set_point(edit self, index: Size, crest: Height) {
   require index < @stations.size
 
-  claim @has_same_line(old self) and @crest_at(index) == crest
+  claim @has_same_line(old self)
+  claim every outline: Outline { @crest_at(index, outline) == crest }
   claim every stop: Size {
     @stops.has(stop) == (stop == index or (old @stops).has(stop))
   }
 
-  claim every other in 0..@stations.size {
-    if (old self).is_beyond(other, index) { @crest_at(other) == (old self).crest_at(other) }
+  claim every other in 0..@stations.size, outline: Outline {
+    if (old self).is_beyond(other, index) {
+      @crest_at(other, outline) == (old self).crest_at(other, outline)
+    }
   }
 
   at = @next_point(index)
@@ -75,10 +78,14 @@ pub fn Barrier.set_point(edit self, index: Size, crest: Height) {
     @crests.insert(at, crest)
   }
 
-  prove every other in 0..@stations.size {
-    if (old self).is_beyond(other, index) { @crest_at(other) == (old self).crest_at(other) }
+  prove every other in 0..@stations.size, outline: Outline {
+    if (old self).is_beyond(other, index) {
+      @crest_at(other, outline) == (old self).crest_at(other, outline)
+    }
   } by {
-    if (old self).is_beyond(other, index) { a_point_is_local(old self, self, index, other) }
+    if (old self).is_beyond(other, index) {
+      a_point_is_local(old self, self, index, other, outline)
+    }
   }
 }
 
@@ -90,24 +97,26 @@ pub spec fn Barrier.is_set_in(
   cell: Cell,
   crest: Height,
   count: Int,
+  outline: Outline,
 ) -> Bool {
   @has_same_line(before)
     and (every i, station in @stations {
       is_pass = i < count and station.cell == cell
-      @stops.has(i) == (is_pass or before.stops.has(i)) and if is_pass { @crest_at(i) == crest }
+      @stops.has(i) == (is_pass or before.stops.has(i))
+        and if is_pass { @crest_at(i, outline) == crest }
     })
     and every i in 0..@stations.size {
-      @crest_at(i) == before.crest_at(i)
+      @crest_at(i, outline) == before.crest_at(i, outline)
         or any spot, station in @stations { station.cell == cell and not before.is_beyond(i, spot) }
     }
 }
 
 // Gives the crest this height wherever it passes the cell.
 pub fn Barrier.set_crest_in(edit self, cell: Cell, crest: Height) {
-  claim @is_set_in(old self, cell, crest, @stations.size)
+  claim every outline: Outline { @is_set_in(old self, cell, crest, @stations.size, outline) }
 
   for index in 0..@stations.size {
-    invariant @is_set_in(old self, cell, crest, index)
+    invariant every outline: Outline { @is_set_in(old self, cell, crest, index, outline) }
 
     if @stations[index].cell != cell { continue }
 
@@ -131,8 +140,8 @@ fn Barrier.next_point(self, index: Size) -> Size {
   @stops.partition_point(stop => stop < index)
 }
 
-// Returns the height of the crest at a position in `stations`.
-pub fn Barrier.crest_at(self, index: Size) -> Height {
+// Returns the height of the crest at a position in `stations`, on a map with this outline.
+pub fn Barrier.crest_at(self, index: Size, outline: Outline) -> Height {
   require index < @stations.size
 
   spec next = @next_point(index)
@@ -142,17 +151,26 @@ pub fn Barrier.crest_at(self, index: Size) -> Height {
   claim min(@crests[previous], @crests[next]) <= result <= max(@crests[previous], @crests[next])
 
   // It's the even slope between them, rounded down to the millimeter. But a cell that's next to a
-  // corner or an end, and isn't itself a point, is no higher than that corner or end.
+  // corner or an end, and isn't itself a point, is no higher than that corner or end. Nor is a cell
+  // higher than a point that it runs from along the map's edge, if the other point is off that
+  // edge.
   spec first = @crests[previous].units
   spec last = @crests[next].units
   spec steps_done = index - @stops[previous]
   spec steps_left = @stops[next] - index
+  spec here = @stations[index].cell
+  spec behind = @stations[@stops[previous]].cell
+  spec ahead = @stations[@stops[next]].cell
+  spec is_held_by_first = (steps_done == 1 and line.turns_or_ends(@stations, index - 1))
+    or outline.is_on_way_off_edge(here, behind, ahead)
+  spec is_held_by_last = (steps_left == 1 and line.turns_or_ends(@stations, index + 1))
+    or outline.is_on_way_off_edge(here, ahead, behind)
   claim result.units
     == if steps_left == 0 {
       last
-    } else if steps_done == 1 and line.turns_or_ends(@stations, index - 1) and first < last {
+    } else if is_held_by_first and first < last {
       first
-    } else if steps_left == 1 and line.turns_or_ends(@stations, index + 1) and last < first {
+    } else if is_held_by_last and last < first {
       last
     } else {
       first + ((last - first) * steps_done).floor_div(steps_done + steps_left)
@@ -172,27 +190,34 @@ pub fn Barrier.crest_at(self, index: Size) -> Height {
   if done == 1 and not line.runs_straight(@stations, index - 1) { crest = min(crest, start) }
   if left == 1 and not line.runs_straight(@stations, index + 1) { crest = min(crest, end) }
 
+  // Cells on the map's edge have only one free side, so water that gets over a point there has to
+  // follow them all to where the line leaves the edge.
+  (cell, start_cell, end_cell) =
+    (@stations[index].cell, @stations[@stops[to - 1]].cell, @stations[@stops[to]].cell)
+  if outline.is_on_way_off_edge(cell, start_cell, end_cell) { crest = min(crest, start) }
+  if outline.is_on_way_off_edge(cell, end_cell, start_cell) { crest = min(crest, end) }
+
   crest
 }
 
 // Returns the crest of the highest pass over the cell, or `bottomless` if there's none.
-pub fn Barrier.crest_in(self, cell: Cell) -> Level {
-  claim every i, station in @stations { station.cell != cell or @crest_at(i) <= result }
+pub fn Barrier.crest_in(self, cell: Cell, outline: Outline) -> Level {
+  claim every i, station in @stations { station.cell != cell or @crest_at(i, outline) <= result }
   claim result == heights.bottomless
-    or any i, station in @stations { station.cell == cell and @crest_at(i) == result }
+    or any i, station in @stations { station.cell == cell and @crest_at(i, outline) == result }
 
   var top = heights.bottomless
   for i, station in @stations {
-    if station.cell == cell { top = max(top, @crest_at(i)) }
+    if station.cell == cell { top = max(top, @crest_at(i, outline)) }
   }
 
   top
 }
 
 // Finds a cell where the crest is lower than it was in `before`, which has the same cells.
-pub fn Barrier.first_lowered_cell(self, before: Barrier) -> Cell? {
+pub fn Barrier.first_lowered_cell(self, before: Barrier, outline: Outline) -> Cell? {
   for i, station in @stations {
-    if @crest_at(i) < before.crest_at(i) { return station.cell }
+    if @crest_at(i, outline) < before.crest_at(i, outline) { return station.cell }
   }
 
   none
@@ -201,7 +226,7 @@ pub fn Barrier.first_lowered_cell(self, before: Barrier) -> Cell? {
 // Whether any of the crest is higher than the ground under it.
 pub fn Barrier.rises_above(self, ground: Grid<Level>) -> Bool {
   for i, station in @stations {
-    if @crest_at(i) > ground.at(station.cell) { return true }
+    if @crest_at(i, ground.outline()) > ground.at(station.cell) { return true }
   }
 
   false
@@ -216,7 +241,13 @@ fn between(start: Height, end: Height, done: Steps, left: Steps) -> Height {
 }
 
 // Adding or changing the point at `index` does nothing beyond the points on either side.
-proof fn a_point_is_local(before: Barrier, after: Barrier, index: Size, other: Size) {
+proof fn a_point_is_local(
+  before: Barrier,
+  after: Barrier,
+  index: Size,
+  other: Size,
+  outline: Outline,
+) {
   require after.stations == before.stations, max(index, other) < before.stations.size
   require before.is_beyond(other, index)
 
@@ -229,7 +260,7 @@ proof fn a_point_is_local(before: Barrier, after: Barrier, index: Size, other: S
     after.stops[now] == stop and (stop == index or after.crests[now] == before.crests[i])
   }
 
-  claim after.crest_at(other) == before.crest_at(other)
+  claim after.crest_at(other, outline) == before.crest_at(other, outline)
 
   next = before.next_point(other)
   prove every i, stop in before.stops {
@@ -251,10 +282,10 @@ pub spec fn is_raised(low: Barrier, high: Barrier) -> Bool {
 }
 
 // Raising some of the points doesn't lower the crest anywhere between them.
-pub proof fn raising_lowers_no_crest(low: Barrier, high: Barrier, index: Size) {
+pub proof fn raising_lowers_no_crest(low: Barrier, high: Barrier, index: Size, outline: Outline) {
   require is_raised(low, high), index < low.stations.size
 
-  claim low.crest_at(index) <= high.crest_at(index)
+  claim low.crest_at(index, outline) <= high.crest_at(index, outline)
 
   to = low.next_point(index)
   if low.stops[to] == index { return }
@@ -288,13 +319,16 @@ proof fn between_rises(
 test "the crest slopes from each point to the next" {
   points = [Cell { column: 0, row: 0 }, Cell { column: 3, row: 0 }, Cell { column: 5, row: 0 }]
   barrier = Barrier.new(:levee, points, [0, -1, 3])
-  expect List.filled_by(6, index => barrier.crest_at(index)) == [0, -0.334, -0.667, -1, 1, 3]
+  outline = Outline { columns: 9, rows: 9 }
+  expect List.filled_by(6, index => barrier.crest_at(index, outline))
+    == [0, -0.334, -0.667, -1, 1, 3]
 }
 
 test "the cells next to a corner or an end are no higher than it" {
   points = [Cell { column: 0, row: 0 }, Cell { column: 3, row: 0 }, Cell { column: 3, row: 2 }]
   barrier = Barrier.new(:levee, points, [-1, 0, 3])
-  expect List.filled_by(6, index => barrier.crest_at(index)) == [-1, -1, -0.334, 0, 0, 3]
+  outline = Outline { columns: 9, rows: 9 }
+  expect List.filled_by(6, index => barrier.crest_at(index, outline)) == [-1, -1, -0.334, 0, 0, 3]
 }
 
 test "a point that's added to a slant doesn't move the line, as a drawn one would" {

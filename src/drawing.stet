@@ -81,7 +81,7 @@ fn App.add_culvert(edit self, from: Cell, to: Cell) {
 
 // Returns the feature in the cursor's tile, or else tells the user that there's none.
 fn App.pick(edit self, tile: Area) -> Feature? {
-  feature = @survey().sketch.value.feature_in(tile)
+  feature = @survey().sketch.value.feature_in(tile, @survey().outline())
   if feature is none { @message = "Nothing is drawn under the cursor" }
   feature
 }
@@ -104,7 +104,8 @@ pub fn App.raise(edit self, tile: Area, amount: Meters) {
   claim if amount >= 0 { survey.no_level_is_lower((old self).survey(), @survey()) }
 
   // Each of the feature's heights moves by the amount, unless one of them would be out of range.
-  claim if (old self).survey().sketch.value.feature_in(tile) is some(feature) {
+  claim if (old self).survey().sketch.value.feature_in(tile, (old self).survey().outline())
+      is some(feature) {
     was = (old self).survey().sketch.value.heights_of(feature)
     now = @survey().sketch.value.heights_of(feature)
     if every height in was { Height.of(height + amount) is not none } {
@@ -152,7 +153,8 @@ fn App.change_heights(edit self, feature: Feature) {
 
 // Unlike the other editing keys, this goes by the cursor's own cell, and not by its tile.
 pub fn App.ask_for_spot(edit self) {
-  if @survey().sketch.value.highest_barrier_in(Area.of(@cursor)) is some(index) {
+  if @survey().sketch.value.highest_barrier_in(Area.of(@cursor), @survey().outline())
+      is some(index) {
     @ask(:spot(index, @cursor))
   } else {
     @message = "There's no barrier on cell {@cursor.column} {@cursor.row}"
@@ -169,8 +171,14 @@ fn App.raise_spot(edit self, index: Size, cell: Cell) {
   claim if succeeds {
     (now, typed) = (@survey().sketch.value, answers.read_heights(old @answer, 1)[0])
     raised = now.barriers[index]
-    was.barriers[index].crest_in(cell) < typed
-      and raised.is_set_in(was.barriers[index], cell, typed, raised.stations.size)
+    was.barriers[index].crest_in(cell, @survey().outline()) < typed
+      and raised.is_set_in(
+        was.barriers[index],
+        cell,
+        typed,
+        raised.stations.size,
+        @survey().outline(),
+      )
       and now.sea == was.sea
       and now.culverts == was.culverts
       and now.barriers.size == was.barriers.size
@@ -185,7 +193,7 @@ fn App.raise_spot(edit self, index: Size, cell: Cell) {
 
   height = answers.read_heights(@answer, 1)[0]
   wall = @survey().sketch.barriers[index]
-  crest = wall.crest_in(cell)
+  crest = wall.crest_in(cell, @survey().outline())
   if height <= crest {
     fail Refusal {
       reason: "The crest here is already {heights.text(crest)}. Type a greater height",
@@ -202,7 +210,8 @@ fn App.raise_spot(edit self, index: Size, cell: Cell) {
     }
   }
 
-  if raised.survey.sketch.barriers[index].first_lowered_cell(wall) is some(place) {
+  if raised.survey.sketch.barriers[index].first_lowered_cell(wall, @survey().outline())
+      is some(place) {
     @message = "The new slope lowers the crest at {place.column} {place.row}"
   }
 

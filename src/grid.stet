@@ -26,6 +26,17 @@ pub fn Area.has(self, cell: Cell) -> Bool {
 
 pub type Extent = i32 where it >= 1
 
+// The size of a map, which says where its edges are.
+pub data Outline { columns: Extent, rows: Extent }
+
+// Whether `start` and `cell` are on one edge of the map, and `end` isn't on that edge.
+pub fn Outline.is_on_way_off_edge(self, cell: Cell, start: Cell, end: Cell) -> Bool {
+  ((cell.row == 0 or cell.row == @rows - 1) and start.row == cell.row and end.row != cell.row)
+    or ((cell.column == 0 or cell.column == @columns - 1)
+      and start.column == cell.column
+      and end.column != cell.column)
+}
+
 pub type Grid<T> { pub readonly columns: Extent, pub readonly rows: Extent, lines: List<List<T>> }
   claim @lines.size == @rows and every line in @lines { line.size == @columns }
 
@@ -37,6 +48,8 @@ pub fn Grid.filled<T: Copy + Owned>(columns: Extent, rows: Extent, value: T) -> 
 
   Grid { columns, rows, lines: List.filled(rows, List.filled(columns, value)) }
 }
+
+pub fn Grid.outline(self) -> Outline { Outline { columns: @columns, rows: @rows } }
 
 pub fn Grid.has(self, cell: Cell) -> Bool { 0 <= cell.column < @columns and 0 <= cell.row < @rows }
 

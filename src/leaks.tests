@@ -84,7 +84,7 @@ test "the leaks are unknown without an open sea, and a neighborhood that could b
 fn name_of(survey: Survey, model: Model, place: Cell) -> Text {
   if model.surface[place] == survey.map.ground.at(place) { return "ground" }
   index = survey.sketch.barriers.find_last_where(
-    wall => crests_in(wall, place).any(crest => crest == model.surface[place])
+    wall => crests_in(wall, place, survey.outline()).any(crest => crest == model.surface[place])
   )
   survey.sketch.value.name(:barrier(index else panic("only a barrier raises the ground")))
 }

@@ -163,7 +163,8 @@ fn feature_at(survey: Survey, cell: Cell, level: Level) -> Feature? {
       and survey.flood.terrain.stands_at(cell, level) {
     match result {
       none => survey.map.ground.at(cell) == level
-      some(:barrier(index)) => sketch.has_crest(survey.sketch.barriers[index], cell, level)
+      some(:barrier(index)) =>
+        sketch.has_crest(survey.sketch.barriers[index], cell, level, survey.outline())
       some(:culvert(index)) => {
         pipe = survey.sketch.culverts[index]
         (pipe.from == cell or pipe.to == cell)
@@ -176,7 +177,8 @@ fn feature_at(survey: Survey, cell: Cell, level: Level) -> Feature? {
   drawn = survey.sketch.value
   surface = survey.flood.terrain.surface.at(cell)
   if surface == level and surface > survey.map.ground.at(cell) {
-    wall = drawn.highest_barrier_in(Area.of(cell)) else panic("only a barrier raises the ground")
+    wall = drawn.highest_barrier_in(Area.of(cell), survey.outline())
+      else panic("only a barrier raises the ground")
     return :barrier(wall)
   }
 

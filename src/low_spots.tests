@@ -217,7 +217,7 @@ fn right_names(survey: Survey, model: Model, spot: Cell, level: Level) -> List<T
   var names = List<Text>(), drawn_so_far = Map<Text, Int>()
   for wall in survey.sketch.barriers {
     drawn_so_far.increment(wall.kind.name)
-    if level > survey.map.ground.at(spot) and crests_in(wall, spot).has(level) {
+    if level > survey.map.ground.at(spot) and crests_in(wall, spot, survey.outline()).has(level) {
       names.push("{wall.kind.name} {drawn_so_far[wall.kind.name]}")
     }
   }

@@ -1,7 +1,7 @@
 // Generated maps with sketches on them, and a slow model of how they flood.
 import ./barrier { Barrier, Kind }
 import ./flood { Culvert }
-import ./grid { Area, Cell }
+import ./grid { Area, Cell, Outline }
 import ./heights { Height, Level, Meters }
 import ./helpers { Place, Step, cells_of, generated_ground, map_of, meters }
 import ./sketch { Sketch }
@@ -73,8 +73,25 @@ fn bends_at(cells: [Cell], index: Int) -> Bool {
     != (after.column - here.column, after.row - here.row)
 }
 
+// Lists the edges of the map that a cell is on.
+fn edges_at(place: Cell, outline: Outline) -> List<Text> {
+  var edges = List<Text>()
+  if place.row == 0 { edges.push("north") }
+  if place.row == outline.rows - 1 { edges.push("south") }
+  if place.column == 0 { edges.push("west") }
+  if place.column == outline.columns - 1 { edges.push("east") }
+  edges
+}
+
+// Counts the steps that the cells take along an edge from the first, if they go on to leave it.
+fn steps_along_edge(cells: [Cell], outline: Outline) -> Size {
+  runs = edges_at(cells[0], outline)
+    .filter_map(edge => cells[1..].find_where(place => not edges_at(place, outline).has(edge)))
+  runs.max() else 0
+}
+
 // Works out the crest height at each of a barrier's cells, from the heights that were typed.
-pub fn crests_of(wall: Barrier) -> List<Height> {
+pub fn crests_of(wall: Barrier, outline: Outline) -> List<Height> {
   (cells, points) = (wall.stations.map(station => station.cell), wall.points())
   var crests: List<Height> = [wall.crests[0]]
   for leg in 1..points.size {
@@ -90,15 +107,23 @@ pub fn crests_of(wall: Barrier) -> List<Height> {
     last = first + length
     if bends_at(cells, first) { crests[first + 1] = min(crests[first + 1], start) }
     if bends_at(cells, last) { crests[last - 1] = min(crests[last - 1], end) }
+
+    for step in 1..=steps_along_edge(cells[first..=last], outline) {
+      crests[first + step] = min(crests[first + step], start)
+    }
+
+    for step in 1..=steps_along_edge(cells[first..=last].reversed(), outline) {
+      crests[last - step] = min(crests[last - step], end)
+    }
   }
 
   crests
 }
 
 // Returns the crest heights that a barrier has in one cell.
-pub fn crests_in(wall: Barrier, place: Cell) -> List<Height> {
+pub fn crests_in(wall: Barrier, place: Cell, outline: Outline) -> List<Height> {
   var crests = List<Height>()
-  for i, crest in crests_of(wall) {
+  for i, crest in crests_of(wall, outline) {
     if wall.stations[i].cell == place { crests.push(crest) }
   }
 
@@ -119,7 +144,7 @@ pub fn Model.of(survey: Survey) -> Model {
   cells = cells_of(ground)
   var surface = Map.of(cells, place => (place, ground.at(place)))
   for place in cells {
-    for crest in drawn.barriers.flat_map(wall => crests_in(wall, place)) {
+    for crest in drawn.barriers.flat_map(wall => crests_in(wall, place, ground.outline())) {
       surface[place] = max(surface[place], crest)
     }
   }

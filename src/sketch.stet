@@ -3,7 +3,7 @@ part features
 
 import ./barrier { Barrier }
 import ./flood { Culvert, Terrain }
-import ./grid { Area, Cell, Grid }
+import ./grid { Area, Cell, Grid, Outline }
 import ./heights { Height, Level }
 
 pub data Sketch { sea: List<Cell> = [], barriers: List<Barrier> = [], culverts: List<Culvert> = [] }
@@ -11,12 +11,14 @@ pub data Sketch { sea: List<Cell> = [], barriers: List<Barrier> = [], culverts: 
 // Whether no cell of the barrier is lower than its crest.
 pub spec fn stands_in(wall: Barrier, surface: Grid<Level>) -> Bool {
   every i, station in wall.stations {
-    surface.has(station.cell) and wall.crest_at(i) <= surface.at(station.cell)
+    surface.has(station.cell) and wall.crest_at(i, surface.outline()) <= surface.at(station.cell)
   }
 }
 
-pub spec fn has_crest(wall: Barrier, cell: Cell, level: Level) -> Bool {
-  any i in 0..wall.stations.size { wall.stations[i].cell == cell and wall.crest_at(i) == level }
+pub spec fn has_crest(wall: Barrier, cell: Cell, level: Level, outline: Outline) -> Bool {
+  any i in 0..wall.stations.size {
+    wall.stations[i].cell == cell and wall.crest_at(i, outline) == level
+  }
 }
 
 // Whether each cell of `surface` is the highest of the ground and the crests that are there.
@@ -28,7 +30,7 @@ pub spec fn is_surface(ground: Grid<Level>, barriers: [Barrier], surface: Grid<L
       if ground.has(cell) {
         surface.at(cell) == ground.at(cell)
           or (surface.at(cell) > ground.at(cell)
-            and any wall in barriers { has_crest(wall, cell, surface.at(cell)) })
+            and any wall in barriers { has_crest(wall, cell, surface.at(cell), ground.outline()) })
       }
     }
 }
@@ -53,12 +55,14 @@ pub fn Sketch.terrain(self, ground: Grid<Level>) -> Terrain {
 fn build(edit surface: Grid<Level>, wall: Barrier) {
   claim is_surface(old surface, [wall], surface)
 
+  outline = surface.outline()
   for done, station in wall.stations {
     invariant every i in 0..done {
-      surface.has(wall.stations[i].cell) and wall.crest_at(i) <= surface.at(wall.stations[i].cell)
+      surface.has(wall.stations[i].cell)
+        and wall.crest_at(i, outline) <= surface.at(wall.stations[i].cell)
     }
 
-    surface.set(station.cell, max(surface.at(station.cell), wall.crest_at(done)))
+    surface.set(station.cell, max(surface.at(station.cell), wall.crest_at(done, outline)))
   }
 }
 
@@ -83,9 +87,10 @@ pub proof fn raising_lowers_no_surface(
 
   prove every i in 0..low.barriers.size { stands_in(low.barriers[i], after.surface) } by {
     prove every j in 0..low.barriers[i].stations.size {
-      low.barriers[i].crest_at(j) <= high.barriers[i].crest_at(j)
+      low.barriers[i].crest_at(j, ground.outline())
+        <= high.barriers[i].crest_at(j, ground.outline())
     } by {
-      barrier.raising_lowers_no_crest(low.barriers[i], high.barriers[i], j)
+      barrier.raising_lowers_no_crest(low.barriers[i], high.barriers[i], j, ground.outline())
     }
   }
 }

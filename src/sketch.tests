@@ -1,5 +1,7 @@
 import ./helpers { cell, levee }
 
+const outline = Outline { columns: 5, rows: 5 }
+
 // A road crosses a higher levee at (2, 1), and a culvert opens on a second levee.
 fn crossing() -> Sketch {
   Sketch {
@@ -13,7 +15,9 @@ fn crossing() -> Sketch {
   }
 }
 
-fn name_at(drawn: Sketch, place: Cell) -> Text? { drawn.name(try drawn.feature_in(Area.of(place))) }
+fn name_at(drawn: Sketch, place: Cell) -> Text? {
+  drawn.name(try drawn.feature_in(Area.of(place), outline))
+}
 
 test "the feature on top is the one that's found" {
   expect name_at(crossing(), cell(0, 0)) == "sea mark 1"
@@ -21,7 +25,7 @@ test "the feature on top is the one that's found" {
     and name_at(crossing(), cell(3, 1)) == "road 1"
   expect name_at(crossing(), each(cell(1, 3), cell(4, 3))) == "culvert 1"
   expect name_at(crossing(), cell(4, 4)) == "levee 2" and name_at(crossing(), cell(3, 3)) is none
-  expect crossing().feature_in(Area.between(cell(3, 4), cell(0, 4))) == :barrier(0)
+  expect crossing().feature_in(Area.between(cell(3, 4), cell(0, 4)), outline) == :barrier(0)
 }
 
 test "a feature's heights can be changed" {
@@ -56,7 +60,8 @@ fn three_of_each() -> Sketch {
 test "of two features that tie for the top, the later one is found" {
   (row, name) = each((i32(0), "sea mark 2"), (1, "levee 2"), (2, "culvert 2"))
   drawn = three_of_each()
-  expect drawn.feature_in(Area.between(cell(0, row), cell(1, row))).map(top => drawn.name(top))
+  expect drawn.feature_in(Area.between(cell(0, row), cell(1, row)), outline)
+      .map(top => drawn.name(top))
     == name
 }
 

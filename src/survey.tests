@@ -95,11 +95,14 @@ test "a levee slopes evenly through a point that it runs straight through" {
 }
 
 type Stride = i32 where -3 <= it <= 3
+type Side = Size where 2 <= it <= 14
 
 // Most legs run along a row or a column, so that a line often goes straight on, or doubles back.
 test "every cell's crest matches the slow model" (
   first: Height,
   legs: [(Stride, Stride?, Bool, Height); 5],
+  columns: Side,
+  rows: Side,
 ) {
   var points: List<Cell> = [cell(0, 0)]
   for i, (along, aside, is_north_to_south, _) in legs {
@@ -108,7 +111,9 @@ test "every cell's crest matches the slow model" (
   }
 
   wall = Barrier.new(:levee, points, [first] + legs.map(leg => leg.3))
-  expect List.filled_by(wall.stations.size, index => wall.crest_at(index)) == crests_of(wall)
+  outline = Outline { columns: i32(columns), rows: i32(rows) }
+  expect List.filled_by(wall.stations.size, index => wall.crest_at(index, outline))
+    == crests_of(wall, outline)
 }
 
 test "water gets over a low point at a levee's corner" {
@@ -171,8 +176,6 @@ test "a square ring at any angle floods at exactly its lowest crest height" (
   crests = List.filled_by(5, i => meters(steps[i % 4]))
   expect level_on_a_plain(defense(points, crests, joint), cell(10, 10)) == crests.min()
 }
-
-type Side = Size where 2 <= it <= 14
 
 fn share_an_edge(a: Cell, b: Cell, columns: Side, rows: Side) -> Bool {
   (a.column == b.column and (a.column == 0 or a.column == columns - 1))
