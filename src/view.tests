@@ -910,3 +910,28 @@ test "a levee that stays on the map's edge, or meets it squarely, keeps its slop
   expect Report.edited_map.text(run.state.survey()).contains("\n-1 2 2 4 5 6 0 ")
   expect on_a_plain("g2 0\rlg2 8\r\r2 10\r").column(2) == [2, 2, 4, 5, 6, 7, 8, 9, 10]
 }
+
+const to_the_floor = "g4 0\r\rg1 0\rcg3 0\r\r"
+
+// The floor of a culvert under this dike is offered as 1.
+fn at_a_dike(keys: Str) -> Run {
+  var run = Run.of(survey_from(List.filled(3, "-1 1 5 0 0"), Sketch { sea: [cell(0, 0)] }))
+  run.press(keys)
+  run
+}
+
+test "a typed floor replaces the one that's offered, and Enter alone accepts that" {
+  (typed, floor): (Str, Height) = each(("", 1), ("0.5", 0.5))
+  run = at_a_dike("{to_the_floor}{typed}\r")
+  expect run.state.survey().sketch.culverts.map(pipe => pipe.invert) == [floor]
+  expect run.panel().contains("Neighborhood Floods at 1.00 m")
+}
+
+const sloping_levee = "g2 0\rlg2 8\r\r2 4\r"
+
+test "typed crests replace those that are offered, unless the line was edited first" {
+  (keys, crests): (Text, List<Height>) =
+    each(("3", [3, 3]), ("\x7f3", [2, 3]), ("{left}{left}.5", [2.5, 4]))
+  run = on_a_plain("{sloping_levee}h{keys}\r")
+  expect run.state.survey().sketch.barriers.map(wall => wall.crests) == [crests]
+}
