@@ -935,3 +935,56 @@ test "typed crests replace those that are offered, unless the line was edited fi
   run = on_a_plain("{sloping_levee}h{keys}\r")
   expect run.state.survey().sketch.barriers.map(wall => wall.crests) == [crests]
 }
+
+const typing: List<Text> = ["3", ".", "-", " ", "x", "\x1b[200~0.5\x1b[201~"]
+
+// The arrows, Backspace, Delete, Home, End and readline's keys.
+const editing: List<Text> = [
+  left,
+  right,
+  up,
+  down,
+  "\x7f",
+  "\x1b[3~",
+  "\x1b[H",
+  "\x1b[F",
+  "\x1b[1;5D",
+] + "\x01\x02\x05\x06\x08\x0b\x15\x17".char_list().map(key => "{key}")
+
+// Tab, Page Up, F1 and Ctrl-L.
+const idle: List<Text> = ["\t", "\x1b[5~", "\x1bOP", "\x0c"]
+
+// Returns what an ordinary field holds after the keys.
+fn field_after(start: Str, keys: Str) -> Text {
+  var session = ui.Session.new((80, 24)), value: Text = start
+  session.send_keys(keys, uses_alt: false)
+  _ = session.render((edit provider) => with ui.View = edit provider {
+    _ = ui.text_input("field", edit value)
+  })
+
+  value
+}
+
+test "an offer is part of the answer only if it was edited before anything was typed" (
+  choices: [u8; 5],
+  is_typed_ahead: Bool,
+) {
+  (asking, offer) = each(
+    (to_the_floor, "1"),
+    ("{to_the_floor}\rh", "1"),
+    ("g2 0\rlg2 2\r\r6.5\rh", "6.5"),
+    ("g2 0\rlg2 2\r\r6 7\rh", "6 7"),
+    ("g2 0\rlg2 2\r\r6 7\rh{left}{left}\x1bh", "6 7"),
+    ("{to_the_floor}\x1b\x1bw", ""),
+  )
+  all_keys = typing + typing + editing + idle
+  keys = choices.map(choice => all_keys[choice % all_keys.size])
+  var run = at_a_dike("")
+  for piece in if is_typed_ahead { ["{asking}{keys.join("")}"] } else { ["{asking}"] + keys } {
+    run.press(piece)
+  }
+
+  is_replaced = keys.first_where(key => not idle.has(key)) is some(first) and typing.has(first)
+  expected = field_after(if is_replaced { "" } else { offer }, keys.join(""))
+  expect run.prompt().cut(':').1?.trim() == expected.trim()
+}
