@@ -52,6 +52,8 @@ None.
 - `p` refuses a height whose slope would lower a flooding level. If it lowers only some of the crest,
   as behind a higher dike or before the sea is marked, the raise is made, and the status line names
   the first such cell.
+- An offered answer is highlighted, and the first thing that's typed or pasted replaces it. Enter
+  alone accepts it. After Backspace, any arrow or another key that edits the line, typing adds to it.
 - A culvert carries water both ways. The floor that's suggested is the ground at its higher mouth.
   A barrier on a mouth blocks it up to the crest, and the status line says so.
 - Where several places on a way tie for highest, the low spot is the last. Of equal dips in the

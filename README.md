@@ -28,6 +28,9 @@ the cursor. This tour uses `g`, which goes to a column and row, and ⏎ stands f
 | `o` | List the low spots. Enter goes to one |
 | `e` `q` | Export, and quit |
 
+Where a height is offered, as for a culvert's floor, it's highlighted. Enter accepts it, and typing
+replaces it. To edit it instead, start with Backspace or an arrow.
+
 ## Raising one spot
 `+` raises all of a levee or a road, and `h` retypes the heights of its points. `p` raises the crest
 at the cursor's own cell, at any zoom. That cell becomes one of the points, and the crest slopes from

@@ -42,6 +42,8 @@ pub data App {
   neighborhood: Area? = none,
   draft: Draft? = none,
   question: Question? = none,
+  // What's offered is kept out of the answer until it's taken, so that typing can't add to it.
+  offer: Text = "",
   answer: Text = "",
   listing: Listing? = none,
   // The leaks are shown from when they're first listed until the trace is cleared.
@@ -128,9 +130,11 @@ pub fn App.redo(edit self) {
   if not @history.redo() { @message = "There's nothing to redo" }
 }
 
-pub fn App.ask(edit self, take question: Question, take suggestion: Text = "") {
-  (@question, @answer) = (question, suggestion)
+pub fn App.ask(edit self, take question: Question, take offer: Text = "") {
+  (@question, @offer, @answer) = (question, offer, "")
 }
+
+pub fn App.take_offer(edit self) { @answer = replace(edit @offer, "") }
 
 // If the answer is refused, the question stays open.
 pub fn App.submit_answer(edit self) {

@@ -1,6 +1,6 @@
 // The screen's layout, and what each key does.
 import extra/term_ui as ui
-import extra/tui { Key, Style }
+import extra/tui { Editor, Event, Key, Style }
 import ./app { App, Question, Tool }
 import ./dialogs
 import ./grid { Area }
@@ -59,7 +59,11 @@ fn status_line(state: App) {
 fn status(state: App) -> Text {
   if not state.message.is_empty() { return state.message }
   if not state.save_warning.is_empty() { return state.save_warning }
-  if state.question is not none { return "Enter accepts, and Esc cancels" }
+  if state.question is not none {
+    replacing = if state.offer.is_empty() { "" } else { "typing replaces it, " }
+    return "Enter accepts, {replacing}and Esc cancels"
+  }
+
   if state.draft is some(draft) { return instructions(draft.tool) }
   if state.survey().sketch.sea.is_empty() {
     return "Move to open water and press s to mark it as the sea"
@@ -86,12 +90,29 @@ fn instructions(tool: Tool) -> Text {
 }
 
 fn prompt(edit state: App, question: Question) {
-  ui.row(gap: 1, () => {
-    ui.label(wording(state, question), style: Style { bold: true })
+  ui.intercept_keys(event => {
+    if not state.offer.is_empty() { settle_offer(edit state, event) }
+    false
+  })
+
+  ui.row(() => {
+    ui.label("{wording(state, question)} ", style: Style { bold: true })
+    ui.label(state.offer, style: ui.theme().selection)
     if ui.text_input("answer", edit state.answer) { state.submit_answer() }
   })
 
   if ui.is_pressed(:escape) { state.question = none }
+}
+
+// Typing drops the offer. Enter, an arrow or another key that edits a line takes it. Either way,
+// the event then goes on to the field.
+fn settle_offer(edit state: App, event: Event) {
+  var line = Editor.new([])
+  if event is :key(:char(_), :plain | :shift) | :paste(_) {
+    state.offer.clear()
+  } else if event is :key(:enter | :left | :right | :up | :down, _) or line.handle_event(event) {
+    state.take_offer()
+  }
 }
 
 fn wording(state: App, question: Question) -> Text {

@@ -22,7 +22,7 @@ const left = "\x1b[D"
 // The sea is in the west. A dune with a dip of 2 m shelters the low ground behind it.
 const coast: [Str] = ["~1400005", "~1200005", "~1400005", "~1400005"]
 
-type Run { state: App, session: ui.Session, screen: Text = "" }
+type Run { state: App, session: ui.Session, screen: Text = "", highlighted: Text = "" }
 
 fn Run.new(size: (Int, Int) = (80, 24)) -> Run {
   Run {
@@ -38,7 +38,7 @@ fn Run.of(survey: Survey) -> Run {
 fn Run.press(edit self, keys: Str) {
   @session.send_keys(keys, uses_alt: false)
   frame = @session.render((edit provider) => with ui.View = edit provider { show(edit @state) })
-  @screen = frame.text()
+  (@screen, @highlighted) = (frame.text(), ui.highlighted_text(frame))
 }
 
 fn after(keys: Str) -> Run {
@@ -159,14 +159,14 @@ test "Esc goes back from the question to the drawing, and then cancels it" {
 
 test "a culvert lets the water under, and its floor starts at its higher mouth" {
   keys = "{with_levee}g1 2\rcg6 2\r\r"
-  expect after(keys).state.answer == "1" and level_after("{keys}\r") == 1
+  expect after(keys).state.offer == "1" and level_after("{keys}\r") == 1
   expect after("{keys}\r{up}").map()[2] == " ~()::::####()  |"
   expect level_after("{keys}\r++") == 1.2 and level_after("{keys}\rx") == 3
 }
 
 test "a culvert's floor is what was typed, whichever mouth is the higher" {
   keys = each("sg1 2\rcg6 2\r\r", "sg6 2\rcg1 2\r\r")
-  expect after(keys).state.answer == "1"
+  expect after(keys).state.offer == "1"
   expect after("{keys}\x15-0.5\r").state.survey().sketch.culverts[0].invert == -0.5
 }
 
@@ -715,7 +715,7 @@ fn Run.prompt(self) -> Text { @screen.lines()[23].trim() }
 // Returns the heights that h offers.
 fn Run.offered(edit self) -> Text {
   @press("h")
-  offer = @state.answer
+  offer = @state.offer
   @press("\x1b")
   offer
 }
@@ -934,6 +934,23 @@ test "typed crests replace those that are offered, unless the line was edited fi
     each(("3", [3, 3]), ("\x7f3", [2, 3]), ("{left}{left}.5", [2.5, 4]))
   run = on_a_plain("{sloping_levee}h{keys}\r")
   expect run.state.survey().sketch.barriers.map(wall => wall.crests) == [crests]
+}
+
+test "an offer is highlighted for as long as typing would replace it" {
+  var run = on_a_plain("{sloping_levee}h{each("", "\t")}")
+  expect run.prompt() == "Height of levee 1 in meters: 2 4" and run.highlighted.trim() == "2 4"
+  expect run.status_line() == "Enter accepts, typing replaces it, and Esc cancels"
+  run.press(each("3", "{left}", "\x7f", "\x1bw"))
+  expect run.highlighted.is_empty() and run.status_line() == "Enter accepts, and Esc cancels"
+}
+
+test "an offer that's too long for the screen can be accepted, edited or replaced" {
+  (keys, last): (Str, Height) = each(("", 3.125), ("\x7f", 3.12), ("4", 4))
+  bends = "{down} {up} ".repeat(10)
+  var run = on_a_plain("g2 0\rl{bends}\r{"2.125 ".repeat(20)}3.125\rh")
+  expect run.highlighted.contains("2.125 2.125")
+  run.press("{keys}\r")
+  expect run.state.question is none and run.state.survey().sketch.barriers[0].crests.last() == last
 }
 
 const typing: List<Text> = ["3", ".", "-", " ", "x", "\x1b[200~0.5\x1b[201~"]
