@@ -1,4 +1,5 @@
 // These tests run the real main on a simulated machine.
+import io
 import tasks
 import extra/tui
 import server/scenarios { CommandResult, HostProcess, becomes_true, run_command, start_command }
@@ -411,5 +412,34 @@ test "a raised spot is there next time, on the same cells" with scenarios {
     expect scenarios.read_file("work/edited.asc") == edited
     press(second, "g2 0\rh", "meters: 2 4 2")
     press(second, "\r+h", "meters: 2.1 4.1 2.1")
+  })
+}
+
+fn move_folder(from: Path, to: Path) {
+  scenarios.main_host().run_function(() => io.rename(from, to) catch e { panic("{e}") })
+}
+
+fn exports() -> List<Text?> {
+  Report.all.map(report => scenarios.read_file("work/{report.file_name}"))
+}
+
+test "a run whose folder was moved aside leaves a new sketch under the old name alone"
+    with scenarios {
+  on_machine(() => {
+    first = start()
+    press(first, "s", "Floods at  -3.00 m")
+    expect becomes_true(5s, () => saved_sketch() != "")
+    move_folder("work", "work.old")
+
+    second = start()
+    second.type_text("g2 0\rlg2 2\r\r3.5\rq")
+    expect second.wait_for_exit(5s) == 0
+    theirs = saved_sketch()
+
+    press(first, "g0 2\rs", "Not saved: another sketch has been put in the folder")
+    first.type_text("eq")
+    expect first.wait_for_exit(5s) == 1 and first.terminal_output().count(`"column": 0`) == 2
+    expect theirs.contains("3.500") and saved_sketch() == theirs
+    expect exports().all(text => text is none)
   })
 }
