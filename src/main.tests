@@ -443,3 +443,70 @@ test "a run whose folder was moved aside leaves a new sketch under the old name 
     expect exports().all(text => text is none)
   })
 }
+
+fn make_folder(path: Path) {
+  scenarios.main_host().run_function(() => io.make_folders(path) catch e { panic("{e}") })
+}
+
+type Happening =
+  | draws
+  | exports
+  | folder_is_set_aside
+  | another_run
+  | sketch_is_copied_in
+  | sketch_is_deleted
+
+test "a run writes in its folder exactly when no one else's sketch is there" (
+  happenings: [Happening; 6],
+) with scenarios {
+  on_machine(() => {
+    program = start()
+    press(program, "sg2 0\r", "Cell 2 0")
+    var theirs: Text? = none
+    for i, happening in happenings {
+      _ = tasks.sleep(1s)
+      for report in Report.all { scenarios.write_file("work/{report.file_name}", "old") }
+      match happening {
+        :draws => {
+          program.type_text("l\r{10 + i}\r")
+          _ = tasks.sleep(1s)
+          expect saved_sketch().contains("{10 + i}.000") == (theirs is none)
+          expect screen(program).contains("Not saved") == (theirs is not none)
+        }
+        :exports => {
+          program.type_text("e")
+          _ = tasks.sleep(1s)
+          expect exports().all(text => (text == "old") == (theirs is not none))
+          expect screen(program).contains("Exported") == (theirs is none)
+        }
+        :folder_is_set_aside => {
+          move_folder("work", "work.{i}")
+          make_folder("work")
+          theirs = none
+        }
+        :another_run => {
+          other = start()
+          other.type_text("l\r{20 + i}\rq")
+          if other.wait_for_exit(5s) == 0 { theirs = saved_sketch() }
+        }
+        :sketch_is_copied_in => {
+          other = start_command("coast.asc elsewhere", has_terminal: true)
+          other.type_text("l\r{30 + i}\rq")
+          expect other.wait_for_exit(5s) == 0
+          theirs = scenarios.read_file("elsewhere/sketch.json")
+          scenarios.write_file("work/sketch.json", theirs else panic("it was saved"))
+        }
+        :sketch_is_deleted => {
+          scenarios.remove_file("work/sketch.json")
+          theirs = none
+        }
+      }
+
+      expect theirs is none or saved_sketch() == theirs
+    }
+
+    program.type_text("l\r40\rq")
+    expect program.wait_for_exit(5s) is not none
+    expect if theirs is none { saved_sketch().contains("40.000") } else { saved_sketch() == theirs }
+  })
+}
