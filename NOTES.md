@@ -21,6 +21,7 @@ None.
 13. After `p`, the crest at that cell is exactly the height that I typed.
 14. `p` changes no other barrier, and nothing of this one beyond the points on either side.
 15. One `u` puts back everything that a `p` changed.
+16. A run never replaces a sketch that it hasn't read or written.
 
 ## Other rules that a user would notice
 - The forecaster marks the sea, with one mark in each body of open water. Until then nothing floods.
@@ -104,6 +105,10 @@ None.
 - Undo doesn't reach into an earlier run.
 - A saved sketch opens on any map with the same size, place and cell size, and is refused on others.
 - One run at a time can use a folder, and the map can't be one of that folder's exports.
+- A save or an export fails while the folder has a sketch that this run hasn't read or written, or
+  while another run has open a folder that took its name. Sketches count as the same if their bytes
+  are. A folder with no sketch is written to as usual. An export also fails if its folder is moved
+  partway through.
 - An export and the list of low spots need a sea mark, and are refused while a barrier covers any
   mark. The status line says so too, since that sea is then shown as walled in.
 - An export that fails or is stopped never leaves files from two exports. Some may instead have just

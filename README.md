@@ -97,6 +97,11 @@ listed. That can also happen to twin pipes whose floors are level with the groun
   cross.
 - Mark each sea yourself. A second sea with no mark isn't noticed, and flooding from it is missed.
   While a mark's ground is above the sea level that's shown, the status line says so.
+- A run won't save over a sketch that it didn't read or write, or export beside one. It says so, and
+  if that's still true when you quit, it prints its own sketch. Move the other one away, and the run
+  saves again. But it looks only just before each write, so a sketch that another program copies in
+  at that instant can be lost, or get an exported file beside it. A copy of a version that the run
+  did read or write, such as a backup from earlier in that run, is saved over at the next edit.
 - Each edit floods the whole map again, which takes about a second and 600 MB for 2,000 by 2,000
   cells, and five seconds and 2.4 GB for 4,000 by 4,000. It takes twice as long while a culvert
   lies within one basin, with its floor at exactly the level that floods it.
@@ -180,12 +185,14 @@ the files.
   keeps it from one of its marks. The other reasons for refusing the leaks, and that there are no
   more, are only tested.
 
-**Files** (src/main.stet)
+**Files** (src/main.stet, src/folder.stet)
 - The sketch is saved only after its folder was locked and any sketch there was read. An export is
   written only after that lock, and a check at the start that none of its files is the map. No other
   code writes a file.
-- That the lock and the checks do their jobs is only tested. They're made once, at the start, so they
-  don't protect a folder that's moved or replaced during a run.
+- A save goes ahead only on the condition that sketch.json is still missing, or still has the hash of
+  a sketch in the run's list. An export writes nothing until it has made that check too.
+- Only tested: that the list has just the sketches that the run read or wrote, and that the locks and
+  the checks do their jobs. The check that no export is the map is made once, at the start.
 
 ## What's checked at run time
 Indexes, arithmetic, and that each feature is on the map are checked as the program runs, wherever
@@ -195,7 +202,8 @@ the compiler couldn't prove them. So is that no file is touched but the map and 
 For the parts that are named above, generated maps with two sea marks, barriers, culverts and missing
 data are compared with a slow model (src/scenes.tests). That covers the levels, the low spots, the
 leaks, the exports, raised spots and the water on the screen. Saving and exporting are tested against
-kills, power cuts and a full disk, and saving also against signals, a second run on the same folder,
-and its quarter of a second on a simulated disk.
+kills, power cuts and a full disk, and against a folder that's moved or gets another sketch during a
+run. Saving is also tested against signals, a second run on the same folder, and its quarter of a
+second on a simulated disk.
 test/run.py takes the tour in the built program, and checks the levels and the leaks of a million
 cells against a plain flood fill.

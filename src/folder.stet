@@ -1,6 +1,8 @@
 // The files: the map that's read, and the folder that the work is kept in.
+import file_changes { Snapshot }
 import io
 import json
+import sha256
 import ./ascii_grid { HeightMap }
 import ./grid { Area }
 import ./heights { Level }
@@ -26,17 +28,13 @@ pub fn load_map(path: Path) -> HeightMap {
   }
 }
 
-// Creates the folder if need be. While the lock is held, no other run can save over this one's
-// work.
+// Creates the folder if need be. While the lock is held, no other run can open it.
 pub fn open(folder: Path) -> io.Lock {
   {
     io.make_folders(folder)
     io.lock("{folder}/", 0s)
   } catch e {
-    if e.reason is :busy {
-      fail Failure { message: "another sketchpad has that folder open" }
-    }
-
+    if e.reason is :busy { fail Failure { message: "{Conflict.another_run}" } }
     fail Failure { message: "can't use the folder: {e}" }
   }
 }
@@ -54,10 +52,35 @@ pub fn check_map_is_apart(map: Path, folder: Path) {
   }
 }
 
-pub fn load_sketch(folder: Path, map: HeightMap) -> Sketch {
-  sketch_file.read(io.read("{folder}/{sketch_name}"), map) catch e {
+// The folder can be moved, replaced or filled while a run has it locked, so each write is checked
+// against this.
+pub type Custody {
+  // The folder that the run locked.
+  locked: io.Stat,
+  // A hash of each sketch that the run has read or written.
+  sketches: List<[u8; 32]>,
+}
+
+pub type Conflict = another_run | another_sketch | moved
+
+pub Conflict is Shown {
+  fn text(self) -> LogLine {
+    match self {
+      :another_run => "another sketchpad has that folder open"
+      :another_sketch => "another sketch has been put in the folder"
+      :moved => "the folder was moved partway through"
+    }
+  }
+}
+
+pub fn load_sketch(folder: Path, map: HeightMap) -> (Sketch, Custody) {
+  {
+    locked = identify(folder)
+    bytes = file_changes.snapshot("{folder}/{sketch_name}").bytes
+      else return (Sketch {}, Custody { locked, sketches: [] })
+    (sketch_file.read(bytes, map), Custody { locked, sketches: [sha256.sha256(bytes)] })
+  } catch e {
     reason: LogLine = match e {
-      io.Error(error) if error.reason is :missing => return Sketch {}
       io.Error(error) => "{error}"
       json.Error(error) => "{error}"
       sketch_file.Misfit(misfit) => "{misfit}"
@@ -67,15 +90,70 @@ pub fn load_sketch(folder: Path, map: HeightMap) -> Sketch {
   }
 }
 
-pub fn save_sketch(folder: Path, drawn: Sketch, map: HeightMap) {
-  io.save("{folder}/{sketch_name}", sketch_file.write(drawn, map))
+fn identify(folder: Path) -> io.Stat { io.stat(folder) else fail io.error(folder, :missing) }
+
+// The run's lock stays with its folder. One that has taken that name needs a lock of its own.
+fn Custody.lock_if_replaced(self, folder: Path) -> io.Lock? {
+  if identify(folder).is_same_file(@locked) { return none }
+  io.lock("{folder}/", 0s) catch io.Error { reason: :busy, .. } { fail Conflict.another_run }
+}
+
+// Fails if the folder has a sketch that the run hasn't read or written.
+fn Custody.check_sketch(self, folder: Path) -> Snapshot {
+  seen = file_changes.snapshot("{folder}/{sketch_name}")
+  if seen.bytes is some(bytes) and not @sketches.has(sha256.sha256(bytes)) {
+    fail Conflict.another_sketch
+  }
+
+  seen
+}
+
+pub fn save_sketch(folder: Path, edit custody: Custody, drawn: Sketch, map: HeightMap) {
+  // It writes only on the condition that the file is still missing, or still one of the run's own.
+  claim never uses files except [files.read, io.lock, Snapshot.replace_if_unchanged]
+  claim before Snapshot.replace_if_unchanged(expected, _, _) {
+    if expected.bytes is some(bytes) { (old custody).sketches.has(sha256.sha256(bytes)) }
+  }
+
+  _lock = custody.lock_if_replaced(folder)
+  seen = custody.check_sketch(folder)
+  text = sketch_file.write(drawn, map)
+
+  // This comes first, since a save that fails may still have replaced the file.
+  _ = custody.sketches.push_unique(sha256.sha256(text))
+  seen.replace_if_unchanged("{folder}/{sketch_name}", text)
 }
 
 // The files are replaced one at a time. Voiding them all first means that an export that stops
 // partway can't leave some of its own beside some of the last one's.
-pub fn export(folder: Path, survey: Survey, neighborhood: Area?, sea_level: Level) {
-  for report in Report.all { io.save("{folder}/{report.file_name}", unfinished_export) }
+pub fn export(
+  folder: Path,
+  custody: Custody,
+  survey: Survey,
+  neighborhood: Area?,
+  sea_level: Level,
+) {
+  claim never uses files except [files.read, io.lock, io.save_with]
+  claim before io.save_with(_, _, _) { Custody.check_sketch(custody, folder) returned _ }
+
+  began_in = identify(folder)
+  _lock = custody.lock_if_replaced(folder)
+  _ = custody.check_sketch(folder)
   for report in Report.all {
-    io.save("{folder}/{report.file_name}", report.text(survey, neighborhood, sea_level))
+    save_report(folder, custody, began_in, report, unfinished_export)
   }
+
+  for report in Report.all {
+    save_report(folder, custody, began_in, report, report.text(survey, neighborhood, sea_level))
+  }
+}
+
+// A large export takes seconds, so the folder is checked again just before each file takes its
+// name.
+fn save_report(folder: Path, custody: Custody, began_in: io.Stat, report: Report, text: Str) {
+  io.save_with("{folder}/{report.file_name}", add => {
+    add(text)
+    _ = custody.check_sketch(folder)
+    if not identify(folder).is_same_file(began_in) { fail Conflict.moved }
+  })
 }

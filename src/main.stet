@@ -8,7 +8,7 @@ import screen_io { ScreenIo }
 import terminal
 import extra/term_ui as ui
 import ./app { App }
-import ./folder { Failure }
+import ./folder { Custody, Failure }
 import ./reports { Report }
 import ./sketch { Sketch }
 import ./sketch_file
@@ -24,11 +24,11 @@ Options is cli.Cli { map as "MAP", work as "FOLDER" }
 
 // Nothing is written until this run has the folder to itself, has read the sketch that's there, and
 // knows that no export is the map.
-claim before folder.save_sketch(work, _, _) {
+claim before folder.save_sketch(work, _, _, _) {
   folder.open(work) returned _ and folder.load_sketch(work, _) returned _
 }
 
-claim before folder.export(work, _, _, _) {
+claim before folder.export(work, _, _, _, _) {
   folder.open(work) returned _
     and any folder.load_map(map) returned _ { folder.check_map_is_apart(map, work) returned _ }
 }
@@ -41,8 +41,8 @@ const time_to_stop = 5s
 // An edit is to be saved in a quarter of a second, and the disk needs some of that.
 const save_delay = 200ms
 
-// `saved` is the sketch that the folder holds.
-type State { app: App, saved: Frozen<Sketch> }
+// `saved` is the sketch that was last read or saved.
+type State { app: App, saved: Frozen<Sketch>, custody: Custody }
 
 // After a save has failed, the folder may hold either version.
 fn State.needs_saving(self) -> Bool {
@@ -50,7 +50,7 @@ fn State.needs_saving(self) -> Bool {
 }
 
 fn State.save(edit self, work: Path) {
-  folder.save_sketch(work, @app.survey().sketch.value, @app.survey().map.value)
+  folder.save_sketch(work, edit @custody, @app.survey().sketch.value, @app.survey().map.value)
   @saved = @app.survey().sketch
   @app.save_warning.clear()
 }
@@ -69,9 +69,9 @@ fn autosave(edit state: State, work: Path) {
   }
 }
 
-fn export_if_asked(edit state: App, work: Path) {
+fn export_if_asked(edit state: App, work: Path, custody: Custody) {
   if not replace(edit state.wants_export, false) { return }
-  folder.export(work, state.survey(), state.neighborhood, state.sea_level) catch e {
+  folder.export(work, custody, state.survey(), state.neighborhood, state.sea_level) catch e {
     state.message = "The export is incomplete: {e}"
     return
   }
@@ -80,8 +80,8 @@ fn export_if_asked(edit state: App, work: Path) {
 }
 
 fn run_on_screen(edit state: State, work: Path) -> ui.Ending {
-  claim before folder.save_sketch(saved_in, _, _) { saved_in == work }
-  claim before folder.export(saved_in, _, _, _) { saved_in == work }
+  claim before folder.save_sketch(saved_in, _, _, _) { saved_in == work }
+  claim before folder.export(saved_in, _, _, _, _) { saved_in == work }
 
   (ending, received) = terminal.full_screen(time_to_stop, screen => with ScreenIo = screen.io() {
     ui.run(
@@ -91,7 +91,7 @@ fn run_on_screen(edit state: State, work: Path) -> ui.Ending {
       (edit draft, edit provider) => with ui.View = edit provider {
         view.show(edit draft.app)
         autosave(edit draft, work)
-        export_if_asked(edit draft.app, work)
+        export_if_asked(edit draft.app, work, draft.custody)
       },
     )
   }) catch e {
@@ -115,8 +115,8 @@ fn run(map_file: Path, work: Path) -> ui.Ending {
   map = folder.load_map(map_file)
   _lock = folder.open(work)
   folder.check_map_is_apart(map_file, work)
-  drawn = folder.load_sketch(work, map)
-  var state = State { saved: Frozen.of(drawn), app: App.new(map, drawn) }
+  (drawn, custody) = folder.load_sketch(work, map)
+  var state = State { saved: Frozen.of(drawn), app: App.new(map, drawn), custody }
   ending = run_on_screen(edit state, work)
   save_or_print(edit state, work)
   ending

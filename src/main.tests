@@ -1,5 +1,6 @@
 // These tests run the real main on a simulated machine.
 import io
+import sim
 import tasks
 import extra/tui
 import server/scenarios { CommandResult, HostProcess, becomes_true, run_command, start_command }
@@ -508,5 +509,98 @@ test "a run writes in its folder exactly when no one else's sketch is there" (
     program.type_text("l\r40\rq")
     expect program.wait_for_exit(5s) is not none
     expect if theirs is none { saved_sketch().contains("40.000") } else { saved_sketch() == theirs }
+  })
+}
+
+test "a run leaves a folder that has taken its name to the run that has it open" with scenarios {
+  on_machine(() => {
+    first = start()
+    press(first, "", "press s")
+    move_folder("work", "work.old")
+    second = start()
+    press(second, "", "press s")
+
+    press(first, "s", "Not saved: another sketchpad has that folder open")
+    first.type_text("e")
+    second.type_text("{close_the_dip}q")
+    expect second.wait_for_exit(5s) == 0 and saved_sketch().contains("2.750")
+    press(first, "v", "Not saved: another sketch has been put in the folder")
+    expect exports().all(text => text is none)
+
+    move_folder("work", "work.new")
+    move_folder("work.old", "work")
+    first.type_text("eq")
+    expect first.wait_for_exit(5s) == 0 and saved_sketch().contains(`"barriers": []`)
+  })
+}
+
+test "a sketch that a failed save left behind is still the run's own" with scenarios {
+  change = each(0..8)
+  on_machine(() => {
+    program = start()
+    press(program, "", "press s")
+    scenarios.main_host().edit_disk(disk => disk.failing_changes = [change])
+    program.type_text("s")
+    _ = tasks.sleep(1s)
+    scenarios.main_host().edit_disk(disk => disk.failing_changes = [])
+    program.type_text("{close_the_dip}q")
+    expect program.wait_for_exit(5s) == 0 and saved_sketch().contains("2.750")
+  })
+}
+
+test "a signal in the middle of a save doesn't make the run disown its sketch" with scenarios {
+  operation = each(1..=30)
+  on_machine(() => {
+    program = start()
+    press(program, "", "press s")
+    (_, signaled) = sim.pause_at_file_operation(
+      operation,
+      1m,
+      () => {
+        program.type_text("s")
+        _ = tasks.sleep(1s)
+      },
+      _ => program.signal(:term),
+    )
+
+    if operation == 30 { expect signaled is none }  // So no operation was left out.
+    if signaled is none { return }
+
+    expect program.wait_for_exit(10s) is not none and saved_sketch().contains(`"row": 1`)
+    expect not program.terminal_output().contains(`"sea"`)
+  })
+}
+
+test "whenever the folder is replaced, the new sketch is kept and no split export is reported"
+    with scenarios {
+  has_sketch = each(false, true)
+  operation = each(1..=200)
+  on_machine(() => {
+    program = start()
+    press(program, "s", "Floods at  -3.00 m")
+    _ = tasks.sleep(1s)
+    (_, replaced) = sim.pause_at_file_operation(
+      operation,
+      1m,
+      () => {
+        program.type_text("{close_the_dip}e")
+        _ = tasks.sleep(1s)
+      },
+      _ => {
+        move_folder("work", "work.old")
+        make_folder("work")
+        if has_sketch { scenarios.write_file("work/sketch.json", "theirs") }
+      },
+    )
+
+    if operation == 200 { expect replaced is none }  // So no operation was left out.
+    if replaced is none { return }
+
+    expect not has_sketch or (saved_sketch() == "theirs" and exports().all(text => text is none))
+    expect not screen(program).contains("Exported")
+      or ["work", "work.old"].any(work => Report.all.all(report => {
+        scenarios.read_file("{work}/{report.file_name}") is some(text)
+          and text != folder.unfinished_export
+      }))
   })
 }
