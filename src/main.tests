@@ -604,3 +604,48 @@ test "whenever the folder is replaced, the new sketch is kept and no split expor
       }))
   })
 }
+
+fn status_line(program: HostProcess) -> Text { screen(program).lines()[22].trim() }
+
+// Returns the exit code, and what was printed after the screen was closed.
+fn ending_of(program: HostProcess) -> (Int?, Text) {
+  exit_code = program.wait_for_exit(5s)
+  (exit_code, program.terminal_output().cut_text("\x1b[?1049l").1?.trim() else "")
+}
+
+const blocker = "work/low-spots.csv"
+const blocked = `"work/low-spots.csv": it's a folder`
+
+test "an export that fails just before q is printed, and the exit code is 1" with scenarios {
+  on_machine(() => {
+    make_folder(blocker)
+    program = start()
+    program.type_text("se{each("q", "\x03")}")
+    expect ending_of(program) == (1, "levee: the export failed: {blocked}")
+    expect saved_sketch().contains(`"row": 1`)
+  })
+}
+
+test "an export that fails stays on the status line until the next one" with scenarios {
+  on_machine(() => {
+    make_folder(blocker)
+    program = start()
+    press(program, "se\x1b[C", "Cell 1 1")
+    expect status_line(program) == "The export failed: {blocked}"
+    scenarios.main_host().run_function(() => io.remove(blocker) catch e { panic("{e}") })
+    program.type_text("eq")
+    expect ending_of(program) == (0, "")
+  })
+}
+
+test "an export that was refused is printed at the end, and the exit code is 1" with scenarios {
+  (keys, exit_code, printed) = each(
+    ("eq", 1, "levee: the export was refused: Mark the sea with s before you export"),
+    ("q", 0, ""),
+  )
+  on_machine(() => {
+    program = start()
+    program.type_text(keys)
+    expect ending_of(program) == (exit_code, printed)
+  })
+}
