@@ -649,3 +649,56 @@ test "an export that was refused is printed at the end, and the exit code is 1" 
     expect ending_of(program) == (exit_code, printed)
   })
 }
+
+// Keys that leave no question, drawing or list open. Some of them make an export be refused.
+const whole_commands: List<Text> = [
+  "s", "s", "x", "u", "l\r9\r", "\x1b[C", "v", "w\x1b", "?v", "l\x1b",
+]
+
+test "a run exits with 0 exactly when its last export is whole, and otherwise says why" (
+  rounds: [([u8; 2], Bool, [u8; 2]); 3],
+) with scenarios {
+  on_machine(() => {
+    program = start()
+    press(program, "", "press s")
+    for (before, is_blocked, later) in rounds {
+      _ = tasks.sleep(1s)
+      scenarios.main_host().edit_disk(disk => disk.denied = [])
+      for report in Report.all { scenarios.write_file("work/{report.file_name}", "old") }
+      if is_blocked {
+        scenarios.main_host().edit_disk(disk => disk.denied = [blocker])
+      }
+
+      program.type_text("{commands(before)}e{commands(later)}")
+    }
+
+    program.type_text("q")
+    (exit_code, printed) = ending_of(program)
+    scenarios.main_host().edit_disk(disk => disk.denied = [])
+    if exports().all(text => text != "old" and text != folder.unfinished_export) {
+      expect exit_code == 0 and printed == ""
+    } else {
+      expect exit_code == 1 and printed.starts_with("levee: the export")
+    }
+  })
+}
+
+fn commands(choices: [u8]) -> Text {
+  choices.map(choice => whole_commands[choice % whole_commands.size]).join("")
+}
+
+test "whatever fails, a run that exits with 0 has written its export whole" with scenarios {
+  on_machine(() => {
+    first = start()
+    first.type_text("{close_the_dip}eq")
+    expect first.wait_for_exit(5s) == 0
+    whole = exports()
+    for report in Report.all { scenarios.write_file("work/{report.file_name}", "old") }
+
+    simulate(() => {
+      second = start()
+      second.type_text("eq")
+      if second.wait_for_exit(10m) == 0 { expect exports() == whole }
+    })
+  })
+}
