@@ -22,6 +22,7 @@ None.
 14. `p` changes no other barrier, and nothing of this one beyond the points on either side.
 15. One `u` puts back everything that a `p` changed.
 16. A run never replaces a sketch that it hasn't read or written.
+17. If a run exits with 0, its last export, if it had one, was written whole.
 
 ## Other rules that a user would notice
 - The forecaster marks the sea, with one mark in each body of open water. Until then nothing floods.
@@ -111,5 +112,10 @@ None.
   partway through.
 - An export and the list of low spots need a sea mark, and are refused while a barrier covers any
   mark. The status line says so too, since that sea is then shown as walled in.
+- From a failed export until one is written, the status line says so, ahead of every hint and warning
+  but a failed save. A key's own message takes its place until the next key. A refusal is such a
+  message, and doesn't end the warning.
+- If a run's last export failed or was refused, the reason is printed at the end. The exit code is
+  then 1, after Ctrl-C too.
 - An export that fails or is stopped never leaves files from two exports. Some may instead have just
   a line that says to export again. Later edits don't change an export.

@@ -81,6 +81,9 @@ sea is marked at column 0, row 1:
 | low-spots.csv | Each spot that holds water back from lower ground: what it is, its level, where it is, and the count of cells and the lowest ground in the basin behind it. The largest comes first |
 | leaks.csv | Each leaking cell or culvert, for the neighborhood and sea level of that moment: the number and name of its leak, its own height, and where it is. If the leaks are unknown, it has one line that says why |
 
+If an export fails, the status line says so until you export again. If your last export failed or was
+refused, quitting prints the reason and exits with 1.
+
 Twin pipes into one basin have a row each, here and on the screen, and each row counts the whole
 basin. So the counts of such rows don't add up. Of equal dips in the ground or a crest, only one is
 listed. That can also happen to twin pipes whose floors are level with the ground at a mouth.
@@ -193,6 +196,8 @@ the files.
   a sketch in the run's list. An export writes nothing until it has made that check too.
 - Only tested: that the list has just the sketches that the run read or wrote, and that the locks and
   the checks do their jobs. The check that no export is the map is made once, at the start.
+- That a failed export is reported, and that a run exits with 0 only if its last export is whole, are
+  only tested too.
 
 ## What's checked at run time
 Indexes, arithmetic, and that each feature is on the map are checked as the program runs, wherever

@@ -56,6 +56,10 @@ pub data App {
   save_warning: Text = "",
   // Main writes the files, and sets this back.
   wants_export: Bool = false,
+  // Why an export failed, until one is written.
+  export_failure: Text? = none,
+  // Why the last export was refused, if it was.
+  export_refusal: Text? = none,
 }
 
 pub fn App.new(take map: HeightMap, take drawn: Sketch) -> App {
@@ -119,7 +123,11 @@ pub fn App.mark_sea(edit self) {
 pub fn App.ask_for_export(edit self) {
   claim @wants_export == (old @wants_export or @survey().has_open_sea())
 
-  if @check_sea("export") { @wants_export = true }
+  if @check_sea("export") {
+    (@wants_export, @export_refusal) = (true, none)
+  } else {
+    @export_refusal = @message
+  }
 }
 
 pub fn App.undo(edit self) {

@@ -5,6 +5,8 @@
 import cli
 import io
 import screen_io { ScreenIo }
+import system
+import tasks
 import terminal
 import extra/term_ui as ui
 import ./app { App }
@@ -71,11 +73,16 @@ fn autosave(edit state: State, work: Path) {
 
 fn export_if_asked(edit state: App, work: Path, custody: Custody) {
   if not replace(edit state.wants_export, false) { return }
-  folder.export(work, custody, state.survey(), state.neighborhood, state.sea_level) catch e {
-    state.message = "The export is incomplete: {e}"
+
+  // A panic would otherwise put the state back to before the key, with no record of this export.
+  tasks.isolated(() => {
+    folder.export(work, custody, state.survey(), state.neighborhood, state.sea_level)
+  }) catch e {
+    state.export_failure = "{e}"
     return
   }
 
+  state.export_failure = none
   state.message = "Exported {Report.all.map(report => report.file_name).join(", ")}"
 }
 
@@ -111,25 +118,37 @@ fn save_or_print(edit state: State, work: Path) {
   }
 }
 
-fn run(map_file: Path, work: Path) -> ui.Ending {
+// The keys that follow an export may have left no time to see what became of it.
+fn check_last_export(state: App) {
+  if state.export_refusal is some(reason) {
+    fail Failure { message: "the export was refused: {system.unquoted_line(reason)}" }
+  }
+
+  if state.export_failure is some(reason) {
+    fail Failure { message: "the export failed: {system.unquoted_line(reason)}" }
+  }
+}
+
+fn report_failure(failure: Failure) -> u8 { io.report(1, "levee: {failure.message}") }
+
+// Returns the exit code.
+fn run(map_file: Path, work: Path) -> u8 {
   map = folder.load_map(map_file)
   _lock = folder.open(work)
   folder.check_map_is_apart(map_file, work)
   (drawn, custody) = folder.load_sketch(work, map)
   var state = State { saved: Frozen.of(drawn), app: App.new(map, drawn), custody }
-  ending = run_on_screen(edit state, work)
-  save_or_print(edit state, work)
-  ending
+  var exit_code: u8 = match run_on_screen(edit state, work) {
+    :quit => 0
+    :interrupted => 130  // as a shell reports Ctrl-C
+  }
+
+  save_or_print(edit state, work) catch failure { exit_code = report_failure(failure) }
+  check_last_export(state.app) catch failure { exit_code = report_failure(failure) }
+  exit_code
 }
 
 fn main() -> u8 {
   options = cli.read<Options>("levee") catch e { return cli.report(e) }
-  ending = run(options.map.path(), options.work.path()) catch failure {
-    return io.report(1, "levee: {failure.message}")
-  }
-
-  match ending {
-    :quit => 0
-    :interrupted => 130  // as a shell reports Ctrl-C
-  }
+  run(options.map.path(), options.work.path()) catch failure { report_failure(failure) }
 }

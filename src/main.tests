@@ -307,7 +307,7 @@ test "an export that fails says so" with scenarios {
     program = start()
     press(program, "s", "Floods at  -3.00 m")
     set_free_bytes(0)
-    press(program, "e", "The export is incomplete")
+    press(program, "e", "The export failed")
   })
 }
 
@@ -363,7 +363,7 @@ test "an export that stops partway doesn't pair the new map with the old low spo
     program = start()
     press(program, "se", "Exported edited.asc")
     scenarios.main_host().edit_disk(disk => disk.denied = ["work/low-spots.csv"])
-    press(program, "{close_the_dip.trim_prefix("s")}e", "The export is incomplete")
+    press(program, "{close_the_dip.trim_prefix("s")}e", "The export failed")
     expect scenarios.read_file("work/edited.asc") is some(edited) and not edited.contains("2.75")
   })
 }
@@ -438,8 +438,12 @@ test "a run whose folder was moved aside leaves a new sketch under the old name 
     theirs = saved_sketch()
 
     press(first, "g0 2\rs", "Not saved: another sketch has been put in the folder")
-    first.type_text("eq")
-    expect first.wait_for_exit(5s) == 1 and first.terminal_output().count(`"column": 0`) == 2
+    press(first, "e", "has been put in the folder. The export failed too")
+    first.type_text("q")
+    (exit_code, printed) = ending_of(first)
+    expect exit_code == 1 and printed.count(`"column": 0`) == 2
+    expect printed.contains("printed above: another sketch")
+    expect printed.contains("the export failed: another sketch")
     expect theirs.contains("3.500") and saved_sketch() == theirs
     expect exports().all(text => text is none)
   })
@@ -638,9 +642,33 @@ test "an export that fails stays on the status line until the next one" with sce
   })
 }
 
+test "a failed export gives way only to a newer message, and comes after a failed save"
+    with scenarios {
+  on_machine(() => {
+    make_folder(blocker)
+    program = start()
+    press(program, "se", "The export failed")
+    for keys in ["w", "\x1bl", "\r9\r"] {
+      program.type_text(keys)
+      _ = tasks.sleep(1s)
+      expect status_line(program) == "The export failed: {blocked}"
+    }
+
+    press(program, "e", "Erase that mark before you export")
+    press(program, "v", "The export failed: {blocked}")
+    set_free_bytes(0)
+    press(program, "u", "Not saved")
+    expect status_line(program).starts_with("Not saved")
+    set_free_bytes(1 << 20)
+    press(program, "", "The export failed: {blocked}")
+  })
+}
+
 test "an export that was refused is printed at the end, and the exit code is 1" with scenarios {
   (keys, exit_code, printed) = each(
     ("eq", 1, "levee: the export was refused: Mark the sea with s before you export"),
+    ("esq", 1, "levee: the export was refused: Mark the sea with s before you export"),
+    ("eseq", 0, ""),
     ("q", 0, ""),
   )
   on_machine(() => {
