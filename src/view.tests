@@ -1005,3 +1005,41 @@ test "an offer is part of the answer only if it was edited before anything was t
   expected = field_after(if is_replaced { "" } else { offer }, keys.join(""))
   expect run.prompt().cut(':').1?.trim() == expected.trim()
 }
+
+// Draws each culvert, which is given as its two mouths and its floor.
+fn with_culverts(rows: [Str], pipes: [(Str, Str, Str)]) -> Run {
+  var run = Run.of(survey_from(rows, Sketch { sea: [cell(0, 0)] }))
+  for (from, to, floor) in pipes { run.press("g{from}\rcg{to}\r\r{floor}\r") }
+  run
+}
+
+fn Run.low_spot_for(edit self, place: Str) -> Text? {
+  @press("g{place}\r\r")
+  @panel().cut_text("Low spot ").1
+}
+
+fn Run.exported_spots(self) -> List<Text> {
+  Report.low_spots.text(@state.survey()).lines()[1..].map(row => "{row}")
+}
+
+test "of two culverts that share their outer mouth, the one on the way is the low spot" {
+  var run = with_culverts(
+    ["-1 1 5 0 0", "-1 5 5 5 5", "-1 5 5 0 0"],
+    [("1 0", "3 2", "0"), ("1 0", "3 0", "0")],
+  )
+  expect run.low_spot_for("4 0") == "culvert 2 at 1 0"
+  expect run.low_spot_for("4 2") == "culvert 1 at 1 0"
+  expect run.exported_spots().sorted()
+    == ["culvert 1,1.000,1,0,1015,2025,2,0.000", "culvert 2,1.000,1,0,1015,2025,2,0.000"]
+}
+
+test "a culvert isn't blamed for a dip at its mouth when the water goes on over land" {
+  var run = with_culverts(["-1 1 0 0 0", "-1 5 5 5 5", "-1 5 5 0 5"], [("1 0", "3 2", "1")])
+  expect run.low_spot_for("4 0") == "ground at 1 0"
+  expect run.exported_spots()
+    == ["ground,1.000,1,0,1015,2025,3,0.000", "culvert 1,1.000,3,2,1035,2005,1,0.000"]
+
+  run = with_culverts(["-1 0 2 0 0 0"], [("2 0", "5 0", "2")])
+  expect run.low_spot_for("3 0") == "ground at 2 0"
+  expect run.low_spot_for("5 0") == "culvert 1 at 5 0"
+}
