@@ -212,8 +212,9 @@ test "a pipe from lower water into a basin, at its level, has a row at its mouth
   }
 }
 
-// Returns every name that would be right for a low spot, by the rules in NOTES.md.
-fn right_names(survey: Survey, model: Model, spot: Cell, level: Level) -> List<Text> {
+// Returns every name that would be right for the low spot of a way, by the rules in NOTES.md.
+fn right_names(survey: Survey, found: Trace) -> List<Text> {
+  (spot, level) = (found.arrival.low_spot, found.arrival.level)
   var names = List<Text>(), drawn_so_far = Map<Text, Int>()
   for wall in survey.sketch.barriers {
     drawn_so_far.increment(wall.kind.name)
@@ -224,29 +225,23 @@ fn right_names(survey: Survey, model: Model, spot: Cell, level: Level) -> List<T
 
   if not names.is_empty() { return names }
 
-  way = survey.flood.way_in(spot)
-  var inlets = List<Text>()
-  for index, pipe in survey.sketch.culverts {
-    if not [pipe.from, pipe.to].has(spot) or max(pipe.invert, model.surface[spot]) != level {
-      continue
-    }
-
-    names.push("culvert {index + 1}")
-    if has_mouths(pipe, way[max(way.size - 2, 0)], spot) { inlets.push("culvert {index + 1}") }
+  at = found.way.find(spot) else panic("the low spot is on the way")
+  for other in [at - 1, at + 1].filter_map(i => found.way.get(i)) {
+    used = survey.sketch.culverts.find_where(
+      pipe => has_mouths(pipe, spot, other) and pipe.invert <= level
+    )
+    if used is some(index) { return ["culvert {index + 1}"] }
   }
 
-  if not inlets.is_empty() { return inlets }
-  if model.surface[spot] < level { return [] }  // Only a culvert could have brought this water.
-  if names.is_empty() { ["ground"] } else { names }
+  if survey.map.ground.at(spot) == level { ["ground"] } else { [] }
 }
 
-test "each cell's low spot is named for what's there" (scene: Scene) {
+test "each cell's low spot is named for what its way gets over or through" (scene: Scene) {
   survey = scene.survey()
-  model = Model.of(survey)
-  for place in model.cells {
-    spot = low_spot_of(survey, place) else panic("it floods")
-    level = model.levels[place]
-    expect right_names(survey, model, spot, level).has(describe(survey, spot, level))
+  for place in cells_of(survey.map.ground) {
+    found = trace_into(survey.flood, Area.of(place)) else panic("it floods")
+    expect right_names(survey, found)
+      .has(describe(survey, found.arrival.low_spot, found.arrival.level))
   }
 }
 

@@ -1043,3 +1043,35 @@ test "a culvert isn't blamed for a dip at its mouth when the water goes on over 
   expect run.low_spot_for("3 0") == "ground at 2 0"
   expect run.low_spot_for("5 0") == "culvert 1 at 5 0"
 }
+
+test "a culvert that the panel gives as the low spot is one that the way goes through" (
+  scene: Scene,
+) {
+  survey = scene.survey()
+  var run = Run.of(survey)
+  for pipe in survey.sketch.culverts {
+    for place in [pipe.from, pipe.to].flat_map(mouth => [
+      mouth,
+      cell((mouth.column + 1) % 6, mouth.row),
+    ]) {
+      spot = run.low_spot_for("{place.column} {place.row}") else panic("it floods")
+      name = spot.cut_text(" at ").0
+      found = run.state.trace() else panic("it floods")
+      if name.starts_with("culvert") { expect low_spots.culverts_on(survey, found).has(name) }
+    }
+  }
+}
+
+test "each row of the list and the export has the name that choosing it shows" (scene: Scene) {
+  survey = scene.survey()
+  if survey.blocked_sea_mark() is not none { return }
+  var run = Run.of(survey)
+  for row, line in run.exported_spots() {
+    name = line.cut(',').0
+    run.press("o{down.repeat(row)}")
+    expect run.highlighted.contains(" {name} ")
+    run.press("\r")
+    expect run.panel()
+      .contains("Low spot {name} at {run.state.cursor.column} {run.state.cursor.row}")
+  }
+}
