@@ -1,7 +1,9 @@
 # Notes
 
 ## Open questions about the spec
-None.
+- Does a way go through a culvert whose mouths are side by side? Water can always take that step over
+  land too, so closing such a pipe changes nothing. For now it counts as on the way if it's open at
+  that level, so the panel lists it, and it can be named as the low spot.
 
 ## Rules that must always hold
 1. Low ground floods only when it's connected to the sea.
@@ -23,6 +25,7 @@ None.
 15. One `u` puts back everything that a `p` changed.
 16. A run never replaces a sketch that it hasn't read or written.
 17. If a run exits with 0, its last export, if it had one, was written whole.
+18. A culvert that's named as a low spot is on the traced way.
 
 ## Other rules that a user would notice
 - The forecaster marks the sea, with one mark in each body of open water. Until then nothing floods.
@@ -63,8 +66,9 @@ None.
 - A basin is a set of cells that are lower than the level that floods them, and are joined by their
   sides or by culverts with floors below that level. A culvert with both mouths in one basin is
   never a low spot, in a trace, the list or the export.
-- A low spot at the mouth of an open culvert is named for the culvert. If several share the mouth,
-  it's the one that brings the water.
+- A low spot is named for a barrier whose crest raises it to the flooding level. Otherwise it's named
+  for the culvert that the traced way leaves there, or else the one that it enters there, or else for
+  the ground. A row of the list or the export has the name that choosing it shows.
 - Every basin is listed, even one of a single cell or on the seabed. Each of its rows gives the
   whole basin's count of cells and its lowest ground, and is sorted by that count. Twin pipes have a
   row each, unless they share their inner mouth, or count as equal dips because the ground at a

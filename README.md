@@ -168,6 +168,8 @@ the files.
   tie, closing that spot may not keep the cell dry.
 - The ground, barrier or culvert that a low spot is named for is there, and is exactly as high as
   its level. A culvert counts as the higher of its floor and its mouth.
+- A culvert is named only if the way goes from one of its mouths to the other, and one of them is the
+  low spot. That a row is named by the way that choosing it shows is only tested.
 - Only tested: that a row's count and lowest ground are exactly its basin's, the order of the rows,
   which spot or name is chosen in a tie, the list of culverts on the way, and that a culvert with
   both mouths in one basin is never a low spot.

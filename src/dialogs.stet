@@ -32,7 +32,7 @@ fn low_spot_list(edit state: App, take listing: Listing) {
         text = match column {
           0 => spot.cells_behind.with_commas()
           1 => heights.text(spot.level)
-          2 => low_spots.describe(state.survey(), spot.cell, spot.level)
+          2 => low_spots.describe(state.survey(), spot.deepest)
           else => "{spot.cell.column} {spot.cell.row}"
         }
 

@@ -45,6 +45,14 @@ pub spec fn Terrain.stands_at(self, cell: Cell, level: Level) -> Bool {
     })
 }
 
+// Whether the surface of `b`, or a culvert to it from another cell `a`, is exactly as high as
+// `level`.
+pub spec fn Terrain.is_step_at(self, a: Cell, b: Cell, level: Level) -> Bool {
+  @surface.has(b)
+    and (@surface.at(b) == level
+      or (a != b and any pipe in @culverts { pipe.joins(a, b) and pipe.invert == level }))
+}
+
 // How the water first gets to a cell.
 pub data Arrival {
   level: Level,
@@ -113,6 +121,20 @@ pub proof fn a_low_spot_has_its_level(flood: Flood, cell: Cell) {
   if arrival.low_spot != cell { a_low_spot_has_its_level(flood, arrival.from) }
 }
 
+// What's as high as the level at a low spot is its surface, or the culvert that brings the water.
+pub proof fn a_low_spot_is_entered_at_its_level(flood: Flood, cell: Cell) {
+  decreases flood.order_of(cell)
+
+  claim if flood.at(cell) is some(arrival) {
+    flood.at(arrival.low_spot) is some(spot)
+      and flood.terrain.is_under(arrival.low_spot, arrival.level)
+      and flood.terrain.is_step_at(spot.from, arrival.low_spot, arrival.level)
+  }
+
+  arrival = flood.at(cell) else return
+  if arrival.from != cell { a_low_spot_is_entered_at_its_level(flood, arrival.from) }
+}
+
 // Whether `high` has the same culverts as `low`, with no floor that's lower.
 pub spec fn has_raised_floors(low: [Culvert], high: [Culvert]) -> Bool {
   high.size == low.size and every i in 0..low.size {
@@ -158,6 +180,7 @@ pub fn Flood.way_in(self, cell: Cell) -> List<Cell> {
     result.has(arrival.low_spot) and @terrain.stands_at(arrival.low_spot, arrival.level)
   }
 
+  claim every i, passed in result { @at(passed)?.from == result[max(i - 1, 0)] }
   claim terminates
 
   last = @at(cell) else return []
@@ -167,6 +190,7 @@ pub fn Flood.way_in(self, cell: Cell) -> List<Cell> {
     invariant back.size > 0 and back[0] == cell and back[back.size - 1] == here
     invariant @at(here) == arrival and arrival.level <= last.level
     invariant every i in 1..back.size { @terrain.passes(back[i], back[i - 1], last.level) }
+    invariant every i in 1..back.size { @at(back[i - 1])?.from == back[i] }
     invariant back.has(last.low_spot)
       or (arrival.low_spot == last.low_spot and arrival.level == last.level)
 
@@ -179,6 +203,26 @@ pub fn Flood.way_in(self, cell: Cell) -> List<Cell> {
 
   prove is_fed(@terrain, @arrivals, here, arrival)
   back.reversed()
+}
+
+// Returns the cells that come before and after the low spot, on the way to this cell. Where the way
+// starts or ends at the spot, it's the spot itself.
+pub fn Flood.beside_low_spot(self, cell: Cell) -> (Cell, Cell) {
+  claim @at(cell) is some(arrival)
+    and @at(arrival.low_spot)?.from == result.0
+    and (result.1 == arrival.low_spot or @at(result.1)?.from == arrival.low_spot)
+  claim @way_in(cell).has(result.1)
+
+  last = @at(cell) else panic("only a cell that floods has a low spot")
+  var after = cell, here = cell, arrival = last
+  while here != last.low_spot {
+    invariant @at(here) == arrival and (after == here or @at(after)?.from == here)
+
+    (after, here) = (here, arrival.from)
+    arrival = @at(here) else panic("water comes from a cell that it has reached")
+  }
+
+  (arrival.from, after)
 }
 
 // A cell whose water has yet to spread.

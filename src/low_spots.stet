@@ -150,29 +150,37 @@ fn shares_of(water: Flood) -> Map<Spill, LowSpot> {
   shares
 }
 
-// Says what the water gets over or through at a low spot, such as "levee 2" or "ground".
-pub fn describe(survey: Survey, cell: Cell, level: Level) -> Text {
-  feature = feature_at(survey, cell, level) else return "ground"
+// Says what the way to a cell gets over or through at its low spot, such as "levee 2" or "ground".
+// Ways that share a low spot may leave it differently, so the spot alone doesn't decide that.
+pub fn describe(survey: Survey, reached: Cell) -> Text {
+  feature = feature_at(survey, reached) else return "ground"
   survey.sketch.value.name(feature)
 }
 
 // Returns none if the low spot is natural ground.
-fn feature_at(survey: Survey, cell: Cell, level: Level) -> Feature? {
+fn feature_at(survey: Survey, reached: Cell) -> Feature? {
   // What's named is exactly as high as the level. A culvert is as high as its floor or its mouth.
-  claim if survey.flood.terrain.is_under(cell, level)
-      and survey.flood.terrain.stands_at(cell, level) {
-    match result {
-      none => survey.map.ground.at(cell) == level
-      some(:barrier(index)) =>
-        sketch.has_crest(survey.sketch.barriers[index], cell, level, survey.outline())
-      some(:culvert(index)) => {
-        pipe = survey.sketch.culverts[index]
-        (pipe.from == cell or pipe.to == cell)
-          and max(pipe.invert, survey.flood.terrain.surface.at(cell)) == level
-      }
-      some(:sea(_)) => false
+  claim survey.flood.at(reached) is some(found) and match result {
+    none => survey.map.ground.at(found.low_spot) == found.level
+    some(:barrier(index)) =>
+      sketch.has_crest(survey.sketch.barriers[index], found.low_spot, found.level, survey.outline())
+    some(:culvert(index)) => {
+      pipe = survey.sketch.culverts[index]
+      (pipe.from == found.low_spot or pipe.to == found.low_spot)
+        and max(pipe.invert, survey.flood.terrain.surface.at(found.low_spot)) == found.level
     }
+    some(:sea(_)) => false
   }
+
+  // A culvert that's named is on the way.
+  claim if result is some(:culvert(index)) {
+    way = survey.flood.way_in(reached)
+    any i in 1..way.size { survey.sketch.culverts[index].joins(way[i - 1], way[i]) }
+  }
+
+  arrival = survey.flood.at(reached) else panic("only a cell that floods has a low spot")
+  (cell, level) = (arrival.low_spot, arrival.level)
+  proof flood.a_low_spot_is_entered_at_its_level(survey.flood, reached)
 
   drawn = survey.sketch.value
   surface = survey.flood.terrain.surface.at(cell)
@@ -182,16 +190,21 @@ fn feature_at(survey: Survey, cell: Cell, level: Level) -> Feature? {
     return :barrier(wall)
   }
 
-  // Several culverts may share the mouth, so the one that brings the water comes first.
-  source = survey.flood.at(cell)?.from else cell
-  inlet = drawn.culverts.find_where(
-    pipe => runs_between(pipe, source, cell) and max(pipe.invert, surface) == level
-  )
-  :culvert(
-    try (inlet else drawn.culverts.find_where(
-      pipe => (pipe.from == cell or pipe.to == cell) and max(pipe.invert, surface) == level
-    ))
-  )
+  // Few spots are at a mouth, and the rest needn't wait for a long way to be followed.
+  if not drawn.culverts.any(pipe => pipe.from == cell or pipe.to == cell) { return none }
+
+  // The way may come by one culvert and go on by another. The one that brings the water comes
+  // first.
+  (before, after) = survey.flood.beside_low_spot(reached)
+  for other in [before, after] {
+    if other == cell { continue }
+    used = drawn.culverts.find_where(
+      pipe => runs_between(pipe, cell, other) and max(pipe.invert, surface) == level
+    )
+    if used is some(index) { return :culvert(index) }
+  }
+
+  none
 }
 
 fn runs_between(pipe: Culvert, a: Cell, b: Cell) -> Bool {

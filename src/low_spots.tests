@@ -6,8 +6,7 @@ import ./scenes { Model, Scene, are_side_by_side, crests_in, has_mouths }
 import ./sketch { Sketch }
 
 fn summary(survey: Survey) -> List<Text> {
-  list(survey)
-    .map(spot => "{describe(survey, spot.cell, spot.level)} at {spot.level}: {spot.cells_behind}")
+  list(survey).map(spot => "{describe(survey, spot.deepest)} at {spot.level}: {spot.cells_behind}")
 }
 
 test "each basin is listed with its low spot, the largest first" {
@@ -78,7 +77,7 @@ test "a neighborhood is traced to the first of its cells to flood" {
     survey_of(["~1003", "~9023"], [wall], [Culvert { from: cell(3, 0), to: cell(1, 0), invert: 0 }])
   found = trace_into(survey.flood, Area.between(cell(4, 1), cell(3, 0))) else panic("it floods")
   expect found.way == [cell(0, 0), cell(1, 0), cell(3, 0)] and found.arrival.level == 1
-  expect describe(survey, found.arrival.low_spot, found.arrival.level) == "culvert 1"
+  expect describe(survey, found.entry) == "culvert 1"
   expect culverts_on(survey, found) == ["culvert 1"]
 }
 
@@ -171,9 +170,8 @@ test "a basin has one low spot, except across a culvert that enters at its level
 test "no trace or row blames a culvert with both mouths in one basin" (scene: Scene) {
   survey = scene.survey()
   model = Model.of(survey)
-  traced = model.cells.filter_map(place => trace_into(survey.flood, Area.of(place))?.arrival)
-  blamed = traced.map(arrival => describe(survey, arrival.low_spot, arrival.level))
-    + list(survey).map(spot => describe(survey, spot.cell, spot.level))
+  blamed = model.cells.map(place => describe(survey, place))
+    + list(survey).map(spot => describe(survey, spot.deepest))
   for index, pipe in survey.sketch.culverts {
     expect not (is_inside_a_basin(model, pipe) and blamed.has("culvert {index + 1}"))
   }
@@ -240,8 +238,7 @@ test "each cell's low spot is named for what its way gets over or through" (scen
   survey = scene.survey()
   for place in cells_of(survey.map.ground) {
     found = trace_into(survey.flood, Area.of(place)) else panic("it floods")
-    expect right_names(survey, found)
-      .has(describe(survey, found.arrival.low_spot, found.arrival.level))
+    expect right_names(survey, found).has(describe(survey, found.entry))
   }
 }
 

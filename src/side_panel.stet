@@ -112,7 +112,7 @@ fn trace_facts(state: App, view: Viewport, traced: Trace?) {
   if not culverts.is_empty() { ui.text("Through {culverts.join(", ")}") }
 
   legend_line([(map_view.low_spot_look(state, view, found), "Low spot")])
-  fact(low_spots.describe(state.survey(), spot, level), "at {spot.column} {spot.row}")
+  fact(low_spots.describe(state.survey(), found.entry), "at {spot.column} {spot.row}")
 }
 
 // The water may have gone around a defense, by the blank margin of a clipped map.

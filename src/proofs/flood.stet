@@ -27,11 +27,12 @@ spec fn is_fed(terrain: Terrain, arrivals: Grid<Arrival?>, cell: Cell, arrival: 
   source = found(arrivals, arrival.from) else return false
   is_earlier =
     source.level < arrival.level or (source.level == arrival.level and source.steps < arrival.steps)
+  is_low_spot = arrival.low_spot == cell and terrain.is_step_at(arrival.from, cell, arrival.level)
   shares_low_spot = is_step_below(terrain, arrival.from, cell, arrival.level)
     and (source.level < arrival.level or source.low_spot == arrival.low_spot)
   terrain.passes(arrival.from, cell, arrival.level)
     and is_earlier
-    and (arrival.low_spot == cell or shares_low_spot)
+    and (is_low_spot or shares_low_spot)
 }
 
 // A number that falls with each step back toward the sea.
