@@ -10,30 +10,42 @@ import random
 import struct
 import subprocess
 import termios
+import time
 
 HARBOR = pathlib.Path(__file__).resolve().parent.parent / "samples" / "harbor.asc"
 
 
-def sketch(map_file, folder, keys):
+def start(map_file, folder):
     keyboard, terminal = pty.openpty()
     fcntl.ioctl(terminal, termios.TIOCSWINSZ, struct.pack("4H", 24, 80, 0, 0))
     command = [os.environ["PROGRAM"], map_file, folder]
-    program = subprocess.Popen(command, stdin=terminal, stdout=terminal)
+    program = subprocess.Popen(command, stdin=terminal, stdout=terminal, stderr=terminal)
     os.close(terminal)
 
     screen = b""
     while b"quit" not in screen:
         screen += os.read(keyboard, 4096)
 
-    os.write(keyboard, keys.encode() + b"eq")
+    return program, keyboard
+
+
+def finish(program, keyboard, keys):
+    """Types the keys, and returns the exit code and what was printed after the screen closed."""
+    os.write(keyboard, keys.encode())
+    output = b""
     try:
-        while os.read(keyboard, 4096):
-            pass
+        while piece := os.read(keyboard, 4096):
+            output += piece
     except OSError:
         pass  # On Linux, this is how a read says that the program has closed the terminal.
 
     os.close(keyboard)
-    assert program.wait() == 0
+    return program.wait(), output.split(b"\x1b[?1049l")[-1].decode()
+
+
+def sketch(map_file, folder, keys):
+    exit_code, printed = finish(*start(map_file, folder), keys + "eq")
+    assert exit_code == 0, printed
 
 
 def read_table(path):
@@ -98,6 +110,33 @@ def check_links_to_the_map():
         run = subprocess.run(command, capture_output=True, text=True, timeout=60)
         assert run.returncode == 1 and reason in run.stderr, run.stderr
         assert (folder / "map.asc").read_bytes() == original
+
+
+def check_moved_folder():
+    """The lock stays with a folder that's moved, so a second run can begin under the old name."""
+    saved = pathlib.Path("work/sketch.json")
+    program, keyboard = start(HARBOR, "work")
+    os.write(keyboard, b"s")
+    deadline = time.monotonic() + 60
+    while not saved.exists():
+        assert time.monotonic() < deadline
+        time.sleep(0.05)
+
+    os.rename("work", "work.old")
+    assert finish(*start(HARBOR, "work"), "g11 22\rlg11 36\r\r3.5\rq") == (0, "")
+    theirs = saved.read_bytes()
+    exit_code, printed = finish(program, keyboard, "g0 3\rseq")
+    assert exit_code == 1 and printed.count('"column"') == 2, printed
+    assert "the export failed: another sketch" in printed, printed
+    assert saved.read_bytes() == theirs and os.listdir("work") == ["sketch.json"]
+
+
+def check_failed_export():
+    os.makedirs("blocked/low-spots.csv")
+    exit_code, printed = finish(*start(HARBOR, "blocked"), "seq")
+    assert exit_code == 1 and "the export failed" in printed, printed
+    os.rmdir("blocked/low-spots.csv")
+    assert finish(*start(HARBOR, "blocked"), "eq") == (0, "")
 
 
 def write_rough_coast(path, size):
@@ -177,6 +216,8 @@ def check_large_map_raise():
 check_readme_tour()
 check_raising_a_leak()
 check_links_to_the_map()
+check_moved_folder()
+check_failed_export()
 check_large_map()
 check_large_map_leaks()
 check_large_map_raise()
