@@ -1,37 +1,33 @@
 # Notes
 
 ## Open questions about the spec
-- Does a way go through a culvert whose mouths are side by side? Water can always take that step over
-  land too, so closing such a pipe changes nothing. For now it counts as on the way if it's open at
-  that level, so the panel lists it, and it can be named as the low spot.
+There are none.
 
 ## Rules that must always hold
-1. Low ground floods only when it's connected to the sea.
-2. No flooding is missed: a place's level is the lowest sea that can reach it by any way, including
-   through a culvert.
-3. Water never slips between the diagonal cells of a continuous levee.
-4. Raising a barrier never lowers the flooding level of any cell.
-5. The traced way in is one that water can really take, and the low spot on it is exactly as high as
-   the flooding level.
-6. What I see, or export, is for the sketch as it is at that moment.
-7. My work isn't lost, and my ground heights are never overwritten.
+README.md's limits give the few cases in which rules 5 to 7 fall short.
+
+1. Low ground floods only when it's connected to the sea, and no flooding is missed: a cell's level
+   is the lowest sea that can reach it by any way, including through a culvert.
+2. Water never slips between the diagonal cells of a continuous levee.
+3. Raising a barrier never lowers the flooding level of any cell.
+4. The traced way in is one that water can really take. Its low spot is exactly as high as the
+   flooding level, and is on that way, as is any culvert that it's named for.
+5. A traced way that crosses missing data says so.
+6. What I see, or export, is for the sketch as it is at that moment. If a run exits with 0, its last
+   export, if it had one, was written whole.
+7. My sketch isn't lost, and my ground heights are never overwritten. A run never replaces a sketch
+   that it hasn't read or written.
 8. Every basin is listed, and each of its rows counts all of its cells.
-9. A traced way that crosses missing data always says so.
-10. If I close every listed leak, the neighborhood stays dry at that sea level.
-11. If I leave just one of those cells or culverts open, it floods.
-12. Looking for leaks changes no sketch, flooding level, trace or low spot.
-13. After `p`, the crest at that cell is exactly the height that I typed.
-14. `p` changes no other barrier, and nothing of this one beyond the points on either side.
-15. One `u` puts back everything that a `p` changed.
-16. A run never replaces a sketch that it hasn't read or written.
-17. If a run exits with 0, its last export, if it had one, was written whole.
-18. A culvert that's named as a low spot is on the traced way.
+9. If I close every listed leak, the neighborhood stays dry at that sea level. If I leave just one
+   of those cells or culverts open, it floods.
+10. Looking for leaks changes no sketch, flooding level, trace or low spot.
+11. `p` makes the crest at its cell exactly the height that I typed. It changes no other barrier, and
+    nothing of this one beyond the points on either side. One `u` puts it all back.
 
 ## Other rules that a user would notice
 - The forecaster marks the sea, with one mark in each body of open water. Until then nothing floods.
 - While the ground at a sea mark is higher than the sea level that's shown, the status line names
-  the first such mark and gives that height. Every other message and warning comes before this one,
-  and it doesn't stop the list or the export.
+  the first such mark and gives that height. Every other message and warning comes before this one.
 - A cell with no data is a hole with no bottom. If the traced way has such cells with no barrier on
   them, the panel says how many, and where the last is. The way's first and last cells count too.
 - A neighborhood is a box of cells, or one cell. Its way in is that of the first of its cells to
@@ -52,8 +48,7 @@
 - `p` goes by the cursor's own cell at any zoom, and ignores sea marks and culverts. It takes the
   barrier with the highest crest there, and the later of two that tie. It raises each of that
   barrier's passes over the cell, and the height has to be above the highest of them.
-- A point that `p` adds never moves a barrier off its cells, even on a slant. In every other way
-  it's a point like those that were drawn.
+- A point that `p` adds never moves a barrier off its cells, even on a slant.
 - `p` refuses a height whose slope would lower a flooding level. If it lowers only some of the crest,
   as behind a higher dike or before the sea is marked, the raise is made, and the status line names
   the first such cell.
@@ -108,12 +103,12 @@
   terminal, edits that haven't been shown are lost if they take over 5 s more to flood, counting the
   search for any leaks that are shown.
 - Undo doesn't reach into an earlier run.
-- A saved sketch opens on any map with the same size, place and cell size, and is refused on others.
+- A saved sketch opens on a map whose header gives the same size, place and cell size in the same
+  form, even if the heights were revised. It's refused on a map of another size, place or cell size.
 - One run at a time can use a folder, and the map can't be one of that folder's exports.
 - A save or an export fails while the folder has a sketch that this run hasn't read or written, or
   while another run has open a folder that took its name. Sketches count as the same if their bytes
-  are. A folder with no sketch is written to as usual. An export also fails if its folder is moved
-  partway through.
+  are. An export also fails if its folder is moved partway through.
 - An export and the list of low spots need a sea mark, and are refused while a barrier covers any
   mark. The status line says so too, since that sea is then shown as walled in.
 - From a failed export until one is written, the status line says so, ahead of every hint and warning
@@ -122,4 +117,4 @@
 - If a run's last export failed or was refused, the reason is printed at the end. The exit code is
   then 1, after Ctrl-C too.
 - An export that fails or is stopped never leaves files from two exports. Some may instead have just
-  a line that says to export again. Later edits don't change an export.
+  a line that says to export again.

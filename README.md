@@ -98,6 +98,8 @@ listed. That can also happen to twin pipes whose floors are level with the groun
   low end that lies alongside high ground, or a low point from which the barrier follows the map's
   edge all the way to its next point. The level is then that of the cells that the water has to
   cross.
+- A culvert whose mouths are side by side counts as on the way. So it can be named as the low spot,
+  though closing it changes nothing.
 - Mark each sea yourself. A second sea with no mark isn't noticed, and flooding from it is missed.
   While a mark's ground is above the sea level that's shown, the status line says so.
 - A run won't save over a sketch that it didn't read or write, or export beside one. It says so, and
@@ -105,6 +107,16 @@ listed. That can also happen to twin pipes whose floors are level with the groun
   saves again. But it looks only just before each write, so a sketch that another program copies in
   at that instant can be lost, or get an exported file beside it. A copy of a version that the run
   did read or write, such as a backup from earlier in that run, is saved over at the next edit.
+- An export replaces any file that has one of its names. A map that's revised or a sketch that's
+  deleted during a run isn't noticed.
+- A sketch can be refused on the same map if the header changes between corner and center.
+- A blank cell has to match the header's marker. `NaN` for `nan` is refused, and -9999.900390625 for
+  -9999.9 is taken as ground. A header with `dx` and `dy` is refused.
+- The cursor can start on a blank cell inland, where `s` marks the wrong sea.
+- Zoomed out, `x` and `+` can take another feature in the tile than the leak that you chose.
+- Esc, `[` and the next key are dropped if you type them during a flood. So is Enter while the map
+  loads.
+- On a terminal of 16 rows, the warning of missing data doesn't fit.
 - Each edit floods the whole map again, which takes about a second and 600 MB for 2,000 by 2,000
   cells, and five seconds and 2.4 GB for 4,000 by 4,000. It takes twice as long while a culvert
   lies within one basin, with its floor at exactly the level that floods it.
