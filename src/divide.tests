@@ -1,11 +1,9 @@
 import ./heights { Height }
-import ./helpers { Place, cell, meters, survey_from }
+import ./helpers { Place, cell, meters, survey_of }
 import ./scenes { Model, Scene }
-import ./sketch { Sketch }
 
-// The sea is marked in the northwest corner.
 fn leaking_cells(rows: [Str], neighborhood: Area, sea_level: Level) -> List<Cell> {
-  terrain = survey_from(rows, Sketch { sea: [cell(0, 0)] }).flood.terrain
+  terrain = survey_of(rows).flood.terrain
   openings(terrain, neighborhood, sea_level).cells.sorted_by(place => (place.row, place.column))
 }
 
@@ -40,7 +38,7 @@ test "on level ground, neither a sea mark nor the neighborhood's own cell leaks"
 fn inlets_along(row: Str, pipes: [(i32, i32, Height)]) -> List<Inlet> {
   culverts =
     pipes.map(((from, to, invert)) => Culvert { from: cell(from, 0), to: cell(to, 0), invert })
-  terrain = survey_from([row], Sketch { sea: [cell(0, 0)], culverts }).flood.terrain
+  terrain = survey_of([row], culverts: culverts).flood.terrain
   openings(terrain, Area.of(cell(terrain.surface.columns - 1, 0)), 3).inlets
 }
 

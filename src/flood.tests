@@ -1,12 +1,12 @@
 import ./helpers { Place, Step, cell, cells_of, generated_ground, ground_of, meters }
 
 // The sea starts in the northwest corner.
-fn flood_of(picture: [Str], take culverts: List<Culvert> = []) -> Flood {
-  Flood.of(Terrain { surface: ground_of(picture), sea: [cell(0, 0)], culverts })
+fn flood_of(rows: [Str], take culverts: List<Culvert> = []) -> Flood {
+  Flood.of(Terrain { surface: ground_of(rows), sea: [cell(0, 0)], culverts })
 }
 
 test "low ground stays dry until the sea tops the dip in the dune" {
-  flood = flood_of(["~5~~", "~3~~", "~4~7"])
+  flood = flood_of(["-1 5 -1 -1", "-1 3 -1 -1", "-1 4 -1 7"])
   expect flood.at(cell(3, 0)) is some(polder)
     and polder.level == 3
     and polder.low_spot == cell(1, 1)
@@ -15,24 +15,24 @@ test "low ground stays dry until the sea tops the dip in the dune" {
 }
 
 test "water doesn't cross a diagonal ridge" {
-  expect flood_of(["~~5", "~50", "500"]).at(cell(2, 2))?.level == 5
+  expect flood_of(["-1 -1 5", "-1 5 0", "5 0 0"]).at(cell(2, 2))?.level == 5
 }
 
 test "a culvert carries water either way, once it's over the invert" {
   (from, to) = each((cell(0, 0), cell(2, 0)), (cell(2, 0), cell(0, 0)))
-  flood = flood_of(["~900"], [Culvert { from, to, invert: 1.25 }])
+  flood = flood_of(["-1 9 0 0"], [Culvert { from, to, invert: 1.25 }])
   expect flood.at(cell(3, 0)) is some(polder) and polder.level == 1.25
   expect flood.at(cell(3, 0))?.low_spot == cell(2, 0) and flood.at(cell(1, 0))?.level == 9
   expect flood.way_in(cell(3, 0)) == [cell(0, 0), cell(2, 0), cell(3, 0)]
 }
 
 test "a basin behind a level crest has one low spot" {
-  flood = flood_of(["~3000", "~3000", "~3000", "~3000"])
+  flood = flood_of(["-1 3 0 0 0", "-1 3 0 0 0", "-1 3 0 0 0", "-1 3 0 0 0"])
   expect flood.at(cell(each(i32(2), 3, 4), each(i32(0), 1, 2, 3)))?.low_spot == cell(1, 0)
 }
 
 test "with no sea, nothing floods" {
-  flood = Flood.of(Terrain { surface: ground_of(["~~"]), sea: [], culverts: [] })
+  flood = Flood.of(Terrain { surface: ground_of(["-1 -1"]), sea: [], culverts: [] })
   expect flood.at(cell(0, 0)) is none and flood.way_in(cell(0, 0)).is_empty()
 }
 

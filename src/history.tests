@@ -3,7 +3,7 @@ import ./helpers { Column, cell, survey_of }
 type Action = mark_sea(Column) | undo | redo
 
 test "undo and redo move along a plain list of versions" (actions: List<Action>) {
-  var history = History.new(survey_of(["~00000"], []))
+  var history = History.new(survey_of(["-1 0 0 0 0 0"]))
   var versions: List<Sketch> = [history.survey.sketch.value], position = 0
   for action in actions {
     match action {

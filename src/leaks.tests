@@ -1,9 +1,8 @@
 import ./barrier { Barrier }
 import ./flood { Culvert }
 import ./heights { Height }
-import ./helpers { Place, Step, cell, dipped_dike, levee, meters, piped_dike, survey_from }
+import ./helpers { Place, Step, cell, dipped_dike, levee, meters, piped_dike, survey_of }
 import ./scenes { Model, Scene, crests_in }
-import ./sketch { Sketch }
 
 // Gives each leak as its name, opening height, count of cells and place.
 fn listed(survey: Survey, neighborhood: Area, sea_level: Level) -> List<Text> {
@@ -16,15 +15,6 @@ fn listed(survey: Survey, neighborhood: Area, sea_level: Level) -> List<Text> {
 
 fn only(column: i32, row: i32) -> Area { Area.of(cell(column, row)) }
 
-// The sea is marked in the northwest corner.
-fn coast(
-  rows: [Str],
-  take barriers: List<Barrier> = [],
-  take culverts: List<Culvert> = [],
-) -> Survey {
-  survey_from(rows, Sketch { sea: [cell(0, 0)], barriers, culverts })
-}
-
 test "a dike's dips leak as the sea gets to them" {
   expect listed(dipped_dike(), only(4, 2), 1.999).is_empty()
   expect listed(dipped_dike(), only(4, 2), 2) == ["ground, 2.00 m, 1, 2 1"]
@@ -34,8 +24,8 @@ test "a dike's dips leak as the sea gets to them" {
 
 test "a level stretch is at its northern cell, on the higher of two lines" {
   town = Area.between(cell(4, 0), cell(4, 1))
-  expect listed(coast(["-1 2 0 3 0", "-1 2 0 3 0"]), town, 3) == ["ground, 3.00 m, 2, 3 0"]
-  expect listed(coast(["-1 2 0 3 0", "-1 2 0 1 0"]), town, 3) == ["ground, 2.00 m, 2, 1 0"]
+  expect listed(survey_of(["-1 2 0 3 0", "-1 2 0 3 0"]), town, 3) == ["ground, 3.00 m, 2, 3 0"]
+  expect listed(survey_of(["-1 2 0 3 0", "-1 2 0 1 0"]), town, 3) == ["ground, 2.00 m, 2, 1 0"]
 }
 
 test "each pipe under the dike is a leak, and one behind it isn't" {
@@ -46,39 +36,40 @@ test "each pipe under the dike is a leak, and one behind it isn't" {
 
 test "pipes that share a mouth are in the order they were drawn" {
   pipes = [i32(1), 0].map(row => Culvert { from: cell(0, row), to: cell(2, 0), invert: 0 })
-  expect listed(coast(["-1 5 1", "-1 5 1"], [], pipes), only(2, 1), 2)
+  expect listed(survey_of(["-1 5 1", "-1 5 1"], culverts: pipes), only(2, 1), 2)
     == ["culvert 1, 1.00 m, 1, 2 0", "culvert 2, 1.00 m, 1, 2 0"]
 }
 
 test "cells that touch by corners are one stretch, until a road gives one another name" {
   rows: [Str] = ["-1 0 2", "0 1 0", "3 0 0"]
-  expect listed(coast(rows), only(2, 2), 3) == ["ground, 1.00 m, 3, 1 1"]
-  expect listed(coast(rows, [Barrier.new(:road, [cell(2, 0)], [2.5])]), only(2, 2), 3)
+  expect listed(survey_of(rows), only(2, 2), 3) == ["ground, 1.00 m, 3, 1 1"]
+  expect listed(survey_of(rows, [Barrier.new(:road, [cell(2, 0)], [2.5])]), only(2, 2), 3)
     == ["ground, 1.00 m, 2, 1 1", "road 1, 2.50 m, 1, 2 0"]
 }
 
 test "a cell is named for the highest barrier that raises it, and the later of two that tie" {
   (crests, name): ([Height], Str) =
     each(([1, 2], "ground"), ([3, 2.5], "levee 1"), ([2.5, 3], "levee 2"), ([3, 3], "levee 2"))
-  survey = coast(["-1 2 0"], crests.map(crest => levee([cell(1, 0)], crest)))
+  survey = survey_of(["-1 2 0"], crests.map(crest => levee([cell(1, 0)], crest)))
   expect listed(survey, only(2, 0), 3) is [leak] and leak.starts_with("{name},")
 }
 
 test "a neighborhood's own cell can leak" {
-  expect listed(coast(["-1 0 1 2 3"]), Area.between(cell(3, 0), cell(4, 0)), 3)
+  expect listed(survey_of(["-1 0 1 2 3"]), Area.between(cell(3, 0), cell(4, 0)), 3)
     == ["ground, 2.00 m, 1, 3 0"]
 
   rows: [Str] = [". . . . . .", "-2 0 3 0 -1 4", "9 9 9 9 9 9"]
-  expect listed(survey_from(rows, Sketch { sea: [cell(0, 1)] }), only(4, 1), 0)
-    == ["ground, -1.00 m, 1, 4 1"]
+  expect listed(survey_of(rows, sea: [cell(0, 1)]), only(4, 1), 0) == ["ground, -1.00 m, 1, 4 1"]
 }
 
 test "the leaks are unknown without an open sea, and a neighborhood that could be kept dry" {
-  expect find(survey_from(["0 1"], Sketch {}), only(1, 0), 3) == :unknown(:no_open_sea)
-  expect find(coast(["0 1"], [levee([cell(0, 0)], 5)]), only(1, 0), 3) == :unknown(:no_open_sea)
-  expect find(coast(["0 1"]), none, 3) == :unknown(:no_neighborhood)
-  expect find(coast(["0 1"]), Area.between(cell(0, 0), cell(1, 0)), 3) == :unknown(:holds_sea_mark)
-  expect find(coast([". . 1"]), Area.between(cell(1, 0), cell(2, 0)), 3) == :unknown(:always_floods)
+  expect find(survey_of(["0 1"], sea: []), only(1, 0), 3) == :unknown(:no_open_sea)
+  expect find(survey_of(["0 1"], [levee([cell(0, 0)], 5)]), only(1, 0), 3) == :unknown(:no_open_sea)
+  expect find(survey_of(["0 1"]), none, 3) == :unknown(:no_neighborhood)
+  expect find(survey_of(["0 1"]), Area.between(cell(0, 0), cell(1, 0)), 3)
+    == :unknown(:holds_sea_mark)
+  expect find(survey_of([". . 1"]), Area.between(cell(1, 0), cell(2, 0)), 3)
+    == :unknown(:always_floods)
 }
 
 fn name_of(survey: Survey, model: Model, place: Cell) -> Text {

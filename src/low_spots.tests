@@ -1,7 +1,7 @@
 import ./barrier { Barrier }
 import ./flood { Culvert }
 import ./heights { Height }
-import ./helpers { Step, cell, cells_of, generated_ground, levee, map_of, survey_from, survey_of }
+import ./helpers { Step, cell, cells_of, generated_ground, levee, map_of, survey_of }
 import ./scenes { Model, Scene, are_side_by_side, crests_in, has_mouths }
 import ./sketch { Sketch }
 
@@ -10,17 +10,17 @@ fn summary(survey: Survey) -> List<Text> {
 }
 
 test "each basin is listed with its low spot, the largest first" {
-  survey = survey_of(["~514100", "~204100", "~513100"], [])
+  survey = survey_of(["-1 5 1 4 1 0 0", "-1 2 0 4 1 0 0", "-1 5 1 3 1 0 0"])
   expect list(survey) == [
     LowSpot { cell: cell(3, 2), level: 3, cells_behind: 9, lowest_ground: 0, deepest: cell(5, 0) },
     LowSpot { cell: cell(1, 1), level: 2, cells_behind: 3, lowest_ground: 0, deepest: cell(2, 1) },
   ]
 }
 
-test "a slope holds no water back" { expect list(survey_of(["~0123"], [])).is_empty() }
+test "a slope holds no water back" { expect list(survey_of(["-1 0 1 2 3"])).is_empty() }
 
 test "a low spot is named for what controls it" {
-  coast: [Str] = ["~0000", "~0000", "~0000"]
+  coast: [Str] = ["-1 0 0 0 0", "-1 0 0 0 0", "-1 0 0 0 0"]
   sagging = Barrier.new(:road, [cell(2, 0), cell(2, 1), cell(2, 2)], [3, 2.4, 3])
   expect summary(survey_of(coast, [sagging])) == ["road 1 at 2.400: 6"]
 
@@ -28,21 +28,19 @@ test "a low spot is named for what controls it" {
   expect summary(survey_of(coast, [sagging], [pipe])) == ["culvert 1 at 0.500: 6"]
   expect summary(survey_of(coast, [sagging], [Culvert { ..pipe, invert: 2.5 }]))
     == ["road 1 at 2.400: 6"]
-  expect summary(survey_of(["~20"], [levee([cell(1, 0)], 1)])) == ["ground at 2.000: 1"]
+  expect summary(survey_of(["-1 2 0"], [levee([cell(1, 0)], 1)])) == ["ground at 2.000: 1"]
 }
 
 test "of the culverts that share a mouth, the one that lets the water in is named" {
   onward = Culvert { from: cell(2, 0), to: cell(4, 0), invert: each(Height(0), 1) }
   inlet = Culvert { from: cell(0, 0), to: cell(2, 0), invert: 1 }
-  expect summary(survey_of(["~5050"], [], [onward, inlet]))[0].starts_with("culvert 2 at 1.000")
+  expect summary(survey_of(["-1 5 0 5 0"], culverts: [onward, inlet]))[0]
+    .starts_with("culvert 2 at 1.000")
 }
 
 test "a culvert with both mouths behind the dune isn't blamed" {
   (from, to) = each((cell(3, 0), cell(7, 0)), (cell(7, 0), cell(3, 0)))
-  survey = survey_from(["-1 0 2 0 0 0 0 0"], Sketch {
-    sea: [cell(0, 0)],
-    culverts: [Culvert { from, to, invert: 2 }],
-  })
+  survey = survey_of(["-1 0 2 0 0 0 0 0"], culverts: [Culvert { from, to, invert: 2 }])
 
   found = trace_into(survey.flood, Area.of(cell(7, 0))) else panic("it floods")
   expect found.arrival.level == 2 and found.arrival.low_spot == cell(2, 0)
@@ -50,13 +48,10 @@ test "a culvert with both mouths behind the dune isn't blamed" {
 }
 
 test "a culvert from one basin to another is the second one's low spot" {
-  survey = survey_from(["-1 5 0 0 5 0 0 0"], Sketch {
-    sea: [cell(0, 0)],
-    culverts: [
-      Culvert { from: cell(0, 0), to: cell(2, 0), invert: 1 },
-      Culvert { from: cell(3, 0), to: cell(5, 0), invert: 1 },
-    ],
-  })
+  survey = survey_of(["-1 5 0 0 5 0 0 0"], culverts: [
+    Culvert { from: cell(0, 0), to: cell(2, 0), invert: 1 },
+    Culvert { from: cell(3, 0), to: cell(5, 0), invert: 1 },
+  ])
 
   expect summary(survey) == ["culvert 2 at 1.000: 3", "culvert 1 at 1.000: 2"]
   expect list(survey).map(spot => spot.cell) == [cell(5, 0), cell(2, 0)]
@@ -66,15 +61,18 @@ test "of two pipes between the same mouths, the way goes through the one that's 
   high = Culvert { from: cell(0, 0), to: cell(2, 0), invert: 1.001 }
   low = Culvert { from: cell(2, 0), to: cell(0, 0), invert: 1 }
   (pipes, name) = each(([high, low], "culvert 2"), ([low, high], "culvert 1"))
-  survey = survey_of(["~50"], [], pipes)
+  survey = survey_of(["-1 5 0"], culverts: pipes)
   found = trace_into(survey.flood, Area.of(cell(2, 0))) else panic("it floods")
   expect culverts_on(survey, found) == [name] and summary(survey) == ["{name} at 1.000: 1"]
 }
 
 test "a neighborhood is traced to the first of its cells to flood" {
   wall = levee([cell(2, 0), cell(2, 1)], 5)
-  survey =
-    survey_of(["~1003", "~9023"], [wall], [Culvert { from: cell(3, 0), to: cell(1, 0), invert: 0 }])
+  survey = survey_of(
+    ["-1 1 0 0 3", "-1 9 0 2 3"],
+    [wall],
+    [Culvert { from: cell(3, 0), to: cell(1, 0), invert: 0 }],
+  )
   found = trace_into(survey.flood, Area.between(cell(4, 1), cell(3, 0))) else panic("it floods")
   expect found.way == [cell(0, 0), cell(1, 0), cell(3, 0)] and found.arrival.level == 1
   expect describe(survey, found.entry) == "culvert 1"
@@ -102,7 +100,7 @@ test "with no culverts, the rows add up to the cells that are lower than their l
 
 test "twin culverts are both listed, each with all of the basin's cells" {
   pipes = [i32(0), 1].map(row => Culvert { from: cell(0, row), to: cell(2, row), invert: 1 })
-  expect summary(survey_of(["~500", "~500"], [], pipes))
+  expect summary(survey_of(["-1 5 0 0", "-1 5 0 0"], culverts: pipes))
     == ["culvert 1 at 1.000: 4", "culvert 2 at 1.000: 4"]
 }
 

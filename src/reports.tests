@@ -1,15 +1,11 @@
 import ./flood { Culvert }
-import ./heights { Level }
-import ./helpers {
-  cell, dipped_dike, ground_of, levee, map_of, piped_dike, survey_from, survey_of, twin_pipes,
-}
+import ./helpers { cell, dipped_dike, levee, piped_dike, survey_of, twin_pipes }
 import ./scenes { Model, Scene }
-import ./sketch { Sketch }
 
 // A levee closes the coast, and a culvert under it lets the sea into the nearer of two basins.
 fn harbor() -> Survey {
   pipe = Culvert { from: cell(0, 1), to: cell(2, 1), invert: 0.75 }
-  survey_of(["~0021", "~0030"], [levee([cell(1, 0), cell(1, 1)], 2.5)], [pipe])
+  survey_of(["-1 0 0 2 1", "-1 0 0 3 0"], [levee([cell(1, 0), cell(1, 1)], 2.5)], [pipe])
 }
 
 const header = "ncols 5\nnrows 2\nxllcorner 1000\nyllcorner 2000\ncellsize 10\nNODATA_value -9999\n"
@@ -35,13 +31,13 @@ fn low_spot_rows(survey: Survey) -> List<Text> {
 }
 
 test "the lowest ground behind a spot counts the barriers that are on it" {
-  survey = survey_of(["~502"], [levee([cell(2, 0)], 1.5)])
+  survey = survey_of(["-1 5 0 2"], [levee([cell(2, 0)], 1.5)])
   expect low_spot_rows(survey) == ["ground,5.000,1,0,1015,2005,2,1.500"]
 }
 
 test "a culvert inside a basin has no row" {
   pipe = Culvert { from: cell(3, 0), to: cell(7, 0), invert: 2 }
-  survey = survey_from(["-1 0 2 0 0 0 0 0"], Sketch { sea: [cell(0, 0)], culverts: [pipe] })
+  survey = survey_of(["-1 0 2 0 0 0 0 0"], culverts: [pipe])
   expect low_spot_rows(survey) == ["ground,2.000,2,0,1025,2005,5,0.000"]
 }
 
@@ -51,15 +47,13 @@ test "each of twin pipes has the whole basin's count and lowest ground" {
 }
 
 test "a dip that spills into two basins has a row for each" {
-  survey = survey_from(["9 9 1 9", "-1 0 2 9", "9 9 0 -1"], Sketch { sea: [cell(0, 1)] })
+  survey = survey_of(["9 9 1 9", "-1 0 2 9", "9 9 0 -1"], sea: [cell(0, 1)])
   expect low_spot_rows(survey)
     == ["ground,2.000,2,1,1025,2015,2,-1.000", "ground,2.000,2,1,1025,2015,1,1.000"]
 }
 
 test "a cell with no data stays so, and has no lowest ground" {
-  var ground = ground_of(["~~20"])
-  for column in [i32(0), 3] { ground.set(cell(column, 0), bottomless) }
-  survey = Survey.new(map_of(ground), Frozen.of(Sketch { sea: [cell(0, 0)] }))
+  survey = survey_of([". -1 2 ."])
   expect low_spot_rows(survey) == ["ground,2.000,2,0,1025,2005,1,"]
   expect Report.edited_map.text(survey).ends_with("-9999\n-9999 -1 2 -9999\n")
   expect Report.flood_levels.text(survey).ends_with("-9999\n-9999 -1 2 2\n")
@@ -123,7 +117,7 @@ test "a leaking culvert has one row, at its mouth on the neighborhood's side" {
 }
 
 test "if the leaks are unknown, their table is one line that says why" {
-  survey = survey_from([". . 1"], Sketch { sea: [cell(0, 0)] })
+  survey = survey_of([". . 1"])
   (neighborhood, reason): (Area?, Str) = each(
     (none, "no neighborhood is selected"),
     (Area.of(cell(0, 0)), "the neighborhood holds a sea mark"),

@@ -1,6 +1,8 @@
 import ./helpers { Place, cell, ground_of, levee, map_of }
 
-fn small_map() -> HeightMap { map_of(ground_of(List.filled(5, "000000"))).into_owned() }
+fn small_map() -> HeightMap {
+  map_of(ground_of(List.filled(5, "0 0 0 0 0 0"))).into_owned()
+}
 
 test "a sketch reads back as it was" (
   sea: List<Place>,
@@ -34,7 +36,7 @@ test "a sketch for another map is refused" {
   }
 
   expect read(text, moved) fails :another_grid
-  expect read(text, map_of(ground_of(["00"])).value) fails :another_grid
+  expect read(text, map_of(ground_of(["0 0"])).value) fails :another_grid
 }
 
 test "anything that's off the map is refused" {

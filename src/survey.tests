@@ -6,7 +6,7 @@ import ./helpers {
 }
 import ./scenes { Model, Scene, crests_of }
 
-const flat: [Str] = ["~0000", "00000", "00000", "00000", "00000"]
+const flat: [Str] = ["-1 0 0 0 0", "0 0 0 0 0", "0 0 0 0 0", "0 0 0 0 0", "0 0 0 0 0"]
 
 fn Survey.level_at(self, place: Cell) -> Level { @flood.at(place)?.level else panic("it floods") }
 
@@ -26,7 +26,7 @@ test "water goes around a levee that stops short" {
 
 test "a low road doesn't cut through a levee or a hill" {
   road = Barrier.new(:road, [cell(1, 0), cell(4, 0)], [1, 1])
-  survey = survey_of(["~0005"], [levee([cell(2, 0)], 3), road])
+  survey = survey_of(["-1 0 0 0 5"], [levee([cell(2, 0)], 3), road])
   expect cells_of(survey.map.ground).map(place => survey.flood.terrain.surface.at(place))
     == [-1, 1, 3, 1, 5]
 }
@@ -81,16 +81,16 @@ test "a culvert is blocked if a barrier at either mouth is above the ground and 
     (cell(3, 0), 2, 1, none),
   )
   pipe = Culvert { from: cell(1, 0), to: cell(3, 0), invert }
-  expect survey_of(["~092"], [levee([mouth], crest)], [pipe]).blocked_culvert() == blocked
+  expect survey_of(["-1 0 9 2"], [levee([mouth], crest)], [pipe]).blocked_culvert() == blocked
 }
 
 test "a levee slopes evenly through a point that it runs straight through" {
-  (picture, points): (List<Str>, [Cell; 3]) = each(
-    (List.filled(7, "000"), [cell(1, 0), cell(1, 3), cell(1, 6)]),
-    (List.filled(3, "0000000"), [cell(0, 1), cell(3, 1), cell(6, 1)]),
+  (rows, points): (List<Str>, [Cell; 3]) = each(
+    (List.filled(7, "0 0 0"), [cell(1, 0), cell(1, 3), cell(1, 6)]),
+    (List.filled(3, "0 0 0 0 0 0 0"), [cell(0, 1), cell(3, 1), cell(6, 1)]),
   )
   wall = Barrier.new(:levee, each(copy points, points.reversed()), [5, 2, 5])
-  surface = survey_of(picture, [wall]).flood.terrain.surface
+  surface = survey_of(rows, [wall]).flood.terrain.surface
   expect wall.stations.map(station => surface.at(station.cell)) == [5, 4, 3, 2, 3, 4, 5]
 }
 
@@ -128,7 +128,7 @@ test "water gets through a notch in a diagonal levee" {
 }
 
 fn level_on_a_plain(take barriers: List<Barrier>, place: Cell) -> Level {
-  survey_of(List.filled(21, "000000000000000000000"), barriers).level_at(place)
+  survey_of(List.filled(21, "0 ".repeat(21)), barriers).level_at(place)
 }
 
 // Draws one barrier through the points, or two that meet at the point at `joint`.
@@ -188,7 +188,7 @@ test "a straight levee between any two edges holds back no sea that's as high as
   choices: [u8; 3],
   steps: [Crest; 2],
 ) {
-  ground = ground_of(List.filled(rows, "0".repeat(columns)).map(row => row[..]))
+  ground = ground_of(List.filled(rows, "0 ".repeat(columns)))
   cells = cells_of(ground)
   rim = cells.filter(place => share_an_edge(place, place, columns, rows))
   start = rim[choices[0] % rim.size]

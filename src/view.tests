@@ -4,7 +4,7 @@ import ./flood { Culvert }
 import ./grid { Cell }
 import ./heights { Height, Level, Meters }
 import ./helpers {
-  Place, Step, cell, dipped_dike, ground_of, map_of, meters, piped_dike, survey_from, twin_pipes,
+  Place, Step, cell, dipped_dike, ground_of, map_of, meters, piped_dike, survey_of, twin_pipes,
 }
 import ./leaks
 import ./low_spots
@@ -20,7 +20,9 @@ const right = "\x1b[C"
 const left = "\x1b[D"
 
 // The sea is in the west. A dune with a dip of 2 m shelters the low ground behind it.
-const coast: [Str] = ["~1400005", "~1200005", "~1400005", "~1400005"]
+const coast: [Str] = [
+  "-1 1 4 0 0 0 0 5", "-1 1 2 0 0 0 0 5", "-1 1 4 0 0 0 0 5", "-1 1 4 0 0 0 0 5",
+]
 
 type Run { state: App, session: ui.Session, screen: Text = "", highlighted: Text = "" }
 
@@ -237,7 +239,7 @@ fn Run.panel(self) -> Text {
 
 test "a way around by a blank margin is pointed out, until a levee closes it" {
   rows: [Str] = [". . . . . .", "-2 0 3 0 -1 4", "9 9 9 9 9 9"]
-  var run = Run.of(survey_from(rows, Sketch { sea: [cell(0, 1)] }))
+  var run = Run.of(survey_of(rows, sea: [cell(0, 1)]))
   run.press("g4 1\r\r")
   expect run.panel().contains("-1.00 m First at 4 1 Crosses 5 cells with no data, last at 4 0")
   run.press("{each("g2 0\rl\r5\r", "g2 1\rlg2 0\r\r3\r")}g4 1\r")
@@ -250,7 +252,7 @@ test "the sea mark's cell and the way's last cell count as missing data" {
     (1, "any level", "2 cells with no data, last at 1 0"),
     (0, "any level", "1 cell with no data, last at 0 0"),
   )
-  var run = Run.of(survey_from([". . 0 3 -1"], Sketch { sea: [cell(0, 0)] }))
+  var run = Run.of(survey_of([". . 0 3 -1"]))
   run.press("g{column} 0\r\r")
   expect run.panel().contains("Floods at {level} First at {column} 0 Crosses {warning}")
 }
@@ -261,8 +263,7 @@ test "the panel has the missing data and the low spot, however many culverts the
     Culvert { from: cell(2 * i32(i), 0), to: cell(2 * i32(i) + 2, 0), invert: 1 }
   })
 
-  var run =
-    Run.of(survey_from([".{" 9 0".repeat(count)} 2"], Sketch { sea: [cell(0, 0)], culverts }))
+  var run = Run.of(survey_of([".{" 9 0".repeat(count)} 2"], culverts: culverts))
   run.press("g{2 * count + 1} 0\r\r")
   if each(false, true) {
     run.press("w2\rk\x1b")
@@ -304,7 +305,7 @@ test "with no sea, the list of low spots asks for one" {
 
 test "a coast that only slopes up has no low spots" {
   var run = Run {
-    state: App.new(map_of(ground_of(["~012"])).into_owned(), Sketch {}),
+    state: App.new(map_of(ground_of(["-1 0 1 2"])).into_owned(), Sketch {}),
     session: ui.Session.new((80, 24)),
   }
 
@@ -321,9 +322,7 @@ test "a barrier on a sea mark is pointed out, and stops the list and the export"
 fn Run.status_line(self) -> Text { @screen.lines()[24 - footer_rows].trim() }
 
 // The sea is marked on the hill.
-fn on_a_hill() -> Run {
-  Run.of(survey_from(["-1 0 2 0 0 4"], Sketch { sea: [cell(5, 0)] }))
-}
+fn on_a_hill() -> Run { Run.of(survey_of(["-1 0 2 0 0 4"], sea: [cell(5, 0)])) }
 
 test "a sea mark above the sea is pointed out, and stops neither the list nor the export" {
   var run = on_a_hill()
@@ -343,7 +342,7 @@ test "the first mark that's above the sea is named, and one with no data never i
     ("1", "sea mark 3 is at 2.125 m"),
   )
   sea = [cell(0, 0), cell(1, 0), cell(2, 0), cell(3, 0)]
-  var run = Run.of(survey_from([". 1 2.125 2"], Sketch { sea }))
+  var run = Run.of(survey_of([". 1 2.125 2"], sea: sea))
   run.press("w{sea_level}\r")
   expect run.status_line().ends_with("{warning}, above the sea")
 }
@@ -548,7 +547,7 @@ test "leaking culverts are listed, and the trace stays as it was" {
 
 test "a long list of leaks scrolls to its last row" {
   rows = List.filled_by(39, row => if row % 2 == 0 { "-1 2 0" } else { "-1 9 0" })
-  var run = Run.of(survey_from(rows, Sketch { sea: [cell(0, 0)] }))
+  var run = Run.of(survey_of(rows))
   run.press("g2 0\r\rw3\rk{down.repeat(19)}")
   expect run.listed().last() == "20 ground 2.00 m 1 1 38 ┃"
   run.press("\r")
@@ -563,7 +562,7 @@ test "the list of leaks is refused with the reason" {
     ("sng3 0\r\r", "Can't list the leaks: the neighborhood holds a sea mark"),
     ("sg1 0\r\r", "Can't list the leaks: the neighborhood floods at any level"),
   )
-  var run = Run.of(survey_from([". . 0 -1"], Sketch {}))
+  var run = Run.of(survey_of([". . 0 -1"], sea: []))
   run.press("{keys}k")
   expect run.status_line() == reason
   expect run.state.selected_leak is none and run.state.shown_leaks is none
@@ -635,7 +634,7 @@ test "the marks and the count follow each edit, undo and change of sea level" {
 }
 
 test "the marks follow a new neighborhood, and the sea after k has found it dry" {
-  var run = Run.of(survey_from(["-1 2 0 3 0 0"], Sketch { sea: [cell(0, 0)] }))
+  var run = Run.of(survey_of(["-1 2 0 3 0 0"]))
   run.press("g5 0\r\rkw3\r")
   expect run.marked() == [cell(3, 0)]
   run.press("g2 0\r\r")
@@ -661,7 +660,7 @@ test "the marks go while the leaks are unknown, and come back after an undo" {
 
 test "the panel has room for the leaks, the missing data and the low spot" {
   rows: [Str] = [". . . . . .", "-2 0 3 0 -1 4", "9 9 9 9 9 9"]
-  var run = Run.of(survey_from(rows, Sketch { sea: [cell(0, 1)] }))
+  var run = Run.of(survey_of(rows, sea: [cell(0, 1)]))
   run.press("g4 1\r\rk\r")
   expect run.panel().contains("XX marks 1 leak ") and run.panel().contains("Low spot ground at 4 1")
   expect run.panel().contains("Crosses 5 cells with no data, last at 4 0")
@@ -699,7 +698,7 @@ test "at any zoom, a tile is marked if any of its cells leaks, and looking chang
 
 // The sea is west of a plain, and the neighborhood is in the middle of its east edge.
 fn on_a_plain(keys: Str) -> Run {
-  var run = Run.of(survey_from(List.filled(9, "-1 0 0 0 0"), Sketch { sea: [cell(0, 4)] }))
+  var run = Run.of(survey_of(List.filled(9, "-1 0 0 0 0"), sea: [cell(0, 4)]))
   run.press("g4 4\r\r{keys}")
   run
 }
@@ -891,7 +890,7 @@ test "the help names p" {
 }
 
 test "a levee that leaves the map's edge at a shallow angle floods at its low end" {
-  var run = Run.of(survey_from(List.filled(3, "-1{" 0".repeat(13)}"), Sketch { sea: [cell(0, 1)] }))
+  var run = Run.of(survey_of(List.filled(3, "-1{" 0".repeat(13)}"), sea: [cell(0, 1)]))
   run.press("{each("g1 0\rlg12 2\r\r2 5\r", "g12 2\rlg1 0\r\r5 2\r")}g13 0\r\r")
   expect run.panel().contains("Neighborhood Floods at 2.00 m")
 
@@ -905,7 +904,7 @@ test "a levee that leaves the map's edge at a shallow angle floods at its low en
 }
 
 test "a levee that stays on the map's edge, or meets it squarely, keeps its slope" {
-  var run = Run.of(survey_from(List.filled(3, "-1{" 0".repeat(13)}"), Sketch { sea: [cell(0, 1)] }))
+  var run = Run.of(survey_of(List.filled(3, "-1{" 0".repeat(13)}"), sea: [cell(0, 1)]))
   run.press("g1 0\rlg5 0\r\r2 6\r")
   expect Report.edited_map.text(run.state.survey()).contains("\n-1 2 2 4 5 6 0 ")
   expect on_a_plain("g2 0\rlg2 8\r\r2 10\r").column(2) == [2, 2, 4, 5, 6, 7, 8, 9, 10]
@@ -915,7 +914,7 @@ const to_the_floor = "g4 0\r\rg1 0\rcg3 0\r\r"
 
 // The floor of a culvert under this dike is offered as 1.
 fn at_a_dike(keys: Str) -> Run {
-  var run = Run.of(survey_from(List.filled(3, "-1 1 5 0 0"), Sketch { sea: [cell(0, 0)] }))
+  var run = Run.of(survey_of(List.filled(3, "-1 1 5 0 0")))
   run.press(keys)
   run
 }
@@ -1008,7 +1007,7 @@ test "an offer is part of the answer only if it was edited before anything was t
 
 // Draws each culvert, which is given as its two mouths and its floor.
 fn with_culverts(rows: [Str], pipes: [(Str, Str, Str)]) -> Run {
-  var run = Run.of(survey_from(rows, Sketch { sea: [cell(0, 0)] }))
+  var run = Run.of(survey_of(rows))
   for (from, to, floor) in pipes { run.press("g{from}\rcg{to}\r\r{floor}\r") }
   run
 }
