@@ -26,7 +26,7 @@ expect Report.culverts.text(harbor()) == """
 
   """
 
-fn low_spot_rows(survey: Survey) -> List<Text> {
+pub fn low_spot_rows(survey: Survey) -> List<Text> {
   Report.low_spots.text(survey).lines()[1..].map(line => "{line}")
 }
 

@@ -3,12 +3,10 @@ import ./barrier { Barrier }
 import ./flood { Culvert }
 import ./grid { Cell }
 import ./heights { Height, Level, Meters }
-import ./helpers {
-  Place, Step, cell, dipped_dike, ground_of, map_of, meters, piped_dike, survey_of, twin_pipes,
-}
+import ./helpers { Place, Step, cell, dipped_dike, meters, piped_dike, survey_of, twin_pipes }
 import ./leaks
 import ./low_spots
-import ./reports { Report }
+import ./reports { Report, low_spot_rows }
 import ./scenes { Model, Scene, crests_in, crests_of }
 import ./sketch { Sketch }
 import ./sketch_file
@@ -26,16 +24,13 @@ const coast: [Str] = [
 
 type Run { state: App, session: ui.Session, screen: Text = "", highlighted: Text = "" }
 
-fn Run.new(size: (Int, Int) = (80, 24)) -> Run {
-  Run {
-    state: App.new(map_of(ground_of(coast)).into_owned(), Sketch {}),
-    session: ui.Session.new(size),
-  }
+// The size is the terminal's, in columns and rows.
+fn Run.of(survey: Survey, size: (Int, Int) = (80, 24)) -> Run {
+  Run { state: App.new(survey.map.value, survey.sketch.value), session: ui.Session.new(size) }
 }
 
-fn Run.of(survey: Survey) -> Run {
-  Run { state: App.new(survey.map.value, survey.sketch.value), session: ui.Session.new((80, 24)) }
-}
+// Nothing is drawn yet, and the sea isn't marked.
+fn on_the_coast(size: (Int, Int) = (80, 24)) -> Run { Run.of(survey_of(coast, sea: []), size) }
 
 fn Run.press(edit self, keys: Str) {
   @session.send_keys(keys, uses_alt: false)
@@ -44,7 +39,7 @@ fn Run.press(edit self, keys: Str) {
 }
 
 fn after(keys: Str) -> Run {
-  var run = Run.new()
+  var run = on_the_coast()
   run.press(keys)
   run
 }
@@ -90,7 +85,7 @@ test "the cursor stops at the map's edge" {
 }
 
 test "a screen of any size can be drawn" (columns: u8, rows: u8) {
-  var run = Run.new((Int(columns), Int(rows)))
+  var run = on_the_coast((Int(columns), Int(rows)))
   run.press("s{right}")
   run.press("zzz{down}")
 }
@@ -195,7 +190,7 @@ test "a crest that can't all be raised stays as it is" {
 }
 
 test "zoomed out, the keys change what's anywhere in the cursor's tile" {
-  var run = Run.new((side_panel.width + 8, 24))
+  var run = on_the_coast((side_panel.width + 8, 24))
   run.press("sg4 0\rl\r3\rg5 1\r+")
   expect run.screen.contains("1 tile = 2x2") and run.screen.contains("levee 1    3.10 m")
 }
@@ -304,11 +299,7 @@ test "with no sea, the list of low spots asks for one" {
 }
 
 test "a coast that only slopes up has no low spots" {
-  var run = Run {
-    state: App.new(map_of(ground_of(["-1 0 1 2"])).into_owned(), Sketch {}),
-    session: ui.Session.new((80, 24)),
-  }
-
+  var run = Run.of(survey_of(["-1 0 1 2"], sea: []))
   run.press("so")
   expect run.screen.contains("No low spot")
 }
@@ -413,7 +404,7 @@ const any_keys: List<Text> = "slrcnokhpx+-uUgwzZv}? 2\r\r\x1b\x7f".char_list().m
   + ["2\r", "p4\r", up, down, left, right, right, with_levee]
 
 test "no keys crash the view or move the cursor off the map" (choices: [u8; 40], is_small: Bool) {
-  var run = Run.new(if is_small { (36, 5) } else { (50, 12) })
+  var run = on_the_coast(if is_small { (36, 5) } else { (50, 12) })
   for choice in choices {
     run.press(any_keys[choice % any_keys.size])
     expect run.state.survey().map.ground.has(run.state.cursor)
@@ -463,14 +454,14 @@ test "low spots and exports are given exactly when the sea is open" (scene: Scen
   model = Model.of(survey)
   drawn = Sketch { ..survey.sketch.value, sea: if has_sea { survey.sketch.sea } else { [] } }
   is_open = has_sea and drawn.sea.all(mark => model.levels[mark] == survey.map.ground.at(mark))
-  var run = Run { state: App.new(survey.map.value, drawn), session: ui.Session.new((80, 24)) }
+  var run = Run.of(Survey.new(survey.map, Frozen.of(drawn)))
   run.press("eo")
   expect run.state.wants_export == is_open
   expect (run.state.listing is not none or run.screen.contains("No low spot")) == is_open
 }
 
 test "zoomed out, a levee's overtopped cell isn't hidden by a dry one in its tile" {
-  var run = Run.new((side_panel.width + 8, 24))
+  var run = on_the_coast((side_panel.width + 8, 24))
   run.press("sg4 0\rlg4 1\r g4 3\r\r2 5 5\rw2\rg7 3\r")
   expect run.screen.contains("1 tile = 2x2") and run.screen.lines()[0][4..6] == "#~"
 }
@@ -482,11 +473,7 @@ test "at any zoom, a barrier's tile is overtopped if any of its cells is" (
   survey = scene.survey()
   model = Model.of(survey)
   (width, scale) = each((12, 1), (6, 2), (4, 3))
-  var run = Run {
-    state: App.new(survey.map.value, survey.sketch.value),
-    session: ui.Session.new((side_panel.width + width, 24)),
-  }
-
+  var run = Run.of(survey, (side_panel.width + width, 24))
   run.press("w{sea_level - 1}\r")
   built = survey.sketch.barriers.flat_map(wall => wall.stations.map(station => station.cell))
   for place in built {
@@ -673,11 +660,7 @@ test "at any zoom, a tile is marked if any of its cells leaks, and looking chang
 ) {
   survey = scene.survey()
   (width, scale) = each((12, 1), (6, 2), (4, 3))
-  var run = Run {
-    state: App.new(survey.map.value, survey.sketch.value),
-    session: ui.Session.new((side_panel.width + width, 24)),
-  }
-
+  var run = Run.of(survey, (side_panel.width + width, 24))
   run.press("g{place.column} {place.row}\r\rg0 0\rw{sea_level}\r")
   traced = run.state.trace()
   run.press("k")
@@ -792,7 +775,7 @@ test "p raises each pass over the cell, above the highest of them" {
 }
 
 test "zoomed out, p goes by the cursor's own cell, and ignores what's on top of a barrier" {
-  var run = Run.new((side_panel.width + 8, 24))
+  var run = on_the_coast((side_panel.width + 8, 24))
   run.press("sg4 0\rlg4 3\r\r3\rg5 0\rlg5 3\r\r6\rg4 1\r{each("", "s", "cg1 1\r\r\r")}g4 1\rp4\r")
   expect run.screen.contains("1 tile = 2x2")
   expect run.state.survey().sketch.barriers.map(wall => wall.crests) == [[3, 4, 3], [6, 6]]
@@ -1017,10 +1000,6 @@ fn Run.low_spot_for(edit self, place: Str) -> Text? {
   @panel().cut_text("Low spot ").1
 }
 
-fn Run.exported_spots(self) -> List<Text> {
-  Report.low_spots.text(@state.survey()).lines()[1..].map(row => "{row}")
-}
-
 test "of two culverts that share their outer mouth, the one on the way is the low spot" {
   var run = with_culverts(
     ["-1 1 5 0 0", "-1 5 5 5 5", "-1 5 5 0 0"],
@@ -1028,14 +1007,14 @@ test "of two culverts that share their outer mouth, the one on the way is the lo
   )
   expect run.low_spot_for("4 0") == "culvert 2 at 1 0"
   expect run.low_spot_for("4 2") == "culvert 1 at 1 0"
-  expect run.exported_spots().sorted()
+  expect low_spot_rows(run.state.survey()).sorted()
     == ["culvert 1,1.000,1,0,1015,2025,2,0.000", "culvert 2,1.000,1,0,1015,2025,2,0.000"]
 }
 
 test "a culvert isn't blamed for a dip at its mouth when the water goes on over land" {
   var run = with_culverts(["-1 1 0 0 0", "-1 5 5 5 5", "-1 5 5 0 5"], [("1 0", "3 2", "1")])
   expect run.low_spot_for("4 0") == "ground at 1 0"
-  expect run.exported_spots()
+  expect low_spot_rows(run.state.survey())
     == ["ground,1.000,1,0,1015,2025,3,0.000", "culvert 1,1.000,3,2,1035,2005,1,0.000"]
 
   run = with_culverts(["-1 0 2 0 0 0"], [("2 0", "5 0", "2")])
@@ -1065,7 +1044,7 @@ test "each row of the list and the export has the name that choosing it shows" (
   survey = scene.survey()
   if survey.blocked_sea_mark() is not none { return }
   var run = Run.of(survey)
-  for row, line in run.exported_spots() {
+  for row, line in low_spot_rows(run.state.survey()) {
     name = line.cut(',').0
     run.press("o{down.repeat(row)}")
     expect run.highlighted.contains(" {name} ")
