@@ -1,4 +1,4 @@
-// A Session runs the view with no terminal.
+// The helpers that the tests of the screen share. Those are in view_tests/, by subject.
 import ./barrier { Barrier }
 import ./flood { Culvert }
 import ./grid { Cell }
@@ -12,83 +12,81 @@ import ./sketch { Sketch }
 import ./sketch_file
 import ./survey { Survey }
 
-const up = "\x1b[A"
-const down = "\x1b[B"
-const right = "\x1b[C"
-const left = "\x1b[D"
+pub const up = "\x1b[A"
+pub const down = "\x1b[B"
+pub const right = "\x1b[C"
+pub const left = "\x1b[D"
+
+// Runs the view with no terminal.
+pub data Run { state: App, session: ui.Session, screen: Text = "", highlighted: Text = "" }
+
+// The size is the terminal's, in columns and rows.
+pub fn Run.of(survey: Survey, size: (Int, Int) = (80, 24)) -> Run {
+  Run { state: App.new(survey.map.value, survey.sketch.value), session: ui.Session.new(size) }
+}
+
+pub fn Run.press(edit self, keys: Str) {
+  @session.send_keys(keys, uses_alt: false)
+  frame = @session.render((edit provider) => with ui.View = edit provider { show(edit @state) })
+  (@screen, @highlighted) = (frame.text(), ui.highlighted_text(frame))
+}
+
+// Returns the map's part of the screen, with a bar after each row.
+pub fn Run.map(self) -> List<Text> {
+  @screen.lines()[..coast.size].map(line => "{line.pad_end(16)[..16]}|")
+}
+
+// Returns the words of the side panel on an 80 by 24 screen, as one line.
+pub fn Run.panel(self) -> Text {
+  @screen.lines()[..24 - footer_rows]
+    .flat_map(line => line.pad_end(80)[80 - side_panel.width..].words().map(word => "{word}"))
+    .join(" ")
+}
+
+pub fn Run.status_line(self) -> Text { @screen.lines()[24 - footer_rows].trim() }
+
+pub fn Run.prompt(self) -> Text { @screen.lines()[23].trim() }
+
+// Returns the rows of the list that's open, with one space between words.
+pub fn Run.listed(self) -> List<Text> {
+  @screen.lines()
+    .filter(line => line.contains("│") and line.split_text("│").list()[1].contains("0 m"))
+    .map(line => line.split_text("│").list()[1].words().map(word => "{word}").join(" "))
+}
+
+// Returns the height of each cell in a column of the plain.
+pub fn Run.column(self, column: i32) -> List<Level> {
+  List.filled_by(9, row => @state.survey().flood.terrain.surface.at(cell(column, i32(row))))
+}
 
 // The sea is in the west. A dune with a dip of 2 m shelters the low ground behind it.
 const coast: [Str] = [
   "-1 1 4 0 0 0 0 5", "-1 1 2 0 0 0 0 5", "-1 1 4 0 0 0 0 5", "-1 1 4 0 0 0 0 5",
 ]
 
-type Run { state: App, session: ui.Session, screen: Text = "", highlighted: Text = "" }
-
-// The size is the terminal's, in columns and rows.
-fn Run.of(survey: Survey, size: (Int, Int) = (80, 24)) -> Run {
-  Run { state: App.new(survey.map.value, survey.sketch.value), session: ui.Session.new(size) }
-}
-
 // Nothing is drawn yet, and the sea isn't marked.
-fn on_the_coast(size: (Int, Int) = (80, 24)) -> Run { Run.of(survey_of(coast, sea: []), size) }
+pub fn on_the_coast(size: (Int, Int) = (80, 24)) -> Run { Run.of(survey_of(coast, sea: []), size) }
 
-fn Run.press(edit self, keys: Str) {
-  @session.send_keys(keys, uses_alt: false)
-  frame = @session.render((edit provider) => with ui.View = edit provider { show(edit @state) })
-  (@screen, @highlighted) = (frame.text(), ui.highlighted_text(frame))
-}
-
-fn after(keys: Str) -> Run {
+pub fn after(keys: Str) -> Run {
   var run = on_the_coast()
   run.press(keys)
   run
 }
 
-// Returns the map's part of the screen, with a bar after each row.
-fn Run.map(self) -> List<Text> {
-  @screen.lines()[..coast.size].map(line => "{line.pad_end(16)[..16]}|")
+pub fn sea_after(keys: Str) -> List<Cell> { after(keys).state.survey().sketch.sea }
+
+// Marks the sea, and draws a levee of 3 m from the north edge to the south, on a slant.
+pub const with_levee = "sg3 0\rlg5 3\r\r3\r"
+
+// The sea is west of a plain, and the neighborhood is in the middle of its east edge.
+pub fn on_a_plain(keys: Str) -> Run {
+  var run = Run.of(survey_of(List.filled(9, "-1 0 0 0 0"), sea: [cell(0, 4)]))
+  run.press("g4 4\r\r{keys}")
+  run
 }
 
-test "nothing floods until the sea is marked" {
-  expect after("").screen.contains("press s") and after("").screen.contains("no sea yet")
-  expect not after("s").screen.contains("press s")
-}
-
-test "low ground is shown as cut off until the sea tops the dune" {
-  expect after("s{down}}").map() == [
-    "SS ~   . . . .  |",
-    "[] ~   . . . .  |",
-    " ~ ~   . . . .  |",
-    " ~ ~   . . . .  |",
-  ]
-  expect after("s}}[").map()[1] == " ~ ~   . . . .  |"
-  expect after("s}}[]").map()[1] == " ~ ~ ~ ~ ~ ~ ~  |"
-  expect after("s}}\{[").screen.contains("Sea level 0.90 m")
-}
-
-test "the other layers show the flooding levels and the ground" {
-  expect after("sv").map()[2] == " 0 1 4 2 2 2 2 5|"
-  expect after("svv").map()[2] == " 0 1 4 0 0 0 0 5|"
-  expect after("sz").screen.contains(" -1.00  1.00  4.00  2.00  2.00")
-  expect after("szvv").screen.contains(" -1.00  1.00  4.00  0.00  0.00")
-}
-
-test "the panel describes the cursor's cell" {
-  screen = after("s{right.repeat(4)}{down}{down}{up}{left}").screen
-  expect screen.contains("Cell 3 1") and screen.contains("x 1035 y 2025")
-  expect screen.contains("Ground     0.00 m") and screen.contains("Floods at  2.00 m")
-}
-
-test "the cursor stops at the map's edge" {
-  expect after("{up}{left}").state.cursor == cell(0, 0)
-  expect after("\x1b[1;2C\x1b[1;2B").state.cursor == cell(7, 3)
-}
-
-test "a screen of any size can be drawn" (columns: u8, rows: u8) {
-  var run = on_the_coast((Int(columns), Int(rows)))
-  run.press("s{right}")
-  run.press("zzz{down}")
-}
+// Draws a levee of 2 m across the plain.
+pub const straight_levee = "g2 0\rlg2 8\r\r2\r"
 
 test "a sea level or a cell can be typed" {
   run = after("w1.25\rg6 2\r")
@@ -105,8 +103,6 @@ test "an answer that's refused can be corrected" {
   expect run.state.cursor == cell(7, 2)
 }
 
-fn sea_after(keys: Str) -> List<Cell> { after(keys).state.survey().sketch.sea }
-
 test "edits can be undone and redone, until there's a new one" {
   expect sea_after("s{down}su") == [cell(0, 0)] and sea_after("ssu").is_empty()
   expect sea_after("s{down}suuUU") == [cell(0, 0), cell(0, 1)]
@@ -115,9 +111,6 @@ test "edits can be undone and redone, until there's a new one" {
   expect after("u").screen.contains("nothing to undo")
     and after("sU").screen.contains("nothing to redo")
 }
-
-// Marks the sea, and draws a levee of 3 m from the north edge to the south, on a slant.
-const with_levee = "sg3 0\rlg5 3\r\r3\r"
 
 fn level_after(keys: Str, place: Cell = cell(6, 1)) -> Level? {
   after(keys).state.survey().flood.at(place)?.level
@@ -225,13 +218,6 @@ test "a neighborhood's trace follows each edit" {
   expect not run.screen.contains("Through") and run.state.trace()?.arrival.level == 3
 }
 
-// Returns the words of the side panel on an 80 by 24 screen, as one line.
-fn Run.panel(self) -> Text {
-  @screen.lines()[..24 - footer_rows]
-    .flat_map(line => line.pad_end(80)[80 - side_panel.width..].words().map(word => "{word}"))
-    .join(" ")
-}
-
 test "a way around by a blank margin is pointed out, until a levee closes it" {
   rows: [Str] = [". . . . . .", "-2 0 3 0 -1 4", "9 9 9 9 9 9"]
   var run = Run.of(survey_of(rows, sea: [cell(0, 1)]))
@@ -310,8 +296,6 @@ test "a barrier on a sea mark is pointed out, and stops the list and the export"
   expect run.state.listing is none and not run.state.wants_export
 }
 
-fn Run.status_line(self) -> Text { @screen.lines()[24 - footer_rows].trim() }
-
 // The sea is marked on the hill.
 fn on_a_hill() -> Run { Run.of(survey_of(["-1 0 2 0 0 4"], sea: [cell(5, 0)])) }
 
@@ -356,13 +340,6 @@ test "every other message and warning comes before that of a mark above the sea"
   expect run.status_line() == "Not saved"
 }
 
-// Returns the rows of the list that's open, with one space between words.
-fn Run.listed(self) -> List<Text> {
-  @screen.lines()
-    .filter(line => line.contains("│") and line.split_text("│").list()[1].contains("0 m"))
-    .map(line => line.split_text("│").list()[1].words().map(word => "{word}").join(" "))
-}
-
 // Seven cells are east of the levee, and three are shut in between it and the dune.
 test "the list shows each spot, and goes to the one that's chosen" {
   var run = after("{with_levee}o")
@@ -386,18 +363,9 @@ test "the panel keeps the trace's level apart from the cursor's, and the ground 
   expect after(with_levee).screen.contains("Ground     0.00 m")
 }
 
-test "zoomed in, the ground layer has the barriers on it" {
-  expect after("{with_levee}zvv").screen.contains(" -1.00  1.00  2.00  3.00  3.00  0.00")
-}
-
 test "nothing can be edited under the list of low spots" {
   run = after("{with_levee}o{each("+", "-", "x", "u", "s", "h4\r", "l{left}\r4\r")}")
   expect run.state.survey().sketch == after(with_levee).state.survey().sketch
-}
-
-test "the help fits on a small screen, and any key closes it" {
-  expect after("?").screen.contains("quit") and not after("?").screen.contains("…")
-  expect not after("?s").state.is_helping and sea_after("?s").is_empty()
 }
 
 const any_keys: List<Text> = "slrcnokhpx+-uUgwzZv}? 2\r\r\x1b\x7f".char_list().map(key => "{key}")
@@ -434,21 +402,6 @@ test "after any keys, what's shown is for a sketch that could be saved" (choices
   }
 }
 
-test "the water on the screen is where a slow model has it" (scene: Scene, sea_level: Step) {
-  survey = scene.survey()
-  model = Model.of(survey)
-  var run = Run.of(survey)
-  run.press("w{sea_level - 1}\r")
-  for place in model.cells {
-    tile = run.screen.lines()[place.row].pad_end(12)[2 * place.column..2 * place.column + 2]
-    if ["[]", "SS", "()", "::"].has(tile) { continue }
-
-    is_wet = model.levels[place] <= meters(sea_level - 1)
-    expect tile.ends_with("~") == is_wet
-    expect (tile == "//") == (model.surface[place] == heights.bottomless and not is_wet)
-  }
-}
-
 test "low spots and exports are given exactly when the sea is open" (scene: Scene, has_sea: Bool) {
   survey = scene.survey()
   model = Model.of(survey)
@@ -458,36 +411,6 @@ test "low spots and exports are given exactly when the sea is open" (scene: Scen
   run.press("eo")
   expect run.state.wants_export == is_open
   expect (run.state.listing is not none or run.screen.contains("No low spot")) == is_open
-}
-
-test "zoomed out, a levee's overtopped cell isn't hidden by a dry one in its tile" {
-  var run = on_the_coast((side_panel.width + 8, 24))
-  run.press("sg4 0\rlg4 1\r g4 3\r\r2 5 5\rw2\rg7 3\r")
-  expect run.screen.contains("1 tile = 2x2") and run.screen.lines()[0][4..6] == "#~"
-}
-
-test "at any zoom, a barrier's tile is overtopped if any of its cells is" (
-  scene: Scene,
-  sea_level: Step,
-) {
-  survey = scene.survey()
-  model = Model.of(survey)
-  (width, scale) = each((12, 1), (6, 2), (4, 3))
-  var run = Run.of(survey, (side_panel.width + width, 24))
-  run.press("w{sea_level - 1}\r")
-  built = survey.sketch.barriers.flat_map(wall => wall.stations.map(station => station.cell))
-  for place in built {
-    (x, y) = (place.column / scale, place.row / scale)
-    tile = run.screen.lines()[y][2 * x..2 * x + 2]
-    if ["[]", "SS", "()"].has(tile) { continue }
-
-    is_overtopped = built.any(other => {
-      (other.column / scale, other.row / scale) == (x, y)
-        and model.levels[other] <= meters(sea_level - 1)
-    })
-
-    expect (if is_overtopped { ["#~", "=~"] } else { ["##", "=="] }).has(tile)
-  }
 }
 
 // Selects the town behind the dike, and sets the sea level.
@@ -560,15 +483,6 @@ test "nothing can be changed under the list of leaks" {
   run.press("k{each("s", "l\r4\r", "[", "w1\r", "o")}")
   expect run.state.survey().sketch == dipped_dike().sketch and run.state.sea_level == 3
   expect run.state.listing is none
-}
-
-test "the help names k" {
-  expect after("?").screen.contains("k          list the leaks")
-}
-
-test "the line of keys names k, and fits on the last of 24 rows" {
-  expect after("s").screen.lines()[23].trim()
-    == "l levee  c culvert  enter trace  o low spots  k leaks  e export  ? help  q quit"
 }
 
 // Returns the column and row of each small tile that's marked as leaking.
@@ -678,21 +592,6 @@ test "at any zoom, a tile is marked if any of its cells leaks, and looking chang
     expect (run.screen.lines()[tile.row].get(2 * tile.column) == 'X') == tiles.has(tile)
   }
 }
-
-// The sea is west of a plain, and the neighborhood is in the middle of its east edge.
-fn on_a_plain(keys: Str) -> Run {
-  var run = Run.of(survey_of(List.filled(9, "-1 0 0 0 0"), sea: [cell(0, 4)]))
-  run.press("g4 4\r\r{keys}")
-  run
-}
-
-const straight_levee = "g2 0\rlg2 8\r\r2\r"
-
-fn Run.column(self, column: i32) -> List<Level> {
-  List.filled_by(9, row => @state.survey().flood.terrain.surface.at(cell(column, i32(row))))
-}
-
-fn Run.prompt(self) -> Text { @screen.lines()[23].trim() }
 
 // Returns the heights that h offers.
 fn Run.offered(edit self) -> Text {
@@ -866,10 +765,6 @@ test "p raises the spot as a slow model does, unless that lowers a level" (
   expect run.screen.contains("lowers the crest") == any i in 0..was.size { now[i] < was[i] }
   run.press("u")
   expect run.state.survey().sketch == before.sketch
-}
-
-test "the help names p" {
-  expect after("?").screen.contains("p          raise a levee or a road")
 }
 
 test "a levee that leaves the map's edge at a shallow angle floods at its low end" {
