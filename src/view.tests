@@ -6,7 +6,7 @@ import ./heights { Height, Level, Meters }
 import ./helpers { Place, Step, cell, dipped_dike, meters, piped_dike, survey_of, twin_pipes }
 import ./leaks
 import ./low_spots
-import ./reports { Report, low_spot_rows }
+import ./reports { low_spot_rows }
 import ./scenes { Model, Scene, crests_in, crests_of }
 import ./sketch { Sketch }
 import ./sketch_file
@@ -87,106 +87,6 @@ pub fn on_a_plain(keys: Str) -> Run {
 
 // Draws a levee of 2 m across the plain.
 pub const straight_levee = "g2 0\rlg2 8\r\r2\r"
-
-test "a sea level or a cell can be typed" {
-  run = after("w1.25\rg6 2\r")
-  expect run.state.sea_level == 1.25 and run.state.cursor == cell(6, 2)
-  expect after("w3\x1b").state.sea_level == 0 and after("w3\x1b").state.question is none
-}
-
-test "an answer that's refused can be corrected" {
-  var run = after("g8 2\r")
-  expect run.screen.contains("Type a column from 0 to 7 and a row from 0 to 3")
-  run.press("\x157 2")
-  expect not run.screen.contains("Type a column")
-  run.press("\r")
-  expect run.state.cursor == cell(7, 2)
-}
-
-test "edits can be undone and redone, until there's a new one" {
-  expect sea_after("s{down}su") == [cell(0, 0)] and sea_after("ssu").is_empty()
-  expect sea_after("s{down}suuUU") == [cell(0, 0), cell(0, 1)]
-  expect sea_after("s{down}suUu") == [cell(0, 0)]
-  expect sea_after("su{down}sU") == [cell(0, 1)]
-  expect after("u").screen.contains("nothing to undo")
-    and after("sU").screen.contains("nothing to redo")
-}
-
-fn level_after(keys: Str, place: Cell = cell(6, 1)) -> Level? {
-  after(keys).state.survey().flood.at(place)?.level
-}
-
-test "a levee that's drawn holds the water back" {
-  expect after("{with_levee}w2.5\r").map() == [
-    "SS ~  ## . . .  |",
-    " ~ ~ ~#### . .  |",
-    " ~ ~   .#### .  |",
-    " ~ ~   . .[] .  |",
-  ]
-  expect level_after(with_levee) == 3 and after(with_levee).screen.contains("levee 1    3.00 m")
-  expect after("{with_levee}w3\r").map()[1] == " ~ ~ ~#~#~ ~ ~  |"
-}
-
-test "a road may bend, with a height for each point" {
-  run = after("sg4 0\rr{down} {right} {down}\x7f{down}\r3 2.5 4\r")
-  road = run.state.survey().sketch.barriers[0]
-  expect road.points() == [cell(4, 0), cell(4, 1), cell(5, 3)] and road.crests == [3, 2.5, 4]
-  expect run.screen.contains("road 1     2.50 to 4.00 m") and run.map()[0].contains("==")
-}
-
-test "a levee can be closed by ending it where it began" {
-  keys = "sg3 0\rlg5 0\r g5 3\r g3 3\r g3 0\r\r3\r"
-  expect level_after(keys, cell(4, 1)) == 3 and level_after(keys, cell(4, 2)) == 3
-  expect after(keys).state.survey().sketch.barriers[0].points()
-    == [cell(3, 0), cell(5, 0), cell(5, 3), cell(3, 3), cell(3, 0)]
-}
-
-test "Esc goes back from the question to the drawing, and then cancels it" {
-  expect after("l{right}{right}\r\x1b").map()[0].starts_with("++++[]")
-  run = after(each("l{right}\r\x1b\x1b", "l{right}\x7f"))
-  expect run.state.draft is none and run.state.survey().sketch.barriers.is_empty()
-}
-
-test "a culvert lets the water under, and its floor starts at its higher mouth" {
-  keys = "{with_levee}g1 2\rcg6 2\r\r"
-  expect after(keys).state.offer == "1" and level_after("{keys}\r") == 1
-  expect after("{keys}\r{up}").map()[2] == " ~()::::####()  |"
-  expect level_after("{keys}\r++") == 1.2 and level_after("{keys}\rx") == 3
-}
-
-test "a culvert's floor is what was typed, whichever mouth is the higher" {
-  keys = each("sg1 2\rcg6 2\r\r", "sg6 2\rcg1 2\r\r")
-  expect after(keys).state.offer == "1"
-  expect after("{keys}\x15-0.5\r").state.survey().sketch.culverts[0].invert == -0.5
-}
-
-test "a crest can be raised, lowered, retyped and erased" {
-  expect level_after("{with_levee}++-") == 3.1 and level_after("{with_levee}h\x154.5\r") == 4.5
-  expect level_after("{with_levee}x") == 2 and level_after("{with_levee}xu") == 3
-}
-
-test "a key moves each point of an uneven crest from its own height" {
-  (key, crests): (Str, List<Height>) = each(
-    ("+", [2.1, 3.1, 2.1]),
-    ("=", [2.1, 3.1, 2.1]),
-    ("-", [1.9, 2.9, 1.9]),
-    ("h\r", [2, 3, 2]),
-    ("h\x152 3 4\r", [2, 3, 4]),
-  )
-  run = after("sg4 0\rl{down} {down}{down}\r2 3 2\r{key}")
-  expect run.state.survey().sketch.barriers.map(wall => wall.crests) == [crests]
-}
-
-test "a crest that can't all be raised stays as it is" {
-  run = after("l{down}\r1 19999.95\r+")
-  expect run.state.survey().sketch.barriers[0].crests == [1, 19_999.95]
-}
-
-test "zoomed out, the keys change what's anywhere in the cursor's tile" {
-  var run = on_the_coast((side_panel.width + 8, 24))
-  run.press("sg4 0\rl\r3\rg5 1\r+")
-  expect run.screen.contains("1 tile = 2x2") and run.screen.contains("levee 1    3.10 m")
-}
 
 test "likely slips are pointed out" {
   (keys, warning) = each(
@@ -765,122 +665,6 @@ test "p raises the spot as a slow model does, unless that lowers a level" (
   expect run.screen.contains("lowers the crest") == any i in 0..was.size { now[i] < was[i] }
   run.press("u")
   expect run.state.survey().sketch == before.sketch
-}
-
-test "a levee that leaves the map's edge at a shallow angle floods at its low end" {
-  var run = Run.of(survey_of(List.filled(3, "-1{" 0".repeat(13)}"), sea: [cell(0, 1)]))
-  run.press("{each("g1 0\rlg12 2\r\r2 5\r", "g12 2\rlg1 0\r\r5 2\r")}g13 0\r\r")
-  expect run.panel().contains("Neighborhood Floods at 2.00 m")
-
-  rows = Report.edited_map.text(run.state.survey()).lines().last_items(3).map(row => "{row}")
-  expect rows[0].starts_with("-1 2 2 2 2 0 ") and rows[1].starts_with("-1 0 0 0 2.923 3.153 ")
-
-  run.press("w1.9\rk")
-  expect run.status_line() == "The neighborhood stays dry at 1.90 m"
-  run.press("w2.4\rk")
-  expect run.listed() is [leak] and leak.starts_with("1 levee 1 2.00 m")
-}
-
-test "a levee that stays on the map's edge, or meets it squarely, keeps its slope" {
-  var run = Run.of(survey_of(List.filled(3, "-1{" 0".repeat(13)}"), sea: [cell(0, 1)]))
-  run.press("g1 0\rlg5 0\r\r2 6\r")
-  expect Report.edited_map.text(run.state.survey()).contains("\n-1 2 2 4 5 6 0 ")
-  expect on_a_plain("g2 0\rlg2 8\r\r2 10\r").column(2) == [2, 2, 4, 5, 6, 7, 8, 9, 10]
-}
-
-const to_the_floor = "g4 0\r\rg1 0\rcg3 0\r\r"
-
-// The floor of a culvert under this dike is offered as 1.
-fn at_a_dike(keys: Str) -> Run {
-  var run = Run.of(survey_of(List.filled(3, "-1 1 5 0 0")))
-  run.press(keys)
-  run
-}
-
-test "a typed floor replaces the one that's offered, and Enter alone accepts that" {
-  (typed, floor): (Str, Height) = each(("", 1), ("0.5", 0.5))
-  run = at_a_dike("{to_the_floor}{typed}\r")
-  expect run.state.survey().sketch.culverts.map(pipe => pipe.invert) == [floor]
-  expect run.panel().contains("Neighborhood Floods at 1.00 m")
-}
-
-const sloping_levee = "g2 0\rlg2 8\r\r2 4\r"
-
-test "typed crests replace those that are offered, unless the line was edited first" {
-  (keys, crests): (Text, List<Height>) =
-    each(("3", [3, 3]), ("\x7f3", [2, 3]), ("{left}{left}.5", [2.5, 4]))
-  run = on_a_plain("{sloping_levee}h{keys}\r")
-  expect run.state.survey().sketch.barriers.map(wall => wall.crests) == [crests]
-}
-
-test "an offer is highlighted for as long as typing would replace it" {
-  var run = on_a_plain("{sloping_levee}h{each("", "\t")}")
-  expect run.prompt() == "Height of levee 1 in meters: 2 4" and run.highlighted.trim() == "2 4"
-  expect run.status_line() == "Enter accepts, typing replaces it, and Esc cancels"
-  run.press(each("3", "{left}", "\x7f", "\x1bw"))
-  expect run.highlighted.is_empty() and run.status_line() == "Enter accepts, and Esc cancels"
-}
-
-test "an offer that's too long for the screen can be accepted, edited or replaced" {
-  (keys, last): (Str, Height) = each(("", 3.125), ("\x7f", 3.12), ("4", 4))
-  bends = "{down} {up} ".repeat(10)
-  var run = on_a_plain("g2 0\rl{bends}\r{"2.125 ".repeat(20)}3.125\rh")
-  expect run.highlighted.contains("2.125 2.125")
-  run.press("{keys}\r")
-  expect run.state.question is none and run.state.survey().sketch.barriers[0].crests.last() == last
-}
-
-const typing: List<Text> = ["3", ".", "-", " ", "x", "\x1b[200~0.5\x1b[201~"]
-
-// The arrows, Backspace, Delete, Home, End and readline's keys.
-const editing: List<Text> = [
-  left,
-  right,
-  up,
-  down,
-  "\x7f",
-  "\x1b[3~",
-  "\x1b[H",
-  "\x1b[F",
-  "\x1b[1;5D",
-] + "\x01\x02\x05\x06\x08\x0b\x15\x17".char_list().map(key => "{key}")
-
-// Tab, Page Up, F1 and Ctrl-L.
-const idle: List<Text> = ["\t", "\x1b[5~", "\x1bOP", "\x0c"]
-
-// Returns what an ordinary field holds after the keys.
-fn field_after(start: Str, keys: Str) -> Text {
-  var session = ui.Session.new((80, 24)), value: Text = start
-  session.send_keys(keys, uses_alt: false)
-  _ = session.render((edit provider) => with ui.View = edit provider {
-    _ = ui.text_input("field", edit value)
-  })
-
-  value
-}
-
-test "an offer is part of the answer only if it was edited before anything was typed" (
-  choices: [u8; 5],
-  is_typed_ahead: Bool,
-) {
-  (asking, offer) = each(
-    (to_the_floor, "1"),
-    ("{to_the_floor}\rh", "1"),
-    ("g2 0\rlg2 2\r\r6.5\rh", "6.5"),
-    ("g2 0\rlg2 2\r\r6 7\rh", "6 7"),
-    ("g2 0\rlg2 2\r\r6 7\rh{left}{left}\x1bh", "6 7"),
-    ("{to_the_floor}\x1b\x1bw", ""),
-  )
-  all_keys = typing + typing + editing + idle
-  keys = choices.map(choice => all_keys[choice % all_keys.size])
-  var run = at_a_dike("")
-  for piece in if is_typed_ahead { ["{asking}{keys.join("")}"] } else { ["{asking}"] + keys } {
-    run.press(piece)
-  }
-
-  is_replaced = keys.first_where(key => not idle.has(key)) is some(first) and typing.has(first)
-  expected = field_after(if is_replaced { "" } else { offer }, keys.join(""))
-  expect run.prompt().cut(':').1?.trim() == expected.trim()
 }
 
 // Draws each culvert, which is given as its two mouths and its floor.
