@@ -1,11 +1,9 @@
 // The helpers that the tests of the screen share. Those are in view_tests/, by subject.
-import ./flood { Culvert }
 import ./grid { Cell }
 import ./heights { Level }
-import ./helpers { Place, Step, cell, dipped_dike, meters, piped_dike, survey_of, twin_pipes }
+import ./helpers { Place, Step, cell, dipped_dike, meters, piped_dike, survey_of }
 import ./leaks
 import ./low_spots
-import ./reports { low_spot_rows }
 import ./scenes { Model, Scene }
 import ./sketch_file
 import ./survey { Survey }
@@ -85,118 +83,6 @@ pub fn on_a_plain(keys: Str) -> Run {
 
 // Draws a levee of 2 m across the plain.
 pub const straight_levee = "g2 0\rlg2 8\r\r2\r"
-
-test "a cell is traced from the sea, over its low spot" {
-  run = after("sg5 1\r\r{down}{down}")
-  expect run.map()[..2] == ["SS     . . . .  |", " > >!! > >oo .  |"]
-  expect run.screen.contains("ground     at 2 1")
-  expect not after("sg5 1\r\r\x1b").screen.contains("!!")
-}
-
-test "a neighborhood's trace follows each edit" {
-  var run = after("{with_levee}g7 3\rng6 1\r\r")
-  expect run.screen.contains("levee 1    at") and run.state.trace()?.arrival.level == 3
-  run.press("g1 2\rcg6 2\r\r\r")
-  expect run.screen.contains("Through culvert 1") and run.screen.contains("First at   6 2")
-  expect run.state.trace()?.arrival.level == 1
-  run.press("u")
-  expect not run.screen.contains("Through") and run.state.trace()?.arrival.level == 3
-}
-
-test "a way around by a blank margin is pointed out, until a levee closes it" {
-  rows: [Str] = [". . . . . .", "-2 0 3 0 -1 4", "9 9 9 9 9 9"]
-  var run = Run.of(survey_of(rows, sea: [cell(0, 1)]))
-  run.press("g4 1\r\r")
-  expect run.panel().contains("-1.00 m First at 4 1 Crosses 5 cells with no data, last at 4 0")
-  run.press("{each("g2 0\rl\r5\r", "g2 1\rlg2 0\r\r3\r")}g4 1\r")
-  expect run.state.trace()?.arrival.level == 3 and not run.screen.contains("no data")
-}
-
-test "the sea mark's cell and the way's last cell count as missing data" {
-  (column, level, warning): (Int, Str, Str) = each(
-    (4, "3.00 m", "2 cells with no data, last at 1 0"),
-    (1, "any level", "2 cells with no data, last at 1 0"),
-    (0, "any level", "1 cell with no data, last at 0 0"),
-  )
-  var run = Run.of(survey_of([". . 0 3 -1"]))
-  run.press("g{column} 0\r\r")
-  expect run.panel().contains("Floods at {level} First at {column} 0 Crosses {warning}")
-}
-
-test "the panel has the missing data and the low spot, however many culverts the way takes" {
-  count = each(i32(0), 1, 8, 9, 12, 13, 40)
-  culverts = List.filled_by(count, i => {
-    Culvert { from: cell(2 * i32(i), 0), to: cell(2 * i32(i) + 2, 0), invert: 1 }
-  })
-
-  var run = Run.of(survey_of([".{" 9 0".repeat(count)} 2"], culverts: culverts))
-  run.press("g{2 * count + 1} 0\r\r")
-  if each(false, true) {
-    run.press("w2\rk\x1b")
-    expect run.panel().contains("XX marks 1 leak ")
-  }
-
-  expect run.panel().contains("Crosses 1 cell with no data, last at 0 0")
-  expect run.panel().contains("Low spot ground at {2 * count + 1} 0")
-  expect run.panel().contains("Through culvert 1") == (count > 0)
-}
-
-test "a traced way says so exactly when it crosses missing data" (scene: Scene, place: Place) {
-  survey = scene.survey()
-  var run = Run.of(survey)
-  run.press("g{place.column} {place.row}\r\r")
-  built = survey.sketch.barriers.flat_map(wall => wall.stations.map(station => station.cell))
-  holes = survey.flood.way_in(place.cell())
-    .filter(passed => survey.map.ground.at(passed) == heights.bottomless and not built.has(passed))
-  if holes.last() is some(last) {
-    expect run.panel().contains(
-      "Crosses {holes.size.with_noun("cell")} with no data, last at {last.column} {last.row} "
-    )
-  } else {
-    expect not run.screen.contains("Crosses")
-  }
-}
-
-test "choosing a low spot from the list goes there and traces it" {
-  var run = after("{with_levee}o")
-  expect run.screen.lines().any(line => line.contains("3.00 m") and line.contains("levee 1"))
-  run.press("{down}\r")
-  expect run.state.listing is none and run.state.trace()?.arrival.low_spot == run.state.cursor
-}
-
-test "a coast that only slopes up has no low spots" {
-  var run = Run.of(survey_of(["-1 0 1 2"], sea: []))
-  run.press("so")
-  expect run.screen.contains("No low spot")
-}
-
-// Seven cells are east of the levee, and three are shut in between it and the dune.
-test "the list shows each spot, and goes to the one that's chosen" {
-  var run = after("{with_levee}o")
-  expect run.listed() == ["7 3.00 m levee 1 3 0", "3 3.00 m levee 1 3 1"]
-  run.press("{down}\r")
-  expect run.state.cursor == cell(3, 1) and run.state.neighborhood == Area.of(cell(3, 2))
-}
-
-test "the second of twin pipes shows the whole basin, and choosing it traces through it" {
-  var run = Run.of(twin_pipes())
-  run.press("o")
-  expect run.listed() == ["25 1.00 m culvert 1 3 2", "25 1.00 m culvert 2 3 3"]
-  run.press("{down}\r")
-  expect run.state.cursor == cell(3, 3) and run.screen.contains("culvert 2  at 3 3")
-}
-
-test "the panel keeps the trace's level apart from the cursor's, and the ground from the crest" {
-  screen = after("{with_levee}g6 1\r\rg1 1\r").screen
-  expect screen.lines().filter_map(line => line.cut_text("Floods at").1?.trim())
-    == ["1.00 m", "3.00 m"]
-  expect after(with_levee).screen.contains("Ground     0.00 m")
-}
-
-test "nothing can be edited under the list of low spots" {
-  run = after("{with_levee}o{each("+", "-", "x", "u", "s", "h4\r", "l{left}\r4\r")}")
-  expect run.state.survey().sketch == after(with_levee).state.survey().sketch
-}
 
 const any_keys: List<Text> = "slrcnokhpx+-uUgwzZv}? 2\r\r\x1b\x7f".char_list().map(key => "{key}")
   + ["2\r", "p4\r", up, down, left, right, right, with_levee]
@@ -409,71 +295,5 @@ test "at any zoom, a tile is marked if any of its cells leaks, and looking chang
   for tile in Model.of(survey).cells
       .filter(tile => 2 * tile.column < width and tile != under_cursor) {
     expect (run.screen.lines()[tile.row].get(2 * tile.column) == 'X') == tiles.has(tile)
-  }
-}
-
-// Draws each culvert, which is given as its two mouths and its floor.
-fn with_culverts(rows: [Str], pipes: [(Str, Str, Str)]) -> Run {
-  var run = Run.of(survey_of(rows))
-  for (from, to, floor) in pipes { run.press("g{from}\rcg{to}\r\r{floor}\r") }
-  run
-}
-
-fn Run.low_spot_for(edit self, place: Str) -> Text? {
-  @press("g{place}\r\r")
-  @panel().cut_text("Low spot ").1
-}
-
-test "of two culverts that share their outer mouth, the one on the way is the low spot" {
-  var run = with_culverts(
-    ["-1 1 5 0 0", "-1 5 5 5 5", "-1 5 5 0 0"],
-    [("1 0", "3 2", "0"), ("1 0", "3 0", "0")],
-  )
-  expect run.low_spot_for("4 0") == "culvert 2 at 1 0"
-  expect run.low_spot_for("4 2") == "culvert 1 at 1 0"
-  expect low_spot_rows(run.state.survey()).sorted()
-    == ["culvert 1,1.000,1,0,1015,2025,2,0.000", "culvert 2,1.000,1,0,1015,2025,2,0.000"]
-}
-
-test "a culvert isn't blamed for a dip at its mouth when the water goes on over land" {
-  var run = with_culverts(["-1 1 0 0 0", "-1 5 5 5 5", "-1 5 5 0 5"], [("1 0", "3 2", "1")])
-  expect run.low_spot_for("4 0") == "ground at 1 0"
-  expect low_spot_rows(run.state.survey())
-    == ["ground,1.000,1,0,1015,2025,3,0.000", "culvert 1,1.000,3,2,1035,2005,1,0.000"]
-
-  run = with_culverts(["-1 0 2 0 0 0"], [("2 0", "5 0", "2")])
-  expect run.low_spot_for("3 0") == "ground at 2 0"
-  expect run.low_spot_for("5 0") == "culvert 1 at 5 0"
-}
-
-test "a culvert that the panel gives as the low spot is one that the way goes through" (
-  scene: Scene,
-) {
-  survey = scene.survey()
-  var run = Run.of(survey)
-  for pipe in survey.sketch.culverts {
-    for place in [pipe.from, pipe.to].flat_map(mouth => [
-      mouth,
-      cell((mouth.column + 1) % 6, mouth.row),
-    ]) {
-      spot = run.low_spot_for("{place.column} {place.row}") else panic("it floods")
-      name = spot.cut_text(" at ").0
-      found = run.state.trace() else panic("it floods")
-      if name.starts_with("culvert") { expect low_spots.culverts_on(survey, found).has(name) }
-    }
-  }
-}
-
-test "each row of the list and the export has the name that choosing it shows" (scene: Scene) {
-  survey = scene.survey()
-  if survey.blocked_sea_mark() is not none { return }
-  var run = Run.of(survey)
-  for row, line in low_spot_rows(run.state.survey()) {
-    name = line.cut(',').0
-    run.press("o{down.repeat(row)}")
-    expect run.highlighted.contains(" {name} ")
-    run.press("\r")
-    expect run.panel()
-      .contains("Low spot {name} at {run.state.cursor.column} {run.state.cursor.row}")
   }
 }
