@@ -1,12 +1,12 @@
-// These tests run the real main on a simulated machine.
+// Helpers that run the real main on a simulated machine. The tests are in main_tests/, by subject.
 import io
 import sim
 import tasks
 import extra/tui
-import server/scenarios { CommandResult, HostProcess, becomes_true, run_command, start_command }
+import server/scenarios { HostProcess, becomes_true, run_command, start_command }
 
 // The sea is in the west, and a dune with a dip of 1.5 m stands between it and a polder.
-const coast = """
+pub const coast = """
   ncols 5
   nrows 3
   xllcorner 1000
@@ -17,51 +17,50 @@ const coast = """
   -2 0.5 3 -1 2
   """
 
-fn on_machine(scene: fn()) {
+// Marks the sea, and closes the dip in the dune with a levee.
+pub const close_the_dip = "sg2 0\rlg2 2\r\r2.75\rg3 1\r"
+
+pub fn on_machine(scene: fn()) {
   scenarios.run(main, autostart: false, files: [("coast.asc", coast)], scene)
 }
 
-fn start() -> HostProcess { start_command("coast.asc work", has_terminal: true) }
+pub fn start() -> HostProcess { start_command("coast.asc work", has_terminal: true) }
 
-fn screen(program: HostProcess) -> Text {
+pub fn screen(program: HostProcess) -> Text {
   var pane = tui.Pane.new(80, 24, 0)
   _ = pane.push(program.terminal_output().bytes)
   pane.frame(0).text()
 }
 
+pub fn status_line(program: HostProcess) -> Text { screen(program).lines()[22].trim() }
+
 // Types the keys, and waits for the screen to show the text.
-fn press(program: HostProcess, keys: Str, expected: Str) {
+pub fn press(program: HostProcess, keys: Str, expected: Str) {
   program.type_text(keys)
   expect becomes_true(5s, () => screen(program).contains(expected))
 }
 
-test "it shows the map until it's told to quit" with scenarios {
-  (key, exit_code) = each(("q", 0), ("\x03", 130))
-  on_machine(() => {
-    program = start()
-    press(program, "", "press s")
-    program.type_text(key)
-    expect program.wait_for_exit(5s) == exit_code
-  })
+pub fn wait_for_autosave() { _ = tasks.sleep(2 * save_delay) }
+
+// Returns the exit code, and what was printed after the screen was closed.
+pub fn ending_of(program: HostProcess) -> (Int?, Text) {
+  exit_code = program.wait_for_exit(5s)
+  (exit_code, program.terminal_output().cut_text("\x1b[?1049l").1?.trim() else "")
 }
 
-test "it says why it can't start" with scenarios {
-  on_machine(() => {
-    scenarios.write_file("short.asc", coast.trim_suffix("2"))
-    expect run_command("short.asc work") == CommandResult {
-      exit_code: 1,
-      stderr: "levee: can't read the map: the header calls for 15 heights, but it has 14\n",
-    }
+pub fn saved_sketch() -> Text { scenarios.read_file("work/sketch.json") else "" }
 
-    expect run_command("missing.asc work").stderr.contains("no such file")
-    expect run_command("coast.asc work").stderr.contains("can't use the terminal")
-  })
+pub fn exports() -> List<Text?> {
+  Report.all.map(report => scenarios.read_file("work/{report.file_name}"))
 }
 
-// Marks the sea, and closes the dip in the dune with a levee.
-const close_the_dip = "sg2 0\rlg2 2\r\r2.75\rg3 1\r"
+pub fn set_free_bytes(count: Size) {
+  scenarios.main_host().edit_disk(disk => disk.free_bytes = count)
+}
 
-fn saved_sketch() -> Text { scenarios.read_file("work/sketch.json") else "" }
+pub fn make_folder(path: Path) {
+  scenarios.main_host().run_function(() => io.make_folders(path) catch e { panic("{e}") })
+}
 
 test "the sketch is there next time, however the program was stopped" with scenarios {
   ending = each("q", "\x03", "term", "hangup", "kill")
@@ -72,7 +71,7 @@ test "the sketch is there next time, however the program was stopped" with scena
       "term" => first.signal(:term)
       "hangup" => first.signal(:hup)
       "kill" => {
-        _ = tasks.sleep(2 * save_delay)
+        wait_for_autosave()
         first.signal(:kill)
       }
       else => first.type_text(ending)
@@ -125,53 +124,6 @@ test "a second sketchpad can't open the same folder" with scenarios {
     first.type_text("q")
     expect first.wait_for_exit(5s) == 0 and saved_sketch().contains("2.750")
   })
-}
-
-test "a sketch that can't be read is left alone" with scenarios {
-  on_machine(() => {
-    scenarios.write_file("work/sketch.json", "shopping list")
-    expect run_command("coast.asc work").stderr.contains("can't read sketch.json")
-    expect saved_sketch() == "shopping list"
-  })
-}
-
-test "a sketch that doesn't fit the map is left alone" with scenarios {
-  on_machine(() => {
-    first = start()
-    first.type_text("{close_the_dip}q")
-    expect first.wait_for_exit(5s) == 0
-    before = saved_sketch()
-
-    scenarios.write_file("moved.asc", coast.replace("xllcorner 1000", "xllcorner 1010"))
-    expect run_command("moved.asc work") == CommandResult {
-      exit_code: 1,
-      stderr: "levee: can't read sketch.json: it was drawn on a map of another size or place\n",
-    }
-
-    expect saved_sketch() == before
-  })
-}
-
-test "a sketch that the disk won't give up isn't taken for an empty one" with scenarios {
-  on_machine(() => {
-    scenarios.write_file("work/sketch.json", "")
-    scenarios.main_host().edit_disk(disk => disk.denied = ["work/sketch.json"])
-    expect run_command("coast.asc work").stderr.contains("can't read sketch.json")
-  })
-}
-
-test "the ground heights can be revised under a saved sketch" with scenarios {
-  on_machine(() => {
-    first = start()
-    first.type_text("{close_the_dip}q")
-    expect first.wait_for_exit(5s) == 0
-    scenarios.write_file("coast.asc", coast.replace("1.5", "2.9"))
-    press(start(), "g3 1\r", "Floods at  2.90 m")
-  })
-}
-
-fn set_free_bytes(count: Size) {
-  scenarios.main_host().edit_disk(disk => disk.free_bytes = count)
 }
 
 test "on a full disk it warns, and saves when there's room" with scenarios {
@@ -311,53 +263,6 @@ test "an export that fails says so" with scenarios {
   })
 }
 
-test "it won't open a map that its own export would overwrite" with scenarios {
-  name = each("edited.asc", "flood-levels.asc", "low-spots.csv", "culverts.csv", "leaks.csv")
-  on_machine(() => {
-    scenarios.write_file("work/{name}", coast)
-    expect run_command("work/{name} ./work").stderr.contains("would overwrite the map")
-  })
-}
-
-test "it won't open a map that a save would overwrite" with scenarios {
-  on_machine(() => {
-    scenarios.write_file("work/sketch.json", coast)
-    expect run_command("work/sketch.json work").stderr.contains("can't read sketch.json")
-    expect saved_sketch() == coast
-  })
-}
-
-test "Esc and a key that's typed right behind it are two keys" with scenarios {
-  on_machine(() => {
-    program = start()
-    press(program, "", "press s")
-    program.type_text("sl\x1bq")
-    expect program.wait_for_exit(5s) == 0
-  })
-}
-
-// Returns the screen after the pieces have been typed, with a pause after each.
-fn screen_after(pieces: [Text], work: Str) -> Text {
-  program = start_command("coast.asc {work}", has_terminal: true)
-  press(program, "", "press s")
-  for piece in pieces {
-    program.type_text(piece)
-    _ = tasks.sleep(1s)
-  }
-
-  screen(program)
-}
-
-const some_keys: List<Text> =
-  "slcngwokpev?+u2\r\x1b\x1b".char_list().map(key => "{key}") + ["\x1b[C"]
-
-test "keys that are typed ahead do what they'd do one at a time" (choices: [u8; 6]) with scenarios {
-  keys = choices.map(choice => some_keys[choice % some_keys.size])
-  on_machine(() => {
-    expect screen_after([keys.join("")], "ahead") == screen_after(keys, "slowly")
-  })
-}
-
 test "an export that stops partway doesn't pair the new map with the old low spots" with scenarios {
   on_machine(() => {
     program = start()
@@ -420,10 +325,6 @@ fn move_folder(from: Path, to: Path) {
   scenarios.main_host().run_function(() => io.rename(from, to) catch e { panic("{e}") })
 }
 
-fn exports() -> List<Text?> {
-  Report.all.map(report => scenarios.read_file("work/{report.file_name}"))
-}
-
 test "a run whose folder was moved aside leaves a new sketch under the old name alone"
     with scenarios {
   on_machine(() => {
@@ -447,10 +348,6 @@ test "a run whose folder was moved aside leaves a new sketch under the old name 
     expect theirs.contains("3.500") and saved_sketch() == theirs
     expect exports().all(text => text is none)
   })
-}
-
-fn make_folder(path: Path) {
-  scenarios.main_host().run_function(() => io.make_folders(path) catch e { panic("{e}") })
 }
 
 type Happening =
@@ -607,14 +504,6 @@ test "whenever the folder is replaced, the new sketch is kept and no split expor
           and text != folder.unfinished_export
       }))
   })
-}
-
-fn status_line(program: HostProcess) -> Text { screen(program).lines()[22].trim() }
-
-// Returns the exit code, and what was printed after the screen was closed.
-fn ending_of(program: HostProcess) -> (Int?, Text) {
-  exit_code = program.wait_for_exit(5s)
-  (exit_code, program.terminal_output().cut_text("\x1b[?1049l").1?.trim() else "")
 }
 
 const blocker = "work/low-spots.csv"
