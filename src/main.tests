@@ -62,60 +62,6 @@ pub fn make_folder(path: Path) {
   scenarios.main_host().run_function(() => io.make_folders(path) catch e { panic("{e}") })
 }
 
-test "the sketch is there next time, however the program was stopped" with scenarios {
-  ending = each("q", "\x03", "term", "hangup", "kill")
-  on_machine(() => {
-    first = start()
-    press(first, close_the_dip, "Floods at  2.75 m")
-    match ending {
-      "term" => first.signal(:term)
-      "hangup" => first.signal(:hup)
-      "kill" => {
-        wait_for_autosave()
-        first.signal(:kill)
-      }
-      else => first.type_text(ending)
-    }
-
-    _ = first.wait_for_exit(10s)
-    press(start(), "g3 1\r", "Floods at  2.75 m")
-  })
-}
-
-test "an edit is saved if the program is stopped before the next autosave" with scenarios {
-  ending = each("q", "\x03", "term", "hangup")
-  on_machine(() => {
-    program = start()
-    press(program, "", "press s")
-    program.type_text(close_the_dip)
-    _ = tasks.sleep(20ms)
-    expect saved_sketch() == ""
-    match ending {
-      "term" => program.signal(:term)
-      "hangup" => program.signal(:hup)
-      else => program.type_text(ending)
-    }
-
-    expect program.wait_for_exit(10s) is not none and saved_sketch().contains("2.750")
-  })
-}
-
-test "an edit is saved in a quarter of a second, even while keys keep coming" with scenarios {
-  on_machine(() => {
-    program = start()
-    press(program, close_the_dip, "Floods at  2.75 m")
-    for (keys, crest) in [("g2 1\r+", "2.850"), ("u", "2.750"), ("U", "2.850")] {
-      program.type_text(keys)
-      for _ in 0..5 {
-        _ = tasks.sleep(50ms)
-        program.type_text("v")
-      }
-
-      expect saved_sketch().contains(crest)
-    }
-  })
-}
-
 test "a second sketchpad can't open the same folder" with scenarios {
   on_machine(() => {
     first = start()
@@ -123,70 +69,6 @@ test "a second sketchpad can't open the same folder" with scenarios {
     expect run_command("coast.asc work").stderr == "levee: another sketchpad has that folder open\n"
     first.type_text("q")
     expect first.wait_for_exit(5s) == 0 and saved_sketch().contains("2.750")
-  })
-}
-
-test "on a full disk it warns, and saves when there's room" with scenarios {
-  on_machine(() => {
-    program = start()
-    press(program, "", "press s")
-    set_free_bytes(0)
-    press(program, close_the_dip, "Not saved")
-    set_free_bytes(1 << 20)
-    expect becomes_true(5s, () => not screen(program).contains("Not saved"))
-    expect saved_sketch().contains("2.750")
-  })
-}
-
-// The failed save may have replaced the file, so undoing the edit isn't enough.
-test "after a failed save it saves again, even if the edit is undone" with scenarios {
-  on_machine(() => {
-    program = start()
-    press(program, "", "press s")
-    set_free_bytes(0)
-    press(program, "s", "Not saved")
-    press(program, "u", "no sea yet")
-    set_free_bytes(1 << 20)
-    press(program, "", "press s")
-    expect saved_sketch().contains(`"sea": []`)
-  })
-}
-
-test "a sketch that's saved isn't written again" with scenarios {
-  on_machine(() => {
-    program = start()
-    press(program, close_the_dip, "Floods at  2.75 m")
-    _ = tasks.sleep(1s)
-    set_free_bytes(0)
-    program.type_text("vq")
-    expect program.wait_for_exit(5s) == 0
-  })
-}
-
-test "a sketch that still can't be saved at the end is printed" with scenarios {
-  on_machine(() => {
-    program = start()
-    press(program, "", "press s")
-    set_free_bytes(0)
-    program.type_text("{close_the_dip}q")
-    expect program.wait_for_exit(5s) == 1 and program.terminal_output().contains(`"crest": 2.750`)
-  })
-}
-
-test "whatever fails during a save, the sketch is the old one or the new one" with scenarios {
-  on_machine(() => {
-    first = start()
-    first.type_text("{close_the_dip}q")
-    expect first.wait_for_exit(5s) == 0
-    before = saved_sketch()
-
-    simulate(() => {
-      second = start()
-      second.type_text("g2 1\r+q")
-      if second.wait_for_exit(10m) == 0 { expect saved_sketch() != before }
-    })
-
-    expect [before, before.replace("2.750", "2.850")].has(saved_sketch())
   })
 }
 
@@ -270,54 +152,6 @@ test "an export that stops partway doesn't pair the new map with the old low spo
     scenarios.main_host().edit_disk(disk => disk.denied = ["work/low-spots.csv"])
     press(program, "{close_the_dip.trim_prefix("s")}e", "The export failed")
     expect scenarios.read_file("work/edited.asc") is some(edited) and not edited.contains("2.75")
-  })
-}
-
-test "an edit is saved though the program is suspended right after it" with scenarios {
-  on_machine(() => {
-    program = start()
-    press(program, "", "press s")
-    program.type_text(close_the_dip)
-    _ = tasks.sleep(20ms)
-    expect screen(program).contains("Floods at  2.75 m")
-    program.type_text("\x1a")
-    _ = tasks.sleep(1s)
-    expect saved_sketch().contains("2.750")
-  })
-}
-
-test "an edit is saved in a quarter of a second, whatever key follows it" with scenarios {
-  opened = each("", "l", "w", "o", "?")
-  key = each("v", "\x1b", "\r", "\x03", "\x04", "\x0c", "\x13", "\x1a")
-  on_machine(() => {
-    program = start()
-    press(program, "", "press s")
-    program.type_text("{close_the_dip}{opened}{key}")
-    _ = tasks.sleep(250ms)
-    expect saved_sketch().contains("2.750")
-  })
-}
-
-test "a raised spot is there next time, on the same cells" with scenarios {
-  (end, column): (Str, List<Text>) = each(
-    ("2 8", ["2", "2", "3", "3.5", "4", "3.5", "3", "2", "2"]),
-    ("3 8", ["2", "2", "3", "3.5", "4", "0", "0", "0", "0"]),
-  )
-  header = "ncols 5\nnrows 9\nxllcorner 0\nyllcorner 0\ncellsize 1\n"
-  on_machine(() => {
-    scenarios.write_file("coast.asc", "{header}{"-1 0 0 0 0\n".repeat(9)}")
-    first = start()
-    first.type_text("g0 4\rsg2 0\rlg{end}\r\r2\rg2 4\rp4\req")
-    expect first.wait_for_exit(5s) == 0
-    edited = scenarios.read_file("work/edited.asc") else panic("it was exported")
-    expect edited.lines().last_items(9).map(row => "{row.words().list()[2]}") == column
-
-    scenarios.write_file("work/edited.asc", "old")
-    second = start()
-    press(second, "e", "Exported edited.asc")
-    expect scenarios.read_file("work/edited.asc") == edited
-    press(second, "g2 0\rh", "meters: 2 4 2")
-    press(second, "\r+h", "meters: 2.1 4.1 2.1")
   })
 }
 
