@@ -6,7 +6,7 @@ import server/scenarios { becomes_true, run_command, start_command }
 import ../folder
 import ../main {
   close_the_dip, coast, ending_of, exports, make_folder, on_machine, press, saved_sketch, screen,
-  start,
+  start, status_line, wait_for_autosave,
 }
 import ../reports { Report }
 
@@ -165,6 +165,38 @@ test "whenever the folder is replaced, the new sketch is kept and no split expor
         scenarios.read_file("{work}/{report.file_name}") is some(text)
           and text != folder.unfinished_export
       }))
+  })
+}
+
+test "a sketch that's copied in partway through an export stops it" with scenarios {
+  on_machine(() => {
+    program = start()
+    press(program, "s", "Floods at  -3.00 m")
+    wait_for_autosave()
+
+    // Each export is paused one step later, until that finds all of its files voided.
+    for operation in 1..=200 {
+      (_, was_copied) = sim.pause_at_file_operation(
+        operation,
+        1m,
+        () => {
+          program.type_text("e")
+          _ = tasks.sleep(1s)
+        },
+        _ => {
+          is_voided = exports().all(text => text == folder.unfinished_export)
+          if is_voided { scenarios.write_file("work/sketch.json", "theirs") }
+          is_voided
+        },
+      )
+
+      if was_copied == true { break }
+    }
+
+    expect status_line(program) == "The export failed: another sketch has been put in the folder"
+    expect scenarios.read_file("work/leaks.csv") == folder.unfinished_export
+    program.type_text("q")
+    expect program.wait_for_exit(5s) == 1 and saved_sketch() == "theirs"
   })
 }
 

@@ -9,6 +9,8 @@ import ../main {
 }
 import ../reports { Report }
 
+const harbor: [u8] = embed "../../samples/harbor.asc"
+
 const blocker = "work/low-spots.csv"
 const blocked = `"work/low-spots.csv": it's a folder`
 
@@ -150,6 +152,19 @@ test "an export that was refused is printed at the end, and the exit code is 1" 
     program = start()
     program.type_text(keys)
     expect ending_of(program) == (exit_code, printed)
+  })
+}
+
+test "a refusal after a failed export is the one that's printed" with scenarios {
+  on_machine(() => {
+    scenarios.write_file("coast.asc", harbor)
+    make_folder(blocker)
+    program = start()
+    press(program, "seue", "Mark the sea with s before you export")
+    press(program, "\x1b[C", "The export failed: {blocked}")
+    program.type_text("q")
+    expect ending_of(program)
+      == (1, "levee: the export was refused: Mark the sea with s before you export")
   })
 }
 

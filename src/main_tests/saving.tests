@@ -6,6 +6,15 @@ import ../main {
   wait_for_autosave,
 }
 
+// Replaces the coast with these rows of heights.
+fn write_map(rows: [Str]) {
+  header =
+    "ncols {rows[0].words().count()}\nnrows {rows.size}\nxllcorner 0\nyllcorner 0\ncellsize 1"
+  scenarios.write_file("coast.asc", "{header}\n{rows.join("\n")}\n")
+}
+
+fn without_spaces(text: Str) -> Text { text.replace(" ", "").replace("\n", "") }
+
 test "the sketch is there next time, however the program was stopped" with scenarios {
   ending = each("q", "\x03", "term", "hangup", "kill")
   on_machine(() => {
@@ -31,9 +40,8 @@ test "a raised spot is there next time, on the same cells" with scenarios {
     ("2 8", ["2", "2", "3", "3.5", "4", "3.5", "3", "2", "2"]),
     ("3 8", ["2", "2", "3", "3.5", "4", "0", "0", "0", "0"]),
   )
-  header = "ncols 5\nnrows 9\nxllcorner 0\nyllcorner 0\ncellsize 1\n"
   on_machine(() => {
-    scenarios.write_file("coast.asc", "{header}{"-1 0 0 0 0\n".repeat(9)}")
+    write_map(List.filled(9, "-1 0 0 0 0"))
     first = start()
     first.type_text("g0 4\rsg2 0\rlg{end}\r\r2\rg2 4\rp4\req")
     expect first.wait_for_exit(5s) == 0
@@ -46,6 +54,39 @@ test "a raised spot is there next time, on the same cells" with scenarios {
     expect scenarios.read_file("work/edited.asc") == edited
     press(second, "g2 0\rh", "meters: 2 4 2")
     press(second, "\r+h", "meters: 2.1 4.1 2.1")
+  })
+}
+
+test "a point that's raised on a levee's way off the map's edge is there next time" with scenarios {
+  on_machine(() => {
+    write_map(List.filled(3, "-1{" 0".repeat(13)}"))
+    first = start()
+    first.type_text("g0 1\rsg1 0\rlg12 2\r\r2 5\rg3 0\rp2.5\rq")
+    expect first.wait_for_exit(5s) == 0
+
+    second = start()
+    press(second, "g1 0\rh", "meters: 2 2.5 5")
+    press(second, "\x1bg13 0\r", "Floods at  2.50 m")
+    press(second, "e", "Exported edited.asc")
+    edited = scenarios.read_file("work/edited.asc") else panic("it was exported")
+    rows = edited.lines().last_items(3).map(row => "{row}")
+    expect rows[0].starts_with("-1 2 2 2.5 2.5 0 ") and rows[1].starts_with("-1 0 0 0 2.954 3.181 ")
+  })
+}
+
+test "a point that p added is saved as added, and a drawn one that it raised isn't" with scenarios {
+  points = """
+    \{"cell":\{"column":2,"row":0},"crest":2.000},
+    \{"cell":\{"column":2,"row":2},"crest":4.000},
+    \{"cell":\{"column":2,"row":5},"crest":3.000,"is_added":true},
+    \{"cell":\{"column":2,"row":8},"crest":2.000}
+    """
+  on_machine(() => {
+    write_map(List.filled(9, "-1 0 0 0 0"))
+    program = start()
+    program.type_text("g2 0\rlg2 2\r g2 8\r\r2\rg2 5\rp3\rg2 2\rp4\rq")
+    expect program.wait_for_exit(5s) == 0
+    expect without_spaces(saved_sketch()).contains("\"points\":[{without_spaces(points)}]")
   })
 }
 

@@ -139,6 +139,19 @@ test "the marks follow a new neighborhood, and the sea after k has found it dry"
   expect run.marked().is_empty() and run.panel().contains("The leaks are unknown")
 }
 
+test "each list opens at its first row, and the leaks follow a low spot that's chosen" {
+  var run = Run.of(survey_of(["-1 2 0 3 0 0"]))
+  run.press("g5 0\r\rw3\rk")
+  expect run.listed() == ["1 ground 3.00 m 1 3 0"]
+  run.press("\x1bo")
+  expect run.listed() == ["2 3.00 m ground 3 0", "1 2.00 m ground 1 0"]
+  run.press("{down}\x1bo")
+  expect run.highlighted.contains("3.00 m") and not run.highlighted.contains("2.00 m")
+  run.press("{down}\r")
+  expect run.panel().contains("marks 1 leak oo Neighborhood Floods at 2.00 m First at 2 0")
+  expect run.panel().contains("X! Low spot ground at 1 0")
+}
+
 test "the marks go while the leaks are unknown, and come back after an undo" {
   (keys, refusal) = each(("l\r5\r", "A barrier covers sea mark 1"), ("x", "Mark the sea with s"))
   var run = behind_the_dike()

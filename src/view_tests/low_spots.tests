@@ -53,6 +53,22 @@ test "nothing can be edited under the list of low spots" {
   expect run.state.survey().sketch == after(with_levee).state.survey().sketch
 }
 
+test "of two barriers that tie, the later names the low spot and the leak, if they raise it" {
+  (row, name) = each(("-1 0 0", "road 1"), ("-1 2 0", "ground"))
+  var run = Run.of(survey_of([row]))
+  run.press("g1 0\rl\r2\rr\r2\r")
+  expect run.low_spot_for("2 0") == "{name} at 1 0"
+  run.press("w2\rk")
+  expect run.listed() == ["1 {name} 2.00 m 1 1 0"]
+}
+
+test "a culvert whose mouths are side by side is on the way, but isn't a leak" {
+  var run = with_culverts(["-1 0 2 0 0"], [("2 0", "3 0", "0")])
+  expect run.low_spot_for("4 0") == "culvert 1 at 2 0" and run.panel().contains("Through culvert 1")
+  run.press("w3\rk")
+  expect run.listed() == ["1 ground 2.00 m 1 2 0"]
+}
+
 test "of two culverts that share their outer mouth, the one on the way is the low spot" {
   var run = with_culverts(
     ["-1 1 5 0 0", "-1 5 5 5 5", "-1 5 5 0 0"],

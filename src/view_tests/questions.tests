@@ -81,6 +81,25 @@ test "an offer is highlighted for as long as typing would replace it" {
   expect run.highlighted.is_empty() and run.status_line() == "Enter accepts, and Esc cancels"
 }
 
+test "a culvert with no data at its mouths is offered no floor" {
+  var run = Run.of(survey_of([". 5 ."], sea: []))
+  run.press("g0 0\rcg2 0\r\r")
+  expect run.prompt() == "Height of the pipe's floor in meters:"
+  expect run.status_line() == "Enter accepts, and Esc cancels"
+  run.press("\r")
+  expect run.status_line() == "Type one height in meters"
+}
+
+test "a refused answer stays to be edited, and the offer comes back only with a new question" {
+  var run = Run.of(survey_of([". 5 ."], sea: []))
+  run.press("g0 0\rcg2 0\r\r\r1\rhx\r")
+  expect run.status_line() == "x isn't a height, such as 2.5"
+  run.press("2")
+  expect run.prompt().ends_with("meters: x2") and run.highlighted.is_empty()
+  run.press("\x1bh")
+  expect run.prompt().ends_with("meters: 1") and run.highlighted.trim() == "1"
+}
+
 test "an offer that's too long for the screen can be accepted, edited or replaced" {
   (keys, last): (Str, Height) = each(("", 3.125), ("\x7f", 3.12), ("4", 4))
   bends = "{down} {up} ".repeat(10)
