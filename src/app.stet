@@ -86,22 +86,23 @@ pub fn App.survey(self) -> read Survey { @history.survey.value }
 // This is worked out whenever it's shown, so it follows each edit.
 pub fn App.trace(self) -> Trace? { low_spots.trace_into(@survey().flood, try @neighborhood) }
 
-// With no sea, or one that's walled in at its mark, the low spots would look like good news.
-fn App.check_sea(edit self, action: Str) -> Bool {
-  if @survey().sketch.sea.is_empty() {
-    @message = "Mark the sea with s before you {action}"
-    return false
+// Says why an action has to wait. With no sea, or one that's walled in at its mark, the low spots
+// and the leaks would look like good news.
+fn App.sea_refusal(self, action: Str) -> Text? {
+  match try @survey().sea_problem() {
+    :unmarked => "Mark the sea with s before you {action}"
+    :covered(name) => "A barrier covers {name}. Erase that mark before you {action}"
   }
-
-  name = @survey().blocked_sea_mark() else return true
-  @message = "A barrier covers {name}. Erase that mark before you {action}"
-  false
 }
 
 pub fn App.list_low_spots(edit self) {
   claim if @listing != old @listing { @survey().has_open_sea() }
 
-  if not @check_sea("list the low spots") { return }
+  if @sea_refusal("list the low spots") is some(reason) {
+    @message = reason
+    return
+  }
+
   spots = low_spots.list(@survey())
   if spots.is_empty() {
     @message = "No low spot holds any water back"
@@ -123,10 +124,10 @@ pub fn App.mark_sea(edit self) {
 pub fn App.ask_for_export(edit self) {
   claim @wants_export == (old @wants_export or @survey().has_open_sea())
 
-  if @check_sea("export") {
-    (@wants_export, @export_refusal) = (true, none)
+  if @sea_refusal("export") is some(reason) {
+    (@message, @export_refusal) = (reason, reason)
   } else {
-    @export_refusal = @message
+    (@wants_export, @export_refusal) = (true, none)
   }
 }
 

@@ -43,8 +43,7 @@ pub fn find(survey: Survey, neighborhood: Area?, sea_level: Level) -> Finding {
   // A sea that's walled in at its mark never looks like good news.
   claim if result is :known(_) { survey.has_open_sea() }
 
-  if survey.blocked_sea_mark() is not none { return :unknown(:no_open_sea) }
-  if survey.sketch.sea.is_empty() { return :unknown(:no_open_sea) }
+  if survey.sea_problem() is not none { return :unknown(:no_open_sea) }
   area = neighborhood else return :unknown(:no_neighborhood)
   if survey.sketch.sea.any(mark => area.has(mark)) { return :unknown(:holds_sea_mark) }
   if low_spots.trace_into(survey.flood, area)?.arrival.level == bottomless {

@@ -52,7 +52,11 @@ pub fn App.leaks(self) -> [Leak] {
 pub fn App.list_leaks(edit self) {
   claim @has_only_looked(old self)
 
-  if not @check_sea("list the leaks") { return }
+  if @sea_refusal("list the leaks") is some(reason) {
+    @message = reason
+    return
+  }
+
   search = @search_for_leaks()
   if search.finding.value is :unknown(doubt) {
     @message = "Can't list the leaks: {doubt.reason}"

@@ -35,10 +35,16 @@ pub fn Survey.blocked_culvert(self) -> Text? {
   @sketch.value.name(:culvert(index))
 }
 
-// Names a sea mark that a barrier stands on. That walls in its whole sea, up to the crest.
-pub fn Survey.blocked_sea_mark(self) -> Text? {
+// Either of these hides the flooding. A barrier on a mark walls in its whole sea, up to the crest.
+pub type SeaProblem = unmarked | covered(mark_name: Text)
+
+// Returns none if the sea is open.
+pub fn Survey.sea_problem(self) -> SeaProblem? {
+  claim (result is none) == @has_open_sea()
+
+  if @sketch.sea.is_empty() { return :unmarked }
   index = try @sketch.sea.find_where(mark => @flood.terrain.surface.at(mark) > @map.ground.at(mark))
-  @sketch.value.name(:sea(index))
+  :covered(@sketch.value.name(:sea(index)))
 }
 
 // Names the first sea mark whose ground is above this sea level, and gives that ground's height. No

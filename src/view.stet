@@ -70,12 +70,11 @@ fn status(state: App) -> Text {
   }
 
   if state.draft is some(draft) { return instructions(draft.tool) }
-  if state.survey().sketch.sea.is_empty() {
-    return "Move to open water and press s to mark it as the sea"
-  }
-
-  if state.survey().blocked_sea_mark() is some(name) {
-    return "A barrier covers {name}, so flooding is hidden. Move the mark"
+  if state.survey().sea_problem() is some(problem) {
+    return match problem {
+      :unmarked => "Move to open water and press s to mark it as the sea"
+      :covered(name) => "A barrier covers {name}, so flooding is hidden. Move the mark"
+    }
   }
 
   if state.survey().blocked_culvert() is some(name) { return "A barrier covers a mouth of {name}" }

@@ -111,7 +111,7 @@ test "a culvert that the panel gives as the low spot is one that the way goes th
 
 test "each row of the list and the export has the name that choosing it shows" (scene: Scene) {
   survey = scene.survey()
-  if survey.blocked_sea_mark() is not none { return }
+  if survey.sea_problem() is not none { return }
   var run = Run.of(survey)
   for row, line in low_spot_rows(run.state.survey()) {
     name = line.cut(',').0
