@@ -4,6 +4,7 @@ part drawing, patching
 import ./answers { Refusal }
 import ./ascii_grid { HeightMap }
 import ./barrier { Barrier }
+import ./export_status { ExportStatus }
 import ./flood { Culvert }
 import ./grid { Area, Cell, Grid }
 import ./heights { Height, Level, Meters }
@@ -11,6 +12,7 @@ import ./history { History }
 import ./leaks { Finding, Leak }
 import ./line
 import ./low_spots { LowSpot, Trace }
+import ./reports { Report }
 import ./sketch { Feature, Sketch }
 import ./survey { Survey }
 import ./viewport { Zoom }
@@ -53,13 +55,9 @@ pub data App {
   is_helping: Bool = false,
   // This is shown until the next key.
   message: Text = "",
-  save_warning: Text = "",
-  // Main writes the files, and sets this back.
-  wants_export: Bool = false,
-  // Why an export failed, until one is written.
-  export_failure: Text? = none,
-  // Why the last export was refused, if it was.
-  export_refusal: Text? = none,
+  // Why a save failed, until one succeeds.
+  save_failure: Text? = none,
+  export: ExportStatus = ExportStatus.new(),
 }
 
 pub fn App.new(take map: HeightMap, take drawn: Sketch) -> App {
@@ -122,13 +120,23 @@ pub fn App.mark_sea(edit self) {
 }
 
 pub fn App.ask_for_export(edit self) {
-  claim @wants_export == (old @wants_export or @survey().has_open_sea())
+  claim @export.is_wanted == (old @export.is_wanted or @survey().has_open_sea())
 
   if @sea_refusal("export") is some(reason) {
-    (@message, @export_refusal) = (reason, reason)
+    @export.refuse(reason)
+    @message = reason
   } else {
-    (@wants_export, @export_refusal) = (true, none)
+    @export.request()
   }
+}
+
+// Main calls this once it has tried to write the files. `failure` is none if it wrote them all.
+pub fn App.finish_export(edit self, take failure: Text?) {
+  if failure is none {
+    @message = "Exported {Report.all.map(report => report.file_name).join(", ")}"
+  }
+
+  @export.finish(failure)
 }
 
 pub fn App.undo(edit self) {

@@ -11,7 +11,6 @@ import terminal
 import extra/term_ui as ui
 import ./app { App }
 import ./folder { Custody, Failure }
-import ./reports { Report }
 import ./sketch { Sketch }
 import ./sketch_file
 import ./view
@@ -48,13 +47,13 @@ type State { app: App, saved: Frozen<Sketch>, custody: Custody }
 
 // After a save has failed, the folder may hold either version.
 fn State.needs_saving(self) -> Bool {
-  @app.survey().sketch != @saved or not @app.save_warning.is_empty()
+  @app.survey().sketch != @saved or @app.save_failure is not none
 }
 
 fn State.save(edit self, work: Path) {
   folder.save_sketch(work, edit @custody, @app.survey().sketch.value, @app.survey().map.value)
   @saved = @app.survey().sketch
-  @app.save_warning.clear()
+  @app.save_failure = none
 }
 
 // A save that fails is tried again, and the warning stays until the folder is up to date.
@@ -67,23 +66,21 @@ fn autosave(edit state: State, work: Path) {
   })
 
   if state.needs_saving() and (ui.every("save", save_delay) or is_suspending) {
-    state.save(work) catch e { state.app.save_warning = "Not saved: {e}" }
+    state.save(work) catch e { state.app.save_failure = "{e}" }
   }
 }
 
 fn export_if_asked(edit state: App, work: Path, custody: Custody) {
-  if not replace(edit state.wants_export, false) { return }
+  if not state.export.is_wanted { return }
 
   // A panic would otherwise put the state back to before the key, with no record of this export.
   tasks.isolated(() => {
     folder.export(work, custody, state.survey(), state.neighborhood, state.sea_level)
   }) catch e {
-    state.export_failure = "{e}"
-    return
+    return state.finish_export(failure: "{e}")
   }
 
-  state.export_failure = none
-  state.message = "Exported {Report.all.map(report => report.file_name).join(", ")}"
+  state.finish_export(failure: none)
 }
 
 fn run_on_screen(edit state: State, work: Path) -> ui.Ending {
@@ -120,13 +117,8 @@ fn save_or_print(edit state: State, work: Path) {
 
 // The keys that follow an export may have left no time to see what became of it.
 fn check_last_export(state: App) {
-  if state.export_refusal is some(reason) {
-    fail Failure { message: "the export was refused: {system.unquoted_line(reason)}" }
-  }
-
-  if state.export_failure is some(reason) {
-    fail Failure { message: "the export failed: {system.unquoted_line(reason)}" }
-  }
+  complaint = state.export.complaint() else return
+  fail Failure { message: system.unquoted_line(complaint) }
 }
 
 fn report_failure(failure: Failure) -> u8 { io.report(1, "levee: {failure.message}") }

@@ -3,6 +3,7 @@ import io
 import tasks
 import extra/tui
 import server/scenarios { HostProcess, becomes_true, start_command }
+import ./reports { Report }
 
 // The sea is in the west, and a dune with a dip of 1.5 m stands between it and a polder.
 pub const coast = """

@@ -58,12 +58,12 @@ fn status_line(state: App) {
 
 fn status(state: App) -> Text {
   if not state.message.is_empty() { return state.message }
-  if not state.save_warning.is_empty() {
-    if state.export_failure is none { return state.save_warning }
-    return "{state.save_warning}. The export failed too"
+  if state.save_failure is some(reason) {
+    if state.export.failure is none { return "Not saved: {reason}" }
+    return "Not saved: {reason}. The export failed too"
   }
 
-  if state.export_failure is some(reason) { return "The export failed: {reason}" }
+  if state.export.failure is some(reason) { return "The export failed: {reason}" }
   if state.question is not none {
     replacing = if state.offer.is_empty() { "" } else { "typing replaces it, " }
     return "Enter accepts, {replacing}and Esc cancels"

@@ -29,7 +29,7 @@ test "with no sea, the list of low spots asks for one" {
 test "a barrier on a sea mark is pointed out, and stops the list and the export" {
   run = after("sl{right}\r4\r{each("", "o", "e")}")
   expect run.screen.contains("A barrier covers sea mark 1")
-  expect run.state.listing is none and not run.state.wants_export
+  expect run.state.listing is none and not run.state.export.is_wanted
 }
 
 test "low spots and exports are given exactly when the sea is open" (scene: Scene, has_sea: Bool) {
@@ -39,7 +39,7 @@ test "low spots and exports are given exactly when the sea is open" (scene: Scen
   is_open = has_sea and drawn.sea.all(mark => model.levels[mark] == survey.map.ground.at(mark))
   var run = Run.of(Survey.new(survey.map, Frozen.of(drawn)))
   run.press("eo")
-  expect run.state.wants_export == is_open
+  expect run.state.export.is_wanted == is_open
   expect (run.state.listing is not none or run.screen.contains("No low spot")) == is_open
 }
 
@@ -48,7 +48,7 @@ test "a sea mark above the sea is pointed out, and stops neither the list nor th
   run.press(each("", "w3.999\r"))
   expect run.status_line() == "Flooding may be hidden: sea mark 1 is at 4.00 m, above the sea"
   run.press("eo")
-  expect run.state.wants_export and run.state.listing is not none
+  expect run.state.export.is_wanted and run.state.listing is not none
   run.press("\x1b")
   run.press("w4\r")
   expect run.status_line() == ""
@@ -79,7 +79,7 @@ test "every other message and warning comes before that of a mark above the sea"
   expect run.status_line().starts_with(shown)
 
   run = on_a_hill()
-  run.state.save_warning = "Not saved"
+  run.state.save_failure = "the disk is full"
   run.press("")
-  expect run.status_line() == "Not saved"
+  expect run.status_line() == "Not saved: the disk is full"
 }
