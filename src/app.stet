@@ -31,6 +31,18 @@ pub type Question =
   | heights(Feature)
   | spot(wall: Size, Cell)
 
+// A question that's open.
+pub data Prompt {
+  question: Question,
+  // What's offered is kept out of the answer until it's taken, so that typing can't add to it.
+  offer: Text?,
+  answer: Text = "",
+}
+
+pub fn Prompt.take_offer(edit self) {
+  if @offer.take() is some(offered) { @answer = offered }
+}
+
 // The list of low spots, while it's open. Nothing can be edited meanwhile.
 pub data Listing { spots: Frozen<List<LowSpot>>, selected: Size = 0 }
 
@@ -43,10 +55,7 @@ pub data App {
   sea_level: Height = 0,
   neighborhood: Area? = none,
   draft: Draft? = none,
-  question: Question? = none,
-  // What's offered is kept out of the answer until it's taken, so that typing can't add to it.
-  offer: Text = "",
-  answer: Text = "",
+  prompt: Prompt? = none,
   listing: Listing? = none,
   // The leaks are shown from when they're first listed until the trace is cleared.
   shown_leaks: LeakSearch? = none,
@@ -147,31 +156,29 @@ pub fn App.redo(edit self) {
   if not @history.redo() { @message = "There's nothing to redo" }
 }
 
-pub fn App.ask(edit self, take question: Question, take offer: Text = "") {
-  (@question, @offer, @answer) = (question, offer, "")
+pub fn App.ask(edit self, take question: Question, take offer: Text? = none) {
+  @prompt = Prompt { question, offer }
 }
-
-pub fn App.take_offer(edit self) { @answer = replace(edit @offer, "") }
 
 // If the answer is refused, the question stays open.
 pub fn App.submit_answer(edit self) {
-  question = @question else return
-  @act_on(question) catch refusal {
+  prompt = @prompt else return
+  @act_on(prompt.question, prompt.answer) catch refusal {
     @message = refusal.reason
     return
   }
 
-  @question = none
+  @prompt = none
 }
 
-fn App.act_on(edit self, question: Question) {
+fn App.act_on(edit self, question: Question, answer: Str) {
   match question {
-    :sea_level => @sea_level = answers.read_heights(@answer, 1)[0]
-    :cell => @cursor = answers.read_cell(@answer, @survey().map.ground)
-    :new_barrier(kind, points) => @add_barrier(kind, points)
-    :new_culvert(from, to) => @add_culvert(from, to)
-    :heights(feature) => @change_heights(feature)
-    :spot(index, cell) => @raise_spot(index, cell)
+    :sea_level => @sea_level = answers.read_heights(answer, 1)[0]
+    :cell => @cursor = answers.read_cell(answer, @survey().map.ground)
+    :new_barrier(kind, points) => @add_barrier(kind, points, answer)
+    :new_culvert(from, to) => @add_culvert(from, to, answer)
+    :heights(feature) => @change_heights(feature, answer)
+    :spot(index, cell) => @raise_spot(index, cell, answer)
   }
 }
 

@@ -39,15 +39,12 @@ pub fn App.finish_drawing(edit self) {
       // A pipe that lies on the ground fills when the water gets to its higher mouth.
       ground = @survey().map.ground
       invert = Height.of(max(ground.at(from), ground.at(to)))
-      @ask(
-        :new_culvert(from, to),
-        if invert is some(height) { answers.write_heights([height]) } else { "" },
-      )
+      @ask(:new_culvert(from, to), invert.map(height => answers.write_heights([height])))
     }
   }
 }
 
-fn App.add_barrier(edit self, kind: barrier.Kind, points: [Cell]) {
+fn App.add_barrier(edit self, kind: barrier.Kind, points: [Cell], answer: Str) {
   claim survey.no_level_is_lower((old self).survey(), @survey())
 
   // It adds the barrier that was drawn, with the heights that were typed, and keeps the others.
@@ -59,10 +56,10 @@ fn App.add_barrier(edit self, kind: barrier.Kind, points: [Cell]) {
       and now[was.size].kind == kind
       and now[was.size].route == points
       and now[was.size].points() == points
-      and now[was.size].crests == answers.read_heights(old @answer, points.size)
+      and now[was.size].crests == answers.read_heights(answer, points.size)
   }
 
-  wall = Barrier.new(kind, points, answers.read_heights(@answer, points.size))
+  wall = Barrier.new(kind, points, answers.read_heights(answer, points.size))
   @history.change((edit drawn) => drawn.barriers.push(wall))
   proof survey.raising_lowers_no_level((old self).survey(), @survey())
   @draft = none
@@ -73,8 +70,8 @@ fn App.add_barrier(edit self, kind: barrier.Kind, points: [Cell]) {
   }
 }
 
-fn App.add_culvert(edit self, from: Cell, to: Cell) {
-  pipe = Culvert { from, to, invert: answers.read_heights(@answer, 1)[0] }
+fn App.add_culvert(edit self, from: Cell, to: Cell, answer: Str) {
+  pipe = Culvert { from, to, invert: answers.read_heights(answer, 1)[0] }
   @history.change((edit drawn) => drawn.culverts.push(pipe))
   @draft = none
 }
@@ -134,17 +131,17 @@ pub fn App.ask_for_heights(edit self, tile: Area) {
   @ask(:heights(feature), answers.write_heights(@survey().sketch.value.heights_of(feature)))
 }
 
-fn App.change_heights(edit self, feature: Feature) {
+fn App.change_heights(edit self, feature: Feature, answer: Str) {
   spec was = (old self).survey().sketch.value.heights_of(feature)
   claim if every i, height in was { height <= @survey().sketch.value.heights_of(feature)[i] } {
     survey.no_level_is_lower((old self).survey(), @survey())
   }
 
   claim if succeeds {
-    @survey().sketch.value.heights_of(feature) == answers.read_heights(old @answer, was.size)
+    @survey().sketch.value.heights_of(feature) == answers.read_heights(answer, was.size)
   }
 
-  values = answers.read_heights(@answer, @survey().sketch.value.heights_of(feature).size)
+  values = answers.read_heights(answer, @survey().sketch.value.heights_of(feature).size)
   @history.change((edit drawn) => drawn.set_heights(feature, values))
   proof if every i, height in was { height <= values[i] } {
     survey.raising_lowers_no_level((old self).survey(), @survey())
@@ -161,7 +158,7 @@ pub fn App.ask_for_spot(edit self) {
   }
 }
 
-fn App.raise_spot(edit self, index: Size, cell: Cell) {
+fn App.raise_spot(edit self, index: Size, cell: Cell, answer: Str) {
   claim survey.no_level_is_lower((old self).survey(), @survey())
   claim if fails { identical(@history, old @history) }
 
@@ -169,7 +166,7 @@ fn App.raise_spot(edit self, index: Size, cell: Cell) {
   // the points on either side.
   spec was = (old self).survey().sketch.value
   claim if succeeds {
-    (now, typed) = (@survey().sketch.value, answers.read_heights(old @answer, 1)[0])
+    (now, typed) = (@survey().sketch.value, answers.read_heights(answer, 1)[0])
     raised = now.barriers[index]
     was.barriers[index].crest_in(cell, @survey().outline()) < typed
       and raised.is_set_in(
@@ -191,7 +188,7 @@ fn App.raise_spot(edit self, index: Size, cell: Cell) {
       and @history.versions()[@history.position() - 1] == (old self).survey().sketch
   }
 
-  height = answers.read_heights(@answer, 1)[0]
+  height = answers.read_heights(answer, 1)[0]
   wall = @survey().sketch.barriers[index]
   crest = wall.crest_in(cell, @survey().outline())
   if height <= crest {

@@ -1,7 +1,7 @@
 // The screen's layout, and what each key does.
 import extra/term_ui as ui
 import extra/tui { Editor, Event, Key, Style }
-import ./app { App, Question, Tool }
+import ./app { App, Prompt, Question, Tool }
 import ./dialogs
 import ./grid { Area }
 import ./heights
@@ -37,7 +37,7 @@ pub fn show(edit state: App) {
     })
 
     status_line(state)
-    if state.question is some(question) { return prompt(edit state, question) }
+    if state.prompt is some(prompt) { return prompt_line(edit state, prompt.question) }
 
     if state.draft?.tool is some(tool) {
       drawing_keys(edit state, tool)
@@ -64,8 +64,8 @@ fn status(state: App) -> Text {
   }
 
   if state.export.failure is some(reason) { return "The export failed: {reason}" }
-  if state.question is not none {
-    replacing = if state.offer.is_empty() { "" } else { "typing replaces it, " }
+  if state.prompt is some(prompt) {
+    replacing = if prompt.offer is none { "" } else { "typing replaces it, " }
     return "Enter accepts, {replacing}and Esc cancels"
   }
 
@@ -93,30 +93,37 @@ fn instructions(tool: Tool) -> Text {
   }
 }
 
-fn prompt(edit state: App, question: Question) {
+fn prompt_line(edit state: App, question: Question) {
   ui.intercept_keys(event => {
-    if not state.offer.is_empty() { settle_offer(edit state, event) }
+    if edit state.prompt is some(prompt) { settle_offer(edit prompt, event) }
     false
   })
 
   ui.row(() => {
     ui.label("{wording(state, question)} ", style: Style { bold: true })
-    ui.label(state.offer, style: ui.theme().selection)
-    if ui.text_input("answer", edit state.answer) { state.submit_answer() }
+    edit prompt = state.prompt else return
+    ui.label(prompt.offer else "", style: ui.theme().selection)
+    if ui.text_input("answer", edit prompt.answer) { state.submit_answer() }
   })
 
-  if ui.is_pressed(:escape) { state.question = none }
+  if ui.is_pressed(:escape) { state.prompt = none }
 }
 
 // Typing drops the offer. Enter, an arrow or another key that edits a line takes it. Either way,
 // the event then goes on to the field.
-fn settle_offer(edit state: App, event: Event) {
-  var line = Editor.new([])
+fn settle_offer(edit prompt: Prompt, event: Event) {
   if event is :key(:char(_), :plain | :shift) | :paste(_) {
-    state.offer.clear()
-  } else if event is :key(:enter | :left | :right | :up | :down, _) or line.handle_event(event) {
-    state.take_offer()
+    prompt.offer = none
+  } else if event is :key(:enter | :left | :right | :up | :down, _) or edits_a_line(event) {
+    prompt.take_offer()
   }
+}
+
+// The library has no list of the keys that its fields take. So this tries the event on an empty
+// editor, and asks only whether it was handled.
+fn edits_a_line(event: Event) -> Bool {
+  var scratch = Editor.new([])
+  scratch.handle_event(event)
 }
 
 fn wording(state: App, question: Question) -> Text {

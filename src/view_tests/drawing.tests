@@ -64,14 +64,14 @@ test "Esc goes back from the question to the drawing, and then cancels it" {
 
 test "a culvert lets the water under, and its floor starts at its higher mouth" {
   keys = "{with_levee}g1 2\rcg6 2\r\r"
-  expect after(keys).state.offer == "1" and level_after("{keys}\r") == 1
+  expect after(keys).state.prompt?.offer == "1" and level_after("{keys}\r") == 1
   expect after("{keys}\r{up}").map()[2] == " ~()::::####()  |"
   expect level_after("{keys}\r++") == 1.2 and level_after("{keys}\rx") == 3
 }
 
 test "a culvert's floor is what was typed, whichever mouth is the higher" {
   keys = each("sg1 2\rcg6 2\r\r", "sg6 2\rcg1 2\r\r")
-  expect after(keys).state.offer == "1"
+  expect after(keys).state.prompt?.offer == "1"
   expect after("{keys}\x15-0.5\r").state.survey().sketch.culverts[0].invert == -0.5
 }
 

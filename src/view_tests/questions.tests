@@ -47,7 +47,7 @@ fn field_after(start: Str, keys: Str) -> Text {
 test "a sea level or a cell can be typed" {
   run = after("w1.25\rg6 2\r")
   expect run.state.sea_level == 1.25 and run.state.cursor == cell(6, 2)
-  expect after("w3\x1b").state.sea_level == 0 and after("w3\x1b").state.question is none
+  expect after("w3\x1b").state.sea_level == 0 and after("w3\x1b").state.prompt is none
 }
 
 test "an answer that's refused can be corrected" {
@@ -106,7 +106,7 @@ test "an offer that's too long for the screen can be accepted, edited or replace
   var run = on_a_plain("g2 0\rl{bends}\r{"2.125 ".repeat(20)}3.125\rh")
   expect run.highlighted.contains("2.125 2.125")
   run.press("{keys}\r")
-  expect run.state.question is none and run.state.survey().sketch.barriers[0].crests.last() == last
+  expect run.state.prompt is none and run.state.survey().sketch.barriers[0].crests.last() == last
 }
 
 test "an offer is part of the answer only if it was edited before anything was typed" (

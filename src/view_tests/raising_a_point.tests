@@ -15,7 +15,7 @@ type Rise = Int where 1 <= it <= 2500
 // Returns the heights that h offers.
 fn Run.offered(edit self) -> Text {
   @press("h")
-  offer = @state.offer
+  offer = @state.prompt?.offer else panic("h offers the heights")
   @press("\x1b")
   offer
 }
@@ -63,7 +63,7 @@ test "p closes the leak that the list goes to" {
 test "p asks nothing at a culvert's mouth, a sea mark or bare ground" {
   place = each("3 1", "0 4", "4 4")
   run = on_a_plain("{piped_levee}g{place}\rp")
-  expect run.status_line() == "There's no barrier on cell {place}" and run.state.question is none
+  expect run.status_line() == "There's no barrier on cell {place}" and run.state.prompt is none
 }
 
 test "p refuses anything but one height that's above the crest" {
@@ -112,7 +112,7 @@ test "zoomed out, p goes by the cursor's own cell, and ignores what's on top of 
   expect run.screen.contains("1 tile = 2x2")
   expect run.state.survey().sketch.barriers.map(wall => wall.crests) == [[3, 4, 3], [6, 6]]
   run.press("g5 3\rxp")
-  expect run.screen.contains("There's no barrier on cell 5 3") and run.state.question is none
+  expect run.screen.contains("There's no barrier on cell 5 3") and run.state.prompt is none
 }
 
 test "p is refused if its slope would lower a flooding level, and a greater height is taken" {
@@ -126,7 +126,7 @@ test "p is refused if its slope would lower a flooding level, and a greater heig
     == "That slope would lower the flooding level at {place}. Type a greater height"
   expect run.state.survey().sketch == on_a_plain(keys).state.survey().sketch
   run.press("\x15{high}\r")
-  expect run.state.question is none and run.offered().words().get(1) == high
+  expect run.state.prompt is none and run.offered().words().get(1) == high
 }
 
 test "a slope that lowers the crest and no flooding level is taken, and pointed out" {
