@@ -43,8 +43,11 @@ pub fn Prompt.take_offer(edit self) {
   if @offer.take() is some(offered) { @answer = offered }
 }
 
-// The list of low spots, while it's open. Nothing can be edited meanwhile.
-pub data Listing { spots: Frozen<List<LowSpot>>, selected: Size = 0 }
+// A list that's open. Nothing can be edited meanwhile.
+pub data Listing { rows: Rows, selected: Size = 0 }
+
+// The leaks outlast their list, so its rows are `App.leaks`.
+pub type Rows = low_spots(Frozen<List<LowSpot>>) | leaks
 
 // The event loop copies this for every key, so whatever is large is Frozen.
 pub data App {
@@ -59,8 +62,6 @@ pub data App {
   listing: Listing? = none,
   // The leaks are shown from when they're first listed until the trace is cleared.
   shown_leaks: LeakSearch? = none,
-  // The chosen row of the list of leaks, while that's open. Nothing can be edited meanwhile.
-  selected_leak: Size? = none,
   is_helping: Bool = false,
   // This is shown until the next key.
   message: Text = "",
@@ -114,13 +115,24 @@ pub fn App.list_low_spots(edit self) {
   if spots.is_empty() {
     @message = "No low spot holds any water back"
   } else {
-    @listing = Listing { spots: Frozen.of(spots) }
+    @listing = Listing { rows: :low_spots(Frozen.of(spots)) }
+  }
+}
+
+// Closes the list, and goes to what's in this row.
+pub fn App.visit(edit self, row: Size) {
+  claim if (old @listing)?.rows == :leaks { @has_only_looked(old self) }
+
+  listing = @listing.take() else return
+  match listing.rows {
+    :low_spots(spots) => @visit_low_spot(spots.value[row])
+    :leaks => @visit_leak(row)
   }
 }
 
 // Moves to the low spot, and traces the way to the deepest cell that gets its water from there.
-pub fn App.visit(edit self, spot: LowSpot) {
-  (@cursor, @neighborhood, @listing) = (spot.cell, Area.of(spot.deepest), none)
+fn App.visit_low_spot(edit self, spot: LowSpot) {
+  (@cursor, @neighborhood) = (spot.cell, Area.of(spot.deepest))
 }
 
 pub fn App.mark_sea(edit self) {

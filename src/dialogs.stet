@@ -3,48 +3,21 @@ import extra/term_ui as ui
 import extra/tui { Run, Style }
 import ./app { App, Listing }
 import ./heights
-import ./low_spots
+import ./leaks { Leak }
+import ./low_spots { LowSpot }
+import ./survey { Survey }
 
 pub fn show(edit state: App) {
-  if state.listing is some(listing) { low_spot_list(edit state, listing) }
-  if state.selected_leak is some(row) { leak_list(edit state, row) }
+  if state.listing is some(listing) { list_dialog(edit state, listing) }
   if state.is_helping { help(edit state) }
 }
 
-const spot_columns = [
+const low_spot_columns = [
   ui.TableColumn { title: "Cells behind", width: :fixed(12), align: :right },
   ui.TableColumn { title: "Opens at", width: :fixed(11), align: :right },
   ui.TableColumn { title: "Low spot" },
   ui.TableColumn { title: "Cell", width: :fixed(11) },
 ]
-
-fn low_spot_list(edit state: App, take listing: Listing) {
-  spots = listing.spots.value
-  ui.dialog("low spots", "Controlling low spots", width: :fixed(60), () => {
-    selected = ui.table_list(
-      "spots",
-      spot_columns,
-      spots.size,
-      listing.selected,
-      height: :fixed(min(spots.size, 12) + 1),
-      (row, column) => {
-        spot = spots[row]
-        text = match column {
-          0 => spot.cells_behind.with_commas()
-          1 => heights.text(spot.level)
-          2 => low_spots.describe(state.survey(), spot.deepest)
-          else => "{spot.cell.column} {spot.cell.row}"
-        }
-
-        ui.label(text, align: spot_columns[column].align)
-      },
-    )
-
-    if selected != listing.selected { state.listing = Listing { ..listing, selected } }
-    if ui.is_pressed(:enter, help: "go there") { state.visit(spots[selected]) }
-    if ui.is_pressed(:escape, help: "close") { state.listing = none }
-  })
-}
 
 const leak_columns = [
   ui.TableColumn { title: "Leak", width: :fixed(7), align: :right },
@@ -55,33 +28,52 @@ const leak_columns = [
   ui.TableColumn { title: "   Place", width: :fixed(14) },
 ]
 
-fn leak_list(edit state: App, chosen: Size) {
-  count = state.leaks().size
-  ui.dialog("leaks", "Leaks at {heights.text(state.sea_level)}", width: :fixed(64), () => {
+fn list_dialog(edit state: App, listing: Listing) {
+  (title, width, columns, count): (Text, Size, [ui.TableColumn], Size) = match listing.rows {
+    :low_spots(spots) => ("Controlling low spots", 60, low_spot_columns, spots.size)
+    :leaks => ("Leaks at {heights.text(state.sea_level)}", 64, leak_columns, state.leaks().size)
+  }
+
+  ui.dialog(title, title, width: :fixed(width), () => {
     selected = ui.table_list(
-      "leak rows",
-      leak_columns,
+      "rows",
+      columns,
       count,
-      chosen,
+      listing.selected,
       height: :fixed(min(count, 12) + 1),
       (row, column) => {
-        leak = state.leaks()[row]
-        text = match column {
-          0 => "{row + 1}"
-          1 => leak.name
-          2 => heights.text(leak.lowest.height)
-          3 => leak.spots.size.with_commas()
-          else => "   {leak.lowest.cell.column} {leak.lowest.cell.row}"
+        text = match listing.rows {
+          :low_spots(spots) => low_spot_text(state.survey(), spots.value[row], column)
+          :leaks => leak_text(row + 1, state.leaks()[row], column)
         }
 
-        ui.label(text, align: leak_columns[column].align)
+        ui.label(text, align: columns[column].align)
       },
     )
 
-    if selected != chosen { state.selected_leak = selected }
-    if ui.is_pressed(:enter, help: "go there") { state.visit_leak(selected) }
-    if ui.is_pressed(:escape, help: "close") { state.selected_leak = none }
+    if selected != listing.selected { state.listing = Listing { ..listing, selected } }
+    if ui.is_pressed(:enter, help: "go there") { state.visit(selected) }
+    if ui.is_pressed(:escape, help: "close") { state.listing = none }
   })
+}
+
+fn low_spot_text(survey: Survey, spot: LowSpot, column: Size) -> Text {
+  match column {
+    0 => spot.cells_behind.with_commas()
+    1 => heights.text(spot.level)
+    2 => low_spots.describe(survey, spot.deepest)
+    else => "{spot.cell.column} {spot.cell.row}"
+  }
+}
+
+fn leak_text(number: Size, leak: Leak, column: Size) -> Text {
+  match column {
+    0 => "{number}"
+    1 => leak.name
+    2 => heights.text(leak.lowest.height)
+    3 => leak.spots.size.with_commas()
+    else => "   {leak.lowest.cell.column} {leak.lowest.cell.row}"
+  }
 }
 
 const key_list: List<(Text, Text)> = [

@@ -67,14 +67,14 @@ pub fn App.list_leaks(edit self) {
   if @leaks().is_empty() {
     @message = "The neighborhood stays dry at {heights.text(@sea_level)}"
   } else {
-    @selected_leak = 0
+    @listing = Listing { rows: :leaks }
   }
 }
 
-pub fn App.visit_leak(edit self, index: Size) {
+fn App.visit_leak(edit self, index: Size) {
   claim @has_only_looked(old self)
 
-  (@cursor, @selected_leak) = (@leaks()[index].lowest.cell, none)
+  @cursor = @leaks()[index].lowest.cell
 }
 
 pub fn App.clear_trace(edit self) { (@neighborhood, @shown_leaks) = (none, none) }

@@ -28,9 +28,9 @@ test "after any keys, what's shown is for a sketch that could be saved" (choices
       expect search.finding.value == leaks.find(survey, run.state.neighborhood, run.state.sea_level)
     }
 
-    if run.state.listing is some(listing) {
-      expect listing.spots.value == low_spots.list(survey)
-    } else if run.state.selected_leak is not none {
+    if run.state.listing?.rows is some(:low_spots(spots)) {
+      expect spots.value == low_spots.list(survey)
+    } else if run.state.listing is not none {
       expect run.screen.contains("Leaks at {heights.text(run.state.sea_level)}")
     } else if not run.state.is_helping {
       level = Model.of(survey).levels.get(run.state.cursor)

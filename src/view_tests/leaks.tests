@@ -82,14 +82,14 @@ test "the list of leaks is refused with the reason" {
   var run = Run.of(survey_of([". . 0 -1"], sea: []))
   run.press("{keys}k")
   expect run.status_line() == reason
-  expect run.state.selected_leak is none and run.state.shown_leaks is none
+  expect run.state.listing is none and run.state.shown_leaks is none
 }
 
 test "nothing can be changed under the list of leaks" {
   var run = behind_the_dike()
   run.press("k{each("s", "l\r4\r", "[", "w1\r", "o")}")
   expect run.state.survey().sketch == dipped_dike().sketch and run.state.sea_level == 3
-  expect run.state.listing is none
+  expect run.state.listing?.rows is none | some(:leaks)
 }
 
 test "the leaks are marked in every view, from k until the trace is cleared" {
@@ -186,7 +186,7 @@ test "at any zoom, a tile is marked if any of its cells leaks, and looking chang
   run.press("g{place.column} {place.row}\r\rg0 0\rw{sea_level}\r")
   traced = run.state.trace()
   run.press("k")
-  if run.state.selected_leak is not none { run.press("\x1b") }
+  if run.state.listing is not none { run.press("\x1b") }
   expect run.state.survey().sketch == survey.sketch and run.state.trace() == traced
   expect low_spots.list(run.state.survey()) == low_spots.list(survey)
 
