@@ -8,6 +8,8 @@ pub type Kind = levee | road
 // Each point has a crest height, and the crest slopes evenly from one point to the next.
 pub type Barrier {
   pub readonly kind: Kind,
+  // The map that it's on, since a crest is held down along that map's edge.
+  pub readonly outline: Outline,
   // The points that were drawn. They alone decide which cells the barrier has.
   pub readonly route: List<Cell>,
   // Every version that undo keeps shares these, or each edit would copy every cell of every
@@ -22,15 +24,21 @@ pub type Barrier {
   claim @stops.size > 0 and @stops[0] == 0 and @stops[@stops.size - 1] == @stations.size - 1
   claim @stops.is_sorted()
 
-pub fn Barrier.new(kind: Kind, take points: List<Cell>, take crests: List<Height>) -> Barrier {
+pub fn Barrier.new(
+  kind: Kind,
+  take points: List<Cell>,
+  take crests: List<Height>,
+  outline: Outline,
+) -> Barrier {
   require points.size > 0, crests.size == points.size
 
   claim result.kind == kind and result.route == points and result.crests == crests
+  claim result.outline == outline
   claim result.points() == points
   claim every i, stop in result.stops { stop == line.steps_to(points, i) }
 
   stations = Frozen.of(line.through(points))
-  Barrier { kind, stations, stops: line.positions_of(points), route: points, crests }
+  Barrier { kind, outline, stations, stops: line.positions_of(points), route: points, crests }
 }
 
 pub fn Barrier.points(self) -> List<Cell> { @stops.map(stop => @stations[stop].cell) }
@@ -38,14 +46,16 @@ pub fn Barrier.points(self) -> List<Cell> { @stops.map(stop => @stations[stop].c
 pub fn Barrier.with_crests(self, take crests: List<Height>) -> Barrier {
   require crests.size == @crests.size
 
-  claim result.kind == @kind and result.route == @route and result.stations == @stations
-  claim result.stops == @stops and result.crests == crests
+  claim result.has_same_line(self) and result.stops == @stops and result.crests == crests
 
   Barrier { ..self, crests }
 }
 
 pub spec fn Barrier.has_same_line(self, other: Barrier) -> Bool {
-  @kind == other.kind and @route == other.route and @stations == other.stations
+  @kind == other.kind
+    and @outline == other.outline
+    and @route == other.route
+    and @stations == other.stations
 }
 
 // Whether a position in `stations` is at or beyond one of the points on either side of `spot`.
@@ -58,15 +68,13 @@ pub fn Barrier.set_point(edit self, index: Size, crest: Height) {
   require index < @stations.size
 
   claim @has_same_line(old self)
-  claim every outline: Outline { @crest_at(index, outline) == crest }
+  claim @crest_at(index) == crest
   claim every stop: Size {
     @stops.has(stop) == (stop == index or (old @stops).has(stop))
   }
 
-  claim every other in 0..@stations.size, outline: Outline {
-    if (old self).is_beyond(other, index) {
-      @crest_at(other, outline) == (old self).crest_at(other, outline)
-    }
+  claim every other in 0..@stations.size {
+    if (old self).is_beyond(other, index) { @crest_at(other) == (old self).crest_at(other) }
   }
 
   at = @next_point(index)
@@ -78,14 +86,10 @@ pub fn Barrier.set_point(edit self, index: Size, crest: Height) {
     @crests.insert(at, crest)
   }
 
-  prove every other in 0..@stations.size, outline: Outline {
-    if (old self).is_beyond(other, index) {
-      @crest_at(other, outline) == (old self).crest_at(other, outline)
-    }
+  prove every other in 0..@stations.size {
+    if (old self).is_beyond(other, index) { @crest_at(other) == (old self).crest_at(other) }
   } by {
-    if (old self).is_beyond(other, index) {
-      a_point_is_local(old self, self, index, other, outline)
-    }
+    if (old self).is_beyond(other, index) { a_point_is_local(old self, self, index, other) }
   }
 }
 
@@ -97,26 +101,24 @@ pub spec fn Barrier.is_set_in(
   cell: Cell,
   crest: Height,
   count: Int,
-  outline: Outline,
 ) -> Bool {
   @has_same_line(before)
     and (every i, station in @stations {
       is_pass = i < count and station.cell == cell
-      @stops.has(i) == (is_pass or before.stops.has(i))
-        and if is_pass { @crest_at(i, outline) == crest }
+      @stops.has(i) == (is_pass or before.stops.has(i)) and if is_pass { @crest_at(i) == crest }
     })
     and every i in 0..@stations.size {
-      @crest_at(i, outline) == before.crest_at(i, outline)
+      @crest_at(i) == before.crest_at(i)
         or any spot, station in @stations { station.cell == cell and not before.is_beyond(i, spot) }
     }
 }
 
 // Gives the crest this height wherever it passes the cell.
 pub fn Barrier.set_crest_in(edit self, cell: Cell, crest: Height) {
-  claim every outline: Outline { @is_set_in(old self, cell, crest, @stations.size, outline) }
+  claim @is_set_in(old self, cell, crest, @stations.size)
 
   for index in 0..@stations.size {
-    invariant every outline: Outline { @is_set_in(old self, cell, crest, index, outline) }
+    invariant @is_set_in(old self, cell, crest, index)
 
     if @stations[index].cell != cell { continue }
 
@@ -140,8 +142,8 @@ fn Barrier.next_point(self, index: Size) -> Size {
   @stops.partition_point(stop => stop < index)
 }
 
-// Returns the height of the crest at a position in `stations`, on a map with this outline.
-pub fn Barrier.crest_at(self, index: Size, outline: Outline) -> Height {
+// Returns the height of the crest at a position in `stations`.
+pub fn Barrier.crest_at(self, index: Size) -> Height {
   require index < @stations.size
 
   spec next = @next_point(index)
@@ -162,9 +164,9 @@ pub fn Barrier.crest_at(self, index: Size, outline: Outline) -> Height {
   spec behind = @stations[@stops[previous]].cell
   spec ahead = @stations[@stops[next]].cell
   spec is_held_by_first = (steps_done == 1 and line.turns_or_ends(@stations, index - 1))
-    or outline.is_on_way_off_edge(here, behind, ahead)
+    or @outline.is_on_way_off_edge(here, behind, ahead)
   spec is_held_by_last = (steps_left == 1 and line.turns_or_ends(@stations, index + 1))
-    or outline.is_on_way_off_edge(here, ahead, behind)
+    or @outline.is_on_way_off_edge(here, ahead, behind)
   claim result.units
     == if steps_left == 0 {
       last
@@ -179,45 +181,42 @@ pub fn Barrier.crest_at(self, index: Size, outline: Outline) -> Height {
   to = @next_point(index)
   if @stops[to] == index { return @crests[to] }
 
-  (start, end) = (@crests[to - 1], @crests[to])
-  (done, left) = (index - @stops[to - 1], @stops[to] - index)
+  (low, high) = if @crests[to - 1] <= @crests[to] { (to - 1, to) } else { (to, to - 1) }
+  if @is_held_down(index, @stops[low], @stops[high]) { return @crests[low] }
+  between(@crests[to - 1], @crests[to], index - @stops[to - 1], @stops[to] - index)
+}
 
-  // Water can't cross the line by a corner's cell alone, since both its free sides face the same
-  // way. So the cells next to a corner are no higher than it is, or they'd hide a low point there.
-  // An end counts too, since it may make a corner with another barrier or the map's edge.
-  var crest = between(start, end, done, left)
-  prove crest.units == first + ((last - first) * done).floor_div(done + left)
-  if done == 1 and not line.runs_straight(@stations, index - 1) { crest = min(crest, start) }
-  if left == 1 and not line.runs_straight(@stations, index + 1) { crest = min(crest, end) }
+// Whether water that gets over the low end of a slope may need this cell of it to cross the line.
+// Sloping such a cell would hide the low point. All three are positions in `stations`.
+fn Barrier.is_held_down(self, index: Size, low: Size, high: Size) -> Bool {
+  // A corner's two free sides face the same way, so water crosses by the cell next to it. An end
+  // counts too, since it may make a corner with another barrier or the map's edge.
+  is_next_to_corner = (index - low).abs() == 1 and not line.runs_straight(@stations, low)
 
-  // Cells on the map's edge have only one free side, so water that gets over a point there has to
-  // follow them all to where the line leaves the edge.
-  (cell, start_cell, end_cell) =
-    (@stations[index].cell, @stations[@stops[to - 1]].cell, @stations[@stops[to]].cell)
-  if outline.is_on_way_off_edge(cell, start_cell, end_cell) { crest = min(crest, start) }
-  if outline.is_on_way_off_edge(cell, end_cell, start_cell) { crest = min(crest, end) }
-
-  crest
+  // Cells on the map's edge have only one free side, so water follows them all to where the line
+  // leaves the edge.
+  is_next_to_corner
+    or @outline.is_on_way_off_edge(@stations[index].cell, @stations[low].cell, @stations[high].cell)
 }
 
 // Returns the crest of the highest pass over the cell, or `bottomless` if there's none.
-pub fn Barrier.crest_in(self, cell: Cell, outline: Outline) -> Level {
-  claim every i, station in @stations { station.cell != cell or @crest_at(i, outline) <= result }
+pub fn Barrier.crest_in(self, cell: Cell) -> Level {
+  claim every i, station in @stations { station.cell != cell or @crest_at(i) <= result }
   claim result == heights.bottomless
-    or any i, station in @stations { station.cell == cell and @crest_at(i, outline) == result }
+    or any i, station in @stations { station.cell == cell and @crest_at(i) == result }
 
   var top = heights.bottomless
   for i, station in @stations {
-    if station.cell == cell { top = max(top, @crest_at(i, outline)) }
+    if station.cell == cell { top = max(top, @crest_at(i)) }
   }
 
   top
 }
 
 // Finds a cell where the crest is lower than it was in `before`, which has the same cells.
-pub fn Barrier.first_lowered_cell(self, before: Barrier, outline: Outline) -> Cell? {
+pub fn Barrier.first_lowered_cell(self, before: Barrier) -> Cell? {
   for i, station in @stations {
-    if @crest_at(i, outline) < before.crest_at(i, outline) { return station.cell }
+    if @crest_at(i) < before.crest_at(i) { return station.cell }
   }
 
   none
@@ -226,7 +225,7 @@ pub fn Barrier.first_lowered_cell(self, before: Barrier, outline: Outline) -> Ce
 // Whether any of the crest is higher than the ground under it.
 pub fn Barrier.rises_above(self, ground: Grid<Level>) -> Bool {
   for i, station in @stations {
-    if @crest_at(i, ground.outline()) > ground.at(station.cell) { return true }
+    if @crest_at(i) > ground.at(station.cell) { return true }
   }
 
   false
@@ -241,14 +240,8 @@ fn between(start: Height, end: Height, done: Steps, left: Steps) -> Height {
 }
 
 // Adding or changing the point at `index` does nothing beyond the points on either side.
-proof fn a_point_is_local(
-  before: Barrier,
-  after: Barrier,
-  index: Size,
-  other: Size,
-  outline: Outline,
-) {
-  require after.stations == before.stations, max(index, other) < before.stations.size
+proof fn a_point_is_local(before: Barrier, after: Barrier, index: Size, other: Size) {
+  require after.has_same_line(before), max(index, other) < before.stations.size
   require before.is_beyond(other, index)
 
   spec at = before.next_point(index)
@@ -260,7 +253,7 @@ proof fn a_point_is_local(
     after.stops[now] == stop and (stop == index or after.crests[now] == before.crests[i])
   }
 
-  claim after.crest_at(other, outline) == before.crest_at(other, outline)
+  claim after.crest_at(other) == before.crest_at(other)
 
   next = before.next_point(other)
   prove every i, stop in before.stops {
@@ -276,16 +269,16 @@ proof fn a_point_is_local(
 
 // Whether `high` follows the same line as `low`, with no crest height that's lower.
 pub spec fn is_raised(low: Barrier, high: Barrier) -> Bool {
-  high.stations == low.stations
+  high.has_same_line(low)
     and high.stops == low.stops
     and every i in 0..low.crests.size { low.crests[i] <= high.crests[i] }
 }
 
 // Raising some of the points doesn't lower the crest anywhere between them.
-pub proof fn raising_lowers_no_crest(low: Barrier, high: Barrier, index: Size, outline: Outline) {
+pub proof fn raising_lowers_no_crest(low: Barrier, high: Barrier, index: Size) {
   require is_raised(low, high), index < low.stations.size
 
-  claim low.crest_at(index, outline) <= high.crest_at(index, outline)
+  claim low.crest_at(index) <= high.crest_at(index)
 
   to = low.next_point(index)
   if low.stops[to] == index { return }
@@ -318,22 +311,19 @@ proof fn between_rises(
 
 test "the crest slopes from each point to the next" {
   points = [Cell { column: 0, row: 0 }, Cell { column: 3, row: 0 }, Cell { column: 5, row: 0 }]
-  barrier = Barrier.new(:levee, points, [0, -1, 3])
-  outline = Outline { columns: 9, rows: 9 }
-  expect List.filled_by(6, index => barrier.crest_at(index, outline))
-    == [0, -0.334, -0.667, -1, 1, 3]
+  barrier = Barrier.new(:levee, points, [0, -1, 3], Outline { columns: 9, rows: 9 })
+  expect List.filled_by(6, index => barrier.crest_at(index)) == [0, -0.334, -0.667, -1, 1, 3]
 }
 
 test "the cells next to a corner or an end are no higher than it" {
   points = [Cell { column: 0, row: 0 }, Cell { column: 3, row: 0 }, Cell { column: 3, row: 2 }]
-  barrier = Barrier.new(:levee, points, [-1, 0, 3])
-  outline = Outline { columns: 9, rows: 9 }
-  expect List.filled_by(6, index => barrier.crest_at(index, outline)) == [-1, -1, -0.334, 0, 0, 3]
+  barrier = Barrier.new(:levee, points, [-1, 0, 3], Outline { columns: 9, rows: 9 })
+  expect List.filled_by(6, index => barrier.crest_at(index)) == [-1, -1, -0.334, 0, 0, 3]
 }
 
 test "a point that's added to a slant doesn't move the line, as a drawn one would" {
   (start, end) = (Cell { column: 0, row: 0 }, Cell { column: 6, row: 2 })
-  drawn = Barrier.new(:levee, [start, end], [1, 1])
+  drawn = Barrier.new(:levee, [start, end], [1, 1], Outline { columns: 9, rows: 9 })
   var barrier = copy drawn
   barrier.set_point(2, 3)
   expect barrier.points() == [start, Cell { column: 2, row: 0 }, end]

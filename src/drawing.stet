@@ -59,7 +59,8 @@ fn App.add_barrier(edit self, kind: barrier.Kind, points: [Cell], answer: Str) {
       and now[was.size].crests == answers.read_heights(answer, points.size)
   }
 
-  wall = Barrier.new(kind, points, answers.read_heights(answer, points.size))
+  crests = answers.read_heights(answer, points.size)
+  wall = Barrier.new(kind, points, crests, @survey().map.ground.outline())
   @history.change((edit drawn) => drawn.barriers.push(wall))
   proof survey.raising_lowers_no_level((old self).survey(), @survey())
   @draft = none
@@ -78,7 +79,7 @@ fn App.add_culvert(edit self, from: Cell, to: Cell, answer: Str) {
 
 // Returns the feature in the cursor's tile, or else tells the user that there's none.
 fn App.pick(edit self, tile: Area) -> Feature? {
-  feature = @survey().sketch.value.feature_in(tile, @survey().outline())
+  feature = @survey().sketch.value.feature_in(tile)
   if feature is none { @message = "Nothing is drawn under the cursor" }
   feature
 }
@@ -101,8 +102,7 @@ pub fn App.raise(edit self, tile: Area, amount: Meters) {
   claim if amount >= 0 { survey.no_level_is_lower((old self).survey(), @survey()) }
 
   // Each of the feature's heights moves by the amount, unless one of them would be out of range.
-  claim if (old self).survey().sketch.value.feature_in(tile, (old self).survey().outline())
-      is some(feature) {
+  claim if (old self).survey().sketch.value.feature_in(tile) is some(feature) {
     was = (old self).survey().sketch.value.heights_of(feature)
     now = @survey().sketch.value.heights_of(feature)
     if every height in was { Height.of(height + amount) is not none } {
@@ -150,8 +150,7 @@ fn App.change_heights(edit self, feature: Feature, answer: Str) {
 
 // Unlike the other editing keys, this goes by the cursor's own cell, and not by its tile.
 pub fn App.ask_for_spot(edit self) {
-  if @survey().sketch.value.highest_barrier_in(Area.of(@cursor), @survey().outline())
-      is some(index) {
+  if @survey().sketch.value.highest_barrier_in(Area.of(@cursor)) is some(index) {
     @ask(:spot(index, @cursor))
   } else {
     @message = "There's no barrier on cell {@cursor.column} {@cursor.row}"
@@ -168,14 +167,8 @@ fn App.raise_spot(edit self, index: Size, cell: Cell, answer: Str) {
   claim if succeeds {
     (now, typed) = (@survey().sketch.value, answers.read_heights(answer, 1)[0])
     raised = now.barriers[index]
-    was.barriers[index].crest_in(cell, @survey().outline()) < typed
-      and raised.is_set_in(
-        was.barriers[index],
-        cell,
-        typed,
-        raised.stations.size,
-        @survey().outline(),
-      )
+    was.barriers[index].crest_in(cell) < typed
+      and raised.is_set_in(was.barriers[index], cell, typed, raised.stations.size)
       and now.sea == was.sea
       and now.culverts == was.culverts
       and now.barriers.size == was.barriers.size
@@ -190,7 +183,7 @@ fn App.raise_spot(edit self, index: Size, cell: Cell, answer: Str) {
 
   height = answers.read_heights(answer, 1)[0]
   wall = @survey().sketch.barriers[index]
-  crest = wall.crest_in(cell, @survey().outline())
+  crest = wall.crest_in(cell)
   if height <= crest {
     fail Refusal {
       reason: "The crest here is already {heights.text(crest)}. Type a greater height",
@@ -207,8 +200,7 @@ fn App.raise_spot(edit self, index: Size, cell: Cell, answer: Str) {
     }
   }
 
-  if raised.survey.sketch.barriers[index].first_lowered_cell(wall, @survey().outline())
-      is some(place) {
+  if raised.survey.sketch.barriers[index].first_lowered_cell(wall) is some(place) {
     @message = "The new slope lowers the crest at {place.column} {place.row}"
   }
 

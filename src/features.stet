@@ -17,43 +17,42 @@ pub fn Sketch.name(self, feature: Feature) -> Text {
 }
 
 // Returns what's on top in this area. A culvert is found by its mouths.
-pub fn Sketch.feature_in(self, area: Area, outline: Outline) -> Feature? {
+pub fn Sketch.feature_in(self, area: Area) -> Feature? {
   if @sea.find_last_where(cell => area.has(cell)) is some(index) { return :sea(index) }
   if @culverts.find_last_where(pipe => area.has(pipe.from) or area.has(pipe.to)) is some(index) {
     return :culvert(index)
   }
 
-  :barrier(try @highest_barrier_in(area, outline))
+  :barrier(try @highest_barrier_in(area))
 }
 
 // Of two that tie, this returns the later one.
-pub fn Sketch.highest_barrier_in(self, area: Area, outline: Outline) -> Size? {
+pub fn Sketch.highest_barrier_in(self, area: Area) -> Size? {
   claim if result is some(index) {
     index < @barriers.size and any i in 0..@barriers[index].stations.size {
-      area.has(@barriers[index].stations[i].cell) and every wall in @barriers {
-        is_no_higher(wall, area, @barriers[index].crest_at(i, outline), outline)
-      }
+      area.has(@barriers[index].stations[i].cell)
+        and every wall in @barriers { is_no_higher(wall, area, @barriers[index].crest_at(i)) }
     }
   } else {
-    every wall in @barriers { is_no_higher(wall, area, heights.bottomless, outline) }
+    every wall in @barriers { is_no_higher(wall, area, heights.bottomless) }
   }
 
   var highest: Size? = none, top = heights.bottomless
   for index, wall in @barriers {
     invariant if highest is some(best) {
-      best < @barriers.size and has_crest_in(@barriers[best], area, top, outline)
+      best < @barriers.size and has_crest_in(@barriers[best], area, top)
     } else {
       top == heights.bottomless
     }
 
     for i, station in wall.stations {
-      invariant every done in 0..index { is_no_higher(@barriers[done], area, top, outline) }
+      invariant every done in 0..index { is_no_higher(@barriers[done], area, top) }
       invariant every j in 0..i {
-        not area.has(wall.stations[j].cell) or wall.crest_at(j, outline) <= top
+        not area.has(wall.stations[j].cell) or wall.crest_at(j) <= top
       }
 
-      if area.has(station.cell) and wall.crest_at(i, outline) >= top {
-        (highest, top) = (index, wall.crest_at(i, outline))
+      if area.has(station.cell) and wall.crest_at(i) >= top {
+        (highest, top) = (index, wall.crest_at(i))
       }
     }
   }
@@ -61,16 +60,14 @@ pub fn Sketch.highest_barrier_in(self, area: Area, outline: Outline) -> Size? {
   highest
 }
 
-spec fn has_crest_in(wall: Barrier, area: Area, level: Level, outline: Outline) -> Bool {
+spec fn has_crest_in(wall: Barrier, area: Area, level: Level) -> Bool {
   any i in 0..wall.stations.size {
-    area.has(wall.stations[i].cell) and wall.crest_at(i, outline) == level
+    area.has(wall.stations[i].cell) and wall.crest_at(i) == level
   }
 }
 
-pub spec fn is_no_higher(wall: Barrier, area: Area, level: Level, outline: Outline) -> Bool {
-  every i, station in wall.stations {
-    not area.has(station.cell) or wall.crest_at(i, outline) <= level
-  }
+pub spec fn is_no_higher(wall: Barrier, area: Area, level: Level) -> Bool {
+  every i, station in wall.stations { not area.has(station.cell) or wall.crest_at(i) <= level }
 }
 
 // Returns a barrier's crest heights, or a culvert's invert. A sea mark has none.

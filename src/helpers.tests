@@ -1,8 +1,8 @@
 // Small maps for the other tests.
 import ./ascii_grid { HeightMap, Placement }
-import ./barrier { Barrier }
+import ./barrier { Barrier, Kind }
 import ./flood { Culvert }
-import ./grid { Cell, Extent, Grid }
+import ./grid { Cell, Extent, Grid, Outline }
 import ./heights { Height, Level }
 import ./sketch { Sketch }
 import ./survey { Survey }
@@ -57,18 +57,27 @@ pub fn map_of(take ground: Grid<Level>) -> Frozen<HeightMap> {
   Frozen.of(HeightMap { placement, ground })
 }
 
-pub fn levee(points: [Cell], crest: Height) -> Barrier {
-  Barrier.new(:levee, points, points.map(_ => crest))
+// A barrier as a test gives it, before it's laid on a map.
+pub data Wall { kind: Kind, route: List<Cell>, crests: List<Height> }
+
+pub fn Wall.new(kind: Kind, route: [Cell], crests: [Height]) -> Wall {
+  Wall { kind, route, crests }
 }
+
+pub fn Wall.on(self, outline: Outline) -> Barrier { Barrier.new(@kind, @route, @crests, outline) }
+
+pub fn levee(route: [Cell], crest: Height) -> Wall { Wall(:levee, route, route.map(_ => crest)) }
 
 // The rows are written as for `ground_of`. The sea is in the northwest corner unless it's given.
 pub fn survey_of(
   rows: [Str],
-  take barriers: List<Barrier> = [],
+  walls: [Wall] = [],
   take culverts: List<Culvert> = [],
   take sea: List<Cell> = [cell(0, 0)],
 ) -> Survey {
-  Survey.new(map_of(ground_of(rows)), Frozen.of(Sketch { sea, barriers, culverts }))
+  ground = ground_of(rows)
+  barriers = walls.map(wall => wall.on(ground.outline()))
+  Survey.new(map_of(ground), Frozen.of(Sketch { sea, barriers, culverts }))
 }
 
 // Two pipes lead into a polder of 25 cells.

@@ -1,7 +1,6 @@
-import ./barrier { Barrier }
 import ./flood { Culvert }
 import ./heights { Height }
-import ./helpers { Place, Step, cell, dipped_dike, levee, meters, piped_dike, survey_of }
+import ./helpers { Place, Step, Wall, cell, dipped_dike, levee, meters, piped_dike, survey_of }
 import ./scenes { Model, Scene, crests_in }
 
 // Gives each leak as its name, opening height, count of cells and place.
@@ -43,7 +42,7 @@ test "pipes that share a mouth are in the order they were drawn" {
 test "cells that touch by corners are one stretch, until a road gives one another name" {
   rows: [Str] = ["-1 0 2", "0 1 0", "3 0 0"]
   expect listed(survey_of(rows), only(2, 2), 3) == ["ground, 1.00 m, 3, 1 1"]
-  expect listed(survey_of(rows, [Barrier.new(:road, [cell(2, 0)], [2.5])]), only(2, 2), 3)
+  expect listed(survey_of(rows, [Wall(:road, [cell(2, 0)], [2.5])]), only(2, 2), 3)
     == ["ground, 1.00 m, 2, 1 1", "road 1, 2.50 m, 1, 2 0"]
 }
 
@@ -75,7 +74,7 @@ test "the leaks are unknown without an open sea, and a neighborhood that could b
 fn name_of(survey: Survey, model: Model, place: Cell) -> Text {
   if model.surface[place] == survey.map.ground.at(place) { return "ground" }
   index = survey.sketch.barriers.find_last_where(
-    wall => crests_in(wall, place, survey.outline()).any(crest => crest == model.surface[place])
+    wall => crests_in(wall, place).any(crest => crest == model.surface[place])
   )
   survey.sketch.value.name(:barrier(index else panic("only a barrier raises the ground")))
 }

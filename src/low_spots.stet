@@ -163,7 +163,7 @@ fn feature_at(survey: Survey, reached: Cell) -> Feature? {
   claim survey.flood.at(reached) is some(found) and match result {
     none => survey.map.ground.at(found.low_spot) == found.level
     some(:barrier(index)) =>
-      sketch.has_crest(survey.sketch.barriers[index], found.low_spot, found.level, survey.outline())
+      sketch.has_crest(survey.sketch.barriers[index], found.low_spot, found.level)
     some(:culvert(index)) => {
       pipe = survey.sketch.culverts[index]
       (pipe.from == found.low_spot or pipe.to == found.low_spot)
@@ -185,8 +185,7 @@ fn feature_at(survey: Survey, reached: Cell) -> Feature? {
   drawn = survey.sketch.value
   surface = survey.flood.terrain.surface.at(cell)
   if surface == level and surface > survey.map.ground.at(cell) {
-    wall = drawn.highest_barrier_in(Area.of(cell), survey.outline())
-      else panic("only a barrier raises the ground")
+    wall = drawn.highest_barrier_in(Area.of(cell)) else panic("only a barrier raises the ground")
     return :barrier(wall)
   }
 

@@ -1,7 +1,6 @@
-import ./barrier { Barrier }
 import ./flood { Culvert }
 import ./heights { Height }
-import ./helpers { Step, cell, cells_of, generated_ground, levee, map_of, survey_of }
+import ./helpers { Step, Wall, cell, cells_of, generated_ground, levee, map_of, survey_of }
 import ./scenes { Model, Scene, are_side_by_side, crests_in, has_mouths }
 import ./sketch { Sketch }
 
@@ -21,7 +20,7 @@ test "a slope holds no water back" { expect list(survey_of(["-1 0 1 2 3"])).is_e
 
 test "a low spot is named for what controls it" {
   coast: [Str] = ["-1 0 0 0 0", "-1 0 0 0 0", "-1 0 0 0 0"]
-  sagging = Barrier.new(:road, [cell(2, 0), cell(2, 1), cell(2, 2)], [3, 2.4, 3])
+  sagging = Wall(:road, [cell(2, 0), cell(2, 1), cell(2, 2)], [3, 2.4, 3])
   expect summary(survey_of(coast, [sagging])) == ["road 1 at 2.400: 6"]
 
   pipe = Culvert { from: cell(1, 0), to: cell(3, 0), invert: 0.5 }
@@ -214,7 +213,7 @@ fn right_names(survey: Survey, found: Trace) -> List<Text> {
   var names = List<Text>(), drawn_so_far = Map<Text, Int>()
   for wall in survey.sketch.barriers {
     drawn_so_far.increment(wall.kind.name)
-    if level > survey.map.ground.at(spot) and crests_in(wall, spot, survey.outline()).has(level) {
+    if level > survey.map.ground.at(spot) and crests_in(wall, spot).has(level) {
       names.push("{wall.kind.name} {drawn_so_far[wall.kind.name]}")
     }
   }

@@ -21,12 +21,14 @@ pub data Scene {
 }
 
 pub fn Scene.survey(self) -> Survey {
+  map = map_of(generated_ground(@steps))
   var drawn = Sketch { sea: [@sea.0.cell()] }
   if @sea.1 is some(other) { drawn.sea.push_unique(other.cell()) }
   for (kind, first, others) in @walls.filter_map(wall => wall) {
     points = [first] + others.filter_map(point => point)
     crests = points.map(point => meters(point.1))
-    drawn.barriers.push(Barrier.new(kind, points.map(point => point.0.cell()), crests))
+    route = points.map(point => point.0.cell())
+    drawn.barriers.push(Barrier.new(kind, route, crests, map.ground.outline()))
   }
 
   for (which, choice, step) in @added.filter_map(point => point) {
@@ -39,7 +41,6 @@ pub fn Scene.survey(self) -> Survey {
     drawn.culverts.push(Culvert { from: from.cell(), to: to.cell(), invert: meters(step - 1) })
   }
 
-  map = map_of(generated_ground(@steps))
   untied = Survey.new(map, Frozen.of(drawn)).flood
   hollows = cells_of(map.ground).filter_map(place => {
     level = try Height.of(try untied.at(place)?.level)
@@ -91,7 +92,7 @@ fn steps_along_edge(cells: [Cell], outline: Outline) -> Size {
 }
 
 // Works out the crest height at each of a barrier's cells, from the heights that were typed.
-pub fn crests_of(wall: Barrier, outline: Outline) -> List<Height> {
+pub fn crests_of(wall: Barrier) -> List<Height> {
   (cells, points) = (wall.stations.map(station => station.cell), wall.points())
   var crests: List<Height> = [wall.crests[0]]
   for leg in 1..points.size {
@@ -108,11 +109,11 @@ pub fn crests_of(wall: Barrier, outline: Outline) -> List<Height> {
     if bends_at(cells, first) { crests[first + 1] = min(crests[first + 1], start) }
     if bends_at(cells, last) { crests[last - 1] = min(crests[last - 1], end) }
 
-    for step in 1..=steps_along_edge(cells[first..=last], outline) {
+    for step in 1..=steps_along_edge(cells[first..=last], wall.outline) {
       crests[first + step] = min(crests[first + step], start)
     }
 
-    for step in 1..=steps_along_edge(cells[first..=last].reversed(), outline) {
+    for step in 1..=steps_along_edge(cells[first..=last].reversed(), wall.outline) {
       crests[last - step] = min(crests[last - step], end)
     }
   }
@@ -121,9 +122,9 @@ pub fn crests_of(wall: Barrier, outline: Outline) -> List<Height> {
 }
 
 // Returns the crest heights that a barrier has in one cell.
-pub fn crests_in(wall: Barrier, place: Cell, outline: Outline) -> List<Height> {
+pub fn crests_in(wall: Barrier, place: Cell) -> List<Height> {
   var crests = List<Height>()
-  for i, crest in crests_of(wall, outline) {
+  for i, crest in crests_of(wall) {
     if wall.stations[i].cell == place { crests.push(crest) }
   }
 
@@ -144,7 +145,7 @@ pub fn Model.of(survey: Survey) -> Model {
   cells = cells_of(ground)
   var surface = Map.of(cells, place => (place, ground.at(place)))
   for place in cells {
-    for crest in drawn.barriers.flat_map(wall => crests_in(wall, place, ground.outline())) {
+    for crest in drawn.barriers.flat_map(wall => crests_in(wall, place)) {
       surface[place] = max(surface[place], crest)
     }
   }

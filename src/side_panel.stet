@@ -75,8 +75,7 @@ fn cell_facts(state: App) {
 // This is the feature that the editing keys would change.
 fn feature_facts(state: App, view: Viewport) {
   drawn = state.survey().sketch.value
-  feature = drawn.feature_in(view.tile_around(state.cursor), state.survey().outline())
-    else return ui.label("")
+  feature = drawn.feature_in(view.tile_around(state.cursor)) else return ui.label("")
   values = drawn.heights_of(feature)
   (some(low), some(high)) = (values.min(), values.max()) else return ui.label(drawn.name(feature))
   range = if low == high {

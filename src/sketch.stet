@@ -3,22 +3,20 @@ part features
 
 import ./barrier { Barrier }
 import ./flood { Culvert, Terrain }
-import ./grid { Area, Cell, Grid, Outline }
+import ./grid { Area, Cell, Grid }
 import ./heights { Height, Level }
 
 pub data Sketch { sea: List<Cell> = [], barriers: List<Barrier> = [], culverts: List<Culvert> = [] }
 
-// Whether no cell of the barrier is lower than its crest.
+// Whether the barrier was laid on a map of this size, and no cell of it is lower than its crest.
 pub spec fn stands_in(wall: Barrier, surface: Grid<Level>) -> Bool {
-  every i, station in wall.stations {
-    surface.has(station.cell) and wall.crest_at(i, surface.outline()) <= surface.at(station.cell)
+  wall.outline == surface.outline() and every i, station in wall.stations {
+    surface.has(station.cell) and wall.crest_at(i) <= surface.at(station.cell)
   }
 }
 
-pub spec fn has_crest(wall: Barrier, cell: Cell, level: Level, outline: Outline) -> Bool {
-  any i in 0..wall.stations.size {
-    wall.stations[i].cell == cell and wall.crest_at(i, outline) == level
-  }
+pub spec fn has_crest(wall: Barrier, cell: Cell, level: Level) -> Bool {
+  any i in 0..wall.stations.size { wall.stations[i].cell == cell and wall.crest_at(i) == level }
 }
 
 // Whether each cell of `surface` is the highest of the ground and the crests that are there.
@@ -30,7 +28,7 @@ pub spec fn is_surface(ground: Grid<Level>, barriers: [Barrier], surface: Grid<L
       if ground.has(cell) {
         surface.at(cell) == ground.at(cell)
           or (surface.at(cell) > ground.at(cell)
-            and any wall in barriers { has_crest(wall, cell, surface.at(cell), ground.outline()) })
+            and any wall in barriers { has_crest(wall, cell, surface.at(cell)) })
       }
     }
 }
@@ -41,7 +39,7 @@ pub spec fn Sketch.makes(self, ground: Grid<Level>, terrain: Terrain) -> Bool {
     and is_surface(ground, @barriers, terrain.surface)
 }
 
-// All of the sketch has to be on the map.
+// The sketch has to be for this map, and all on it.
 pub fn Sketch.terrain(self, ground: Grid<Level>) -> Terrain {
   claim @makes(ground, result)
 
@@ -53,16 +51,16 @@ pub fn Sketch.terrain(self, ground: Grid<Level>) -> Terrain {
 
 // A barrier only adds height. It never cuts through higher ground or another barrier.
 fn build(edit surface: Grid<Level>, wall: Barrier) {
+  require wall.outline == surface.outline()
+
   claim is_surface(old surface, [wall], surface)
 
-  outline = surface.outline()
   for done, station in wall.stations {
     invariant every i in 0..done {
-      surface.has(wall.stations[i].cell)
-        and wall.crest_at(i, outline) <= surface.at(wall.stations[i].cell)
+      surface.has(wall.stations[i].cell) and wall.crest_at(i) <= surface.at(wall.stations[i].cell)
     }
 
-    surface.set(station.cell, max(surface.at(station.cell), wall.crest_at(done, outline)))
+    surface.set(station.cell, max(surface.at(station.cell), wall.crest_at(done)))
   }
 }
 
@@ -87,10 +85,9 @@ pub proof fn raising_lowers_no_surface(
 
   prove every i in 0..low.barriers.size { stands_in(low.barriers[i], after.surface) } by {
     prove every j in 0..low.barriers[i].stations.size {
-      low.barriers[i].crest_at(j, ground.outline())
-        <= high.barriers[i].crest_at(j, ground.outline())
+      low.barriers[i].crest_at(j) <= high.barriers[i].crest_at(j)
     } by {
-      barrier.raising_lowers_no_crest(low.barriers[i], high.barriers[i], j, ground.outline())
+      barrier.raising_lowers_no_crest(low.barriers[i], high.barriers[i], j)
     }
   }
 }

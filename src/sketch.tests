@@ -1,4 +1,5 @@
-import ./helpers { cell, levee }
+import ./grid { Outline }
+import ./helpers { Wall, cell, levee }
 
 const outline = Outline { columns: 5, rows: 5 }
 
@@ -8,16 +9,14 @@ fn crossing() -> Sketch {
     sea: [cell(0, 0)],
     barriers: [
       levee([cell(2, 0), cell(2, 4)], 3),
-      Barrier.new(:road, [cell(1, 1), cell(4, 1)], [1, 2]),
+      Wall(:road, [cell(1, 1), cell(4, 1)], [1, 2]),
       levee([cell(4, 3), cell(4, 4)], 2),
-    ],
+    ].map(wall => wall.on(outline)),
     culverts: [Culvert { from: cell(1, 3), to: cell(4, 3), invert: 0.5 }],
   }
 }
 
-fn name_at(drawn: Sketch, place: Cell) -> Text? {
-  drawn.name(try drawn.feature_in(Area.of(place), outline))
-}
+fn name_at(drawn: Sketch, place: Cell) -> Text? { drawn.name(try drawn.feature_in(Area.of(place))) }
 
 test "the feature on top is the one that's found" {
   expect name_at(crossing(), cell(0, 0)) == "sea mark 1"
@@ -25,7 +24,7 @@ test "the feature on top is the one that's found" {
     and name_at(crossing(), cell(3, 1)) == "road 1"
   expect name_at(crossing(), each(cell(1, 3), cell(4, 3))) == "culvert 1"
   expect name_at(crossing(), cell(4, 4)) == "levee 2" and name_at(crossing(), cell(3, 3)) is none
-  expect crossing().feature_in(Area.between(cell(3, 4), cell(0, 4)), outline) == :barrier(0)
+  expect crossing().feature_in(Area.between(cell(3, 4), cell(0, 4))) == :barrier(0)
 }
 
 test "a feature's heights can be changed" {
@@ -48,7 +47,7 @@ fn three_of_each() -> Sketch {
   columns = [i32(0), 1, 2]
   Sketch {
     sea: columns.map(column => cell(column, 0)),
-    barriers: columns.map(column => levee([cell(column, 1)], 2)),
+    barriers: columns.map(column => levee([cell(column, 1)], 2).on(outline)),
     culverts: columns.map(column => Culvert {
       from: cell(column, 2),
       to: cell(column, 3),
@@ -60,8 +59,7 @@ fn three_of_each() -> Sketch {
 test "of two features that tie for the top, the later one is found" {
   (row, name) = each((i32(0), "sea mark 2"), (1, "levee 2"), (2, "culvert 2"))
   drawn = three_of_each()
-  expect drawn.feature_in(Area.between(cell(0, row), cell(1, row)), outline)
-      .map(top => drawn.name(top))
+  expect drawn.feature_in(Area.between(cell(0, row), cell(1, row))).map(top => drawn.name(top))
     == name
 }
 
@@ -81,7 +79,7 @@ test "changing one feature's height leaves the rest alone" {
   var drawn = three_of_each(), expected = three_of_each()
   drawn.set_heights(:barrier(1), [5])
   drawn.set_heights(:culvert(1), [-1])
-  expected.barriers[1] = levee([cell(1, 1)], 5)
+  expected.barriers[1] = levee([cell(1, 1)], 5).on(outline)
   expected.culverts[1].invert = -1
   expect drawn == expected
 }

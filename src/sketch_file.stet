@@ -3,7 +3,7 @@ import json { Json }
 import ./ascii_grid { HeightMap, Placement }
 import ./barrier { Barrier, Kind }
 import ./flood { Culvert }
-import ./grid { Cell }
+import ./grid { Cell, Outline }
 import ./heights { Height }
 import ./sketch { Sketch }
 
@@ -63,18 +63,22 @@ pub fn read(bytes: [u8], map: HeightMap) -> Sketch {
     fail Misfit.off_the_map(stray)
   }
 
-  barriers = saved.barriers.map(wall => restore(wall))
+  barriers = saved.barriers.map(wall => restore(wall, map.ground.outline()))
   Sketch { sea: saved.sea, barriers, culverts: saved.culverts }
 }
 
-fn restore(saved: SavedBarrier) -> Barrier {
+fn restore(saved: SavedBarrier, outline: Outline) -> Barrier {
   for end in [saved.points[0], saved.points[saved.points.size - 1]] {
     if end.is_added { fail Misfit.off_the_line(end.cell) }
   }
 
   drawn = saved.points.filter(point => not point.is_added)
-  var wall =
-    Barrier.new(saved.kind, drawn.map(point => point.cell), drawn.map(point => point.crest))
+  var wall = Barrier.new(
+    saved.kind,
+    drawn.map(point => point.cell),
+    drawn.map(point => point.crest),
+    outline,
+  )
   for i, point in saved.points {
     if not point.is_added { continue }
 

@@ -1,5 +1,7 @@
 import ./helpers { Place, cell, ground_of, levee, map_of }
 
+const outline = Outline { columns: 6, rows: 5 }
+
 fn small_map() -> HeightMap {
   map_of(ground_of(List.filled(5, "0 0 0 0 0 0"))).into_owned()
 }
@@ -16,6 +18,7 @@ test "a sketch reads back as it was" (
         kind,
         points.map(point => point.0.cell()),
         points.map(point => point.1),
+        outline,
       )
     ),
     culverts: pipes.map(((from, to, invert)) => Culvert {
@@ -43,14 +46,14 @@ test "anything that's off the map is refused" {
   stray = each(cell(6, 0), cell(0, -1))
   drawn = each(
     Sketch { sea: [stray] },
-    Sketch { barriers: [levee([cell(0, 0), stray], 1)] },
+    Sketch { barriers: [levee([cell(0, 0), stray], 1).on(outline)] },
     Sketch { culverts: [Culvert { from: cell(0, 0), to: stray, invert: 0 }] },
   )
   expect read(write(drawn, small_map()), small_map()) fails :off_the_map(_)
 }
 
 test "a file that was edited wrongly is refused" {
-  text = write(Sketch { barriers: [levee([cell(0, 0)], 7)] }, small_map())
+  text = write(Sketch { barriers: [levee([cell(0, 0)], 7).on(outline)] }, small_map())
   (before, after) = each(("7.000", "70000"), ("levee", "dam"), (`"sea"`, `"notes": 1, "sea"`))
   expect read(text.replace(before, after), small_map()) fails json.Error { .. }
 }
@@ -59,7 +62,8 @@ test "added points read back, each on its own pass" (
   route: [(Place, Height); 4],
   added: List<(u8, Height)>,
 ) {
-  var wall = Barrier.new(:road, route.map(point => point.0.cell()), route.map(point => point.1))
+  var wall =
+    Barrier.new(:road, route.map(point => point.0.cell()), route.map(point => point.1), outline)
   for (choice, crest) in added { wall.set_point(choice % wall.stations.size, crest) }
 
   drawn = Sketch { barriers: [wall] }
@@ -73,7 +77,7 @@ test "a sketch with no added points is saved as it always was" {
     \{"cell":\{"column":1,"row":0},"crest":2.000},\{"cell":\{"column":3,"row":4},"crest":2.000}
     ]}],"culverts":[]}
     """
-  drawn = Sketch { barriers: [levee([cell(1, 0), cell(3, 4)], 2)] }
+  drawn = Sketch { barriers: [levee([cell(1, 0), cell(3, 4)], 2).on(outline)] }
   expect read(saved, small_map()) == drawn
   expect write(drawn, small_map()) == "{json.pretty(saved)}\n"
 }

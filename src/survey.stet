@@ -4,7 +4,7 @@ part proofs/ring, proofs/levee, proofs/sides
 import ./ascii_grid { HeightMap }
 import ./barrier { Barrier }
 import ./flood { Flood, Terrain }
-import ./grid { Cell, Grid, Outline, shares_side }
+import ./grid { Cell, Grid, shares_side }
 import ./heights { Level }
 import ./line
 import ./sketch { Sketch }
@@ -22,8 +22,6 @@ pub fn Survey.new(take map: Frozen<HeightMap>, take drawn: Frozen<Sketch>) -> Su
 
   Survey { flood: Flood.of(drawn.value.terrain(map.ground)), map, sketch: drawn }
 }
-
-pub fn Survey.outline(self) -> Outline { @map.ground.outline() }
 
 // Names a culvert that a barrier stands on, which is probably a slip in the drawing. Water has to
 // get over the crest to use it.

@@ -1,8 +1,8 @@
-import ./barrier { Barrier }
+import ./grid { Outline }
 import ./flood { Culvert }
 import ./heights { Height }
 import ./helpers {
-  Place, Step, cell, cells_of, generated_ground, ground_of, levee, map_of, meters, survey_of,
+  Place, Step, Wall, cell, cells_of, generated_ground, ground_of, levee, map_of, meters, survey_of,
 }
 import ./scenes { Model, Scene, crests_of }
 
@@ -25,7 +25,7 @@ test "water goes around a levee that stops short" {
 }
 
 test "a low road doesn't cut through a levee or a hill" {
-  road = Barrier.new(:road, [cell(1, 0), cell(4, 0)], [1, 1])
+  road = Wall(:road, [cell(1, 0), cell(4, 0)], [1, 1])
   survey = survey_of(["-1 0 0 0 5"], [levee([cell(2, 0)], 3), road])
   expect cells_of(survey.map.ground).map(place => survey.flood.terrain.surface.at(place))
     == [-1, 1, 3, 1, 5]
@@ -47,8 +47,8 @@ test "raising crests lowers no level" (
   culverts: List<Culvert> = [Culvert { from: pipe.0.cell(), to: pipe.1.cell(), invert: 1 }]
   var low = Sketch { sea: [cell(0, 0)], culverts }, high = copy low
   for points in walls {
-    wall =
-      Barrier.new(:levee, points.map(point => point.0.cell()), points.map(point => meters(point.1)))
+    wall = Wall(:levee, points.map(point => point.0.cell()), points.map(point => meters(point.1)))
+      .on(map.ground.outline())
     low.barriers.push(wall)
     high.barriers.push(wall.with_crests(points.map(point => meters(max(point.1, point.2)))))
   }
@@ -69,7 +69,7 @@ test "the surface and the levels of a whole sketch match a slow model" (scene: S
 
 test "a closed levee keeps its inside dry, up to its lowest crest" {
   diamond = [cell(2, 0), cell(4, 2), cell(2, 4), cell(0, 2), cell(2, 0)]
-  survey = survey_of(flat, [Barrier.new(:levee, diamond, [2, 2, 2, 2, 2])])
+  survey = survey_of(flat, [Wall(:levee, diamond, [2, 2, 2, 2, 2])])
   expect survey.level_at(cell(2, 2)) == 2
 }
 
@@ -89,9 +89,11 @@ test "a levee slopes evenly through a point that it runs straight through" {
     (List.filled(7, "0 0 0"), [cell(1, 0), cell(1, 3), cell(1, 6)]),
     (List.filled(3, "0 0 0 0 0 0 0"), [cell(0, 1), cell(3, 1), cell(6, 1)]),
   )
-  wall = Barrier.new(:levee, each(copy points, points.reversed()), [5, 2, 5])
-  surface = survey_of(rows, [wall]).flood.terrain.surface
-  expect wall.stations.map(station => surface.at(station.cell)) == [5, 4, 3, 2, 3, 4, 5]
+  wall = Wall(:levee, each(copy points, points.reversed()), [5, 2, 5])
+  survey = survey_of(rows, [wall])
+  expect survey.sketch.barriers[0].stations.map(
+    station => survey.flood.terrain.surface.at(station.cell)
+  ) == [5, 4, 3, 2, 3, 4, 5]
 }
 
 type Stride = i32 where -3 <= it <= 3
@@ -110,34 +112,30 @@ test "every cell's crest matches the slow model" (
     points.push(cell(points[i].column + east, points[i].row + south))
   }
 
-  wall = Barrier.new(:levee, points, [first] + legs.map(leg => leg.3))
   outline = Outline { columns: i32(columns), rows: i32(rows) }
-  expect List.filled_by(wall.stations.size, index => wall.crest_at(index, outline))
-    == crests_of(wall, outline)
+  wall = Barrier.new(:levee, points, [first] + legs.map(leg => leg.3), outline)
+  expect List.filled_by(wall.stations.size, index => wall.crest_at(index)) == crests_of(wall)
 }
 
 test "water gets over a low point at a levee's corner" {
-  wall = Barrier.new(:levee, [cell(2, 0), cell(2, 2), cell(4, 2)], [5, 2, 5])
+  wall = Wall(:levee, [cell(2, 0), cell(2, 2), cell(4, 2)], [5, 2, 5])
   expect survey_of(flat, [wall]).level_at(cell(4, 0)) == 2
 }
 
 test "water gets through a notch in a diagonal levee" {
   points = [cell(4, 0), cell(3, 1), cell(2, 2), cell(1, 3), cell(0, 4)]
-  wall = Barrier.new(:levee, points, [5, 5, 2, 5, 5])
+  wall = Wall(:levee, points, [5, 5, 2, 5, 5])
   expect survey_of(flat, [wall]).level_at(cell(4, 4)) == 2
 }
 
-fn level_on_a_plain(take barriers: List<Barrier>, place: Cell) -> Level {
-  survey_of(List.filled(21, "0 ".repeat(21)), barriers).level_at(place)
+fn level_on_a_plain(walls: [Wall], place: Cell) -> Level {
+  survey_of(List.filled(21, "0 ".repeat(21)), walls).level_at(place)
 }
 
 // Draws one barrier through the points, or two that meet at the point at `joint`.
-fn defense(points: [Cell], crests: [Height], joint: Size?) -> List<Barrier> {
-  at = joint else return [Barrier.new(:levee, points, crests)]
-  [
-    Barrier.new(:levee, points[..=at], crests[..=at]),
-    Barrier.new(:road, points[at..], crests[at..]),
-  ]
+fn defense(points: [Cell], crests: [Height], joint: Size?) -> List<Wall> {
+  at = joint else return [Wall(:levee, points, crests)]
+  [Wall(:levee, points[..=at], crests[..=at]), Wall(:road, points[at..], crests[at..])]
 }
 
 type Crest = Int where 1 <= it <= 9
@@ -193,7 +191,8 @@ test "a straight levee between any two edges holds back no sea that's as high as
   rim = cells.filter(place => share_an_edge(place, place, columns, rows))
   start = rim[choices[0] % rim.size]
   ends = rim.filter(place => not share_an_edge(start, place, columns, rows))
-  wall = Barrier.new(:levee, [start, ends[choices[1] % ends.size]], steps.map(step => meters(step)))
+  wall = Wall(:levee, [start, ends[choices[1] % ends.size]], steps.map(step => meters(step)))
+    .on(ground.outline())
   land = cells.filter(place => not wall.stations.any(station => station.cell == place))
   drawn = Sketch { sea: [land[choices[2] % land.size]], barriers: [wall] }
   survey = Survey.new(map_of(ground), Frozen.of(drawn))

@@ -136,7 +136,7 @@ fn wording(state: App, question: Question) -> Text {
     :heights(feature) => "Height of {state.survey().sketch.value.name(feature)} in meters:"
     :spot(index, cell) => {
       drawn = state.survey().sketch.value
-      crest = heights.text(drawn.barriers[index].crest_in(cell, state.survey().outline()))
+      crest = heights.text(drawn.barriers[index].crest_in(cell))
       "Raise {drawn.name(:barrier(index))} here from {crest} to:"
     }
   }

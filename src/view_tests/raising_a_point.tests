@@ -148,10 +148,8 @@ test "p raises the spot as a slow model does, unless that lowers a level" (
   if built.is_empty() { return }
 
   place = built[choice % built.size]
-  top = walls.flat_map(wall => crests_in(wall, place, before.outline())).max()
-    else panic("a barrier is there")
-  index = walls.find_last_where(wall => crests_in(wall, place, before.outline()).has(top))
-    else panic("one has it")
+  top = walls.flat_map(wall => crests_in(wall, place)).max() else panic("a barrier is there")
+  index = walls.find_last_where(wall => crests_in(wall, place).has(top)) else panic("one has it")
   height = top + Meters.units(millimeters)
   points = points_after_raise(walls[index], place, height)
   var expected = copy before.sketch.value
@@ -173,10 +171,10 @@ test "p raises the spot as a slow model does, unless that lowers a level" (
   raised = run.state.survey().sketch.barriers[index]
   expect List.filled_by(raised.stops.size, i => (raised.stops[i], raised.crests[i])) == points
   expect raised.stations == walls[index].stations and run.state.survey().sketch.value == expected
-  expect crests_in(raised, place, before.outline()).all(crest => crest == height)
+  expect crests_in(raised, place).all(crest => crest == height)
   expect low.cells.all(other => run.state.survey().flood.at(other)?.level == high.levels[other])
 
-  (was, now) = (crests_of(walls[index], before.outline()), crests_of(raised, before.outline()))
+  (was, now) = (crests_of(walls[index]), crests_of(raised))
   expect run.screen.contains("lowers the crest") == any i in 0..was.size { now[i] < was[i] }
   run.press("u")
   expect run.state.survey().sketch == before.sketch
