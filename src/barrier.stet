@@ -5,96 +5,116 @@ import ./line { Station }
 
 pub type Kind = levee | road
 
-// Each point has a crest height, and the crest slopes evenly from one point to the next.
+// A place on a barrier that has a crest height. It's a cell of the route that was drawn, unless it
+// was added afterward.
+pub data Point { position: Size, crest: Height, is_added: Bool = false }
+
+// The crest slopes evenly from each point to the next. A position is an index in `stations`.
 pub type Barrier {
   pub readonly kind: Kind,
   // The map that it's on, since a crest is held down along that map's edge.
   pub readonly outline: Outline,
-  // The points that were drawn. They alone decide which cells the barrier has.
-  pub readonly route: List<Cell>,
   // Every version that undo keeps shares these, or each edit would copy every cell of every
   // barrier.
   pub readonly stations: Frozen<List<Station>>,
-  // The position in `stations` of each point, whether it was drawn or added later.
-  pub readonly stops: List<Size>,
-  pub readonly crests: List<Height>,
+  pub readonly points: List<Point>,
 }
-  claim @crests.size == @stops.size
-  claim line.joins(@stations, @route) and line.is_straight(@stations, @route)
-  claim @stops.size > 0 and @stops[0] == 0 and @stops[@stops.size - 1] == @stations.size - 1
-  claim @stops.is_sorted()
+  claim line.joins(@stations, @route()) and line.is_straight(@stations, @route())
+  claim @points.size > 0
+    and @points[0].position == 0
+    and @points[@points.size - 1].position == @stations.size - 1
+  claim every j in 0..@points.size, i in 0..j { @points[i].position <= @points[j].position }
 
-pub fn Barrier.new(
-  kind: Kind,
-  take points: List<Cell>,
-  take crests: List<Height>,
-  outline: Outline,
-) -> Barrier {
-  require points.size > 0, crests.size == points.size
-
-  claim result.kind == kind and result.route == points and result.crests == crests
-  claim result.outline == outline
-  claim result.points() == points
-  claim every i, stop in result.stops { stop == line.steps_to(points, i) }
-
-  stations = Frozen.of(line.through(points))
-  Barrier { kind, outline, stations, stops: line.positions_of(points), route: points, crests }
+// The cells of the points that were drawn. They alone decide which cells the barrier has.
+pub spec fn Barrier.route(self) -> [Cell] {
+  @points.filter(point => not point.is_added).map(point => @stations[point.position].cell)
 }
 
-pub fn Barrier.points(self) -> List<Cell> { @stops.map(stop => @stations[stop].cell) }
+pub fn Barrier.new(kind: Kind, route: [Cell], crests: [Height], outline: Outline) -> Barrier {
+  require route.size > 0, crests.size == route.size
 
-pub fn Barrier.with_crests(self, take crests: List<Height>) -> Barrier {
-  require crests.size == @crests.size
+  claim result.kind == kind and result.outline == outline and result.crests() == crests
+  claim result.route() == route and result.point_cells() == route
+  claim every i, point in result.points { point.position == line.steps_to(route, i) }
 
-  claim result.has_same_line(self) and result.stops == @stops and result.crests == crests
+  positions = line.positions_of(route)
+  points = List.filled_by(route.size, i => Point { position: positions[i], crest: crests[i] })
+  Barrier { kind, outline, stations: Frozen.of(line.through(route)), points }
+}
 
-  Barrier { ..self, crests }
+pub fn Barrier.point_cells(self) -> List<Cell> {
+  @points.map(point => @stations[point.position].cell)
+}
+
+pub fn Barrier.crests(self) -> List<Height> { @points.map(point => point.crest) }
+
+pub fn Barrier.with_crests(self, crests: [Height]) -> Barrier {
+  require crests.size == @points.size
+
+  claim result.has_same_line(self) and result.has_same_positions(self) and result.crests() == crests
+
+  points = List.filled_by(crests.size, i => Point { ..@points[i], crest: crests[i] })
+  Barrier { ..self, points }
 }
 
 pub spec fn Barrier.has_same_line(self, other: Barrier) -> Bool {
   @kind == other.kind
     and @outline == other.outline
-    and @route == other.route
+    and @route() == other.route()
     and @stations == other.stations
 }
 
-// Whether a position in `stations` is at or beyond one of the points on either side of `spot`.
-pub spec fn Barrier.is_beyond(self, index: Int, spot: Int) -> Bool {
-  any stop in @stops { index <= stop < spot or spot < stop <= index }
+pub spec fn Barrier.has_same_positions(self, other: Barrier) -> Bool {
+  @points.size == other.points.size
+    and every i, point in @points { point.position == other.points[i].position }
 }
 
-// Gives the crest this height at a position in `stations`, and adds a point if there's none there.
-pub fn Barrier.set_point(edit self, index: Size, crest: Height) {
-  require index < @stations.size
+pub spec fn Barrier.has_point_at(self, position: Int) -> Bool {
+  any point in @points { point.position == position }
+}
+
+// Whether `position` is at or beyond one of the points on either side of `changed`.
+pub spec fn Barrier.is_beyond(self, position: Int, changed: Int) -> Bool {
+  any point in @points {
+    position <= point.position < changed or changed < point.position <= position
+  }
+}
+
+// Gives the crest this height at a position, and adds a point if there's none there.
+pub fn Barrier.set_point(edit self, position: Size, crest: Height) {
+  require position < @stations.size
 
   claim @has_same_line(old self)
-  claim @crest_at(index) == crest
-  claim every stop: Size {
-    @stops.has(stop) == (stop == index or (old @stops).has(stop))
+  claim @crest_at(position) == crest
+  claim every other: Size {
+    @has_point_at(other) == (other == position or (old self).has_point_at(other))
   }
 
   claim every other in 0..@stations.size {
-    if (old self).is_beyond(other, index) { @crest_at(other) == (old self).crest_at(other) }
+    if (old self).is_beyond(other, position) { @crest_at(other) == (old self).crest_at(other) }
   }
 
-  at = @next_point(index)
-  if @stops[at] == index {
-    // A route may repeat a point.
-    @crests = List.filled_by(@stops.size, i => if @stops[i] == index { crest } else { @crests[i] })
+  at = @next_point(position)
+  if @points[at].position == position {
+    // A route may repeat a cell, so several points can be there.
+    @points = @points.map(point => if point.position == position {
+      Point { ..point, crest }
+    } else {
+      point
+    })
   } else {
-    @stops.insert(at, index)
-    @crests.insert(at, crest)
+    @points.insert(at, Point { position, crest, is_added: true })
   }
 
   prove every other in 0..@stations.size {
-    if (old self).is_beyond(other, index) { @crest_at(other) == (old self).crest_at(other) }
+    if (old self).is_beyond(other, position) { @crest_at(other) == (old self).crest_at(other) }
   } by {
-    if (old self).is_beyond(other, index) { a_point_is_local(old self, self, index, other) }
+    if (old self).is_beyond(other, position) { a_point_is_local(old self, self, position, other) }
   }
 }
 
 // Whether the barrier has a point of this height at each pass over the cell in its first `count`
-// stations, and is otherwise as it was, from the points on either side of those onward.
+// positions, and is otherwise as it was, from the points on either side of those onward.
 pub spec fn Barrier.is_set_in(
   self,
   before: Barrier,
@@ -105,11 +125,12 @@ pub spec fn Barrier.is_set_in(
   @has_same_line(before)
     and (every i, station in @stations {
       is_pass = i < count and station.cell == cell
-      @stops.has(i) == (is_pass or before.stops.has(i)) and if is_pass { @crest_at(i) == crest }
+      @has_point_at(i) == (is_pass or before.has_point_at(i))
+        and if is_pass { @crest_at(i) == crest }
     })
     and every i in 0..@stations.size {
       @crest_at(i) == before.crest_at(i)
-        or any spot, station in @stations { station.cell == cell and not before.is_beyond(i, spot) }
+        or any pass, station in @stations { station.cell == cell and not before.is_beyond(i, pass) }
     }
 }
 
@@ -117,55 +138,54 @@ pub spec fn Barrier.is_set_in(
 pub fn Barrier.set_crest_in(edit self, cell: Cell, crest: Height) {
   claim @is_set_in(old self, cell, crest, @stations.size)
 
-  for index in 0..@stations.size {
-    invariant @is_set_in(old self, cell, crest, index)
+  for position in 0..@stations.size {
+    invariant @is_set_in(old self, cell, crest, position)
 
-    if @stations[index].cell != cell { continue }
+    if @stations[position].cell != cell { continue }
 
     spec before = self
-    prove every stop in old @stops { before.stops.has(stop) }
+    prove every point in old @points { before.has_point_at(point.position) }
 
-    @set_point(index, crest)
+    @set_point(position, crest)
     prove every i in 0..@stations.size {
-      if (old self).is_beyond(i, index) { before.is_beyond(i, index) }
+      if (old self).is_beyond(i, position) { before.is_beyond(i, position) }
     }
   }
 }
 
-// Finds the first point that's at or after a position in `stations`.
-fn Barrier.next_point(self, index: Size) -> Size {
-  require index < @stations.size
+// Finds the first point that's at or after a position.
+fn Barrier.next_point(self, position: Size) -> Size {
+  require position < @stations.size
 
-  claim result < @stops.size
-  claim every i, stop in @stops { (i < result) == (stop < index) }
+  claim result < @points.size
+  claim every i, point in @points { (i < result) == (point.position < position) }
 
-  @stops.partition_point(stop => stop < index)
+  @points.partition_point(point => point.position < position)
 }
 
-// Returns the height of the crest at a position in `stations`.
-pub fn Barrier.crest_at(self, index: Size) -> Height {
-  require index < @stations.size
+pub fn Barrier.crest_at(self, position: Size) -> Height {
+  require position < @stations.size
 
-  spec next = @next_point(index)
-  spec previous = max(next - 1, 0)
+  spec next = @points[@next_point(position)]
+  spec previous = @points[max(@next_point(position) - 1, 0)]
 
   // The crest doesn't sag or bulge between two points.
-  claim min(@crests[previous], @crests[next]) <= result <= max(@crests[previous], @crests[next])
+  claim min(previous.crest, next.crest) <= result <= max(previous.crest, next.crest)
 
   // It's the even slope between them, rounded down to the millimeter. But a cell that's next to a
   // corner or an end, and isn't itself a point, is no higher than that corner or end. Nor is a cell
   // higher than a point that it runs from along the map's edge, if the other point is off that
   // edge.
-  spec first = @crests[previous].units
-  spec last = @crests[next].units
-  spec steps_done = index - @stops[previous]
-  spec steps_left = @stops[next] - index
-  spec here = @stations[index].cell
-  spec behind = @stations[@stops[previous]].cell
-  spec ahead = @stations[@stops[next]].cell
-  spec is_held_by_first = (steps_done == 1 and line.turns_or_ends(@stations, index - 1))
+  spec first = previous.crest.units
+  spec last = next.crest.units
+  spec steps_done = position - previous.position
+  spec steps_left = next.position - position
+  spec here = @stations[position].cell
+  spec behind = @stations[previous.position].cell
+  spec ahead = @stations[next.position].cell
+  spec is_held_by_first = (steps_done == 1 and line.turns_or_ends(@stations, position - 1))
     or @outline.is_on_way_off_edge(here, behind, ahead)
-  spec is_held_by_last = (steps_left == 1 and line.turns_or_ends(@stations, index + 1))
+  spec is_held_by_last = (steps_left == 1 and line.turns_or_ends(@stations, position + 1))
     or @outline.is_on_way_off_edge(here, ahead, behind)
   claim result.units
     == if steps_left == 0 {
@@ -178,25 +198,33 @@ pub fn Barrier.crest_at(self, index: Size) -> Height {
       first + ((last - first) * steps_done).floor_div(steps_done + steps_left)
     }
 
-  to = @next_point(index)
-  if @stops[to] == index { return @crests[to] }
+  at = @next_point(position)
+  if @points[at].position == position { return @points[at].crest }
 
-  (low, high) = if @crests[to - 1] <= @crests[to] { (to - 1, to) } else { (to, to - 1) }
-  if @is_held_down(index, @stops[low], @stops[high]) { return @crests[low] }
-  between(@crests[to - 1], @crests[to], index - @stops[to - 1], @stops[to] - index)
+  (start, end) = (@points[at - 1], @points[at])
+  (low, high) = if start.crest <= end.crest { (start, end) } else { (end, start) }
+  if @is_held_down(position, low.position, high.position) { return low.crest }
+
+  crest = between(start.crest, end.crest, position - start.position, end.position - position)
+  prove crest.units == first + ((last - first) * steps_done).floor_div(steps_done + steps_left)
+  crest
 }
 
 // Whether water that gets over the low end of a slope may need this cell of it to cross the line.
-// Sloping such a cell would hide the low point. All three are positions in `stations`.
-fn Barrier.is_held_down(self, index: Size, low: Size, high: Size) -> Bool {
+// Sloping such a cell would hide the low point. All three arguments are positions.
+fn Barrier.is_held_down(self, position: Size, low: Size, high: Size) -> Bool {
   // A corner's two free sides face the same way, so water crosses by the cell next to it. An end
   // counts too, since it may make a corner with another barrier or the map's edge.
-  is_next_to_corner = (index - low).abs() == 1 and not line.runs_straight(@stations, low)
+  is_next_to_corner = (position - low).abs() == 1 and not line.runs_straight(@stations, low)
 
   // Cells on the map's edge have only one free side, so water follows them all to where the line
   // leaves the edge.
   is_next_to_corner
-    or @outline.is_on_way_off_edge(@stations[index].cell, @stations[low].cell, @stations[high].cell)
+    or @outline.is_on_way_off_edge(
+      @stations[position].cell,
+      @stations[low].cell,
+      @stations[high].cell,
+    )
 }
 
 // Returns the crest of the highest pass over the cell, or `bottomless` if there's none.
@@ -239,56 +267,57 @@ fn between(start: Height, end: Height, done: Steps, left: Steps) -> Height {
   Meters.units(Int(weighted.floor_div(done + left)))
 }
 
-// Adding or changing the point at `index` does nothing beyond the points on either side.
-proof fn a_point_is_local(before: Barrier, after: Barrier, index: Size, other: Size) {
-  require after.has_same_line(before), max(index, other) < before.stations.size
-  require before.is_beyond(other, index)
+// Adding or changing the point at `position` does nothing beyond the points on either side.
+proof fn a_point_is_local(before: Barrier, after: Barrier, position: Size, other: Size) {
+  require after.has_same_line(before), max(position, other) < before.stations.size
+  require before.is_beyond(other, position)
 
-  spec at = before.next_point(index)
-  spec added = if before.stops[at] == index { 0 } else { 1 }
+  spec at = before.next_point(position)
+  spec added = if before.points[at].position == position { 0 } else { 1 }
 
-  require after.stops.size == before.stops.size + added, after.stops[at] == index
-  require every i, stop in before.stops {
-    now = if i < at { i } else { i + added }
-    after.stops[now] == stop and (stop == index or after.crests[now] == before.crests[i])
+  require after.points.size == before.points.size + added, after.points[at].position == position
+  require every i, point in before.points {
+    now = after.points[if i < at { i } else { i + added }]
+    now.position == point.position and (point.position == position or now.crest == point.crest)
   }
 
   claim after.crest_at(other) == before.crest_at(other)
 
   next = before.next_point(other)
-  prove every i, stop in before.stops {
-    (i < next) == (stop < other)
-      and (i < at) == (stop < index)
-      and (i < at or before.stops[at] <= stop)
+  prove every i, point in before.points {
+    (i < next) == (point.position < other)
+      and (i < at) == (point.position < position)
+      and (i < at or before.points[at].position <= point.position)
   }
 
-  if other > index {
-    prove before.stops[next] == other or (next > at and before.stops[next - 1] > index)
+  if other > position {
+    prove before.points[next].position == other
+      or (next > at and before.points[next - 1].position > position)
   }
 }
 
 // Whether `high` follows the same line as `low`, with no crest height that's lower.
 pub spec fn is_raised(low: Barrier, high: Barrier) -> Bool {
   high.has_same_line(low)
-    and high.stops == low.stops
-    and every i in 0..low.crests.size { low.crests[i] <= high.crests[i] }
+    and high.has_same_positions(low)
+    and every i, point in low.points { point.crest <= high.points[i].crest }
 }
 
 // Raising some of the points doesn't lower the crest anywhere between them.
-pub proof fn raising_lowers_no_crest(low: Barrier, high: Barrier, index: Size) {
-  require is_raised(low, high), index < low.stations.size
+pub proof fn raising_lowers_no_crest(low: Barrier, high: Barrier, position: Size) {
+  require is_raised(low, high), position < low.stations.size
 
-  claim low.crest_at(index) <= high.crest_at(index)
+  claim low.crest_at(position) <= high.crest_at(position)
 
-  to = low.next_point(index)
-  if low.stops[to] == index { return }
+  at = low.next_point(position)
+  if low.points[at].position == position { return }
   between_rises(
-    low.crests[to - 1],
-    low.crests[to],
-    high.crests[to - 1],
-    high.crests[to],
-    index - low.stops[to - 1],
-    low.stops[to] - index,
+    low.points[at - 1].crest,
+    low.points[at].crest,
+    high.points[at - 1].crest,
+    high.points[at].crest,
+    position - low.points[at - 1].position,
+    low.points[at].position - position,
   )
 }
 
@@ -310,14 +339,14 @@ proof fn between_rises(
 }
 
 test "the crest slopes from each point to the next" {
-  points = [Cell { column: 0, row: 0 }, Cell { column: 3, row: 0 }, Cell { column: 5, row: 0 }]
-  barrier = Barrier.new(:levee, points, [0, -1, 3], Outline { columns: 9, rows: 9 })
+  route = [Cell { column: 0, row: 0 }, Cell { column: 3, row: 0 }, Cell { column: 5, row: 0 }]
+  barrier = Barrier.new(:levee, route, [0, -1, 3], Outline { columns: 9, rows: 9 })
   expect List.filled_by(6, index => barrier.crest_at(index)) == [0, -0.334, -0.667, -1, 1, 3]
 }
 
 test "the cells next to a corner or an end are no higher than it" {
-  points = [Cell { column: 0, row: 0 }, Cell { column: 3, row: 0 }, Cell { column: 3, row: 2 }]
-  barrier = Barrier.new(:levee, points, [-1, 0, 3], Outline { columns: 9, rows: 9 })
+  route = [Cell { column: 0, row: 0 }, Cell { column: 3, row: 0 }, Cell { column: 3, row: 2 }]
+  barrier = Barrier.new(:levee, route, [-1, 0, 3], Outline { columns: 9, rows: 9 })
   expect List.filled_by(6, index => barrier.crest_at(index)) == [-1, -1, -0.334, 0, 0, 3]
 }
 
@@ -326,8 +355,8 @@ test "a point that's added to a slant doesn't move the line, as a drawn one woul
   drawn = Barrier.new(:levee, [start, end], [1, 1], Outline { columns: 9, rows: 9 })
   var barrier = copy drawn
   barrier.set_point(2, 3)
-  expect barrier.points() == [start, Cell { column: 2, row: 0 }, end]
-  expect barrier.crests == [1, 3, 1] and barrier.stations == drawn.stations
-  expect line.through(barrier.points()).map(station => station.cell)
+  expect barrier.point_cells() == [start, Cell { column: 2, row: 0 }, end]
+  expect barrier.crests() == [1, 3, 1] and barrier.stations == drawn.stations
+  expect line.through(barrier.point_cells()).map(station => station.cell)
     != drawn.stations.map(station => station.cell)
 }

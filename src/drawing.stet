@@ -54,9 +54,9 @@ fn App.add_barrier(edit self, kind: barrier.Kind, points: [Cell], answer: Str) {
     now.size == was.size + 1
       and now[..was.size] == was
       and now[was.size].kind == kind
-      and now[was.size].route == points
-      and now[was.size].points() == points
-      and now[was.size].crests == answers.read_heights(answer, points.size)
+      and now[was.size].route() == points
+      and now[was.size].point_cells() == points
+      and now[was.size].crests() == answers.read_heights(answer, points.size)
   }
 
   crests = answers.read_heights(answer, points.size)

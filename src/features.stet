@@ -74,12 +74,12 @@ pub spec fn is_no_higher(wall: Barrier, area: Area, level: Level) -> Bool {
 pub fn Sketch.heights_of(self, feature: Feature) -> List<Height> {
   match feature {
     :sea(_) => []
-    :barrier(index) => @barriers[index].crests
+    :barrier(index) => @barriers[index].crests()
     :culvert(index) => [@culverts[index].invert]
   }
 }
 
-pub fn Sketch.set_heights(edit self, feature: Feature, take values: List<Height>) {
+pub fn Sketch.set_heights(edit self, feature: Feature, values: [Height]) {
   require values.size == @heights_of(feature).size
 
   claim @heights_of(feature) == values

@@ -93,11 +93,11 @@ fn steps_along_edge(cells: [Cell], outline: Outline) -> Size {
 
 // Works out the crest height at each of a barrier's cells, from the heights that were typed.
 pub fn crests_of(wall: Barrier) -> List<Height> {
-  (cells, points) = (wall.stations.map(station => station.cell), wall.points())
-  var crests: List<Height> = [wall.crests[0]]
+  (cells, points) = (wall.stations.map(station => station.cell), wall.point_cells())
+  var crests: List<Height> = [wall.points[0].crest]
   for leg in 1..points.size {
     (a, b) = (points[leg - 1], points[leg])
-    (start, end) = (wall.crests[leg - 1], wall.crests[leg])
+    (start, end) = (wall.points[leg - 1].crest, wall.points[leg].crest)
     length = Int((a.column - b.column).abs() + (a.row - b.row).abs())
     first = crests.size - 1
     for step in 1..=length {

@@ -31,7 +31,7 @@ test "a feature's heights can be changed" {
   var drawn = crossing()
   drawn.set_heights(:barrier(1), [4, 4.5])
   drawn.set_heights(:culvert(0), [-1])
-  expect drawn.barriers.map(wall => wall.crests) == [[3, 3], [4, 4.5], [2, 2]]
+  expect drawn.barriers.map(wall => wall.crests()) == [[3, 3], [4, 4.5], [2, 2]]
   expect drawn.culverts[0].invert == -1 and name_at(drawn, cell(2, 1)) == "road 1"
 }
 

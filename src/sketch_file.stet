@@ -16,7 +16,8 @@ data Layout { columns: Int, rows: Int, placement: Placement }
 
 data SavedBarrier { kind: Kind, points: List<Point> } where points.size > 0, "needs a point"
 
-// A point that was added to a barrier isn't part of its route.
+// A point is saved by its cell, and not by its position. One that was added isn't part of the
+// route.
 data Point { cell: Cell, crest: Height, is_added: Bool = false }
 
 Point is Json { omits_defaults = true }
@@ -41,9 +42,12 @@ fn layout_of(map: HeightMap) -> Layout {
 pub fn write(drawn: Sketch, map: HeightMap) -> Text {
   barriers = drawn.barriers.map(wall => SavedBarrier {
     kind: wall.kind,
-    points: List.filled_by(wall.stops.size, i => {
-      station = wall.stations[wall.stops[i]]
-      Point { cell: station.cell, crest: wall.crests[i], is_added: station.done < station.length }
+    points: wall.points.map(point => {
+      Point {
+        cell: wall.stations[point.position].cell,
+        crest: point.crest,
+        is_added: point.is_added,
+      }
     }),
   })
 
@@ -83,8 +87,8 @@ fn restore(saved: SavedBarrier, outline: Outline) -> Barrier {
     if not point.is_added { continue }
 
     // The wall has all the points before this one, so its point `i` is the next that was drawn.
-    first = wall.stops[i - 1] + 1
-    between = wall.stations[first..max(first, wall.stops[i])]
+    first = wall.points[i - 1].position + 1
+    between = wall.stations[first..max(first, wall.points[i].position)]
     steps = between.find_where(station => station.cell == point.cell)
       else fail Misfit.off_the_line(point.cell)
     wall.set_point(first + steps, point.crest)

@@ -197,6 +197,6 @@ test "a straight levee between any two edges holds back no sea that's as high as
   drawn = Sketch { sea: [land[choices[2] % land.size]], barriers: [wall] }
   survey = Survey.new(map_of(ground), Frozen.of(drawn))
   for place in land {
-    expect survey.level_at(place) == 0 or survey.level_at(place) == wall.crests.min()
+    expect survey.level_at(place) == 0 or survey.level_at(place) == wall.crests().min()
   }
 }

@@ -53,10 +53,11 @@ spec fn divides_the_map(ground: Grid<Level>, points: [Cell]) -> Bool {
 // culvert that the sea could fill passes under it.
 spec fn Survey.is_held_by(self, wall: Barrier, sea_level: Level) -> Bool {
   @sketch.barriers.has(wall)
-    and (every crest in wall.crests { crest > sea_level })
+    and (every point in wall.points { point.crest > sea_level })
     and every pipe in @sketch.culverts {
       pipe.invert > sea_level
-        or side_of(@map.ground, wall.route, pipe.from) == side_of(@map.ground, wall.route, pipe.to)
+        or side_of(@map.ground, wall.route(), pipe.from)
+          == side_of(@map.ground, wall.route(), pipe.to)
     }
 }
 
@@ -67,9 +68,9 @@ pub proof fn a_drawn_levee_keeps_the_sea_out(
   cell: Cell,
   sea_level: Level,
 ) {
-  require survey.is_held_by(wall, sea_level), divides_the_map(survey.map.ground, wall.route)
+  require survey.is_held_by(wall, sea_level), divides_the_map(survey.map.ground, wall.route())
   require every sea in survey.sketch.sea {
-    side_of(survey.map.ground, wall.route, sea) != side_of(survey.map.ground, wall.route, cell)
+    side_of(survey.map.ground, wall.route(), sea) != side_of(survey.map.ground, wall.route(), cell)
   }
 
   // `way_in` is proved to end, so this only supposes that the way fits in a list.
@@ -83,11 +84,11 @@ pub proof fn a_drawn_levee_keeps_the_sea_out(
 }
 
 proof fn no_way_changes_sides(survey: Survey, wall: Barrier, way: [Cell], sea_level: Level) {
-  require survey.is_held_by(wall, sea_level), divides_the_map(survey.map.ground, wall.route)
+  require survey.is_held_by(wall, sea_level), divides_the_map(survey.map.ground, wall.route())
   require survey.flood.terrain.is_open_way(way, sea_level)
 
-  claim side_of(survey.map.ground, wall.route, way[0])
-    == side_of(survey.map.ground, wall.route, way[way.size - 1])
+  claim side_of(survey.map.ground, wall.route(), way[0])
+    == side_of(survey.map.ground, wall.route(), way[way.size - 1])
 
   if way.size == 1 { return }
   no_way_changes_sides(survey, wall, way[..way.size - 1], sea_level)
@@ -108,10 +109,10 @@ proof fn the_crest_is_dry(survey: Survey, wall: Barrier, cell: Cell, sea_level: 
 }
 
 proof fn neighbors_share_a_side(ground: Grid<Level>, wall: Barrier, a: Cell, b: Cell) {
-  require divides_the_map(ground, wall.route), ground.has(a), ground.has(b), shares_side(a, b)
+  require divides_the_map(ground, wall.route()), ground.has(a), ground.has(b), shares_side(a, b)
   require not line.passes(wall.stations, a), not line.passes(wall.stations, b)
 
-  claim side_of(ground, wall.route, a) == side_of(ground, wall.route, b)
+  claim side_of(ground, wall.route(), a) == side_of(ground, wall.route(), b)
 
   cells = wall.stations.map(station => station.cell)
   cells_turn_as_legs_do(wall, cells, a)
@@ -133,11 +134,11 @@ proof fn same_in_a_row(wall: [Cell], a: Cell, b: Cell) {
 proof fn cells_turn_as_legs_do(wall: Barrier, cells: [Cell], cell: Cell) {
   require cells == wall.stations.map(station => station.cell), not line.passes(wall.stations, cell)
 
-  claim turns_around(cells, cell) == legs_around(wall.route, wall.route.size - 1, cell)
+  claim turns_around(cells, cell) == legs_around(wall.route(), wall.route().size - 1, cell)
 
   turns_so_far(wall, cells, cell)
   last = wall.stations[cells.size - 1]
-  resting_adds_no_turns(wall.route, last.to, wall.route.size - 1, cell)
+  resting_adds_no_turns(wall.route(), last.to, wall.route().size - 1, cell)
 }
 
 // `cells` is the first part of the wall.
@@ -147,20 +148,20 @@ proof fn turns_so_far(wall: Barrier, cells: [Cell], cell: Cell) {
 
   spec here = wall.stations[cells.size - 1]
   claim turns_around(cells, cell)
-    == legs_around(wall.route, here.from, cell)
-      + leg_crossing(wall.route[here.from], wall.route[here.to], here.cell.row, cell)
+    == legs_around(wall.route(), here.from, cell)
+      + leg_crossing(wall.route()[here.from], wall.route()[here.to], here.cell.row, cell)
 
   if cells.size == 1 { return }
   turns_so_far(wall, cells[..cells.size - 1], cell)
   before = wall.stations[cells.size - 2]
-  prove line.comes_next(before, here, wall.route)
+  prove line.comes_next(before, here, wall.route())
   if before.to != here.to {
-    resting_adds_no_turns(wall.route, before.to, here.from, cell)
+    resting_adds_no_turns(wall.route(), before.to, here.from, cell)
   }
 
   a_step_crosses_as_its_leg_does(
-    wall.route[here.from],
-    wall.route[here.to],
+    wall.route()[here.from],
+    wall.route()[here.to],
     before.cell,
     here.cell,
     cell,

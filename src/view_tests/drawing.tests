@@ -24,14 +24,14 @@ test "a levee that's drawn holds the water back" {
 test "a road may bend, with a height for each point" {
   run = after("sg4 0\rr{down} {right} {down}\x7f{down}\r3 2.5 4\r")
   road = run.state.survey().sketch.barriers[0]
-  expect road.points() == [cell(4, 0), cell(4, 1), cell(5, 3)] and road.crests == [3, 2.5, 4]
+  expect road.point_cells() == [cell(4, 0), cell(4, 1), cell(5, 3)] and road.crests() == [3, 2.5, 4]
   expect run.screen.contains("road 1     2.50 to 4.00 m") and run.map()[0].contains("==")
 }
 
 test "a levee can be closed by ending it where it began" {
   keys = "sg3 0\rlg5 0\r g5 3\r g3 3\r g3 0\r\r3\r"
   expect level_after(keys, cell(4, 1)) == 3 and level_after(keys, cell(4, 2)) == 3
-  expect after(keys).state.survey().sketch.barriers[0].points()
+  expect after(keys).state.survey().sketch.barriers[0].point_cells()
     == [cell(3, 0), cell(5, 0), cell(5, 3), cell(3, 3), cell(3, 0)]
 }
 
@@ -89,12 +89,12 @@ test "a key moves each point of an uneven crest from its own height" {
     ("h\x152 3 4\r", [2, 3, 4]),
   )
   run = after("sg4 0\rl{down} {down}{down}\r2 3 2\r{key}")
-  expect run.state.survey().sketch.barriers.map(wall => wall.crests) == [crests]
+  expect run.state.survey().sketch.barriers.map(wall => wall.crests()) == [crests]
 }
 
 test "a crest that can't all be raised stays as it is" {
   run = after("l{down}\r1 19999.95\r+")
-  expect run.state.survey().sketch.barriers[0].crests == [1, 19_999.95]
+  expect run.state.survey().sketch.barriers[0].crests() == [1, 19_999.95]
 }
 
 test "zoomed out, the keys change what's anywhere in the cursor's tile" {

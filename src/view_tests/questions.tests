@@ -70,7 +70,7 @@ test "typed crests replace those that are offered, unless the line was edited fi
   (keys, crests): (Text, List<Height>) =
     each(("3", [3, 3]), ("\x7f3", [2, 3]), ("{left}{left}.5", [2.5, 4]))
   run = on_a_plain("{sloping_levee}h{keys}\r")
-  expect run.state.survey().sketch.barriers.map(wall => wall.crests) == [crests]
+  expect run.state.survey().sketch.barriers.map(wall => wall.crests()) == [crests]
 }
 
 test "an offer is highlighted for as long as typing would replace it" {
@@ -106,7 +106,7 @@ test "an offer that's too long for the screen can be accepted, edited or replace
   var run = on_a_plain("g2 0\rl{bends}\r{"2.125 ".repeat(20)}3.125\rh")
   expect run.highlighted.contains("2.125 2.125")
   run.press("{keys}\r")
-  expect run.state.prompt is none and run.state.survey().sketch.barriers[0].crests.last() == last
+  expect run.state.prompt is none and run.state.survey().sketch.barriers[0].crests().last() == last
 }
 
 test "an offer is part of the answer only if it was edited before anything was typed" (

@@ -1,5 +1,5 @@
 // Raising the crest at one cell, with p.
-import ../barrier { Barrier }
+import ../barrier { Barrier, Point }
 import ../grid { Cell }
 import ../heights { Height, Level, Meters }
 import ../helpers { cell, meters }
@@ -20,17 +20,18 @@ fn Run.offered(edit self) -> Text {
   offer
 }
 
-// Lists the points that a barrier should have after p, by their positions along it.
-fn points_after_raise(wall: Barrier, place: Cell, height: Height) -> List<(Size, Height)> {
-  var points = List<(Size, Height)>()
-  for index, station in wall.stations {
-    for i, stop in wall.stops {
-      if stop == index {
-        points.push((stop, if station.cell == place { height } else { wall.crests[i] }))
-      }
+// Lists the points that a barrier should have after p.
+fn points_after_raise(wall: Barrier, place: Cell, height: Height) -> List<Point> {
+  var points = List<Point>()
+  for position, station in wall.stations {
+    here = wall.points.filter(point => point.position == position)
+    if station.cell != place {
+      points.extend(here)
+    } else if here.is_empty() {
+      points.push(Point { position, crest: height, is_added: true })
+    } else {
+      points.extend(here.map(point => Point { ..point, crest: height }))
     }
-
-    if station.cell == place and not wall.stops.has(index) { points.push((index, height)) }
   }
 
   points
@@ -110,7 +111,7 @@ test "zoomed out, p goes by the cursor's own cell, and ignores what's on top of 
   var run = on_the_coast((side_panel.width + 8, 24))
   run.press("sg4 0\rlg4 3\r\r3\rg5 0\rlg5 3\r\r6\rg4 1\r{each("", "s", "cg1 1\r\r\r")}g4 1\rp4\r")
   expect run.screen.contains("1 tile = 2x2")
-  expect run.state.survey().sketch.barriers.map(wall => wall.crests) == [[3, 4, 3], [6, 6]]
+  expect run.state.survey().sketch.barriers.map(wall => wall.crests()) == [[3, 4, 3], [6, 6]]
   run.press("g5 3\rxp")
   expect run.screen.contains("There's no barrier on cell 5 3") and run.state.prompt is none
 }
@@ -153,11 +154,11 @@ test "p raises the spot as a slow model does, unless that lowers a level" (
   height = top + Meters.units(millimeters)
   points = points_after_raise(walls[index], place, height)
   var expected = copy before.sketch.value
-  for (stop, _) in points.filter(point => not walls[index].stops.has(point.0)) {
-    expected.barriers[index].set_point(stop, 0)
+  for point in points.filter(point => point.is_added) {
+    expected.barriers[index].set_point(point.position, 0)
   }
 
-  expected.set_heights(:barrier(index), points.map(point => point.1))
+  expected.set_heights(:barrier(index), points.map(point => point.crest))
 
   (low, high) = (Model.of(before), Model.of(Survey.new(before.map, Frozen.of(expected))))
   var run = Run.of(before)
@@ -169,7 +170,7 @@ test "p raises the spot as a slow model does, unless that lowers a level" (
   }
 
   raised = run.state.survey().sketch.barriers[index]
-  expect List.filled_by(raised.stops.size, i => (raised.stops[i], raised.crests[i])) == points
+  expect raised.points == points
   expect raised.stations == walls[index].stations and run.state.survey().sketch.value == expected
   expect crests_in(raised, place).all(crest => crest == height)
   expect low.cells.all(other => run.state.survey().flood.at(other)?.level == high.levels[other])
