@@ -10,7 +10,6 @@ import ./grid { Area, Cell, Grid }
 import ./heights { Height, Level, Meters }
 import ./history { History }
 import ./leaks { Finding, Leak }
-import ./line
 import ./low_spots { LowSpot, Trace }
 import ./reports { Report }
 import ./sketch { Feature, Sketch }
@@ -187,7 +186,7 @@ fn App.act_on(edit self, question: Question, answer: Str) {
   match question {
     :sea_level => @sea_level = answers.read_heights(answer, 1)[0]
     :cell => @cursor = answers.read_cell(answer, @survey().map.ground)
-    :new_barrier(kind, points) => @add_barrier(kind, points, answer)
+    :new_barrier(kind, route) => @add_barrier(kind, route, answer)
     :new_culvert(from, to) => @add_culvert(from, to, answer)
     :heights(feature) => @change_heights(feature, answer)
     :spot(index, cell) => @raise_spot(index, cell, answer)

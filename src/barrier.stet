@@ -1,7 +1,7 @@
 // Levees and road embankments. Water treats the two alike.
 import ./grid { Cell, Grid, Outline }
 import ./heights { Height, Level, Meters }
-import ./line { Station }
+import ./line
 
 pub type Kind = levee | road
 
@@ -9,25 +9,25 @@ pub type Kind = levee | road
 // was added afterward.
 pub data Point { position: Size, crest: Height, is_added: Bool = false }
 
-// The crest slopes evenly from each point to the next. A position is an index in `stations`.
+// The crest slopes evenly from each point to the next. A position is an index in `cells`.
 pub type Barrier {
   pub readonly kind: Kind,
   // The map that it's on, since a crest is held down along that map's edge.
   pub readonly outline: Outline,
   // Every version that undo keeps shares these, or each edit would copy every cell of every
   // barrier.
-  pub readonly stations: Frozen<List<Station>>,
+  pub readonly cells: Frozen<List<Cell>>,
   pub readonly points: List<Point>,
 }
-  claim line.joins(@stations, @route()) and line.is_straight(@stations, @route())
+  claim line.joins(@cells, @route()) and line.is_straight(@cells, @route())
   claim @points.size > 0
     and @points[0].position == 0
-    and @points[@points.size - 1].position == @stations.size - 1
+    and @points[@points.size - 1].position == @cells.size - 1
   claim every j in 0..@points.size, i in 0..j { @points[i].position <= @points[j].position }
 
 // The cells of the points that were drawn. They alone decide which cells the barrier has.
 pub spec fn Barrier.route(self) -> [Cell] {
-  @points.filter(point => not point.is_added).map(point => @stations[point.position].cell)
+  @points.filter(point => not point.is_added).map(point => @cells[point.position])
 }
 
 pub fn Barrier.new(kind: Kind, route: [Cell], crests: [Height], outline: Outline) -> Barrier {
@@ -39,12 +39,10 @@ pub fn Barrier.new(kind: Kind, route: [Cell], crests: [Height], outline: Outline
 
   positions = line.positions_of(route)
   points = List.filled_by(route.size, i => Point { position: positions[i], crest: crests[i] })
-  Barrier { kind, outline, stations: Frozen.of(line.through(route)), points }
+  Barrier { kind, outline, cells: Frozen.of(line.through(route)), points }
 }
 
-pub fn Barrier.point_cells(self) -> List<Cell> {
-  @points.map(point => @stations[point.position].cell)
-}
+pub fn Barrier.point_cells(self) -> List<Cell> { @points.map(point => @cells[point.position]) }
 
 pub fn Barrier.crests(self) -> List<Height> { @points.map(point => point.crest) }
 
@@ -61,7 +59,7 @@ pub spec fn Barrier.has_same_line(self, other: Barrier) -> Bool {
   @kind == other.kind
     and @outline == other.outline
     and @route() == other.route()
-    and @stations == other.stations
+    and @cells == other.cells
 }
 
 pub spec fn Barrier.has_same_positions(self, other: Barrier) -> Bool {
@@ -82,7 +80,7 @@ pub spec fn Barrier.is_beyond(self, position: Int, changed: Int) -> Bool {
 
 // Gives the crest this height at a position, and adds a point if there's none there.
 pub fn Barrier.set_point(edit self, position: Size, crest: Height) {
-  require position < @stations.size
+  require position < @cells.size
 
   claim @has_same_line(old self)
   claim @crest_at(position) == crest
@@ -90,7 +88,7 @@ pub fn Barrier.set_point(edit self, position: Size, crest: Height) {
     @has_point_at(other) == (other == position or (old self).has_point_at(other))
   }
 
-  claim every other in 0..@stations.size {
+  claim every other in 0..@cells.size {
     if (old self).is_beyond(other, position) { @crest_at(other) == (old self).crest_at(other) }
   }
 
@@ -106,7 +104,7 @@ pub fn Barrier.set_point(edit self, position: Size, crest: Height) {
     @points.insert(at, Point { position, crest, is_added: true })
   }
 
-  prove every other in 0..@stations.size {
+  prove every other in 0..@cells.size {
     if (old self).is_beyond(other, position) { @crest_at(other) == (old self).crest_at(other) }
   } by {
     if (old self).is_beyond(other, position) { a_point_is_local(old self, self, position, other) }
@@ -123,31 +121,31 @@ pub spec fn Barrier.is_set_in(
   count: Int,
 ) -> Bool {
   @has_same_line(before)
-    and (every i, station in @stations {
-      is_pass = i < count and station.cell == cell
+    and (every i, passed in @cells {
+      is_pass = i < count and passed == cell
       @has_point_at(i) == (is_pass or before.has_point_at(i))
         and if is_pass { @crest_at(i) == crest }
     })
-    and every i in 0..@stations.size {
+    and every i in 0..@cells.size {
       @crest_at(i) == before.crest_at(i)
-        or any pass, station in @stations { station.cell == cell and not before.is_beyond(i, pass) }
+        or any pass, passed in @cells { passed == cell and not before.is_beyond(i, pass) }
     }
 }
 
 // Gives the crest this height wherever it passes the cell.
 pub fn Barrier.set_crest_in(edit self, cell: Cell, crest: Height) {
-  claim @is_set_in(old self, cell, crest, @stations.size)
+  claim @is_set_in(old self, cell, crest, @cells.size)
 
-  for position in 0..@stations.size {
+  for position in 0..@cells.size {
     invariant @is_set_in(old self, cell, crest, position)
 
-    if @stations[position].cell != cell { continue }
+    if @cells[position] != cell { continue }
 
     spec before = self
     prove every point in old @points { before.has_point_at(point.position) }
 
     @set_point(position, crest)
-    prove every i in 0..@stations.size {
+    prove every i in 0..@cells.size {
       if (old self).is_beyond(i, position) { before.is_beyond(i, position) }
     }
   }
@@ -155,7 +153,7 @@ pub fn Barrier.set_crest_in(edit self, cell: Cell, crest: Height) {
 
 // Finds the first point that's at or after a position.
 fn Barrier.next_point(self, position: Size) -> Size {
-  require position < @stations.size
+  require position < @cells.size
 
   claim result < @points.size
   claim every i, point in @points { (i < result) == (point.position < position) }
@@ -164,7 +162,7 @@ fn Barrier.next_point(self, position: Size) -> Size {
 }
 
 pub fn Barrier.crest_at(self, position: Size) -> Height {
-  require position < @stations.size
+  require position < @cells.size
 
   spec next = @points[@next_point(position)]
   spec previous = @points[max(@next_point(position) - 1, 0)]
@@ -180,12 +178,12 @@ pub fn Barrier.crest_at(self, position: Size) -> Height {
   spec last = next.crest.units
   spec steps_done = position - previous.position
   spec steps_left = next.position - position
-  spec here = @stations[position].cell
-  spec behind = @stations[previous.position].cell
-  spec ahead = @stations[next.position].cell
-  spec is_held_by_first = (steps_done == 1 and line.turns_or_ends(@stations, position - 1))
+  spec here = @cells[position]
+  spec behind = @cells[previous.position]
+  spec ahead = @cells[next.position]
+  spec is_held_by_first = (steps_done == 1 and line.turns_or_ends(@cells, position - 1))
     or @outline.is_on_way_off_edge(here, behind, ahead)
-  spec is_held_by_last = (steps_left == 1 and line.turns_or_ends(@stations, position + 1))
+  spec is_held_by_last = (steps_left == 1 and line.turns_or_ends(@cells, position + 1))
     or @outline.is_on_way_off_edge(here, ahead, behind)
   claim result.units
     == if steps_left == 0 {
@@ -215,27 +213,22 @@ pub fn Barrier.crest_at(self, position: Size) -> Height {
 fn Barrier.is_held_down(self, position: Size, low: Size, high: Size) -> Bool {
   // A corner's two free sides face the same way, so water crosses by the cell next to it. An end
   // counts too, since it may make a corner with another barrier or the map's edge.
-  is_next_to_corner = (position - low).abs() == 1 and not line.runs_straight(@stations, low)
+  is_next_to_corner = (position - low).abs() == 1 and not line.runs_straight(@cells, low)
 
   // Cells on the map's edge have only one free side, so water follows them all to where the line
   // leaves the edge.
-  is_next_to_corner
-    or @outline.is_on_way_off_edge(
-      @stations[position].cell,
-      @stations[low].cell,
-      @stations[high].cell,
-    )
+  is_next_to_corner or @outline.is_on_way_off_edge(@cells[position], @cells[low], @cells[high])
 }
 
 // Returns the crest of the highest pass over the cell, or `bottomless` if there's none.
 pub fn Barrier.crest_in(self, cell: Cell) -> Level {
-  claim every i, station in @stations { station.cell != cell or @crest_at(i) <= result }
+  claim every i, passed in @cells { passed != cell or @crest_at(i) <= result }
   claim result == heights.bottomless
-    or any i, station in @stations { station.cell == cell and @crest_at(i) == result }
+    or any i, passed in @cells { passed == cell and @crest_at(i) == result }
 
   var top = heights.bottomless
-  for i, station in @stations {
-    if station.cell == cell { top = max(top, @crest_at(i)) }
+  for i, passed in @cells {
+    if passed == cell { top = max(top, @crest_at(i)) }
   }
 
   top
@@ -243,8 +236,8 @@ pub fn Barrier.crest_in(self, cell: Cell) -> Level {
 
 // Finds a cell where the crest is lower than it was in `before`, which has the same cells.
 pub fn Barrier.first_lowered_cell(self, before: Barrier) -> Cell? {
-  for i, station in @stations {
-    if @crest_at(i) < before.crest_at(i) { return station.cell }
+  for i, passed in @cells {
+    if @crest_at(i) < before.crest_at(i) { return passed }
   }
 
   none
@@ -252,8 +245,8 @@ pub fn Barrier.first_lowered_cell(self, before: Barrier) -> Cell? {
 
 // Whether any of the crest is higher than the ground under it.
 pub fn Barrier.rises_above(self, ground: Grid<Level>) -> Bool {
-  for i, station in @stations {
-    if @crest_at(i) > ground.at(station.cell) { return true }
+  for i, passed in @cells {
+    if @crest_at(i) > ground.at(passed) { return true }
   }
 
   false
@@ -269,7 +262,7 @@ fn between(start: Height, end: Height, done: Steps, left: Steps) -> Height {
 
 // Adding or changing the point at `position` does nothing beyond the points on either side.
 proof fn a_point_is_local(before: Barrier, after: Barrier, position: Size, other: Size) {
-  require after.has_same_line(before), max(position, other) < before.stations.size
+  require after.has_same_line(before), max(position, other) < before.cells.size
   require before.is_beyond(other, position)
 
   spec at = before.next_point(position)
@@ -305,7 +298,7 @@ pub spec fn is_raised(low: Barrier, high: Barrier) -> Bool {
 
 // Raising some of the points doesn't lower the crest anywhere between them.
 pub proof fn raising_lowers_no_crest(low: Barrier, high: Barrier, position: Size) {
-  require is_raised(low, high), position < low.stations.size
+  require is_raised(low, high), position < low.cells.size
 
   claim low.crest_at(position) <= high.crest_at(position)
 
@@ -356,7 +349,6 @@ test "a point that's added to a slant doesn't move the line, as a drawn one woul
   var barrier = copy drawn
   barrier.set_point(2, 3)
   expect barrier.point_cells() == [start, Cell { column: 2, row: 0 }, end]
-  expect barrier.crests() == [1, 3, 1] and barrier.stations == drawn.stations
-  expect line.through(barrier.point_cells()).map(station => station.cell)
-    != drawn.stations.map(station => station.cell)
+  expect barrier.crests() == [1, 3, 1] and barrier.cells == drawn.cells
+  expect line.through(barrier.point_cells()) != drawn.cells.value
 }

@@ -3,35 +3,35 @@ part of app
 
 pub type Tool = barrier(barrier.Kind) | culvert | neighborhood
 
-// What's being drawn. `points` has those that are fixed, and the cursor is the next.
-pub data Draft { tool: Tool, points: List<Cell> } where points.size > 0
+// What's being drawn. `route` has the waypoints that are fixed, and the cursor is the next.
+pub data Draft { tool: Tool, route: List<Cell> } where route.size > 0
 
-pub fn Draft.points_to(self, cursor: Cell) -> List<Cell> {
-  if @points.last() == cursor { @points } else { @points + [cursor] }
+pub fn Draft.route_to(self, cursor: Cell) -> List<Cell> {
+  if @route.last() == cursor { @route } else { @route + [cursor] }
 }
 
-pub fn App.start_drawing(edit self, tool: Tool) { @draft = Draft { tool, points: [@cursor] } }
+pub fn App.start_drawing(edit self, tool: Tool) { @draft = Draft { tool, route: [@cursor] } }
 
 pub fn App.add_bend(edit self) {
   draft = @draft else return
-  @draft = Draft { ..draft, points: draft.points_to(@cursor) }
+  @draft = Draft { ..draft, route: draft.route_to(@cursor) }
 }
 
-// Taking back the first point ends the drawing.
-pub fn App.take_back_point(edit self) {
+// Taking back the first waypoint ends the drawing.
+pub fn App.take_back_waypoint(edit self) {
   edit draft = @draft else return
-  if draft.points.size > 1 { draft.points.pop() } else { @draft = none }
+  if draft.route.size > 1 { draft.route.pop() } else { @draft = none }
 }
 
 // The draft stays until the question is answered, so canceling goes back to drawing.
 pub fn App.finish_drawing(edit self) {
   draft = @draft else return
-  points = draft.points_to(@cursor)
+  route = draft.route_to(@cursor)
   match draft.tool {
-    :neighborhood => (@neighborhood, @draft) = (Area.between(points[0], @cursor), none)
-    :barrier(kind) => @ask(:new_barrier(kind, points))
+    :neighborhood => (@neighborhood, @draft) = (Area.between(route[0], @cursor), none)
+    :barrier(kind) => @ask(:new_barrier(kind, route))
     :culvert => {
-      [from, to] = points else {
+      [from, to] = route else {
         @message = "Move to the culvert's other end first"
         return
       }
@@ -44,7 +44,7 @@ pub fn App.finish_drawing(edit self) {
   }
 }
 
-fn App.add_barrier(edit self, kind: barrier.Kind, points: [Cell], answer: Str) {
+fn App.add_barrier(edit self, kind: barrier.Kind, route: [Cell], answer: Str) {
   claim survey.no_level_is_lower((old self).survey(), @survey())
 
   // It adds the barrier that was drawn, with the heights that were typed, and keeps the others.
@@ -54,13 +54,13 @@ fn App.add_barrier(edit self, kind: barrier.Kind, points: [Cell], answer: Str) {
     now.size == was.size + 1
       and now[..was.size] == was
       and now[was.size].kind == kind
-      and now[was.size].route() == points
-      and now[was.size].point_cells() == points
-      and now[was.size].crests() == answers.read_heights(answer, points.size)
+      and now[was.size].route() == route
+      and now[was.size].point_cells() == route
+      and now[was.size].crests() == answers.read_heights(answer, route.size)
   }
 
-  crests = answers.read_heights(answer, points.size)
-  wall = Barrier.new(kind, points, crests, @survey().map.ground.outline())
+  crests = answers.read_heights(answer, route.size)
+  wall = Barrier.new(kind, route, crests, @survey().map.ground.outline())
   @history.change((edit drawn) => drawn.barriers.push(wall))
   proof survey.raising_lowers_no_level((old self).survey(), @survey())
   @draft = none
@@ -168,7 +168,7 @@ fn App.raise_spot(edit self, index: Size, cell: Cell, answer: Str) {
     (now, typed) = (@survey().sketch.value, answers.read_heights(answer, 1)[0])
     raised = now.barriers[index]
     was.barriers[index].crest_in(cell) < typed
-      and raised.is_set_in(was.barriers[index], cell, typed, raised.stations.size)
+      and raised.is_set_in(was.barriers[index], cell, typed, raised.cells.size)
       and now.sea == was.sea
       and now.culverts == was.culverts
       and now.barriers.size == was.barriers.size
@@ -176,7 +176,7 @@ fn App.raise_spot(edit self, index: Size, cell: Cell, answer: Str) {
   }
 
   // It's one step to undo.
-  claim if succeeds and line.passes(was.barriers[index].stations, cell) {
+  claim if succeeds and was.barriers[index].cells.has(cell) {
     @history.position() == (old @history).position() + 1
       and @history.versions()[@history.position() - 1] == (old self).survey().sketch
   }

@@ -29,8 +29,8 @@ pub fn Sketch.feature_in(self, area: Area) -> Feature? {
 // Of two that tie, this returns the later one.
 pub fn Sketch.highest_barrier_in(self, area: Area) -> Size? {
   claim if result is some(index) {
-    index < @barriers.size and any i in 0..@barriers[index].stations.size {
-      area.has(@barriers[index].stations[i].cell)
+    index < @barriers.size and any i in 0..@barriers[index].cells.size {
+      area.has(@barriers[index].cells[i])
         and every wall in @barriers { is_no_higher(wall, area, @barriers[index].crest_at(i)) }
     }
   } else {
@@ -45,15 +45,11 @@ pub fn Sketch.highest_barrier_in(self, area: Area) -> Size? {
       top == heights.bottomless
     }
 
-    for i, station in wall.stations {
+    for i, cell in wall.cells {
       invariant every done in 0..index { is_no_higher(@barriers[done], area, top) }
-      invariant every j in 0..i {
-        not area.has(wall.stations[j].cell) or wall.crest_at(j) <= top
-      }
+      invariant every j in 0..i { not area.has(wall.cells[j]) or wall.crest_at(j) <= top }
 
-      if area.has(station.cell) and wall.crest_at(i) >= top {
-        (highest, top) = (index, wall.crest_at(i))
-      }
+      if area.has(cell) and wall.crest_at(i) >= top { (highest, top) = (index, wall.crest_at(i)) }
     }
   }
 
@@ -61,13 +57,11 @@ pub fn Sketch.highest_barrier_in(self, area: Area) -> Size? {
 }
 
 spec fn has_crest_in(wall: Barrier, area: Area, level: Level) -> Bool {
-  any i in 0..wall.stations.size {
-    area.has(wall.stations[i].cell) and wall.crest_at(i) == level
-  }
+  any i in 0..wall.cells.size { area.has(wall.cells[i]) and wall.crest_at(i) == level }
 }
 
 pub spec fn is_no_higher(wall: Barrier, area: Area, level: Level) -> Bool {
-  every i, station in wall.stations { not area.has(station.cell) or wall.crest_at(i) <= level }
+  every i, cell in wall.cells { not area.has(cell) or wall.crest_at(i) <= level }
 }
 
 // Returns a barrier's crest heights, or a culvert's invert. A sea mark has none.

@@ -130,8 +130,8 @@ fn around(cell: Cell) -> List<Cell> {
 fn raising_barriers(survey: Survey) -> Map<Cell, Size> {
   var walls = Map<Cell, Size>()
   for index, wall in survey.sketch.barriers {
-    for i, station in wall.stations {
-      (cell, crest) = (station.cell, wall.crest_at(i))
+    for i, cell in wall.cells {
+      crest = wall.crest_at(i)
       if crest == survey.flood.terrain.surface.at(cell) and crest > survey.map.ground.at(cell) {
         walls[cell] = index
       }

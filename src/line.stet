@@ -1,25 +1,21 @@
-// Lays a line that's drawn from point to point onto the grid.
+// Lays a route onto the grid. A route is the cells that were picked while drawing: its start, its
+// bends and its end. Each of those is a waypoint, and a leg runs from one to the next. A line is
+// all of the cells on the legs, in order.
 //
 // Each cell of the line shares a side with the next. That's thicker than this program's water
 // needs, so that an exported levee also holds in a model whose water moves across corners.
 import ./grid { Cell, shares_side }
 
-// A cell of a line. It's `done` steps along a leg of `length` steps, between the points at the
-// positions `from` and `to`.
-pub data Station { cell: Cell, from: Size, to: Size, done: u32, length: u32 }
-  where 1 <= done <= length
-
-pub spec fn is_unbroken(line: [Station]) -> Bool {
-  line.size > 0 and every i in 1..line.size { shares_side(line[i - 1].cell, line[i].cell) }
+pub spec fn is_unbroken(line: [Cell]) -> Bool {
+  line.size > 0 and every i in 1..line.size { shares_side(line[i - 1], line[i]) }
 }
 
-// Whether the line starts at the first point, ends at the last, and has no gap.
-pub spec fn joins(line: [Station], points: [Cell]) -> Bool {
-  points.size > 0
+// Whether the line starts at the first waypoint, ends at the last, and has no gap.
+pub spec fn joins(line: [Cell], route: [Cell]) -> Bool {
+  route.size > 0
     and is_unbroken(line)
-    and line[0].cell == points[0]
-    and line[line.size - 1].cell == points[points.size - 1]
-    and every station in line { station.from < points.size and station.to < points.size }
+    and line[0] == route[0]
+    and line[line.size - 1] == route[route.size - 1]
 }
 
 pub spec fn steps_between(a: Cell, b: Cell) -> Int {
@@ -48,138 +44,116 @@ pub spec fn cuts(a: Cell, b: Cell, cell: Cell) -> Bool {
   is_in_box(a, b, cell) and 2 * offset(a, b, cell).abs() < steps_between(a, b)
 }
 
-pub spec fn passes(line: [Station], cell: Cell) -> Bool {
-  any station in line { station.cell == cell }
-}
-
-// Whether the station is on its leg, as far along as it says.
-pub spec fn is_on_leg(station: Station, points: [Cell]) -> Bool {
-  station.from < points.size
-    and station.to < points.size
-    and meets(points[station.from], points[station.to], station.cell)
-    and (station.to == 0
-      or (station.length == steps_between(points[station.from], points[station.to])
-        and station.done == steps_between(points[station.from], station.cell)))
-}
-
-// Whether the line stays in the station's cell from the end of its leg to the point at `last`.
-pub spec fn rests(station: Station, points: [Cell], last: Int) -> Bool {
-  station.to <= last < points.size and every i in station.to..=last { points[i] == station.cell }
-}
-
-// Whether `after` is on the same leg as `before`, or starts the next one that has any length.
-pub spec fn comes_next(before: Station, after: Station, points: [Cell]) -> Bool {
-  after.to == after.from + 1
-    and ((before.from == after.from and before.to == after.to) or rests(before, points, after.from))
-}
-
-// Whether the line takes the legs in order, and strays from none.
-pub spec fn follows(line: [Station], points: [Cell]) -> Bool {
-  line.size > 0
-    and line[0].from == 0
-    and line[0].to == 0
-    and (every station in line { is_on_leg(station, points) })
-    and every i in 1..line.size { comes_next(line[i - 1], line[i], points) }
-}
-
 // Whether the line has both ends of a leg, and every cell that the leg cuts.
-pub spec fn covers(line: [Station], a: Cell, b: Cell) -> Bool {
-  passes(line, b) and every cell: Cell {
-    if cuts(a, b, cell) { passes(line, cell) }
+pub spec fn covers(line: [Cell], a: Cell, b: Cell) -> Bool {
+  line.has(b) and every cell: Cell {
+    if cuts(a, b, cell) { line.has(cell) }
   }
 }
 
-// Whether the line is the straight legs from each point to the next, and nothing else.
-pub spec fn is_straight(line: [Station], points: [Cell]) -> Bool {
-  follows(line, points)
-    and rests(line[line.size - 1], points, points.size - 1)
-    and every to in 1..points.size { covers(line, points[to - 1], points[to]) }
+// How many steps along the grid it is from the first waypoint to the one at `last`.
+pub spec fn steps_to(route: [Cell], last: Int) -> Int {
+  claim result >= 0
+
+  if last <= 0 or last >= route.size { return 0 }
+  steps_to(route, last - 1) + steps_between(route[last - 1], route[last])
 }
 
-// How many steps along the grid it is from the first point to the one at `last`.
-pub spec fn steps_to(points: [Cell], last: Int) -> Int {
-  if last <= 0 or last >= points.size { return 0 }
-  steps_to(points, last - 1) + steps_between(points[last - 1], points[last])
+// Whether the line's cells from `first` to `last` are all on the leg from `a` to `b`, and each is
+// one step farther from `a`.
+pub spec fn follows(line: [Cell], first: Int, last: Int, a: Cell, b: Cell) -> Bool {
+  0 <= first <= last < line.size and every i in first..=last {
+    meets(a, b, line[i]) and steps_between(a, line[i]) == i - first
+  }
 }
 
-// Returns where each point is in the line through them.
-pub fn positions_of(points: [Cell]) -> List<Size> {
-  require points.size > 0
+// Whether the line has the leg that ends at the waypoint `to`, in its place and whole.
+pub spec fn has_leg(line: [Cell], route: [Cell], to: Int) -> Bool {
+  0 < to < route.size
+    and follows(line, steps_to(route, to - 1), steps_to(route, to), route[to - 1], route[to])
+    and covers(line, route[to - 1], route[to])
+}
 
-  claim result.size == points.size and result.is_sorted()
-  claim every i, position in result { position == steps_to(points, i) }
+// Whether the line is the straight legs from each waypoint to the next, and nothing else.
+pub spec fn is_straight(line: [Cell], route: [Cell]) -> Bool {
+  line.size == steps_to(route, route.size - 1) + 1
+    and every to in 1..route.size { has_leg(line, route, to) }
+}
+
+// Returns where each waypoint is in the line through them.
+pub fn positions_of(route: [Cell]) -> List<Size> {
+  require route.size > 0
+
+  claim result.size == route.size and result.is_sorted()
+  claim every i, position in result { position == steps_to(route, i) }
 
   var positions: List<Size> = [0]
-  for to in 1..points.size {
-    positions.push(positions[to - 1] + distance(points[to - 1], points[to]))
+  for to in 1..route.size {
+    positions.push(positions[to - 1] + distance(route[to - 1], route[to]))
   }
 
   positions
 }
 
-pub fn through(points: [Cell]) -> List<Station> {
-  require points.size > 0
+pub fn through(route: [Cell]) -> List<Cell> {
+  require route.size > 0
 
-  claim joins(result, points) and is_straight(result, points)
-  claim result.size == steps_to(points, points.size - 1) + 1
-  claim every i, point in points { result.get(steps_to(points, i))?.cell == point }
+  claim joins(result, route) and is_straight(result, route)
+  claim every i, waypoint in route { result.get(steps_to(route, i)) == waypoint }
 
-  var line: List<Station> = [Station { cell: points[0], from: 0, to: 0, done: 1, length: 1 }]
-  for to in 1..points.size {
-    invariant is_unbroken(line)
-      and line[0].cell == points[0]
-      and line[line.size - 1].cell == points[to - 1]
-    invariant follows(line, points) and rests(line[line.size - 1], points, to - 1)
-    invariant every earlier in 1..to { covers(line, points[earlier - 1], points[earlier]) }
+  var line: List<Cell> = [route[0]]
+  for to in 1..route.size {
+    invariant is_unbroken(line) and line[0] == route[0] and line[line.size - 1] == route[to - 1]
+    invariant line.size == steps_to(route, to - 1) + 1
+    invariant every earlier in 1..to { has_leg(line, route, earlier) }
 
-    length = u32(distance(points[to - 1], points[to]))
-    var cell = points[to - 1]
-    for done in 0..length {
-      invariant is_unbroken(line) and line[0].cell == points[0] and line[line.size - 1].cell == cell
-      invariant distance(cell, points[to]) == length - done
-      invariant meets(points[to - 1], points[to], cell) and follows(line, points)
-      invariant if done == 0 {
-        rests(line[line.size - 1], points, to - 1)
-      } else {
-        line[line.size - 1].from == to - 1 and line[line.size - 1].to == to
-      }
-
-      invariant every earlier in 1..to { covers(line, points[earlier - 1], points[earlier]) }
-      invariant every other: Cell {
-        if cuts(points[to - 1], points[to], other)
-            and steps_between(points[to - 1], other) <= done {
-          passes(line, other)
-        }
-      }
-
-      cell = next_cell(points[to - 1], cell, points[to])
-      line.push(Station { cell, from: to - 1, to, done: done + 1, length })
-      prove every other: Cell {
-        if cuts(points[to - 1], points[to], other)
-            and steps_between(points[to - 1], other) == done + 1 {
-          other == cell
-        }
-      } by {
-        one_cell_at_each_step(points[to - 1], points[to], cell, other)
-      }
-    }
+    add_leg(edit line, route[to - 1], route[to])
   }
 
   line
 }
 
-// Whether the cell at `index` is an end, or isn't halfway between the cells before and after it.
-pub spec fn turns_or_ends(line: [Station], index: Int) -> Bool {
-  if index <= 0 or index >= line.size - 1 { return true }
+fn add_leg(edit line: List<Cell>, start: Cell, end: Cell) {
+  proved require is_unbroken(line) and line[line.size - 1] == start
 
-  (before, here, after) = (line[index - 1].cell, line[index].cell, line[index + 1].cell)
+  claim line.size == (old line).size + steps_between(start, end)
+  claim every i, cell in old line { line[i] == cell }
+  claim is_unbroken(line) and line[line.size - 1] == end
+  claim follows(line, (old line).size - 1, line.size - 1, start, end) and covers(line, start, end)
+
+  length = distance(start, end)
+  var cell = start
+  for done in 0..length {
+    invariant line.size == (old line).size + done and every i, kept in old line { line[i] == kept }
+    invariant is_unbroken(line) and line[line.size - 1] == cell
+    invariant distance(cell, end) == length - done
+    invariant follows(line, (old line).size - 1, line.size - 1, start, end)
+    invariant every other: Cell {
+      if cuts(start, end, other) and steps_between(start, other) <= done { line.has(other) }
+    }
+
+    cell = next_cell(start, cell, end)
+    line.push(cell)
+    prove every other: Cell {
+      if cuts(start, end, other) and steps_between(start, other) == done + 1 { other == cell }
+    } by {
+      one_cell_at_each_step(start, end, cell, other)
+    }
+  }
+}
+
+// Whether the cell at `position` is an end, or isn't halfway between the cells before and after it.
+pub spec fn turns_or_ends(line: [Cell], position: Int) -> Bool {
+  if position <= 0 or position >= line.size - 1 { return true }
+
+  (before, here, after) = (line[position - 1], line[position], line[position + 1])
   before.column + after.column != 2 * here.column or before.row + after.row != 2 * here.row
 }
 
-// Whether the line goes in at one side of the cell at `index`, and out at the opposite side.
-pub fn runs_straight(line: [Station], index: Int) -> Bool {
-  (some(before), some(after)) = (line.get(index - 1), line.get(index + 1)) else return false
-  (before.cell.column == after.cell.column) != (before.cell.row == after.cell.row)
+// Whether the line goes in at one side of the cell at `position`, and out at the opposite side.
+pub fn runs_straight(line: [Cell], position: Int) -> Bool {
+  (some(before), some(after)) = (line.get(position - 1), line.get(position + 1)) else return false
+  (before.column == after.column) != (before.row == after.row)
 }
 
 fn distance(a: Cell, b: Cell) -> Int {

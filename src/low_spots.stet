@@ -3,7 +3,6 @@ import ./basins { Basins }
 import ./flood { Arrival, Culvert, Flood }
 import ./grid { Area, Cell }
 import ./heights { Level, bottomless }
-import ./line
 import ./sketch { Feature }
 import ./survey { Survey }
 
@@ -287,7 +286,7 @@ pub fn missing_data_on(survey: Survey, found: Trace) -> List<Cell> {
 spec fn is_hole(survey: Survey, cell: Cell) -> Bool {
   survey.map.ground.has(cell)
     and survey.map.ground.at(cell) == bottomless
-    and every wall in survey.sketch.barriers { not line.passes(wall.stations, cell) }
+    and every wall in survey.sketch.barriers { not wall.cells.has(cell) }
 }
 
 // Names the culverts that the way goes through, in order.

@@ -21,9 +21,9 @@ pub fn paint(edit frame: Frame, state: App, view: Viewport, traced: Trace?) {
 
   if state.draft is some(draft) {
     if draft.tool is :neighborhood {
-      paint_box(edit frame, view, Area.between(draft.points[0], state.cursor), palette.draft)
+      paint_box(edit frame, view, Area.between(draft.route[0], state.cursor), palette.draft)
     } else {
-      paint_line(edit frame, view, draft.points_to(state.cursor), palette.draft)
+      paint_line(edit frame, view, draft.route_to(state.cursor), palette.draft)
     }
   }
 
@@ -68,11 +68,10 @@ fn paint_sketch(edit frame: Frame, state: App, view: Viewport) {
   // Overtopped cells go last, so that a dry one in the same tile can't hide them.
   for is_overtopped in [false, true] {
     for wall in drawn.barriers {
-      for station in wall.stations {
-        is_wet =
-          state.layer is :water and state.survey().flood.is_wet(station.cell, state.sea_level)
+      for cell in wall.cells {
+        is_wet = state.layer is :water and state.survey().flood.is_wet(cell, state.sea_level)
         if is_wet == is_overtopped {
-          paint_mark(edit frame, view, station.cell, palette.wall(wall.kind, is_overtopped))
+          paint_mark(edit frame, view, cell, palette.wall(wall.kind, is_overtopped))
         }
       }
     }
@@ -114,8 +113,8 @@ fn paint_box(edit frame: Frame, view: Viewport, area: Area, mark: Look) {
   )
 }
 
-fn paint_line(edit frame: Frame, view: Viewport, points: [Cell], mark: Look) {
-  for station in line.through(points) { paint_mark(edit frame, view, station.cell, mark) }
+fn paint_line(edit frame: Frame, view: Viewport, route: [Cell], mark: Look) {
+  for cell in line.through(route) { paint_mark(edit frame, view, cell, mark) }
 }
 
 fn middle_of(tile: Area) -> Cell {

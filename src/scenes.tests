@@ -34,7 +34,7 @@ pub fn Scene.survey(self) -> Survey {
   for (which, choice, step) in @added.filter_map(point => point) {
     if drawn.barriers.is_empty() { break }
     edit wall = drawn.barriers[which % drawn.barriers.size]
-    wall.set_point(choice % wall.stations.size, meters(step))
+    wall.set_point(choice % wall.cells.size, meters(step))
   }
 
   for (from, to, step) in @pipes.filter_map(pipe => pipe) {
@@ -93,7 +93,7 @@ fn steps_along_edge(cells: [Cell], outline: Outline) -> Size {
 
 // Works out the crest height at each of a barrier's cells, from the heights that were typed.
 pub fn crests_of(wall: Barrier) -> List<Height> {
-  (cells, points) = (wall.stations.map(station => station.cell), wall.point_cells())
+  (cells, points) = (wall.cells.value, wall.point_cells())
   var crests: List<Height> = [wall.points[0].crest]
   for leg in 1..points.size {
     (a, b) = (points[leg - 1], points[leg])
@@ -125,7 +125,7 @@ pub fn crests_of(wall: Barrier) -> List<Height> {
 pub fn crests_in(wall: Barrier, place: Cell) -> List<Height> {
   var crests = List<Height>()
   for i, crest in crests_of(wall) {
-    if wall.stations[i].cell == place { crests.push(crest) }
+    if wall.cells[i] == place { crests.push(crest) }
   }
 
   crests

@@ -10,13 +10,12 @@ pub data Sketch { sea: List<Cell> = [], barriers: List<Barrier> = [], culverts: 
 
 // Whether the barrier was laid on a map of this size, and no cell of it is lower than its crest.
 pub spec fn stands_in(wall: Barrier, surface: Grid<Level>) -> Bool {
-  wall.outline == surface.outline() and every i, station in wall.stations {
-    surface.has(station.cell) and wall.crest_at(i) <= surface.at(station.cell)
-  }
+  wall.outline == surface.outline()
+    and every i, cell in wall.cells { surface.has(cell) and wall.crest_at(i) <= surface.at(cell) }
 }
 
 pub spec fn has_crest(wall: Barrier, cell: Cell, level: Level) -> Bool {
-  any i in 0..wall.stations.size { wall.stations[i].cell == cell and wall.crest_at(i) == level }
+  any i in 0..wall.cells.size { wall.cells[i] == cell and wall.crest_at(i) == level }
 }
 
 // Whether each cell of `surface` is the highest of the ground and the crests that are there.
@@ -55,12 +54,12 @@ fn build(edit surface: Grid<Level>, wall: Barrier) {
 
   claim is_surface(old surface, [wall], surface)
 
-  for done, station in wall.stations {
+  for done, cell in wall.cells {
     invariant every i in 0..done {
-      surface.has(wall.stations[i].cell) and wall.crest_at(i) <= surface.at(wall.stations[i].cell)
+      surface.has(wall.cells[i]) and wall.crest_at(i) <= surface.at(wall.cells[i])
     }
 
-    surface.set(station.cell, max(surface.at(station.cell), wall.crest_at(done)))
+    surface.set(cell, max(surface.at(cell), wall.crest_at(done)))
   }
 }
 
@@ -84,7 +83,7 @@ pub proof fn raising_lowers_no_surface(
   claim flood.is_raised(before, after)
 
   prove every i in 0..low.barriers.size { stands_in(low.barriers[i], after.surface) } by {
-    prove every j in 0..low.barriers[i].stations.size {
+    prove every j in 0..low.barriers[i].cells.size {
       low.barriers[i].crest_at(j) <= high.barriers[i].crest_at(j)
     } by {
       barrier.raising_lowers_no_crest(low.barriers[i], high.barriers[i], j)

@@ -43,11 +43,7 @@ pub fn write(drawn: Sketch, map: HeightMap) -> Text {
   barriers = drawn.barriers.map(wall => SavedBarrier {
     kind: wall.kind,
     points: wall.points.map(point => {
-      Point {
-        cell: wall.stations[point.position].cell,
-        crest: point.crest,
-        is_added: point.is_added,
-      }
+      Point { cell: wall.cells[point.position], crest: point.crest, is_added: point.is_added }
     }),
   })
 
@@ -88,9 +84,8 @@ fn restore(saved: SavedBarrier, outline: Outline) -> Barrier {
 
     // The wall has all the points before this one, so its point `i` is the next that was drawn.
     first = wall.points[i - 1].position + 1
-    between = wall.stations[first..max(first, wall.points[i].position)]
-    steps = between.find_where(station => station.cell == point.cell)
-      else fail Misfit.off_the_line(point.cell)
+    between = wall.cells[first..max(first, wall.points[i].position)]
+    steps = between.find(point.cell) else fail Misfit.off_the_line(point.cell)
     wall.set_point(first + steps, point.crest)
   }
 

@@ -64,7 +64,7 @@ test "added points read back, each on its own pass" (
 ) {
   var wall =
     Barrier.new(:road, route.map(point => point.0.cell()), route.map(point => point.1), outline)
-  for (choice, crest) in added { wall.set_point(choice % wall.stations.size, crest) }
+  for (choice, crest) in added { wall.set_point(choice % wall.cells.size, crest) }
 
   drawn = Sketch { barriers: [wall] }
   expect read(write(drawn, small_map()), small_map()) == drawn

@@ -91,9 +91,8 @@ test "a levee slopes evenly through a point that it runs straight through" {
   )
   wall = Wall(:levee, each(copy points, points.reversed()), [5, 2, 5])
   survey = survey_of(rows, [wall])
-  expect survey.sketch.barriers[0].stations.map(
-    station => survey.flood.terrain.surface.at(station.cell)
-  ) == [5, 4, 3, 2, 3, 4, 5]
+  expect survey.sketch.barriers[0].cells.map(passed => survey.flood.terrain.surface.at(passed))
+    == [5, 4, 3, 2, 3, 4, 5]
 }
 
 type Stride = i32 where -3 <= it <= 3
@@ -114,7 +113,7 @@ test "every cell's crest matches the slow model" (
 
   outline = Outline { columns: i32(columns), rows: i32(rows) }
   wall = Barrier.new(:levee, points, [first] + legs.map(leg => leg.3), outline)
-  expect List.filled_by(wall.stations.size, index => wall.crest_at(index)) == crests_of(wall)
+  expect List.filled_by(wall.cells.size, index => wall.crest_at(index)) == crests_of(wall)
 }
 
 test "water gets over a low point at a levee's corner" {
@@ -193,7 +192,7 @@ test "a straight levee between any two edges holds back no sea that's as high as
   ends = rim.filter(place => not share_an_edge(start, place, columns, rows))
   wall = Wall(:levee, [start, ends[choices[1] % ends.size]], steps.map(step => meters(step)))
     .on(ground.outline())
-  land = cells.filter(place => not wall.stations.any(station => station.cell == place))
+  land = cells.filter(place => not wall.cells.has(place))
   drawn = Sketch { sea: [land[choices[2] % land.size]], barriers: [wall] }
   survey = Survey.new(map_of(ground), Frozen.of(drawn))
   for place in land {

@@ -131,7 +131,7 @@ fn wording(state: App, question: Question) -> Text {
     :sea_level => "Sea level in meters:"
     :cell => "Go to column and row:"
     :new_barrier(_, [_]) => "Crest height in meters:"
-    :new_barrier(_, points) => "Crest height in meters (one, or {points.size} in order):"
+    :new_barrier(_, route) => "Crest height in meters (one, or {route.size} in order):"
     :new_culvert(_, _) => "Height of the pipe's floor in meters:"
     :heights(feature) => "Height of {state.survey().sketch.value.name(feature)} in meters:"
     :spot(index, cell) => {
@@ -171,7 +171,7 @@ fn looking_keys(edit state: App, view: Viewport) {
 fn drawing_keys(edit state: App, tool: Tool) {
   if tool is :barrier(_) and is_typed(' ', "bend here") { state.add_bend() }
   if ui.is_pressed(:enter, help: "end here") { state.finish_drawing() }
-  if ui.is_pressed(:backspace, help: "take back") { state.take_back_point() }
+  if ui.is_pressed(:backspace, help: "take back") { state.take_back_waypoint() }
   if ui.is_pressed(:escape, help: "cancel") { state.draft = none }
 }
 

@@ -1,7 +1,7 @@
 // A levee as it's drawn, closed or from edge to edge, keeps out a sea that's below its crests.
 //
-// The rule speaks only of the points and the crest heights that were given. Its proof shows that
-// the levee's cells go around each other cell as often as the straight legs between its points do.
+// The rule speaks only of the route and the crest heights that were given. Its proof shows that
+// the levee's cells go around each other cell as often as the straight legs of its route do.
 part of survey
 
 // Counts 1 if the leg from `a` to `b` passes west of the cell going south, or -1 going north, by
@@ -12,11 +12,11 @@ spec fn leg_crossing(a: Cell, b: Cell, row: Int, cell: Cell) -> Int {
   0
 }
 
-// The winding number of the straight legs, as far as the point at `last`.
-spec fn legs_around(points: [Cell], last: Int, cell: Cell) -> Int {
-  if last <= 0 or last >= points.size { return 0 }
-  legs_around(points, last - 1, cell)
-    + leg_crossing(points[last - 1], points[last], points[last].row, cell)
+// The winding number of the straight legs, as far as the waypoint at `last`.
+spec fn legs_around(route: [Cell], last: Int, cell: Cell) -> Int {
+  if last <= 0 or last >= route.size { return 0 }
+  legs_around(route, last - 1, cell)
+    + leg_crossing(route[last - 1], route[last], route[last].row, cell)
 }
 
 spec fn is_on_edge(ground: Grid<Level>, cell: Cell) -> Bool {
@@ -37,15 +37,15 @@ spec fn crossing_outside(ground: Grid<Level>, end: Cell, cell: Cell) -> Int {
 }
 
 // Two cells are on different sides of a levee if this number differs.
-spec fn side_of(ground: Grid<Level>, points: [Cell], cell: Cell) -> Int {
-  (some(first), some(last)) = (points.first(), points.last()) else return 0
-  legs_around(points, points.size - 1, cell)
+spec fn side_of(ground: Grid<Level>, route: [Cell], cell: Cell) -> Int {
+  (some(first), some(last)) = (route.first(), route.last()) else return 0
+  legs_around(route, route.size - 1, cell)
     + crossing_outside(ground, last, cell)
     - crossing_outside(ground, first, cell)
 }
 
-spec fn divides_the_map(ground: Grid<Level>, points: [Cell]) -> Bool {
-  (some(first), some(last)) = (points.first(), points.last()) else return false
+spec fn divides_the_map(ground: Grid<Level>, route: [Cell]) -> Bool {
+  (some(first), some(last)) = (route.first(), route.last()) else return false
   first == last or (is_on_edge(ground, first) and is_on_edge(ground, last))
 }
 
@@ -103,20 +103,20 @@ proof fn no_way_changes_sides(survey: Survey, wall: Barrier, way: [Cell], sea_le
 proof fn the_crest_is_dry(survey: Survey, wall: Barrier, cell: Cell, sea_level: Level) {
   require survey.is_held_by(wall, sea_level), survey.flood.terrain.is_under(cell, sea_level)
 
-  claim not line.passes(wall.stations, cell)
+  claim not wall.cells.has(cell)
 
   prove sketch.stands_in(wall, survey.flood.terrain.surface)
 }
 
 proof fn neighbors_share_a_side(ground: Grid<Level>, wall: Barrier, a: Cell, b: Cell) {
   require divides_the_map(ground, wall.route()), ground.has(a), ground.has(b), shares_side(a, b)
-  require not line.passes(wall.stations, a), not line.passes(wall.stations, b)
+  require not wall.cells.has(a), not wall.cells.has(b)
 
   claim side_of(ground, wall.route(), a) == side_of(ground, wall.route(), b)
 
-  cells = wall.stations.map(station => station.cell)
-  cells_turn_as_legs_do(wall, cells, a)
-  cells_turn_as_legs_do(wall, cells, b)
+  (cells, route) = (wall.cells.value, wall.route())
+  cells_turn_as_legs_do(cells, route, route.size - 1, a)
+  cells_turn_as_legs_do(cells, route, route.size - 1, b)
   prove is_continuous(cells) and not cells.has(a) and not cells.has(b)
   if a.row < b.row { same_in_a_column(cells, a, b) }
   if a.row > b.row { same_in_a_column(cells, b, a) }
@@ -131,49 +131,31 @@ proof fn same_in_a_row(wall: [Cell], a: Cell, b: Cell) {
   if wall.size > 1 { same_in_a_row(wall[..wall.size - 1], a, b) }
 }
 
-proof fn cells_turn_as_legs_do(wall: Barrier, cells: [Cell], cell: Cell) {
-  require cells == wall.stations.map(station => station.cell), not line.passes(wall.stations, cell)
+// The line goes around the cell as often as the legs do, as far as the waypoint at `last`.
+proof fn cells_turn_as_legs_do(cells: [Cell], route: [Cell], last: Int, cell: Cell) {
+  require line.joins(cells, route), line.is_straight(cells, route)
+  require 0 <= last < route.size, not cells.has(cell)
 
-  claim turns_around(cells, cell) == legs_around(wall.route(), wall.route().size - 1, cell)
+  claim turns_around(cells[..line.steps_to(route, last) + 1], cell)
+    == legs_around(route, last, cell)
 
-  turns_so_far(wall, cells, cell)
-  last = wall.stations[cells.size - 1]
-  resting_adds_no_turns(wall.route(), last.to, wall.route().size - 1, cell)
+  if last == 0 { return }
+  cells_turn_as_legs_do(cells, route, last - 1, cell)
+  prove line.has_leg(cells, route, last)
+  (first, end) = (line.steps_to(route, last - 1), line.steps_to(route, last))
+  turns_along_a_leg(cells, first, end, route[last - 1], route[last], cell)
 }
 
-// `cells` is the first part of the wall.
-proof fn turns_so_far(wall: Barrier, cells: [Cell], cell: Cell) {
-  require 0 < cells.size <= wall.stations.size, not line.passes(wall.stations, cell)
-  require every i in 0..cells.size { cells[i] == wall.stations[i].cell }
+proof fn turns_along_a_leg(cells: [Cell], first: Int, last: Int, a: Cell, b: Cell, cell: Cell) {
+  require line.is_unbroken(cells), line.follows(cells, first, last, a, b)
+  require not cells.has(cell), not line.cuts(a, b, cell)
 
-  spec here = wall.stations[cells.size - 1]
-  claim turns_around(cells, cell)
-    == legs_around(wall.route(), here.from, cell)
-      + leg_crossing(wall.route()[here.from], wall.route()[here.to], here.cell.row, cell)
+  claim turns_around(cells[..last + 1], cell)
+    == turns_around(cells[..first + 1], cell) + leg_crossing(a, b, cells[last].row, cell)
 
-  if cells.size == 1 { return }
-  turns_so_far(wall, cells[..cells.size - 1], cell)
-  before = wall.stations[cells.size - 2]
-  prove line.comes_next(before, here, wall.route())
-  if before.to != here.to {
-    resting_adds_no_turns(wall.route(), before.to, here.from, cell)
-  }
-
-  a_step_crosses_as_its_leg_does(
-    wall.route()[here.from],
-    wall.route()[here.to],
-    before.cell,
-    here.cell,
-    cell,
-  )
-}
-
-proof fn resting_adds_no_turns(points: [Cell], first: Int, last: Int, cell: Cell) {
-  require 0 <= first <= last < points.size, every i in first..=last { points[i] == points[first] }
-
-  claim legs_around(points, last, cell) == legs_around(points, first, cell)
-
-  if first < last { resting_adds_no_turns(points, first, last - 1, cell) }
+  if last == first { return }
+  turns_along_a_leg(cells, first, last - 1, a, b, cell)
+  a_step_crosses_as_its_leg_does(a, b, cells[last - 1], cells[last], cell)
 }
 
 proof fn a_step_crosses_as_its_leg_does(a: Cell, b: Cell, from: Cell, to: Cell, cell: Cell) {

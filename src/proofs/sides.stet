@@ -4,124 +4,121 @@
 part of survey
 
 // Whether the line runs between these two rows, in either direction.
-spec fn joins_rows(points: [Cell], a: Int, b: Int) -> Bool {
-  (some(first), some(last)) = (points.first(), points.last()) else return false
+spec fn joins_rows(route: [Cell], a: Int, b: Int) -> Bool {
+  (some(first), some(last)) = (route.first(), route.last()) else return false
   (first.row == a and last.row == b) or (first.row == b and last.row == a)
 }
 
-spec fn joins_columns(points: [Cell], a: Int, b: Int) -> Bool {
-  (some(first), some(last)) = (points.first(), points.last()) else return false
+spec fn joins_columns(route: [Cell], a: Int, b: Int) -> Bool {
+  (some(first), some(last)) = (route.first(), route.last()) else return false
   (first.column == a and last.column == b) or (first.column == b and last.column == a)
 }
 
 pub proof fn a_north_south_levee_parts_west_from_east(
   ground: Grid<Level>,
-  points: [Cell],
+  route: [Cell],
   west: Cell,
   east: Cell,
 ) {
-  require joins_rows(points, 0, ground.rows - 1),
-    ground.rows > 1,
-    ground.has(west),
-    ground.has(east)
-  require every point in points { west.column < point.column < east.column }
+  require joins_rows(route, 0, ground.rows - 1), ground.rows > 1, ground.has(west), ground.has(east)
+  require every waypoint in route { west.column < waypoint.column < east.column }
 
-  claim divides_the_map(ground, points)
-    and side_of(ground, points, west) != side_of(ground, points, east)
+  claim divides_the_map(ground, route)
+    and side_of(ground, route, west) != side_of(ground, route, east)
 
   // No leg passes west of `west`.
-  turns_outside_the_points(points, points.size - 1, west)
+  turns_outside_the_route(route, route.size - 1, west)
 
   // The legs that pass west of `east` add up to one crossing, with the way around the outside.
-  turns_outside_the_points(points, points.size - 1, east)
+  turns_outside_the_route(route, route.size - 1, east)
 }
 
 pub proof fn a_west_east_levee_parts_north_from_south(
   ground: Grid<Level>,
-  points: [Cell],
+  route: [Cell],
   north: Cell,
   south: Cell,
 ) {
-  require joins_columns(points, 0, ground.columns - 1),
+  require joins_columns(route, 0, ground.columns - 1),
     ground.columns > 1,
     ground.has(north),
     ground.has(south)
-  require every point in points { north.row < point.row < south.row }
+  require every waypoint in route { north.row < waypoint.row < south.row }
 
-  claim divides_the_map(ground, points)
-    and side_of(ground, points, north) != side_of(ground, points, south)
+  claim divides_the_map(ground, route)
+    and side_of(ground, route, north) != side_of(ground, route, south)
 }
 
-// Whether every point is on one side of the cell: to its west, east, north or south.
-spec fn is_beyond(points: [Cell], cell: Cell) -> Bool {
-  (every point in points { point.column < cell.column })
-    or (every point in points { point.column > cell.column })
-    or (every point in points { point.row < cell.row })
-    or (every point in points { point.row > cell.row })
+// Whether every waypoint is on one side of the cell: to its west, east, north or south.
+spec fn is_beyond(route: [Cell], cell: Cell) -> Bool {
+  (every waypoint in route { waypoint.column < cell.column })
+    or (every waypoint in route { waypoint.column > cell.column })
+    or (every waypoint in route { waypoint.row < cell.row })
+    or (every waypoint in route { waypoint.row > cell.row })
 }
 
 // Whether the line reaches both north and south of the cell, and keeps it on the same hand all the
 // way. That's so of any cell inside a convex shape.
-spec fn circles(points: [Cell], cell: Cell) -> Bool {
-  (any point in points { point.row < cell.row })
-    and (any point in points { point.row > cell.row })
-    and (keeps_to_one_hand(points, cell, 1) or keeps_to_one_hand(points, cell, -1))
+spec fn circles(route: [Cell], cell: Cell) -> Bool {
+  (any waypoint in route { waypoint.row < cell.row })
+    and (any waypoint in route { waypoint.row > cell.row })
+    and (keeps_to_one_hand(route, cell, 1) or keeps_to_one_hand(route, cell, -1))
 }
 
 // `hand` is 1 for the left, and -1 for the right.
-spec fn keeps_to_one_hand(points: [Cell], cell: Cell, hand: Int) -> Bool {
-  every i in 1..points.size { line.offset(points[i - 1], points[i], cell).sign() == hand }
+spec fn keeps_to_one_hand(route: [Cell], cell: Cell, hand: Int) -> Bool {
+  every i in 1..route.size { line.offset(route[i - 1], route[i], cell).sign() == hand }
 }
 
 pub proof fn a_closed_levee_parts_inside_from_outside(
   ground: Grid<Level>,
-  points: [Cell],
+  route: [Cell],
   inside: Cell,
   outside: Cell,
 ) {
-  require points.size > 0 and points[0] == points[points.size - 1]
-  require circles(points, inside), is_beyond(points, outside)
+  require route.size > 0 and route[0] == route[route.size - 1]
+  require circles(route, inside), is_beyond(route, outside)
 
-  claim divides_the_map(ground, points)
-    and side_of(ground, points, inside) != side_of(ground, points, outside)
+  claim divides_the_map(ground, route)
+    and side_of(ground, route, inside) != side_of(ground, route, outside)
 
-  turns_outside_the_points(points, points.size - 1, outside)
+  turns_outside_the_route(route, route.size - 1, outside)
   turns_one_way(
-    points,
-    points.size - 1,
+    route,
+    route.size - 1,
     inside,
-    if keeps_to_one_hand(points, inside, 1) { 1 } else { -1 },
+    if keeps_to_one_hand(route, inside, 1) { 1 } else { -1 },
   )
 }
 
-spec fn count_if_south(point: Cell, cell: Cell) -> Int {
-  if point.row > cell.row { 1 } else { 0 }
+spec fn count_if_south(waypoint: Cell, cell: Cell) -> Int {
+  if waypoint.row > cell.row { 1 } else { 0 }
 }
 
-proof fn turns_outside_the_points(points: [Cell], last: Int, cell: Cell) {
-  require 0 <= last < points.size, is_beyond(points, cell)
+proof fn turns_outside_the_route(route: [Cell], last: Int, cell: Cell) {
+  require 0 <= last < route.size, is_beyond(route, cell)
 
-  claim legs_around(points, last, cell)
-    == if points[0].column < cell.column {
-      count_if_south(points[last], cell) - count_if_south(points[0], cell)
+  claim legs_around(route, last, cell)
+    == if route[0].column < cell.column {
+      count_if_south(route[last], cell) - count_if_south(route[0], cell)
     } else {
       0
     }
 
-  if last > 0 { turns_outside_the_points(points, last - 1, cell) }
+  if last > 0 { turns_outside_the_route(route, last - 1, cell) }
 }
 
 // The crossings can't cancel, so the count is 0 only if no leg has crossed that way yet.
-proof fn turns_one_way(points: [Cell], last: Int, cell: Cell, hand: Int) {
-  require 0 <= last < points.size, hand == 1 or hand == -1, keeps_to_one_hand(points, cell, hand)
+proof fn turns_one_way(route: [Cell], last: Int, cell: Cell, hand: Int) {
+  require 0 <= last < route.size, hand == 1 or hand == -1, keeps_to_one_hand(route, cell, hand)
 
-  claim hand * legs_around(points, last, cell) >= 0
-  claim if legs_around(points, last, cell) == 0 {
+  claim hand * legs_around(route, last, cell) >= 0
+  claim if legs_around(route, last, cell) == 0 {
     every i in 0..=last {
-      hand * count_if_south(points[0], cell) >= hand * count_if_south(points[i], cell)
-        and hand * count_if_south(points[i], cell) >= hand * count_if_south(points[last], cell)
+      hand * count_if_south(route[0], cell) >= hand * count_if_south(route[i], cell)
+        and hand * count_if_south(route[i], cell) >= hand * count_if_south(route[last], cell)
     }
   }
 
-  if last > 0 { turns_one_way(points, last - 1, cell, hand) }
+  if last > 0 { turns_one_way(route, last - 1, cell, hand) }
 }

@@ -82,7 +82,7 @@ test "at any zoom, a barrier's tile is overtopped if any of its cells is" (
   (width, scale) = each((12, 1), (6, 2), (4, 3))
   var run = Run.of(survey, (side_panel.width + width, 24))
   run.press("w{sea_level - 1}\r")
-  built = survey.sketch.barriers.flat_map(wall => wall.stations.map(station => station.cell))
+  built = survey.sketch.barriers.flat_map(wall => wall.cells.value)
   for place in built {
     (x, y) = (place.column / scale, place.row / scale)
     tile = run.screen.lines()[y][2 * x..2 * x + 2]

@@ -23,9 +23,9 @@ fn Run.offered(edit self) -> Text {
 // Lists the points that a barrier should have after p.
 fn points_after_raise(wall: Barrier, place: Cell, height: Height) -> List<Point> {
   var points = List<Point>()
-  for position, station in wall.stations {
+  for position, passed in wall.cells {
     here = wall.points.filter(point => point.position == position)
-    if station.cell != place {
+    if passed != place {
       points.extend(here)
     } else if here.is_empty() {
       points.push(Point { position, crest: height, is_added: true })
@@ -145,7 +145,7 @@ test "p raises the spot as a slow model does, unless that lowers a level" (
 ) {
   before = scene.survey()
   walls = before.sketch.barriers
-  built = walls.flat_map(wall => wall.stations.map(station => station.cell))
+  built = walls.flat_map(wall => wall.cells.value)
   if built.is_empty() { return }
 
   place = built[choice % built.size]
@@ -171,7 +171,7 @@ test "p raises the spot as a slow model does, unless that lowers a level" (
 
   raised = run.state.survey().sketch.barriers[index]
   expect raised.points == points
-  expect raised.stations == walls[index].stations and run.state.survey().sketch.value == expected
+  expect raised.cells == walls[index].cells and run.state.survey().sketch.value == expected
   expect crests_in(raised, place).all(crest => crest == height)
   expect low.cells.all(other => run.state.survey().flood.at(other)?.level == high.levels[other])
 

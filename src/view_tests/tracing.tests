@@ -72,7 +72,7 @@ test "a traced way says so exactly when it crosses missing data" (scene: Scene, 
   survey = scene.survey()
   var run = Run.of(survey)
   run.press("g{place.column} {place.row}\r\r")
-  built = survey.sketch.barriers.flat_map(wall => wall.stations.map(station => station.cell))
+  built = survey.sketch.barriers.flat_map(wall => wall.cells.value)
   holes = survey.flood.way_in(place.cell())
     .filter(passed => survey.map.ground.at(passed) == heights.bottomless and not built.has(passed))
   if holes.last() is some(last) {
