@@ -1,4 +1,6 @@
 // Levees and road embankments. Water treats the two alike.
+part proofs/barrier
+
 import ./grid { Cell, Grid, Outline }
 import ./heights { Height, Level, Meters }
 import ./line
@@ -19,15 +21,23 @@ pub type Barrier {
   pub readonly cells: Frozen<List<Cell>>,
   pub readonly points: List<Point>,
 }
-  claim line.joins(@cells, @route()) and line.is_straight(@cells, @route())
   claim @points.size > 0
     and @points[0].position == 0
     and @points[@points.size - 1].position == @cells.size - 1
   claim every j in 0..@points.size, i in 0..j { @points[i].position <= @points[j].position }
+  claim line.joins(@cells, @route()) and line.is_straight(@cells, @route())
 
 // The cells of the points that were drawn. They alone decide which cells the barrier has.
-pub spec fn Barrier.route(self) -> [Cell] {
-  @points.filter(point => not point.is_added).map(point => @cells[point.position])
+pub spec fn Barrier.route(self) -> [Cell] { route_of(@points, @cells) }
+
+spec fn route_of(points: [Point], cells: [Cell]) -> [Cell] {
+  last = points.last() else return []
+  earlier = route_of(points[..points.size - 1], cells)
+  if not last.is_added and cells.get(last.position) is some(cell) {
+    earlier + [cell]
+  } else {
+    earlier
+  }
 }
 
 pub fn Barrier.new(kind: Kind, route: [Cell], crests: [Height], outline: Outline) -> Barrier {
@@ -39,7 +49,9 @@ pub fn Barrier.new(kind: Kind, route: [Cell], crests: [Height], outline: Outline
 
   positions = line.positions_of(route)
   points = List.filled_by(route.size, i => Point { position: positions[i], crest: crests[i] })
-  Barrier { kind, outline, cells: Frozen.of(line.through(route)), points }
+  cells = line.through(route)
+  proof drawn_points_are_the_route(points, cells, route)
+  Barrier { kind, outline, cells: Frozen.of(cells), points }
 }
 
 pub fn Barrier.point_cells(self) -> List<Cell> { @points.map(point => @cells[point.position]) }
@@ -52,6 +64,7 @@ pub fn Barrier.with_crests(self, crests: [Height]) -> Barrier {
   claim result.has_same_line(self) and result.has_same_positions(self) and result.crests() == crests
 
   points = List.filled_by(crests.size, i => Point { ..@points[i], crest: crests[i] })
+  proof crests_leave_the_route(@points, points, @cells)
   Barrier { ..self, points }
 }
 
@@ -100,8 +113,11 @@ pub fn Barrier.set_point(edit self, position: Size, crest: Height) {
     } else {
       point
     })
+
+    proof crests_leave_the_route(old @points, @points, @cells)
   } else {
     @points.insert(at, Point { position, crest, is_added: true })
+    proof an_added_point_leaves_the_route(old @points, @points, at, @cells)
   }
 
   prove every other in 0..@cells.size {
@@ -203,9 +219,7 @@ pub fn Barrier.crest_at(self, position: Size) -> Height {
   (low, high) = if start.crest <= end.crest { (start, end) } else { (end, start) }
   if @is_held_down(position, low.position, high.position) { return low.crest }
 
-  crest = between(start.crest, end.crest, position - start.position, end.position - position)
-  prove crest.units == first + ((last - first) * steps_done).floor_div(steps_done + steps_left)
-  crest
+  between(start.crest, end.crest, position - start.position, end.position - position)
 }
 
 // Whether water that gets over the low end of a slope may need this cell of it to cross the line.
@@ -256,37 +270,10 @@ type Steps = Size where it >= 1
 
 // This rounds down, so that it never adds to a barrier's height.
 fn between(start: Height, end: Height, done: Steps, left: Steps) -> Height {
+  claim result.units == start.units + ((end.units - start.units) * done).floor_div(done + left)
+
   weighted = i128(start.units) * left + i128(end.units) * done
   Meters.units(Int(weighted.floor_div(done + left)))
-}
-
-// Adding or changing the point at `position` does nothing beyond the points on either side.
-proof fn a_point_is_local(before: Barrier, after: Barrier, position: Size, other: Size) {
-  require after.has_same_line(before), max(position, other) < before.cells.size
-  require before.is_beyond(other, position)
-
-  spec at = before.next_point(position)
-  spec added = if before.points[at].position == position { 0 } else { 1 }
-
-  require after.points.size == before.points.size + added, after.points[at].position == position
-  require every i, point in before.points {
-    now = after.points[if i < at { i } else { i + added }]
-    now.position == point.position and (point.position == position or now.crest == point.crest)
-  }
-
-  claim after.crest_at(other) == before.crest_at(other)
-
-  next = before.next_point(other)
-  prove every i, point in before.points {
-    (i < next) == (point.position < other)
-      and (i < at) == (point.position < position)
-      and (i < at or before.points[at].position <= point.position)
-  }
-
-  if other > position {
-    prove before.points[next].position == other
-      or (next > at and before.points[next - 1].position > position)
-  }
 }
 
 // Whether `high` follows the same line as `low`, with no crest height that's lower.
@@ -312,23 +299,6 @@ pub proof fn raising_lowers_no_crest(low: Barrier, high: Barrier, position: Size
     position - low.points[at - 1].position,
     low.points[at].position - position,
   )
-}
-
-proof fn between_rises(
-  start: Height,
-  end: Height,
-  new_start: Height,
-  new_end: Height,
-  done: Steps,
-  left: Steps,
-) {
-  require start <= new_start, end <= new_end
-
-  claim between(start, end, done, left) <= between(new_start, new_end, done, left)
-
-  // It's a weighted average, and neither of its terms falls.
-  prove start.units * left <= new_start.units * left
-  prove end.units * done <= new_end.units * done
 }
 
 test "the crest slopes from each point to the next" {
