@@ -16,6 +16,11 @@ pub fn Sketch.name(self, feature: Feature) -> Text {
   }
 }
 
+// A low spot or a leak that has no feature is natural ground.
+pub fn Sketch.name_or_ground(self, feature: Feature?) -> Text {
+  if feature is some(drawn) { @name(drawn) } else { "ground" }
+}
+
 // Returns what's on top in this area. A culvert is found by its mouths.
 pub fn Sketch.feature_in(self, area: Area) -> Feature? {
   if @sea.find_last_where(cell => area.has(cell)) is some(index) { return :sea(index) }
@@ -54,6 +59,27 @@ pub fn Sketch.highest_barrier_in(self, area: Area) -> Size? {
   }
 
   highest
+}
+
+// Finds the first culvert that carries water at `level` between the two cells, of those whose floor
+// is at least `min_floor`.
+pub fn Sketch.open_culvert(
+  self,
+  a: Cell,
+  b: Cell,
+  level: Level,
+  min_floor: Level = heights.bottomless,
+) -> Size? {
+  claim if result is some(index) {
+    @culverts[index].joins(a, b) and min_floor <= @culverts[index].invert <= level
+  } else {
+    not any pipe in @culverts { pipe.joins(a, b) and min_floor <= pipe.invert <= level }
+  }
+
+  @culverts.find_where(pipe => {
+    ((pipe.from, pipe.to) == (a, b) or (pipe.from, pipe.to) == (b, a))
+      and min_floor <= pipe.invert <= level
+  })
 }
 
 spec fn has_crest_in(wall: Barrier, area: Area, level: Level) -> Bool {

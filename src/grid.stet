@@ -51,6 +51,10 @@ pub fn Grid.filled<T: Copy + Owned>(columns: Extent, rows: Extent, value: T) -> 
 
 pub fn Grid.outline(self) -> Outline { Outline { columns: @columns, rows: @rows } }
 
+pub fn Grid.area(self) -> Area {
+  Area.between(Cell { column: 0, row: 0 }, Cell { column: @columns - 1, row: @rows - 1 })
+}
+
 pub fn Grid.has(self, cell: Cell) -> Bool { 0 <= cell.column < @columns and 0 <= cell.row < @rows }
 
 pub fn Grid.at<T: Copy>(self, cell: Cell) -> T {

@@ -4,6 +4,7 @@ import ./divide { Inlet }
 import ./grid { Area, Cell }
 import ./heights { Level, bottomless }
 import ./low_spots
+import ./sketch { Feature }
 import ./survey { Survey }
 
 // A cell that leaks, or a culvert's place, and the sea level at which it opens.
@@ -76,7 +77,7 @@ fn culvert_leak(survey: Survey, inlet: Inlet) -> Leak {
 fn stretches(survey: Survey, cells: [Cell]) -> List<Leak> {
   claim every cell: Cell { has_spot(result, cell) == cells.has(cell) }
 
-  walls = raising_barriers(survey)
+  walls = survey.raising_barriers(survey.map.ground.area())
   var leaks = List<Leak>(), left = Set.of(cells)
   for done, first in cells {
     invariant every cell: Cell { cells.has(cell) == (left.has(cell) or has_spot(leaks, cell)) }
@@ -107,7 +108,7 @@ fn stretches(survey: Survey, cells: [Cell]) -> List<Leak> {
     }
 
     leaks.push(Leak {
-      name: if wall is some(index) { survey.sketch.value.name(:barrier(index)) } else { "ground" },
+      name: survey.sketch.value.name_or_ground(wall.map(index => Feature.barrier(index))),
       lowest: spots.min_by(spot => spot.height) else panic("a stretch has its first cell"),
       spots,
     })
@@ -123,20 +124,4 @@ fn around(cell: Cell) -> List<Cell> {
   }
 
   cells
-}
-
-// Finds the highest barrier on each cell that any raises. Of two that tie, it's the later one, as
-// for a low spot.
-fn raising_barriers(survey: Survey) -> Map<Cell, Size> {
-  var walls = Map<Cell, Size>()
-  for index, wall in survey.sketch.barriers {
-    for i, cell in wall.cells {
-      crest = wall.crest_at(i)
-      if crest == survey.flood.terrain.surface.at(cell) and crest > survey.map.ground.at(cell) {
-        walls[cell] = index
-      }
-    }
-  }
-
-  walls
 }

@@ -1,6 +1,6 @@
 // The low spots that control the flooding, and the water's way into a neighborhood.
 import ./basins { Basins }
-import ./flood { Arrival, Culvert, Flood }
+import ./flood { Arrival, Flood }
 import ./grid { Area, Cell }
 import ./heights { Level, bottomless }
 import ./sketch { Feature }
@@ -152,8 +152,7 @@ fn shares_of(water: Flood) -> Map<Spill, LowSpot> {
 // Says what the way to a cell gets over or through at its low spot, such as "levee 2" or "ground".
 // Ways that share a low spot may leave it differently, so the spot alone doesn't decide that.
 pub fn describe(survey: Survey, reached: Cell) -> Text {
-  feature = feature_at(survey, reached) else return "ground"
-  survey.sketch.value.name(feature)
+  survey.sketch.value.name_or_ground(feature_at(survey, reached))
 }
 
 // Returns none if the low spot is natural ground.
@@ -182,31 +181,26 @@ fn feature_at(survey: Survey, reached: Cell) -> Feature? {
   proof flood.a_low_spot_is_entered_at_its_level(survey.flood, reached)
 
   drawn = survey.sketch.value
-  surface = survey.flood.terrain.surface.at(cell)
-  if surface == level and surface > survey.map.ground.at(cell) {
-    wall = drawn.highest_barrier_in(Area.of(cell)) else panic("only a barrier raises the ground")
-    return :barrier(wall)
+  is_surface_at_level = survey.flood.terrain.surface.at(cell) == level
+  if is_surface_at_level and survey.is_raised_at(cell) {
+    return :barrier(survey.raising_barriers(Area.of(cell))[cell])
   }
 
   // Few spots are at a mouth, and the rest needn't wait for a long way to be followed.
   if not drawn.culverts.any(pipe => pipe.from == cell or pipe.to == cell) { return none }
+
+  // If the mouth is lower than the level, it has to be the pipe's floor that holds the water back.
+  min_floor = if is_surface_at_level { bottomless } else { level }
 
   // The way may come by one culvert and go on by another. The one that brings the water comes
   // first.
   (before, after) = survey.flood.beside_low_spot(reached)
   for other in [before, after] {
     if other == cell { continue }
-    used = drawn.culverts.find_where(
-      pipe => runs_between(pipe, cell, other) and max(pipe.invert, surface) == level
-    )
-    if used is some(index) { return :culvert(index) }
+    if drawn.open_culvert(cell, other, level, min_floor) is some(index) { return :culvert(index) }
   }
 
   none
-}
-
-fn runs_between(pipe: Culvert, a: Cell, b: Cell) -> Bool {
-  (pipe.from, pipe.to) == (a, b) or (pipe.from, pipe.to) == (b, a)
 }
 
 // How the water gets into a neighborhood.
@@ -293,20 +287,9 @@ spec fn is_hole(survey: Survey, cell: Cell) -> Bool {
 pub fn culverts_on(survey: Survey, found: Trace) -> List<Text> {
   var names = List<Text>()
   for i in 1..found.way.size {
-    used = open_culvert(survey.sketch.culverts, found.way[i - 1], found.way[i], found.arrival.level)
+    used = survey.sketch.value.open_culvert(found.way[i - 1], found.way[i], found.arrival.level)
     if used is some(index) { names.push(survey.sketch.value.name(:culvert(index))) }
   }
 
   names
-}
-
-// Finds a culvert that carries water at `level` between the two cells.
-fn open_culvert(culverts: [Culvert], a: Cell, b: Cell, level: Level) -> Size? {
-  claim if result is some(index) {
-    culverts[index].joins(a, b) and culverts[index].invert <= level
-  } else {
-    not any pipe in culverts { pipe.joins(a, b) and pipe.invert <= level }
-  }
-
-  culverts.find_where(pipe => runs_between(pipe, a, b) and pipe.invert <= level)
 }

@@ -4,7 +4,7 @@ part proofs/ring, proofs/levee, proofs/sides
 import ./ascii_grid { HeightMap }
 import ./barrier { Barrier }
 import ./flood { Flood, Terrain }
-import ./grid { Cell, Grid, shares_side }
+import ./grid { Area, Cell, Grid, shares_side }
 import ./heights { Level }
 import ./line
 import ./sketch { Sketch }
@@ -21,6 +21,62 @@ pub fn Survey.new(take map: Frozen<HeightMap>, take drawn: Frozen<Sketch>) -> Su
   claim identical(result.map, map) and identical(result.sketch, drawn)
 
   Survey { flood: Flood.of(drawn.value.terrain(map.ground)), map, sketch: drawn }
+}
+
+// Whether a barrier makes the cell higher than its ground.
+pub fn Survey.is_raised_at(self, cell: Cell) -> Bool {
+  @flood.terrain.surface.at(cell) > @map.ground.at(cell)
+}
+
+// Finds the highest barrier on each of the area's cells that any raises. Of two that tie, it's the
+// later one. This looks at all of every barrier, so ask about many cells in one call.
+pub fn Survey.raising_barriers(self, area: Area) -> Map<Cell, Size> {
+  claim every cell, index in result { @is_raised_by(index, cell) }
+  claim every cell: Cell {
+    if area.has(cell) and @map.ground.has(cell) and @is_raised_at(cell) { result.has(cell) }
+  }
+
+  var walls = Map<Cell, Size>()
+  for index, wall in @sketch.barriers {
+    for position, cell in wall.cells {
+      invariant every earlier in @sketch.barriers[..index] {
+        @has_noted(walls, area, earlier, earlier.cells.size)
+      }
+
+      invariant @has_noted(walls, area, wall, position)
+
+      if area.has(cell)
+          and @is_raised_at(cell)
+          and wall.crest_at(position) == @flood.terrain.surface.at(cell) {
+        walls[cell] = index
+      }
+    }
+  }
+
+  walls
+}
+
+// Whether the barrier's crest is the cell's surface, and is above its ground.
+pub spec fn Survey.is_raised_by(self, index: Int, cell: Cell) -> Bool {
+  0 <= index < @sketch.barriers.size
+    and @map.ground.has(cell)
+    and @is_raised_at(cell)
+    and sketch.has_crest(@sketch.barriers[index], cell, @flood.terrain.surface.at(cell))
+}
+
+// Whether `walls` has each of the barrier's first `count` cells that it raises in the area.
+spec fn Survey.has_noted(
+  self,
+  walls: Map<Cell, Size>,
+  area: Area,
+  wall: Barrier,
+  count: Int,
+) -> Bool {
+  every position, cell in wall.cells {
+    if position < count and area.has(cell) and @map.ground.has(cell) and @is_raised_at(cell) {
+      walls.has(cell) or wall.crest_at(position) != @flood.terrain.surface.at(cell)
+    }
+  }
 }
 
 // Names a culvert that a barrier stands on, which is probably a slip in the drawing. Water has to
@@ -41,7 +97,7 @@ pub fn Survey.sea_problem(self) -> SeaProblem? {
   claim (result is none) == @has_open_sea()
 
   if @sketch.sea.is_empty() { return :unmarked }
-  index = try @sketch.sea.find_where(mark => @flood.terrain.surface.at(mark) > @map.ground.at(mark))
+  index = try @sketch.sea.find_where(mark => @is_raised_at(mark))
   :covered(@sketch.value.name(:sea(index)))
 }
 
