@@ -10,10 +10,12 @@ import ./grid { Area, Cell, Grid }
 import ./heights { Height, Level, Meters }
 import ./history { History }
 import ./leaks { Finding, Leak }
-import ./low_spots { LowSpot, Trace }
+import ./low_spot_names
+import ./low_spots { LowSpot }
 import ./reports { Report }
 import ./sketch { Feature, Sketch }
 import ./survey { Survey }
+import ./tracing { Trace }
 import ./viewport { Zoom }
 
 pub table Layer | title: Str     | next: Layer {
@@ -91,7 +93,7 @@ fn lowest_edge_cell(ground: Grid<Level>) -> Cell {
 pub fn App.survey(self) -> read Survey { @history.survey.value }
 
 // This is worked out whenever it's shown, so it follows each edit.
-pub fn App.trace(self) -> Trace? { low_spots.trace_into(@survey().flood, try @neighborhood) }
+pub fn App.trace(self) -> Trace? { tracing.trace_into(@survey().flood, try @neighborhood) }
 
 // Says why an action has to wait. With no sea, or one that's walled in at its mark, the low spots
 // and the leaks would look like good news.

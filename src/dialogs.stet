@@ -4,6 +4,7 @@ import extra/tui { Run, Style }
 import ./app { App, Listing }
 import ./heights
 import ./leaks { Leak }
+import ./low_spot_names
 import ./low_spots { LowSpot }
 import ./survey { Survey }
 
@@ -61,7 +62,7 @@ fn low_spot_text(survey: Survey, spot: LowSpot, column: Size) -> Text {
   match column {
     0 => spot.cells_behind.with_commas()
     1 => heights.text(spot.level)
-    2 => low_spots.describe(survey, spot.deepest)
+    2 => low_spot_names.name_on_way_to(survey, spot.deepest)
     else => "{spot.cell.column} {spot.cell.row}"
   }
 }

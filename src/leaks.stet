@@ -3,9 +3,9 @@ import graph
 import ./divide { Inlet }
 import ./grid { Area, Cell }
 import ./heights { Level, bottomless }
-import ./low_spots
 import ./sketch { Feature }
 import ./survey { Survey }
+import ./tracing
 
 // A cell that leaks, or a culvert's place, and the sea level at which it opens.
 pub data Spot { cell: Cell, height: Level }
@@ -47,7 +47,7 @@ pub fn find(survey: Survey, neighborhood: Area?, sea_level: Level) -> Finding {
   if survey.sea_problem() is not none { return :unknown(:no_open_sea) }
   area = neighborhood else return :unknown(:no_neighborhood)
   if survey.sketch.sea.any(mark => area.has(mark)) { return :unknown(:holds_sea_mark) }
-  if low_spots.trace_into(survey.flood, area)?.arrival.level == bottomless {
+  if tracing.trace_into(survey.flood, area)?.arrival.level == bottomless {
     return :unknown(:always_floods)
   }
 

@@ -1,12 +1,36 @@
 import ./flood { Culvert }
+import ./grid { Area }
 import ./heights { Height }
-import ./helpers { Step, Wall, cell, cells_of, generated_ground, levee, map_of, survey_of }
-import ./scenes { Model, Scene, are_side_by_side, crests_in, has_mouths }
+import ./helpers { Step, cell, cells_of, generated_ground, map_of, survey_of }
+import ./low_spot_names { name_on_way_to }
+import ./scenes { Model, Scene }
 import ./sketch { Sketch }
+import ./tracing { culverts_on, trace_into }
 
-fn summary(survey: Survey) -> List<Text> {
-  list(survey).map(spot => "{describe(survey, spot.deepest)} at {spot.level}: {spot.cells_behind}")
+// Gives each row of the list as its name, level and count of cells.
+pub fn summary(survey: Survey) -> List<Text> {
+  list(survey)
+    .map(spot => "{name_on_way_to(survey, spot.deepest)} at {spot.level}: {spot.cells_behind}")
 }
+
+// Returns the cells that water would fill from `start`, while it stayed just below `level`.
+fn filled_from(model: Model, start: Cell, level: Level) -> List<Cell> {
+  var basin: List<Cell> = [start]
+  loop {
+    next = model.cells.first_where(place => {
+      model.surface[place] < level
+        and model.levels[place] == level
+        and not basin.has(place)
+        and basin.any(inside => model.links(inside, place, level))
+    })
+
+    basin.push(next else return basin)
+  }
+}
+
+fn low_spot_of(survey: Survey, place: Cell) -> Cell? { survey.flood.at(place)?.low_spot }
+
+fn is_inside_a_basin(model: Model, pipe: Culvert) -> Bool { model.basin_of(pipe.from).has(pipe.to) }
 
 test "each basin is listed with its low spot, the largest first" {
   survey = survey_of(["-1 5 1 4 1 0 0", "-1 2 0 4 1 0 0", "-1 5 1 3 1 0 0"])
@@ -17,25 +41,6 @@ test "each basin is listed with its low spot, the largest first" {
 }
 
 test "a slope holds no water back" { expect list(survey_of(["-1 0 1 2 3"])).is_empty() }
-
-test "a low spot is named for what controls it" {
-  coast: [Str] = ["-1 0 0 0 0", "-1 0 0 0 0", "-1 0 0 0 0"]
-  sagging = Wall(:road, [cell(2, 0), cell(2, 1), cell(2, 2)], [3, 2.4, 3])
-  expect summary(survey_of(coast, [sagging])) == ["road 1 at 2.400: 6"]
-
-  pipe = Culvert { from: cell(1, 0), to: cell(3, 0), invert: 0.5 }
-  expect summary(survey_of(coast, [sagging], [pipe])) == ["culvert 1 at 0.500: 6"]
-  expect summary(survey_of(coast, [sagging], [Culvert { ..pipe, invert: 2.5 }]))
-    == ["road 1 at 2.400: 6"]
-  expect summary(survey_of(["-1 2 0"], [levee([cell(1, 0)], 1)])) == ["ground at 2.000: 1"]
-}
-
-test "of the culverts that share a mouth, the one that lets the water in is named" {
-  onward = Culvert { from: cell(2, 0), to: cell(4, 0), invert: each(Height(0), 1) }
-  inlet = Culvert { from: cell(0, 0), to: cell(2, 0), invert: 1 }
-  expect summary(survey_of(["-1 5 0 5 0"], culverts: [onward, inlet]))[0]
-    .starts_with("culvert 2 at 1.000")
-}
 
 test "a culvert with both mouths behind the dune isn't blamed" {
   (from, to) = each((cell(3, 0), cell(7, 0)), (cell(7, 0), cell(3, 0)))
@@ -54,28 +59,6 @@ test "a culvert from one basin to another is the second one's low spot" {
 
   expect summary(survey) == ["culvert 2 at 1.000: 3", "culvert 1 at 1.000: 2"]
   expect list(survey).map(spot => spot.cell) == [cell(5, 0), cell(2, 0)]
-}
-
-test "of two pipes between the same mouths, the way goes through the one that's under water" {
-  high = Culvert { from: cell(0, 0), to: cell(2, 0), invert: 1.001 }
-  low = Culvert { from: cell(2, 0), to: cell(0, 0), invert: 1 }
-  (pipes, name) = each(([high, low], "culvert 2"), ([low, high], "culvert 1"))
-  survey = survey_of(["-1 5 0"], culverts: pipes)
-  found = trace_into(survey.flood, Area.of(cell(2, 0))) else panic("it floods")
-  expect culverts_on(survey, found) == [name] and summary(survey) == ["{name} at 1.000: 1"]
-}
-
-test "a neighborhood is traced to the first of its cells to flood" {
-  wall = levee([cell(2, 0), cell(2, 1)], 5)
-  survey = survey_of(
-    ["-1 1 0 0 3", "-1 9 0 2 3"],
-    [wall],
-    [Culvert { from: cell(3, 0), to: cell(1, 0), invert: 0 }],
-  )
-  found = trace_into(survey.flood, Area.between(cell(4, 1), cell(3, 0))) else panic("it floods")
-  expect found.way == [cell(0, 0), cell(1, 0), cell(3, 0)] and found.arrival.level == 1
-  expect describe(survey, found.entry) == "culvert 1"
-  expect culverts_on(survey, found) == ["culvert 1"]
 }
 
 test "with no culverts, the rows add up to the cells that are lower than their levels" (
@@ -103,23 +86,6 @@ test "twin culverts are both listed, each with all of the basin's cells" {
     == ["culvert 1 at 1.000: 4", "culvert 2 at 1.000: 4"]
 }
 
-// Returns the cells that water would fill from `start`, while it stayed just below `level`.
-fn filled_from(model: Model, start: Cell, level: Level) -> List<Cell> {
-  var basin: List<Cell> = [start]
-  loop {
-    next = model.cells.first_where(place => {
-      model.surface[place] < level
-        and model.levels[place] == level
-        and not basin.has(place)
-        and basin.any(inside => model.links(inside, place, level))
-    })
-
-    basin.push(next else return basin)
-  }
-}
-
-fn low_spot_of(survey: Survey, place: Cell) -> Cell? { survey.flood.at(place)?.low_spot }
-
 test "every basin has one row for each spot that spills into it, with all its cells" (
   scene: Scene,
 ) {
@@ -146,8 +112,6 @@ test "every basin has one row for each spot that spills into it, with all its ce
   }
 }
 
-fn is_inside_a_basin(model: Model, pipe: Culvert) -> Bool { model.basin_of(pipe.from).has(pipe.to) }
-
 // Such a culvert's mouth is a low spot of its own, and may split the basin.
 test "a basin has one low spot, except across a culvert that enters at its level" (scene: Scene) {
   survey = scene.survey()
@@ -167,8 +131,8 @@ test "a basin has one low spot, except across a culvert that enters at its level
 test "no trace or row blames a culvert with both mouths in one basin" (scene: Scene) {
   survey = scene.survey()
   model = Model.of(survey)
-  blamed = model.cells.map(place => describe(survey, place))
-    + list(survey).map(spot => describe(survey, spot.deepest))
+  blamed = model.cells.map(place => name_on_way_to(survey, place))
+    + list(survey).map(spot => name_on_way_to(survey, spot.deepest))
   for index, pipe in survey.sketch.culverts {
     expect not (is_inside_a_basin(model, pipe) and blamed.has("culvert {index + 1}"))
   }
@@ -204,55 +168,5 @@ test "a pipe from lower water into a basin, at its level, has a row at its mouth
         expect spots.any(spot => spot.cell == inner)
       }
     }
-  }
-}
-
-// Returns every name that would be right for the low spot of a way, by the rules in NOTES.md.
-fn right_names(survey: Survey, found: Trace) -> List<Text> {
-  (spot, level) = (found.arrival.low_spot, found.arrival.level)
-  var names = List<Text>(), drawn_so_far = Map<Text, Int>()
-  for wall in survey.sketch.barriers {
-    drawn_so_far.increment(wall.kind.name)
-    if level > survey.map.ground.at(spot) and crests_in(wall, spot).has(level) {
-      names.push("{wall.kind.name} {drawn_so_far[wall.kind.name]}")
-    }
-  }
-
-  if not names.is_empty() { return names }
-
-  at = found.way.find(spot) else panic("the low spot is on the way")
-  for other in [at - 1, at + 1].filter_map(i => found.way.get(i)) {
-    used = survey.sketch.culverts.find_where(
-      pipe => has_mouths(pipe, spot, other) and pipe.invert <= level
-    )
-    if used is some(index) { return ["culvert {index + 1}"] }
-  }
-
-  if survey.map.ground.at(spot) == level { ["ground"] } else { [] }
-}
-
-test "each cell's low spot is named for what its way gets over or through" (scene: Scene) {
-  survey = scene.survey()
-  for place in cells_of(survey.map.ground) {
-    found = trace_into(survey.flood, Area.of(place)) else panic("it floods")
-    expect right_names(survey, found).has(describe(survey, found.entry))
-  }
-}
-
-test "a way names a culvert under water for each jump that it makes, in order" (scene: Scene) {
-  survey = scene.survey()
-  for place in cells_of(survey.map.ground) {
-    found = trace_into(survey.flood, Area.of(place)) else panic("it floods")
-    var expected = List<Text>()
-    for i in 1..found.way.size {
-      (a, b) = (found.way[i - 1], found.way[i])
-      used = survey.sketch.culverts.find_where(
-        pipe => has_mouths(pipe, a, b) and pipe.invert <= found.arrival.level
-      )
-      expect used is not none or are_side_by_side(a, b)
-      if used is some(index) { expected.push("culvert {index + 1}") }
-    }
-
-    expect culverts_on(survey, found) == expected
   }
 }

@@ -4,8 +4,8 @@ import ./app { App }
 import ./grid { Area, Cell }
 import ./heights { Level, bottomless }
 import ./line
-import ./low_spots { Trace }
 import ./palette { Look }
+import ./tracing { Trace }
 import ./viewport { Viewport }
 
 // Marks are painted by their own cells, over the land, so a thin one shows at every zoom.

@@ -4,6 +4,7 @@ import ./ascii_grid
 import ./grid { Area, Cell }
 import ./heights { Level, bottomless }
 import ./leaks
+import ./low_spot_names
 import ./low_spots
 import ./survey { Survey }
 
@@ -36,7 +37,7 @@ fn low_spot_table(survey: Survey) -> Text {
   var rows = csv.Writer.for_programs(',', line_ending: :lf)
   rows.write_row(["low_spot", "level", "column", "row", "x", "y", "cells_behind", "lowest_ground"])
   for spot in low_spots.list(survey) {
-    rows.write_cell(low_spots.describe(survey, spot.deepest))
+    rows.write_cell(low_spot_names.name_on_way_to(survey, spot.deepest))
     rows.write_cell("{spot.level}")
     write_place(edit rows, survey, spot.cell)
     rows.write_cell("{spot.cells_behind}")

@@ -83,7 +83,7 @@ test "the table of low spots has each row's whole basin, as the model has it" (s
     behind = model.basin_of(spot.deepest)
     lowest = behind.map(place => model.surface[place]).min() else panic("it holds water back")
     level = model.levels[spot.cell]
-    name = low_spots.describe(survey, spot.deepest)
+    name = low_spot_names.name_on_way_to(survey, spot.deepest)
     depth = if lowest == bottomless { "" } else { "{lowest}" }
     "{name},{level},{place_text(spot.cell)},{behind.size},{depth}"
   })

@@ -4,9 +4,10 @@ import extra/tui { Run, Style }
 import ./app { App }
 import ./grid { Cell }
 import ./heights { Meters, bottomless }
-import ./low_spots { Trace }
+import ./low_spot_names
 import ./map_view
 import ./palette { Look }
+import ./tracing { Trace }
 import ./viewport { Viewport }
 
 pub const width = 30
@@ -106,12 +107,12 @@ fn trace_facts(state: App, view: Viewport, traced: Trace?) {
   legend_line([(palette.neighborhood, "Neighborhood")])
   fact("Floods at", heights.text(level))
   fact("First at", "{found.entry.column} {found.entry.row}")
-  missing_data(low_spots.missing_data_on(state.survey(), found))
-  culverts = low_spots.culverts_on(state.survey(), found)
+  missing_data(tracing.missing_data_on(state.survey(), found))
+  culverts = tracing.culverts_on(state.survey(), found)
   if not culverts.is_empty() { ui.text("Through {culverts.join(", ")}") }
 
   legend_line([(map_view.low_spot_look(state, view, found), "Low spot")])
-  fact(low_spots.describe(state.survey(), found.entry), "at {spot.column} {spot.row}")
+  fact(low_spot_names.name_on_way_to(state.survey(), found.entry), "at {spot.column} {spot.row}")
 }
 
 // The water may have gone around a defense, by the blank margin of a clipped map.

@@ -1,10 +1,10 @@
 // The list of low spots, and their names.
 import ../grid { Area }
 import ../helpers { cell, survey_of, twin_pipes }
-import ../low_spots
 import ../reports { low_spot_rows }
 import ../scenes { Scene }
 import ../survey
+import ../tracing
 import ../view { Run, after, down, left, up, with_levee }
 
 // Draws each culvert, which is given as its two mouths and its floor.
@@ -104,7 +104,7 @@ test "a culvert that the panel gives as the low spot is one that the way goes th
       spot = run.low_spot_for("{place.column} {place.row}") else panic("it floods")
       name = spot.cut_text(" at ").0
       found = run.state.trace() else panic("it floods")
-      if name.starts_with("culvert") { expect low_spots.culverts_on(survey, found).has(name) }
+      if name.starts_with("culvert") { expect tracing.culverts_on(survey, found).has(name) }
     }
   }
 }
