@@ -30,7 +30,7 @@ pub type Question =
   | new_barrier(barrier.Kind, List<Cell>)
   | new_culvert(Cell, Cell)
   | heights(Feature)
-  | spot(wall: Size, Cell)
+  | raise_point(wall: Size, Cell)
 
 // A question that's open.
 pub data Prompt {
@@ -191,10 +191,10 @@ fn App.act_on(edit self, question: Question, answer: Str) {
     :new_barrier(kind, route) => @add_barrier(kind, route, answer)
     :new_culvert(from, to) => @add_culvert(from, to, answer)
     :heights(feature) => @change_heights(feature, answer)
-    :spot(index, cell) => @raise_spot(index, cell, answer)
+    :raise_point(index, cell) => @raise_point(index, cell, answer)
   }
 }
 
-pub fn App.raise_sea(edit self, amount: Meters) {
+pub fn App.shift_sea(edit self, amount: Meters) {
   if Height.of(@sea_level + amount) is some(level) { @sea_level = level }
 }

@@ -72,7 +72,7 @@ fn leak_text(number: Size, leak: Leak, column: Size) -> Text {
     0 => "{number}"
     1 => leak.name
     2 => heights.text(leak.lowest.height)
-    3 => leak.spots.size.with_commas()
+    3 => leak.openings.size.with_commas()
     else => "   {leak.lowest.cell.column} {leak.lowest.cell.row}"
   }
 }

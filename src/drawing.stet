@@ -97,8 +97,8 @@ pub fn App.erase(edit self, tile: Area) {
   @history.change((edit drawn) => drawn.remove(feature))
 }
 
-// Raises all of a crest, or a culvert's invert. A negative amount lowers it.
-pub fn App.raise(edit self, tile: Area, amount: Meters) {
+// Moves all of a crest, or a culvert's invert, up or down by this amount.
+pub fn App.shift_heights(edit self, tile: Area, amount: Meters) {
   claim if amount >= 0 { survey.no_level_is_lower((old self).survey(), @survey()) }
 
   // Each of the feature's heights moves by the amount, unless one of them would be out of range.
@@ -149,15 +149,15 @@ fn App.change_heights(edit self, feature: Feature, answer: Str) {
 }
 
 // Unlike the other editing keys, this goes by the cursor's own cell, and not by its tile.
-pub fn App.ask_for_spot(edit self) {
+pub fn App.ask_to_raise_point(edit self) {
   if @survey().sketch.value.highest_barrier_in(Area.of(@cursor)) is some(index) {
-    @ask(:spot(index, @cursor))
+    @ask(:raise_point(index, @cursor))
   } else {
     @message = "There's no barrier on cell {@cursor.column} {@cursor.row}"
   }
 }
 
-fn App.raise_spot(edit self, index: Size, cell: Cell, answer: Str) {
+fn App.raise_point(edit self, index: Size, cell: Cell, answer: Str) {
   claim survey.no_level_is_lower((old self).survey(), @survey())
   claim if fails { identical(@history, old @history) }
 

@@ -8,11 +8,11 @@ import ./survey { Survey }
 import ./tracing
 
 // A cell that leaks, or a culvert's place, and the sea level at which it opens.
-pub data Spot { cell: Cell, height: Level }
+pub data Opening { cell: Cell, height: Level }
 
-// One culvert, or a stretch of cells. Its spots are in order by row and then column, and the leak
-// is at the first of the lowest.
-pub data Leak { name: Text, spots: List<Spot>, lowest: Spot }
+// One culvert, or a stretch of cells. Its openings are in order by row and then column, and the
+// leak is at the first of the lowest.
+pub data Leak { name: Text, openings: List<Opening>, lowest: Opening }
 
 // Why the leaks are unknown.
 pub table Doubt   | reason: Str {
@@ -24,19 +24,20 @@ pub table Doubt   | reason: Str {
 
 pub type Finding = known(List<Leak>) | unknown(Doubt)
 
-pub spec fn has_spot(leaks: [Leak], cell: Cell) -> Bool {
+pub spec fn has_opening(leaks: [Leak], cell: Cell) -> Bool {
   any leak in leaks {
-    any spot in leak.spots { spot.cell == cell }
+    any opening in leak.openings { opening.cell == cell }
   }
 }
 
 // The lowest leak comes first. Ties go north, then west, then to the earlier culvert.
 pub fn find(survey: Survey, neighborhood: Area?, sea_level: Level) -> Finding {
-  // Its spots are exactly the cells that have to be closed, and the mouths of the culverts that do.
+  // Its openings are exactly the cells that have to be closed, and the mouths of the culverts that
+  // do.
   claim if result is :known(found) {
     neighborhood is some(area) and every cell: Cell {
       all = divide.openings(survey.flood.terrain, area, sea_level)
-      has_spot(found, cell)
+      has_opening(found, cell)
         == (all.cells.has(cell) or any inlet in all.inlets { inlet.mouth == cell })
     }
   }
@@ -51,12 +52,12 @@ pub fn find(survey: Survey, neighborhood: Area?, sea_level: Level) -> Finding {
     return :unknown(:always_floods)
   }
 
-  openings = divide.openings(survey.flood.terrain, area, sea_level)
-  var leaks = stretches(survey, openings.cells)
-  for done, inlet in openings.inlets {
+  to_close = divide.openings(survey.flood.terrain, area, sea_level)
+  var leaks = stretches(survey, to_close.cells)
+  for done, inlet in to_close.inlets {
     invariant every cell: Cell {
-      has_spot(leaks, cell)
-        == (openings.cells.has(cell) or any i in 0..done { openings.inlets[i].mouth == cell })
+      has_opening(leaks, cell)
+        == (to_close.cells.has(cell) or any i in 0..done { to_close.inlets[i].mouth == cell })
     }
 
     leaks.push(culvert_leak(survey, inlet))
@@ -69,18 +70,25 @@ pub fn find(survey: Survey, neighborhood: Area?, sea_level: Level) -> Finding {
 fn culvert_leak(survey: Survey, inlet: Inlet) -> Leak {
   (pipe, surface) = (survey.sketch.culverts[inlet.culvert], survey.flood.terrain.surface)
   height = max(pipe.invert, max(surface.at(pipe.from), surface.at(pipe.to)))
-  spot = Spot { cell: inlet.mouth, height }
-  Leak { name: survey.sketch.value.name(:culvert(inlet.culvert)), spots: [spot], lowest: spot }
+  opening = Opening { cell: inlet.mouth, height }
+  Leak {
+    name: survey.sketch.value.name(:culvert(inlet.culvert)),
+    openings: [opening],
+    lowest: opening,
+  }
 }
 
 // Groups the cells that touch by sides or corners, and have one name.
 fn stretches(survey: Survey, cells: [Cell]) -> List<Leak> {
-  claim every cell: Cell { has_spot(result, cell) == cells.has(cell) }
+  claim every cell: Cell { has_opening(result, cell) == cells.has(cell) }
 
   walls = survey.raising_barriers(survey.map.ground.area())
   var leaks = List<Leak>(), left = Set.of(cells)
   for done, first in cells {
-    invariant every cell: Cell { cells.has(cell) == (left.has(cell) or has_spot(leaks, cell)) }
+    invariant every cell: Cell {
+      cells.has(cell) == (left.has(cell) or has_opening(leaks, cell))
+    }
+
     invariant every i in 0..done { not left.has(cells[i]) }
 
     if not left.has(first) { continue }
@@ -100,17 +108,17 @@ fn stretches(survey: Survey, cells: [Cell]) -> List<Leak> {
       _ = left.swap_remove(taken)
     }
 
-    spots = stretch.keys()
+    openings = stretch.keys()
       .sorted_by(cell => (cell.row, cell.column))
-      .map(cell => Spot { cell, height: survey.flood.terrain.surface.at(cell) })
+      .map(cell => Opening { cell, height: survey.flood.terrain.surface.at(cell) })
     prove every cell: Cell {
-      stretch.has(cell) == any spot in spots { spot.cell == cell }
+      stretch.has(cell) == any opening in openings { opening.cell == cell }
     }
 
     leaks.push(Leak {
       name: survey.sketch.value.name_or_ground(wall.map(index => Feature.barrier(index))),
-      lowest: spots.min_by(spot => spot.height) else panic("a stretch has its first cell"),
-      spots,
+      lowest: openings.min_by(opening => opening.height) else panic("a stretch has its first cell"),
+      openings,
     })
   }
 

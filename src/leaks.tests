@@ -7,8 +7,8 @@ import ./scenes { Model, Scene, crests_in }
 fn listed(survey: Survey, neighborhood: Area, sea_level: Level) -> List<Text> {
   :known(leaks) = find(survey, neighborhood, sea_level) else panic("the leaks are unknown")
   leaks.map(leak => {
-    Spot { cell: place, height } = leak.lowest
-    "{leak.name}, {heights.text(height)}, {leak.spots.size}, {place.column} {place.row}"
+    Opening { cell: place, height } = leak.lowest
+    "{leak.name}, {heights.text(height)}, {leak.openings.size}, {place.column} {place.row}"
   })
 }
 
@@ -109,23 +109,23 @@ test "the openings are grouped, named and ordered as a slow model has them" (
   :known(leaks) = found else return
 
   // Listing them by place, and each place's culverts in turn, settles the ties.
-  openings = divide.openings(survey.flood.terrain, town, meters(step))
+  to_close = divide.openings(survey.flood.terrain, town, meters(step))
   var expected = List<Leak>()
   for place in model.cells {
-    if openings.cells.has(place) {
-      spots = stretch_of(survey, model, openings.cells, place)
-        .map(other => Spot { cell: other, height: model.surface[other] })
-      lowest = spots.sorted_by(spot => spot.height)[0]
+    if to_close.cells.has(place) {
+      openings = stretch_of(survey, model, to_close.cells, place)
+        .map(other => Opening { cell: other, height: model.surface[other] })
+      lowest = openings.sorted_by(opening => opening.height)[0]
       if lowest.cell == place {
-        expected.push(Leak { name: name_of(survey, model, place), spots, lowest })
+        expected.push(Leak { name: name_of(survey, model, place), openings, lowest })
       }
     }
 
     for culvert, pipe in model.culverts {
-      if not openings.inlets.has(Inlet { culvert, mouth: place }) { continue }
+      if not to_close.inlets.has(Inlet { culvert, mouth: place }) { continue }
       height = max(max(model.surface[pipe.from], model.surface[pipe.to]), pipe.invert)
-      lowest = Spot { cell: place, height }
-      expected.push(Leak { name: "culvert {culvert + 1}", spots: [lowest], lowest })
+      lowest = Opening { cell: place, height }
+      expected.push(Leak { name: "culvert {culvert + 1}", openings: [lowest], lowest })
     }
   }
 

@@ -33,7 +33,7 @@ pub fn paint(edit frame: Frame, state: App, view: Viewport, traced: Trace?) {
 // The low spot is often a leak too, and neither mark is to hide the other.
 pub fn low_spot_look(state: App, view: Viewport, traced: Trace) -> Look {
   tile = view.tile_around(traced.arrival.low_spot)
-  is_leaking = state.leaks().any(leak => leak.spots.any(spot => tile.has(spot.cell)))
+  is_leaking = state.leaks().any(leak => leak.openings.any(opening => tile.has(opening.cell)))
   if is_leaking { palette.leaking_low_spot } else { palette.low_spot }
 }
 
@@ -88,10 +88,10 @@ fn paint_sketch(edit frame: Frame, state: App, view: Viewport) {
 fn paint_leaks(edit frame: Frame, state: App, view: Viewport) {
   var painted: Area? = none
   for leak in state.leaks() {
-    for spot in leak.spots {
-      if painted is some(tile) and tile.has(spot.cell) { continue }
-      paint_mark(edit frame, view, spot.cell, palette.leak)
-      painted = view.tile_around(spot.cell)
+    for opening in leak.openings {
+      if painted is some(tile) and tile.has(opening.cell) { continue }
+      paint_mark(edit frame, view, opening.cell, palette.leak)
+      painted = view.tile_around(opening.cell)
     }
   }
 }

@@ -73,9 +73,9 @@ fn leak_table(survey: Survey, neighborhood: Area?, sea_level: Level) -> Text {
   var rows = csv.Writer.for_programs(',', line_ending: :lf)
   rows.write_row(["leak", "what", "height", "column", "row", "x", "y", "sea_level"])
   for index, leak in found {
-    for spot in leak.spots {
-      for text in ["{index + 1}", leak.name, "{spot.height}"] { rows.write_cell(text) }
-      write_place(edit rows, survey, spot.cell)
+    for opening in leak.openings {
+      for text in ["{index + 1}", leak.name, "{opening.height}"] { rows.write_cell(text) }
+      write_place(edit rows, survey, opening.cell)
       rows.write_cell("{sea_level}")
       rows.end_row()
     }

@@ -134,7 +134,7 @@ fn wording(state: App, question: Question) -> Text {
     :new_barrier(_, route) => "Crest height in meters (one, or {route.size} in order):"
     :new_culvert(_, _) => "Height of the pipe's floor in meters:"
     :heights(feature) => "Height of {state.survey().sketch.value.name(feature)} in meters:"
-    :spot(index, cell) => {
+    :raise_point(index, cell) => {
       drawn = state.survey().sketch.value
       crest = heights.text(drawn.barriers[index].crest_in(cell))
       "Raise {drawn.name(:barrier(index))} here from {crest} to:"
@@ -162,10 +162,10 @@ fn looking_keys(edit state: App, view: Viewport) {
   if is_typed('v') { state.layer = state.layer.next }
   if is_typed('g') { state.ask(:cell) }
   if is_typed('w') { state.ask(:sea_level) }
-  if is_typed(']') { state.raise_sea(0.1) }
-  if is_typed('[') { state.raise_sea(-0.1) }
-  if is_typed('}') { state.raise_sea(1) }
-  if is_typed('{') { state.raise_sea(-1) }
+  if is_typed(']') { state.shift_sea(0.1) }
+  if is_typed('[') { state.shift_sea(-0.1) }
+  if is_typed('}') { state.shift_sea(1) }
+  if is_typed('{') { state.shift_sea(-1) }
 }
 
 fn drawing_keys(edit state: App, tool: Tool) {
@@ -179,10 +179,10 @@ fn editing_keys(edit state: App, tile: Area) {
   if is_typed('l', "levee") { state.start_drawing(:barrier(:levee)) }
   if is_typed('r') { state.start_drawing(:barrier(:road)) }
   if is_typed('c', "culvert") { state.start_drawing(:culvert) }
-  if is_typed('+') or is_typed('=') { state.raise(tile, 0.1) }
-  if is_typed('-') { state.raise(tile, -0.1) }
+  if is_typed('+') or is_typed('=') { state.shift_heights(tile, 0.1) }
+  if is_typed('-') { state.shift_heights(tile, -0.1) }
   if is_typed('h') { state.ask_for_heights(tile) }
-  if is_typed('p') { state.ask_for_spot() }
+  if is_typed('p') { state.ask_to_raise_point() }
   if is_typed('x') { state.erase(tile) }
   if is_typed('s') { state.mark_sea() }
   if is_typed('n') { state.start_drawing(:neighborhood) }

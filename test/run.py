@@ -204,11 +204,11 @@ def check_large_map_leaks():
 
 def check_large_map_raise():
     """This raises the middle of the slanted levee, which has to stay on its cells."""
-    spot = 500 * 1000 + 250
+    point = 500 * 1000 + 250
     surface, levels = read_grid("rough/edited.asc"), read_grid("rough/flood-levels.asc")
     sketch("rough.asc", "rough", "g250 500\rp4\r")
     raised = read_grid("rough/edited.asc")
-    assert raised[spot] == 4
+    assert raised[point] == 4
     assert all(now == was or was == 2.5 < now for was, now in zip(surface, raised))
     assert all(was <= now for was, now in zip(levels, read_grid("rough/flood-levels.asc")))
 

@@ -35,7 +35,7 @@ test "the sketch is there next time, however the program was stopped" with scena
   })
 }
 
-test "a raised spot is there next time, on the same cells" with scenarios {
+test "a raised point is there next time, on the same cells" with scenarios {
   (end, column): (Str, List<Text>) = each(
     ("2 8", ["2", "2", "3", "3.5", "4", "3.5", "3", "2", "2"]),
     ("3 8", ["2", "2", "3", "3.5", "4", "0", "0", "0", "0"]),

@@ -192,8 +192,8 @@ test "at any zoom, a tile is marked if any of its cells leaks, and looking chang
 
   :known(found) = leaks.find(survey, Area.of(place.cell()), meters(sea_level)) else return
   tiles = found
-    .flat_map(leak => leak.spots)
-    .map(spot => cell(i32(spot.cell.column / scale), i32(spot.cell.row / scale)))
+    .flat_map(leak => leak.openings)
+    .map(opening => cell(i32(opening.cell.column / scale), i32(opening.cell.row / scale)))
   under_cursor = cell(0, 0)
   for tile in Model.of(survey).cells
       .filter(tile => 2 * tile.column < width and tile != under_cursor) {

@@ -138,7 +138,7 @@ test "a slope that lowers the crest and no flooding level is taken, and pointed 
   expect run.offered() == "2 2.5 10" and not on_a_plain("{keys}p3\r").screen.contains("lowers")
 }
 
-test "p raises the spot as a slow model does, unless that lowers a level" (
+test "p raises the point as a slow model does, unless that lowers a level" (
   scene: Scene,
   choice: u8,
   millimeters: Rise,
