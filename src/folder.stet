@@ -55,8 +55,9 @@ pub fn check_map_is_apart(map: Path, folder: Path) {
 // The folder can be moved, replaced or filled while a run has it locked, so each write is checked
 // against this.
 pub type Custody {
-  // The folder that the run locked.
-  locked: io.Stat,
+  // The folder that the run locked when it started. If another has taken its name, a write has to
+  // lock that one too.
+  locked_at_start: io.Stat,
   // A hash of each sketch that the run has read or written.
   sketches: List<[u8; 32]>,
 }
@@ -75,10 +76,10 @@ pub Conflict is Shown {
 
 pub fn load_sketch(folder: Path, map: HeightMap) -> (Sketch, Custody) {
   {
-    locked = identify(folder)
+    locked_at_start = identify(folder)
     bytes = file_changes.snapshot("{folder}/{sketch_name}").bytes
-      else return (Sketch {}, Custody { locked, sketches: [] })
-    (sketch_file.read(bytes, map), Custody { locked, sketches: [sha256.sha256(bytes)] })
+      else return (Sketch {}, Custody { locked_at_start, sketches: [] })
+    (sketch_file.read(bytes, map), Custody { locked_at_start, sketches: [sha256.sha256(bytes)] })
   } catch e {
     reason: LogLine = match e {
       io.Error(error) => "{error}"
@@ -94,7 +95,7 @@ fn identify(folder: Path) -> io.Stat { io.stat(folder) else fail io.error(folder
 
 // The run's lock stays with its folder. One that has taken that name needs a lock of its own.
 fn Custody.lock_if_replaced(self, folder: Path) -> io.Lock? {
-  if identify(folder).is_same_file(@locked) { return none }
+  if identify(folder).is_same_file(@locked_at_start) { return none }
   io.lock("{folder}/", 0s) catch io.Error { reason: :busy, .. } { fail Conflict.another_run }
 }
 
@@ -136,24 +137,32 @@ pub fn export(
   claim never uses files except [files.read, io.lock, io.save_with]
   claim before io.save_with(_, _, _) { Custody.check_sketch(custody, folder) returned _ }
 
-  began_in = identify(folder)
+  // All of the files have to go into one folder. That's the one that has the name now, which may
+  // not be the one that the run locked at its start.
+  export_folder = identify(folder)
   _lock = custody.lock_if_replaced(folder)
   _ = custody.check_sketch(folder)
   for report in Report.all {
-    save_report(folder, custody, began_in, report, unfinished_export)
+    save_report(folder, custody, export_folder, report, unfinished_export)
   }
 
   for report in Report.all {
-    save_report(folder, custody, began_in, report, report.text(survey, neighborhood, sea_level))
+    save_report(
+      folder,
+      custody,
+      export_folder,
+      report,
+      report.text(survey, neighborhood, sea_level),
+    )
   }
 }
 
 // A large export takes seconds, so the folder is checked again just before each file takes its
 // name.
-fn save_report(folder: Path, custody: Custody, began_in: io.Stat, report: Report, text: Str) {
+fn save_report(folder: Path, custody: Custody, export_folder: io.Stat, report: Report, text: Str) {
   io.save_with("{folder}/{report.file_name}", add => {
     add(text)
     _ = custody.check_sketch(folder)
-    if not identify(folder).is_same_file(began_in) { fail Conflict.moved }
+    if not identify(folder).is_same_file(export_folder) { fail Conflict.moved }
   })
 }

@@ -19,7 +19,7 @@ pub table Report | file_name: Str {
 
 // The sea has to be marked, or some cells would have no flooding level. Only the leaks depend on
 // the neighborhood and the sea level.
-pub fn Report.text(self, survey: Survey, neighborhood: Area? = none, sea_level: Level = 0) -> Text {
+pub fn Report.text(self, survey: Survey, neighborhood: Area?, sea_level: Level) -> Text {
   require not survey.sketch.sea.is_empty()
 
   match self {

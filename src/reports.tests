@@ -2,6 +2,18 @@ import ./flood { Culvert }
 import ./helpers { cell, dipped_dike, levee, piped_dike, survey_of, twin_pipes }
 import ./scenes { Model, Scene }
 
+// Exports a file that depends on neither the neighborhood nor the sea level.
+pub fn exported(report: Report, survey: Survey) -> Text { report.text(survey, none, 0) }
+
+pub fn low_spot_rows(survey: Survey) -> List<Text> {
+  exported(:low_spots, survey).lines()[1..].map(line => "{line}")
+}
+
+// Writes a cell of a generated map, which is 5 rows of 10 m from x 1000 and y 2000.
+fn place_text(place: Cell) -> Text {
+  "{place.column},{place.row},{1005 + 10 * place.column},{2045 - 10 * place.row}"
+}
+
 // A levee closes the coast, and a culvert under it lets the sea into the nearer of two basins.
 fn harbor() -> Survey {
   pipe = Culvert { from: cell(0, 1), to: cell(2, 1), invert: 0.75 }
@@ -9,26 +21,23 @@ fn harbor() -> Survey {
 }
 
 const header = "ncols 5\nnrows 2\nxllcorner 1000\nyllcorner 2000\ncellsize 10\nNODATA_value -9999\n"
+const leak_header = "leak,what,height,column,row,x,y,sea_level\n"
 
-expect Report.edited_map.text(harbor()) == "{header}-1 2.5 0 2 1\n-1 2.5 0 3 0\n"
-expect Report.flood_levels.text(harbor()) == "{header}-1 2.5 0.75 2 2\n-1 2.5 0.75 3 2\n"
+expect exported(:edited_map, harbor()) == "{header}-1 2.5 0 2 1\n-1 2.5 0 3 0\n"
+expect exported(:flood_levels, harbor()) == "{header}-1 2.5 0.75 2 2\n-1 2.5 0.75 3 2\n"
 
-expect Report.low_spots.text(harbor()) == """
+expect exported(:low_spots, harbor()) == """
   low_spot,level,column,row,x,y,cells_behind,lowest_ground
   culvert 1,0.750,2,1,1025,2005,2,0.000
   ground,2.000,3,0,1035,2015,2,0.000
 
   """
 
-expect Report.culverts.text(harbor()) == """
+expect exported(:culverts, harbor()) == """
   culvert,invert,column_1,row_1,x_1,y_1,column_2,row_2,x_2,y_2
   culvert 1,0.750,0,1,1005,2005,2,1,1025,2005
 
   """
-
-pub fn low_spot_rows(survey: Survey) -> List<Text> {
-  Report.low_spots.text(survey).lines()[1..].map(line => "{line}")
-}
 
 test "the lowest ground behind a spot counts the barriers that are on it" {
   survey = survey_of(["-1 5 0 2"], [levee([cell(2, 0)], 1.5)])
@@ -55,25 +64,20 @@ test "a dip that spills into two basins has a row for each" {
 test "a cell with no data stays so, and has no lowest ground" {
   survey = survey_of([". -1 2 ."])
   expect low_spot_rows(survey) == ["ground,2.000,2,0,1025,2005,1,"]
-  expect Report.edited_map.text(survey).ends_with("-9999\n-9999 -1 2 -9999\n")
-  expect Report.flood_levels.text(survey).ends_with("-9999\n-9999 -1 2 2\n")
+  expect exported(:edited_map, survey).ends_with("-9999\n-9999 -1 2 -9999\n")
+  expect exported(:flood_levels, survey).ends_with("-9999\n-9999 -1 2 2\n")
 }
 
 test "the exported grids match a slow model" (scene: Scene) {
   survey = scene.survey()
   model = Model.of(survey)
-  edited = ascii_grid.parse(Report.edited_map.text(survey))
-  levels = ascii_grid.parse(Report.flood_levels.text(survey))
+  edited = ascii_grid.parse(exported(:edited_map, survey))
+  levels = ascii_grid.parse(exported(:flood_levels, survey))
   expect edited.placement == survey.map.placement and levels.placement == survey.map.placement
   for place in model.cells {
     expect edited.ground.at(place) == model.surface[place]
     expect levels.ground.at(place) == model.levels[place]
   }
-}
-
-// Writes a cell of a generated map, which is 5 rows of 10 m from x 1000 and y 2000.
-fn place_text(place: Cell) -> Text {
-  "{place.column},{place.row},{1005 + 10 * place.column},{2045 - 10 * place.row}"
 }
 
 test "the table of low spots has each row's whole basin, as the model has it" (scene: Scene) {
@@ -91,14 +95,12 @@ test "the table of low spots has each row's whole basin, as the model has it" (s
 
 test "the table of culverts has a row for each" (scene: Scene) {
   survey = scene.survey()
-  rows = Report.culverts.text(survey).lines()[1..].map(line => "{line}")
+  rows = exported(:culverts, survey).lines()[1..].map(line => "{line}")
   expect rows.size == survey.sketch.culverts.size
   for i, pipe in survey.sketch.culverts {
     expect rows[i] == "culvert {i + 1},{pipe.invert},{place_text(pipe.from)},{place_text(pipe.to)}"
   }
 }
-
-const leak_header = "leak,what,height,column,row,x,y,sea_level\n"
 
 test "the table of leaks has a row for each cell, with its own height" {
   expect Report.leaks.text(dipped_dike(), Area.of(cell(4, 2)), 1.999) == leak_header

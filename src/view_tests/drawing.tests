@@ -2,7 +2,7 @@
 import ../grid { Cell }
 import ../heights { Height, Level }
 import ../helpers { cell, survey_of }
-import ../reports { Report }
+import ../reports { exported }
 import ../side_panel
 import ../view { Run, after, down, on_a_plain, on_the_coast, right, sea_after, up, with_levee }
 
@@ -40,7 +40,7 @@ test "a levee that leaves the map's edge at a shallow angle floods at its low en
   run.press("{each("g1 0\rlg12 2\r\r2 5\r", "g12 2\rlg1 0\r\r5 2\r")}g13 0\r\r")
   expect run.panel().contains("Neighborhood Floods at 2.00 m")
 
-  rows = Report.edited_map.text(run.state.survey()).lines().last_items(3).map(row => "{row}")
+  rows = exported(:edited_map, run.state.survey()).lines().last_items(3).map(row => "{row}")
   expect rows[0].starts_with("-1 2 2 2 2 0 ") and rows[1].starts_with("-1 0 0 0 2.923 3.153 ")
 
   run.press("w1.9\rk")
@@ -52,7 +52,7 @@ test "a levee that leaves the map's edge at a shallow angle floods at its low en
 test "a levee that stays on the map's edge, or meets it squarely, keeps its slope" {
   var run = Run.of(survey_of(List.filled(3, "-1{" 0".repeat(13)}"), sea: [cell(0, 1)]))
   run.press("g1 0\rlg5 0\r\r2 6\r")
-  expect Report.edited_map.text(run.state.survey()).contains("\n-1 2 2 4 5 6 0 ")
+  expect exported(:edited_map, run.state.survey()).contains("\n-1 2 2 4 5 6 0 ")
   expect on_a_plain("g2 0\rlg2 8\r\r2 10\r").column(2) == [2, 2, 4, 5, 6, 7, 8, 9, 10]
 }
 
