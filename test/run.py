@@ -68,7 +68,7 @@ def leaks_in(folder):
     return [(row["what"], row["height"], int(row["column"]), int(row["row"])) for row in rows]
 
 
-def check_readme_tour():
+def check_readme_example():
     """Each step is a run of its own, so this also resumes a saved sketch."""
     sketch(HARBOR, "tour", "sg26 29\r\r")
     assert largest_low_spot("tour") == ("ground", "1.900")
@@ -88,6 +88,13 @@ def check_readme_tour():
 
     sketch(HARBOR, "tour", "g26 29\r\r}}}k\x1b[B\rp3.5\r")
     assert leaks_in("tour") == [("culvert 1", "1.100", 13, 29)]
+
+
+def check_readme_example_in_one_run():
+    levee, culvert = "g11 22\rlg10 29\r g11 36\r\r3.5 3 3.5\r", "g8 29\rcg13 29\r\r\r"
+    sketch(HARBOR, "example", "sg26 29\r\r" + levee + culvert + "}}}k\x1b[B\rp3.5\ro\x1b")
+    assert leaks_in("example") == [("culvert 1", "1.100", 13, 29)]
+    assert read_grid("example/edited.asc")[29 * 48 + 10] == 3.5
 
 
 def check_raising_a_leak():
@@ -213,7 +220,8 @@ def check_large_map_raise():
     assert all(was <= now for was, now in zip(levels, read_grid("rough/flood-levels.asc")))
 
 
-check_readme_tour()
+check_readme_example()
+check_readme_example_in_one_run()
 check_raising_a_leak()
 check_links_to_the_map()
 check_moved_folder()
