@@ -64,7 +64,6 @@ pub fn Barrier.with_crests(self, crests: [Height]) -> Barrier {
   claim result.has_same_line(self) and result.has_same_positions(self) and result.crests() == crests
 
   points = List.filled_by(crests.size, i => Point { ..@points[i], crest: crests[i] })
-  proof crests_leave_the_route(@points, points, @cells)
   Barrier { ..self, points }
 }
 
@@ -122,8 +121,6 @@ pub fn Barrier.set_point(edit self, position: Size, crest: Height) {
 
   prove every other in 0..@cells.size {
     if (old self).is_beyond(other, position) { @crest_at(other) == (old self).crest_at(other) }
-  } by {
-    if (old self).is_beyond(other, position) { a_point_is_local(old self, self, position, other) }
   }
 }
 
@@ -153,8 +150,6 @@ pub fn Barrier.set_crest_in(edit self, cell: Cell, crest: Height) {
   claim @is_set_in(old self, cell, crest, @cells.size)
 
   for position in 0..@cells.size {
-    invariant @is_set_in(old self, cell, crest, position)
-
     if @cells[position] != cell { continue }
 
     spec before = self

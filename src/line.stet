@@ -103,7 +103,6 @@ pub fn through(route: [Cell]) -> List<Cell> {
 
   var line: List<Cell> = [route[0]]
   for to in 1..route.size {
-    invariant is_unbroken(line) and line[0] == route[0] and line[line.size - 1] == route[to - 1]
     invariant line.size == steps_to(route, to - 1) + 1
     invariant every earlier in 1..to { has_leg(line, route, earlier) }
 
@@ -124,7 +123,6 @@ fn add_leg(edit line: List<Cell>, start: Cell, end: Cell) {
   length = distance(start, end)
   var cell = start
   for done in 0..length {
-    invariant line.size == (old line).size + done and every i, kept in old line { line[i] == kept }
     invariant is_unbroken(line) and line[line.size - 1] == cell
     invariant distance(cell, end) == length - done
     invariant follows(line, (old line).size - 1, line.size - 1, start, end)

@@ -35,37 +35,6 @@ proof fn an_added_point_leaves_the_route(before: [Point], after: [Point], at: Si
 
   if at < before.size {
     an_added_point_leaves_the_route(before[..before.size - 1], after[..after.size - 1], at, cells)
-  } else {
-    crests_leave_the_route(before, after[..at], cells)
-  }
-}
-
-// Adding or changing the point at `position` does nothing beyond the points on either side.
-proof fn a_point_is_local(before: Barrier, after: Barrier, position: Size, other: Size) {
-  require after.has_same_line(before), max(position, other) < before.cells.size
-  require before.is_beyond(other, position)
-
-  spec at = before.next_point(position)
-  spec added = if before.points[at].position == position { 0 } else { 1 }
-
-  require after.points.size == before.points.size + added, after.points[at].position == position
-  require every i, point in before.points {
-    now = after.points[if i < at { i } else { i + added }]
-    now.position == point.position and (point.position == position or now.crest == point.crest)
-  }
-
-  claim after.crest_at(other) == before.crest_at(other)
-
-  next = before.next_point(other)
-  prove every i, point in before.points {
-    (i < next) == (point.position < other)
-      and (i < at) == (point.position < position)
-      and (i < at or before.points[at].position <= point.position)
-  }
-
-  if other > position {
-    prove before.points[next].position == other
-      or (next > at and before.points[next - 1].position > position)
   }
 }
 

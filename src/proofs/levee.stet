@@ -94,6 +94,7 @@ proof fn no_way_changes_sides(survey: Survey, wall: Barrier, way: [Cell], sea_le
   no_way_changes_sides(survey, wall, way[..way.size - 1], sea_level)
   (a, b) = (way[way.size - 2], way[way.size - 1])
   if shares_side(a, b) {
+    // Neither cell is on the levee, so the step doesn't cross it.
     the_crest_is_dry(survey, wall, a, sea_level)
     the_crest_is_dry(survey, wall, b, sea_level)
     neighbors_share_a_side(survey.map.ground, wall, a, b)
@@ -114,10 +115,10 @@ proof fn neighbors_share_a_side(ground: Grid<Level>, wall: Barrier, a: Cell, b: 
 
   claim side_of(ground, wall.route(), a) == side_of(ground, wall.route(), b)
 
+  // For both neighbors, count the turns of the levee's cells in place of those of its legs.
   (cells, route) = (wall.cells.value, wall.route())
   cells_turn_as_legs_do(cells, route, route.size - 1, a)
   cells_turn_as_legs_do(cells, route, route.size - 1, b)
-  prove is_continuous(cells) and not cells.has(a) and not cells.has(b)
   if a.row < b.row { same_in_a_column(cells, a, b) }
   if a.row > b.row { same_in_a_column(cells, b, a) }
   if a.row == b.row { same_in_a_row(cells, a, b) }
@@ -141,7 +142,6 @@ proof fn cells_turn_as_legs_do(cells: [Cell], route: [Cell], last: Int, cell: Ce
 
   if last == 0 { return }
   cells_turn_as_legs_do(cells, route, last - 1, cell)
-  prove line.has_leg(cells, route, last)
   (first, end) = (line.steps_to(route, last - 1), line.steps_to(route, last))
   turns_along_a_leg(cells, first, end, route[last - 1], route[last], cell)
 }
